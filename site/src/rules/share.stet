@@ -1,0 +1,40 @@
+// A share of one person's month, in percent. It's exact, so shares can be compared with ==.
+pub type Share = Decimal(2)
+
+// A spreadsheet may paste a third as 33.3333333333333.
+type Unrounded = Decimal(15)
+
+// Reads "25", "12.5%" or "12,5", and a reversal written as "-25" or "(25)".
+pub fn read_share(text: Str) -> Share? {
+  if text.strip_prefix("(")?.strip_suffix(")") is some(inside) {
+    return read_number("-{inside.trim()}")
+  }
+
+  read_number(text)
+}
+
+fn read_number(text: Str) -> Share? {
+  digits = (text.strip_suffix("%") else text).trim()
+
+  // In "1,000" the comma may separate thousands, so it isn't taken for a decimal mark.
+  if digits.cut(',').1 is some(decimals) and decimals.size > 2 { return none }
+  Share.from_decimal(try Unrounded.read(digits.replace(",", ".")), :half_up)
+}
+
+// Writes a share without needless zeros, and with a true minus sign.
+pub fn figure(share: Share) -> Text {
+  digits = "{share.abs()}"
+  short = digits.strip_suffix(".00") else digits.strip_suffix("0") else digits
+  if share < 0 { "−{short}" } else { short }
+}
+
+pub fn signed_figure(share: Share) -> Text {
+  if share > 0 { "+{figure(share)}" } else { figure(share) }
+}
+
+pub fn percent(share: Share) -> Text { "{figure(share)}%" }
+
+// The size of a difference between two shares, as in "1.5 points".
+pub fn points(difference: Share) -> Text {
+  if difference.abs() == 1 { "1 point" } else { "{figure(difference.abs())} points" }
+}

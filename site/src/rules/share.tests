@@ -1,0 +1,17 @@
+test "a share is read as people and spreadsheets write it" {
+  expect read_share(each("12.5", "12.50%", "12,5", "12.5 %")) == some(12.5)
+  expect read_share(each("-25", "(25)", "(25%)")) == some(-25)
+  expect read_share("33.3333333333333") == some(33.33)
+  expect read_share("66.666") == some(66.67)
+}
+
+test "what isn't plainly a share is refused" {
+  expect read_share(each("", "%", "2O", "ten", "$25", "1,000", "1.2.3", "(-5)", "(5")) is none
+}
+
+test "a share is written without needless zeros" {
+  expect figure(100) == "100" and figure(0) == "0"
+  expect percent(12.5) == "12.5%" and percent(0.05) == "0.05%"
+  expect signed_figure(20) == "+20" and signed_figure(-20) == "−20"
+  expect points(-1) == "1 point" and points(1.5) == "1.5 points"
+}
