@@ -1,0 +1,61 @@
+// Splits a pasted line into cells, and works out which column holds what.
+import csv
+import unicode
+
+// Where each part of a row is. `last_month` is for a list that has start and end columns.
+pub data Columns {
+  person: Int = 0,
+  grant: Int = 1,
+  month: Int = 2,
+  last_month: Int? = none,
+  share: Int = 3,
+  count: Int = 4,
+}
+
+// If a list has several headings of one kind, the one that's earliest here is used.
+const person_headings: List<Text> = ["person", "employee name", "name", "employee", "investigator"]
+const grant_headings: List<Text> = ["grant", "award", "award number", "project", "fund", "account"]
+const month_headings: List<Text> = ["month", "months", "period", "pay period", "date"]
+const start_headings: List<Text> = ["from", "start", "start date", "first month"]
+const end_headings: List<Text> = ["to", "end", "end date", "last month"]
+
+const share_headings: List<Text> = [
+  "percent", "%", "share", "effort", "promised", "committed", "charged",
+]
+
+const leniency = csv.Leniency { quotes: :allow_bare, trim_around_quotes: true }
+
+// Each line is split by itself, so that a stray quote can't swallow the rows below it.
+pub fn split_cells(line: Str) -> List<Text>? {
+  separator = if line.has('\t') { '\t' } else { csv.guess_separator(line) }
+  rows = csv.rows(csv.repair(line, separator, leniency), separator) catch _ { return none }
+  [cells] = rows else return none
+  cells.map(cell => Text(unicode.trim(cell)))
+}
+
+// Returns none unless the cells name every column that's needed.
+pub fn Columns.from_heading(cells: [Text]) -> Columns? {
+  month = find_column(cells, month_headings)
+  Columns {
+    person: try find_column(cells, person_headings),
+    grant: try find_column(cells, grant_headings),
+    month: month else try find_column(cells, start_headings),
+    last_month: if month is none { try find_column(cells, end_headings) } else { none },
+    share: try find_column(cells, share_headings),
+    count: cells.size,
+  }
+}
+
+fn find_column(cells: [Text], headings: [Text]) -> Int? {
+  for heading in headings {
+    if cells.find_where(cell => is_heading(cell, heading)) is some(column) { return column }
+  }
+
+  none
+}
+
+// A heading may have a percent sign beside it, as "Effort %" does.
+fn is_heading(cell: Str, heading: Str) -> Bool {
+  bare = cell.strip_suffix("(%)") else cell.strip_suffix("%") else cell.strip_prefix("%") else cell
+  cell == heading or bare.trim().equals_no_case_ascii(heading)
+}

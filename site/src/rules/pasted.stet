@@ -1,0 +1,95 @@
+// Reads a pasted list, without losing any of its lines.
+import ./columns { Columns, split_cells }
+import ./period { Period }
+import ./read_period { read_period }
+import ./share { Share, read_share }
+
+// A longer range is taken for a slip in its year.
+const max_years = 10
+
+pub table Side | label: Str {
+  promised     | "Promised"
+  charged      | "Charged"
+}
+
+// What a row says. The share is for each month of the period.
+pub data Entry { person: Text, grant: Text, period: Period, share: Share }
+
+pub type Reading = blank | heading | entry(Entry) | unreadable(why: Text)
+
+// Lines are numbered from 1.
+pub data PastedLine { side: Side, number: Int, text: Text, reading: Reading }
+
+pub fn PastedLine.is_row(self) -> Bool { @reading is :entry(_) | :unreadable(_) }
+
+type Unreadable { why: Text }
+
+pub fn read_list(side: Side, text: Str) -> List<PastedLine> {
+  // Every line comes back as it was pasted, and only a blank one is called blank.
+  claim result.size == text.lines().size
+  claim every i, line in result {
+    line.side == side
+      and line.number == i + 1
+      and line.text == text.lines()[i]
+      and (line.reading is :blank) == line.text.is_blank()
+  }
+
+  var lines = List<PastedLine>(), columns = Columns {}
+  for i, line in text.lines() {
+    reading = if line.is_blank() { Reading.blank } else { read_line(side, line, edit columns) }
+    lines.push(PastedLine { side, number: i + 1, text: line, reading })
+  }
+
+  lines
+}
+
+// A heading sets the columns for the lines below it.
+fn read_line(side: Side, line: Str, edit columns: Columns) -> Reading {
+  claim result is not :blank
+
+  cells = split_cells(line) else return :unreadable("Its quotation marks don’t pair up.")
+  if Columns.from_heading(cells) is some(named) {
+    columns = named
+    return :heading
+  }
+
+  :entry(read_entry(side, cells, columns) catch failure { return :unreadable(failure.why) })
+}
+
+fn read_entry(side: Side, cells: [Text], columns: Columns) -> Entry {
+  if cells.size < columns.count or cells[columns.count..].any(cell => cell != "") {
+    fail Unreadable {
+      why: "It has {cells.size.with_noun("column", "columns")}, not {columns.count}.",
+    }
+  }
+
+  (person, grant) = (cells[columns.person], cells[columns.grant])
+  if person == "" { fail Unreadable { why: "It names no person." } }
+  if grant == "" { fail Unreadable { why: "It names no grant." } }
+  Entry {
+    person,
+    grant,
+    period: period_in(cells, columns),
+    share: share_in(cells[columns.share], side),
+  }
+}
+
+fn period_in(cells: [Text], columns: Columns) -> Period {
+  ending = if columns.last_month is some(column) { " to {cells[column]}" } else { "" }
+  written = "{cells[columns.month]}{ending}"
+  period = read_period(written)
+    else fail Unreadable { why: "“{written}” isn’t a month, such as Oct 2026, or a range of them." }
+  if period.month_count() > max_years * 12 {
+    fail Unreadable { why: "“{written}” is longer than {max_years} years." }
+  }
+
+  period
+}
+
+// Payroll may reverse an earlier charge, so only there can a share be negative.
+fn share_in(cell: Str, side: Side) -> Share {
+  share = read_share(cell) else fail Unreadable { why: "“{cell}” isn’t a percentage." }
+  if share > 100 or share < -100 { fail Unreadable { why: "“{cell}” is more than 100%." } }
+  if share < 0 and side == :promised { fail Unreadable { why: "A promise can’t be negative." } }
+  share
+}
