@@ -22,6 +22,10 @@ pub data PastedLine { side: Side, number: Int, text: Text, reading: Reading }
 
 pub fn PastedLine.is_row(self) -> Bool { @reading is :entry(_) | :unreadable(_) }
 
+pub fn PastedLine.entry(self) -> Entry? {
+  if @reading is :entry(entry) { entry } else { none }
+}
+
 type Unreadable { why: Text }
 
 pub fn read_list(side: Side, text: Str) -> List<PastedLine> {

@@ -1,0 +1,42 @@
+import ./share { figure }
+
+fn ledger(promised: Str, charged: Str) -> List<Text> {
+  sheets = align(promised, charged).accounts.flat_map(account => account.sheets)
+  sheets.flat_map(sheet => sheet.lines.map((grant, line) => {
+    "{sheet.person} {sheet.month} {grant} {figure(line.promised)}/{figure(line.charged)}"
+  }))
+}
+
+test "rows meet by person, month and grant, in whatever order they come" {
+  charged = "Bo, Reef, Oct 2026, 5\nAnn, Kelp, Nov 2026, 30\nAnn, Reef, Oct 2026, 25"
+  expect ledger("Ann, Reef, Oct–Nov 2026, 20", charged) == [
+    "Ann 2026-10 Reef 20/25",
+    "Ann 2026-11 Reef 20/0",
+    "Ann 2026-11 Kelp 0/30",
+    "Bo 2026-10 Reef 0/5",
+  ]
+}
+
+test "months are put in order" {
+  expect ledger("", "Ann, Reef, Jan 2027, 1\nAnn, Reef, Dec 2026, 2")
+    == ["Ann 2026-12 Reef 0/2", "Ann 2027-01 Reef 0/1"]
+}
+
+test "a name matches in spite of capitals, spaces and a family name that comes first" {
+  expect ledger("Éva Lee, NSF Reef, Oct 2026, 20", "LEE,  ÉVA\tnsf\u{a0} reef\tOct 2026\t20")
+    == ["Éva Lee 2026-10 NSF Reef 20/20"]
+}
+
+test "rows for the same grant and month are added up, with their reversals" {
+  charged = "Ann, Reef, Oct 2026, 30\nAnn, Reef, Oct 2026, -30\nAnn, Reef, Oct 2026, 15"
+  expect ledger("Ann, Reef, Oct 2026, 20\nAnn, Reef, Oct 2026, 2", charged)
+    == ["Ann 2026-10 Reef 22/15"]
+}
+
+test "a long promise is compared from payroll's first month to its last, with any gap" {
+  expect ledger(
+    "Ann, Reef, Jul 2026 to Jun 2027, 20",
+    "Ann, Reef, Oct 2026, 20\nAnn, Reef, Dec 2026, 20",
+  ) == ["Ann 2026-10 Reef 20/20", "Ann 2026-11 Reef 20/0", "Ann 2026-12 Reef 20/20"]
+  expect ledger("Ann, Reef, Jul 2026 to Jun 2027, 20", "").is_empty()
+}
