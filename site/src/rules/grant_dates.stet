@@ -1,0 +1,28 @@
+import time { Date }
+import ./names { grant_key }
+import ./period { Period }
+
+// A grant's first and last days.
+pub data Term { start: Date, end: Date } where start <= end
+
+pub type GrantDates { terms: Map<Text, Term> }
+
+pub fn GrantDates.new() -> GrantDates { GrantDates { terms: Map() } }
+
+pub fn GrantDates.term(self, grant: Str) -> Term? { @terms.get(grant_key(grant)) }
+
+pub fn GrantDates.set(edit self, grant: Str, term: Term) { @terms[grant_key(grant)] = term }
+
+// Whether salary for these months may be moved onto the grant. A share is for a whole month, so a
+// grant that starts or ends partway through one can't take it.
+pub fn GrantDates.allows(self, grant: Str, period: Period) -> Bool {
+  claim if result { @term(grant) is not none }
+  claim if result and @term(grant) is some(term) {
+    every day: Date {
+      if period.has(day.year_month()) { term.start <= day and day <= term.end }
+    }
+  }
+
+  term = @term(grant) else return false
+  term.start <= period.first.first_day() and period.last.last_day() <= term.end
+}

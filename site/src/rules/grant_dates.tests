@@ -1,0 +1,17 @@
+import ./helpers { months, term }
+
+test "a grant takes the months from its first day to its last" {
+  var dates = GrantDates()
+  dates.set("NSF Reef", term("2026-10-01", "2026-11-30"))
+  expect dates.allows("nsf reef", months("Oct–Nov 2026"))
+  expect not dates.allows("NSF Reef", months(each("Sep 2026", "Dec 2026", "Nov–Dec 2026")))
+}
+
+test "a month that's one day outside the dates is refused" {
+  var dates = GrantDates()
+  dates.set("Reef", term("2027-12-02", "2028-02-28"))
+  expect dates.allows("Reef", months("Jan 2028"))
+  expect not dates.allows("Reef", months(each("Dec 2027", "Feb 2028")))
+}
+
+expect not GrantDates().allows("Reef", months("Oct 2026"))
