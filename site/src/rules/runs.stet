@@ -1,0 +1,25 @@
+// Folds consecutive months in which the same thing happened.
+import time { YearMonth }
+import ./period { Period }
+
+pub data Run<T> { what: T, period: Period }
+
+// Records that `what` happened in `month`. Months have to be added in order for runs to be whole.
+pub fn add_month<T: Equal + Copy + Owned>(edit runs: List<Run<T>>, what: T, month: YearMonth) {
+  // Folding neither loses a month nor invents one.
+  claim every thing: T {
+    every other: YearMonth {
+      covers(runs, thing, other)
+        == (covers(old runs, thing, other) or (thing == what and other == month))
+    }
+  }
+
+  match runs.find_where(run => run.what == what and run.period.last.months_until(month) == 1) {
+    some(i) => runs[i].period.last = month
+    none => runs.push(Run { what, period: Period.only(month) })
+  }
+}
+
+spec fn covers<T: Equal>(runs: [Run<T>], what: T, month: YearMonth) -> Bool {
+  any run in runs { run.what == what and run.period.has(month) }
+}
