@@ -21,4 +21,30 @@ pub data Sheet { person: Text, month: YearMonth, lines: Map<Text, Line> = Map() 
 
 pub fn Sheet.total_promised(self) -> Share { @lines.values().sum(line => line.promised) }
 
-pub fn Sheet.total_charged(self) -> Share { @lines.values().sum(line => line.corrected()) }
+pub fn Sheet.total_charged(self) -> Share {
+  claim result == total_of(self)
+
+  @lines.values().sum(line => line.charged + line.moved)
+}
+
+pub fn Sheet.move(edit self, share: Share, from: Str, to: Str) {
+  claim @month == old @month and total_of(self) == total_of(old self)
+  claim every grant: Text {
+    charge_of(self, grant)
+      == charge_of(old self, grant)
+        + (if grant == to { share } else { 0 })
+        - (if grant == from { share } else { 0 })
+  }
+
+  @lines.get_or_insert(from, Line {}).moved -= share
+  @lines.get_or_insert(to, Line {}).moved += share
+}
+
+// All of the person's salary that's charged in the month, after any corrections.
+pub spec fn total_of(sheet: Sheet) -> Share {
+  sheet.lines.values().sum(line => line.charged + line.moved)
+}
+
+pub spec fn charge_of(sheet: Sheet, grant: Text) -> Share {
+  if sheet.lines.get(grant) is some(line) { line.charged + line.moved } else { 0 }
+}
