@@ -53,9 +53,12 @@ pub fn corrected(sheet: Sheet, corrections: [Correction]) -> Sheet {
       == charge_of(sheet, grant) + corrections.sum(it => effect(it, grant, sheet.month))
   }
 
+  claim rises_only_by(corrections, sheet, result)
+
   var after = sheet
   for done, correction in corrections {
     invariant after.month == sheet.month and total_of(after) == total_of(sheet)
+    invariant rises_only_by(corrections, sheet, after)
     invariant every grant: Text {
       charge_of(after, grant)
         == charge_of(sheet, grant) + corrections[..done].sum(it => effect(it, grant, sheet.month))
@@ -72,4 +75,12 @@ spec fn effect(correction: Correction, grant: Text, month: YearMonth) -> Share {
   mirror = correction.mirror
   share = if correction.period.has(month) { min(mirror.over, mirror.under) } else { 0 }
   (if grant == mirror.to { share } else { 0 }) - (if grant == mirror.from { share } else { 0 })
+}
+
+// A grant's charge goes up only if a correction moves salary onto it in that month.
+spec fn rises_only_by(corrections: [Correction], before: Sheet, after: Sheet) -> Bool {
+  every grant: Text {
+    charge_of(after, grant) <= charge_of(before, grant)
+      or any it in corrections { it.mirror.to == grant and it.period.has(before.month) }
+  }
 }
