@@ -1,7 +1,10 @@
 import time { Date }
+import ./align { align }
+import ./decisions { Decisions }
 import ./grant_dates { GrantDates, Term }
 import ./period { Period }
 import ./read_period { read_period }
+import ./review { Review }
 
 pub fn months(text: Str) -> Period { read_period(text) else panic("that's a period") }
 
@@ -14,4 +17,17 @@ pub fn running(grants: Str) -> GrantDates {
   var dates = GrantDates()
   for grant in grants.words() { dates.set(grant, term("2026-01-01", "2027-12-31")) }
   dates
+}
+
+pub fn untouched(promised: Str, charged: Str, dates: GrantDates) -> Review {
+  Review(align(promised, charged), dates, Decisions())
+}
+
+pub fn all_accepted(promised: Str, charged: Str, dates: GrantDates) -> Review {
+  var decisions = Decisions()
+  for _, statement in untouched(promised, charged, dates).statements {
+    for correction in statement.proposed { decisions.accept(correction) }
+  }
+
+  Review(align(promised, charged), dates, decisions)
 }

@@ -1,0 +1,59 @@
+// Says what became of each pasted row.
+import ./pasted { Entry, PastedLine }
+import ./sheet { Line }
+import ./statement { Statement }
+
+pub type Status = matched | corrected | open | unreadable
+
+pub data Row { line: PastedLine, status: Status }
+
+pub fn account_for(lines: [PastedLine], statements: Map<Text, Statement>) -> List<Row> {
+  // Every line that isn't blank or a heading is here once, in order.
+  claim result.map(row => row.line) == lines.filter(line => line.reading is not :blank | :heading)
+  claim every row in result {
+    (row.status == :unreadable) == (row.line.reading is :unreadable(_))
+  }
+
+  var rows = List<Row>()
+  for line in lines {
+    match line.reading {
+      :blank | :heading => {}
+      :unreadable(_) => rows.push(Row { line, status: :unreadable })
+      :entry(entry) => rows.push(Row { line, status: status_of(ledger_lines(entry, statements)) })
+    }
+  }
+
+  rows
+}
+
+// The lines of the ledger that a row was added to, one for each month that was compared.
+fn ledger_lines(entry: Entry, statements: Map<Text, Statement>) -> List<Line> {
+  statement = statements.get(entry.person) else return []
+  statement.sheets.filter_map(sheet => {
+    if entry.period.has(sheet.month) { sheet.lines.get(entry.grant) } else { none }
+  })
+}
+
+// A row takes the status of its worst month. One that was compared with nothing stays open.
+pub fn status_of(lines: [Line]) -> Status {
+  spec is_settled = not lines.is_empty()
+    and every line in lines { line.charged + line.moved == line.promised }
+  claim (result == :open) == not is_settled and result != :unreadable
+  claim (result == :matched)
+    == (is_settled and every line in lines { line.charged == line.promised })
+
+  if lines.is_empty() or lines.any(line => line.difference() != 0) { return :open }
+  if lines.any(line => line.moved != 0) { :corrected } else { :matched }
+}
+
+pub fn count_with(rows: [Row], status: Status) -> Int { rows.count(row => row.status == status) }
+
+pub proof fn the_counts_add_up(rows: [Row]) {
+  claim rows.size
+    == count_with(rows, :matched)
+      + count_with(rows, :corrected)
+      + count_with(rows, :open)
+      + count_with(rows, :unreadable)
+
+  if rows.size > 0 { the_counts_add_up(rows[1..]) }
+}
