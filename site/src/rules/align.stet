@@ -1,7 +1,7 @@
 // Lines up the two lists by person, month and grant.
 import time { YearMonth }
 import ./names { grant_key, person_key }
-import ./pasted { Entry, PastedLine, read_list }
+import ./pasted { Entry, PastedLine, Side, read_list }
 import ./period { Period }
 import ./sheet { Line, Sheet }
 
@@ -48,7 +48,7 @@ fn accounts_of(lines: [PastedLine], compared: Period) -> List<Account> {
     edit sheets = people.get_or_insert(entry.person, Map())
     for month in period.months() {
       edit sheet = sheets.get_or_insert(month, Sheet { person: entry.person, month })
-      post(edit sheet, line, entry)
+      post(edit sheet, line.side, entry)
     }
   }
 
@@ -58,16 +58,16 @@ fn accounts_of(lines: [PastedLine], compared: Period) -> List<Account> {
   })
 }
 
-fn post(edit sheet: Sheet, pasted: PastedLine, entry: Entry) {
+fn post(edit sheet: Sheet, side: Side, entry: Entry) {
   edit line = sheet.lines.get_or_insert(entry.grant, Line {})
-  match pasted.side {
+  match side {
     :promised => {
       line.promised += entry.share
-      line.promised_on.push(pasted.number)
+      line.promised_rows += 1
     }
     :charged => {
       line.charged += entry.share
-      line.charged_on.push(pasted.number)
+      line.charged_rows += 1
     }
   }
 }

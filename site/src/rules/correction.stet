@@ -12,6 +12,10 @@ pub data Correction { person: Text, mirror: Mirror, period: Period }
 
 pub fn Correction.is_allowed(self, dates: GrantDates) -> Bool { dates.allows(@mirror.to, @period) }
 
+pub fn Correction.touches(self, grant: Str, month: YearMonth) -> Bool {
+  @period.has(month) and (grant == @mirror.from or grant == @mirror.to)
+}
+
 // Finds a person's mirrored differences, and folds the months in which one repeats. A run is cut
 // where a grant's dates begin or end, so that the months within them can still be corrected.
 pub fn find_corrections(account: Account, dates: GrantDates) -> List<Correction> {

@@ -1,9 +1,13 @@
-import time { Date }
+import time { Date, YearMonth }
 import ./names { grant_key }
 import ./period { Period }
 
 // A grant's first and last days.
 pub data Term { start: Date, end: Date } where start <= end
+
+pub fn Term.misses(self, month: YearMonth) -> Bool {
+  month.last_day() < @start or @end < month.first_day()
+}
 
 pub type GrantDates { terms: Map<Text, Term> }
 

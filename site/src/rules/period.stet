@@ -1,4 +1,4 @@
-import time { YearMonth }
+import time { Date, YearMonth }
 
 pub const month_names: List<Text> = [
   "January", "February", "March", "April", "May", "June", "July", "August", "September", "October",
@@ -29,5 +29,7 @@ pub fn Period.label(self) -> Text {
 }
 
 pub fn month_label(month: YearMonth) -> Text { "{month_name(month)} {month.year}" }
+
+pub fn day_label(day: Date) -> Text { "{month_name(day.year_month())} {day.day}, {day.year}" }
 
 fn month_name(month: YearMonth) -> Text { month_names[month.month - 1] }

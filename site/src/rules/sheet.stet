@@ -1,14 +1,13 @@
 import time { YearMonth }
 import ./share { Share }
 
-// One grant's figures for one person in one month. The lists hold the numbers of the pasted lines
-// that were added up.
+// One grant's figures for one person in one month, and how many pasted rows were added up for them.
 pub data Line {
   promised: Share = 0,
   charged: Share = 0,
   moved: Share = 0,
-  promised_on: List<Int> = [],
-  charged_on: List<Int> = [],
+  promised_rows: Int = 0,
+  charged_rows: Int = 0,
 }
 
 pub fn Line.corrected(self) -> Share { @charged + @moved }

@@ -1,0 +1,86 @@
+// The sentences that the ledger and the memo share.
+import ./correction { Correction }
+import ./differences { Clue, Difference }
+import ./grant_dates { GrantDates }
+import ./mirrors { Mirror }
+import ./period { Period, day_label }
+import ./runs { Run }
+import ./share { Share, percent, points }
+
+pub fn instruction(correction: Correction) -> Text {
+  mirror = correction.mirror
+  salary = "{percent(mirror.share())} of {correction.person}’s salary"
+  "Move {salary} from {mirror.from} to {mirror.to} {during(correction.period)}."
+}
+
+// Why a correction is proposed, and any reason to doubt it.
+pub fn evidence(mirror: Mirror) -> Text {
+  fit = match mirror.fit {
+    :exact => ""
+    :split => " It’s one part of a split that adds up exactly."
+    :near => {
+      larger = if mirror.over > mirror.under { mirror.from } else { mirror.to }
+      " This leaves {larger} {over_or_under(mirror.over - mirror.under)}."
+    }
+  }
+
+  rival = if mirror.has_rival {
+    " Another pair of grants fits these figures just as well."
+  } else {
+    ""
+  }
+
+  "{both_sides(mirror)}.{fit}{rival}"
+}
+
+pub fn forbidden_mirror(correction: Correction) -> Text {
+  "{both_sides(correction.mirror)} {during(correction.period)}."
+}
+
+// Why a grant can't take a charge for a period that its dates don't allow.
+pub fn obstacle(grant: Str, period: Period, dates: GrantDates) -> Text {
+  term = dates.term(grant) else return "Nothing can move onto {grant} until its dates are entered."
+  limit = if term.start > period.first.first_day() {
+    "first day is {day_label(term.start)}"
+  } else {
+    "last day is {day_label(term.end)}"
+  }
+
+  "The charge can’t move onto {grant}, whose {limit}."
+}
+
+pub fn difference(run: Run<Difference>) -> Text {
+  Difference { grant, promised, charged, .. } = run.what
+  figures = "{percent(promised)} promised, {percent(charged)} charged"
+  "{grant} is {over_or_under(charged - promised)} {during(run.period)}: {figures}."
+}
+
+pub fn clue(run: Run<Difference>, dates: GrantDates) -> Text {
+  match run.what.clue {
+    :not_accepted => "A correction was proposed, and has not been accepted."
+    :forbidden(grant) => "It mirrors another difference. {obstacle(grant, run.period, dates)}"
+    :remainder => "This is what remains after a near match."
+    :nothing_charged => "No payroll row was read for this name in that time."
+    :nothing_promised => "No promise was read for this name in that time."
+    :outside_dates => "The charge is outside the grant’s dates."
+    :several_charges => "The charge adds up several payroll rows, so one may be a repeat."
+    :several_promises => "The promise adds up several rows, so one may be a repeat."
+    :unmirrored => "No other difference is left that mirrors it."
+  }
+}
+
+fn both_sides(mirror: Mirror) -> Text {
+  "{mirror.from} was {points(mirror.over)} over and {mirror.to} was {points(mirror.under)} under"
+}
+
+fn over_or_under(excess: Share) -> Text {
+  "{points(excess)} {if excess > 0 { "over" } else { "under" }}"
+}
+
+fn during(period: Period) -> Text {
+  if period.first == period.last {
+    "in {period.label()}"
+  } else {
+    "in each month from {period.label()}"
+  }
+}

@@ -1,0 +1,66 @@
+import ./differences { open_differences }
+import ./helpers { all_accepted, months, running, term, untouched }
+import ./review { Review }
+
+const promised = "Ann, Reef, Oct–Dec 2026, 20"
+
+fn proposals(charged: Str) -> List<Text> {
+  statement = untouched(promised, charged, running("Reef")).statements.values()[0]
+  statement.proposed.flat_map(it => [instruction(it), evidence(it.mirror)])
+}
+
+fn left_open(review: Review, dates: GrantDates) -> List<Text> {
+  runs = review.statements.values().flat_map(statement => open_differences(statement, dates))
+  runs.flat_map(run => [difference(run), clue(run, dates)])
+}
+
+test "three months of one mistake are one sentence" {
+  expect proposals("Ann, Kelp, Oct–Dec 2026, 20") == [
+    "Move 20% of Ann’s salary from Kelp to Reef in each month from October to December 2026.",
+    "Kelp was 20 points over and Reef was 20 points under.",
+  ]
+}
+
+test "the evidence gives a remainder, a split or a tie" {
+  expect proposals("Ann, Kelp, Oct 2026, 21")[1].ends_with("This leaves Kelp 1 point over.")
+  expect proposals("Ann, Kelp, Oct 2026, 18.5")[1].ends_with("This leaves Reef 1.5 points under.")
+  expect proposals("Ann, Kelp, Oct 2026, 5\nAnn, Tide, Oct 2026, 15")[1].contains("part of a split")
+  expect proposals("Ann, Kelp, Oct 2026, 20\nAnn, Tide, Oct 2026, 20")[1].contains("Another pair")
+}
+
+test "what a near match leaves is folded too" {
+  dates = running("Reef")
+  expect left_open(all_accepted(promised, "Ann, Kelp, Oct–Nov 2026, 19", dates), dates) == [
+    "Reef is 1 point under in each month from October to November 2026: 20% promised, 19% charged.",
+    "This is what remains after a near match.",
+  ]
+}
+
+test "an open difference has a clue" {
+  var dates = running("Reef")
+  dates.set("Old", term("2025-01-01", "2026-09-30"))
+  (charged, expected) = each(
+    ("Ann, Kelp, Oct 2026, 20", "A correction was proposed, and has not been accepted."),
+    ("Anne, Reef, Oct 2026, 20", "No payroll row was read for this name in that time."),
+    ("Anne, Reef, Oct 2026, 20", "No promise was read for this name in that time."),
+    ("Ann, Old, Oct 2026, 5", "The charge is outside the grant’s dates."),
+    ("Ann, Reef, Oct 2026, 25", "No other difference is left that mirrors it."),
+  )
+  expect left_open(untouched(promised, charged, dates), dates).has(expected)
+}
+
+test "a repeated row is suspected, in either list" {
+  (once, dates) = (promised, running("Reef"))
+  twice = "{once}\n{once}"
+  expect left_open(untouched(once, twice, dates), dates)[1].starts_with("The charge adds up")
+  expect left_open(untouched(twice, once, dates), dates)[1].starts_with("The promise adds up")
+}
+
+test "an obstacle names the date that's in the way" {
+  var dates = GrantDates()
+  expect obstacle("Reef", months("Oct 2026"), dates)
+    == "Nothing can move onto Reef until its dates are entered."
+  dates.set("Reef", term("2026-10-15", "2026-12-30"))
+  expect obstacle("Reef", months("Oct 2026"), dates).ends_with("first day is October 15, 2026.")
+  expect obstacle("Reef", months("Dec 2026"), dates).ends_with("last day is December 30, 2026.")
+}
