@@ -1,8 +1,10 @@
+import json { Json }
 import ./correction { Correction }
 
 // The corrections that have been accepted. Each is kept whole, with its figures and months, so a
 // later paste can never turn an acceptance into one of something else.
 pub type Decisions { pub readonly accepted: List<Correction> }
+pub Decisions is Json
 
 pub fn Decisions.new() -> Decisions { Decisions { accepted: [] } }
 

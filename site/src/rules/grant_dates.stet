@@ -1,3 +1,4 @@
+import json { Json }
 import time { Date, YearMonth }
 import ./names { grant_key }
 import ./period { Period }
@@ -10,6 +11,7 @@ pub fn Term.misses(self, month: YearMonth) -> Bool {
 }
 
 pub type GrantDates { terms: Map<Text, Term> }
+pub GrantDates is Json
 
 pub fn GrantDates.new() -> GrantDates { GrantDates { terms: Map() } }
 

@@ -1,0 +1,28 @@
+// A made-up quarter that has one of each thing that the page can find.
+import time { Date }
+import ../rules/grant_dates { Term }
+import ../rules/work { Work }
+
+const promised: Str = embed "promised.csv"
+const charged: Str = embed "charged.csv"
+
+const terms: List<(Text, Text, Text)> = [
+  ("NSF Coral Reefs", "2025-09-01", "2028-08-31"),
+  ("NOAA Tide Gauges", "2026-10-01", "2029-09-30"),
+  ("DOE Solar Films", "2024-07-01", "2027-06-30"),
+  ("Sloan Fellowship", "2024-12-01", "2026-11-30"),
+  ("NIH Sleep Study", "2023-04-01", "2028-03-31"),
+  ("NIH Memory Trial", "2026-02-01", "2031-01-31"),
+  ("USDA Soil Carbon", "2026-01-01", "2027-12-31"),
+]
+
+pub fn sample_work() -> Work {
+  var work = Work { promised, charged }
+  for (grant, start, end) in terms {
+    work.dates.set(grant, Term { start: day(start), end: day(end) })
+  }
+
+  work
+}
+
+fn day(text: Str) -> Date { Date.parse(text) else panic("a sample's date is wrong") }

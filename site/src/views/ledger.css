@@ -1,0 +1,12 @@
+.person {
+  display: grid;
+  grid-template-columns: minmax(0, 1fr);
+  gap: 0.5rem 2.5rem;
+  padding-block: 1rem 2.25rem;
+  border-top: var(--rule);
+  break-inside: avoid;
+}
+
+h2 { font-size: 1.25rem; overflow-wrap: anywhere; }
+
+.months { display: grid; gap: 1.25rem; align-content: start; }

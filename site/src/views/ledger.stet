@@ -1,0 +1,31 @@
+import ../desk
+import ../rules/statement { Statement }
+import ./figures { Figures }
+
+const room_for_a_quarter = "(min-width: 52rem)"
+
+var months_across = 3
+
+task follow_width {
+  loop {
+    @months_across = if Window.matches_media(room_for_a_quarter) { 3 } else { 1 }
+    await Window.wait_for(["resize"])
+  }
+}
+
+pub view Ledger() {
+  for statement in desk.review.statements.values() {
+    <Person statement={statement}/>
+  }
+}
+
+view Person(statement: Statement) {
+  <section class="person" aria-label={statement.person}>
+    <h2>{statement.person}</h2>
+    <div class="months">
+      for i, sheets in statement.sheets.chunks(@months_across) key i {
+        <Figures statement={statement} sheets={sheets}/>
+      }
+    </div>
+  </section>
+}
