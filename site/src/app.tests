@@ -1,4 +1,5 @@
 import test_tabs { css, open_tab }
+import ./helpers { accepted, amara, chen, dalia, elias_reefs, elias_soil, figures, notes }
 
 with test_tabs
 
@@ -10,9 +11,81 @@ test "the ledger aligns the samples by person and month" {
   ]
   expect tab.texts(css("[aria-label='Dalia Haddad'] .month"))
     == ["October 2026", "November 2026", "December 2026"]
-  expect tab.texts(css("[aria-label='Dalia Haddad'] :is(tbody, tfoot) tr")) == [
+  expect figures(tab, "Dalia Haddad") == [
     "NIH Sleep Study 30 30 · 30 15 −15 30 15 −15",
     "NIH Memory Trial 25 25 · 25 41 +16 25 41 +16",
     "Total 55 55 · 55 56 +1 55 56 +1",
   ]
+}
+
+test "each person's notes say what was found" {
+  tab = open_tab("/")
+  expect tab.count(css("button", text: "Accept")) == 5
+  expect notes(tab, "Chen Wei") == [
+    "Exact mirror",
+    chen,
+    "DOE Solar Films was 25 points over and Sloan Fellowship was 25 points under.",
+    "Stopped by dates",
+    "DOE Solar Films was 25 points over and Sloan Fellowship was 25 points under in December 2026.",
+    "The charge can’t move onto Sloan Fellowship, whose last day is November 30, 2026.",
+  ]
+  expect notes(tab, "Dalia Haddad")[..2] == ["Near match", dalia]
+  expect tab.texts(css("[aria-label='Farah Mahmood'] .notes p")) == [
+    "DOE Solar Films is 15 points over in November 2026: 15% promised, 30% charged.",
+    "DOE Solar Films is 15 points under in December 2026: 15% promised, 0% charged.",
+  ]
+  expect notes(tab, "Grace Tanaka") == ["Charged as promised."]
+}
+
+test "one correction settles both grants for three months, and keeps the totals" {
+  tab = open_tab("/")
+  tab.click("Accept: {amara}")
+  expect figures(tab, "Amara Okafor") == [
+    "NSF Coral Reefs 30 50 30 · 30 50 30 · 30 50 30 ·",
+    "NOAA Tide Gauges 20 0 20 · 20 0 20 · 20 0 20 ·",
+    "Department funds 50 50 · 50 50 · 50 50 ·",
+    "Total 100 100 · 100 100 · 100 100 ·",
+  ]
+  expect tab.is_focused("Undo: {amara}")
+}
+
+test "undoing half of a split leaves the other half, and everyone else's" {
+  tab = open_tab("/")
+  for correction in [elias_reefs, amara, elias_soil] { tab.click("Accept: {correction}") }
+  tab.click("Undo: {elias_reefs}")
+  expect accepted(tab) == [amara, elias_soil]
+  expect figures(tab, "Elias Lindqvist")[..3] == [
+    "NSF Coral Reefs 60 – −60 60 60 · 60 60 ·",
+    "USDA Soil Carbon 40 0 40 · 40 40 · 40 40 ·",
+    "Department funds – 100 60 +60 – – · – – ·",
+  ]
+}
+
+test "a double click accepts a correction, and doesn't undo it again" {
+  tab = open_tab("/")
+  tab.double_click(css("[aria-label='Amara Okafor'] button"))
+  expect accepted(tab) == [amara]
+}
+
+test "acceptances from two tabs are both kept, and outlast a reload" {
+  (first, second) = (open_tab("/"), open_tab("/"))
+  first.click("Accept: {amara}")
+  second.click("Accept: {chen}")
+  first.reload()
+  expect accepted(first) == [amara, chen] and accepted(second) == [amara, chen]
+}
+
+test "an arrow points at the grant that's under, in just the months of its correction" {
+  tab = open_tab("/")
+  tab.click("Accept: {dalia}")
+  expect tab.texts(css("tr:has(.head.accepted) th")) == ["NIH Sleep Study"]
+  expect tab.count(css(".head.accepted.arrow-top")) == 2
+  expect tab.texts(css("tr:has(td:last-child .head.forbidden) th")) == ["Sloan Fellowship"]
+  expect tab.count(css(".head")) == 9
+}
+
+test "pointing at a correction highlights its differences" {
+  tab = open_tab("/")
+  tab.hover("Accept: {dalia}")
+  expect tab.texts(css(".lit")) == ["−15", "−15", "+16", "+16"]
 }

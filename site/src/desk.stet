@@ -1,6 +1,7 @@
 // The page's state, which is kept in this browser.
 import storage
 import ./rules/align { align }
+import ./rules/correction { Correction }
 import ./rules/review { Review }
 import ./samples/samples { sample_work }
 
@@ -12,3 +13,7 @@ pub live dates = @saved.value.dates
 
 live aligned = align(@promised, @charged)
 pub live review = Review(@aligned, @dates, @saved.value.decisions)
+
+pub fn accept(correction: Correction) { @saved.change(work => work.decisions.accept(correction)) }
+
+pub fn undo(correction: Correction) { @saved.change(work => work.decisions.undo(correction)) }

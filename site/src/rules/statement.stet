@@ -17,6 +17,10 @@ pub data Statement {
   forbidden: List<Correction>,
 }
 
+pub fn Statement.is_as_promised(self) -> Bool {
+  @sheets.all(sheet => sheet.lines.all((_, line) => line.charged == line.promised))
+}
+
 pub fn reconcile(account: Account, dates: GrantDates, decisions: Decisions) -> Statement {
   // A correction never changes a person's total for the month.
   claim result.sheets.size == account.sheets.size

@@ -20,6 +20,7 @@ th.month { padding-bottom: 0; font-style: italic; text-align: center; }
 
 .difference { position: relative; padding-right: 1.9rem; }
 th.difference { width: 4.9rem; }
+.lit { background: var(--secondary); }
 
 del { color: var(--muted-foreground); font-size: 0.85em; }
 ins { background: none; font-style: italic; text-decoration: none; }

@@ -1,23 +1,29 @@
 // The ledger's table for one person, with a row for each grant and three columns for each month.
+import ../rules/correction { Correction }
 import ../rules/period { month_label }
 import ../rules/share { Share, figure, signed_figure }
 import ../rules/sheet { Line, Sheet }
 import ../rules/statement { Statement }
+import ./arrows { Arrows }
 
-pub view Figures(statement: Statement, sheets: [Sheet]) {
+// The differences that `pointed_at` would settle are highlighted.
+pub view Figures(statement: Statement, sheets: [Sheet], pointed_at: Correction?) {
   live grants = Set.of(sheets.flat_map(sheet => sheet.lines.keys())).keys()
 
   <table aria-label="{statement.person}, in percent of each month">
     <Headings sheets={sheets}/>
     <tbody>
-      for grant in @grants {
+      for row, grant in @grants key grant {
         <tr>
           <th scope="row">{grant}</th>
           for i, sheet in sheets key i {
             line = sheet.lines.get(grant) else Line {}
             <td>{figure_or_dash(line.promised)}</td>
             <td><Charge line={line}/></td>
-            <td class="difference"><Difference share={line.difference()}/></td>
+            <td class="difference" class.lit={pointed_at?.touches(grant, sheet.month) else false}>
+              <Difference share={line.difference()}/>
+              <Arrows statement={statement} month={sheet.month} grants={@grants} row={row}/>
+            </td>
           }
         </tr>
       }

@@ -10,3 +10,10 @@
 h2 { font-size: 1.25rem; overflow-wrap: anywhere; }
 
 .months { display: grid; gap: 1.25rem; align-content: start; }
+
+/* With room, the notes sit in the margin beside the figures. */
+@media (min-width: 74rem) {
+  .person { grid-template-columns: 50rem minmax(0, 1fr); grid-template-rows: auto 1fr; }
+  .months { grid-area: 2 / 1; }
+  .person > :global(.notes) { grid-area: 1 / 2 / span 2; }
+}

@@ -1,6 +1,8 @@
 import ../desk
+import ../rules/correction { Correction }
 import ../rules/statement { Statement }
 import ./figures { Figures }
+import ./notes { Notes }
 
 const room_for_a_quarter = "(min-width: 52rem)"
 
@@ -20,12 +22,15 @@ pub view Ledger() {
 }
 
 view Person(statement: Statement) {
+  var pointed_at: Correction? = none
+
   <section class="person" aria-label={statement.person}>
     <h2>{statement.person}</h2>
     <div class="months">
       for i, sheets in statement.sheets.chunks(@months_across) key i {
-        <Figures statement={statement} sheets={sheets}/>
+        <Figures statement={statement} sheets={sheets} pointed_at={@pointed_at}/>
       }
     </div>
+    <Notes statement={statement} on.point={@pointed_at = value}/>
   </section>
 }

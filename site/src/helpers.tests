@@ -1,0 +1,25 @@
+import test_tabs { BrowserTab, css }
+
+// The samples' five corrections, worked out by hand.
+pub const amara = "Move 20% of Amara Okafor’s salary from NSF Coral Reefs to NOAA Tide Gauges in each month from October to December 2026."
+
+pub const chen =
+  "Move 25% of Chen Wei’s salary from DOE Solar Films to Sloan Fellowship in November 2026."
+
+pub const dalia = "Move 15% of Dalia Haddad’s salary from NIH Memory Trial to NIH Sleep Study in each month from November to December 2026."
+
+pub const elias_reefs =
+  "Move 60% of Elias Lindqvist’s salary from Department funds to NSF Coral Reefs in October 2026."
+
+pub const elias_soil =
+  "Move 40% of Elias Lindqvist’s salary from Department funds to USDA Soil Carbon in October 2026."
+
+pub fn figures(tab: BrowserTab, person: Str) -> List<Text> {
+  tab.texts(css("[aria-label='{person}'] :is(tbody, tfoot) tr"))
+}
+
+pub fn notes(tab: BrowserTab, person: Str) -> List<Text> {
+  tab.texts(css("[aria-label='{person}'] .notes :is(h3, p, small, .in-order)"))
+}
+
+pub fn accepted(tab: BrowserTab) -> List<Text> { tab.texts(css("li.accepted p")) }

@@ -1,0 +1,33 @@
+// An arrow runs down the side of a month, from the grant that's over to the one that's under. Each
+// row draws its own piece of it, so that it fits rows of any height.
+import time { YearMonth }
+import ../rules/mirrors { Mirror }
+import ../rules/statement { Statement }
+
+// There's room for this many side by side, and any more share the last lane.
+const lanes = 3
+
+type Piece = top | middle | bottom
+
+pub view Arrows(statement: Statement, month: YearMonth, grants: [Text], row: Int) {
+  live corrections = (statement.proposed + statement.forbidden).filter(it => it.period.has(month))
+
+  for lane, correction in @corrections key lane {
+    piece = piece_at(row, correction.mirror, grants) else continue
+    <span
+      class="arrow arrow-{piece.name}"
+      class.head={grants.get(row) == correction.mirror.to}
+      class.accepted={statement.accepted.has(correction)}
+      class.forbidden={statement.forbidden.has(correction)}
+      style.width="{12 + 5 * min(lane, lanes - 1)}px"
+      aria-hidden="true"
+    ></span>
+  }
+}
+
+fn piece_at(row: Int, mirror: Mirror, grants: [Text]) -> Piece? {
+  (from, to) = (try grants.find(mirror.from), try grants.find(mirror.to))
+  if row == min(from, to) { return :top }
+  if row == max(from, to) { return :bottom }
+  if min(from, to) < row < max(from, to) { :middle } else { none }
+}

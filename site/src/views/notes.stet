@@ -1,0 +1,77 @@
+// The notes in the ledger's margin: a person's corrections, and then what's still unexplained.
+import icons { Icon }
+import ../desk
+import ../rules/correction { Correction }
+import ../rules/differences { open_differences }
+import ../rules/mirrors { Fit }
+import ../rules/statement { Statement }
+import ../rules/wording
+
+table fit_label(fit: Fit) -> Str {
+  :exact => "Exact mirror"
+  :split => "Split"
+  :near  => "Near match"
+}
+
+// `on.point` gets the correction that the pointer or the focus is on.
+pub view Notes(statement: Statement, on.point: Correction?) {
+  // A mirrored difference is described by its correction's note.
+  live unmirrored = open_differences(statement, desk.dates)
+    .filter(run => run.what.clue is not :not_accepted | :forbidden(_))
+
+  <ul class="notes">
+    for i, correction in statement.proposed key i {
+      <Proposal
+        correction={correction}
+        is_accepted={statement.accepted.has(correction)}
+        on.pointerenter={on.point(correction)}
+        on.pointerleave={on.point(none)}
+        on.focusin={on.point(correction)}
+        on.focusout={on.point(none)}
+      />
+    }
+    for i, correction in statement.forbidden key i { <Forbidden correction={correction}/> }
+    for i, run in @unmirrored key i {
+      <li>
+        <h3>"Unexplained"</h3>
+        <p>{wording.difference(run)}</p>
+        <small>{wording.clue(run, desk.dates)}</small>
+      </li>
+    }
+    if statement.is_as_promised() { <li class="in-order">"Charged as promised."</li> }
+  </ul>
+}
+
+view Proposal(correction: Correction, is_accepted: Bool, ...li) {
+  live verb = if is_accepted { "Undo" } else { "Accept" }
+  live instruction = wording.instruction(correction)
+
+  <li class.accepted={is_accepted} ...>
+    <h3>
+      if is_accepted { <Icon name={icons.check}/> "Accepted · " }
+      {fit_label(correction.mirror.fit)}
+    </h3>
+    <p>{@instruction}</p>
+    <small>{wording.evidence(correction.mirror)}</small>
+    // One button does both jobs, so that it keeps the focus. A double click counts only once.
+    <button
+      class="small"
+      class.ghost={is_accepted}
+      aria-label="{@verb}: {@instruction}"
+      on.click={
+        if event.click_count > 1 { return }
+        if is_accepted { desk.undo(correction) } else { desk.accept(correction) }
+      }
+    >
+      {@verb}
+    </button>
+  </li>
+}
+
+view Forbidden(correction: Correction) {
+  <li>
+    <h3>"Stopped by dates"</h3>
+    <p>{wording.forbidden_mirror(correction)}</p>
+    <small>{wording.obstacle(correction.mirror.to, correction.period, desk.dates)}</small>
+  </li>
+}
