@@ -21,4 +21,28 @@ h1, h2, h3, p { margin: 0; }
 h1, h2 { font-weight: 400; letter-spacing: 0; }
 
 .masthead h1 { font-size: clamp(1.6rem, 4vw, 2.25rem); line-height: 1.15; }
-.period { margin-top: 0.25rem; font-size: 1.1rem; font-style: italic; }
+.masthead hgroup p { margin-top: 0.25rem; font-size: 1.05rem; }
+
+.parts {
+  display: flex;
+  flex-wrap: wrap-reverse;
+  align-items: center;
+  justify-content: space-between;
+  gap: 0.25rem 2rem;
+  margin-top: 1.25rem;
+  border-bottom: 3px double var(--foreground);
+}
+
+.source { display: flex; flex-wrap: wrap; gap: 0 0.75rem; }
+
+[role="tablist"] { border: 0; box-shadow: none; }
+[role="tab"] { font-size: 1.05rem; }
+[role="tabpanel"] { padding: 0; }
+
+/* Each part begins with a sentence and its buttons. */
+.toolbar { display: flex; flex-wrap: wrap; align-items: center; gap: 0.5rem; padding-block: 1rem; }
+.toolbar > p { flex: 1 1 24rem; color: var(--muted-foreground); }
+
+button.outlined { border: var(--rule); background: none; }
+button.outlined:hover { background: var(--foreground); color: var(--background); }
+button.link { color: inherit; text-decoration: underline; text-underline-offset: 0.2em; }

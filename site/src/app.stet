@@ -1,12 +1,58 @@
+import widgets/dialog
+import widgets/tabs
+import widgets/toasts
 import ./desk
+import ./place { Part }
 import ./views/ledger { Ledger }
+import ./views/lists { Lists }
 
 view Page() {
   <main>
     <header class="masthead">
-      <h1>"Promised Effort, Charged Salary"</h1>
-      <p class="period">{desk.review.period?.label() else "No months to compare yet"}</p>
+      <hgroup>
+        <h1>"Promised Effort, Charged Salary"</h1>
+        <p>"Finds salary that landed on the wrong grant."</p>
+      </hgroup>
     </header>
-    <Ledger/>
+    <div class="parts">
+      <tabs.Tabs
+        id="parts"
+        aria-label="Parts"
+        items={Part.all}
+        selected={place.part}
+        on.select={place.go_to(value)}
+      >
+        view label(part) { {part.label} }
+      </tabs.Tabs>
+      <Source/>
+    </div>
+    <tabs.Panel id="parts">
+      match place.part {
+        :lists => <Lists/>
+        :ledger => <Ledger/>
+      }
+    </tabs.Panel>
+    <dialog.ConfirmDialog/>
+    <toasts.ToastList/>
   </main>
+}
+
+// Says which months are being compared, and whether they're only the samples.
+view Source() {
+  fn start_own_lists() {
+    desk.clear_lists()
+    place.go_to(:lists)
+    Window.focus("promised")
+  }
+
+  <p class="source">
+    if desk.review.period is some(period) {
+      <i>
+        if desk.has_samples { "Samples for " } {period.label()}
+      </i>
+    }
+    if desk.has_samples {
+      <button class="link" on.click={start_own_lists()}>"Paste your own"</button>
+    }
+  </p>
 }

@@ -5,7 +5,7 @@ with test_tabs
 
 test "the ledger aligns the samples by person and month" {
   tab = open_tab("/")
-  expect tab.is_visible("October to December 2026")
+  expect tab.is_visible("Samples for October to December 2026")
   expect tab.texts(css(".person h2")) == [
     "Amara Okafor", "Chen Wei", "Dalia Haddad", "Elias Lindqvist", "Farah Mahmood", "Grace Tanaka",
   ]

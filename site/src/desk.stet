@@ -2,17 +2,32 @@
 import storage
 import ./rules/align { align }
 import ./rules/correction { Correction }
+import ./rules/pasted { Side }
 import ./rules/review { Review }
-import ./samples/samples { sample_work }
+import ./rules/work { Work }
+import ./samples/samples { are_samples, with_samples }
 
-live saved = storage.slot("work", sample_work())
+live saved = storage.slot("work", with_samples(Work {}))
 
-pub live promised = @saved.value.promised
-pub live charged = @saved.value.charged
+live promised = @saved.value.promised
+live charged = @saved.value.charged
 pub live dates = @saved.value.dates
 
 live aligned = align(@promised, @charged)
 pub live review = Review(@aligned, @dates, @saved.value.decisions)
+
+pub live has_samples = are_samples(@saved.value)
+pub live is_blank = @promised.is_blank() and @charged.is_blank()
+
+pub fn list(side: Side) -> Text {
+  if side == :promised { @promised } else { @charged }
+}
+
+pub fn set_list(side: Side, text: Str) { @saved.change(work => work.set_list(side, text)) }
+
+pub fn clear_lists() { @saved.change(work => work.start_over("", "")) }
+
+pub fn use_samples() { @saved.change(work => work = with_samples(work)) }
 
 pub fn accept(correction: Correction) { @saved.change(work => work.decisions.accept(correction)) }
 

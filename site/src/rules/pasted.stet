@@ -97,3 +97,9 @@ fn share_in(cell: Str, side: Side) -> Share {
   if share < 0 and side == :promised { fail Unreadable { why: "A promise can’t be negative." } }
   share
 }
+
+// Whether a list seems to give 25% as 0.25.
+pub fn looks_like_fractions(lines: [PastedLine]) -> Bool {
+  shares = lines.filter_map(line => line.entry()?.share)
+  shares.any(share => 0 < share < 1) and shares.all(share => share <= 1)
+}

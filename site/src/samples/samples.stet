@@ -16,8 +16,10 @@ const terms: List<(Text, Text, Text)> = [
   ("USDA Soil Carbon", "2026-01-01", "2027-12-31"),
 ]
 
-pub fn sample_work() -> Work {
-  var work = Work { promised, charged }
+pub fn are_samples(work: Work) -> Bool { work.promised == promised and work.charged == charged }
+
+pub fn with_samples(take work: Work) -> Work {
+  work.start_over(promised, charged)
   for (grant, start, end) in terms {
     work.dates.set(grant, Term { start: day(start), end: day(end) })
   }

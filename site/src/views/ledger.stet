@@ -1,4 +1,5 @@
 import ../desk
+import ../place
 import ../rules/correction { Correction }
 import ../rules/statement { Statement }
 import ./figures { Figures }
@@ -16,6 +17,12 @@ task follow_width {
 }
 
 pub view Ledger() {
+  if desk.review.statements.is_empty() {
+    <div class="empty">
+      <p>"There’s nothing to compare until payroll’s list has a row that can be read."</p>
+      <button class="outlined" on.click={place.go_to(:lists)}>"Go to the lists"</button>
+    </div>
+  }
   for statement in desk.review.statements.values() {
     <Person statement={statement}/>
   }

@@ -55,8 +55,7 @@ view Proposal(correction: Correction, is_accepted: Bool, ...li) {
     <small>{wording.evidence(correction.mirror)}</small>
     // One button does both jobs, so that it keeps the focus. A double click counts only once.
     <button
-      class="small"
-      class.ghost={is_accepted}
+      class={if is_accepted { "small ghost" } else { "small outlined" }}
       aria-label="{@verb}: {@instruction}"
       on.click={
         if event.click_count > 1 { return }
