@@ -46,3 +46,8 @@ h1, h2 { font-weight: 400; letter-spacing: 0; }
 button.outlined { border: var(--rule); background: none; }
 button.outlined:hover { background: var(--foreground); color: var(--background); }
 button.link { color: inherit; text-decoration: underline; text-underline-offset: 0.2em; }
+
+/* The data tables are ruled like the ledger. */
+.ruled { border: 0; background: none; font-size: 1rem; --card: var(--background); }
+.ruled table { font-size: inherit; }
+.ruled thead th { border-bottom: var(--rule); background: var(--background); font-weight: 400; }

@@ -3,6 +3,8 @@ import widgets/tabs
 import widgets/toasts
 import ./desk
 import ./place { Part }
+import ./views/dates_dialog { DatesDialog }
+import ./views/grants { Grants }
 import ./views/ledger { Ledger }
 import ./views/lists { Lists }
 
@@ -29,9 +31,11 @@ view Page() {
     <tabs.Panel id="parts">
       match place.part {
         :lists => <Lists/>
+        :grants => <Grants/>
         :ledger => <Ledger/>
       }
     </tabs.Panel>
+    <DatesDialog/>
     <dialog.ConfirmDialog/>
     <toasts.ToastList/>
   </main>

@@ -24,10 +24,10 @@ test "each person's notes say what was found" {
   expect notes(tab, "Chen Wei") == [
     "Exact mirror",
     chen,
-    "DOE Solar Films was 25 points over and Sloan Fellowship was 25 points under.",
+    "DOE Solar Films was 25 points over and Quill Fellowship was 25 points under.",
     "Stopped by dates",
-    "DOE Solar Films was 25 points over and Sloan Fellowship was 25 points under in December 2026.",
-    "The charge can’t move onto Sloan Fellowship, whose last day is November 30, 2026.",
+    "DOE Solar Films was 25 points over and Quill Fellowship was 25 points under in December 2026.",
+    "The charge can’t move onto Quill Fellowship, whose last day is November 30, 2026.",
   ]
   expect notes(tab, "Dalia Haddad")[..2] == ["Near match", dalia]
   expect tab.texts(css("[aria-label='Farah Mahmood'] .notes p")) == [
@@ -80,7 +80,7 @@ test "an arrow points at the grant that's under, in just the months of its corre
   tab.click("Accept: {dalia}")
   expect tab.texts(css("tr:has(.head.accepted) th")) == ["NIH Sleep Study"]
   expect tab.count(css(".head.accepted.arrow-top")) == 2
-  expect tab.texts(css("tr:has(td:last-child .head.forbidden) th")) == ["Sloan Fellowship"]
+  expect tab.texts(css("tr:has(td:last-child .head.forbidden) th")) == ["Quill Fellowship"]
   expect tab.count(css(".head")) == 9
 }
 

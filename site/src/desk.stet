@@ -2,10 +2,11 @@
 import storage
 import ./rules/align { align }
 import ./rules/correction { Correction }
+import ./rules/grant_dates { Term }
 import ./rules/pasted { Side }
 import ./rules/review { Review }
 import ./rules/work { Work }
-import ./samples/samples { are_samples, with_samples }
+import ./samples/samples { are_samples, emptied, with_samples }
 
 live saved = storage.slot("work", with_samples(Work {}))
 
@@ -25,9 +26,11 @@ pub fn list(side: Side) -> Text {
 
 pub fn set_list(side: Side, text: Str) { @saved.change(work => work.set_list(side, text)) }
 
-pub fn clear_lists() { @saved.change(work => work.start_over("", "")) }
+pub fn clear_lists() { @saved.change(work => work = emptied(work)) }
 
 pub fn use_samples() { @saved.change(work => work = with_samples(work)) }
+
+pub fn set_dates(grant: Str, term: Term) { @saved.change(work => work.dates.set(grant, term)) }
 
 pub fn accept(correction: Correction) { @saved.change(work => work.decisions.accept(correction)) }
 

@@ -1,10 +1,10 @@
-import test_tabs { BrowserTab, css, open_tab }
+import test_tabs { BrowserTab, css, open_tab, role }
 
 // The samples' five corrections, worked out by hand.
 pub const amara = "Move 20% of Amara Okafor’s salary from NSF Coral Reefs to NOAA Tide Gauges in each month from October to December 2026."
 
 pub const chen =
-  "Move 25% of Chen Wei’s salary from DOE Solar Films to Sloan Fellowship in November 2026."
+  "Move 25% of Chen Wei’s salary from DOE Solar Films to Quill Fellowship in November 2026."
 
 pub const dalia = "Move 15% of Dalia Haddad’s salary from NIH Memory Trial to NIH Sleep Study in each month from November to December 2026."
 
@@ -22,6 +22,12 @@ pub fn open_with(promised: Str, charged: Str) -> BrowserTab {
   tab.paste("What payroll charged", charged)
   tab.click("Read the ledger")
   tab
+}
+
+pub fn enter_dates(tab: BrowserTab, start: Str, end: Str) {
+  tab.type(role(:field, "First day"), start)
+  tab.type(role(:field, "Last day"), end)
+  tab.click("Save dates")
 }
 
 pub fn figures(tab: BrowserTab, person: Str) -> List<Text> {

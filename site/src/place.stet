@@ -4,6 +4,7 @@ import ./rules/pasted { Side }
 
 pub table Part | label: Str {
   lists        | "Lists"
+  grants       | "Grant dates"
   ledger       | "Ledger"
 }
 

@@ -19,6 +19,8 @@ pub fn GrantDates.term(self, grant: Str) -> Term? { @terms.get(grant_key(grant))
 
 pub fn GrantDates.set(edit self, grant: Str, term: Term) { @terms[grant_key(grant)] = term }
 
+pub fn GrantDates.forget(edit self, grant: Str) { _ = @terms.swap_remove(grant_key(grant)) }
+
 // Whether salary for these months may be moved onto the grant. A share is for a whole month, so a
 // grant that starts or ends partway through one can't take it.
 pub fn GrantDates.allows(self, grant: Str, period: Period) -> Bool {

@@ -8,7 +8,7 @@ Employee,            Fund,              Month,    Percent
 "Wei, Chen",         DOE Solar Films,   2026-10,  75
 "Wei, Chen",         DOE Solar Films,   2026-11,  100
 "Wei, Chen",         DOE Solar Films,   2026-12,  100
-"Wei, Chen",         Sloan Fellowship,  2026-10,  25
+"Wei, Chen",         Quill Fellowship,  2026-10,  25
 "Haddad, Dalia",     NIH Sleep Study,   2026-10,  30
 "Haddad, Dalia",     NIH Sleep Study,   2026-11,  15
 "Haddad, Dalia",     NIH Sleep Study,   2026-12,  15

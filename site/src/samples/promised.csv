@@ -3,7 +3,7 @@ Amara Okafor,     NSF Coral Reefs,   Oct–Dec 2026,  30
 Amara Okafor,     NOAA Tide Gauges,  Oct–Dec 2026,  20
 Amara Okafor,     Department funds,  Oct–Dec 2026,  50
 Chen Wei,         DOE Solar Films,   Oct–Dec 2026,  75
-Chen Wei,         Sloan Fellowship,  Oct–Dec 2026,  25
+Chen Wei,         Quill Fellowship,  Oct–Dec 2026,  25
 Dalia Haddad,     NIH Sleep Study,   Oct–Dec 2026,  30
 Dalia Haddad,     NIH Memory Trial,  Oct–Dec 2026,  25
 Elias Lindqvist,  NSF Coral Reefs,   Oct–Dec 2026,  60

@@ -2,7 +2,7 @@
 
 li { display: grid; grid-template-columns: 1fr auto; align-items: center; gap: 0.2rem 1rem; }
 li + li { margin-top: 0.75rem; padding-top: 0.75rem; border-top: var(--hairline); }
-li > button { grid-area: 1 / 2; min-width: 4.5rem; }
+li > :is(button, .dates) { grid-area: 1 / 2; min-width: 4.5rem; }
 li > :is(p, small) { grid-column: 1 / -1; line-height: 1.35; }
 
 h3 {

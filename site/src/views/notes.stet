@@ -6,6 +6,7 @@ import ../rules/differences { open_differences }
 import ../rules/mirrors { Fit }
 import ../rules/statement { Statement }
 import ../rules/wording
+import ./dates_dialog { DatesButton }
 
 table fit_label(fit: Fit) -> Str {
   :exact => "Exact mirror"
@@ -72,5 +73,6 @@ view Forbidden(correction: Correction) {
     <h3>"Stopped by dates"</h3>
     <p>{wording.forbidden_mirror(correction)}</p>
     <small>{wording.obstacle(correction.mirror.to, correction.period, desk.dates)}</small>
+    <DatesButton class="dates" grant={correction.mirror.to}/>
   </li>
 }

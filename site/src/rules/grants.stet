@@ -1,0 +1,27 @@
+// Lists the grants that the pasted rows name, with what their dates allow.
+import fields { Fields }
+import time { Date }
+import ./grant_dates { GrantDates }
+import ./period { Period }
+import ./review { Review }
+
+// `stopped` counts the corrections that the grant's dates, or the lack of them, forbid.
+pub data Grant { name: Text, start: Date?, end: Date?, open_months: Text, stopped: Int }
+pub Grant is Fields
+
+pub fn grants_in(review: Review, dates: GrantDates) -> List<Grant> {
+  forbidden = review.statements.values().flat_map(statement => statement.forbidden)
+  names = Set.of(review.rows.filter_map(row => row.line.entry()?.grant))
+  names.keys().map(name => Grant {
+    name,
+    start: dates.term(name)?.start,
+    end: dates.term(name)?.end,
+    open_months: open_months(name, review.period, dates)?.label() else "None",
+    stopped: forbidden.count(correction => correction.mirror.to == name),
+  })
+}
+
+fn open_months(grant: Str, compared: Period?, dates: GrantDates) -> Period? {
+  allowed = (try compared).months().filter(month => dates.allows(grant, Period.only(month)))
+  Period { first: try allowed.first(), last: try allowed.last() }
+}
