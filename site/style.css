@@ -20,6 +20,7 @@ main { max-width: 80rem; margin-inline: auto; padding: 2.25rem clamp(1rem, 3vw, 
 h1, h2, h3, p { margin: 0; }
 h1, h2 { font-weight: 400; letter-spacing: 0; }
 
+.masthead { display: flex; flex-wrap: wrap; align-items: end; justify-content: space-between; gap: 1rem 2rem; }
 .masthead h1 { font-size: clamp(1.6rem, 4vw, 2.25rem); line-height: 1.15; }
 .masthead hgroup p { margin-top: 0.25rem; font-size: 1.05rem; }
 

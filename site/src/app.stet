@@ -7,6 +7,7 @@ import ./views/dates_dialog { DatesDialog }
 import ./views/grants { Grants }
 import ./views/ledger { Ledger }
 import ./views/lists { Lists }
+import ./views/rows { Rows, Tally }
 
 view Page() {
   <main>
@@ -15,6 +16,7 @@ view Page() {
         <h1>"Promised Effort, Charged Salary"</h1>
         <p>"Finds salary that landed on the wrong grant."</p>
       </hgroup>
+      <Tally/>
     </header>
     <div class="parts">
       <tabs.Tabs
@@ -33,6 +35,7 @@ view Page() {
         :lists => <Lists/>
         :grants => <Grants/>
         :ledger => <Ledger/>
+        :rows => <Rows/>
       }
     </tabs.Panel>
     <DatesDialog/>

@@ -6,6 +6,7 @@ pub table Part | label: Str {
   lists        | "Lists"
   grants       | "Grant dates"
   ledger       | "Ledger"
+  rows         | "Every row"
 }
 
 pub var part = Part.ledger
