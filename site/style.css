@@ -19,6 +19,8 @@ main { max-width: 80rem; margin-inline: auto; padding: 2.25rem clamp(1rem, 3vw, 
 
 h1, h2, h3, p { margin: 0; }
 h1, h2 { font-weight: 400; letter-spacing: 0; }
+h3 { font-size: 0.72rem; font-weight: 700; letter-spacing: 0.09em; text-transform: uppercase; }
+small { color: var(--muted-foreground); font-size: 0.875rem; }
 
 .masthead { display: flex; flex-wrap: wrap; align-items: end; justify-content: space-between; gap: 1rem 2rem; }
 .masthead h1 { font-size: clamp(1.6rem, 4vw, 2.25rem); line-height: 1.15; }
@@ -52,3 +54,8 @@ button.link { color: inherit; text-decoration: underline; text-underline-offset:
 .ruled { border: 0; background: none; font-size: 1rem; --card: var(--background); }
 .ruled table { font-size: inherit; }
 .ruled thead th { border-bottom: var(--rule); background: var(--background); font-weight: 400; }
+
+@media print {
+  main { padding: 0; }
+  .masthead, .parts, .toolbar { display: none; }
+}

@@ -7,6 +7,7 @@ import ./views/dates_dialog { DatesDialog }
 import ./views/grants { Grants }
 import ./views/ledger { Ledger }
 import ./views/lists { Lists }
+import ./views/memo { MemoDesk }
 import ./views/rows { Rows, Tally }
 
 view Page() {
@@ -36,6 +37,7 @@ view Page() {
         :grants => <Grants/>
         :ledger => <Ledger/>
         :rows => <Rows/>
+        :memo => <MemoDesk/>
       }
     </tabs.Panel>
     <DatesDialog/>

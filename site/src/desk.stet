@@ -3,6 +3,7 @@ import storage
 import ./rules/align { align }
 import ./rules/correction { Correction }
 import ./rules/grant_dates { Term }
+import ./rules/memo { Address }
 import ./rules/pasted { Side }
 import ./rules/review { Review }
 import ./rules/work { Work }
@@ -13,6 +14,7 @@ live saved = storage.slot("work", with_samples(Work {}))
 live promised = @saved.value.promised
 live charged = @saved.value.charged
 pub live dates = @saved.value.dates
+pub live address = @saved.value.address
 
 live aligned = align(@promised, @charged)
 pub live review = Review(@aligned, @dates, @saved.value.decisions)
@@ -31,6 +33,8 @@ pub fn clear_lists() { @saved.change(work => work = emptied(work)) }
 pub fn use_samples() { @saved.change(work => work = with_samples(work)) }
 
 pub fn set_dates(grant: Str, term: Term) { @saved.change(work => work.dates.set(grant, term)) }
+
+pub fn set_address(changed: Address) { @saved.change(work => work.address = changed) }
 
 pub fn accept(correction: Correction) { @saved.change(work => work.decisions.accept(correction)) }
 

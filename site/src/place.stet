@@ -7,6 +7,7 @@ pub table Part | label: Str {
   grants       | "Grant dates"
   ledger       | "Ledger"
   rows         | "Every row"
+  memo         | "Memo"
 }
 
 pub var part = Part.ledger

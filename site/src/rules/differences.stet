@@ -16,7 +16,7 @@ pub type Clue =
   | several_promises
   | unmirrored
 
-pub data Difference { grant: Text, promised: Share, charged: Share, clue: Clue }
+pub data Difference { grant: Text, promised: Share, charged: Share, is_corrected: Bool, clue: Clue }
 
 pub fn open_differences(statement: Statement, dates: GrantDates) -> List<Run<Difference>> {
   var runs = List<Run<Difference>>()
@@ -25,7 +25,14 @@ pub fn open_differences(statement: Statement, dates: GrantDates) -> List<Run<Dif
       if line.difference() == 0 { continue }
       clue =
         clue_from_mirrors(statement, sheet, grant) else clue_from_rows(sheet, grant, line, dates)
-      difference = Difference { grant, promised: line.promised, charged: line.corrected(), clue }
+      difference = Difference {
+        grant,
+        promised: line.promised,
+        charged: line.corrected(),
+        is_corrected: line.moved != 0,
+        clue,
+      }
+
       add_month(edit runs, difference, sheet.month)
     }
   }

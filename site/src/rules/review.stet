@@ -23,3 +23,11 @@ pub fn Review.new(aligned: Aligned, dates: GrantDates, decisions: Decisions) -> 
     decisions.accepted.filter(it => not (statements.get(it.person)?.accepted.has(it) else false))
   Review { period: aligned.period, statements, rows, lapsed }
 }
+
+pub fn Review.accepted(self) -> List<Correction> {
+  @statements.values().flat_map(statement => statement.accepted)
+}
+
+pub fn Review.proposed_count(self) -> Int {
+  @statements.values().sum(statement => statement.proposed.size)
+}

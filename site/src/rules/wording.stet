@@ -50,8 +50,9 @@ pub fn obstacle(grant: Str, period: Period, dates: GrantDates) -> Text {
 }
 
 pub fn difference(run: Run<Difference>) -> Text {
-  Difference { grant, promised, charged, .. } = run.what
-  figures = "{percent(promised)} promised, {percent(charged)} charged"
+  Difference { grant, promised, charged, is_corrected, .. } = run.what
+  when = if is_corrected { " once corrected" } else { "" }
+  figures = "{percent(promised)} promised, {percent(charged)} charged{when}"
   "{grant} is {over_or_under(charged - promised)} {during(run.period)}: {figures}."
 }
 

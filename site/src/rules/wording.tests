@@ -31,7 +31,7 @@ test "the evidence gives a remainder, a split or a tie" {
 test "what a near match leaves is folded too" {
   dates = running("Reef")
   expect left_open(all_accepted(promised, "Ann, Kelp, Oct–Nov 2026, 19", dates), dates) == [
-    "Reef is 1 point under in each month from October to November 2026: 20% promised, 19% charged.",
+    "Reef is 1 point under in each month from October to November 2026: 20% promised, 19% charged once corrected.",
     "This is what remains after a near match.",
   ]
 }

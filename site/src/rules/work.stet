@@ -1,6 +1,7 @@
 import json { Json }
 import ./decisions { Decisions }
 import ./grant_dates { GrantDates }
+import ./memo { Address }
 import ./pasted { Side }
 
 // All that has been pasted, entered or decided. Everything else is worked out from this.
@@ -9,6 +10,7 @@ pub data Work {
   charged: Text = "",
   dates: GrantDates = GrantDates(),
   decisions: Decisions = Decisions(),
+  address: Address = Address {},
 }
 
 pub Work is Json

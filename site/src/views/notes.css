@@ -5,17 +5,6 @@ li + li { margin-top: 0.75rem; padding-top: 0.75rem; border-top: var(--hairline)
 li > :is(button, .dates) { grid-area: 1 / 2; min-width: 4.5rem; }
 li > :is(p, small) { grid-column: 1 / -1; line-height: 1.35; }
 
-h3 {
-  display: flex;
-  align-items: center;
-  gap: 0.35rem;
-  min-height: 1.75rem;
-  font-size: 0.72rem;
-  font-weight: 700;
-  letter-spacing: 0.09em;
-  text-transform: uppercase;
-}
-
+h3 { display: flex; align-items: center; gap: 0.35rem; min-height: 1.75rem; }
 .accepted h3 { font-weight: 400; }
-small { color: var(--muted-foreground); font-size: 0.875rem; }
 .in-order { min-height: 1.75rem; color: var(--muted-foreground); font-style: italic; }

@@ -3,7 +3,6 @@
 .tally button { display: grid; justify-items: center; width: auto; min-width: 2.5rem; }
 .tally button:hover small { color: inherit; text-decoration: underline; }
 .tally b { font-size: 1.75rem; font-weight: 400; line-height: 1.2; }
-.tally small { color: var(--muted-foreground); font-size: 0.875rem; }
 
 .is-corrected { font-style: italic; }
 .is-open, .is-unreadable { font-weight: 700; }

@@ -1,0 +1,85 @@
+import test_tabs { css, open_tab }
+import ../helpers { amara, chen, dalia, elias_reefs, elias_soil, open_with }
+
+with test_tabs
+
+test "the copied memo has the accepted corrections, with all that's unexplained beneath" {
+  tab = open_tab("/")
+  for correction in [dalia, amara, elias_reefs, chen, elias_soil] {
+    tab.click("Accept: {correction}")
+  }
+
+  tab.click("Undo: {elias_soil}")
+  tab.click("Memo")
+  tab.type("To", "Payroll Office")
+  tab.type("From", "R. Ames")
+  tab.click("Copy the memo")
+  expect tab.is_visible("The memo is copied.")
+  expect tab.copied() == """
+    MEMORANDUM
+
+    To: Payroll Office
+    From: R. Ames
+    Date: March 1, 2027
+    Subject: Salary charges for October to December 2026
+
+    Payroll’s charges were compared with the effort promised to each grant. No correction changes a person’s total for a month, or moves a charge onto a grant outside its dates.
+
+    CORRECTIONS TO MAKE
+
+    1. {amara}
+       NSF Coral Reefs was 20 points over and NOAA Tide Gauges was 20 points under.
+
+    2. {chen}
+       DOE Solar Films was 25 points over and Quill Fellowship was 25 points under.
+
+    3. {dalia}
+       NIH Memory Trial was 16 points over and NIH Sleep Study was 15 points under. This leaves NIH Memory Trial 1 point over.
+
+    4. {elias_reefs}
+       Department funds was 100 points over and NSF Coral Reefs was 60 points under. It’s one part of a split that adds up exactly.
+
+    UNEXPLAINED DIFFERENCES
+
+    - Chen Wei: DOE Solar Films is 25 points over in December 2026: 75% promised, 100% charged.
+      It mirrors another difference. The charge can’t move onto Quill Fellowship, whose last day is November 30, 2026.
+
+    - Chen Wei: Quill Fellowship is 25 points under in December 2026: 25% promised, 0% charged.
+      It mirrors another difference. The charge can’t move onto Quill Fellowship, whose last day is November 30, 2026.
+
+    - Dalia Haddad: NIH Memory Trial is 1 point over in each month from November to December 2026: 25% promised, 26% charged once corrected.
+      This is what remains after a near match.
+
+    - Elias Lindqvist: USDA Soil Carbon is 40 points under in October 2026: 40% promised, 0% charged.
+      A correction was proposed, and has not been accepted.
+
+    - Elias Lindqvist: Department funds is 40 points over in October 2026: 0% promised, 40% charged once corrected.
+      A correction was proposed, and has not been accepted.
+
+    - Farah Mahmood: DOE Solar Films is 15 points over in November 2026: 15% promised, 30% charged.
+      The charge adds up several payroll rows, so one may be a repeat.
+
+    - Farah Mahmood: DOE Solar Films is 15 points under in December 2026: 15% promised, 0% charged.
+      No payroll row was read for this name in that time.
+
+    ROWS NOT COMPARED
+
+    - Charged list, line 26.
+      “#REF!” isn’t a percentage. The row reads: "Mahmood, Farah", DOE Solar Films, 2026-12, #REF!
+
+    39 rows in all: 17 matched, 10 corrected, 11 open, 1 unreadable.
+
+    """
+  expect tab.texts(css("article ol p")) == [amara, chen, dalia, elias_reefs]
+  expect tab.count(css("article ul li")) == 8 and tab.is_visible("1 correction")
+}
+
+test "a memo for lists that agree says so" {
+  tab = open_with("Ann, Reef, Oct 2026, 20", "Ann, Reef, Oct 2026, 20")
+  tab.click("Memo")
+  expect tab.texts(css("article section"))
+    == ["Corrections to make None.", "Unexplained differences None."]
+  expect tab.texts(css("article dt")) == ["Date", "Subject"]
+  tab.click("Download")
+  expect tab.downloads().size == 1
+}
