@@ -12,7 +12,7 @@ import ./views/rows { Rows, Tally }
 
 view Page() {
   <main>
-    <header class="masthead">
+    <header class="masthead" id="masthead">
       <hgroup>
         <h1>"Promised Effort, Charged Salary"</h1>
         <p>"Finds salary that landed on the wrong grant."</p>

@@ -39,3 +39,10 @@ pub fn set_address(changed: Address) { @saved.change(work => work.address = chan
 pub fn accept(correction: Correction) { @saved.change(work => work.decisions.accept(correction)) }
 
 pub fn undo(correction: Correction) { @saved.change(work => work.decisions.undo(correction)) }
+
+pub fn forget_lapsed() {
+  lapsed = copy @review.lapsed
+  @saved.change(work => {
+    for correction in lapsed { work.decisions.undo(correction) }
+  })
+}

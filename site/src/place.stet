@@ -12,7 +12,10 @@ pub table Part | label: Str {
 
 pub var part = Part.ledger
 
-pub fn go_to(chosen: Part) { @part = chosen }
+pub fn go_to(chosen: Part) {
+  @part = chosen
+  Window.scroll_into_view("masthead")
+}
 
 // Puts the caret at the end of a pasted line.
 pub fn go_to_line(side: Side, number: Int) {

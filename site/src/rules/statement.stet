@@ -1,5 +1,6 @@
 // Works out where one person stands. It always starts again from what was pasted, so the order in
 // which corrections were accepted and undone can't matter.
+import text_search
 import ./align { Account }
 import ./correction { Correction, corrected, find_corrections }
 import ./decisions { Decisions }
@@ -19,6 +20,11 @@ pub data Statement {
 
 pub fn Statement.is_as_promised(self) -> Bool {
   @sheets.all(sheet => sheet.lines.all((_, line) => line.charged == line.promised))
+}
+
+pub fn Statement.mentions(self, words: Str) -> Bool {
+  text_search.contains(@person, words)
+    or @sheets.any(sheet => sheet.lines.any((grant, _) => text_search.contains(grant, words)))
 }
 
 pub fn reconcile(account: Account, dates: GrantDates, decisions: Decisions) -> Statement {

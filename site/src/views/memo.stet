@@ -4,12 +4,14 @@ import widgets/toasts
 import ../desk
 import ../place
 import ../rules/memo { Address, Item, Memo, write_memo }
+import ./cautions { LapsedCaution }
 
 pub view MemoDesk() {
   var today = locale.local_date(Clock.now())
   live memo = write_memo(desk.review, desk.dates, desk.address, @today)
   live waiting = desk.review.proposed_count() - desk.review.accepted().size
 
+  <LapsedCaution/>
   <div class="desk">
     <aside>
       <label>

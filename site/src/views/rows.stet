@@ -8,6 +8,8 @@ import ../rules/share { figure }
 
 var query = Query {}
 
+pub fn show_status(status: Status) { show_rows(Query {}.with_filter("status", status.name, true)) }
+
 fn show_rows(wanted: Query) {
   @query = wanted
   place.go_to(:rows)
@@ -30,7 +32,7 @@ pub view Tally() {
       <Count
         count={count_with(desk.review.rows, status)}
         label={status.name}
-        on.click={show_rows(Query {}.with_filter("status", status.name, true))}
+        on.click={show_status(status)}
       />
     }
   </div>

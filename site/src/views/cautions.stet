@@ -1,0 +1,32 @@
+// What someone should know before trusting the ledger or the memo.
+import ../desk
+import ../rules/accounting { count_with }
+import ../rules/wording
+import ./rows { show_status }
+
+pub view UnreadableCaution() {
+  live count = count_with(desk.review.rows, :unreadable)
+
+  if @count > 0 {
+    " The figures leave out "
+    <button class="link" on.click={show_status(:unreadable)}>
+      {@count.with_noun("unreadable row", "unreadable rows")}
+    </button>
+    "."
+  }
+}
+
+pub view LapsedCaution() {
+  live lapsed = desk.review.lapsed
+
+  if not @lapsed.is_empty() {
+    <details class="lapsed">
+      <summary>
+        "A change to the lists or dates has taken {@lapsed.size.with_noun("accepted correction", "accepted corrections")} out of the memo."
+      </summary>
+      for i, correction in @lapsed key i { <p><s>{wording.instruction(correction)}</s></p> }
+      <p>"Each one stands again if the change is put back."</p>
+      <button class="small outlined" on.click={desk.forget_lapsed()}>"Forget these"</button>
+    </details>
+  }
+}
