@@ -1,8 +1,21 @@
 // What someone should know before trusting the ledger or the memo.
 import ../desk
+import ../place
 import ../rules/accounting { count_with }
 import ../rules/wording
 import ./rows { show_status }
+
+pub view StoppedCaution() {
+  live count = desk.review.statements.values().sum(statement => statement.forbidden.size)
+
+  if @count > 0 {
+    " "
+    <button class="link" on.click={place.go_to(:grants)}>
+      "Dates stop {@count.with_commas()}"
+    </button>
+    " from being proposed."
+  }
+}
 
 pub view UnreadableCaution() {
   live count = count_with(desk.review.rows, :unreadable)

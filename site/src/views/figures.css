@@ -18,7 +18,7 @@ th[scope="row"] { padding-left: 0; text-align: left; white-space: normal; overfl
 th[scope="col"] { width: 4.1rem; padding-top: 0; color: var(--muted-foreground); font-size: 0.8rem; }
 th.month { padding-bottom: 0; font-style: italic; text-align: center; }
 
-.difference { position: relative; padding-right: 1.9rem; }
+.difference { position: relative; padding-inline: 0.6rem 1.9rem; }
 th.difference { width: 4.9rem; }
 .lit { background: var(--secondary); }
 

@@ -19,8 +19,11 @@ test "nothing is proposed onto a grant until it has dates, even if a sample had 
   tab = open_with("Ann, NSF Coral Reefs, Oct 2026, 20", "Ann, Kelp, Oct 2026, 20")
   expect notes(tab, "Ann")[2]
     == "Nothing can move onto NSF Coral Reefs until its dates are entered."
+  expect notes(tab, "Ann")[0] == "Needs dates"
+  tab.click("Dates stop 1")
   tab.click("Enter dates of NSF Coral Reefs")
   enter_dates(tab, "2026-10-01", "2026-10-31")
+  tab.click("Ledger")
   expect tab.is_visible(
     "Accept: Move 20% of Ann’s salary from Kelp to NSF Coral Reefs in October 2026."
   )

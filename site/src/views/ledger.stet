@@ -4,7 +4,7 @@ import ../place
 import ../rules/correction { Correction }
 import ../rules/review { Review }
 import ../rules/statement { Statement }
-import ./cautions { LapsedCaution, UnreadableCaution }
+import ./cautions { LapsedCaution, StoppedCaution, UnreadableCaution }
 import ./figures { Figures }
 import ./notes { Notes }
 
@@ -58,7 +58,7 @@ view People() {
   }
 
   <div class="toolbar" id="people">
-    <p><span role="status">{progress(desk.review)}</span><UnreadableCaution/></p>
+    <p><span role="status">{progress(desk.review)}</span><StoppedCaution/><UnreadableCaution/></p>
     <label>
       <input type="checkbox" checked={edit @only_differences} on.change={@wanted_page = 1}/>
       "Only people with differences"

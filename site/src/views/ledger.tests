@@ -6,8 +6,9 @@ with test_tabs
 test "the ledger counts what's accepted, and owns up to what it left out" {
   tab = open_tab("/")
   tab.click("Accept: {amara}")
-  expect tab.texts(css(".toolbar p"))
-    == ["1 of 5 corrections accepted. The figures leave out 1 unreadable row."]
+  expect tab.texts(css(".toolbar p")) == [
+    "1 of 5 corrections accepted. Dates stop 1 from being proposed. The figures leave out 1 unreadable row.",
+  ]
   tab.click("1 unreadable row")
   expect tab.count(css("tbody tr")) == 1 and tab.has_text(css("tbody"), "#REF!")
 }

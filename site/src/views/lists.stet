@@ -131,7 +131,7 @@ view Guide() {
     <div>
       <dt>"Columns"</dt>
       <dd>
-        "Person, grant, month and percent. Under a heading row that names them, they can come in any order, among others."
+        "Person, grant, month and percent. Under a heading row that names them, they can come in any order, among others. Tab types a tab, so press Escape first to leave a list."
       </dd>
     </div>
     <div>

@@ -6,5 +6,6 @@ li > :is(button, .dates) { grid-area: 1 / 2; min-width: 4.5rem; }
 li > :is(p, small) { grid-column: 1 / -1; line-height: 1.35; }
 
 h3 { display: flex; align-items: center; gap: 0.35rem; min-height: 1.75rem; }
+.dates { text-decoration: underline; text-underline-offset: 0.2em; }
 .accepted h3 { font-weight: 400; }
 .in-order { min-height: 1.75rem; color: var(--muted-foreground); font-style: italic; }

@@ -69,8 +69,12 @@ view Proposal(correction: Correction, is_accepted: Bool, ...li) {
 }
 
 view Forbidden(correction: Correction) {
+  live needs_dates = desk.dates.term(correction.mirror.to) is none
+
   <li>
-    <h3>"Stopped by dates"</h3>
+    <h3>
+      if @needs_dates { "Needs dates" } else { "Stopped by dates" }
+    </h3>
     <p>{wording.forbidden_mirror(correction)}</p>
     <small>{wording.obstacle(correction.mirror.to, correction.period, desk.dates)}</small>
     <DatesButton class="dates" grant={correction.mirror.to}/>
