@@ -1,5 +1,7 @@
 import test_tabs { css, open_tab }
-import ./helpers { accepted, amara, chen, dalia, elias_reefs, elias_soil, figures, notes }
+import ./helpers {
+  accepted, amara, chen, dalia, elias_reefs, elias_soil, figures, notes, open_with,
+}
 
 with test_tabs
 
@@ -88,4 +90,40 @@ test "pointing at a correction highlights its differences" {
   tab = open_tab("/")
   tab.hover("Accept: {dalia}")
   expect tab.texts(css(".lit")) == ["−15", "−15", "+16", "+16"]
+}
+
+test "every part fits a phone, where the ledger has a table for each month" {
+  tab = open_tab("/")
+  tab.resize(390, 800)
+  expect tab.count(css("[aria-label='Amara Okafor'] table")) == 3
+  for part in Part.all {
+    tab.click(part.label)
+    expect not tab.overflows_horizontally(css("html"))
+  }
+}
+
+test "the page goes on working when the browser can't save" {
+  tab = open_tab("/")
+  tab.set_storage_full(true)
+  tab.click("Accept: {amara}")
+  expect accepted(tab) == [amara] and tab.has_text(css("[role=alert]"), "couldn't be saved")
+}
+
+test "five hundred people's rows are all accounted for" {
+  set_time_limit(2m)
+  promised = List.filled_by(1500, i => "Person {i / 3}, Grant {i % 3}, Oct–Dec 2026, 20")
+  charged =
+    List.filled_by(4500, i => "Person {i / 9}, Grant {i % 3}, 2026-1{i / 3 % 3}, {1 + i % 3}0")
+  tab = open_with(promised.join("\n"), charged.join("\n"))
+  tab.click("Memo")
+  expect tab.count(css("article li")) == 1000
+  expect tab.texts(css(".closing"))
+    == ["6,000 rows in all: 2,000 matched, 0 corrected, 4,000 open, 0 unreadable."]
+}
+
+test "no random steps make the page panic" {
+  set_time_limit(2m)
+  tab = open_tab("/")
+  tab.click(Part.all[each(0..Part.all.size)].label)
+  tab.run_random_steps(20)
 }

@@ -47,7 +47,7 @@ fn accounts_of(lines: [PastedLine], compared: Period) -> List<Account> {
     period = entry.period.overlap(compared) else continue
     edit sheets = people.get_or_insert(entry.person, Map())
     for month in period.months() {
-      edit sheet = sheets.get_or_insert(month, Sheet { person: entry.person, month })
+      edit sheet = sheets.get_or_insert(month, Sheet { month })
       post(edit sheet, line.side, entry)
     }
   }

@@ -1,10 +1,17 @@
 import ./share { figure }
 
 fn ledger(promised: Str, charged: Str) -> List<Text> {
-  sheets = align(promised, charged).accounts.flat_map(account => account.sheets)
-  sheets.flat_map(sheet => sheet.lines.map((grant, line) => {
-    "{sheet.person} {sheet.month} {grant} {figure(line.promised)}/{figure(line.charged)}"
-  }))
+  var lines = List<Text>()
+  for account in align(promised, charged).accounts {
+    for sheet in account.sheets {
+      for grant, line in sheet.lines {
+        figures = "{figure(line.promised)}/{figure(line.charged)}"
+        lines.push("{account.person} {sheet.month} {grant} {figures}")
+      }
+    }
+  }
+
+  lines
 }
 
 test "rows meet by person, month and grant, in whatever order they come" {
@@ -39,4 +46,18 @@ test "a long promise is compared from payroll's first month to its last, with an
     "Ann, Reef, Oct 2026, 20\nAnn, Reef, Dec 2026, 20",
   ) == ["Ann 2026-10 Reef 20/20", "Ann 2026-11 Reef 20/0", "Ann 2026-12 Reef 20/20"]
   expect ledger("Ann, Reef, Jul 2026 to Jun 2027, 20", "").is_empty()
+}
+
+type Choice = Int where 0 <= it <= 2
+type Percent = Int where 0 <= it <= 100
+data Charge { person: Choice, grant: Choice, month: Choice, percent: Percent }
+
+test "each figure is the plain sum of its rows" (charges: List<Charge>) {
+  text = charges.map(it => "P{it.person}, G{it.grant}, 2026-1{it.month}, {it.percent}").join("\n")
+  var sums = Map<Text, Int>()
+  for it in charges {
+    sums.get_or_insert("P{it.person} 2026-1{it.month} G{it.grant}", 0) += it.percent
+  }
+
+  expect ledger(text, text).sorted() == sums.map((place, sum) => "{place} {sum}/{sum}").sorted()
 }

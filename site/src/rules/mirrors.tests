@@ -4,7 +4,7 @@ import ./sheet { Line }
 
 // Grants A, B, C and so on are each promised 25%, and are over by these amounts.
 fn sheet_with(differences: [Share]) -> Sheet {
-  var sheet = Sheet { person: "Ann", month: months("Oct 2026").first }
+  var sheet = Sheet { month: months("Oct 2026").first }
   for i, difference in differences {
     sheet.lines["ABCDEF"[i..i + 1]] = Line { promised: 25, charged: 25 + difference }
   }

@@ -16,7 +16,7 @@ pub fn Line.corrected(self) -> Share { @charged + @moved }
 pub fn Line.difference(self) -> Share { @corrected() - @promised }
 
 // One person's month, with a line for each grant.
-pub data Sheet { person: Text, month: YearMonth, lines: Map<Text, Line> = Map() }
+pub data Sheet { month: YearMonth, lines: Map<Text, Line> = Map() }
 
 pub fn Sheet.total_promised(self) -> Share { @lines.values().sum(line => line.promised) }
 

@@ -41,7 +41,10 @@ pub fn reconcile(account: Account, dates: GrantDates, decisions: Decisions) -> S
 
   claim every i, sheet in result.sheets { rises_only_within(dates, account.sheets[i], sheet) }
 
-  // A proposal stands just when it has been accepted.
+  // What's proposed doesn't depend on any decision, and a proposal stands just when it has been
+  // accepted. So undoing one can't disturb another.
+  claim result.proposed
+    == find_corrections(account, dates).filter(correction => correction.is_allowed(dates))
   claim every correction: Correction {
     result.accepted.has(correction)
       == (result.proposed.has(correction) and decisions.accepted.has(correction))

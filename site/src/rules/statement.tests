@@ -1,4 +1,5 @@
 import ./align { align }
+import ./differences { open_differences }
 import ./helpers { running, term }
 
 // Few values are used, so that differences often mirror each other, exactly or nearly.
@@ -29,17 +30,21 @@ fn some_dates() -> GrantDates {
   dates
 }
 
-test "no choice of corrections pushes a grant past its promise or outside its dates" (
-  cells: [(Amount, Amount); 12],
-  choices: [Bool; 12],
-) {
-  account = account_with(cells)
+// This accepts forbidden corrections too, which have to have no effect.
+fn reconciled(account: Account, choices: [Bool]) -> Statement {
   var decisions = Decisions()
   for i, correction in find_corrections(account, some_dates()) {
     if choices[i] { decisions.accept(correction) }
   }
 
-  for sheet in reconcile(account, some_dates(), decisions).sheets {
+  reconcile(account, some_dates(), decisions)
+}
+
+test "no choice of corrections pushes a grant past its promise or outside its dates" (
+  cells: [(Amount, Amount); 12],
+  choices: [Bool; 12],
+) {
+  for sheet in reconciled(account_with(cells), choices).sheets {
     for grant, line in sheet.lines {
       expect min(line.promised, line.charged)
         <= line.corrected()
@@ -77,5 +82,20 @@ test "undoing a correction is the same as never accepting it" (cells: [(Amount, 
     statement = reconcile(account, some_dates(), undone)
     expect statement == reconcile(account, some_dates(), skipped)
     expect statement.proposed == proposed and statement.accepted.size == proposed.size - 1
+  }
+}
+
+test "each difference that remains is reported once, and nothing else is" (
+  cells: [(Amount, Amount); 12],
+  choices: [Bool; 12],
+) {
+  statement = reconciled(account_with(cells), choices)
+  reported = open_differences(statement, some_dates())
+  for sheet in statement.sheets {
+    for grant, line in sheet.lines {
+      runs = reported.filter(run => run.what.grant == grant and run.period.has(sheet.month))
+      expect runs.size == if line.difference() == 0 { 0 } else { 1 }
+      expect runs.sum(run => run.what.charged - run.what.promised) == line.difference()
+    }
   }
 }
