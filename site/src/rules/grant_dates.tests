@@ -15,3 +15,9 @@ test "a month that's one day outside the dates is refused" {
 }
 
 expect not GrantDates().allows("Reef", months("Oct 2026"))
+
+test "a charge is called outside a grant's dates only if its whole month is" {
+  dates = term("2026-10-31", "2026-12-01")
+  expect not dates.misses(months(each("Oct 2026", "Dec 2026")).first)
+  expect dates.misses(months(each("Sep 2026", "Jan 2027")).first)
+}

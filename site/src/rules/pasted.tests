@@ -61,3 +61,9 @@ test "any cells at all can be read without a panic" (cells: List<Text>) {
   text = cells.join(each(",", "\t"))
   expect readings(text).size == text.lines().size
 }
+
+test "one small share among others doesn't look like a fraction" {
+  small = "Ann, Reef, Oct 2026, 0.5"
+  expect looks_like_fractions(read_list(:charged, "{small}\nBo, Reef, Oct 2026, 1"))
+  expect not looks_like_fractions(read_list(:charged, "{small}\nBo, Reef, Oct 2026, 20"))
+}
