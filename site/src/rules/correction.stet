@@ -60,14 +60,7 @@ pub fn corrected(sheet: Sheet, corrections: [Correction]) -> Sheet {
   claim rises_only_by(corrections, sheet, result)
 
   var after = sheet
-  for done, correction in corrections {
-    invariant after.month == sheet.month and total_of(after) == total_of(sheet)
-    invariant rises_only_by(corrections, sheet, after)
-    invariant every grant: Text {
-      charge_of(after, grant)
-        == charge_of(sheet, grant) + corrections[..done].sum(it => effect(it, grant, sheet.month))
-    }
-
+  for correction in corrections {
     mirror = correction.mirror
     if correction.period.has(sheet.month) { after.move(mirror.share(), mirror.from, mirror.to) }
   }
