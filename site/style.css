@@ -22,7 +22,14 @@ h1, h2 { font-weight: 400; letter-spacing: 0; }
 h3 { font-size: 0.72rem; font-weight: 700; letter-spacing: 0.09em; text-transform: uppercase; }
 small { color: var(--muted-foreground); font-size: 0.875rem; }
 
-.masthead { display: flex; flex-wrap: wrap; align-items: end; justify-content: space-between; gap: 1rem 2rem; }
+.masthead {
+  display: flex;
+  flex-wrap: wrap;
+  align-items: end;
+  justify-content: space-between;
+  gap: 1rem 2rem;
+}
+
 .masthead h1 { font-size: clamp(1.6rem, 4vw, 2.25rem); line-height: 1.15; }
 .masthead hgroup p { margin-top: 0.25rem; font-size: 1.05rem; }
 

@@ -1,4 +1,12 @@
-.arrow { position: absolute; top: 0; bottom: -1px; left: calc(100% - 1.55rem); border: 0 dotted; border-right-width: 1px; }
+.arrow {
+  position: absolute;
+  top: 0;
+  bottom: -1px;
+  left: calc(100% - 1.55rem);
+  border: 0 dotted;
+  border-right-width: 1px;
+}
+
 .arrow-top { top: 50%; border-top-width: 1px; --tip: -0.5px; }
 .arrow-bottom { bottom: 50%; border-bottom-width: 1px; --tip: calc(100% + 0.5px); }
 .accepted { border-style: solid; }

@@ -15,7 +15,14 @@ tfoot tr { border-top: var(--rule); border-bottom: 3px double var(--foreground);
 tfoot th { font-style: italic; }
 
 th[scope="row"] { padding-left: 0; text-align: left; white-space: normal; overflow-wrap: anywhere; }
-th[scope="col"] { width: 4.1rem; padding-top: 0; color: var(--muted-foreground); font-size: 0.8rem; }
+
+th[scope="col"] {
+  width: 4.1rem;
+  padding-top: 0;
+  color: var(--muted-foreground);
+  font-size: 0.8rem;
+}
+
 th.month { padding-bottom: 0; font-style: italic; text-align: center; }
 
 .difference { position: relative; padding-inline: 0.6rem 1.9rem; }

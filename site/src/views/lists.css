@@ -8,7 +8,13 @@
 
 .side { display: block; min-width: 0; }
 
-header { display: flex; align-items: baseline; justify-content: space-between; margin-bottom: 0.5rem; }
+header {
+  display: flex;
+  align-items: baseline;
+  justify-content: space-between;
+  margin-bottom: 0.5rem;
+}
+
 h2 { font-size: 1.25rem; }
 
 .problems { display: grid; gap: 0.25rem; margin-top: 0.6rem; overflow-wrap: anywhere; }
