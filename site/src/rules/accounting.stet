@@ -14,6 +14,12 @@ pub fn account_for(lines: [PastedLine], statements: Map<Text, Statement>) -> Lis
     (row.status == :unreadable) == (row.line.reading is :unreadable(_))
   }
 
+  claim every row in result {
+    if row.line.reading is :entry(entry) {
+      row.status == status_of(ledger_lines(entry, statements))
+    }
+  }
+
   var rows = List<Row>()
   for line in lines {
     match line.reading {

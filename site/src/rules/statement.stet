@@ -50,6 +50,8 @@ pub fn reconcile(account: Account, dates: GrantDates, decisions: Decisions) -> S
       == (result.proposed.has(correction) and decisions.accepted.has(correction))
   }
 
+  claim result.sheets == account.sheets.map(sheet => corrected(sheet, result.accepted))
+
   found = find_corrections(account, dates)
   proposed = found.filter(correction => correction.is_allowed(dates))
   forbidden = found.filter(correction => not correction.is_allowed(dates))
