@@ -1,4 +1,4 @@
-.notes { margin: 0; padding: 0; list-style: none; overflow-wrap: anywhere; }
+.notes { max-width: 49rem; margin: 0; padding: 0; list-style: none; overflow-wrap: anywhere; }
 
 li { display: grid; grid-template-columns: 1fr auto; align-items: center; gap: 0.2rem 1rem; }
 li + li { margin-top: 0.75rem; padding-top: 0.75rem; border-top: var(--hairline); }
