@@ -39,3 +39,5 @@ pub fn notes(tab: BrowserTab, person: Str) -> List<Text> {
 }
 
 pub fn accepted(tab: BrowserTab) -> List<Text> { tab.texts(css("li.accepted p")) }
+
+pub fn tally(tab: BrowserTab) -> Text { tab.texts(css(".tally button")).join(", ") }

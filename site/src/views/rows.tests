@@ -1,9 +1,7 @@
-import test_tabs { BrowserTab, css, open_tab }
-import ../helpers { amara, chen, dalia, elias_reefs, elias_soil, open_with }
+import test_tabs { css, open_tab }
+import ../helpers { amara, chen, dalia, elias_reefs, elias_soil, open_with, tally }
 
 with test_tabs
-
-fn tally(tab: BrowserTab) -> Text { tab.texts(css(".tally button")).join(", ") }
 
 test "the tally follows each acceptance and undo" {
   tab = open_tab("/")
