@@ -1,6 +1,7 @@
 // Splits a pasted line into cells, and works out which column holds what.
 import csv
 import unicode
+import ./pasted { Side }
 
 // Where each part of a row is. `last_month` is for a list that has start and end columns.
 pub data Columns {
@@ -58,4 +59,12 @@ fn find_column(cells: [Text], headings: [Text]) -> Int? {
 fn is_heading(cell: Str, heading: Str) -> Bool {
   bare = cell.strip_suffix("(%)") else cell.strip_suffix("%") else cell.strip_prefix("%") else cell
   cell == heading or bare.trim().equals_no_case_ascii(heading)
+}
+
+// For claims. It's kept apart from the lists above, so that a slip in those can't change it.
+pub spec fn is_for_other_list(title: Str, side: Side) -> Bool {
+  match side {
+    :promised => is_heading(title, "charged")
+    :charged => is_heading(title, "promised") or is_heading(title, "committed")
+  }
 }

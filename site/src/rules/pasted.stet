@@ -1,5 +1,5 @@
 // Reads a pasted list, without losing any of its lines.
-import ./columns { Columns, split_cells }
+import ./columns { Columns, is_for_other_list, split_cells }
 import ./period { Period }
 import ./read_period { read_period }
 import ./share { Share, read_share }
@@ -38,6 +38,13 @@ pub fn read_list(side: Side, text: Str) -> List<PastedLine> {
       and (line.reading is :blank) == line.text.is_blank()
   }
 
+  // No figure comes from a column that the nearest heading above it gives to the other list.
+  claim every i, line in result {
+    if line.reading is :entry(entry) and last_heading(result[..i]) is some(heading) {
+      is_own_figure(entry.share, side, line.text, heading)
+    }
+  }
+
   var lines = List<PastedLine>(), columns = Columns {}
   for i, line in text.lines() {
     reading = if line.is_blank() { Reading.blank } else { read_line(side, line, edit columns) }
@@ -45,6 +52,18 @@ pub fn read_list(side: Side, text: Str) -> List<PastedLine> {
   }
 
   lines
+}
+
+spec fn last_heading(lines: [PastedLine]) -> Text? {
+  lines.last_where(line => line.reading is :heading)?.text
+}
+
+// Whether the row has this share in a column that isn't headed for the other list.
+spec fn is_own_figure(share: Share, side: Side, row: Str, heading: Str) -> Bool {
+  (some(cells), some(titles)) = (split_cells(row), split_cells(heading)) else return false
+  any column in 0..min(cells.size, titles.size) {
+    read_share(cells[column]) == share and not is_for_other_list(titles[column], side)
+  }
 }
 
 // A heading sets the columns for the lines below it.

@@ -1,3 +1,5 @@
+import random
+
 fn readings(text: Str, side: Side = :charged) -> List<Text> {
   read_list(side, text).map(line => match line.reading {
     :blank => "blank"
@@ -33,6 +35,54 @@ test "a heading sets the order of the columns below it, and extra ones are passe
     "heading",
     "Cy|Tide|July 2026 to June 2027|30.00",
   ]
+}
+
+// A list takes the column with its lowest rank, and never one that it doesn't rank.
+table Title | word: Str   | promised_rank: Int? | charged_rank: Int? {
+  promised  | "Promised"  | 1                   | none
+  committed | "Committed" | 2                   | none
+  charged   | "Charged"   | none                | 1
+  percent   | "Percent"   | 3                   | 2
+  sign      | "%"         | 4                   | 3
+  share     | "Share"     | 5                   | 4
+  effort    | "Effort"    | 6                   | 5
+}
+
+fn Title.rank(self, side: Side) -> Int? {
+  if side == :promised { @promised_rank } else { @charged_rank }
+}
+
+fn Title.spellings(self) -> List<Text> {
+  if self == :sign { return ["%"] }
+  [@word, "{@word.upper_ascii()} %", "{@word.lower_ascii()} (%)", "% {@word}", "{@word}%"]
+}
+
+// A heading and one row, shuffled. Each percent column has its title's number as its figure.
+fn drawn_columns(titles: [Title], edit rng: random.Rng) -> List<(Text, Text)> {
+  var columns: List<(Text, Text)> = [("Person", "Ann"), ("Grant", "Reef"), ("Month", "Oct 2026")]
+  for title in titles {
+    spellings = title.spellings()
+    columns.push((spellings[rng.below(spellings.size)], "{Int(title)}"))
+  }
+
+  rng.shuffle(edit columns)
+  columns
+}
+
+test "of any set of percent columns, a list takes its first choice or none" (seed: u32) {
+  var rng = random.new(seed), text = "", expected = List<Text>()
+  side = each(Side.promised, Side.charged)
+  for set in 1..1 << Title.all.size {
+    titles = Title.all.filter(title => (set >> Int(title)) & 1 == 1)
+    columns = drawn_columns(titles, edit rng)
+    text += "{columns.map(it => it.0).join(", ")}\n{columns.map(it => it.1).join(", ")}\n"
+    choice = titles.filter_map(title => (try title.rank(side), Int(title))).min()
+    expected += ["heading", choice.map(it => "Ann|Reef|October 2026|{it.1}.00") else "other list"]
+  }
+
+  found =
+    readings(text, side).map(it => if it.ends_with("other list.") { "other list" } else { it })
+  for i, line in text.lines() { expect (line, found[i]) == (line, expected[i]) }
 }
 
 test "an unreadable row says why" {
