@@ -3,13 +3,16 @@ import csv
 import unicode
 import ./pasted { Side }
 
+// A list has no column to read if its only percent columns are headed for the other list.
+pub type ShareColumn = at(Int) | for_other_list(heading: Text)
+
 // Where each part of a row is. `last_month` is for a list that has start and end columns.
 pub data Columns {
   person: Int = 0,
   grant: Int = 1,
   month: Int = 2,
   last_month: Int? = none,
-  share: Int = 3,
+  share: ShareColumn = :at(3),
   count: Int = 4,
 }
 
@@ -20,9 +23,10 @@ const month_headings: List<Text> = ["month", "months", "period", "pay period", "
 const start_headings: List<Text> = ["from", "start", "start date", "first month"]
 const end_headings: List<Text> = ["to", "end", "end date", "last month"]
 
-const share_headings: List<Text> = [
-  "percent", "%", "share", "effort", "promised", "committed", "charged",
-]
+table share_headings(side: Side) -> List<Text> {
+  :promised => ["promised", "committed", "percent", "%", "share", "effort"]
+  :charged  => ["charged", "percent", "%", "share", "effort"]
+}
 
 const leniency = csv.Leniency { quotes: :allow_bare, trim_around_quotes: true }
 
@@ -35,19 +39,32 @@ pub fn split_cells(line: Str) -> List<Text>? {
 }
 
 // Returns none unless the cells name every column that's needed.
-pub fn Columns.from_heading(cells: [Text]) -> Columns? {
+pub fn Columns.from_heading(cells: [Text], side: Side) -> Columns? {
+  claim if result?.share is some(:at(column)) {
+    cells.get(column) is some(title) and not is_for_other_list(title, side)
+  }
+
   month = find_column(cells, month_headings)
   Columns {
     person: try find_column(cells, person_headings),
     grant: try find_column(cells, grant_headings),
     month: month else try find_column(cells, start_headings),
     last_month: if month is none { try find_column(cells, end_headings) } else { none },
-    share: try find_column(cells, share_headings),
+    share: try find_share_column(cells, side),
     count: cells.size,
   }
 }
 
+fn find_share_column(cells: [Text], side: Side) -> ShareColumn? {
+  if find_column(cells, share_headings(side)) is some(column) { return :at(column) }
+  :for_other_list(cells[try find_column(cells, share_headings(side.other()))])
+}
+
 fn find_column(cells: [Text], headings: [Text]) -> Int? {
+  claim if result is some(column) {
+    cells.get(column) is some(cell) and any heading in headings { is_heading(cell, heading) }
+  }
+
   for heading in headings {
     if cells.find_where(cell => is_heading(cell, heading)) is some(column) { return column }
   }

@@ -12,6 +12,10 @@ pub table Side | label: Str {
   charged      | "Charged"
 }
 
+pub fn Side.other(self) -> Side {
+  if self == :promised { :charged } else { :promised }
+}
+
 // What a row says. The share is for each month of the period.
 pub data Entry { person: Text, grant: Text, period: Period, share: Share }
 
@@ -47,6 +51,8 @@ pub fn read_list(side: Side, text: Str) -> List<PastedLine> {
 
   var lines = List<PastedLine>(), columns = Columns {}
   for i, line in text.lines() {
+    invariant if last_heading(lines) is some(heading) { reads_own_column(columns, side, heading) }
+
     reading = if line.is_blank() { Reading.blank } else { read_line(side, line, edit columns) }
     lines.push(PastedLine { side, number: i + 1, text: line, reading })
   }
@@ -66,20 +72,55 @@ spec fn is_own_figure(share: Share, side: Side, row: Str, heading: Str) -> Bool 
   }
 }
 
+spec fn cell_at(line: Str, column: Int) -> Text? { split_cells(line)?.get(column) }
+
+spec fn reads_own_column(columns: Columns, side: Side, heading: Str) -> Bool {
+  if columns.share is :at(column) {
+    cell_at(heading, column) is some(title) and not is_for_other_list(title, side)
+  } else {
+    true
+  }
+}
+
 // A heading sets the columns for the lines below it.
 fn read_line(side: Side, line: Str, edit columns: Columns) -> Reading {
   claim result is not :blank
+  claim if result is :heading {
+    reads_own_column(columns, side, line)
+  } else {
+    identical(columns, old columns)
+  }
 
-  cells = split_cells(line) else return :unreadable("Its quotation marks don’t pair up.")
-  if Columns.from_heading(cells) is some(named) {
+  claim if result is :entry(entry) {
+    columns.share is :at(column)
+      and cell_at(line, column) is some(cell)
+      and read_share(cell) == entry.share
+  }
+
+  split = split_cells(line)
+  if split is some(cells) and Columns.from_heading(cells, side) is some(named) {
     columns = named
     return :heading
   }
 
-  :entry(read_entry(side, cells, columns) catch failure { return :unreadable(failure.why) })
+  match columns.share {
+    :for_other_list(heading) => :unreadable(
+      "Its percent column is headed “{heading}”, so the rows under that heading may belong in the other list."
+    )
+    :at(column) => {
+      cells = split else return :unreadable("Its quotation marks don’t pair up.")
+      :entry(read_entry(side, cells, columns, column) catch failure {
+        return :unreadable(failure.why)
+      })
+    }
+  }
 }
 
-fn read_entry(side: Side, cells: [Text], columns: Columns) -> Entry {
+fn read_entry(side: Side, cells: [Text], columns: Columns, share_column: Int) -> Entry {
+  claim if succeeds {
+    cells.get(share_column) is some(cell) and read_share(cell) == result.share
+  }
+
   if cells.size < columns.count or cells[columns.count..].any(cell => cell != "") {
     fail Unreadable {
       why: "It has {cells.size.with_noun("column", "columns")}, not {columns.count}.",
@@ -93,7 +134,7 @@ fn read_entry(side: Side, cells: [Text], columns: Columns) -> Entry {
     person,
     grant,
     period: period_in(cells, columns),
-    share: share_in(cells[columns.share], side),
+    share: share_in(cells[share_column], side),
   }
 }
 

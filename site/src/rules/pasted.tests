@@ -85,6 +85,23 @@ test "of any set of percent columns, a list takes its first choice or none" (see
   for i, line in text.lines() { expect (line, found[i]) == (line, expected[i]) }
 }
 
+fn misplaced(heading: Str) -> Text {
+  "Its percent column is headed “{heading}”, so the rows under that heading may belong in the other list."
+}
+
+test "every row under the other list's heading says so, whatever else is wrong with it" {
+  row = each("Ann, Reef, Oct 2026, 10", "Ann, Reef, Q4,", "Total", "\"Ann, Reef, Oct 2026, 10")
+  expect readings("Person, Grant, Month, COMMITTED %\n\n{row}")
+    == ["heading", "blank", misplaced("COMMITTED %")]
+}
+
+test "another percent column neither spoils a row nor stands in for a bad cell" {
+  heading = "Person, Grant, Month, Percent, Charged"
+  bad = each("", "n/a")
+  expect readings("{heading}\nAnn, Reef, Oct 2026, {bad}, 10")[1] == "Ann|Reef|October 2026|10.00"
+  expect readings("{heading}\nAnn, Reef, Oct 2026, 10, {bad}")[1] == "“{bad}” isn’t a percentage."
+}
+
 test "an unreadable row says why" {
   expect readings("Payroll export") == ["It has 1 column, not 4."]
   expect readings("Ann, Reef, Oct 2026, 12,5") == ["It has 5 columns, not 4."]

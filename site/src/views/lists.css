@@ -21,7 +21,7 @@ h2 { font-size: 1.25rem; }
 
 .guide {
   display: grid;
-  grid-template-columns: repeat(auto-fit, minmax(14rem, 1fr));
+  grid-template-columns: repeat(auto-fit, minmax(12rem, 1fr));
   gap: 1rem 2.5rem;
   margin-top: 2rem;
   padding-top: 1rem;

@@ -135,6 +135,12 @@ view Guide() {
       </dd>
     </div>
     <div>
+      <dt>"Percent headings"</dt>
+      <dd>
+        "The promised list takes Promised, then Committed, and payroll’s takes Charged. Failing those, each takes Percent, %, Share or Effort, in that order, and never the other list’s column."
+      </dd>
+    </div>
+    <div>
       <dt>"Months"</dt>
       <dd>
         "Oct 2026, 2026-10 or 10/31/2026, or a range such as Oct–Dec 2026. Promises are compared from payroll’s first month to its last."

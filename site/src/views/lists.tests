@@ -172,3 +172,9 @@ test "a heading for the other list lasts until the next heading" {
     "Line 2: Its percent column is headed “Committed”, so the rows under that heading may belong in the other list.",
   ]
 }
+
+test "the guide says which percent column each list takes" {
+  tab = open_tab("/")
+  tab.click("Lists")
+  expect tab.has_text(css(".guide"), "takes Promised, then Committed, and payroll’s takes Charged.")
+}
