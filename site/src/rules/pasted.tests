@@ -102,6 +102,11 @@ test "another percent column neither spoils a row nor stands in for a bad cell" 
   expect readings("{heading}\nAnn, Reef, Oct 2026, 10, {bad}")[1] == "“{bad}” isn’t a percentage."
 }
 
+test "a no-break space may come between a heading and its percent sign" {
+  expect readings("Person, Grant, Month, Effort, Charged\u{a0}%\nAnn, Reef, Oct 2026, 20, 40")
+    == ["heading", "Ann|Reef|October 2026|40.00"]
+}
+
 test "an unreadable row says why" {
   expect readings("Payroll export") == ["It has 1 column, not 4."]
   expect readings("Ann, Reef, Oct 2026, 12,5") == ["It has 5 columns, not 4."]
