@@ -107,6 +107,11 @@ test "a no-break space may come between a heading and its percent sign" {
     == ["heading", "Ann|Reef|October 2026|40.00"]
 }
 
+test "a heading with a word that isn't known still keeps out the other list's figures" {
+  expect readings("Staff, Grant, Month, Promised\nAnn, Reef, Oct 2026, 20")[1]
+    == misplaced("Promised")
+}
+
 test "an unreadable row says why" {
   expect readings("Payroll export") == ["It has 1 column, not 4."]
   expect readings("Ann, Reef, Oct 2026, 12,5") == ["It has 5 columns, not 4."]
