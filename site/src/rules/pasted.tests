@@ -112,6 +112,22 @@ test "a heading with a word that isn't known still keeps out the other list's fi
     == misplaced("Promised")
 }
 
+test "whatever the other columns are called, only the other list's title stops a figure" {
+  (side, title) = (each(Side.promised, Side.charged), Title.all[each(0..Title.all.size)])
+  names = "{each("Person", "Staff")}, {each("Grant", "Sponsor")}, {each("Month", "When")}"
+  text = each(
+    "{names}, {title.word}\nAnn, Reef, Oct 2026, 20",
+    "%, Person, Grant, Month\n{title.word}, {names}\n20, Ann, Reef, Oct 2026",
+  )
+  expect readings(text, side).last()
+    == if title.rank(side) is none { misplaced(title.word) } else { "Ann|Reef|October 2026|20.00" }
+}
+
+test "a dated row with the other list's title for a figure spoils only itself" {
+  expect readings("Ann, Reef, Oct 2026, committed\nBo, Reef, Oct 2026, 5")
+    == ["“committed” isn’t a percentage.", "Bo|Reef|October 2026|5.00"]
+}
+
 test "an unreadable row says why" {
   expect readings("Payroll export") == ["It has 1 column, not 4."]
   expect readings("Ann, Reef, Oct 2026, 12,5") == ["It has 5 columns, not 4."]
