@@ -16,6 +16,7 @@ It opens on a made-up quarter. For your own, choose **Paste your own**.
 
 - Under a heading row, each list reads one **percent column**. The promised list takes the first that it has of Promised, Committed, Percent, %, Share and Effort. Payroll's takes the first of Charged, Percent, %, Share and Effort. Capitals, a percent sign beside the heading and the order of the columns don't matter. The other percent columns are ignored, and a row whose chosen cell is empty or bad is unreadable.
 - If a heading's only percent columns belong to the other list, each row under it is unreadable, until the next heading. The reason names the column, and says that the rows may belong in the other list.
+- A heading row has to name the person, grant, month and percent in words that the page knows. One that doesn't, such as `Staff, Grant, Month, Charged`, is an unreadable row, and the columns stay where they were. But if it has the other list's heading over the percent column, the rows under it are unreadable too, until the next heading.
 - An **exact mirror** is one grant over and another under by the same amount. A **split** is one difference that equals all those left on the other side. A **near match** is two that are within 2 points, with the larger less than twice the smaller. It moves the smaller, and leaves the rest open. They're tried in that order, and a tie is flagged.
 - A share is for a whole month, so a grant can't take a month in which it starts late or ends early. A grant with no dates takes nothing. Dates only limit corrections: a charge that equals its promise is matched, even after its grant has ended.
 - Promises are compared from payroll's first month to its last. One that lies wholly outside those is open, and is listed in the memo.
@@ -31,7 +32,7 @@ The rules are in site/src/rules. The proofs cover calls that return, and don't r
 | A correction never changes a person's total for the month. | Whichever corrections are accepted, each month's total is what it was before them (statement.stet). | Adding up the pasted rows into those months. |
 | It never moves a charge onto a grant outside its dates. | A correction is proposed, and a grant's charge goes up, only if the grant has dates and every day of the month is within them (statement.stet, grant_dates.stet). | Entering the dates, and finding them by the grant's name. That a month within the dates is allowed. |
 | Every pasted row is matched, corrected, open or unreadable. | Reading a list keeps every line. Each that isn't blank or a heading gets one status, and the four counts add up. A row is matched or corrected only if ledger lines were found for it, and none still differs (pasted.stet, accounting.stet). | Reading cells, recognizing headings, matching names, and finding a row's ledger lines. |
-| A list never takes a figure from a column that's headed for the other list. | Under a heading row, each figure that's read is in a cell of its row that isn't headed Charged, in the promised list, or Promised or Committed, in payroll's (pasted.stet). | Splitting a line into cells, and recognizing a heading row and its spellings. That a list reads its first choice of column, and the reason that's given when it has none. |
+| A list never takes a figure from a column that's headed for the other list. | Under a heading row, each figure that's read is in a cell of its row that isn't headed Charged, in the promised list, or Promised or Committed, in payroll's (pasted.stet). | Splitting a line into cells, and recognizing a heading row and its spellings. That a list reads its first choice of column, and the reason that's given when it has none. The rows under a heading with a word that the page doesn't know. |
 | Undoing one correction leaves the others standing. | Undo removes just that acceptance. Proposals don't depend on acceptances, and what a correction does to a grant doesn't depend on the others (decisions.stet, statement.stet, correction.stet). | The buttons, and saving. |
 | Consecutive months with the same mistake are one sentence. | Folding neither loses a month nor invents one (runs.stet). | That runs are as long as they can be, and the sentences. |
 

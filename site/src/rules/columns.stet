@@ -2,6 +2,7 @@
 import csv
 import unicode
 import ./pasted { Side }
+import ./read_period { read_period }
 
 // A list has no column to read if its only percent columns are headed for the other list.
 pub type ShareColumn = at(Int) | for_other_list(heading: Text)
@@ -52,6 +53,16 @@ pub fn Columns.from_heading(cells: [Text], side: Side) -> Columns? {
     last_month: if month is none { try find_column(cells, end_headings) } else { none },
     share: try find_share_column(cells, side),
     count: cells.size,
+  }
+}
+
+// A heading with a word that isn't known can't set the columns, but can still give the percent
+// column to the other list. It's told from a row by having no month.
+pub fn Columns.heed_partial_heading(edit self, cells: [Text], side: Side) {
+  :at(column) = @share else return
+  (some(title), some(month)) = (cells.get(column), cells.get(@month)) else return
+  if find_share_column([title], side) is some(:for_other_list(_)) and read_period(month) is none {
+    @share = :for_other_list(title)
   }
 }
 

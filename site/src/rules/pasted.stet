@@ -88,7 +88,7 @@ fn read_line(side: Side, line: Str, edit columns: Columns) -> Reading {
   claim if result is :heading {
     reads_own_column(columns, side, line)
   } else {
-    identical(columns, old columns)
+    columns.share == old columns.share or columns.share is :for_other_list(_)
   }
 
   claim if result is :entry(entry) {
@@ -98,9 +98,13 @@ fn read_line(side: Side, line: Str, edit columns: Columns) -> Reading {
   }
 
   split = split_cells(line)
-  if split is some(cells) and Columns.from_heading(cells, side) is some(named) {
-    columns = named
-    return :heading
+  if split is some(cells) {
+    if Columns.from_heading(cells, side) is some(named) {
+      columns = named
+      return :heading
+    }
+
+    columns.heed_partial_heading(cells, side)
   }
 
   match columns.share {
