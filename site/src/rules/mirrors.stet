@@ -36,8 +36,9 @@ pub fn find_mirrors(sheet: Sheet, dates: GrantDates, month_before: [Mirror]) -> 
   })
 
   exact = pick(edit unpaired, pair => pair.fit == :exact)
-  if is_split(unpaired) {
-    return exact + unpaired.map(pair => Mirror { ..pair, fit: :split })
+  splits = splits_in(unpaired)
+  if splits.first() is some(parts) {
+    return exact + parts.map(pair => Mirror { ..pair, fit: :split, has_rival: splits.size > 1 })
   }
 
   exact + pick(edit unpaired, pair => pair.gap() <= near_points and pair.gap() < pair.share())
@@ -66,16 +67,26 @@ fn pairings(sheet: Sheet) -> List<Mirror> {
 
 // Takes the first pair that fits, drops the others that use either of its grants, and repeats.
 fn pick(edit unpaired: List<Mirror>, fits: fn(Mirror) -> Bool) -> List<Mirror> {
+  // A rival counts even once it's dropped, since settling one tie can force the next pair.
+  fitting = unpaired.filter(fits)
   var picked = List<Mirror>()
   loop {
     best = unpaired.remove(unpaired.find_where(fits) else return picked)
-    has_rival = unpaired.any(pair => pair.shares_a_grant(best) and pair.gap() == best.gap())
+    has_rival = fitting.count(pair => pair.shares_a_grant(best) and pair.gap() == best.gap()) > 1
     unpaired.retain(pair => not pair.shares_a_grant(best))
     picked.push(Mirror { ..best, has_rival })
   }
 }
 
 fn Mirror.shares_a_grant(self, other: Mirror) -> Bool { @from == other.from or @to == other.to }
+
+// Each split has all of one grant's pairs. They come in the order of their first pairs.
+fn splits_in(unpaired: [Mirror]) -> List<List<Mirror>> {
+  grants = Set.of(unpaired.map(pair => pair.from) + unpaired.map(pair => pair.to)).keys()
+  grants
+    .map(grant => unpaired.filter(pair => pair.from == grant or pair.to == grant))
+    .filter(parts => is_split(parts))
+}
 
 fn is_split(pairs: [Mirror]) -> Bool {
   first = pairs.first() else return false

@@ -1,4 +1,5 @@
 import ./helpers { months, running }
+import ./plain_pairing { Pair, Standing, pair_up }
 import ./share { figure }
 import ./sheet { Line }
 
@@ -58,4 +59,67 @@ test "a tie is flagged, and goes to a grant that can take the charge" {
 test "a tie goes to the mistake that was made the month before" {
   month_before = find_mirrors(sheet_with([10, 0, -10]), running("C"), [])
   expect found([10, -10, -10], month_before: month_before) == ["A→C 10 exact?"]
+}
+
+test "two pairs that could change partners are both flagged" {
+  expect found([10, 10, -10, -10]) == ["A→C 10 exact?", "B→D 10 exact?"]
+  expect found([10, 10, -9, -9]) == ["A→C 9 near?", "B→D 9 near?"]
+}
+
+test "a difference that's too small to be a near match isn't a rival" {
+  expect found([2, -3, -1]) == ["A→B 2 near"]
+}
+
+test "another difference on its own side doesn't hide a split" {
+  expect found([30, -10, -20, each(7, 19)]) == ["A→C 20 split", "A→B 10 split"]
+  expect found([5, 5, -10, -1]) == ["A→C 5 split", "B→C 5 split"]
+}
+
+test "a tie between splits is flagged, and goes to a grant that can take the charge" {
+  expect found([5, 5, -10, -10]) == ["A→C 5 split?", "B→C 5 split?"]
+  expect found([5, 5, -10, -10], dated: "D") == ["A→D 5 split?", "B→D 5 split?"]
+}
+
+// Pairs two months running, so that the first can settle the second's ties.
+fn expect_as_modeled(first: [Share], second: [Share], dated: Str) {
+  var mirrors = List<Mirror>(), pairs = List<Pair>()
+  for sheet in [sheet_with(first), sheet_with(second)] {
+    mirrors = find_mirrors(sheet, running(dated), mirrors)
+    standings = sheet.lines.map((grant, line) => Standing {
+      grant,
+      excess: line.charged - line.promised,
+      is_within_dates: dated.contains(grant),
+    })
+
+    pairs = pair_up(standings, pairs)
+    actual = mirrors.map(it => (it.from, it.to, it.over, it.under, Text(it.fit.name), it.has_rival))
+    expected = pairs.map(pair => {
+      it = pair.mistake
+      (it.from, it.to, it.over, it.under, Text(it.kind.name), pair.is_tied)
+    })
+
+    expect (first, second, actual.sorted()) == (first, second, expected.sorted())
+  }
+}
+
+// With so few sizes, differences often tie, add up to each other, or are just near enough.
+type Points = Int where -6 <= it <= 6
+
+test "differences are paired as a plain model pairs them" (
+  first: [Points; 6],
+  changes: [Points?; 6],
+) {
+  second = List.filled_by(6, i => changes[i] else first[i])
+  expect_as_modeled(
+    first.map(it => Share.units(it * 100)),
+    second.map(it => Share.units(it * 100)),
+    each("A B C D E F", "B D F"),
+  )
+}
+
+test "every month of four small differences is paired as the model pairs it" {
+  for number in 0..9.pow(4) {
+    month = List.filled_by(4, i => Share.units((number / 9.pow(i) % 9 - 4) * 100))
+    expect_as_modeled([], month, "A C")
+  }
 }
