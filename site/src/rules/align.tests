@@ -1,3 +1,5 @@
+import ./drawn_lists { Stories, write_lists }
+import ./plain_sums { cells_of }
 import ./share { figure }
 
 fn ledger(promised: Str, charged: Str) -> List<Text> {
@@ -60,4 +62,31 @@ test "each figure is the plain sum of its rows" (charges: List<Charge>) {
   }
 
   expect ledger(text, text).sorted() == sums.map((place, sum) => "{place} {sum}/{sum}").sorted()
+}
+
+test "ranges, reversals and other spellings add up as a plain model says" (
+  stories: Stories,
+  seed: u32,
+) {
+  lists = write_lists(stories, seed)
+  var found = List<((Text, Int, Text), Line)>()
+  for account in align(lists.promised, lists.charged).accounts {
+    for sheet in account.sheets {
+      month = (sheet.month.year - 2026) * 12 + sheet.month.month - 10
+      for grant, line in sheet.lines { found.push(((account.person, month, grant), line)) }
+    }
+  }
+
+  expected = cells_of(lists.rows).map(cell => {
+    line = Line {
+      promised: cell.promises.sum(),
+      charged: cell.charges.sum(),
+      promised_rows: cell.promises.size,
+      charged_rows: cell.charges.size,
+    }
+
+    ((cell.person, cell.month, cell.grant), line)
+  })
+
+  expect found.sorted_by(it => it.0) == expected.sorted_by(it => it.0)
 }

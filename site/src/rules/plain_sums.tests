@@ -1,0 +1,33 @@
+// A slow, plain model of the ledger's figures, worked out from what the drawn rows meant.
+import ./drawn_lists { Posting, Row }
+import ./pasted { Side }
+import ./share { Share }
+
+// The shares of the rows for one person, grant and month.
+pub data Cell { person: Text, grant: Text, month: Int, promises: List<Share>, charges: List<Share> }
+
+pub fn Cell.is_in(self, posting: Posting) -> Bool {
+  @person == posting.person and @grant == posting.grant and posting.first <= @month <= posting.last
+}
+
+// Returns a cell for each place that has a row, from payroll's first month to its last.
+pub fn cells_of(rows: [Row]) -> List<Cell> {
+  (promises, charges) = (postings(rows, :promised), postings(rows, :charged))
+  first = charges.map(it => it.first).min() else return []
+  last = charges.map(it => it.last).max() else return []
+  var cells = List<Cell>()
+  for month in first..=last {
+    for (person, grant) in Set.of((promises + charges).map(it => (it.person, it.grant))) {
+      var cell = Cell { person, grant, month, promises: [], charges: [] }
+      cell.promises = promises.filter(it => cell.is_in(it)).map(it => it.share)
+      cell.charges = charges.filter(it => cell.is_in(it)).map(it => it.share)
+      if cell.promises.size + cell.charges.size > 0 { cells.push(cell) }
+    }
+  }
+
+  cells
+}
+
+fn postings(rows: [Row], side: Side) -> List<Posting> {
+  rows.filter(row => row.side == side).filter_map(row => row.posting)
+}
