@@ -1,0 +1,129 @@
+import json
+import random
+import ./align { align }
+import ./drawn_lists { Month, Stories, calendar, grants, one_of, write_lists }
+import ./helpers { term }
+import ./plain_memo { Fix, OpenMonths, Stretch }
+import ./plain_sums { Cell, cells_of }
+import ./work { Work }
+
+type Dates = throughout | between(Month, Month) | midway(Month, Month) | not_entered
+
+// Enters the dates under any spelling of each name, and returns the months that they cover.
+fn enter_dates(edit work: Work, all_dates: [Dates], seed: u32) -> OpenMonths {
+  var rng = random.new(seed), open = OpenMonths()
+  for grant, dates in all_dates {
+    (entered, first, last) = match dates {
+      :throughout => (term("2020-01-01", "2030-12-31"), 0, calendar.size)
+      :between(a, b) => (term(day_in(min(a, b), 1), last_day_in(max(a, b))), min(a, b), max(a, b))
+      :midway(a, b) =>
+        (term(day_in(min(a, b), 2), day_in(max(a, b), 27)), min(a, b) + 1, max(a, b) - 1)
+      :not_entered => continue
+    }
+
+    work.dates.set(one_of(grants[grant], edit rng), entered)
+    for month in first..=last {
+      for spelling in grants[grant] { open.get_or_insert(spelling, []).push(month) }
+    }
+  }
+
+  open
+}
+
+fn day_in(month: Int, day: Int) -> Text {
+  (_, number, year) = calendar[month]
+  "{year}-{number.zero_pad(2)}-{day.zero_pad(2)}"
+}
+
+fn last_day_in(month: Int) -> Text { day_in(month, [31, 30, 31, 31, 28, 31][month]) }
+
+// The work goes through its saved form, as it does on the page.
+fn reviewed(work: Work) -> Review {
+  saved = json.decode<Work>(json.encode(work))
+  Review(align(saved.promised, saved.charged), saved.dates, saved.decisions)
+}
+
+// Reads a section's items back from the memo's text, without their numbers or dashes.
+fn items_under(title: Str, memo: Str) -> List<(Text, Text)> {
+  var items = List<(Text, Text)>()
+  rest = memo.cut_text("\n\n{title}\n\n").1 else return items
+  for paragraph in rest.split_text("\n\n") {
+    [first, second] = paragraph.lines() else break
+    items.push((first.cut(' ').1 else "", second.trim()))
+  }
+
+  items
+}
+
+// Returns a sentence once for each month that it names, with "…" in place of those months.
+fn by_month(sentence: Str) -> List<(Int, Text)> {
+  for first in 0..calendar.size {
+    for last in first..calendar.size {
+      (before, some(after)) = sentence.cut_text(Stretch { first, last }.words()) else continue
+      return List.filled_by(last - first + 1, i => (first + i, "{before}…{after}"))
+    }
+  }
+
+  panic("the sentence names its months")
+}
+
+fn expect_memo(work: Work, rows: [drawn_lists.Row], cells: [Cell], accepted: [Fix]) {
+  review = reviewed(work)
+  memo = write_memo(review, work.dates, work.address, none).plain_text()
+  expect review.lapsed.is_empty()
+  expect items_under("CORRECTIONS TO MAKE", memo).sorted()
+    == accepted.map(fix => (fix.sentence(), fix.detail())).sorted()
+  expect items_under("UNEXPLAINED DIFFERENCES", memo).flat_map(it => by_month(it.0)).sorted()
+    == cells.filter_map(cell => (cell.month, try plain_memo.unexplained(cell, accepted))).sorted()
+
+  uncompared = rows.filter(row => plain_memo.cells_for(row, cells).is_empty())
+  expect items_under("ROWS NOT COMPARED", memo).map(it => it.0)
+    == uncompared.map(row => "{row.side.label} list, line {row.number}.")
+
+  statuses = rows.map(row => plain_memo.status(row, cells, accepted))
+  expect review.rows.map(row => Text(row.status.name)) == statuses
+  counts = ["matched", "corrected", "open", "unreadable"].map(
+    name => "{statuses.count(it => it == name)} {name}"
+  )
+  expect memo.ends_with("\n{rows.size.with_noun("row", "rows")} in all: {counts.join(", ")}.\n")
+}
+
+// Each press accepts a correction, or undoes it.
+type Presses = List<u8> where it.size <= 8
+
+test "from pasted text to the memo, each acceptance and undo does what a plain model says" (
+  stories: Stories,
+  dates: [Dates; 4],
+  presses: Presses,
+  seed: u32,
+) {
+  lists = write_lists(stories, seed)
+  var work = Work {}
+  work.set_list(:promised, lists.promised)
+  work.set_list(:charged, lists.charged.replace("\n", "\r\n"))
+  open = enter_dates(edit work, each(dates, [Dates.throughout; 4]), seed)
+
+  cells = cells_of(lists.rows)
+  fixes = plain_memo.fixes_for(cells, open).sorted_by(fix => fix.sentence())
+  offered = reviewed(work).statements
+    .values()
+    .flat_map(statement => statement.proposed)
+    .sorted_by(correction => wording.instruction(correction))
+  expect offered.map(wording.instruction) == fixes.map(fix => fix.sentence())
+
+  var accepted = List<Fix>()
+  expect_memo(work, lists.rows, cells, accepted)
+  if fixes.is_empty() { return }
+  for press in presses {
+    i = Int(press) % fixes.size
+    if accepted.find(fixes[i]) is some(at) {
+      accepted.remove(at)
+      work.decisions.undo(offered[i])
+    } else {
+      accepted.push(fixes[i])
+      work.decisions.accept(offered[i])
+    }
+
+    expect_memo(work, lists.rows, cells, accepted)
+  }
+}

@@ -1,0 +1,119 @@
+// A slow, plain model of the corrections, the rows' statuses and the memo's sentences. It calls
+// none of the code that it checks.
+import ./drawn_lists { Row, calendar }
+import ./plain_pairing { Mistake, Pair, Standing, pair_up }
+import ./plain_sums { Cell }
+import ./share { Share }
+
+// The whole months within each grant's dates. A grant with no dates isn't here.
+pub type OpenMonths = Map<Text, List<Int>>
+
+pub data Stretch { first: Int, last: Int }
+pub data Fix { person: Text, mistake: Mistake, months: Stretch, is_tied: Bool }
+
+pub fn fixes_for(cells: [Cell], open: OpenMonths) -> List<Fix> {
+  var fixes = List<Fix>()
+  for person in Set.of(cells.map(cell => cell.person)) {
+    var allowed = List<(Int, Pair)>(), pairs = List<Pair>()
+    for month in 0..calendar.size {
+      standings = cells.filter(it => it.person == person and it.month == month).map(it => Standing {
+        grant: it.grant,
+        excess: it.charges.sum() - it.promises.sum(),
+        is_within_dates: can_take(it.grant, month, open),
+      })
+
+      pairs = pair_up(standings, pairs)
+      allowed += pairs.filter(it => can_take(it.mistake.to, month, open)).map(it => (month, it))
+    }
+
+    for (month, pair) in allowed {
+      same = allowed.filter(it => it.1.mistake == pair.mistake)
+      months = stretch_from(month, same.map(it => it.0)) else continue
+      is_tied = same.any(it => months.has(it.0) and it.1.is_tied)
+      fixes.push(Fix { person, mistake: pair.mistake, months, is_tied })
+    }
+  }
+
+  fixes
+}
+
+fn can_take(grant: Str, month: Int, open: OpenMonths) -> Bool {
+  open.get(grant)?.has(month) else false
+}
+
+// Returns none if the stretch began in an earlier month.
+fn stretch_from(first: Int, months: [Int]) -> Stretch? {
+  if months.has(first - 1) { return none }
+  var last = first
+  while months.has(last + 1) { last += 1 }
+  Stretch { first, last }
+}
+
+pub fn Stretch.has(self, month: Int) -> Bool { @first <= month <= @last }
+
+fn moved_onto(cell: Cell, accepted: [Fix]) -> Share {
+  here = accepted.filter(fix => fix.person == cell.person and fix.months.has(cell.month))
+  here.filter(fix => fix.mistake.to == cell.grant).sum(fix => fix.share())
+    - here.filter(fix => fix.mistake.from == cell.grant).sum(fix => fix.share())
+}
+
+fn Fix.share(self) -> Share { min(@mistake.over, @mistake.under) }
+
+pub fn cells_for(row: Row, cells: [Cell]) -> List<Cell> {
+  posting = row.posting else return []
+  cells.filter(cell => cell.is_in(posting))
+}
+
+pub fn status(row: Row, cells: [Cell], accepted: [Fix]) -> Text {
+  if row.posting is none { return "unreadable" }
+  own = cells_for(row, cells)
+  if own.is_empty() { return "open" }
+  if own.all(it => it.charges.sum() == it.promises.sum()) { return "matched" }
+  is_settled = own.all(it => it.charges.sum() + moved_onto(it, accepted) == it.promises.sum())
+  if is_settled { "corrected" } else { "open" }
+}
+
+pub fn Fix.sentence(self) -> Text {
+  salary = "{number(@share())}% of {@person}’s salary"
+  "Move {salary} from {@mistake.from} to {@mistake.to} {@months.words()}."
+}
+
+pub fn Fix.detail(self) -> Text {
+  Mistake { from, to, over, under, kind } = @mistake
+  var text = "{from} was {excess(over)} and {to} was {excess(-under)}."
+  if kind == :split { text += " It’s one part of a split that adds up exactly." }
+  if kind == :near {
+    text += " This leaves {if over > under { from } else { to }} {excess(over - under)}."
+  }
+
+  if @is_tied { text += " Another pair of grants fits these figures just as well." }
+  text
+}
+
+// The sentence for a cell that still differs, with "…" in place of its months.
+pub fn unexplained(cell: Cell, accepted: [Fix]) -> Text? {
+  (promised, moved) = (cell.promises.sum(), moved_onto(cell, accepted))
+  charged = cell.charges.sum() + moved
+  if charged == promised { return none }
+  ending = if moved == 0 { "charged" } else { "charged once corrected" }
+  figures = "{number(promised)}% promised, {number(charged)}% {ending}"
+  "{cell.person}: {cell.grant} is {excess(charged - promised)} …: {figures}."
+}
+
+pub fn Stretch.words(self) -> Text {
+  ((start, _, start_year), (end, _, end_year)) = (calendar[@first], calendar[@last])
+  if @first == @last { return "in {end} {end_year}" }
+  if start_year == end_year { return "in each month from {start} to {end} {end_year}" }
+  "in each month from {start} {start_year} to {end} {end_year}"
+}
+
+fn excess(share: Share) -> Text {
+  unit = if share.abs() == 1 { "point" } else { "points" }
+  "{number(share.abs())} {unit} {if share > 0 { "over" } else { "under" }}"
+}
+
+fn number(share: Share) -> Text {
+  (whole, hundredths) = (share.units / 100, share.units % 100)
+  if hundredths == 0 { return "{whole}" }
+  if hundredths % 10 == 0 { "{whole}.{hundredths / 10}" } else { "{share}" }
+}
