@@ -86,7 +86,10 @@ pub fn Fix.detail(self) -> Text {
     text += " This leaves {if over > under { from } else { to }} {excess(over - under)}."
   }
 
-  if @is_tied { text += " Another pair of grants fits these figures just as well." }
+  if @is_tied {
+    text += " Another pair of grants fits these figures just as well."
+  }
+
   text
 }
 

@@ -47,3 +47,8 @@ pub spec fn total_of(sheet: Sheet) -> Share {
 pub spec fn charge_of(sheet: Sheet, grant: Text) -> Share {
   if sheet.lines.get(grant) is some(line) { line.charged + line.moved } else { 0 }
 }
+
+// How far a grant is over its promise, after any corrections. It's negative if the grant is under.
+pub spec fn excess_of(sheet: Sheet, grant: Text) -> Share {
+  if sheet.lines.get(grant) is some(line) { line.charged + line.moved - line.promised } else { 0 }
+}
