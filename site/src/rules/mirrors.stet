@@ -2,7 +2,9 @@
 import ./grant_dates { GrantDates }
 import ./period { Period }
 import ./share { Share }
-import ./sheet { Sheet, excess_of }
+import ./sheet { Sheet, distance_of, excess_of }
+
+part proofs/mirrors
 
 // How far apart two differences can be, in points, and still be offered as a near match.
 pub const near_points: Share = 2
@@ -39,6 +41,10 @@ pub fn find_mirrors(sheet: Sheet, dates: GrantDates, month_before: [Mirror]) -> 
     }
   }
 
+  // Together they never move more off a grant, or onto it, than its difference.
+  claim are_distinct(result)
+  claim every grant: Text { moved_by(result, grant) <= distance_of(sheet, grant) }
+
   var unpaired = pairings(sheet)
   unpaired.sort_by(pair => {
     is_forbidden = not dates.allows(pair.to, Period.only(sheet.month))
@@ -51,6 +57,7 @@ pub fn find_mirrors(sheet: Sheet, dates: GrantDates, month_before: [Mirror]) -> 
     every to: Text { is_paired_if_opposed(unpaired, sheet, from, to) }
   }
 
+  prove are_distinct(unpaired)
   exact = pick(edit unpaired, pair => pair.fit == :exact)
   prove every pair in unpaired { is_true_of(pair, sheet) and pair.fit != :exact }
   prove every pair in exact { is_true_of(pair, sheet) and pair.fit == :exact }
@@ -63,28 +70,56 @@ pub fn find_mirrors(sheet: Sheet, dates: GrantDates, month_before: [Mirror]) -> 
   }
 
   splits = splits_in(unpaired)
-  if splits.first() is some(parts) {
-    return exact + parts.map(pair => Mirror { ..pair, fit: :split, has_rival: splits.size > 1 })
+  prove every grant: Text { moved_by(exact, grant) <= distance_of(sheet, grant) } by {
+    pairs_stay_within(exact, sheet, grant)
   }
 
-  exact + pick(edit unpaired, pair => pair.gap() <= near_points and pair.gap() < pair.share())
+  if splits.first() is some(parts) {
+    split = parts.map(pair => Mirror { ..pair, fit: :split, has_rival: splits.size > 1 })
+    prove adds_up(split)
+    prove are_distinct(split)
+    prove every mirror in split { is_true_of(mirror, sheet) and is_apart(mirror, exact) }
+    prove every grant: Text { moved_by(exact + split, grant) <= distance_of(sheet, grant) } by {
+      a_split_stays_within(split, sheet, grant)
+      no_grant_is_in_both(exact, split, sheet, grant)
+    }
+
+    return exact + split
+  }
+
+  near = pick(edit unpaired, pair => pair.gap() <= near_points and pair.gap() < pair.share())
+  prove every mirror in near { is_true_of(mirror, sheet) and is_apart(mirror, exact) }
+  prove every grant: Text { moved_by(exact + near, grant) <= distance_of(sheet, grant) } by {
+    pairs_stay_within(near, sheet, grant)
+    no_grant_is_in_both(exact, near, sheet, grant)
+  }
+
+  exact + near
 }
 
 // Pairs every grant that's over with every grant that's under.
 fn pairings(sheet: Sheet) -> List<Mirror> {
   claim every pair in result { is_true_of(pair, sheet) and pair.fit != :split }
+  claim are_distinct(result)
   claim every from, _ in sheet.lines {
     every to, _ in sheet.lines { is_paired_if_opposed(result, sheet, from, to) }
   }
 
   var pairs = List<Mirror>()
   for from, source in sheet.lines {
+    invariant are_distinct(pairs)
+    invariant every pair in pairs { not _rest.has(pair.from) }
     invariant every done, _ in sheet.lines {
       _rest.has(done) or every to, _ in sheet.lines { is_paired_if_opposed(pairs, sheet, done, to) }
     }
 
     spec earlier = pairs
     for to, target in sheet.lines {
+      invariant are_distinct(pairs)
+      invariant every pair in pairs {
+        if pair.from == from { not _rest.has(pair.to) } else { earlier.has(pair) }
+      }
+
       invariant every pair in earlier { pairs.has(pair) }
       invariant every done, _ in sheet.lines {
         _rest.has(done) or is_paired_if_opposed(pairs, sheet, from, done)
@@ -106,18 +141,13 @@ fn pairings(sheet: Sheet) -> List<Mirror> {
   pairs
 }
 
-spec fn is_paired_if_opposed(pairs: [Mirror], sheet: Sheet, from: Text, to: Text) -> Bool {
-  excess_of(sheet, from) <= 0
-    or excess_of(sheet, to) >= 0
-    or any pair in pairs { pair.from == from and pair.to == to }
-}
-
 // Takes the first pair that fits, drops the others that use either of its grants, and repeats.
 fn pick(edit unpaired: List<Mirror>, fits: fn(Mirror) -> Bool) -> List<Mirror> {
   claim every pair in unpaired {
     (old unpaired).has(pair) and not fits(pair) and is_apart(pair, result)
   }
 
+  claim if are_distinct(old unpaired) { are_distinct(unpaired) }
   claim every i, mirror in result { is_apart(mirror, result[..i]) }
   claim every mirror in result {
     any pair in old unpaired { fits(pair) and is_alike(mirror, pair) }
@@ -134,6 +164,7 @@ fn pick(edit unpaired: List<Mirror>, fits: fn(Mirror) -> Bool) -> List<Mirror> {
   var picked = List<Mirror>()
   loop {
     invariant every pair in unpaired { (old unpaired).has(pair) and is_apart(pair, picked) }
+    invariant if are_distinct(old unpaired) { are_distinct(unpaired) }
     invariant every i, mirror in picked { is_apart(mirror, picked[..i]) }
     invariant every mirror in picked {
       any pair in fitting { is_alike(mirror, pair) }
@@ -151,22 +182,6 @@ fn pick(edit unpaired: List<Mirror>, fits: fn(Mirror) -> Bool) -> List<Mirror> {
   }
 }
 
-spec fn is_apart(pair: Mirror, mirrors: [Mirror]) -> Bool {
-  every mirror in mirrors { mirror.from != pair.from and mirror.to != pair.to }
-}
-
-spec fn is_alike(a: Mirror, b: Mirror) -> Bool {
-  a.from == b.from and a.to == b.to and a.over == b.over and a.under == b.under and a.fit == b.fit
-}
-
-// Whether the mirror has one of the pair's grants, and is flagged if they tie.
-spec fn displaces(mirror: Mirror, pair: Mirror) -> Bool {
-  (mirror.from == pair.from or mirror.to == pair.to)
-    and (mirror.has_rival
-      or is_alike(mirror, pair)
-      or mirror.over - mirror.under != pair.over - pair.under)
-}
-
 fn Mirror.shares_a_grant(self, other: Mirror) -> Bool { @from == other.from or @to == other.to }
 
 // Each split has all of one grant's pairs. They come in the order of their first pairs.
@@ -175,10 +190,18 @@ fn splits_in(unpaired: [Mirror]) -> List<List<Mirror>> {
     adds_up(parts) and every pair in parts { unpaired.has(pair) }
   }
 
+  claim if are_distinct(unpaired) {
+    every parts in result { are_distinct(parts) }
+  }
+
   grants = Set.of(unpaired.map(pair => pair.from) + unpaired.map(pair => pair.to)).keys()
-  grants
-    .map(grant => unpaired.filter(pair => pair.from == grant or pair.to == grant))
-    .filter(parts => is_split(parts))
+  grants.map(grant => pairs_of(grant, unpaired)).filter(parts => is_split(parts))
+}
+
+fn pairs_of(grant: Str, pairs: [Mirror]) -> List<Mirror> {
+  claim if are_distinct(pairs) { are_distinct(result) }
+
+  pairs.filter(pair => pair.from == grant or pair.to == grant)
 }
 
 fn is_split(pairs: [Mirror]) -> Bool {
@@ -190,12 +213,6 @@ fn is_split(pairs: [Mirror]) -> Bool {
   }
 
   pairs.all(pair => pair.to == first.to) and pairs.sum(pair => pair.over) == first.under
-}
-
-spec fn adds_up(parts: [Mirror]) -> Bool {
-  first = parts.first() else return false
-  (parts.sum(it => it.under) == first.over and every it in parts { it.from == first.from })
-    or (parts.sum(it => it.over) == first.under and every it in parts { it.to == first.to })
 }
 
 // Whether the mirror has the sheet's own differences, and is called exact just when they're equal.
@@ -217,4 +234,25 @@ pub spec fn stands_for(mirror: Mirror, from: Text, to: Text) -> Bool {
     } else {
       mirror.from == from and mirror.to == to
     }
+}
+
+// Whether they're the same mistake, flagged or not.
+pub spec fn is_alike(a: Mirror, b: Mirror) -> Bool {
+  a.from == b.from and a.to == b.to and a.over == b.over and a.under == b.under and a.fit == b.fit
+}
+
+// Whether no two of them are between the same grants.
+pub spec fn are_distinct(mirrors: [Mirror]) -> Bool {
+  every i, a in mirrors {
+    every j, b in mirrors { i >= j or a.from != b.from or a.to != b.to }
+  }
+}
+
+// How much the mirror moves off the grant or onto it.
+pub spec fn part_for(mirror: Mirror, grant: Text) -> Share {
+  if mirror.from == grant or mirror.to == grant { min(mirror.over, mirror.under) } else { 0 }
+}
+
+pub spec fn moved_by(mirrors: [Mirror], grant: Text) -> Share {
+  mirrors.sum(mirror => part_for(mirror, grant))
 }

@@ -52,3 +52,7 @@ pub spec fn charge_of(sheet: Sheet, grant: Text) -> Share {
 pub spec fn excess_of(sheet: Sheet, grant: Text) -> Share {
   if sheet.lines.get(grant) is some(line) { line.charged + line.moved - line.promised } else { 0 }
 }
+
+pub spec fn distance_of(sheet: Sheet, grant: Text) -> Share {
+  max(excess_of(sheet, grant), -excess_of(sheet, grant))
+}
