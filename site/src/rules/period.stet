@@ -14,7 +14,17 @@ pub fn Period.has(self, month: YearMonth) -> Bool { @first <= month and month <=
 
 pub fn Period.month_count(self) -> Int { @first.months_until(@last) + 1 }
 
-pub fn Period.months(self) -> List<YearMonth> { @first.through(@last) }
+pub fn Period.months(self) -> List<YearMonth> {
+  claim every month: YearMonth { result.has(month) == @has(month) }
+  claim every i, month in result { @first.months_until(month) == i }
+
+  months = @first.through(@last)
+  prove every month: YearMonth {
+    if @has(month) { months.get(@first.months_until(month)) == month }
+  }
+
+  months
+}
 
 pub fn Period.overlap(self, other: Period) -> Period? {
   (first, last) = (max(@first, other.first), min(@last, other.last))

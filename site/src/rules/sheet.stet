@@ -56,3 +56,5 @@ pub spec fn excess_of(sheet: Sheet, grant: Text) -> Share {
 pub spec fn distance_of(sheet: Sheet, grant: Text) -> Share {
   max(excess_of(sheet, grant), -excess_of(sheet, grant))
 }
+
+pub spec fn line_of(sheet: Sheet, grant: Text) -> Line { sheet.lines.get(grant) else Line {} }
