@@ -1,11 +1,16 @@
 import time { YearMonth }
 import ./align { Account }
-import ./grant_dates { GrantDates }
-import ./mirrors { Mirror, find_mirrors }
-import ./period { Period }
-import ./runs { Run, add_month }
+import ./grant_dates { GrantDates, a_period_is_allowed_if_its_months_are }
+import ./mirrors {
+  Mirror, are_distinct, find_mirrors, is_alike, is_true_of, mirror_exactly, moved_by, part_for,
+  stands_for,
+}
+import ./period { Period, are_apart }
+import ./runs { Run, add_month, are_whole, covers, ends_before }
 import ./share { Share }
-import ./sheet { Sheet, charge_of, total_of }
+import ./sheet { Sheet, charge_of, distance_of, total_of }
+
+part proofs/correction
 
 // Moves the mirror's share of a person's salary in each month of the period.
 pub data Correction { person: Text, mirror: Mirror, period: Period }
@@ -19,24 +24,29 @@ pub fn Correction.touches(self, grant: Str, month: YearMonth) -> Bool {
 // Finds a person's mirrored differences, and folds the months in which one repeats. A run is cut
 // where a grant's dates begin or end, so that the months within them can still be corrected.
 pub fn find_corrections(account: Account, dates: GrantDates) -> List<Correction> {
-  var runs = List<Run<(Mirror, Bool)>>()
-  var ties = List<(Mirror, YearMonth)>()
-  var mirrors = List<Mirror>()
-  for sheet in account.sheets {
-    mirrors = find_mirrors(sheet, dates, mirrors)
-    for mirror in mirrors {
-      // It's the same mistake whether or not it has a rival this month.
-      mistake = Mirror { ..mirror, has_rival: false }
-      add_month(
-        edit runs,
-        (mistake, dates.allows(mirror.to, Period.only(sheet.month))),
-        sheet.month,
-      )
-      if mirror.has_rival { ties.push((mistake, sheet.month)) }
+  claim every correction in result { is_true_throughout(correction, account) }
+  claim every sheet in account.sheets { has_every_exact_mirror(result, sheet) }
+
+  // A run is cut where the dates begin or end, and nowhere else.
+  claim every correction in result { is_on_one_side_of(dates, correction) }
+  claim every i, a in result {
+    every j, b in result {
+      if i != j and is_alike(a.mirror, b.mirror) and a.is_allowed(dates) == b.is_allowed(dates) {
+        are_apart(a.period, b.period)
+      }
     }
   }
 
-  runs.map(run => {
+  // All of them together never move more off a grant, or onto it, than its difference.
+  claim every sheet in account.sheets {
+    every grant: Text {
+      result.sum(it => part_in(it.period, it.mirror, grant, sheet.month))
+        <= distance_of(sheet, grant)
+    }
+  }
+
+  (runs, ties) = fold_mirrors(account, dates)
+  corrections = runs.map(run => {
     (mistake, _) = run.what
     has_rival = ties.any(((tied, month)) => tied == mistake and run.period.has(month))
     Correction {
@@ -45,7 +55,94 @@ pub fn find_corrections(account: Account, dates: GrantDates) -> List<Correction>
       period: run.period,
     }
   })
+
+  prove every i, it in corrections { it.is_allowed(dates) == runs[i].what.1 } by {
+    a_period_is_allowed_if_its_months_are(dates, it.mirror.to, it.period)
+    prove it.period.has(it.period.first)
+  }
+
+  corrections
 }
+
+// Each run has a mistake, and whether the dates allow it to be corrected.
+type Runs = List<Run<(Mirror, Bool)>>
+
+// The months in which a mistake had a rival.
+type Ties = List<(Mirror, YearMonth)>
+
+fn fold_mirrors(account: Account, dates: GrantDates) -> (Runs, Ties) {
+  claim are_whole(result.0) and are_founded(result.0, account.sheets, dates)
+  claim every sheet in account.sheets {
+    is_folded(sheet, result.0, result.1) and stay_within(result.0, sheet)
+  }
+
+  var runs = Runs(), ties = Ties(), mirrors = List<Mirror>()
+  for at, sheet in account.sheets {
+    invariant are_whole(runs)
+    invariant are_founded(runs, account.sheets[..at], dates)
+    invariant every done in account.sheets[..at] { is_folded(done, runs, ties) }
+    invariant every done in account.sheets[..at] { stay_within(runs, done) }
+    invariant every run in runs { at > 0 and run.period.last <= account.sheets[at - 1].month }
+
+    mirrors = find_mirrors(sheet, dates, mirrors)
+    prove every grant: Text { moved_in(runs, grant, sheet.month) == 0 } by {
+      prove every run in runs { not run.period.has(sheet.month) }
+    }
+
+    add_mirrors(edit runs, edit ties, mirrors, sheet.month, dates)
+    prove is_folded(sheet, runs, ties)
+    prove stay_within(runs, sheet)
+  }
+
+  (runs, ties)
+}
+
+fn add_mirrors(
+  edit runs: Runs,
+  edit ties: Ties,
+  mirrors: [Mirror],
+  month: YearMonth,
+  dates: GrantDates,
+) {
+  proved require are_distinct(mirrors) and are_whole(runs)
+  proved require every run in runs { run.period.last < month }
+  claim are_whole(runs) and every run in runs { run.period.last <= month }
+  claim gains(old runs, runs, mirrors, month, dates)
+  claim every tie in old ties { ties.has(tie) }
+  claim every mirror in mirrors { is_recorded(mirror, month, runs, ties) }
+  claim moves_more(old runs, runs, mirrors, month)
+
+  for at, mirror in mirrors {
+    invariant are_whole(runs) and every run in runs { run.period.last <= month }
+    invariant gains(old runs, runs, mirrors[..at], month, dates)
+    invariant every tie in old ties { ties.has(tie) }
+    invariant every done in mirrors[..at] { is_recorded(done, month, runs, ties) }
+    invariant moves_more(old runs, runs, mirrors[..at], month)
+
+    mistake = unflagged(mirror)
+    what = (mistake, dates.allows(mirror.to, Period.only(month)))
+    prove not covers(runs, what, month)
+    prove ends_before(runs, what, month)
+    add_mistake(edit runs, what, month)
+    if mirror.has_rival { ties.push((mistake, month)) }
+  }
+}
+
+// This is add_month, with a claim that only makes sense for mirrors.
+fn add_mistake(edit runs: Runs, what: (Mirror, Bool), month: YearMonth) {
+  claim every grant: Text {
+    every other: YearMonth {
+      moved_in(runs, grant, other)
+        == moved_in(old runs, grant, other)
+          + (if other == month { part_for(what.0, grant) } else { 0 })
+    }
+  }
+
+  add_month(edit runs, what, month)
+}
+
+// It's the same mistake whether or not it has a rival this month.
+fn unflagged(mirror: Mirror) -> Mirror { Mirror { ..mirror, has_rival: false } }
 
 // Returns a person's sheet as it is after these corrections of theirs.
 pub fn corrected(sheet: Sheet, corrections: [Correction]) -> Sheet {
@@ -80,4 +177,40 @@ spec fn rises_only_by(corrections: [Correction], before: Sheet, after: Sheet) ->
     charge_of(after, grant) <= charge_of(before, grant)
       or any it in corrections { it.mirror.to == grant and it.period.has(before.month) }
   }
+}
+
+// Whether the person has just these differences in each of the correction's months.
+pub spec fn is_true_throughout(correction: Correction, account: Account) -> Bool {
+  correction.person == account.person and every month: YearMonth {
+    if correction.period.has(month) {
+      any sheet in account.sheets {
+        sheet.month == month and is_true_of(correction.mirror, sheet)
+      }
+    }
+  }
+}
+
+pub spec fn has_every_exact_mirror(corrections: [Correction], sheet: Sheet) -> Bool {
+  every from: Text {
+    every to: Text {
+      if mirror_exactly(sheet, from, to) {
+        any it in corrections {
+          it.period.has(sheet.month) and stands_for(it.mirror, from, to)
+        }
+      }
+    }
+  }
+}
+
+// Whether the dates allow all of its months, or none.
+pub spec fn is_on_one_side_of(dates: GrantDates, correction: Correction) -> Bool {
+  every month: YearMonth {
+    if correction.period.has(month) {
+      dates.allows(correction.mirror.to, Period.only(month)) == correction.is_allowed(dates)
+    }
+  }
+}
+
+pub spec fn part_in(period: Period, mirror: Mirror, grant: Text, month: YearMonth) -> Share {
+  if period.has(month) { part_for(mirror, grant) } else { 0 }
 }

@@ -31,6 +31,23 @@ pub fn GrantDates.allows(self, grant: Str, period: Period) -> Bool {
     }
   }
 
+  // Nor is a month refused if its first and last days are within the dates.
+  claim if @term(grant) is some(term)
+      and term.start <= period.first.first_day()
+      and period.last.last_day() <= term.end {
+    result
+  }
+
   term = @term(grant) else return false
   term.start <= period.first.first_day() and period.last.last_day() <= term.end
+}
+
+pub proof fn a_period_is_allowed_if_its_months_are(dates: GrantDates, grant: Text, period: Period) {
+  claim dates.allows(grant, period) == every month: YearMonth {
+    if period.has(month) { dates.allows(grant, Period.only(month)) }
+  }
+
+  prove dates.allows(grant, period)
+    == (dates.allows(grant, Period.only(period.first))
+      and dates.allows(grant, Period.only(period.last)))
 }

@@ -43,3 +43,8 @@ pub fn month_label(month: YearMonth) -> Text { "{month_name(month)} {month.year}
 pub fn day_label(day: Date) -> Text { "{month_name(day.year_month())} {day.day}, {day.year}" }
 
 fn month_name(month: YearMonth) -> Text { month_names[month.month - 1] }
+
+// Whether there's a month between them.
+pub spec fn are_apart(a: Period, b: Period) -> Bool {
+  a.last.months_until(b.first) > 1 or b.last.months_until(a.first) > 1
+}

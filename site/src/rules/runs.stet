@@ -1,6 +1,6 @@
 // Folds consecutive months in which the same thing happened.
 import time { YearMonth }
-import ./period { Period }
+import ./period { Period, are_apart }
 
 pub data Run<T> { what: T, period: Period }
 
@@ -14,12 +14,26 @@ pub fn add_month<T: Equal + Copy + Owned>(edit runs: List<Run<T>>, what: T, mont
     }
   }
 
+  // Each run stays as long as it can be.
+  claim if are_whole(old runs) and ends_before(old runs, what, month) { are_whole(runs) }
+
   match runs.find_where(run => run.what == what and run.period.last.months_until(month) == 1) {
     some(i) => runs[i].period.last = month
     none => runs.push(Run { what, period: Period.only(month) })
   }
 }
 
-spec fn covers<T: Equal>(runs: [Run<T>], what: T, month: YearMonth) -> Bool {
+pub spec fn covers<T: Equal>(runs: [Run<T>], what: T, month: YearMonth) -> Bool {
   any run in runs { run.what == what and run.period.has(month) }
+}
+
+// Whether two runs of the same thing always have a month between them.
+pub spec fn are_whole<T: Equal>(runs: [Run<T>]) -> Bool {
+  every i, a in runs {
+    every j, b in runs { i == j or a.what != b.what or are_apart(a.period, b.period) }
+  }
+}
+
+pub spec fn ends_before<T: Equal>(runs: [Run<T>], what: T, month: YearMonth) -> Bool {
+  every run in runs { run.what != what or run.period.last < month }
 }
