@@ -8,7 +8,7 @@ import ./mirrors {
 import ./period { Period, are_apart }
 import ./runs { Run, add_month, are_whole, covers, ends_before }
 import ./share { Share }
-import ./sheet { Sheet, charge_of, distance_of, total_of }
+import ./sheet { Sheet, charge_of, distance_of, keeps_figures, total_of }
 
 part proofs/correction
 
@@ -29,13 +29,7 @@ pub fn find_corrections(account: Account, dates: GrantDates) -> List<Correction>
 
   // A run is cut where the dates begin or end, and nowhere else.
   claim every correction in result { is_on_one_side_of(dates, correction) }
-  claim every i, a in result {
-    every j, b in result {
-      if i != j and is_alike(a.mirror, b.mirror) and a.is_allowed(dates) == b.is_allowed(dates) {
-        are_apart(a.period, b.period)
-      }
-    }
-  }
+  claim are_cut_only_by(dates, result)
 
   // All of them together never move more off a grant, or onto it, than its difference.
   claim every sheet in account.sheets {
@@ -155,9 +149,12 @@ pub fn corrected(sheet: Sheet, corrections: [Correction]) -> Sheet {
   }
 
   claim rises_only_by(corrections, sheet, result)
+  claim if are_true_of(corrections, sheet) { keeps_figures(sheet, result) }
 
   var after = sheet
   for correction in corrections {
+    invariant if are_true_of(corrections, sheet) { keeps_figures(sheet, after) }
+
     mirror = correction.mirror
     if correction.period.has(sheet.month) { after.move(mirror.share(), mirror.from, mirror.to) }
   }
@@ -165,7 +162,7 @@ pub fn corrected(sheet: Sheet, corrections: [Correction]) -> Sheet {
   after
 }
 
-spec fn effect(correction: Correction, grant: Text, month: YearMonth) -> Share {
+pub spec fn effect(correction: Correction, grant: Text, month: YearMonth) -> Share {
   mirror = correction.mirror
   share = if correction.period.has(month) { min(mirror.over, mirror.under) } else { 0 }
   (if grant == mirror.to { share } else { 0 }) - (if grant == mirror.from { share } else { 0 })
@@ -211,6 +208,23 @@ pub spec fn is_on_one_side_of(dates: GrantDates, correction: Correction) -> Bool
   }
 }
 
+// Whether two runs of one mistake have a month between them, unless the dates allow just one.
+pub spec fn are_cut_only_by(dates: GrantDates, corrections: [Correction]) -> Bool {
+  every i, a in corrections {
+    every j, b in corrections {
+      if i != j and is_alike(a.mirror, b.mirror) and a.is_allowed(dates) == b.is_allowed(dates) {
+        are_apart(a.period, b.period)
+      }
+    }
+  }
+}
+
 pub spec fn part_in(period: Period, mirror: Mirror, grant: Text, month: YearMonth) -> Share {
   if period.has(month) { part_for(mirror, grant) } else { 0 }
+}
+
+pub spec fn are_true_of(corrections: [Correction], sheet: Sheet) -> Bool {
+  every it in corrections {
+    if it.period.has(sheet.month) { is_true_of(it.mirror, sheet) }
+  }
 }

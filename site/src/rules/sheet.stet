@@ -35,6 +35,8 @@ pub fn Sheet.move(edit self, share: Share, from: Str, to: Str) {
         - (if grant == from { share } else { 0 })
   }
 
+  claim if old @lines.has(from) and old @lines.has(to) { keeps_figures(old self, self) }
+
   @lines.get_or_insert(from, Line {}).moved -= share
   @lines.get_or_insert(to, Line {}).moved += share
 }
@@ -58,3 +60,12 @@ pub spec fn distance_of(sheet: Sheet, grant: Text) -> Share {
 }
 
 pub spec fn line_of(sheet: Sheet, grant: Text) -> Line { sheet.lines.get(grant) else Line {} }
+
+// Whether it has the same grants, with the same figures as pasted.
+pub spec fn keeps_figures(before: Sheet, after: Sheet) -> Bool {
+  every grant: Text {
+    after.lines.has(grant) == before.lines.has(grant)
+      and line_of(after, grant).promised == line_of(before, grant).promised
+      and line_of(after, grant).charged == line_of(before, grant).charged
+  }
+}

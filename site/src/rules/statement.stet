@@ -1,12 +1,20 @@
 // Works out where one person stands. It always starts again from what was pasted, so the order in
 // which corrections were accepted and undone can't matter.
 import text_search
+import time { YearMonth }
 import ./align { Account }
-import ./correction { Correction, corrected, find_corrections }
+import ./correction {
+  Correction, are_cut_only_by, are_true_of, corrected, effect, find_corrections,
+  has_every_exact_mirror, is_on_one_side_of, is_true_throughout, part_in,
+}
 import ./decisions { Decisions }
 import ./grant_dates { GrantDates }
-import ./period { Period }
-import ./sheet { Sheet, charge_of, total_of }
+import ./mirrors { is_alike, mirror_exactly, stands_for }
+import ./period { Period, are_apart }
+import ./share { Share }
+import ./sheet { Sheet, charge_of, distance_of, excess_of, keeps_figures, total_of }
+
+part proofs/statement
 
 // `sheets` are as they stand after the `accepted` corrections, which are some of those `proposed`.
 // The `forbidden` ones would be proposed too, but for a grant's dates.
@@ -52,17 +60,101 @@ pub fn reconcile(account: Account, dates: GrantDates, decisions: Decisions) -> S
 
   claim result.sheets == account.sheets.map(sheet => corrected(sheet, result.accepted))
 
+  claim result.person == account.person
+  claim every correction in result.proposed { is_true_throughout(correction, account) }
+  claim every sheet in account.sheets { offers_every_exact_mirror(result, sheet, dates) }
+  claim are_folded(result.proposed)
+  claim every i, sheet in result.sheets { keeps_figures(account.sheets[i], sheet) }
+  claim every i, sheet in result.sheets { moves_toward_promises(account.sheets[i], sheet) }
+  claim every sheet in result.sheets { is_settled_by(result.accepted, sheet) }
+
   found = find_corrections(account, dates)
   proposed = found.filter(correction => correction.is_allowed(dates))
   forbidden = found.filter(correction => not correction.is_allowed(dates))
   accepted = proposed.filter(correction => decisions.accepted.has(correction))
   sheets = account.sheets.map(sheet => corrected(sheet, accepted))
+  proof the_allowed_are_folded(found, proposed, dates)
+  prove every sheet in account.sheets { are_true_of(found, sheet) }
+  prove every sheet in account.sheets { proposes_the_untied(proposed, sheet, dates) } by {
+    an_untied_mirror_is_proposed(found, proposed, sheet, dates)
+  }
+
+  prove every sheet in account.sheets { are_true_of(accepted, sheet) }
+  prove every i, sheet in sheets {
+    moves_toward_promises(account.sheets[i], sheet) and is_settled_by(accepted, sheet)
+  } by {
+    prove every grant: Text {
+      moved(accepted, grant, sheet.month) <= distance_of(account.sheets[i], grant)
+    } by {
+      prove moved(proposed, grant, sheet.month) <= moved(found, grant, sheet.month)
+      prove moved(accepted, grant, sheet.month) <= moved(proposed, grant, sheet.month)
+    }
+
+    each_moves_toward_the_promise(accepted, account.sheets[i], sheet)
+  }
+
   Statement { person: account.person, sheets, proposed, accepted, forbidden }
 }
 
-spec fn rises_only_within(dates: GrantDates, before: Sheet, after: Sheet) -> Bool {
+pub spec fn rises_only_within(dates: GrantDates, before: Sheet, after: Sheet) -> Bool {
   every grant: Text {
     charge_of(after, grant) <= charge_of(before, grant)
       or dates.allows(grant, Period.only(before.month))
+  }
+}
+
+// An exact mirror is proposed if it's within the dates and no third grant differs by as much.
+// Otherwise it, or a flagged rival, is either proposed or reported as stopped by dates.
+pub spec fn offers_every_exact_mirror(
+  statement: Statement,
+  sheet: Sheet,
+  dates: GrantDates,
+) -> Bool {
+  has_every_exact_mirror(statement.proposed + statement.forbidden, sheet)
+    and proposes_the_untied(statement.proposed, sheet, dates)
+}
+
+spec fn proposes_the_untied(proposed: [Correction], sheet: Sheet, dates: GrantDates) -> Bool {
+  every from: Text {
+    every to: Text {
+      if mirror_exactly(sheet, from, to)
+          and is_untied(sheet, from, to)
+          and dates.allows(to, Period.only(sheet.month)) {
+        any it in proposed {
+          it.period.has(sheet.month) and it.mirror.from == from and it.mirror.to == to
+        }
+      }
+    }
+  }
+}
+
+spec fn is_untied(sheet: Sheet, from: Text, to: Text) -> Bool {
+  every grant: Text {
+    grant == from or grant == to or distance_of(sheet, grant) != distance_of(sheet, from)
+  }
+}
+
+// Whether two corrections of the same mistake always have a month between them.
+pub spec fn are_folded(corrections: [Correction]) -> Bool {
+  every a in corrections {
+    every b in corrections {
+      a == b or not is_alike(a.mirror, b.mirror) or are_apart(a.period, b.period)
+    }
+  }
+}
+
+// Whether no grant has moved away from its promise, or past it.
+pub spec fn moves_toward_promises(before: Sheet, after: Sheet) -> Bool {
+  every grant: Text {
+    min(excess_of(before, grant), 0) <= excess_of(after, grant) <= max(excess_of(before, grant), 0)
+  }
+}
+
+// Whether both grants of each exact mirror are now charged as promised.
+pub spec fn is_settled_by(accepted: [Correction], sheet: Sheet) -> Bool {
+  every it in accepted {
+    if it.mirror.fit == :exact and it.period.has(sheet.month) {
+      excess_of(sheet, it.mirror.from) == 0 and excess_of(sheet, it.mirror.to) == 0
+    }
   }
 }

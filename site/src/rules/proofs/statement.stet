@@ -1,0 +1,84 @@
+part of statement
+
+spec fn moved(corrections: [Correction], grant: Text, month: YearMonth) -> Share {
+  corrections.sum(it => part_in(it.period, it.mirror, grant, month))
+}
+
+proof fn each_moves_toward_the_promise(accepted: [Correction], before: Sheet, after: Sheet) {
+  require after.month == before.month
+    and are_true_of(accepted, before)
+    and keeps_figures(before, after)
+  require every grant: Text {
+    moved(accepted, grant, before.month) <= distance_of(before, grant)
+  }
+
+  require every grant: Text {
+    charge_of(after, grant)
+      == charge_of(before, grant) + accepted.sum(it => effect(it, grant, before.month))
+  }
+
+  claim moves_toward_promises(before, after)
+  claim is_settled_by(accepted, after)
+
+  prove every grant: Text {
+    excess_of(after, grant)
+        == excess_of(before, grant)
+          + (if excess_of(before, grant) > 0 {
+            -moved(accepted, grant, before.month)
+          } else {
+            moved(accepted, grant, before.month)
+          })
+      and moved(accepted, grant, before.month) >= 0
+      and every it in accepted {
+        part_in(it.period, it.mirror, grant, before.month) <= moved(accepted, grant, before.month)
+      }
+  } by {
+    all_move_one_way(accepted, before, grant)
+  }
+}
+
+proof fn all_move_one_way(accepted: [Correction], sheet: Sheet, grant: Text) {
+  require are_true_of(accepted, sheet)
+
+  spec total = moved(accepted, grant, sheet.month)
+  claim accepted.sum(it => effect(it, grant, sheet.month))
+    == if excess_of(sheet, grant) > 0 { -total } else { total }
+  claim total >= 0
+    and every it in accepted { part_in(it.period, it.mirror, grant, sheet.month) <= total }
+
+  if accepted.size > 0 { all_move_one_way(accepted[1..], sheet, grant) }
+}
+
+proof fn an_untied_mirror_is_proposed(
+  found: [Correction],
+  proposed: [Correction],
+  sheet: Sheet,
+  dates: GrantDates,
+) {
+  require are_true_of(found, sheet) and has_every_exact_mirror(found, sheet)
+  require every it in found { is_on_one_side_of(dates, it) }
+  require every it in found {
+    if it.is_allowed(dates) { proposed.has(it) }
+  }
+
+  claim proposes_the_untied(proposed, sheet, dates)
+
+  prove every from: Text {
+    every to: Text {
+      every it in found {
+        if mirror_exactly(sheet, from, to)
+            and is_untied(sheet, from, to)
+            and it.period.has(sheet.month)
+            and stands_for(it.mirror, from, to) {
+          it.mirror.from == from and it.mirror.to == to
+        }
+      }
+    }
+  }
+}
+
+proof fn the_allowed_are_folded(found: [Correction], proposed: [Correction], dates: GrantDates) {
+  require are_cut_only_by(dates, found)
+  require every it in proposed { found.has(it) and it.is_allowed(dates) }
+  claim are_folded(proposed)
+}
