@@ -20,20 +20,32 @@ pub fn account_for(lines: [PastedLine], statements: Map<Text, Statement>) -> Lis
     }
   }
 
+  claim every row in result {
+    if row.line.reading is :entry(entry) { is_status_of(entry, row.status, statements) }
+  }
+
   var rows = List<Row>()
   for line in lines {
     match line.reading {
       :blank | :heading => {}
       :unreadable(_) => rows.push(Row { line, status: :unreadable })
-      :entry(entry) => rows.push(Row { line, status: status_of(ledger_lines(entry, statements)) })
+      :entry(entry) => rows.push(Row { line, status: entry_status(entry, statements) })
     }
   }
 
   rows
 }
 
+fn entry_status(entry: Entry, statements: Map<Text, Statement>) -> Status {
+  claim is_status_of(entry, result, statements)
+
+  status_of(ledger_lines(entry, statements))
+}
+
 // The lines of the ledger that a row was added to, one for each month that was compared.
 fn ledger_lines(entry: Entry, statements: Map<Text, Statement>) -> List<Line> {
+  claim every line: Line { result.has(line) == is_line_of(entry, line, statements) }
+
   statement = statements.get(entry.person) else return []
   statement.sheets.filter_map(sheet => {
     if entry.period.has(sheet.month) { sheet.lines.get(entry.grant) } else { none }
@@ -62,4 +74,25 @@ pub proof fn the_counts_add_up(rows: [Row]) {
       + count_with(rows, :unreadable)
 
   if rows.size > 0 { the_counts_add_up(rows[1..]) }
+}
+
+// Whether the ledger has this line for the row's person and grant, in one of the row's months.
+pub spec fn is_line_of(entry: Entry, line: Line, statements: Map<Text, Statement>) -> Bool {
+  statements.get(entry.person) is some(statement) and any sheet in statement.sheets {
+    entry.period.has(sheet.month) and sheet.lines.get(entry.grant) == line
+  }
+}
+
+pub spec fn is_status_of(entry: Entry, status: Status, statements: Map<Text, Statement>) -> Bool {
+  is_compared = any line: Line { is_line_of(entry, line, statements) }
+  differed = any line: Line {
+    is_line_of(entry, line, statements) and line.charged != line.promised
+  }
+
+  differs = any line: Line {
+    is_line_of(entry, line, statements) and line.charged + line.moved != line.promised
+  }
+
+  status
+    == if differs or not is_compared { :open } else if differed { :corrected } else { :matched }
 }
