@@ -4,15 +4,13 @@ import ./names { grant_key, person_key }
 import ./pasted { Entry, PastedLine, Side, read_list }
 import ./period { Period }
 import ./row_sums { has_a_row, is_sum_of }
-import ./sheet { Line, Sheet, line_of, total_of }
+import ./sheet { Line, Sheet, are_in_order, line_of, total_of }
 
 part proofs/align
 
 // One person's months, in order.
 pub type Account { pub readonly person: Text, pub readonly sheets: List<Sheet> }
-  claim every i, a in @sheets {
-    every j, b in @sheets { i >= j or a.month < b.month }
-  }
+  claim are_in_order(@sheets)
 
 // `period` runs from payroll's first month to its last. A promise often lasts for years, and only
 // these months of it are compared.
@@ -134,9 +132,7 @@ fn in_order(people: Map<Text, Sheets>) -> List<Account> {
 
 fn by_month(sheets: Sheets) -> List<Sheet> {
   claim if every month, sheet in sheets { sheet.month == month } {
-    (every i, a in result {
-      every j, b in result { i >= j or a.month < b.month }
-    })
+    are_in_order(result)
       and (every sheet in result {
         sheets.get(sheet.month) is some(found) and identical(found, sheet)
       })

@@ -1,9 +1,12 @@
 // Finds the differences that remain after the accepted corrections, each with what's known of it.
+import time { YearMonth }
 import ./grant_dates { GrantDates }
-import ./runs { Run, add_month }
+import ./runs { Run, add_month, are_whole, covers }
 import ./share { Share }
-import ./sheet { Line, Sheet }
+import ./sheet { Line, Sheet, are_in_order }
 import ./statement { Statement }
+
+part proofs/differences
 
 pub type Clue =
   | not_accepted
@@ -19,25 +22,60 @@ pub type Clue =
 pub data Difference { grant: Text, promised: Share, charged: Share, is_corrected: Bool, clue: Clue }
 
 pub fn open_differences(statement: Statement, dates: GrantDates) -> List<Run<Difference>> {
-  var runs = List<Run<Difference>>()
-  for sheet in statement.sheets {
-    for grant, line in sheet.lines {
-      if line.difference() == 0 { continue }
-      clue =
-        clue_from_mirrors(statement, sheet, grant) else clue_from_rows(sheet, grant, line, dates)
-      difference = Difference {
-        grant,
-        promised: line.promised,
-        charged: line.corrected(),
-        is_corrected: line.moved != 0,
-        clue,
-      }
+  claim lists_just_what_differs(result, statement.sheets)
+  claim if are_in_order(statement.sheets) { are_whole(result) }
 
-      add_month(edit runs, difference, sheet.month)
+  var runs = List<Run<Difference>>()
+  for at, sheet in statement.sheets {
+    invariant lists_just_what_differs(runs, statement.sheets[..at])
+    invariant if are_in_order(statement.sheets) {
+      are_whole(runs)
+        and every run in runs { at > 0 and run.period.last <= statement.sheets[at - 1].month }
     }
+
+    add_differences(edit runs, statement, sheet, dates)
   }
 
   runs
+}
+
+fn add_differences(
+  edit runs: List<Run<Difference>>,
+  statement: Statement,
+  sheet: Sheet,
+  dates: GrantDates,
+) {
+  claim every grant, line in sheet.lines { is_listed_if_it_differs(runs, grant, line, sheet.month) }
+  claim gains_only_from(sheet, old runs, runs)
+  claim if are_ready_for(sheet.month, old runs) {
+    are_whole(runs) and every run in runs { run.period.last <= sheet.month }
+  }
+
+  for grant, line in sheet.lines {
+    invariant every done, its_line in sheet.lines {
+      _rest.has(done) or is_listed_if_it_differs(runs, done, its_line, sheet.month)
+    }
+
+    invariant gains_only_from(sheet, old runs, runs)
+    invariant if are_ready_for(sheet.month, old runs) {
+      are_whole(runs) and every run in runs {
+        run.period.last < sheet.month
+          or (run.period.last == sheet.month and not _rest.has(run.what.grant))
+      }
+    }
+
+    if line.difference() == 0 { continue }
+    clue = clue_from_mirrors(statement, sheet, grant) else clue_from_rows(sheet, grant, line, dates)
+    difference = Difference {
+      grant,
+      promised: line.promised,
+      charged: line.corrected(),
+      is_corrected: line.moved != 0,
+      clue,
+    }
+
+    add_month(edit runs, difference, sheet.month)
+  }
 }
 
 fn clue_from_mirrors(statement: Statement, sheet: Sheet, grant: Str) -> Clue? {
@@ -62,4 +100,41 @@ fn clue_from_rows(sheet: Sheet, grant: Str, line: Line, dates: GrantDates) -> Cl
   if line.charged_rows > 1 { return :several_charges }
   if line.promised_rows > 1 { return :several_promises }
   :unmirrored
+}
+
+// Whether each line that still differs is in a run, and each run is true of all of its months.
+pub spec fn lists_just_what_differs(runs: [Run<Difference>], sheets: [Sheet]) -> Bool {
+  (every sheet in sheets {
+    every grant, line in sheet.lines { is_listed_if_it_differs(runs, grant, line, sheet.month) }
+  })
+    and every it: Difference {
+      every month: YearMonth {
+        if covers(runs, it, month) {
+          any sheet in sheets { sheet.month == month and is_in(sheet, it) }
+        }
+      }
+    }
+}
+
+spec fn is_listed_if_it_differs(
+  runs: [Run<Difference>],
+  grant: Text,
+  line: Line,
+  month: YearMonth,
+) -> Bool {
+  line.charged + line.moved == line.promised or any it: Difference {
+    covers(runs, it, month) and it.grant == grant and has_figures_of(line, it)
+  }
+}
+
+spec fn is_in(sheet: Sheet, difference: Difference) -> Bool {
+  difference.charged != difference.promised
+    and sheet.lines.get(difference.grant) is some(line)
+    and has_figures_of(line, difference)
+}
+
+spec fn has_figures_of(line: Line, difference: Difference) -> Bool {
+  difference.promised == line.promised
+    and difference.charged == line.charged + line.moved
+    and difference.is_corrected == (line.moved != 0)
 }

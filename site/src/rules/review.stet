@@ -7,7 +7,7 @@ import ./grant_dates { GrantDates }
 import ./pasted { Entry, PastedLine }
 import ./period { Period }
 import ./row_sums { has_a_row, pasted_sum, payroll_total }
-import ./sheet { Sheet, line_of, total_of }
+import ./sheet { Sheet, are_in_order, line_of, total_of }
 import ./statement { Statement, reconcile }
 
 part proofs/review
@@ -26,6 +26,7 @@ pub fn Review.new(aligned: Aligned, dates: GrantDates, decisions: Decisions) -> 
   claim result.period == aligned.period
   claim are_reconciled(result.statements, aligned, dates, decisions)
   claim result.rows == account_for(aligned.lines, result.statements)
+  claim every _, statement in result.statements { are_in_order(statement.sheets) }
 
   // Whatever is accepted, each month's total is that of payroll's rows as they were pasted, and a
   // grant has more than its rows only within its dates.
@@ -73,6 +74,7 @@ fn statements_of(
 
   claim every person, statement in result { follows(decisions, person, statement) }
   claim have_every_month(result, aligned)
+  claim every _, statement in result { are_in_order(statement.sheets) }
 
   statements =
     Map.of(aligned.accounts, account => (account.person, reconcile(account, dates, decisions)))

@@ -69,3 +69,9 @@ pub spec fn keeps_figures(before: Sheet, after: Sheet) -> Bool {
       and line_of(after, grant).charged == line_of(before, grant).charged
   }
 }
+
+pub spec fn are_in_order(sheets: [Sheet]) -> Bool {
+  every i, a in sheets {
+    every j, b in sheets { i >= j or a.month < b.month }
+  }
+}

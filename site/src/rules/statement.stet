@@ -12,7 +12,7 @@ import ./grant_dates { GrantDates }
 import ./mirrors { is_alike, mirror_exactly, stands_for }
 import ./period { Period, are_apart }
 import ./share { Share }
-import ./sheet { Sheet, charge_of, distance_of, excess_of, keeps_figures, total_of }
+import ./sheet { Sheet, are_in_order, charge_of, distance_of, excess_of, keeps_figures, total_of }
 
 part proofs/statement
 
@@ -60,7 +60,7 @@ pub fn reconcile(account: Account, dates: GrantDates, decisions: Decisions) -> S
 
   claim result.sheets == account.sheets.map(sheet => corrected(sheet, result.accepted))
 
-  claim result.person == account.person
+  claim result.person == account.person and are_in_order(result.sheets)
   claim every correction in result.proposed { is_true_throughout(correction, account) }
   claim every sheet in account.sheets { offers_every_exact_mirror(result, sheet, dates) }
   claim are_folded(result.proposed)
