@@ -23,6 +23,7 @@ pub data Difference { grant: Text, promised: Share, charged: Share, is_corrected
 
 pub fn open_differences(statement: Statement, dates: GrantDates) -> List<Run<Difference>> {
   claim lists_just_what_differs(result, statement.sheets)
+  claim result.is_empty() == are_settled(statement.sheets)
   claim if are_in_order(statement.sheets) { are_whole(result) }
 
   var runs = List<Run<Difference>>()
@@ -137,4 +138,10 @@ spec fn has_figures_of(line: Line, difference: Difference) -> Bool {
   difference.promised == line.promised
     and difference.charged == line.charged + line.moved
     and difference.is_corrected == (line.moved != 0)
+}
+
+pub spec fn are_settled(sheets: [Sheet]) -> Bool {
+  every sheet in sheets {
+    every _, line in sheet.lines { line.charged + line.moved == line.promised }
+  }
 }

@@ -1,11 +1,15 @@
 // The memo is built once, so that what's shown and what's copied have the same words.
 import time { Date }
 import ./accounting { Row, Status, count_with }
-import ./differences { open_differences }
+import ./correction { Correction }
+import ./differences { Difference, are_settled, open_differences }
 import ./grant_dates { GrantDates }
+import ./pasted { PastedLine }
 import ./period { day_label }
-import ./register { why_left_out }
-import ./review { Review }
+import ./register { is_left_out, why_left_out }
+import ./review { Review, stands }
+import ./runs { Run }
+import ./statement { Statement }
 import ./wording
 
 pub data Item { sentence: Text, detail: Text }
@@ -24,6 +28,21 @@ const opening = "Payroll’s charges were compared with the effort promised to e
 const assurance = "No correction changes a person’s total for a month, or moves a charge onto a grant outside its dates."
 
 pub fn write_memo(review: Review, dates: GrantDates, address: Address, today: Date?) -> Memo {
+  claim result.sections.size >= 2
+  claim instructs_just_the_accepted(result.sections[0], review)
+  claim reports_just_what_differs(result.sections[1], review, dates)
+
+  // It says that nothing is unexplained just when every grant is now charged as promised.
+  claim result.sections[1].items.is_empty()
+    == every _, statement in review.statements { are_settled(statement.sheets) }
+
+  // A third section has the rows that weren't compared, if there are any.
+  spec uncompared = review.rows.filter(row => is_left_out(row.line, review.period))
+  claim result.sections.size == if uncompared.is_empty() { 2 } else { 3 }
+  claim if result.sections.get(2) is some(section) {
+    section.items.map(item => item.sentence) == uncompared.map(row => place_of(row.line))
+  }
+
   headings: List<(Text, Text)> = [
     ("To", address.to.trim()),
     ("From", address.from.trim()),
@@ -44,36 +63,51 @@ pub fn write_memo(review: Review, dates: GrantDates, address: Address, today: Da
 }
 
 fn corrections(review: Review) -> Section {
-  items = review.accepted().map(correction => Item {
-    sentence: wording.instruction(correction),
-    detail: wording.evidence(correction.mirror),
-  })
+  claim instructs_just_the_accepted(result, review)
 
+  items = review.accepted().map(correction => correction_item(correction))
   Section { title: "Corrections to make", items, is_numbered: true }
 }
 
-fn unexplained(review: Review, dates: GrantDates) -> Section {
-  var items = List<Item>()
-  for person, statement in review.statements {
-    for run in open_differences(statement, dates) {
-      items.push(Item {
-        sentence: "{person}: {wording.difference(run)}",
-        detail: wording.clue(run, dates),
-      })
-    }
-  }
+fn correction_item(correction: Correction) -> Item {
+  Item { sentence: wording.instruction(correction), detail: wording.evidence(correction.mirror) }
+}
 
+fn unexplained(review: Review, dates: GrantDates) -> Section {
+  claim reports_just_what_differs(result, review, dates)
+  claim result.items.is_empty()
+    == every _, statement in review.statements { are_settled(statement.sheets) }
+
+  items = review.statements.values().flat_map(statement => difference_items(statement, dates))
   Section { title: "Unexplained differences", items }
 }
 
+fn difference_items(statement: Statement, dates: GrantDates) -> List<Item> {
+  claim every item: Item { result.has(item) == reports_on(statement, item, dates) }
+  claim result.is_empty() == are_settled(statement.sheets)
+
+  open_differences(statement, dates).map(run => difference_item(statement.person, run, dates))
+}
+
+fn difference_item(person: Str, run: Run<Difference>, dates: GrantDates) -> Item {
+  Item { sentence: "{person}: {wording.difference(run)}", detail: wording.clue(run, dates) }
+}
+
 fn left_out(review: Review) -> Section {
+  claim result.items.map(item => item.sentence)
+    == review.rows
+      .filter(row => is_left_out(row.line, review.period))
+      .map(row => place_of(row.line))
+
   items = review.rows.filter_map(row => Item {
-    sentence: "{row.line.side.label} list, line {row.line.number}.",
+    sentence: place_of(row.line),
     detail: try why_left_out(row.line, review.period),
   })
 
   Section { title: "Rows not compared", items }
 }
+
+fn place_of(line: PastedLine) -> Text { "{line.side.label} list, line {line.number}." }
 
 fn tally(rows: [Row]) -> Text {
   counts = Status.all.map(status => "{count_with(rows, status).with_commas()} {status.name}")
@@ -95,4 +129,26 @@ fn Section.plain_text(self) -> Text {
   }
 
   text
+}
+
+spec fn instructs_just_the_accepted(section: Section, review: Review) -> Bool {
+  section.items.size == review.statements.values().sum(statement => statement.accepted.size)
+    and every item: Item {
+      section.items.has(item) == any it: Correction {
+        stands(it, review.statements) and item == correction_item(it)
+      }
+    }
+}
+
+spec fn reports_just_what_differs(section: Section, review: Review, dates: GrantDates) -> Bool {
+  every item: Item {
+    section.items.has(item)
+      == any _, statement in review.statements { reports_on(statement, item, dates) }
+  }
+}
+
+spec fn reports_on(statement: Statement, item: Item, dates: GrantDates) -> Bool {
+  any run in open_differences(statement, dates) {
+    item == difference_item(statement.person, run, dates)
+  }
 }

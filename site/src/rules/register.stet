@@ -1,6 +1,8 @@
 // Sets out each pasted row for the table that accounts for them.
 import fields { Fields }
+import time { YearMonth }
 import ./accounting { Row, Status }
+import ./align { is_compared }
 import ./pasted { PastedLine, Side }
 import ./period { Period }
 import ./review { Review }
@@ -37,6 +39,8 @@ pub fn register(review: Review) -> List<RegisterRow> {
 
 // Says why a row has no place in the ledger, or returns none if it has one.
 pub fn why_left_out(line: PastedLine, compared: Period?) -> Text? {
+  claim (result is not none) == is_left_out(line, compared)
+
   match line.reading {
     :unreadable(why) => "{why} The row reads: {line.text.words().list().join(" ")}"
     :entry(entry) if compared?.overlap(entry.period) is none =>
@@ -53,4 +57,10 @@ fn remark(line: PastedLine, compared: Period?) -> Text {
   }
 
   why_left_out(line, compared) else ""
+}
+
+// Whether it's unreadable, or none of its months was compared.
+pub spec fn is_left_out(line: PastedLine, compared: Period?) -> Bool {
+  :entry(entry) = line.reading else return line.reading is :unreadable(_)
+  not any month: YearMonth { entry.period.has(month) and is_compared(compared, month) }
 }

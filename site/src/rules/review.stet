@@ -94,6 +94,7 @@ fn lapsed_among(decisions: Decisions, statements: Map<Text, Statement>) -> List<
 
 pub fn Review.accepted(self) -> List<Correction> {
   claim every it: Correction { result.has(it) == stands(it, @statements) }
+  claim result.size == @statements.values().sum(statement => statement.accepted.size)
 
   @statements.values().flat_map(statement => statement.accepted)
 }
