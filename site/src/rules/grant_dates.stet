@@ -17,9 +17,23 @@ pub fn GrantDates.new() -> GrantDates { GrantDates { terms: Map() } }
 
 pub fn GrantDates.term(self, grant: Str) -> Term? { @terms.get(grant_key(grant)) }
 
-pub fn GrantDates.set(edit self, grant: Str, term: Term) { @terms[grant_key(grant)] = term }
+pub fn GrantDates.set(edit self, grant: Str, term: Term) {
+  // The dates hold under every spelling of the grant's name, and for no other grant.
+  claim every other: Text {
+    @term(other)
+      == if grant_key(other) == grant_key(grant) { some(term) } else { (old self).term(other) }
+  }
 
-pub fn GrantDates.forget(edit self, grant: Str) { _ = @terms.swap_remove(grant_key(grant)) }
+  @terms[grant_key(grant)] = term
+}
+
+pub fn GrantDates.forget(edit self, grant: Str) {
+  claim every other: Text {
+    @term(other) == if grant_key(other) == grant_key(grant) { none } else { (old self).term(other) }
+  }
+
+  _ = @terms.swap_remove(grant_key(grant))
+}
 
 // Whether salary for these months may be moved onto the grant. A share is for a whole month, so a
 // grant that starts or ends partway through one can't take it.

@@ -41,6 +41,14 @@ pub fn find_mirrors(sheet: Sheet, dates: GrantDates, month_before: [Mirror]) -> 
     }
   }
 
+  // A near match is near, and the parts of a split add up.
+  claim every mirror in result {
+    if mirror.fit == :near { are_near(mirror.over, mirror.under) }
+  }
+
+  claim (every mirror in result { mirror.fit != :split })
+    or adds_up(result.filter(mirror => mirror.fit == :split))
+
   // Together they never move more off a grant, or onto it, than its difference.
   claim are_distinct(result)
   claim every grant: Text { moved_by(result, grant) <= distance_of(sheet, grant) }
@@ -77,6 +85,7 @@ pub fn find_mirrors(sheet: Sheet, dates: GrantDates, month_before: [Mirror]) -> 
   if splits.first() is some(parts) {
     split = parts.map(pair => Mirror { ..pair, fit: :split, has_rival: splits.size > 1 })
     prove adds_up(split)
+    prove (exact + split).filter(mirror => mirror.fit == :split) == split
     prove are_distinct(split)
     prove every mirror in split { is_true_of(mirror, sheet) and is_apart(mirror, exact) }
     prove every grant: Text { moved_by(exact + split, grant) <= distance_of(sheet, grant) } by {
@@ -224,6 +233,17 @@ pub spec fn is_true_of(mirror: Mirror, sheet: Sheet) -> Bool {
 
 pub spec fn mirror_exactly(sheet: Sheet, from: Text, to: Text) -> Bool {
   excess_of(sheet, from) > 0 and excess_of(sheet, from) == -excess_of(sheet, to)
+}
+
+spec fn are_near(a: Share, b: Share) -> Bool {
+  max(a, b) - min(a, b) <= 2 and max(a, b) < min(a, b) + min(a, b)
+}
+
+// Whether they all share one grant, whose difference is the sum of the others'.
+spec fn adds_up(parts: [Mirror]) -> Bool {
+  first = parts.first() else return false
+  (parts.sum(it => it.under) == first.over and every it in parts { it.from == first.from })
+    or (parts.sum(it => it.over) == first.under and every it in parts { it.to == first.to })
 }
 
 // Whether this is the exact mirror of these grants, or a flagged rival that has one of them.

@@ -18,12 +18,6 @@ spec fn displaces(mirror: Mirror, pair: Mirror) -> Bool {
       or mirror.over - mirror.under != pair.over - pair.under)
 }
 
-spec fn adds_up(parts: [Mirror]) -> Bool {
-  first = parts.first() else return false
-  (parts.sum(it => it.under) == first.over and every it in parts { it.from == first.from })
-    or (parts.sum(it => it.over) == first.under and every it in parts { it.to == first.to })
-}
-
 proof fn pairs_stay_within(mirrors: [Mirror], sheet: Sheet, grant: Text) {
   require every i, mirror in mirrors {
     is_true_of(mirror, sheet) and is_apart(mirror, mirrors[..i])
