@@ -74,6 +74,44 @@ test "the copied memo has the accepted corrections, with all that's unexplained 
   expect tab.count(css("article ul li")) == 8 and tab.is_visible("1 correction")
 }
 
+test "as two tabs go through every choice of corrections, a third shows and copies what stands" {
+  set_time_limit(2m)
+  corrections: List<Text> = [amara, chen, dalia, elias_reefs, elias_soil]
+  (first, second, reader) = (open_tab("/"), open_tab("/"), open_tab("/"))
+  reader.click("Memo")
+
+  var standing = List<Int>()
+  for step, i in gray_code(corrections.size) {
+    tab = if step % 3 == 0 { first } else { second }
+    if standing.find(i) is some(at) {
+      tab.click("Undo: {corrections[i]}")
+      standing.remove(at)
+    } else {
+      tab.click("Accept: {corrections[i]}")
+      standing.push(i)
+    }
+
+    expect reader.texts(css("article ol p")) == standing.sorted().map(it => corrections[it])
+
+    reader.click("Copy the memo")
+    expect reader.copied()?.lines().filter_map(line => item_in(line))
+      == reader.texts(css("article li p"))
+  }
+}
+
+// Which switch to flip at each step, so as to pass through every setting once.
+fn gray_code(switches: Int) -> List<Int> {
+  if switches == 0 { return [] }
+  fewer = gray_code(switches - 1)
+  fewer + [switches - 1] + fewer
+}
+
+// The sentence after a line's number or dash.
+fn item_in(line: Str) -> Text? {
+  (marker, sentence) = line.cut(' ')
+  if marker == "-" or marker.ends_with(".") { Text(try sentence) } else { none }
+}
+
 test "a memo for lists that agree says so" {
   tab = open_with("Ann, Reef, Oct 2026, 20", "Ann, Reef, Oct 2026, 20")
   tab.click("Memo")
