@@ -52,7 +52,6 @@ pub fn find_corrections(account: Account, dates: GrantDates) -> List<Correction>
 
   prove every i, it in corrections { it.is_allowed(dates) == runs[i].what.1 } by {
     a_period_is_allowed_if_its_months_are(dates, it.mirror.to, it.period)
-    prove it.period.has(it.period.first)
   }
 
   corrections
@@ -72,20 +71,15 @@ fn fold_mirrors(account: Account, dates: GrantDates) -> (Runs, Ties) {
 
   var runs = Runs(), ties = Ties(), mirrors = List<Mirror>()
   for at, sheet in account.sheets {
-    invariant are_whole(runs)
     invariant are_founded(runs, account.sheets[..at], dates)
-    invariant every done in account.sheets[..at] { is_folded(done, runs, ties) }
     invariant every done in account.sheets[..at] { stay_within(runs, done) }
+
+    // Months come in order, so a run only grows at its end, and two never need joining.
     invariant every run in runs { at > 0 and run.period.last <= account.sheets[at - 1].month }
 
     mirrors = find_mirrors(sheet, dates, mirrors)
-    prove every grant: Text { moved_in(runs, grant, sheet.month) == 0 } by {
-      prove every run in runs { not run.period.has(sheet.month) }
-    }
-
     add_mirrors(edit runs, edit ties, mirrors, sheet.month, dates)
     prove is_folded(sheet, runs, ties)
-    prove stay_within(runs, sheet)
   }
 
   (runs, ties)
@@ -153,8 +147,6 @@ pub fn corrected(sheet: Sheet, corrections: [Correction]) -> Sheet {
 
   var after = sheet
   for correction in corrections {
-    invariant if are_true_of(corrections, sheet) { keeps_figures(sheet, after) }
-
     mirror = correction.mirror
     if correction.period.has(sheet.month) { after.move(mirror.share(), mirror.from, mirror.to) }
   }

@@ -28,7 +28,6 @@ pub fn open_differences(statement: Statement, dates: GrantDates) -> List<Run<Dif
 
   var runs = List<Run<Difference>>()
   for at, sheet in statement.sheets {
-    invariant lists_just_what_differs(runs, statement.sheets[..at])
     invariant if are_in_order(statement.sheets) {
       are_whole(runs)
         and every run in runs { at > 0 and run.period.last <= statement.sheets[at - 1].month }
@@ -104,7 +103,7 @@ fn clue_from_rows(sheet: Sheet, grant: Str, line: Line, dates: GrantDates) -> Cl
 }
 
 // Whether each line that still differs is in a run, and each run is true of all of its months.
-pub spec fn lists_just_what_differs(runs: [Run<Difference>], sheets: [Sheet]) -> Bool {
+spec fn lists_just_what_differs(runs: [Run<Difference>], sheets: [Sheet]) -> Bool {
   (every sheet in sheets {
     every grant, line in sheet.lines { is_listed_if_it_differs(runs, grant, line, sheet.month) }
   })

@@ -60,8 +60,4 @@ pub proof fn a_period_is_allowed_if_its_months_are(dates: GrantDates, grant: Tex
   claim dates.allows(grant, period) == every month: YearMonth {
     if period.has(month) { dates.allows(grant, Period.only(month)) }
   }
-
-  prove dates.allows(grant, period)
-    == (dates.allows(grant, Period.only(period.first))
-      and dates.allows(grant, Period.only(period.last)))
 }

@@ -60,12 +60,10 @@ pub fn find_mirrors(sheet: Sheet, dates: GrantDates, month_before: [Mirror]) -> 
     (pair.gap(), is_forbidden, is_new, pair.from[..], pair.to[..])
   })
 
-  prove every pair in unpaired { is_true_of(pair, sheet) }
   prove every from: Text {
     every to: Text { is_paired_if_opposed(unpaired, sheet, from, to) }
   }
 
-  prove are_distinct(unpaired)
   exact = pick(edit unpaired, pair => pair.fit == :exact)
   prove every pair in unpaired { is_true_of(pair, sheet) and pair.fit != :exact }
   prove every pair in exact { is_true_of(pair, sheet) and pair.fit == :exact }
@@ -97,8 +95,8 @@ pub fn find_mirrors(sheet: Sheet, dates: GrantDates, month_before: [Mirror]) -> 
   }
 
   near = pick(edit unpaired, pair => pair.gap() <= near_points and pair.gap() < pair.share())
-  prove every mirror in near { is_true_of(mirror, sheet) and is_apart(mirror, exact) }
   prove every grant: Text { moved_by(exact + near, grant) <= distance_of(sheet, grant) } by {
+    // A grant is in one near match at most, and then in no exact mirror.
     pairs_stay_within(near, sheet, grant)
     no_grant_is_in_both(exact, near, sheet, grant)
   }
@@ -174,11 +172,6 @@ fn pick(edit unpaired: List<Mirror>, fits: fn(Mirror) -> Bool) -> List<Mirror> {
   loop {
     invariant every pair in unpaired { (old unpaired).has(pair) and is_apart(pair, picked) }
     invariant if are_distinct(old unpaired) { are_distinct(unpaired) }
-    invariant every i, mirror in picked { is_apart(mirror, picked[..i]) }
-    invariant every mirror in picked {
-      any pair in fitting { is_alike(mirror, pair) }
-    }
-
     invariant every pair in fitting {
       unpaired.has(pair) or any mirror in picked { displaces(mirror, pair) }
     }

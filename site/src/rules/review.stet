@@ -6,7 +6,7 @@ import ./decisions { Decisions }
 import ./grant_dates { GrantDates }
 import ./pasted { Entry, PastedLine }
 import ./period { Period }
-import ./row_sums { has_a_row, pasted_sum, payroll_total }
+import ./row_sums { pasted_sum, payroll_total }
 import ./sheet { Sheet, are_in_order, line_of, total_of }
 import ./statement { Statement, reconcile }
 

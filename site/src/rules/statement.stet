@@ -96,7 +96,7 @@ pub fn reconcile(account: Account, dates: GrantDates, decisions: Decisions) -> S
   Statement { person: account.person, sheets, proposed, accepted, forbidden }
 }
 
-pub spec fn rises_only_within(dates: GrantDates, before: Sheet, after: Sheet) -> Bool {
+spec fn rises_only_within(dates: GrantDates, before: Sheet, after: Sheet) -> Bool {
   every grant: Text {
     charge_of(after, grant) <= charge_of(before, grant)
       or dates.allows(grant, Period.only(before.month))
@@ -105,11 +105,7 @@ pub spec fn rises_only_within(dates: GrantDates, before: Sheet, after: Sheet) ->
 
 // An exact mirror is proposed if it's within the dates and no third grant differs by as much.
 // Otherwise it, or a flagged rival, is either proposed or reported as stopped by dates.
-pub spec fn offers_every_exact_mirror(
-  statement: Statement,
-  sheet: Sheet,
-  dates: GrantDates,
-) -> Bool {
+spec fn offers_every_exact_mirror(statement: Statement, sheet: Sheet, dates: GrantDates) -> Bool {
   has_every_exact_mirror(statement.proposed + statement.forbidden, sheet)
     and proposes_the_untied(statement.proposed, sheet, dates)
 }
@@ -135,7 +131,7 @@ spec fn is_untied(sheet: Sheet, from: Text, to: Text) -> Bool {
 }
 
 // Whether two corrections of the same mistake always have a month between them.
-pub spec fn are_folded(corrections: [Correction]) -> Bool {
+spec fn are_folded(corrections: [Correction]) -> Bool {
   every a in corrections {
     every b in corrections {
       a == b or not is_alike(a.mirror, b.mirror) or are_apart(a.period, b.period)
@@ -144,14 +140,14 @@ pub spec fn are_folded(corrections: [Correction]) -> Bool {
 }
 
 // Whether no grant has moved away from its promise, or past it.
-pub spec fn moves_toward_promises(before: Sheet, after: Sheet) -> Bool {
+spec fn moves_toward_promises(before: Sheet, after: Sheet) -> Bool {
   every grant: Text {
     min(excess_of(before, grant), 0) <= excess_of(after, grant) <= max(excess_of(before, grant), 0)
   }
 }
 
 // Whether both grants of each exact mirror are now charged as promised.
-pub spec fn is_settled_by(accepted: [Correction], sheet: Sheet) -> Bool {
+spec fn is_settled_by(accepted: [Correction], sheet: Sheet) -> Bool {
   every it in accepted {
     if it.mirror.fit == :exact and it.period.has(sheet.month) {
       excess_of(sheet, it.mirror.from) == 0 and excess_of(sheet, it.mirror.to) == 0

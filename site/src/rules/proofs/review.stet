@@ -40,8 +40,6 @@ proof fn a_match_is_real(
         and statement.sheets.find_where(it => it.month == month) is some(i) {
       prove line_of(statement.sheets[i], entry.grant).promised
         == line_of(statement.sheets[i], entry.grant).charged
-    } else {
-      prove not has_a_row(aligned.lines, entry.person, month)
     }
   }
 }

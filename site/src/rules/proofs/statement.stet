@@ -20,6 +20,7 @@ proof fn each_moves_toward_the_promise(accepted: [Correction], before: Sheet, af
   claim moves_toward_promises(before, after)
   claim is_settled_by(accepted, after)
 
+  // A grant that's over only gives, and one that's under only takes.
   prove every grant: Text {
     excess_of(after, grant)
         == excess_of(before, grant)
@@ -32,21 +33,7 @@ proof fn each_moves_toward_the_promise(accepted: [Correction], before: Sheet, af
       and every it in accepted {
         part_in(it.period, it.mirror, grant, before.month) <= moved(accepted, grant, before.month)
       }
-  } by {
-    all_move_one_way(accepted, before, grant)
   }
-}
-
-proof fn all_move_one_way(accepted: [Correction], sheet: Sheet, grant: Text) {
-  require are_true_of(accepted, sheet)
-
-  spec total = moved(accepted, grant, sheet.month)
-  claim accepted.sum(it => effect(it, grant, sheet.month))
-    == if excess_of(sheet, grant) > 0 { -total } else { total }
-  claim total >= 0
-    and every it in accepted { part_in(it.period, it.mirror, grant, sheet.month) <= total }
-
-  if accepted.size > 0 { all_move_one_way(accepted[1..], sheet, grant) }
 }
 
 proof fn an_untied_mirror_is_proposed(
