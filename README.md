@@ -17,7 +17,8 @@ It opens on a made-up quarter. For your own, choose **Paste your own**.
 - Under a heading row, each list reads one **percent column**. The promised list takes the first that it has of Promised, Committed, Percent, %, Share and Effort. Payroll's takes the first of Charged, Percent, %, Share and Effort. Capitals, a percent sign beside the heading and the order of the columns don't matter. The other percent columns are ignored, and a row whose chosen cell is empty or bad is unreadable.
 - If a heading's only percent columns belong to the other list, each row under it is unreadable, until the next heading. The reason names the column, and says that the rows may belong in the other list.
 - A heading row has to name the person, grant, month and percent in words that the page knows. One that doesn't, such as `Staff, Grant, Month, Charged`, is an unreadable row, and the columns stay where they were. But if it has the other list's heading over the percent column, the rows under it are unreadable too, until the next heading.
-- An **exact mirror** is one grant over and another under by the same amount. A **split** is one difference that equals all those left on the other side. A **near match** is two that are within 2 points, with the larger less than twice the smaller. It moves the smaller, and leaves the rest open. They're tried in that order, and closer figures come first. A tie is flagged, and goes to a grant whose dates allow it, then to the pair of the month before, and then by name.
+- An **exact mirror** is one grant over and another under by the same amount. A **split** is one difference that equals all those left on the other side. A **near match** is two that are within 2 points, with the larger less than twice the smaller. It moves the smaller, and leaves the rest open. They're tried in that order, and closer figures come first. A tie is flagged, and goes to a grant whose dates allow it, then to the pair of the month before, and then by name. It doesn't look at later months.
+- Two months have the **same mistake** if the same two grants are over and under by the same amounts, in the same kind of match. A run is cut where the dates of the grant that's under begin or end.
 - A share is for a whole month, so a grant can't take a month in which it starts late or ends early. A grant with no dates takes nothing. Dates only limit corrections: a charge that equals its promise is matched, even after its grant has ended.
 - Promises are compared from payroll's first month to its last. One that lies wholly outside those is open, and is listed in the memo.
 - Rows for the same person, grant and month are added up. Shares are rounded to two decimals. A date with slashes has its month first. Blank lines and headings aren't rows.
@@ -25,18 +26,24 @@ It opens on a made-up quarter. For your own, choose **Paste your own**.
 
 ## The rules, and what's proved
 
-The rules are in site/src/rules. The proofs cover calls that return, and don't rule out a panic.
+The rules are in site/src/rules, with their longer proofs in its proofs/ folder. The proofs cover calls that return, and don't rule out a panic. Those about figures begin with the rows as they were read from their cells, and end with the memo's items, before they're put into words. None of these rules rests on a check at run time.
 
 | Rule | Proved | Only tested |
 |-|-|-|
-| A correction never changes a person's total for the month. | Whichever corrections are accepted, each month's total is what it was before them (statement.stet). | Adding up the pasted rows into those months. |
-| It never moves a charge onto a grant outside its dates. | A correction is proposed, and a grant's charge goes up, only if the grant has dates and every day of the month is within them (statement.stet, grant_dates.stet). | Entering the dates, and finding them by the grant's name. That a month within the dates is allowed. |
-| Every pasted row is matched, corrected, open or unreadable. | Reading a list keeps every line. Each that isn't blank or a heading gets one status, and the four counts add up. A row is matched or corrected only if ledger lines were found for it, and none still differs (pasted.stet, accounting.stet). | Reading cells, recognizing headings, matching names, and finding a row's ledger lines. |
+| The ledger's figures are the pasted ones. | Each is the sum of its list's rows for that person, grant and month, with their ranges and reversals. Every month of every payroll row is there, and so is each compared month of a promise (align.stet, review.stet). | Reading a cell as a name, a month or a percent. Which spellings are one name, and which is shown. That no month before or after payroll's is compared. |
+| A correction never changes a person's total for the month. | Whichever corrections are accepted, each month's total is the sum of that person's payroll rows (review.stet). | The totals that the page draws. |
+| It never moves a charge onto a grant outside its dates. | A correction is proposed, and a grant's charge goes up, only if the grant has dates and every day of the month is within them. Such a month is always allowed. Setting one grant's dates changes no other's (statement.stet, review.stet, grant_dates.stet). | The form for dates. Which spellings are one grant. |
+| Mirrored differences are found. | An exact mirror is proposed if the dates allow it and no third grant differs by as much. Otherwise it, or a flagged rival for one of its grants, is either proposed or set aside for its dates (mirrors.stet, statement.stet). | That splits and near matches are found. Which pair wins a tie, and that just the ties are flagged. |
+| A correction settles real differences. | In each of its months, the two grants differ by just the figures that it gives. A near match is within its limits, and a split's parts add up. Accepting an exact mirror settles both grants. No choice of corrections moves a grant away from its promise, or past it (mirrors.stet, statement.stet). | The arrows and notes that show it. |
+| Consecutive months with the same mistake are one sentence. | Two proposals for one person's same mistake always have a month between them. Folding loses no exact mirror, and invents no month (correction.stet, statement.stet). | That it loses no split or near match. The sentences. |
+| Every pasted row is matched, corrected, open or unreadable. | Reading a list keeps every line. Each that isn't blank or a heading gets one status, and the four counts add up. A row is matched if the lists agree in all of its compared months, corrected if they agree only after corrections, and open if one still differs or none was compared (pasted.stet, accounting.stet, review.stet). | Which lines are headings, and which are unreadable. The counts as the page and the memo print them. |
 | A list never takes a figure from a column that's headed for the other list. | Under a heading row, each figure that's read is in a cell of its row that isn't headed Charged, in the promised list, or Promised or Committed, in payroll's (pasted.stet). | Splitting a line into cells, and recognizing a heading row and its spellings. That a list reads its first choice of column, and the reason that's given when it has none. The rows under a heading with a word that the page doesn't know. |
-| Undoing one correction leaves the others standing. | Undo removes just that acceptance. Proposals don't depend on acceptances, and what a correction does to a grant doesn't depend on the others (decisions.stet, statement.stet, correction.stet). | The buttons, and saving. |
-| Consecutive months with the same mistake are one sentence. | Folding neither loses a month nor invents one (runs.stet). | That runs are as long as they can be, and the sentences. |
+| Undoing one correction leaves the others standing. | Undo removes just that acceptance. Proposals don't depend on acceptances, and what a correction does to a grant doesn't depend on the others. An acceptance stands just while it's proposed, and otherwise counts as lapsed (decisions.stet, statement.stet, correction.stet, review.stet). | The buttons, saving, and several tabs at once. The notice of what has lapsed. |
+| The memo has the accepted corrections, with the unexplained differences beneath. | It has an item for each correction that stands, each run of a difference that remains, and each row that was unreadable or wholly outside the compared months, and no others. It has nothing unexplained just when no figure in the ledger still differs (memo.stet, differences.stet). | Its words, including the names and figures in each sentence, and the clues. The order of its corrections and differences. Showing, copying and downloading it. |
 
-These are also only tested: which differences are paired, that no choice of corrections pushes a grant past its promise, that every remaining difference is listed, the memo's text, and what the page draws. Printing isn't tested.
+What the page draws is only tested, and printing isn't tested.
+
+Tests with drawn input cover the ends that the proofs leave. They compare the code with slow, plain models that call none of it (plain_*.tests). The longest, in memo.tests, writes two different lists, with ranges, reversals, bad cells and names spelled in several ways. It enters dates, accepts and undoes corrections, and checks the memo's text after each press. The clues beneath the unexplained differences are checked by examples alone.
 
 ## Stet's parts
 
