@@ -24,6 +24,24 @@ test "an unreadable line is named, and its link goes to the list" {
   expect tab.is_focused("What payroll charged")
 }
 
+test "a link to a line of a long list shows that line, with the caret at its end" {
+  number = each(2, 150, 300)
+  list = List.filled_by(300, i => if i + 1 == number { "Total" } else { ann })
+  tab = open_with(ann, list.join("\n"))
+  (part, link) = each(("Lists", "Line"), ("1 unreadable", "Edit charged line"))
+  tab.click(part)
+  tab.click("{link} {number}")
+
+  // The field is as tall as all of its lines, and scrolls within a frame.
+  field = tab.bounding_box("What payroll charged")
+  frame = tab.bounding_box(css(".side > :has(#charged)"))
+  middle = field.y + field.height * (F64(number) - 0.5) / 300.0
+  expect max(frame.y, 0.0) < middle < frame.y + frame.height
+
+  tab.press("s")
+  expect tab.value("What payroll charged").lines()[number - 1] == "Totals"
+}
+
 test "a row is read as it's typed, and fractions get a warning" {
   tab = open_tab("/")
   tab.click("Paste your own")
