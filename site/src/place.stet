@@ -1,4 +1,5 @@
 // Which part of the page is open.
+import browser
 import ./desk
 import ./rules/pasted { Side }
 
@@ -17,11 +18,18 @@ pub fn go_to(chosen: Part) {
   Window.scroll_into_view("masthead")
 }
 
-// Puts the caret at the end of a pasted line.
-pub fn go_to_line(side: Side, number: Int) {
+// Shows a pasted line, with the caret at its end.
+pub action go_to_line(side: Side, number: Int) {
+  restart if running
+
   @part = :lists
+  await next_draw()
+  field = document.get_element_by_id(side.name)?.as<HTMLTextAreaElement>() else return
   text = desk.list(side)
   lines = text.lines()
-  Window.focus(side.name)
-  Window.place_caret(side.name, lines[..min(number, lines.size)].join("\n"))
+  caret = lines[..min(number, lines.size)].join("\n").utf16_size()
+
+  // A field scrolls to its caret when it gets the focus, and not when the caret is moved.
+  field.set_selection_range(caret, caret)
+  field.focus()
 }
