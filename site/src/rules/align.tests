@@ -90,3 +90,14 @@ test "ranges, reversals and other spellings add up as a plain model says" (
 
   expect found.sorted_by(it => it.0) == expected.sorted_by(it => it.0)
 }
+
+test "any kind of space reads as a plain one, in a heading, a name, a month or a percent" {
+  list = """
+    Employee, Employee name, Award number, Pay period, Charged %
+    4411, Ann Lee, NSF Reef, Oct 2026 to Nov 2026, 25 %
+    4411, Ann Lee, NSF Reef, Oct – Nov 2026, ( 5 % )
+    """
+  space = each(" ", "  ", "\u{a0}", "\u{2007}", "\u{2009}", "\u{202f}", "\u{3000}")
+  expect ledger("Ann Lee, NSF Reef, Oct–Nov 2026, 20", list.replace(" ", space))
+    == ["Ann Lee 2026-10 NSF Reef 20/20", "Ann Lee 2026-11 NSF Reef 20/20"]
+}
