@@ -86,7 +86,7 @@ fn find_column(cells: [Text], headings: [Text]) -> Int? {
 // A heading may have a percent sign beside it, as "Effort %" does.
 fn is_heading(cell: Str, heading: Str) -> Bool {
   bare = cell.strip_suffix("(%)") else cell.strip_suffix("%") else cell.strip_prefix("%") else cell
-  cell == heading or unicode.trim(bare).equals_no_case_ascii(heading)
+  cell == heading or unicode.words(bare).join(" ").equals_no_case_ascii(heading)
 }
 
 // For claims. It's kept apart from the lists above, so that a slip in those can't change it.

@@ -2,9 +2,7 @@
 import unicode
 
 // Capitals and spacing don't count.
-pub fn grant_key(name: Str) -> Text {
-  unicode.name_key(name.replace("\u{a0}", " ").words().list().join(" "))
-}
+pub fn grant_key(name: Str) -> Text { unicode.name_key(unicode.words(name).join(" ")) }
 
 // Payroll's "Okafor, Amara" is also a proposal's "Amara Okafor".
 pub fn person_key(name: Str) -> Text {

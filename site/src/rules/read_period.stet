@@ -1,5 +1,6 @@
 // Reads months as people and spreadsheets write them.
 import time { Date, YearMonth }
+import unicode
 import ./period { Period, month_names }
 
 // The bare hyphen is last, since it also comes inside a month such as 2026-10.
@@ -7,7 +8,7 @@ const range_marks: List<Text> = [" to ", " through ", "–", "—", " - ", "-"]
 
 // Reads one month, or a range such as "Oct–Dec 2026" or "2026-10 to 2027-03".
 pub fn read_period(written: Str) -> Period? {
-  text = written.lower_ascii()
+  text = unicode.words(written).join(" ").lower_ascii()
   if read_month(text) is some(month) { return Period.only(month) }
 
   for mark in range_marks {

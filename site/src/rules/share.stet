@@ -1,3 +1,5 @@
+import unicode
+
 // A share of one person's month, in percent. It's exact, so shares can be compared with ==.
 pub type Share = Decimal(2)
 
@@ -7,14 +9,14 @@ type Unrounded = Decimal(15)
 // Reads "25", "12.5%" or "12,5", and a reversal written as "-25" or "(25)".
 pub fn read_share(text: Str) -> Share? {
   if text.strip_prefix("(")?.strip_suffix(")") is some(inside) {
-    return read_number("-{inside.trim()}")
+    return read_number("-{unicode.trim(inside)}")
   }
 
   read_number(text)
 }
 
 fn read_number(text: Str) -> Share? {
-  digits = (text.strip_suffix("%") else text).trim()
+  digits = unicode.trim(text.strip_suffix("%") else text)
 
   // In "1,000" the comma may separate thousands, so it isn't taken for a decimal mark.
   if digits.cut(',').1 is some(decimals) and decimals.size > 2 { return none }
