@@ -107,6 +107,11 @@ test "a no-break space may come between a heading and its percent sign" {
     == ["heading", "Ann|Reef|October 2026|40.00"]
 }
 
+test "a percent sign in brackets doesn't hide a list's own column" {
+  expect readings("Person, Grant, Month, Effort %, Charged [%]\nAnn, Reef, Oct 2026, 20, 40")
+    == ["heading", "Ann|Reef|October 2026|40.00"]
+}
+
 test "a heading with a word that isn't known still keeps out the other list's figures" {
   expect readings("Staff, Grant, Month, Promised\nAnn, Reef, Oct 2026, 20")[1]
     == misplaced("Promised")
