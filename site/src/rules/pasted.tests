@@ -53,8 +53,18 @@ fn Title.rank(self, side: Side) -> Int? {
 }
 
 fn Title.spellings(self) -> List<Text> {
-  if self == :sign { return ["%"] }
-  [@word, "{@word.upper_ascii()} %", "{@word.lower_ascii()} (%)", "% {@word}", "{@word}%"]
+  signs: List<Text> = ["%", "(%)", "( % )", "[%]"]
+  if self == :sign { return signs }
+
+  var spellings = List<Text>()
+  for word in [Text(@word), @word.upper_ascii(), @word.lower_ascii()] {
+    for sign in signs {
+      spellings.push(word)
+      for gap in ["", " ", " - ", "_"] { spellings += ["{word}{gap}{sign}", "{sign}{gap}{word}"] }
+    }
+  }
+
+  spellings
 }
 
 // A heading and one row, shuffled. Each percent column has its title's number as its figure.
