@@ -45,12 +45,13 @@ pub fn Columns.from_heading(cells: [Text], side: Side) -> Columns? {
     cells.get(column) is some(title) and not is_for_other_list(title, side)
   }
 
-  month = find_column(cells, month_headings)
+  keys = cells.map(cell => heading_key(cell))
+  month = find_column(keys, month_headings)
   Columns {
-    person: try find_column(cells, person_headings),
-    grant: try find_column(cells, grant_headings),
-    month: month else try find_column(cells, start_headings),
-    last_month: if month is none { try find_column(cells, end_headings) } else { none },
+    person: try find_column(keys, person_headings),
+    grant: try find_column(keys, grant_headings),
+    month: month else try find_column(keys, start_headings),
+    last_month: if month is none { try find_column(keys, end_headings) } else { none },
     share: try find_share_column(cells, side),
     count: cells.size,
   }
@@ -67,32 +68,33 @@ pub fn Columns.heed_partial_heading(edit self, cells: [Text], side: Side) {
 }
 
 fn find_share_column(cells: [Text], side: Side) -> ShareColumn? {
-  if find_column(cells, share_headings(side)) is some(column) { return :at(column) }
-  :for_other_list(cells[try find_column(cells, share_headings(side.other()))])
+  keys = cells.map(cell => heading_key(cell))
+  if find_column(keys, share_headings(side)) is some(column) { return :at(column) }
+  :for_other_list(cells[try find_column(keys, share_headings(side.other()))])
 }
 
-fn find_column(cells: [Text], headings: [Text]) -> Int? {
-  claim if result is some(column) {
-    cells.get(column) is some(cell) and any heading in headings { is_heading(cell, heading) }
-  }
+fn find_column(keys: [Text], headings: [Text]) -> Int? {
+  claim if result is some(column) { keys.get(column) is some(key) and headings.has(key) }
 
   for heading in headings {
-    if cells.find_where(cell => is_heading(cell, heading)) is some(column) { return column }
+    if keys.find(heading) is some(column) { return column }
   }
 
   none
 }
 
-// A heading may have a percent sign beside it, as "Effort %" does.
-fn is_heading(cell: Str, heading: Str) -> Bool {
-  bare = cell.strip_suffix("(%)") else cell.strip_suffix("%") else cell.strip_prefix("%") else cell
-  cell == heading or unicode.words(bare).join(" ").equals_no_case_ascii(heading)
+// Capitals and spacing don't count, nor does a percent sign beside a heading, as in "Effort (%)".
+fn heading_key(cell: Str) -> Text {
+  key = unicode.words(cell).join(" ").lower_ascii()
+  if not key.has('%') { return key }
+  bare = unicode.trim_where(key, c => c is '%' | ' ' | '(' | ')' | '[' | ']' | '-' | '_' | ',')
+  if bare == "" { "%" } else { bare }
 }
 
 // For claims. It's kept apart from the lists above, so that a slip in those can't change it.
 pub spec fn is_for_other_list(title: Str, side: Side) -> Bool {
   match side {
-    :promised => is_heading(title, "charged")
-    :charged => is_heading(title, "promised") or is_heading(title, "committed")
+    :promised => heading_key(title) == "charged"
+    :charged => heading_key(title) == "promised" or heading_key(title) == "committed"
   }
 }
