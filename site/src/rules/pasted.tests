@@ -122,6 +122,15 @@ test "a percent sign in brackets doesn't hide a list's own column" {
     == ["heading", "Ann|Reef|October 2026|40.00"]
 }
 
+test "a list doesn't guess between two columns with the heading that it wants" {
+  (heading, title) = each(
+    (",,, Promised, Charged\nPerson, Grant, Month, %, %", "%"),
+    ("Person, Grant, Month, Charged, Charged %", "Charged"),
+  )
+  expect readings("{heading}\nAnn, Reef, Oct 2026, 20, 40").last()
+    == "More than one column is headed “{title}”, so rename those that shouldn’t be read."
+}
+
 test "a heading with a word that isn't known still keeps out the other list's figures" {
   expect readings("Staff, Grant, Month, Promised\nAnn, Reef, Oct 2026, 20")[1]
     == misplaced("Promised")
