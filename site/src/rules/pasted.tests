@@ -131,6 +131,42 @@ test "a list doesn't guess between two columns with the heading that it wants" {
     == "More than one column is headed “{title}”, so rename those that shouldn’t be read."
 }
 
+// `cell` is finished with a digit, so that no two columns hold the same thing.
+table Column      | title: Str  | cell: Str {
+  person          | "Person"    | "Ann "
+  name            | "Name"      | "Bo "
+  grant           | "Grant"     | "Reef "
+  month           | "Month"     | "Oct 202"
+  start           | "Start"     | "Jan 202"
+  end             | "End"       | "Dec 202"
+  charged         | "Charged"   | "1"
+  charged_percent | "CHARGED %" | "2"
+  percent         | "%"         | "3"
+  note            | "Note"      | "Note "
+}
+
+fn entry_under(columns: [(Column, Int)]) -> Entry? {
+  heading = columns.map(((column, _)) => column.title).join(", ")
+  row = columns.map(((column, digit)) => "{column.cell}{digit}").join(", ")
+  read_list(:charged, "{heading}\n{row}")[1].entry()
+}
+
+test "the order of the columns never matters, whichever headings repeat" (
+  extra: [Column; 3],
+  seed: u32,
+) {
+  months: List<Column> = if each(true, false) { [:month] } else { [:start, :end] }
+  needed: List<Column> = [:person, :grant, :percent]
+  drawn = needed + months + extra.map(it => it)
+  columns = List.filled_by(drawn.size, i => (drawn[i], i))
+  var shuffled = copy columns, rng = random.new(seed)
+  rng.shuffle(edit shuffled)
+  expect entry_under(shuffled) == entry_under(columns)
+
+  // Columns that aren't read may repeat.
+  if extra.all(it => it is :name | :note) { expect entry_under(shuffled) is not none }
+}
+
 test "a heading with a word that isn't known still keeps out the other list's figures" {
   expect readings("Staff, Grant, Month, Promised\nAnn, Reef, Oct 2026, 20")[1]
     == misplaced("Promised")
