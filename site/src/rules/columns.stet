@@ -4,8 +4,18 @@ import unicode
 import ./pasted { Side }
 import ./read_period { read_period }
 
-// A list has no column to read if its only percent columns are headed for the other list.
-pub type ShareColumn = at(Int) | for_other_list(heading: Text)
+// Why no figure can be read under a heading.
+pub type Refusal = for_other_list(title: Text) | repeated(title: Text)
+
+pub fn Refusal.why(self) -> Text {
+  match self {
+    :for_other_list(title) => "Its percent column is headed “{title}”, so the rows under that heading may belong in the other list."
+    :repeated(title) =>
+      "More than one column is headed “{title}”, so rename those that shouldn’t be read."
+  }
+}
+
+pub type ShareColumn = at(Int) | refused(Refusal)
 
 // Where each part of a row is. `last_month` is for a list that has start and end columns.
 pub data Columns {
@@ -47,7 +57,7 @@ pub fn Columns.from_heading(cells: [Text], side: Side) -> Columns? {
 
   keys = cells.map(cell => heading_key(cell))
   month = find_column(keys, month_headings)
-  Columns {
+  var columns = Columns {
     person: try find_column(keys, person_headings),
     grant: try find_column(keys, grant_headings),
     month: month else try find_column(keys, start_headings),
@@ -55,6 +65,19 @@ pub fn Columns.from_heading(cells: [Text], side: Side) -> Columns? {
     share: try find_share_column(cells, side),
     count: cells.size,
   }
+
+  if columns.first_repeated(keys) is some(column) {
+    columns.share = :refused(:repeated(cells[column]))
+  }
+
+  columns
+}
+
+// Finds a column that would be read, and has the same heading as another.
+fn Columns.first_repeated(self, keys: [Text]) -> Int? {
+  :at(share) = @share else return none
+  wanted = [@person, @grant, @month, @last_month else @month, share]
+  wanted.first_where(column => keys.count(key => key == keys[column]) > 1)
 }
 
 // A heading with a word that isn't known can't set the columns, but can still give the percent
@@ -62,15 +85,15 @@ pub fn Columns.from_heading(cells: [Text], side: Side) -> Columns? {
 pub fn Columns.heed_partial_heading(edit self, cells: [Text], side: Side) {
   :at(column) = @share else return
   (some(title), some(month)) = (cells.get(column), cells.get(@month)) else return
-  if find_share_column([title], side) is some(:for_other_list(_)) and read_period(month) is none {
-    @share = :for_other_list(title)
+  if find_share_column([title], side) is some(:refused(_)) and read_period(month) is none {
+    @share = :refused(:for_other_list(title))
   }
 }
 
 fn find_share_column(cells: [Text], side: Side) -> ShareColumn? {
   keys = cells.map(cell => heading_key(cell))
   if find_column(keys, share_headings(side)) is some(column) { return :at(column) }
-  :for_other_list(cells[try find_column(keys, share_headings(side.other()))])
+  :refused(:for_other_list(cells[try find_column(keys, share_headings(side.other()))]))
 }
 
 fn find_column(keys: [Text], headings: [Text]) -> Int? {

@@ -88,7 +88,7 @@ fn read_line(side: Side, line: Str, edit columns: Columns) -> Reading {
   claim if result is :heading {
     reads_own_column(columns, side, line)
   } else {
-    columns.share == old columns.share or columns.share is :for_other_list(_)
+    columns.share == old columns.share or columns.share is :refused(_)
   }
 
   claim if result is :entry(entry) {
@@ -108,9 +108,7 @@ fn read_line(side: Side, line: Str, edit columns: Columns) -> Reading {
   }
 
   match columns.share {
-    :for_other_list(heading) => :unreadable(
-      "Its percent column is headed “{heading}”, so the rows under that heading may belong in the other list."
-    )
+    :refused(refusal) => :unreadable(refusal.why())
     :at(column) => {
       cells = split else return :unreadable("Its quotation marks don’t pair up.")
       :entry(read_entry(side, cells, columns, column) catch failure {
