@@ -183,6 +183,14 @@ test "whatever the other columns are called, only the other list's title stops a
     == if title.rank(side) is none { misplaced(title.word) } else { "Ann|Reef|October 2026|20.00" }
 }
 
+test "the other list's word counts in a longer title, or on the line above a heading" {
+  (heading, title) = each(
+    ("Person, Grant, Month, Committed Effort", "Committed Effort"),
+    (",,, Promised\nPerson, Grant, Month, %", "Promised"),
+  )
+  expect readings("{heading}\nAnn, Reef, Oct 2026, 20").last() == misplaced(title)
+}
+
 test "a dated row with the other list's title for a figure spoils only itself" {
   expect readings("Ann, Reef, Oct 2026, committed\nBo, Reef, Oct 2026, 5")
     == ["“committed” isn’t a percentage.", "Bo|Reef|October 2026|5.00"]
