@@ -191,6 +191,32 @@ test "the other list's word counts in a longer title, or on the line above a hea
   expect readings("{heading}\nAnn, Reef, Oct 2026, 20").last() == misplaced(title)
 }
 
+test "however a title is worded and placed, only the other list's word stops a figure" {
+  (side, title) = (each(Side.promised, Side.charged), Title.all[each(0..Title.all.size)])
+  word = title.word
+  worded = each(Text(word), "{word} time", "% of salary {word.lower_ascii()}", "FTE_{word}*")
+  text = each(
+    "Person, Grant, Month, {worded}\nAnn, Reef, Oct 2026, 20",
+    ",,, {worded}\nPerson, Grant, Month, %\nAnn, Reef, Oct 2026, 20",
+    "{worded}\nEffort, Person, Grant, Month\n20, Ann, Reef, Oct 2026",
+    "Person, Grant, Month, %\n,,, {worded}\nAnn, Reef, Oct 2026, 20",
+  )
+  expect readings(text, side).last()
+    == if title.rank(side) is none { misplaced(worded) } else { "Ann|Reef|October 2026|20.00" }
+}
+
+test "the other list's word is passed over if it doesn't give the column to that list" {
+  heading = each(
+    ",,, Promised\nPerson, Grant, Month, Charged",
+    ",,, Promised and charged\nPerson, Grant, Month, %",
+    "Committed funds\nPerson, Grant, Month, %",
+    "Person, Grant, Month, Promised\nPerson, Grant, Month, %",
+    "Bo, Reef, Oct 2026, as promised\nPerson, Grant, Month, %",
+    "Person, Grant, Month, Uncommitted",
+  )
+  expect readings("{heading}\nAnn, Reef, Oct 2026, 20").last() == "Ann|Reef|October 2026|20.00"
+}
+
 test "a dated row with the other list's title for a figure spoils only itself" {
   expect readings("Ann, Reef, Oct 2026, committed\nBo, Reef, Oct 2026, 5")
     == ["“committed” isn’t a percentage.", "Bo|Reef|October 2026|5.00"]
