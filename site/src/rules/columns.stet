@@ -34,9 +34,13 @@ const month_headings: List<Text> = ["month", "months", "period", "pay period", "
 const start_headings: List<Text> = ["from", "start", "start date", "first month"]
 const end_headings: List<Text> = ["to", "end", "end date", "last month"]
 
-table share_headings(side: Side) -> List<Text> {
-  :promised => ["promised", "committed", "percent", "%", "share", "effort"]
-  :charged  => ["charged", "percent", "%", "share", "effort"]
+table own_words(side: Side) -> List<Text> {
+  :promised => ["promised", "committed"]
+  :charged  => ["charged"]
+}
+
+fn share_headings(side: Side) -> List<Text> {
+  own_words(side) + ["percent", "%", "share", "effort"]
 }
 
 const leniency = csv.Leniency { quotes: :allow_bare, trim_around_quotes: true }
@@ -84,10 +88,29 @@ fn Columns.first_repeated(self, keys: [Text]) -> Int? {
 // column to the other list. It's told from a row by having no month.
 pub fn Columns.heed_partial_heading(edit self, cells: [Text], side: Side) {
   :at(column) = @share else return
-  (some(title), some(month)) = (cells.get(column), cells.get(@month)) else return
-  if find_share_column([title], side) is some(:refused(_)) and read_period(month) is none {
+  title = cells.get(column) else return
+  if mentions(title, side.other()) and not mentions(title, side) and not @has_month(cells) {
     @share = :refused(:for_other_list(title))
   }
+}
+
+// A heading may take two lines, with Promised or Charged above a title that suits either list.
+pub fn Columns.heed_line_above(edit self, above: Str, heading: [Text], side: Side) {
+  if @share is :at(column)
+      and not mentions(heading[column], side)
+      and split_cells(above) is some(cells) {
+    @heed_partial_heading(cells, side)
+  }
+}
+
+fn Columns.has_month(self, cells: [Text]) -> Bool {
+  cells.get(@month) is some(cell) and read_period(cell) is not none
+}
+
+// Whether a title has one of the list's own words, as "Committed effort" has the promised list's.
+fn mentions(title: Str, side: Side) -> Bool {
+  words = unicode.split_where(title, c => not unicode.is_letter(c))
+  own_words(side).any(own => words.any(word => word.equals_no_case_ascii(own)))
 }
 
 fn find_share_column(cells: [Text], side: Side) -> ShareColumn? {

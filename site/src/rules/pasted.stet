@@ -53,7 +53,12 @@ pub fn read_list(side: Side, text: Str) -> List<PastedLine> {
   for i, line in text.lines() {
     invariant if last_heading(lines) is some(heading) { reads_own_column(columns, side, heading) }
 
-    reading = if line.is_blank() { Reading.blank } else { read_line(side, line, edit columns) }
+    reading = if line.is_blank() {
+      Reading.blank
+    } else {
+      read_line(side, line, lines, edit columns)
+    }
+
     lines.push(PastedLine { side, number: i + 1, text: line, reading })
   }
 
@@ -83,7 +88,7 @@ spec fn reads_own_column(columns: Columns, side: Side, heading: Str) -> Bool {
 }
 
 // A heading sets the columns for the lines below it.
-fn read_line(side: Side, line: Str, edit columns: Columns) -> Reading {
+fn read_line(side: Side, line: Str, earlier: [PastedLine], edit columns: Columns) -> Reading {
   claim result is not :blank
   claim if result is :heading {
     reads_own_column(columns, side, line)
@@ -101,6 +106,10 @@ fn read_line(side: Side, line: Str, edit columns: Columns) -> Reading {
   if split is some(cells) {
     if Columns.from_heading(cells, side) is some(named) {
       columns = named
+      if earlier.last() is some(above) and above.is_row() {
+        columns.heed_line_above(above.text, cells, side)
+      }
+
       return :heading
     }
 
