@@ -222,6 +222,11 @@ test "a dated row with the other list's title for a figure spoils only itself" {
     == ["“committed” isn’t a percentage.", "Bo|Reef|October 2026|5.00"]
 }
 
+test "a heading that's only partly known can't turn a grant into a person" {
+  expect readings("Fund, Staff, Month, Percent\nReef, Ann, Oct 2026, 20")[1]
+    == "Its heading puts “Fund” in another column, but has a word that isn’t known. Use Person, Grant, Month and Percent."
+}
+
 test "an unreadable row says why" {
   expect readings("Payroll export") == ["It has 1 column, not 4."]
   expect readings("Ann, Reef, Oct 2026, 12,5") == ["It has 5 columns, not 4."]
