@@ -227,6 +227,36 @@ test "a heading that's only partly known can't turn a grant into a person" {
     == "Its heading puts “Fund” in another column, but has a word that isn’t known. Use Person, Grant, Month and Percent."
 }
 
+test "a row is never read against a known title, whatever the others are called" (
+  is_known: [Bool; 4],
+  seed: u32,
+) {
+  var columns: List<(Text, Text)> = [
+    (if is_known[0] { "Person" } else { "Staff" }, "Ann"),
+    (if is_known[1] { "Grant" } else { "Sponsor" }, "Reef"),
+    (if is_known[2] { "Month" } else { "When" }, "Oct 2026"),
+    (if is_known[3] { "Charged" } else { "FTE" }, "20"),
+    ("Hours", "35"),
+  ]
+  var rng = random.new(seed)
+  (a, b) = (rng.below(5), rng.below(5))
+  columns.swap(a, b)
+  lines = "{columns.map(it => it.0).join(", ")}\n{columns.map(it => it.1).join(", ")}"
+  found = read_list(:charged, "Person, Grant, Month, Charged, Hours\n{lines}")[2].entry()
+
+  if a == b { expect found is not none }
+  entry = found else return
+  if is_known[0] { expect entry.person == "Ann" }
+  if is_known[1] { expect entry.grant == "Reef" }
+  if is_known[3] { expect entry.share == 20 }
+}
+
+test "a subtotal, or a bad row for someone called Grant, isn't taken for a heading" {
+  line =
+    each("Grant, Total, ,", "Project, Reef", "Grant, Reef, Q4, 10", "Fund, Reef, Date, 1/5/2027")
+  expect readings("{line}\nBo, Reef, Oct 2026, 5")[1] == "Bo|Reef|October 2026|5.00"
+}
+
 test "an unreadable row says why" {
   expect readings("Payroll export") == ["It has 1 column, not 4."]
   expect readings("Ann, Reef, Oct 2026, 12,5") == ["It has 5 columns, not 4."]
