@@ -3,15 +3,17 @@ import csv
 import unicode
 import ./pasted { Side }
 import ./read_period { read_period }
+import ./share { read_share }
 
 // Why no figure can be read under a heading.
-pub type Refusal = for_other_list(title: Text) | repeated(title: Text)
+pub type Refusal = for_other_list(title: Text) | repeated(title: Text) | moved(title: Text)
 
 pub fn Refusal.why(self) -> Text {
   match self {
     :for_other_list(title) => "Its percent column is headed “{title}”, so the rows under that heading may belong in the other list."
     :repeated(title) =>
       "More than one column is headed “{title}”, so rename those that shouldn’t be read."
+    :moved(title) => "Its heading puts “{title}” in another column, but has a word that isn’t known. Use Person, Grant, Month and Percent."
   }
 }
 
@@ -84,27 +86,52 @@ fn Columns.first_repeated(self, keys: [Text]) -> Int? {
   wanted.first_where(column => keys.count(key => key == keys[column]) > 1)
 }
 
-// A heading with a word that isn't known can't set the columns, but can still give the percent
-// column to the other list. It's told from a row by having no month.
+// A heading with a word that isn't known can't set the columns, but can show that they're wrong.
 pub fn Columns.heed_partial_heading(edit self, cells: [Text], side: Side) {
-  :at(column) = @share else return
-  title = cells.get(column) else return
-  if mentions(title, side.other()) and not mentions(title, side) and not @has_month(cells) {
-    @share = :refused(:for_other_list(title))
+  if @refusal_for_other_list(cells, side) is some(refusal) {
+    @share = :refused(refusal)
+  } else if @looks_like_heading(cells) and @first_moved(cells, side) is some(column) {
+    @share = :refused(:moved(cells[column]))
   }
 }
 
 // A heading may take two lines, with Promised or Charged above a title that suits either list.
 pub fn Columns.heed_line_above(edit self, above: Str, heading: [Text], side: Side) {
-  if @share is :at(column)
-      and not mentions(heading[column], side)
-      and split_cells(above) is some(cells) {
-    @heed_partial_heading(cells, side)
+  (:at(column), some(cells)) = (@share, split_cells(above)) else return
+  if not mentions(heading[column], side) and @refusal_for_other_list(cells, side) is some(refusal) {
+    @share = :refused(refusal)
   }
 }
 
-fn Columns.has_month(self, cells: [Text]) -> Bool {
-  cells.get(@month) is some(cell) and read_period(cell) is not none
+// A line that has a month is a row, whatever is in its percent column.
+fn Columns.refusal_for_other_list(self, cells: [Text], side: Side) -> Refusal? {
+  :at(column) = @share else return none
+  title = try cells.get(column)
+  if not mentions(title, side.other()) or mentions(title, side) { return none }
+  if cells.get(@month) is some(month) and read_period(month) is not none { return none }
+  :for_other_list(title)
+}
+
+// Unlike a row it has no month or figure, and unlike a subtotal it fills a row's columns.
+fn Columns.looks_like_heading(self, cells: [Text]) -> Bool {
+  [@person, @grant, @month].all(column => cells.get(column) is some(cell) and cell != "")
+    and cells.all(cell => read_share(cell) is none)
+    and cells.all(cell => read_period(cell) is none)
+}
+
+// Finds a known title that isn't over the column that's being read for it.
+fn Columns.first_moved(self, cells: [Text], side: Side) -> Int? {
+  :at(share) = @share else return none
+  keys = cells.map(cell => heading_key(cell))
+  for (current, headings) in [
+    (@person, person_headings),
+    (@grant, grant_headings),
+    (share, share_headings(side)),
+  ] {
+    if find_column(keys, headings) is some(column) and column != current { return column }
+  }
+
+  none
 }
 
 // Whether a title has one of the list's own words, as "Committed effort" has the promised list's.

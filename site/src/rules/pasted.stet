@@ -106,7 +106,7 @@ fn read_line(side: Side, line: Str, earlier: [PastedLine], edit columns: Columns
   if split is some(cells) {
     if Columns.from_heading(cells, side) is some(named) {
       columns = named
-      if earlier.last() is some(above) and above.is_row() {
+      if earlier.last() is some(above) and above.reading is :unreadable(_) {
         columns.heed_line_above(above.text, cells, side)
       }
 

@@ -212,6 +212,7 @@ test "the other list's word is passed over if it doesn't give the column to that
     "Committed funds\nPerson, Grant, Month, %",
     "Person, Grant, Month, Promised\nPerson, Grant, Month, %",
     "Bo, Reef, Oct 2026, as promised\nPerson, Grant, Month, %",
+    "Month, Person, Grant, Note, %\nOct 2026, Bo, Reef, as promised, 5\nPerson, Grant, Month, %",
     "Person, Grant, Month, Uncommitted",
   )
   expect readings("{heading}\nAnn, Reef, Oct 2026, 20").last() == "Ann|Reef|October 2026|20.00"
