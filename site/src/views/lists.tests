@@ -52,6 +52,14 @@ test "a row is read as it's typed, and fractions get a warning" {
     and tab.has_text(css(".problems"), "No share here is over 1%.")
 }
 
+test "pressing Tab to leave a list doesn't spoil its last row" {
+  tab = open_with(ann, ann)
+  tab.click("Lists")
+  tab.press_in("What was promised", "tab")
+  expect tab.value("What was promised").has('\t')
+  expect tally(tab) == "2 rows, 2 matched, 0 corrected, 0 open, 0 unreadable"
+}
+
 test "someone's own lists aren't discarded without asking" {
   tab = open_with(ann, ann)
   tab.click("Lists")
