@@ -18,6 +18,19 @@ test "cells may be separated by tabs, commas or semicolons" {
   expect readings(line) == ["Lee, Ann|Reef|October 2026|12.50"]
 }
 
+test "tabs around a line don't matter unless tabs separate its cells" {
+  (before, after) = ("\t".repeat(each(0, 1, 6)), "\t".repeat(each(0, 1, 6)))
+  separator = each(",", ", ", ";", "|")
+  lines: List<Text> = ["Name/%/Fund/Month", "\"Lee, Ann\"/20/Reef/\"Oct 2026\""]
+  text = lines.map(line => "{before}{line.replace("/", separator)}{after}").join("\n")
+  expect readings(text) == ["heading", "Lee, Ann|Reef|October 2026|20.00"]
+}
+
+test "a spreadsheet's empty cells keep their places" {
+  expect readings("\tReef\tOct 2026\t20\n\t\t\t20")
+    == ["It names no person.", "It names no person."]
+}
+
 test "a heading sets the order of the columns below it, and extra ones are passed over" {
   text = """
     Ann, Reef, Oct 2026, 10
