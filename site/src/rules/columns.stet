@@ -49,8 +49,17 @@ const leniency = csv.Leniency { quotes: :allow_bare, trim_around_quotes: true }
 
 // Each line is split by itself, so that a stray quote can't swallow the rows below it.
 pub fn split_cells(line: Str) -> List<Text>? {
-  separator = if line.has('\t') { '\t' } else { csv.guess_separator(line) }
-  rows = csv.rows(csv.repair(line, separator, leniency), separator) catch _ { return none }
+  inner = line.trim()
+  guess = csv.guess_separator(inner)
+
+  // A tab at either end is an empty cell, unless something else separates the cells.
+  (text, separator) = if inner.has(guess) and not inner.has('\t') {
+    (inner, guess)
+  } else {
+    (line, csv.Separator('\t'))
+  }
+
+  rows = csv.rows(csv.repair(text, separator, leniency), separator) catch _ { return none }
   [cells] = rows else return none
   cells.map(cell => Text(unicode.trim(cell)))
 }
