@@ -29,6 +29,19 @@ test "nothing is proposed onto a grant until it has dates, even if a sample had 
   )
 }
 
+test "a tie is flagged even if dates stop it" {
+  tab = open_with("Ann, Kelp, Oct 2026, 10\nAnn, Reef, Oct 2026, 10", "Ann, Tide, Oct 2026, 10")
+  tab.click("Enter dates of Kelp")
+  enter_dates(tab, "2025-01-01", "2025-12-31")
+  flag = "Another pair of grants fits these figures just as well."
+  expect notes(tab, "Ann")[..2] == [
+    "Stopped by dates",
+    "Tide was 10 points over and Kelp was 10 points under in October 2026. {flag}",
+  ]
+  tab.click("Memo")
+  expect tab.texts(css("article small")).count(clue => clue.ends_with(flag)) == 2
+}
+
 test "an extension lets the stopped month fold into the correction" {
   tab = open_tab("/")
   tab.click("Change dates of Quill Fellowship")
