@@ -28,6 +28,30 @@ test "the evidence gives a remainder, a split or a tie" {
   expect proposals("Ann, Kelp, Oct 2026, 20\nAnn, Tide, Oct 2026, 20")[1].contains("Another pair")
 }
 
+type Points = Int where -3 <= it <= 3
+
+test "whatever describes a mirror flags it just when it's tied" (
+  differences: [Points; 5],
+  is_dated: [Bool; 5],
+) {
+  promises = List.filled_by(5, i => "Ann, G{i}, Oct 2026, 10")
+  charges = List.filled_by(5, i => "Ann, G{i}, Oct 2026, {10 + differences[i]}")
+  dates = running(List.filled_by(5, i => if is_dated[i] { "G{i}" } else { "" }).join(" "))
+  statement = untouched(promises.join("\n"), charges.join("\n"), dates).statements.values()[0]
+
+  flag = "Another pair"
+  for it in statement.proposed {
+    expect evidence(it.mirror).contains(flag) == it.mirror.has_rival
+  }
+
+  for it in statement.forbidden {
+    expect forbidden_mirror(it).contains(flag) == it.mirror.has_rival
+    for run in open_differences(statement, dates).filter(run => run.what.grant == it.mirror.to) {
+      expect clue(run, dates).contains(flag) == it.mirror.has_rival
+    }
+  }
+}
+
 test "what a near match leaves is folded too" {
   dates = running("Reef")
   expect left_open(all_accepted(promised, "Ann, Kelp, Oct–Nov 2026, 19", dates), dates) == [
