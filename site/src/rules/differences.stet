@@ -10,7 +10,7 @@ part proofs/differences
 
 pub type Clue =
   | not_accepted
-  | forbidden(onto: Text)
+  | forbidden(onto: Text, has_rival: Bool)
   | remainder
   | nothing_charged
   | nothing_promised
@@ -86,7 +86,7 @@ fn clue_from_mirrors(statement: Statement, sheet: Sheet, grant: Str) -> Clue? {
   }
 
   forbidden = try statement.forbidden.first_where(it => it.touches(grant, sheet.month))
-  :forbidden(forbidden.mirror.to)
+  :forbidden(forbidden.mirror.to, forbidden.mirror.has_rival)
 }
 
 fn clue_from_rows(sheet: Sheet, grant: Str, line: Line, dates: GrantDates) -> Clue {

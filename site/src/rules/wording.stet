@@ -24,17 +24,12 @@ pub fn evidence(mirror: Mirror) -> Text {
     }
   }
 
-  rival = if mirror.has_rival {
-    " Another pair of grants fits these figures just as well."
-  } else {
-    ""
-  }
-
-  "{both_sides(mirror)}.{fit}{rival}"
+  "{both_sides(mirror)}.{fit}{tie_flag(mirror.has_rival)}"
 }
 
 pub fn forbidden_mirror(correction: Correction) -> Text {
-  "{both_sides(correction.mirror)} {during(correction.period)}."
+  mirror = correction.mirror
+  "{both_sides(mirror)} {during(correction.period)}.{tie_flag(mirror.has_rival)}"
 }
 
 // Why a grant can't take a charge for a period that its dates don't allow.
@@ -59,7 +54,8 @@ pub fn difference(run: Run<Difference>) -> Text {
 pub fn clue(run: Run<Difference>, dates: GrantDates) -> Text {
   match run.what.clue {
     :not_accepted => "A correction was proposed, and has not been accepted."
-    :forbidden(grant) => "It mirrors another difference. {obstacle(grant, run.period, dates)}"
+    :forbidden(grant, has_rival) =>
+      "It mirrors another difference. {obstacle(grant, run.period, dates)}{tie_flag(has_rival)}"
     :remainder => "This is what remains after a near match."
     :nothing_charged => "No payroll row was read for this name in that time."
     :nothing_promised => "No promise was read for this name in that time."
@@ -68,6 +64,10 @@ pub fn clue(run: Run<Difference>, dates: GrantDates) -> Text {
     :several_promises => "The promise adds up several rows, so one may be a repeat."
     :unmirrored => "No other difference is left that mirrors it."
   }
+}
+
+fn tie_flag(has_rival: Bool) -> Text {
+  if has_rival { " Another pair of grants fits these figures just as well." } else { "" }
 }
 
 fn both_sides(mirror: Mirror) -> Text {

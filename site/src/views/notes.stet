@@ -18,7 +18,7 @@ table fit_label(fit: Fit) -> Str {
 pub view Notes(statement: Statement, on.point: Correction?) {
   // A mirrored difference is described by its correction's note.
   live unmirrored = open_differences(statement, desk.dates)
-    .filter(run => run.what.clue is not :not_accepted | :forbidden(_))
+    .filter(run => run.what.clue is not :not_accepted | :forbidden(_, _))
 
   <ul class="notes">
     for i, correction in statement.proposed key i {
