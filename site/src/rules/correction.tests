@@ -37,6 +37,14 @@ test "a tie in one month flags the run without cutting it" {
   expect correction.period.month_count() == 3
 }
 
+test "a mistake from before a month with no rows doesn't settle a tie" {
+  ann = account(
+    "Ann, A, Oct 2026, 20\nAnn, A, Dec 2026, 20",
+    promised: "Ann, C, Oct 2026, 20\nAnn, B, Dec 2026, 20\nAnn, C, Dec 2026, 20",
+  )
+  expect find_corrections(ann, running("B C")).map(it => it.mirror.to) == ["C", "B"]
+}
+
 test "a correction moves its share in its own months only" {
   ann = account("Ann, A, Oct–Nov 2026, 21\nAnn, A, Dec 2026, 50")
   after = ann.sheets.map(sheet => corrected(sheet, find_corrections(ann, running("B"))))
