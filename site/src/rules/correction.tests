@@ -1,6 +1,10 @@
 import ./align { align }
+import ./drawn_lists { calendar }
 import ./helpers { running, term }
+import ./plain_memo { OpenMonths, fixes_for }
+import ./plain_sums { Cell }
 import ./share { figure }
+import ./wording
 
 fn account(charged: Str, promised: Str = "Ann, B, Oct–Dec 2026, 20") -> Account {
   align(promised, charged).accounts[0]
@@ -51,4 +55,42 @@ test "a correction moves its share in its own months only" {
   expect after.map(
     sheet => sheet.lines.map((grant, line) => "{grant} {figure(line.corrected())}").join(", ")
   ) == ["B 20, A 1", "B 20, A 1", "B 0, A 50"]
+}
+
+// How far grants A to D are from a promise of 10%. With so few sizes, most months have a tie.
+type Points = Int where -1 <= it <= 1
+type Differences = [Points; 4]
+
+// The months run from October 2026.
+fn cells_with(months: [Differences]) -> List<Cell> {
+  var cells = List<Cell>()
+  for month, differences in months {
+    for i, points in differences {
+      charges: List<Share> = [Share.units((10 + points) * 100)]
+      cells.push(Cell { person: "Ann", grant: "ABCD"[i..i + 1], month, promises: [10], charges })
+    }
+  }
+
+  cells
+}
+
+fn corrections_for(cells: [Cell]) -> List<Correction> {
+  var worksheet = "Person, Grant, Month, Promised, Charged"
+  for cell in cells {
+    (month, _, year) = calendar[cell.month]
+    worksheet += "\nAnn, {cell.grant}, {month} {year}, {cell.promises.sum()}, {cell.charges.sum()}"
+  }
+
+  align(worksheet, worksheet).accounts.flat_map(it => find_corrections(it, running("A B C D")))
+}
+
+test "ties are settled from month to month as a plain model settles them" (
+  months: [Differences; 6],
+) {
+  gap = each(0..5)
+  cells = cells_with(months).filter(cell => cell.month != gap)
+  var open = OpenMonths()
+  for cell in cells { open.get_or_insert(cell.grant, []).push(cell.month) }
+  expect corrections_for(cells).map(it => (wording.instruction(it), it.mirror.has_rival)).sorted()
+    == fixes_for(cells, open).map(fix => (fix.sentence(), fix.is_tied)).sorted()
 }
