@@ -41,6 +41,15 @@ test "a tie in one month flags the run without cutting it" {
   expect correction.period.month_count() == 3
 }
 
+test "a tie in a run's first month doesn't cut it" {
+  ann = account(
+    "Ann, A, Oct–Dec 2026, 20",
+    promised: "Ann, C, Oct–Dec 2026, 20\nAnn, B, Oct 2026, 20",
+  )
+  expect find_corrections(ann, running("B C")).map(it => "{it.mirror.to} {it.period.label()}")
+    == ["C October to December 2026"]
+}
+
 test "a mistake from before a month with no rows doesn't settle a tie" {
   ann = account(
     "Ann, A, Oct 2026, 20\nAnn, A, Dec 2026, 20",
