@@ -103,3 +103,17 @@ test "ties are settled from month to month as a plain model settles them" (
   expect corrections_for(cells).map(it => (wording.instruction(it), it.mirror.has_rival)).sorted()
     == fixes_for(cells, open).map(fix => (fix.sentence(), fix.is_tied)).sorted()
 }
+
+test "a mistake that's made every month is one correction, if one month has it alone" (
+  others: [Differences; 4],
+) {
+  (from, to) = each((0, 3), (3, 2), (2, 0))
+  alone = each(0..4)
+  var months = others.map(it => it)
+  months[alone] = [0; 4]
+  for edit differences in months { (differences[from], differences[to]) = (1, -1) }
+
+  grants = (Text("ABCD"[from..from + 1]), Text("ABCD"[to..to + 1]))
+  expect corrections_for(cells_with(months))
+    .any(it => (it.mirror.from, it.mirror.to) == grants and it.period.month_count() == 4)
+}
