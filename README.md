@@ -18,7 +18,7 @@ It opens on a made-up quarter. For your own, choose **Paste your own**.
 - If a heading's only percent columns belong to the other list, each row under it is unreadable, until the next heading. The reason names the column, and says that the rows may belong in the other list.
 - If a column that a list would read has the same heading as another, as with `%, %` or `Charged, Charged %`, the rows under it are unreadable until one is renamed.
 - A heading row has to name the person, grant, month and percent in words that the page knows. One that doesn't, such as `Staff, Grant, Month, Charged`, is an unreadable row, and the columns stay where they were. But the rows under it are unreadable too, until the next heading, if it names the person, the grant or the percent in another column, or if its title for the percent column has the other list's word, as `Committed effort` does in payroll's. So are those under a heading such as `%` that has such a title on the line above.
-- An **exact mirror** is one grant over and another under by the same amount. A **split** is one difference that equals all those left on the other side. A **near match** is two that are within 2 points, with the larger less than twice the smaller. It moves the smaller, and leaves the rest open. They're tried in that order, and closer figures come first. A tie is flagged, and goes to a grant whose dates allow it, then to the pair of the month before, and then by name. It doesn't look at later months.
+- An **exact mirror** is one grant over and another under by the same amount. A **split** is one difference that equals all those left on the other side. A **near match** is two that are within 2 points, with the larger less than twice the smaller. It moves the smaller, and leaves the rest open. They're tried in that order, and closer figures come first. A tie is flagged, and goes to a grant whose dates allow it, then to the pair of the month before, then to the pair whose differences go on for the most months, and then by name.
 - Two months have the **same mistake** if the same two grants are over and under by the same amounts, in the same kind of match. A run is cut where the dates of the grant that's under begin or end.
 - A share is for a whole month, so a grant can't take a month in which it starts late or ends early. A grant with no dates takes nothing. Dates only limit corrections: a charge that equals its promise is matched, even after its grant has ended.
 - Promises are compared from payroll's first month to its last. One that lies wholly outside those is open, and is listed in the memo.

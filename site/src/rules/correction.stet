@@ -78,7 +78,7 @@ fn fold_mirrors(account: Account, dates: GrantDates) -> (Runs, Ties) {
     invariant every run in runs { at > 0 and run.period.last <= account.sheets[at - 1].month }
 
     if at > 0 and account.sheets[at - 1].month.months_until(sheet.month) > 1 { mirrors.clear() }
-    mirrors = find_mirrors(sheet, dates, mirrors)
+    mirrors = find_mirrors(sheet, dates, mirrors, account.sheets[at + 1..])
     add_mirrors(edit runs, edit ties, mirrors, sheet.month, dates)
     prove is_folded(sheet, runs, ties)
   }

@@ -1,4 +1,5 @@
 // Finds the differences in one person's month that mirror each other.
+import time { YearMonth }
 import ./grant_dates { GrantDates }
 import ./period { Period }
 import ./share { Share }
@@ -28,8 +29,14 @@ pub fn Mirror.share(self) -> Share { min(@over, @under) }
 pub fn Mirror.gap(self) -> Share { (@over - @under).abs() }
 
 // No two of the results move the same charge, so each can be accepted without the others. A mirror
-// that the dates forbid is still found, since it explains its differences.
-pub fn find_mirrors(sheet: Sheet, dates: GrantDates, month_before: [Mirror]) -> List<Mirror> {
+// that the dates forbid is still found, since it explains its differences. The month before and the
+// person's later sheets only settle ties.
+pub fn find_mirrors(
+  sheet: Sheet,
+  dates: GrantDates,
+  month_before: [Mirror],
+  later: [Sheet],
+) -> List<Mirror> {
   claim every mirror in result { is_true_of(mirror, sheet) }
 
   // Every exact mirror is found, unless it loses a tie to another.
@@ -57,7 +64,8 @@ pub fn find_mirrors(sheet: Sheet, dates: GrantDates, month_before: [Mirror]) -> 
   unpaired.sort_by(pair => {
     is_forbidden = not dates.allows(pair.to, Period.only(sheet.month))
     is_new = not month_before.any(earlier => earlier.from == pair.from and earlier.to == pair.to)
-    (pair.gap(), is_forbidden, is_new, pair.from[..], pair.to[..])
+    repeats = pair.repeats_after(sheet.month, later)
+    (pair.gap(), is_forbidden, is_new, -repeats, pair.from[..], pair.to[..])
   })
 
   prove every from: Text {
@@ -102,6 +110,18 @@ pub fn find_mirrors(sheet: Sheet, dates: GrantDates, month_before: [Mirror]) -> 
   }
 
   exact + near
+}
+
+// For how many more months in a row its two grants have the same differences.
+fn Mirror.repeats_after(self, month: YearMonth, later: [Sheet]) -> Size {
+  for i, sheet in later {
+    is_same = month.months_until(sheet.month) == i + 1
+      and sheet.lines.get(@from)?.difference() == some(@over)
+      and sheet.lines.get(@to)?.difference() == some(-@under)
+    if not is_same { return i }
+  }
+
+  later.size
 }
 
 // Pairs every grant that's over with every grant that's under.

@@ -18,7 +18,7 @@ fn found(
   dated: Str = "A B C D E F",
   month_before: [Mirror] = [],
 ) -> List<Text> {
-  find_mirrors(sheet_with(differences), running(dated), month_before).map(mirror => {
+  find_mirrors(sheet_with(differences), running(dated), month_before, []).map(mirror => {
     doubt = if mirror.has_rival { "?" } else { "" }
     "{mirror.from}→{mirror.to} {figure(mirror.share())} {mirror.fit.name}{doubt}"
   })
@@ -57,7 +57,7 @@ test "a tie is flagged, and goes to a grant that can take the charge" {
 }
 
 test "a tie goes to the mistake that was made the month before" {
-  month_before = find_mirrors(sheet_with([10, 0, -10]), running("C"), [])
+  month_before = find_mirrors(sheet_with([10, 0, -10]), running("C"), [], [])
   expect found([10, -10, -10], month_before: month_before) == ["A→C 10 exact?"]
 }
 
@@ -84,14 +84,14 @@ test "a tie between splits is flagged, and goes to a grant that can take the cha
 fn expect_as_modeled(first: [Share], second: [Share], dated: Str) {
   var mirrors = List<Mirror>(), pairs = List<Pair>()
   for sheet in [sheet_with(first), sheet_with(second)] {
-    mirrors = find_mirrors(sheet, running(dated), mirrors)
+    mirrors = find_mirrors(sheet, running(dated), mirrors, [])
     standings = sheet.lines.map((grant, line) => Standing {
       grant,
       excess: line.charged - line.promised,
       is_within_dates: dated.contains(grant),
     })
 
-    pairs = pair_up(standings, pairs)
+    pairs = pair_up(standings, pairs, [])
     actual = mirrors.map(it => (it.from, it.to, it.over, it.under, Text(it.fit.name), it.has_rival))
     expected = pairs.map(pair => {
       it = pair.mistake

@@ -15,14 +15,16 @@ pub fn fixes_for(cells: [Cell], open: OpenMonths) -> List<Fix> {
   var fixes = List<Fix>()
   for person in Set.of(cells.map(cell => cell.person)) {
     var allowed = List<(Int, Pair)>(), pairs = List<Pair>()
-    for month in 0..calendar.size {
-      standings = cells.filter(it => it.person == person and it.month == month).map(it => Standing {
+    standings = List.filled_by(calendar.size, month => {
+      cells.filter(it => it.person == person and it.month == month).map(it => Standing {
         grant: it.grant,
         excess: it.charges.sum() - it.promises.sum(),
         is_within_dates: can_take(it.grant, month, open),
       })
+    })
 
-      pairs = pair_up(standings, pairs)
+    for month in 0..calendar.size {
+      pairs = pair_up(standings[month], pairs, standings[month + 1..])
       allowed += pairs.filter(it => can_take(it.mistake.to, month, open)).map(it => (month, it))
     }
 

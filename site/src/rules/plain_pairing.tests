@@ -9,7 +9,11 @@ pub type Kind = exact | split | near
 pub data Mistake { from: Text, to: Text, over: Share, under: Share, kind: Kind }
 pub data Pair { mistake: Mistake, is_tied: Bool }
 
-pub fn pair_up(month: [Standing], month_before: [Pair]) -> List<Pair> {
+pub fn pair_up(
+  month: [Standing],
+  month_before: [Pair],
+  months_after: [List<Standing>],
+) -> List<Pair> {
   var pairs = List<Pair>()
   for kind in Kind.all {
     left = month.filter(it => not pairs.any(pair => pair.mistake.names(it.grant)))
@@ -18,6 +22,7 @@ pub fn pair_up(month: [Standing], month_before: [Pair]) -> List<Pair> {
         it.distance(),
         not month.any(target => target.grant == it.to and target.is_within_dates),
         not month_before.any(pair => (pair.mistake.from, pair.mistake.to) == (it.from, it.to)),
+        -(months_after.find_where(later => not it.is_in(later)) else months_after.size),
         it.from,
         it.to,
       )
@@ -66,6 +71,11 @@ fn one_split(candidates: [Mistake]) -> List<Pair> {
   best = candidates.first() else return []
   parts = candidates.filter(it => it.larger_side() == best.larger_side())
   parts.map(mistake => Pair { mistake, is_tied: parts.size < candidates.size })
+}
+
+fn Mistake.is_in(self, month: [Standing]) -> Bool {
+  month.any(it => it.grant == @from and it.excess == @over)
+    and month.any(it => it.grant == @to and it.excess == -@under)
 }
 
 fn Mistake.names(self, grant: Str) -> Bool { grant == @from or grant == @to }
