@@ -121,6 +121,15 @@ test "five hundred people's rows are all accounted for" {
     == ["6,000 rows in all: 2,000 matched, 0 corrected, 4,000 open, 0 unreadable."]
 }
 
+test "every part opens in good time, however far apart payroll's months are" {
+  set_time_limit(2m)
+  rows = List.filled_by(1500, i => "Person {i / 3}, Grant {i}, Oct 2026, 20").join("\n")
+  tab = open_with(rows, "{rows}\nPerson 0, Grant 0, 1/1/1000, 5\nPerson 0, Grant 0, 12/31/9999, 5")
+  for part in Part.all { tab.click(part.label) }
+  expect tab.texts(css(".closing"))
+    == ["3,002 rows in all: 3,000 matched, 0 corrected, 2 open, 0 unreadable."]
+}
+
 test "no random steps make the page panic" {
   set_time_limit(2m)
   tab = open_tab("/")
