@@ -1,7 +1,8 @@
 // Lists the grants that the pasted rows name, with what their dates allow.
 import fields { Fields }
-import time { Date }
-import ./grant_dates { GrantDates }
+import time { Date, YearMonth }
+import ./align { is_compared }
+import ./grant_dates { GrantDates, Term }
 import ./period { Period }
 import ./review { Review }
 
@@ -22,6 +23,14 @@ pub fn grants_in(review: Review, dates: GrantDates) -> List<Grant> {
 }
 
 fn open_months(grant: Str, compared: Period?, dates: GrantDates) -> Period? {
-  allowed = (try compared).months().filter(month => dates.allows(grant, Period.only(month)))
-  Period { first: try allowed.first(), last: try allowed.last() }
+  claim every month: YearMonth {
+    (result is some(open) and open.has(month))
+      == (is_compared(compared, month) and dates.allows(grant, Period.only(month)))
+  }
+
+  Term { start, end } = try dates.term(grant)
+  var first = start.year_month(), last = end.year_month()
+  if start > first.first_day() { first = try first.plus_months(1) }
+  if end < last.last_day() { last = try last.plus_months(-1) }
+  if first <= last { compared?.overlap(Period { first, last }) } else { none }
 }
