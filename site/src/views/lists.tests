@@ -95,6 +95,16 @@ test "a list can come from a file, unless that isn't text" {
   expect tab.has_text(css(".toast"), "That file isn’t plain text.")
 }
 
+test "a file that's dropped on the wrong list doesn't erase it" {
+  tab = open_with(ann, "")
+  tab.click("Lists")
+  tab.add_file("payroll.csv", "text/csv", "Bo, Kelp, Oct 2026, 5".bytes)
+  tab.drop_files(css(".side:first-child"), ["payroll.csv"])
+  tab.reload()
+  tab.click("Lists")
+  expect tab.value("What was promised") == ann
+}
+
 test "a list follows what's pasted in another tab" {
   first = open_tab("/")
   first.click("Lists")
