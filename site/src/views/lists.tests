@@ -105,6 +105,25 @@ test "a file that's dropped on the wrong list doesn't erase it" {
   expect tab.value("What was promised") == ann
 }
 
+test "a file replaces a list at once, unless the list is someone's own" {
+  (tab, bo) = (open_tab("/"), "Bo, Kelp, Oct 2026, 5")
+  tab.click("Lists")
+  tab.add_file("bo.csv", "text/csv", bo.bytes)
+  typed: Text? = each(none, " ", ann)
+  for side in Side.all {
+    if typed is some(text) { tab.type(title(side), text) }
+    tab.drop_files(css(".side:has(#{side.name})"), ["bo.csv"])
+    if typed == ann {
+      tab.click("Cancel")
+      expect tab.value(title(side)) == ann
+      tab.type(css(".side:has(#{side.name}) [type=file]"), "bo.csv")
+      tab.click("Replace")
+    }
+
+    expect tab.value(title(side)) == bo
+  }
+}
+
 test "a list follows what's pasted in another tab" {
   first = open_tab("/")
   first.click("Lists")
