@@ -18,6 +18,8 @@ const terms: List<(Text, Text, Text)> = [
 
 pub fn are_samples(work: Work) -> Bool { work.promised == promised and work.charged == charged }
 
+pub fn is_sample(list: Str) -> Bool { list == promised or list == charged }
+
 pub fn with_samples(take work: Work) -> Work {
   work.start_over(promised, charged)
   for (grant, start, end) in terms {

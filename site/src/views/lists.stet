@@ -6,6 +6,7 @@ import widgets/toasts
 import ../desk
 import ../place
 import ../rules/pasted { PastedLine, Side, looks_like_fractions }
+import ../samples/samples { is_sample }
 
 table title(side: Side) -> Str {
   :promised => "What was promised"
@@ -94,12 +95,22 @@ action open_file(side: Side, files: List<File>) {
 
   file = files.first() else return
   match await Files.read_text(file) {
-    some(text) => desk.set_list(side, text)
+    some(text) => if await may_replace(side) { desk.set_list(side, text) }
     none => toasts.show(
       "That file isn’t plain text. Save it as CSV UTF-8, or paste its cells.",
       kind: :error,
     )
   }
+}
+
+fn may_replace(side: Side) -> Bool {
+  list = desk.list(side)
+  if list.is_blank() or is_sample(list) { return true }
+  await dialog.confirm(
+    "Replace “{title(side)}” with this file?",
+    detail: "What’s in that list now will be gone.",
+    accept: "Replace",
+  )
 }
 
 view Problems(rows: [PastedLine], unreadable: [PastedLine]) {
