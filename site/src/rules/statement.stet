@@ -49,6 +49,13 @@ pub fn reconcile(account: Account, dates: GrantDates, decisions: Decisions) -> S
 
   claim every i, sheet in result.sheets { rises_only_within(dates, account.sheets[i], sheet) }
 
+  // Nothing is said to be stopped by dates unless it's a real mirror, and they do stop it.
+  claim every correction in result.forbidden {
+    is_true_throughout(correction, account) and every month: YearMonth {
+      if correction.period.has(month) { not dates.allows(correction.mirror.to, Period.only(month)) }
+    }
+  }
+
   // What's proposed doesn't depend on any decision, and a proposal stands just when it has been
   // accepted. So undoing one can't disturb another.
   claim result.proposed
