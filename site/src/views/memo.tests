@@ -1,4 +1,4 @@
-import test_tabs { css, open_tab }
+import test_tabs { css, open_tab, role }
 import ../helpers { amara, chen, dalia, elias_reefs, elias_soil, open_with }
 
 with test_tabs
@@ -120,4 +120,19 @@ test "a memo for lists that agree says so" {
   expect tab.texts(css("article dt")) == ["Date", "Subject"]
   tab.click("Download")
   expect tab.downloads().size == 1
+}
+
+test "the printed page has all of the memo, and none of the controls" {
+  tab = open_tab("/")
+  tab.click("Accept: {amara}")
+  tab.click("Memo")
+  memo = tab.texts(css("article"))
+  controls: List<Text> = [
+    role(:button, "39 rows"), "Ledger", "Paste your own", "Copy the memo", "Print",
+  ]
+  for control in controls { expect tab.is_visible(control) }
+
+  tab.set_printing(true)
+  expect tab.texts(css("article")) == memo and tab.is_visible(amara)
+  for control in controls { expect not tab.is_visible(control) }
 }
