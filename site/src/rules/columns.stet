@@ -49,19 +49,18 @@ const leniency = csv.Leniency { quotes: :allow_bare, trim_around_quotes: true }
 
 // Each line is split by itself, so that a stray quote can't swallow the rows below it.
 pub fn split_cells(line: Str) -> List<Text>? {
-  inner = line.trim()
-  guess = csv.guess_separator(inner)
-
-  // A tab at either end is an empty cell, unless something else separates the cells.
-  (text, separator) = if inner.has(guess) and not inner.has('\t') {
-    (inner, guess)
-  } else {
-    (line, csv.Separator('\t'))
-  }
-
+  separator = separator_of(line.trim())
+  text = if separator == '\t' { line } else { line.trim() }
   rows = csv.rows(csv.repair(text, separator, leniency), separator) catch _ { return none }
   [cells] = rows else return none
   cells.map(cell => Text(unicode.trim(cell)))
+}
+
+// A tab at either end of a line is an empty cell, unless something else separates the cells.
+fn separator_of(trimmed: Str) -> csv.Separator {
+  if trimmed.has('\t') { return '\t' }
+  guess = csv.guess_separator(trimmed)
+  if trimmed.has(guess) { guess } else { '\t' }
 }
 
 // Returns none unless the cells name every column that's needed.
@@ -97,6 +96,7 @@ fn Columns.first_repeated(self, keys: [Text]) -> Int? {
 
 // A heading with a word that isn't known can't set the columns, but can show that they're wrong.
 pub fn Columns.heed_partial_heading(edit self, cells: [Text], side: Side) {
+  if @has_month(cells) { return }
   if @refusal_for_other_list(cells, side) is some(refusal) {
     @share = :refused(refusal)
   } else if @looks_like_heading(cells) and @first_moved(cells, side) is some(column) {
@@ -107,18 +107,23 @@ pub fn Columns.heed_partial_heading(edit self, cells: [Text], side: Side) {
 // A heading may take two lines, with Promised or Charged above a title that suits either list.
 pub fn Columns.heed_line_above(edit self, above: Str, heading: [Text], side: Side) {
   (:at(column), some(cells)) = (@share, split_cells(above)) else return
-  if not mentions(heading[column], side) and @refusal_for_other_list(cells, side) is some(refusal) {
-    @share = :refused(refusal)
-  }
+  if @has_month(cells) or mentions(heading[column], side) { return }
+  if @refusal_for_other_list(cells, side) is some(refusal) { @share = :refused(refusal) }
 }
 
-// A line that has a month is a row, whatever is in its percent column.
+// A line that has a month is a row, whatever is in its other columns.
+fn Columns.has_month(self, cells: [Text]) -> Bool {
+  cells.get(@month) is some(cell) and read_period(cell) is not none
+}
+
 fn Columns.refusal_for_other_list(self, cells: [Text], side: Side) -> Refusal? {
   :at(column) = @share else return none
   title = try cells.get(column)
-  if not mentions(title, side.other()) or mentions(title, side) { return none }
-  if cells.get(@month) is some(month) and read_period(month) is not none { return none }
-  :for_other_list(title)
+  if mentions(title, side.other()) and not mentions(title, side) {
+    :for_other_list(title)
+  } else {
+    none
+  }
 }
 
 // Unlike a row it has no month or figure, and unlike a subtotal it fills a row's columns.
@@ -132,11 +137,8 @@ fn Columns.looks_like_heading(self, cells: [Text]) -> Bool {
 fn Columns.first_moved(self, cells: [Text], side: Side) -> Int? {
   :at(share) = @share else return none
   keys = cells.map(cell => heading_key(cell))
-  for (current, headings) in [
-    (@person, person_headings),
-    (@grant, grant_headings),
-    (share, share_headings(side)),
-  ] {
+  in_use = [(@person, person_headings), (@grant, grant_headings), (share, share_headings(side))]
+  for (current, headings) in in_use {
     if find_column(keys, headings) is some(column) and column != current { return column }
   }
 

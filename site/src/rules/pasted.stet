@@ -24,8 +24,6 @@ pub type Reading = blank | heading | entry(Entry) | unreadable(why: Text)
 // Lines are numbered from 1.
 pub data PastedLine { side: Side, number: Int, text: Text, reading: Reading }
 
-pub fn PastedLine.is_row(self) -> Bool { @reading is :entry(_) | :unreadable(_) }
-
 pub fn PastedLine.entry(self) -> Entry? {
   if @reading is :entry(entry) { entry } else { none }
 }
