@@ -2,11 +2,22 @@
 
 A page that compares the time people promised to research grants with what payroll charged, and finds salary that landed on the wrong grant. It has no server, and what you paste stays in your browser. It's written in Stet, whose pages are experimental, and has been tried only in Chromium.
 
+## Open questions for the owner
+
+The spec leaves these open, and every claim permits them. The first four can put something wrong in a memo.
+
+1. **Should a longer title beat Effort?** Under `Effort %, Salary Charged %`, payroll's list reads Effort, since it has no column headed just Charged. An overcharge is then matched, with no warning. It could take any percent title with its own word, or refuse the rows.
+2. **Should an earlier quarter's transfer be compared?** If payroll's list has September's −20 on Kelp and +20 on Reef, without September's other rows, the page proposes moving the salary back to Kelp. It could leave open any month in which a grant's charge is below zero.
+3. **Which month is a pay period for?** `10/16/2026 - 11/15/2026` counts in full in both months, and a Date column is read in preference to Start and End, even if it's the day of posting. It could refuse both.
+4. **Should any heading that isn't understood stop its rows?** Under `Hours`, `Budgeted`, or a title with a line break in its cell, the fourth column is still read as this list's percent. Only the heading is unreadable. Refusing the rows would also refuse those under a harmless `Staff` or `FTE`.
+5. **Should she be able to choose another pair?** She can accept only the winner of a tie. A mirror that dates stop also keeps its grants from a split or near match that the dates would allow.
+6. **Is the browser's storage enough?** A browser that's killed can lose the last minute's work. Saved work that can't be read gives way to the samples without a word, though its text is kept. There could be a file to export.
+
 ## Using it
 
 It opens on a made-up quarter. For your own, choose **Paste your own**.
 
-1. **Lists.** Paste what was promised and what was charged, or open CSV files. A row is a person, a grant, a month or a range of months, and a percent: `Ada Lovelace, NSF Engines, Oct–Dec 2026, 25`. Under a heading row, the columns can come in any order.
+1. **Lists.** Paste what was promised and what was charged, or open CSV files. A row is a person, a grant, a month or a range of months, and a percent: `Ada Lovelace, NSF Engines, Oct–Dec 2026, 25`. Under a heading row, the columns can come in any order. The page asks before a file replaces a list of your own.
 2. **Grant dates.** Enter the first and last day of each grant that salary may move onto. They're kept for next quarter.
 3. **Ledger.** Read each person's months, and accept the corrections in the margin that you believe.
 4. **Every row** shows what became of each row, and links back to its line.
@@ -33,18 +44,18 @@ The rules are in site/src/rules, with their longer proofs in its proofs/ folder.
 |-|-|-|
 | The ledger's figures are the pasted ones. | Each is the sum of its list's rows for that person, grant and month, with their ranges and reversals. Every month of every payroll row is there, and so is each compared month of a promise (align.stet, review.stet). | Reading a cell as a name, a month or a percent. Which spellings are one name, and which is shown. That no month before or after payroll's is compared. |
 | A correction never changes a person's total for the month. | Whichever corrections are accepted, each month's total is the sum of that person's payroll rows (review.stet). | The totals that the page draws. |
-| It never moves a charge onto a grant outside its dates. | A correction is proposed, and a grant's charge goes up, only if the grant has dates and every day of the month is within them. Such a month is always allowed. Setting one grant's dates changes no other's (statement.stet, review.stet, grant_dates.stet). | The form for dates. Which spellings are one grant. |
-| Mirrored differences are found. | An exact mirror is proposed if the dates allow it and no third grant differs by as much. Otherwise it, or a flagged rival for one of its grants, is either proposed or set aside for its dates (mirrors.stet, statement.stet). | That splits and near matches are found. Which pair wins a tie, and that just the ties are flagged. |
-| A correction settles real differences. | In each of its months, the two grants differ by just the figures that it gives. A near match is within its limits, and a split's parts add up. Accepting an exact mirror settles both grants. No choice of corrections moves a grant away from its promise, or past it (mirrors.stet, statement.stet). | The arrows and notes that show it. |
-| Consecutive months with the same mistake are one sentence. | Two proposals for one person's same mistake always have a month between them. Folding loses no exact mirror, and invents no month (correction.stet, statement.stet). | That it loses no split or near match. The sentences. |
+| It never moves a charge onto a grant outside its dates. | A correction is proposed, and a grant's charge goes up, only if the grant has dates and every day of the month is within them. Such a month is always allowed. A mirror is set aside for its dates only if they forbid each of its months. The months that a grant is listed as able to take are just the compared ones that it can. Setting one grant's dates changes no other's (statement.stet, review.stet, grant_dates.stet, grants.stet). | The form for dates. Which spellings are one grant. |
+| Mirrored differences are found. | An exact mirror is proposed if the dates allow it and no third grant differs by as much. Otherwise it, or a flagged rival for one of its grants, is either proposed or set aside for its dates (mirrors.stet, statement.stet). | That splits and near matches are found. Which pair wins a tie, that just the ties are flagged, and that the flag is shown. |
+| A correction settles real differences. | In each of its months, the two grants differ by just the figures that it gives. As each month is paired, a near match is within its limits, and a split's parts add up. Accepting an exact mirror settles both grants. No choice of corrections moves a grant away from its promise, or past it (mirrors.stet, statement.stet). | That folding months doesn't mix up splits and near matches. The arrows and notes that show it. |
+| Consecutive months with the same mistake are one sentence. | Two proposals for one person's same mistake always have a month between them. Folding loses no exact mirror, and invents no month (correction.stet, statement.stet). | That it loses no split or near match, and that a tie goes to the pair that makes a run. The sentences. |
 | Every pasted row is matched, corrected, open or unreadable. | Reading a list keeps every line. Each that isn't blank or a heading gets one status, and the four counts add up. A row is matched if the lists agree in all of its compared months, corrected if they agree only after corrections, and open if one still differs or none was compared (pasted.stet, accounting.stet, review.stet). | Which lines are headings, and which are unreadable. The counts as the page and the memo print them. |
-| A list never takes a figure from a column that's headed for the other list. | Under a heading row, each figure that's read is in a cell of its row that isn't headed Charged, in the promised list, or Promised or Committed, in payroll's (pasted.stet). | Splitting a line into cells, and recognizing a heading row and its spellings. That a list reads its first choice of column, and the reason that's given when it has none. The rows under a heading with a word that the page doesn't know. |
+| A list never takes a figure from a column that's headed for the other list. | Under a heading row, each figure that's read is in a cell of its row that isn't headed Charged, in the promised list, or Promised or Committed, in payroll's (pasted.stet). | Splitting a line into cells, and recognizing a heading row and its spellings. That a list reads its first choice of column, and the reason that's given when it has none, or two. The rows under a heading that takes two lines, or has a word that the page doesn't know. |
 | Undoing one correction leaves the others standing. | Undo removes just that acceptance. Proposals don't depend on acceptances, and what a correction does to a grant doesn't depend on the others. An acceptance stands just while it's proposed, and otherwise counts as lapsed (decisions.stet, statement.stet, correction.stet, review.stet). | The buttons, saving, and several tabs at once. The notice of what has lapsed. |
-| The memo has the accepted corrections, with the unexplained differences beneath. | It has an item for each correction that stands, each run of a difference that remains, and each row that was unreadable or wholly outside the compared months, and no others. It has nothing unexplained just when no figure in the ledger still differs (memo.stet, differences.stet). | Its words, including the names and figures in each sentence, and the clues. The order of its corrections and differences. Showing, copying and downloading it. |
+| The memo has the accepted corrections, with the unexplained differences beneath. | It has an item for each correction that stands, each run of a difference that remains, and each row that was unreadable or wholly outside the compared months, and no others. It has nothing unexplained just when no figure in the ledger still differs (memo.stet, differences.stet). | Its words, including the names and figures in each sentence, and the clues. The order of its corrections and differences, and that no difference is there twice. Showing, copying and downloading it. |
 
-What the page draws is only tested, and printing isn't tested.
+What the page draws is only tested, and so are the memo's print styles. How it breaks into sheets of paper isn't tested.
 
-Tests with drawn input cover the ends that the proofs leave. They compare the code with slow, plain models that call none of it (plain_*.tests). The longest, in memo.tests, writes two different lists, with ranges, reversals, bad cells and names spelled in several ways. It enters dates, accepts and undoes corrections, and checks the memo's text after each press. The clues beneath the unexplained differences are checked by examples alone.
+Tests with drawn input cover the ends that the proofs leave. They compare the code with slow, plain models that call none of it (plain_*.tests). The longest, in memo.tests, writes two different lists, with ranges, reversals, bad cells and names spelled in several ways. It enters dates, accepts and undoes corrections, and checks the memo's text after each press. The clues beneath the unexplained differences are checked by examples alone, apart from the flag for a tie.
 
 ## Stet's parts
 
