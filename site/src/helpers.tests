@@ -24,6 +24,19 @@ pub fn open_with(promised: Str, charged: Str) -> BrowserTab {
   tab
 }
 
+// Opens the ledger, with Reef and Kelp running for all of 2026.
+pub fn open_with_dates(promised: Str, charged: Str) -> BrowserTab {
+  tab = open_with(promised, charged)
+  tab.click("Grant dates")
+  for grant in ["Reef", "Kelp"] {
+    tab.click("Enter dates of {grant}")
+    enter_dates(tab, "2026-01-01", "2026-12-31")
+  }
+
+  tab.click("Ledger")
+  tab
+}
+
 pub fn enter_dates(tab: BrowserTab, start: Str, end: Str) {
   tab.type(role(:field, "First day"), start)
   tab.type(role(:field, "Last day"), end)

@@ -1,5 +1,5 @@
 import test_tabs { BrowserTab, css, open_tab }
-import ../helpers { accepted, amara, enter_dates, figures, notes, open_with, tally }
+import ../helpers { accepted, amara, figures, notes, open_with, open_with_dates, tally }
 
 with test_tabs
 
@@ -144,19 +144,6 @@ const exchanged_worksheet = """
   """
 
 const reef_to_kelp = "Move 20% of Ann’s salary from Reef to Kelp in October 2026."
-
-// Opens the ledger, with Reef and Kelp running for all of 2026.
-fn open_with_dates(promised: Str, charged: Str) -> BrowserTab {
-  tab = open_with(promised, charged)
-  tab.click("Grant dates")
-  for grant in ["Reef", "Kelp"] {
-    tab.click("Enter dates of {grant}")
-    enter_dates(tab, "2026-01-01", "2026-12-31")
-  }
-
-  tab.click("Ledger")
-  tab
-}
 
 test "each list takes its own column from a worksheet that has both" {
   (promised, charged) = each(

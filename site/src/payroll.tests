@@ -1,0 +1,52 @@
+// Lists as payroll really exports them, from the paste to the memo.
+import test_tabs { BrowserTab, css }
+import ./helpers { open_with_dates, tally }
+
+with test_tabs
+
+const promises = "Bo Wu, Kelp, Oct 2026, 30\nBo Wu, Reef, Oct 2026, 20"
+const kelp_to_reef = "Move 20% of Bo Wu’s salary from Kelp to Reef in October 2026."
+
+fn offers(tab: BrowserTab) -> List<Text> {
+  tab.texts(css(".notes li:has([aria-label^='Accept']) p"))
+}
+
+// The memo's clues, and then its reasons for the rows that weren't compared.
+fn remarks(tab: BrowserTab) -> List<Text> {
+  tab.click("Memo")
+  tab.texts(css("article ul small"))
+}
+
+fn with_two_figures(titles: Str) -> Text {
+  "Person, Grant, Month, {titles}\nBo Wu, Kelp, Oct 2026, 30, 50\nBo Wu, Reef, Oct 2026, 20, 0"
+}
+
+test "a longer title for the charge is read before Effort" {
+  tab = open_with_dates(promises, with_two_figures("Effort %, Salary Charged %"))
+  expect offers(tab) == [kelp_to_reef]
+  tab.click("Accept: {kelp_to_reef}")
+  expect tally(tab) == "4 rows, 0 matched, 4 corrected, 0 open, 0 unreadable"
+}
+
+test "Amount Charged isn't a percent column" {
+  tab = open_with_dates(promises, with_two_figures("Effort %, Amount Charged"))
+  expect tally(tab) == "4 rows, 4 matched, 0 corrected, 0 open, 0 unreadable"
+}
+
+test "a longer title repeats its short one" {
+  tab = open_with_dates(promises, with_two_figures("Charged, Percent charged"))
+  expect tally(tab) == "4 rows, 0 matched, 0 corrected, 2 open, 2 unreadable"
+  expect remarks(tab).count(it => it.starts_with("More than one column is headed")) == 2
+}
+
+test "longer titles make whole headings, each for its own list" {
+  promised = "Person, Grant, Month, Committed effort\n{promises}"
+  charged = "Person, Grant, Month, Percent charged\n{promises}"
+  tab = open_with_dates(promised, charged)
+  expect tally(tab) == "4 rows, 4 matched, 0 corrected, 0 open, 0 unreadable"
+  tab.click("Lists")
+  tab.type("What was promised", charged)
+  tab.type("What payroll charged", promised)
+  expect tally(tab) == "4 rows, 0 matched, 0 corrected, 0 open, 4 unreadable"
+  expect remarks(tab).count(it => it.contains("may belong in the other list")) == 4
+}
