@@ -147,8 +147,12 @@ fn Columns.first_moved(self, cells: [Text], side: Side) -> Int? {
 
 // Whether a title has one of the list's own words, as "Committed effort" has the promised list's.
 fn mentions(title: Str, side: Side) -> Bool {
-  words = unicode.split_where(title, c => not unicode.is_letter(c))
-  own_words(side).any(own => words.any(word => word.equals_no_case_ascii(own)))
+  words = words_of(title)
+  own_words(side).any(own => words.has(own))
+}
+
+fn words_of(title: Str) -> List<Text> {
+  unicode.split_where(title, c => not unicode.is_letter(c)).map(word => word.lower_ascii())
 }
 
 fn find_share_column(cells: [Text], side: Side) -> ShareColumn? {
@@ -177,8 +181,13 @@ fn heading_key(cell: Str) -> Text {
 
 // For claims. It's kept apart from the lists above, so that a slip in those can't change it.
 pub spec fn is_for_other_list(title: Str, side: Side) -> Bool {
+  (key, words) = (heading_key(title), words_of(title))
+  says_promised = words.has("promised") or words.has("committed")
+  says_charged = words.has("charged")
+  is_longer = says_promised != says_charged
+    and (title.has('%') or words.has("percent") or words.has("share") or words.has("effort"))
   match side {
-    :promised => heading_key(title) == "charged"
-    :charged => heading_key(title) == "promised" or heading_key(title) == "committed"
+    :promised => key == "charged" or (is_longer and says_charged)
+    :charged => key == "promised" or key == "committed" or (is_longer and says_promised)
   }
 }

@@ -75,9 +75,17 @@ fn Title.spellings(self) -> List<Text> {
       spellings.push(word)
       for gap in ["", " ", " - ", "_"] { spellings += ["{word}{gap}{sign}", "{sign}{gap}{word}"] }
     }
+
+    if self is :promised | :committed | :charged { spellings += longer_titles(word) }
   }
 
   spellings
+}
+
+fn longer_titles(word: Str) -> List<Text> {
+  ["%", "Percent", "share", "EFFORT"].flat_map(unit => {
+    ["{word} {unit}", "{unit}_{word}", "Salary {word} ({unit})", "{unit} of time {word} in FY27"]
+  })
 }
 
 // A heading and one row, shuffled. Each percent column has its title's number as its figure.
@@ -106,6 +114,39 @@ test "of any set of percent columns, a list takes its first choice or none" (see
   found =
     readings(text, side).map(it => if it.ends_with("other list.") { "other list" } else { it })
   for i, line in text.lines() { expect (line, found[i]) == (line, expected[i]) }
+}
+
+test "a longer title counts as its word alone, wherever it stands" {
+  (side, word) = (each(Side.promised, Side.charged), each("Promised", "Committed", "Charged"))
+  heading = each(
+    "Person, Grant, Month, @, Note",
+    "Person, Grant, Month, Percent, @",
+    "Person, Grant, Month, @, {word}",
+    "Person, Grant, Month, Committed, @",
+    "Person, Grant, Month, %, Note\nStaff, Grant, Month, @, Note",
+    "Person, Grant, Month, %, Note\nStaff, Grant, Month, Effort, @",
+    ",,, @\nPerson, Grant, Month, %, Note",
+    ",,, {side.other().label}\nPerson, Grant, Month, @, Note",
+  )
+  list = "{heading}\nAnn, Reef, Oct 2026, 20, 40"
+  for title in longer_titles(word) {
+    expect readings(list.replace("@", title), side).map(it => it.replace(title, word))
+      == readings(list.replace("@", word), side)
+  }
+}
+
+test "a title with no word for a percent, or with both lists' words, doesn't beat Effort" {
+  title = each(
+    "Amount Charged",
+    "Hours promised",
+    "Shared costs charged",
+    "Uncommitted effort",
+    "Promised less charged %",
+    "Share charged of committed",
+  )
+  list = "Person, Grant, Month, Effort, {title}\nAnn, Reef, Oct 2026, 20, 40"
+  expect readings(list, each(Side.promised, Side.charged))
+    == ["heading", "Ann|Reef|October 2026|20.00"]
 }
 
 fn misplaced(heading: Str) -> Text {
