@@ -41,9 +41,9 @@ table own_words(side: Side) -> List<Text> {
   :charged  => ["charged"]
 }
 
-fn share_headings(side: Side) -> List<Text> {
-  own_words(side) + ["percent", "%", "share", "effort"]
-}
+const percent_words: List<Text> = ["percent", "%", "share", "effort"]
+
+fn share_headings(side: Side) -> List<Text> { own_words(side) + percent_words }
 
 const leniency = csv.Leniency { quotes: :allow_bare, trim_around_quotes: true }
 
@@ -146,9 +146,10 @@ fn Columns.first_moved(self, cells: [Text], side: Side) -> Int? {
 }
 
 // Whether a title has one of the list's own words, as "Committed effort" has the promised list's.
-fn mentions(title: Str, side: Side) -> Bool {
-  words = words_of(title)
-  own_words(side).any(own => words.has(own))
+fn mentions(title: Str, side: Side) -> Bool { own_word_in(words_of(title), side) is not none }
+
+fn own_word_in(words: [Text], side: Side) -> Text? {
+  own_words(side).first_where(own => words.has(own))
 }
 
 fn words_of(title: Str) -> List<Text> {
@@ -173,10 +174,21 @@ fn find_column(keys: [Text], headings: [Text]) -> Int? {
 
 // Capitals and spacing don't count, nor does a percent sign beside a heading, as in "Effort (%)".
 fn heading_key(cell: Str) -> Text {
+  if shortened(cell) is some(word) { return word }
   key = unicode.words(cell).join(" ").lower_ascii()
   if not key.has('%') { return key }
   bare = unicode.trim_where(key, c => c is '%' | ' ' | '(' | ')' | '[' | ']' | '-' | '_' | ',')
   if bare == "" { "%" } else { bare }
+}
+
+// A title that names one list and a percent, as "Salary Charged %" does, counts as that list's word.
+fn shortened(title: Str) -> Text? {
+  words = words_of(title)
+  if not title.has('%') and not percent_words.any(word => words.has(word)) { return none }
+  match (own_word_in(words, :promised), own_word_in(words, :charged)) {
+    (some(word), none) | (none, some(word)) => word
+    else => none
+  }
 }
 
 // For claims. It's kept apart from the lists above, so that a slip in those can't change it.
