@@ -50,3 +50,35 @@ test "longer titles make whole headings, each for its own list" {
   expect tally(tab) == "4 rows, 0 matched, 0 corrected, 0 open, 4 unreadable"
   expect remarks(tab).count(it => it.contains("may belong in the other list")) == 4
 }
+
+const adjustment = "This person’s charges to a grant add up to less than zero in that time, so payroll’s list may hold only an adjustment. No correction is proposed."
+
+test "last quarter's transfer stays open, and stops nobody else's correction" {
+  quarter = promises.replace("Oct", "Oct-Dec")
+  charged = "{quarter}\nBo Wu, Kelp, Sep 2026, -20\nBo Wu, Reef, Sep 2026, 20"
+  tab = open_with_dates(quarter, charged)
+  expect offers(tab).is_empty()
+  expect tally(tab) == "6 rows, 4 matched, 0 corrected, 2 open, 0 unreadable"
+  expect tab.texts(css(".notes small")) == [adjustment, adjustment]
+  expect remarks(tab) == [adjustment, adjustment]
+  expect tab.texts(css("article ul p")) == [
+    "Bo Wu: Kelp is 20 points under in September 2026: 0% promised, −20% charged.",
+    "Bo Wu: Reef is 20 points over in September 2026: 0% promised, 20% charged.",
+  ]
+
+  tab.click("Lists")
+  tab.type("What was promised", "{quarter}\nAnn Lee, Reef, Sep 2026, 10")
+  tab.type("What payroll charged", "{charged}\nAnn Lee, Kelp, Sep 2026, 10")
+  tab.click("Ledger")
+  expect offers(tab) == ["Move 10% of Ann Lee’s salary from Kelp to Reef in September 2026."]
+}
+
+test "reversals that leave zero or more don't stop a correction" {
+  charged = """
+    Bo Wu, Kelp, Oct 2026, 60
+    Bo Wu, Kelp, Oct 2026, -10
+    Bo Wu, Reef, Oct 2026, 20
+    Bo Wu, Reef, Oct 2026, -20
+    """
+  expect offers(open_with_dates(promises, charged)) == [kelp_to_reef]
+}
