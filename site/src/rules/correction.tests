@@ -117,3 +117,22 @@ test "a mistake that's made every month is one correction, if one month has it a
   expect corrections_for(cells_with(months))
     .any(it => (it.mirror.from, it.mirror.to) == grants and it.period.month_count() == 4)
 }
+
+test "a charge below zero takes away its own month's corrections, and changes no other's" (
+  months: [Differences; 4],
+) {
+  adjusted = each(0..4)
+  cells = cells_with(months)
+  ordinary = Cell { person: "Ann", grant: "E", month: adjusted, promises: [1], charges: [0] }
+  below_zero = Cell { ..ordinary, promises: [0], charges: [-1] }
+  expect by_month(corrections_for(cells + [below_zero]))
+    == by_month(corrections_for(cells + [ordinary])).filter(it => it.0 != calendar[adjusted].1)
+}
+
+fn by_month(corrections: [Correction]) -> List<(Int, Text, Text)> {
+  corrections
+    .flat_map(
+      it => it.period.months().map(month => (Int(month.month), it.mirror.from, it.mirror.to))
+    )
+    .sorted()
+}

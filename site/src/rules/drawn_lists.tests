@@ -9,8 +9,9 @@ type Person = Int where 0 <= it <= 1
 type Grant = Int where 0 <= it <= 3
 type Tens = Int where 1 <= it <= 3
 
-// What goes wrong in payroll's list. A `reversed` charge was misplaced, and then put right.
-type Slip = misplaced | nearly | split | reversed | repeated | missing | extra | garbled
+// What goes wrong in payroll's list. A `reversed` charge was misplaced, and then put right. Of a
+// `transferred` one, the list has only the rows that put it right.
+type Slip = misplaced | nearly | split | reversed | transferred | repeated | missing | extra | garbled
 
 // One promise, which payroll charges rightly except in the months of its slip.
 pub data Story {
@@ -113,6 +114,7 @@ fn Story.charges(self, has_slipped: Bool) -> List<(Int, Share?)> {
     :nearly => [(wrong, share + if wrong < 2 { 1.5 } else { -2 })]
     :split => [(wrong, share - 3.25), ((wrong + 1) % 4, 3.25)]
     :reversed => [(wrong, share), (wrong, -share), (right, share)]
+    :transferred => [(wrong, -share), (right, share)]
     :repeated => [(right, share), (right, share)]
     :missing => []
     :extra => [(right, share), (wrong, 10)]

@@ -25,6 +25,10 @@ pub fn fixes_for(cells: [Cell], open: OpenMonths) -> List<Fix> {
 
     for month in 0..calendar.size {
       pairs = pair_up(standings[month], pairs, standings[month + 1..])
+      if cells.any(it => it.person == person and it.month == month and it.charges.sum() < 0) {
+        continue
+      }
+
       allowed += pairs.filter(it => can_take(it.mistake.to, month, open)).map(it => (month, it))
     }
 
@@ -118,6 +122,7 @@ fn excess(share: Share) -> Text {
 }
 
 fn number(share: Share) -> Text {
+  if share < 0 { return "−{number(-share)}" }
   (whole, hundredths) = (share.units / 100, share.units % 100)
   if hundredths == 0 { return "{whole}" }
   if hundredths % 10 == 0 { "{whole}.{hundredths / 10}" } else { "{share}" }

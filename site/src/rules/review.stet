@@ -34,6 +34,11 @@ pub fn Review.new(aligned: Aligned, dates: GrantDates, decisions: Decisions) -> 
     every sheet in statement.sheets { is_true_to(aligned.lines, dates, person, sheet) }
   }
 
+  // No correction touches a person's month in which a grant's rows add up to less than zero.
+  claim every it: Correction {
+    if is_proposed(it, result.statements) { meets_no_charge_below_zero(it, aligned.lines) }
+  }
+
   // A row is never called matched while the two lists differ in one of its compared months.
   claim every row in result.rows {
     if row.status == :matched and row.line.reading is :entry(entry) {
@@ -120,6 +125,16 @@ spec fn is_true_to(lines: [PastedLine], dates: GrantDates, person: Text, sheet: 
     line_of(sheet, grant).promised == pasted_sum(lines, :promised, person, grant, sheet.month)
       and line_of(sheet, grant).charged == pasted_sum(lines, :charged, person, grant, sheet.month)
       and (line_of(sheet, grant).moved <= 0 or dates.allows(grant, Period.only(sheet.month)))
+  }
+}
+
+spec fn meets_no_charge_below_zero(correction: Correction, lines: [PastedLine]) -> Bool {
+  every month: YearMonth {
+    every grant: Text {
+      if correction.period.has(month) {
+        pasted_sum(lines, :charged, correction.person, grant, month) >= 0
+      }
+    }
   }
 }
 

@@ -61,6 +61,11 @@ pub spec fn distance_of(sheet: Sheet, grant: Text) -> Share {
 
 pub spec fn line_of(sheet: Sheet, grant: Text) -> Line { sheet.lines.get(grant) else Line {} }
 
+// Whether some grant's payroll rows add up to less than zero.
+pub spec fn has_charge_below_zero(sheet: Sheet) -> Bool {
+  any grant: Text { line_of(sheet, grant).charged < 0 }
+}
+
 // Whether it has the same grants, with the same figures as pasted.
 pub spec fn keeps_figures(before: Sheet, after: Sheet) -> Bool {
   every grant: Text {

@@ -12,7 +12,7 @@ import ./grant_dates { GrantDates }
 import ./mirrors { is_alike, mirror_exactly, stands_for }
 import ./period { Period, are_apart }
 import ./share { Share }
-import ./sheet { Sheet, are_in_order, charge_of, distance_of, excess_of, keeps_figures, total_of }
+import ./sheet { Sheet, are_in_order, charge_of, distance_of, excess_of, has_charge_below_zero, keeps_figures, total_of }
 
 part proofs/statement
 
@@ -53,6 +53,13 @@ pub fn reconcile(account: Account, dates: GrantDates, decisions: Decisions) -> S
   claim every correction in result.forbidden {
     is_true_throughout(correction, account) and every month: YearMonth {
       if correction.period.has(month) { not dates.allows(correction.mirror.to, Period.only(month)) }
+    }
+  }
+
+  // A month with a charge below zero has no correction, not even one that's stopped by dates.
+  claim every correction in result.proposed + result.forbidden {
+    every sheet in account.sheets {
+      if has_charge_below_zero(sheet) { not correction.period.has(sheet.month) }
     }
   }
 
