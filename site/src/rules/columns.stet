@@ -181,7 +181,8 @@ fn heading_key(cell: Str) -> Text {
   if bare == "" { "%" } else { bare }
 }
 
-// A title that names one list and a percent, as "Salary Charged %" does, counts as that list's word.
+// A title that names one list and a percent, as "Salary Charged %" does, counts as that list's
+// word.
 fn shortened(title: Str) -> Text? {
   words = words_of(title)
   if not title.has('%') and not percent_words.any(word => words.has(word)) { return none }

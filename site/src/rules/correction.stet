@@ -8,7 +8,7 @@ import ./mirrors {
 import ./period { Period, are_apart }
 import ./runs { Run, add_month, are_whole, covers, ends_before }
 import ./share { Share }
-import ./sheet { Sheet, charge_of, distance_of, keeps_figures, total_of }
+import ./sheet { Sheet, charge_of, distance_of, has_charge_below_zero, keeps_figures, total_of }
 
 part proofs/correction
 
@@ -25,7 +25,9 @@ pub fn Correction.touches(self, grant: Str, month: YearMonth) -> Bool {
 // where a grant's dates begin or end, so that the months within them can still be corrected.
 pub fn find_corrections(account: Account, dates: GrantDates) -> List<Correction> {
   claim every correction in result { is_true_throughout(correction, account) }
-  claim every sheet in account.sheets { has_every_exact_mirror(result, sheet) }
+  claim every sheet in account.sheets {
+    has_charge_below_zero(sheet) or has_every_exact_mirror(result, sheet)
+  }
 
   // A run is cut where the dates begin or end, and nowhere else.
   claim every correction in result { is_on_one_side_of(dates, correction) }
@@ -66,7 +68,8 @@ type Ties = List<(Mirror, YearMonth)>
 fn fold_mirrors(account: Account, dates: GrantDates) -> (Runs, Ties) {
   claim are_whole(result.0) and are_founded(result.0, account.sheets, dates)
   claim every sheet in account.sheets {
-    is_folded(sheet, result.0, result.1) and stay_within(result.0, sheet)
+    (has_charge_below_zero(sheet) or is_folded(sheet, result.0, result.1))
+      and stay_within(result.0, sheet)
   }
 
   var runs = Runs(), ties = Ties(), mirrors = List<Mirror>()
@@ -79,6 +82,9 @@ fn fold_mirrors(account: Account, dates: GrantDates) -> (Runs, Ties) {
 
     if at > 0 and account.sheets[at - 1].month.months_until(sheet.month) > 1 { mirrors.clear() }
     mirrors = find_mirrors(sheet, dates, mirrors, account.sheets[at + 1..])
+
+    // Such a month's mirrors still settle the next one's ties, so that no other month is affected.
+    if sheet.may_be_adjustment() { continue }
     add_mirrors(edit runs, edit ties, mirrors, sheet.month, dates)
     prove is_folded(sheet, runs, ties)
   }
@@ -169,12 +175,14 @@ spec fn rises_only_by(corrections: [Correction], before: Sheet, after: Sheet) ->
   }
 }
 
-// Whether the person has just these differences in each of the correction's months.
+// Whether each of the correction's months has just these differences, and no charge below zero.
 pub spec fn is_true_throughout(correction: Correction, account: Account) -> Bool {
   correction.person == account.person and every month: YearMonth {
     if correction.period.has(month) {
       any sheet in account.sheets {
-        sheet.month == month and is_true_of(correction.mirror, sheet)
+        sheet.month == month
+          and is_true_of(correction.mirror, sheet)
+          and not has_charge_below_zero(sheet)
       }
     }
   }

@@ -11,6 +11,7 @@ part proofs/differences
 pub type Clue =
   | not_accepted
   | forbidden(onto: Text, has_rival: Bool)
+  | adjustment
   | remainder
   | nothing_charged
   | nothing_promised
@@ -90,6 +91,7 @@ fn clue_from_mirrors(statement: Statement, sheet: Sheet, grant: Str) -> Clue? {
 }
 
 fn clue_from_rows(sheet: Sheet, grant: Str, line: Line, dates: GrantDates) -> Clue {
+  if sheet.may_be_adjustment() { return :adjustment }
   if line.moved != 0 { return :remainder }
   if sheet.lines.all((_, other) => other.charged_rows == 0) { return :nothing_charged }
   if sheet.lines.all((_, other) => other.promised_rows == 0) { return :nothing_promised }

@@ -11,7 +11,16 @@ type Tens = Int where 1 <= it <= 3
 
 // What goes wrong in payroll's list. A `reversed` charge was misplaced, and then put right. Of a
 // `transferred` one, the list has only the rows that put it right.
-type Slip = misplaced | nearly | split | reversed | transferred | repeated | missing | extra | garbled
+type Slip =
+  | misplaced
+  | nearly
+  | split
+  | reversed
+  | transferred
+  | repeated
+  | missing
+  | extra
+  | garbled
 
 // One promise, which payroll charges rightly except in the months of its slip.
 pub data Story {

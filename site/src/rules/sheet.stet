@@ -26,6 +26,13 @@ pub fn Sheet.total_charged(self) -> Share {
   @lines.values().sum(line => line.charged + line.moved)
 }
 
+// A charge below zero undoes one that isn't in the list, so the month's figures can't be trusted.
+pub fn Sheet.may_be_adjustment(self) -> Bool {
+  claim result == has_charge_below_zero(self)
+
+  @lines.any((_, line) => line.charged < 0)
+}
+
 pub fn Sheet.move(edit self, share: Share, from: Str, to: Str) {
   claim @month == old @month and total_of(self) == total_of(old self)
   claim every grant: Text {

@@ -12,7 +12,10 @@ import ./grant_dates { GrantDates }
 import ./mirrors { is_alike, mirror_exactly, stands_for }
 import ./period { Period, are_apart }
 import ./share { Share }
-import ./sheet { Sheet, are_in_order, charge_of, distance_of, excess_of, has_charge_below_zero, keeps_figures, total_of }
+import ./sheet {
+  Sheet, are_in_order, charge_of, distance_of, excess_of, has_charge_below_zero, keeps_figures,
+  total_of,
+}
 
 part proofs/statement
 
@@ -76,7 +79,10 @@ pub fn reconcile(account: Account, dates: GrantDates, decisions: Decisions) -> S
 
   claim result.person == account.person and are_in_order(result.sheets)
   claim every correction in result.proposed { is_true_throughout(correction, account) }
-  claim every sheet in account.sheets { offers_every_exact_mirror(result, sheet, dates) }
+  claim every sheet in account.sheets {
+    has_charge_below_zero(sheet) or offers_every_exact_mirror(result, sheet, dates)
+  }
+
   claim are_folded(result.proposed)
   claim every i, sheet in result.sheets { keeps_figures(account.sheets[i], sheet) }
   claim every i, sheet in result.sheets { moves_toward_promises(account.sheets[i], sheet) }
@@ -89,8 +95,12 @@ pub fn reconcile(account: Account, dates: GrantDates, decisions: Decisions) -> S
   sheets = account.sheets.map(sheet => corrected(sheet, accepted))
   proof the_allowed_are_folded(found, proposed, dates)
   prove every sheet in account.sheets { are_true_of(found, sheet) }
-  prove every sheet in account.sheets { proposes_the_untied(proposed, sheet, dates) } by {
-    an_untied_mirror_is_proposed(found, proposed, sheet, dates)
+  prove every sheet in account.sheets {
+    has_charge_below_zero(sheet) or proposes_the_untied(proposed, sheet, dates)
+  } by {
+    if not has_charge_below_zero(sheet) {
+      an_untied_mirror_is_proposed(found, proposed, sheet, dates)
+    }
   }
 
   prove every sheet in account.sheets { are_true_of(accepted, sheet) }

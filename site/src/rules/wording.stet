@@ -56,6 +56,7 @@ pub fn clue(run: Run<Difference>, dates: GrantDates) -> Text {
     :not_accepted => "A correction was proposed, and has not been accepted."
     :forbidden(grant, has_rival) =>
       "It mirrors another difference. {obstacle(grant, run.period, dates)}{tie_flag(has_rival)}"
+    :adjustment => "This person’s charges to a grant add up to less than zero in that time, so payroll’s list may hold only an adjustment. No correction is proposed."
     :remainder => "This is what remains after a near match."
     :nothing_charged => "No payroll row was read for this name in that time."
     :nothing_promised => "No promise was read for this name in that time."

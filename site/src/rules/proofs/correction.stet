@@ -7,7 +7,9 @@ spec fn are_founded(runs: Runs, sheets: [Sheet], dates: GrantDates) -> Bool {
       if covers(runs, what, month) {
         not what.0.has_rival
           and what.1 == dates.allows(what.0.to, Period.only(month))
-          and any sheet in sheets { sheet.month == month and is_true_of(what.0, sheet) }
+          and any sheet in sheets {
+            sheet.month == month and is_true_of(what.0, sheet) and not has_charge_below_zero(sheet)
+          }
       }
     }
   }
