@@ -82,3 +82,20 @@ test "reversals that leave zero or more don't stop a correction" {
     """
   expect offers(open_with_dates(promises, charged)) == [kelp_to_reef]
 }
+
+test "a pay period that isn't whole months is unreadable, though a promise's may be" {
+  charged = """
+    Bo Wu, Kelp, 10/1/2026 - 10/31/2026, 30
+    Bo Wu, Reef, 10/15/2026, 20
+    Bo Wu, Kelp, 10/16/2026 - 11/15/2026, 30
+    Bo Wu, Reef, 10/1/2026 - 10/15/2026, 20
+    """
+  months = each("Oct 2026", "9/15/2026 - 9/14/2027")
+  tab = open_with_dates("Bo Wu, Kelp, {months}, 30\nBo Wu, Reef, Oct 2026, 20", charged)
+  expect tally(tab) == "6 rows, 4 matched, 0 corrected, 0 open, 2 unreadable"
+  expect tab.texts(css(".source")) == ["October 2026"]
+  expect remarks(tab).map(it => Text(it.cut_text(" The row reads").0)) == [
+    "“10/16/2026 - 11/15/2026” starts or ends partway through a month, and shares are for whole months.",
+    "“10/1/2026 - 10/15/2026” starts or ends partway through a month, and shares are for whole months.",
+  ]
+}
