@@ -75,10 +75,13 @@ pub fn write_lists(stories: [Story], seed: u32) -> Lists {
       if rng.chance(0.1) { lines.push(" ") }
       person = one_of(people[draft.person], edit rng)
       grant = one_of(grants[draft.grant], edit rng)
-      var cells: List<Text> = [person, grant, draft.period(edit rng), draft.percent(edit rng)]
+      period = draft.period(edit rng)
+      var cells: List<Text> = [person, grant, period, draft.percent(edit rng)]
       if has_heading { cells.reverse() }
       lines.push(one_of([cells.join("\t"), cells.map(it => "\"{it}\"").join(", ")], edit rng))
-      posting = draft.share.map(share => Posting {
+      is_part_month = side == :charged and draft.first != draft.last and period.contains("/15/")
+      readable = if is_part_month { none } else { draft.share }
+      posting = readable.map(share => Posting {
         person: person_names.get_or_insert(draft.person, person),
         grant: grant_names.get_or_insert(draft.grant, grant),
         first: draft.first,
