@@ -6,7 +6,7 @@ import ./period { Period }
 import ./read_period { read_period }
 import ./review { Review }
 
-pub fn months(text: Str) -> Period { read_period(text) else panic("that's a period") }
+pub fn months(text: Str) -> Period { read_period(text)?.period else panic("that's a period") }
 
 pub fn term(start: Str, end: Str) -> Term { Term { start: day(start), end: day(end) } }
 

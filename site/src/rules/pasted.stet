@@ -1,7 +1,7 @@
 // Reads a pasted list, without losing any of its lines.
 import ./columns { Columns, is_for_other_list, split_cells }
 import ./period { Period }
-import ./read_period { read_period }
+import ./read_period { WrittenPeriod, read_period }
 import ./share { Share, read_share }
 
 // A longer range is taken for a slip in its year.
@@ -142,18 +142,24 @@ fn read_entry(side: Side, cells: [Text], columns: Columns, share_column: Int) ->
   Entry {
     person,
     grant,
-    period: period_in(cells, columns),
+    period: period_in(cells, columns, side),
     share: share_in(cells[share_column], side),
   }
 }
 
-fn period_in(cells: [Text], columns: Columns) -> Period {
+fn period_in(cells: [Text], columns: Columns, side: Side) -> Period {
   ending = if columns.last_month is some(column) { " to {cells[column]}" } else { "" }
   written = "{cells[columns.month]}{ending}"
-  period = read_period(written)
+  WrittenPeriod { period, has_part_month } = read_period(written)
     else fail Unreadable { why: "“{written}” isn’t a month, such as Oct 2026, or a range of them." }
   if period.month_count() > max_years * 12 {
     fail Unreadable { why: "“{written}” is longer than {max_years} years." }
+  }
+
+  if has_part_month and side == :charged {
+    fail Unreadable {
+      why: "“{written}” starts or ends partway through a month, and shares are for whole months.",
+    }
   }
 
   period

@@ -1,4 +1,4 @@
-fn label_of(text: Str) -> Text { read_period(text)?.label() else "unreadable" }
+fn label_of(text: Str) -> Text { read_period(text)?.period.label() else "unreadable" }
 
 test "a month is read as people and spreadsheets write it" {
   expect label_of(each("2026-09", "2026-9", "9/2026")) == "September 2026"
@@ -21,5 +21,6 @@ test "a month that would need a guess is refused" {
 
 test "a period's label reads back as that period" (a: YearMonth, b: YearMonth) {
   period = Period { first: min(a, b), last: max(a, b) }
-  expect read_period(period.label()) == if period.first.year < 1000 { none } else { some(period) }
+  expect read_period(period.label())?.period
+    == if period.first.year < 1000 { none } else { some(period) }
 }
