@@ -1,6 +1,6 @@
 // Lists as payroll really exports them, from the paste to the memo.
 import test_tabs { BrowserTab, css }
-import ./helpers { open_with_dates, tally }
+import ./helpers { open_with, open_with_dates, tally }
 
 with test_tabs
 
@@ -98,4 +98,18 @@ test "a pay period that isn't whole months is unreadable, though a promise's may
     "“10/16/2026 - 11/15/2026” starts or ends partway through a month, and shares are for whole months.",
     "“10/1/2026 - 10/15/2026” starts or ends partway through a month, and shares are for whole months.",
   ]
+}
+
+test "a posting date beside Start and End doesn't put October's pay in November" {
+  charged = """
+    Person, Grant, Date, Start, End, Percent
+    Bo Wu, Kelp, 11/5/2026, 10/1/2026, 10/31/2026, 30
+    """
+  tab = open_with(promises, charged)
+  expect tally(tab) == "3 rows, 0 matched, 0 corrected, 2 open, 1 unreadable"
+  expect remarks(tab)[0].contains("Payroll’s list doesn’t reach October 2026.")
+  expect remarks(tab)[2].contains("rename what shouldn’t be read")
+  tab.click("Lists")
+  tab.type("What payroll charged", charged.replace("Date", "Posted"))
+  expect tally(tab) == "3 rows, 2 matched, 0 corrected, 1 open, 0 unreadable"
 }
