@@ -221,6 +221,32 @@ test "the order of the columns never matters, whichever headings repeat" (
   if extra.all(it => it is :name | :note) { expect entry_under(shuffled) is not none }
 }
 
+test "of any set of month columns, a list never guesses between Date and a range" {
+  side = each(Side.promised, Side.charged)
+  (month, start, end) = each(
+    ("Month", "Start", "End"),
+    ("Months", "From", "To"),
+    ("Period", "Start date", "End date"),
+    ("Pay period", "First month", "Last month"),
+  )
+  (has_month, has_date) = (each(false, true), each(false, true))
+  (has_start, has_end) = (each(false, true), each(false, true))
+  var columns: List<(Text, Text)> = [("Person", "Ann"), ("Grant", "Reef"), ("%", "20")]
+  if has_date { columns.push(("DATE", "12/5/2026")) }
+  if has_start { columns.push((start, "10/1/2026")) }
+  if has_end { columns.push((end, "11/30/2026")) }
+  if has_month { columns.push((month, "Sep 2026")) }
+
+  list = "{columns.map(it => it.0).join(", ")}\n{columns.map(it => it.1).join(", ")}"
+  found = read_list(side, list)[1].entry()?.period.label() else "unreadable"
+  expect found == match (has_month, has_date, has_start and has_end) {
+    (true, _, _) => "September 2026"
+    (false, true, false) => "December 2026"
+    (false, false, true) => "October to November 2026"
+    else => "unreadable"
+  }
+}
+
 test "a heading with a word that isn't known still keeps out the other list's figures" {
   expect readings("Staff, Grant, Month, Promised\nAnn, Reef, Oct 2026, 20")[1]
     == misplaced("Promised")
