@@ -6,7 +6,11 @@ import ./read_period { read_period }
 import ./share { read_share }
 
 // Why no figure can be read under a heading.
-pub type Refusal = for_other_list(title: Text) | repeated(title: Text) | moved(title: Text)
+pub type Refusal =
+  | for_other_list(title: Text)
+  | repeated(title: Text)
+  | moved(title: Text)
+  | date_and_range
 
 pub fn Refusal.why(self) -> Text {
   match self {
@@ -14,6 +18,8 @@ pub fn Refusal.why(self) -> Text {
     :repeated(title) =>
       "More than one column is headed “{title}”, so rename those that shouldn’t be read."
     :moved(title) => "Its heading puts “{title}” in another column, but has a word that isn’t known. Use Person, Grant, Month and Percent."
+    :date_and_range =>
+      "Its heading has Date as well as start and end columns, so rename what shouldn’t be read."
   }
 }
 
@@ -71,17 +77,22 @@ pub fn Columns.from_heading(cells: [Text], side: Side) -> Columns? {
 
   keys = cells.map(cell => heading_key(cell))
   month = find_column(keys, month_headings)
+  (start, end) = (find_column(keys, start_headings), find_column(keys, end_headings))
   var columns = Columns {
     person: try find_column(keys, person_headings),
     grant: try find_column(keys, grant_headings),
-    month: month else try find_column(keys, start_headings),
-    last_month: if month is none { try find_column(keys, end_headings) } else { none },
+    month: month else try start,
+    last_month: if month is none { try end } else { none },
     share: try find_share_column(cells, side),
     count: cells.size,
   }
 
   if columns.first_repeated(keys) is some(column) {
     columns.share = :refused(:repeated(cells[column]))
+  } else if columns.share is :at(_)
+      and keys[columns.month] == "date"
+      and (start, end) is (some(_), some(_)) {
+    columns.share = :refused(:date_and_range)
   }
 
   columns
