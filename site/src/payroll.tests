@@ -113,3 +113,17 @@ test "a posting date beside Start and End doesn't put October's pay in November"
   tab.type("What payroll charged", charged.replace("Date", "Posted"))
   expect tally(tab) == "3 rows, 2 matched, 0 corrected, 1 open, 0 unreadable"
 }
+
+test "hours aren't read as percents" {
+  tab = open_with(promises, "Person, Grant, Month, Hours\n{promises}")
+  expect tally(tab) == "5 rows, 0 matched, 0 corrected, 2 open, 3 unreadable"
+  expect remarks(tab)[3..] == promises.lines().map(row => {
+    "Its percent would come from a column headed “Hours”, which this list doesn’t read. A heading needs Person, Grant, Month and Percent. The row reads: {row}"
+  })
+}
+
+test "a harmless word in a heading, or a row that's yet to be filled in, spoils only its line" {
+  line = each("Staff, Grant, Month, Charged", "Bo Wu, Kelp, TBD, TBD")
+  tab = open_with(promises, "{line}\n{promises}")
+  expect tally(tab) == "5 rows, 4 matched, 0 corrected, 0 open, 1 unreadable"
+}
