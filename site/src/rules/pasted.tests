@@ -153,6 +153,10 @@ fn misplaced(heading: Str) -> Text {
   "Its percent column is headed “{heading}”, so the rows under that heading may belong in the other list."
 }
 
+fn unread(title: Str) -> Text {
+  "Its percent would come from a column headed “{title}”, which this list doesn’t read. A heading needs Person, Grant, Month and Percent."
+}
+
 test "every row under the other list's heading says so, whatever else is wrong with it" {
   row = each("Ann, Reef, Oct 2026, 10", "Ann, Reef, Q4,", "Total", "\"Ann, Reef, Oct 2026, 10")
   expect readings("Person, Grant, Month, COMMITTED %\n\n{row}")
@@ -271,18 +275,26 @@ test "the other list's word counts in a longer title, or on the line above a hea
   expect readings("{heading}\nAnn, Reef, Oct 2026, 20").last() == misplaced(title)
 }
 
-test "however a title is worded and placed, only the other list's word stops a figure" {
+test "however a title is worded and placed, the other list's word stops a figure" {
   (side, title) = (each(Side.promised, Side.charged), Title.all[each(0..Title.all.size)])
   word = title.word
   worded = each(Text(word), "{word} time", "% of salary {word.lower_ascii()}", "FTE_{word}*")
+  in_heading = "Person, Grant, Month, {worded}\nAnn, Reef, Oct 2026, 20"
   text = each(
-    "Person, Grant, Month, {worded}\nAnn, Reef, Oct 2026, 20",
+    in_heading,
     ",,, {worded}\nPerson, Grant, Month, %\nAnn, Reef, Oct 2026, 20",
     "{worded}\nEffort, Person, Grant, Month\n20, Ann, Reef, Oct 2026",
     "Person, Grant, Month, %\n,,, {worded}\nAnn, Reef, Oct 2026, 20",
   )
+  is_known = worded == word or (worded.has('%') and title is :promised | :committed | :charged)
   expect readings(text, side).last()
-    == if title.rank(side) is none { misplaced(worded) } else { "Ann|Reef|October 2026|20.00" }
+    == if title.rank(side) is none {
+      misplaced(worded)
+    } else if text == in_heading and not is_known {
+      unread(worded)
+    } else {
+      "Ann|Reef|October 2026|20.00"
+    }
 }
 
 test "the other list's word is passed over if it doesn't give the column to that list" {
@@ -325,11 +337,29 @@ test "a row is never read against a known title, whatever the others are called"
   lines = "{columns.map(it => it.0).join(", ")}\n{columns.map(it => it.1).join(", ")}"
   found = read_list(:charged, "Person, Grant, Month, Charged, Hours\n{lines}")[2].entry()
 
-  if a == b { expect found is not none }
+  if a == b {
+    expect (found is not none) == (is_known[3] or not is_known.has(true))
+  }
+
   entry = found else return
   if is_known[0] { expect entry.person == "Ann" }
   if is_known[1] { expect entry.grant == "Reef" }
-  if is_known[3] { expect entry.share == 20 }
+  if is_known.has(true) { expect entry.share == 20 }
+}
+
+test "beside any known title, one that isn't read stops the rows until the next heading" {
+  side = each(Side.promised, Side.charged)
+  known = each("NAME", "Award number", "Date", "From", "End", "%", "Committed", "Share charged")
+  title = each("Hours", "FTE", "Budgeted %", "Promised and charged %", "Month")
+  others = each("{known}, Sponsor, When", "Staff, , {known}")
+  lines = each(
+    "{others}, {title}\nAnn, Reef, Oct 2026, 20",
+    "%, Person, Grant, Month\n{title}, {others}\n20, Ann, Reef, Oct 2026",
+  )
+  rest = "Total\nPerson, Grant, Month, %\nBo, Reef, Oct 2026, 5"
+  found = readings("{lines}\n{rest}", side)
+  expect found[found.size - 4..]
+    == [unread(title), unread(title), "heading", "Bo|Reef|October 2026|5.00"]
 }
 
 test "a subtotal, or a bad row for someone called Grant, isn't taken for a heading" {
