@@ -10,6 +10,7 @@ pub type Refusal =
   | for_other_list(title: Text)
   | repeated(title: Text)
   | moved(title: Text)
+  | unread(title: Text)
   | date_and_range
 
 pub fn Refusal.why(self) -> Text {
@@ -18,6 +19,7 @@ pub fn Refusal.why(self) -> Text {
     :repeated(title) =>
       "More than one column is headed “{title}”, so rename those that shouldn’t be read."
     :moved(title) => "Its heading puts “{title}” in another column, but has a word that isn’t known. Use Person, Grant, Month and Percent."
+    :unread(title) => "Its percent would come from a column headed “{title}”, which this list doesn’t read. A heading needs Person, Grant, Month and Percent."
     :date_and_range =>
       "Its heading has Date as well as start and end columns, so rename what shouldn’t be read."
   }
@@ -50,6 +52,14 @@ table own_words(side: Side) -> List<Text> {
 const percent_words: List<Text> = ["percent", "%", "share", "effort"]
 
 fn share_headings(side: Side) -> List<Text> { own_words(side) + percent_words }
+
+const known_headings = person_headings
+  + grant_headings
+  + month_headings
+  + start_headings
+  + end_headings
+  + share_headings(:promised)
+  + own_words(:charged)
 
 const leniency = csv.Leniency { quotes: :allow_bare, trim_around_quotes: true }
 
@@ -110,8 +120,12 @@ pub fn Columns.heed_partial_heading(edit self, cells: [Text], side: Side) {
   if @has_month(cells) { return }
   if @refusal_for_other_list(cells, side) is some(refusal) {
     @share = :refused(refusal)
-  } else if @looks_like_heading(cells) and @first_moved(cells, side) is some(column) {
-    @share = :refused(:moved(cells[column]))
+  } else if looks_like_heading(cells) {
+    if @refusal_for_title(cells, side) is some(refusal) {
+      @share = :refused(refusal)
+    } else if @are_filled_by(cells) and @first_moved(cells, side) is some(column) {
+      @share = :refused(:moved(cells[column]))
+    }
   }
 }
 
@@ -128,8 +142,7 @@ fn Columns.has_month(self, cells: [Text]) -> Bool {
 }
 
 fn Columns.refusal_for_other_list(self, cells: [Text], side: Side) -> Refusal? {
-  :at(column) = @share else return none
-  title = try cells.get(column)
+  title = try @percent_title(cells)
   if mentions(title, side.other()) and not mentions(title, side) {
     :for_other_list(title)
   } else {
@@ -137,11 +150,28 @@ fn Columns.refusal_for_other_list(self, cells: [Text], side: Side) -> Refusal? {
   }
 }
 
-// Unlike a row it has no month or figure, and unlike a subtotal it fills a row's columns.
-fn Columns.looks_like_heading(self, cells: [Text]) -> Bool {
+// A line with nothing over the percent column, such as a subtotal's label, says nothing about it.
+fn Columns.refusal_for_title(self, cells: [Text], side: Side) -> Refusal? {
+  title = try @percent_title(cells)
+  if title == "" or share_headings(side).has(heading_key(title)) { none } else { :unread(title) }
+}
+
+fn Columns.percent_title(self, cells: [Text]) -> Text? {
+  :at(column) = @share else return none
+  cells.get(column)
+}
+
+fn looks_like_heading(cells: [Text]) -> Bool {
+  not has_month_or_figure(cells) and cells.any(cell => known_headings.has(heading_key(cell)))
+}
+
+fn has_month_or_figure(cells: [Text]) -> Bool {
+  cells.any(cell => read_share(cell) is not none or read_period(cell) is not none)
+}
+
+// Unlike a subtotal, a heading fills a row's columns.
+fn Columns.are_filled_by(self, cells: [Text]) -> Bool {
   [@person, @grant, @month].all(column => cells.get(column) is some(cell) and cell != "")
-    and cells.all(cell => read_share(cell) is none)
-    and cells.all(cell => read_period(cell) is none)
 }
 
 // Finds a known title that isn't over the column that's being read for it.

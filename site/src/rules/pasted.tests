@@ -305,7 +305,7 @@ test "the other list's word is passed over if it doesn't give the column to that
     "Person, Grant, Month, Promised\nPerson, Grant, Month, %",
     "Bo, Reef, Oct 2026, as promised\nPerson, Grant, Month, %",
     "Month, Person, Grant, Note, %\nOct 2026, Bo, Reef, as promised, 5\nPerson, Grant, Month, %",
-    "Person, Grant, Month, Uncommitted",
+    ",,, Uncommitted\nPerson, Grant, Month, %",
   )
   expect readings("{heading}\nAnn, Reef, Oct 2026, 20").last() == "Ann|Reef|October 2026|20.00"
 }
@@ -350,7 +350,7 @@ test "a row is never read against a known title, whatever the others are called"
 test "beside any known title, one that isn't read stops the rows until the next heading" {
   side = each(Side.promised, Side.charged)
   known = each("NAME", "Award number", "Date", "From", "End", "%", "Committed", "Share charged")
-  title = each("Hours", "FTE", "Budgeted %", "Promised and charged %", "Month")
+  title = each("Hours", "FTE", "Uncommitted", "Budgeted %", "Promised and charged %", "Month")
   others = each("{known}, Sponsor, When", "Staff, , {known}")
   lines = each(
     "{others}, {title}\nAnn, Reef, Oct 2026, 20",
