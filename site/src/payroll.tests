@@ -122,6 +122,12 @@ test "hours aren't read as percents" {
   })
 }
 
+test "a title that's broken over two lines stops its rows" {
+  tab = open_with(promises, "Person,Grant,Month,\"Effort\nPromised\"\n{promises}")
+  expect tally(tab) == "6 rows, 0 matched, 0 corrected, 2 open, 4 unreadable"
+  expect remarks(tab)[4..].count(it => it.contains("“Effort Promised”")) == 2
+}
+
 test "a harmless word in a heading, or a row that's yet to be filled in, spoils only its line" {
   line = each("Staff, Grant, Month, Charged", "Bo Wu, Kelp, TBD, TBD")
   tab = open_with(promises, "{line}\n{promises}")
