@@ -362,6 +362,43 @@ test "beside any known title, one that isn't read stops the rows until the next 
     == [unread(title), unread(title), "heading", "Bo|Reef|October 2026|5.00"]
 }
 
+fn broken(title: Str) -> Text {
+  "The title over its percent column, “{title}”, is broken over lines. Put it on one."
+}
+
+test "wherever a heading's titles are broken, the one over the percent column is heeded" {
+  (separator, title) = (each(",", ", ", ";", "\t"), each("Hours of work", "Share as promised"))
+  is_broken = [each(false, true), each(false, true), each(false, true), each(false, true)]
+  titles: List<Text> = ["Staff member", "Award number", "Pay period", title]
+  cells = List.filled_by(4, i => {
+    if is_broken[i] { "\"{titles[i].replace(" ", "\n")}\"" } else { titles[i] }
+  })
+
+  row = "Ann/Reef/Oct 2026/20".replace("/", separator)
+  expect readings("{cells.join(separator)}\n{row}").last() == match (title, is_broken[3]) {
+    ("Share as promised", _) => misplaced(title)
+    (_, true) => broken(title)
+    (_, false) => unread(title)
+  }
+}
+
+test "a broken title isn't read even if its words are known, or its quote never closes" {
+  row = "\"Lee, Ann\",Reef,Oct 2026,20"
+  expect readings("Person,Grant,Month,\"Effort\nCharged\"\n{row}")[2] == broken("Effort Charged")
+  expect readings("Person,Grant,Month,\"Effort\n{row}\n{row}\"")[1] == broken("Effort …")
+}
+
+test "a broken title counts on the line above a heading" {
+  title = each("Promised\ntime", "Time\npromised")
+  expect readings(",,,\"{title}\"\nPerson,Grant,Month,%\nAnn,Reef,Oct 2026,20").last()
+    == misplaced(title.replace("\n", " "))
+}
+
+test "a break in another column's title needn't stop the rows" {
+  heading = each("\"Staff\nname\",Grant,Month,Charged", "Person,Grant,\"Pay\nperiod\",Charged")
+  expect readings("{heading}\nAnn,Reef,Oct 2026,20").last() == "Ann|Reef|October 2026|20.00"
+}
+
 test "a subtotal, or a bad row for someone called Grant, isn't taken for a heading" {
   line =
     each("Grant, Total, ,", "Project, Reef", "Grant, Reef, Q4, 10", "Fund, Reef, Date, 1/5/2027")
