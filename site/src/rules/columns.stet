@@ -11,6 +11,7 @@ pub type Refusal =
   | repeated(title: Text)
   | moved(title: Text)
   | unread(title: Text)
+  | broken(title: Text)
   | date_and_range
 
 pub fn Refusal.why(self) -> Text {
@@ -20,6 +21,8 @@ pub fn Refusal.why(self) -> Text {
       "More than one column is headed “{title}”, so rename those that shouldn’t be read."
     :moved(title) => "Its heading puts “{title}” in another column, but has a word that isn’t known. Use Person, Grant, Month and Percent."
     :unread(title) => "Its percent would come from a column headed “{title}”, which this list doesn’t read. A heading needs Person, Grant, Month and Percent."
+    :broken(title) =>
+      "The title over its percent column, “{title}”, is broken over lines. Put it on one."
     :date_and_range =>
       "Its heading has Date as well as start and end columns, so rename what shouldn’t be read."
   }
@@ -79,6 +82,37 @@ fn separator_of(trimmed: Str) -> csv.Separator {
   if trimmed.has(guess) { guess } else { '\t' }
 }
 
+// A spreadsheet quotes a title that has a line break, so its heading runs on until the quote
+// closes. If the first line leaves a quote open, this returns all of its cells. It never runs into
+// a row.
+pub fn split_broken(lines: [Str]) -> List<Text>? {
+  first = try lines.first()
+  if not has_lone_quote(first) { return none }
+  for end in 1..lines.size {
+    if split_cells(lines[end]) is some(cells) and has_month_or_figure(cells) { break }
+    if has_lone_quote(lines[end]) {
+      if split_cells(lines[..=end].join("\n")) is some(cells) { return cells }
+      break
+    }
+  }
+
+  split_cells("{first}\n…\"")
+}
+
+// Splits the last line, together with those above it if it closes their quote.
+fn split_last(lines: [Str]) -> List<Text>? {
+  last = try lines.last()
+  if has_lone_quote(last)
+      and lines[..lines.size - 1].find_last_where(line => has_lone_quote(line)) is some(start)
+      and split_cells(lines[start..].join("\n")) is some(cells) {
+    return cells
+  }
+
+  split_cells(last)
+}
+
+fn has_lone_quote(line: Str) -> Bool { line.bytes.count(byte => byte == '"') % 2 == 1 }
+
 // Returns none unless the cells name every column that's needed.
 pub fn Columns.from_heading(cells: [Text], side: Side) -> Columns? {
   claim if result?.share is some(:at(column)) {
@@ -130,8 +164,8 @@ pub fn Columns.heed_partial_heading(edit self, cells: [Text], side: Side) {
 }
 
 // A heading may take two lines, with Promised or Charged above a title that suits either list.
-pub fn Columns.heed_line_above(edit self, above: Str, heading: [Text], side: Side) {
-  (:at(column), some(cells)) = (@share, split_cells(above)) else return
+pub fn Columns.heed_line_above(edit self, above: [Str], heading: [Text], side: Side) {
+  (:at(column), some(cells)) = (@share, split_last(above)) else return
   if @has_month(cells) or mentions(heading[column], side) { return }
   if @refusal_for_other_list(cells, side) is some(refusal) { @share = :refused(refusal) }
 }
@@ -144,7 +178,7 @@ fn Columns.has_month(self, cells: [Text]) -> Bool {
 fn Columns.refusal_for_other_list(self, cells: [Text], side: Side) -> Refusal? {
   title = try @percent_title(cells)
   if mentions(title, side.other()) and not mentions(title, side) {
-    :for_other_list(title)
+    :for_other_list(title.replace("\n", " "))
   } else {
     none
   }
@@ -153,6 +187,7 @@ fn Columns.refusal_for_other_list(self, cells: [Text], side: Side) -> Refusal? {
 // A line with nothing over the percent column, such as a subtotal's label, says nothing about it.
 fn Columns.refusal_for_title(self, cells: [Text], side: Side) -> Refusal? {
   title = try @percent_title(cells)
+  if title.has('\n') { return :broken(title.replace("\n", " ")) }
   if title == "" or share_headings(side).has(heading_key(title)) { none } else { :unread(title) }
 }
 

@@ -1,5 +1,5 @@
 // Reads a pasted list, without losing any of its lines.
-import ./columns { Columns, is_for_other_list, split_cells }
+import ./columns { Columns, is_for_other_list, split_broken, split_cells }
 import ./period { Period }
 import ./read_period { WrittenPeriod, read_period }
 import ./share { Share, read_share }
@@ -47,14 +47,15 @@ pub fn read_list(side: Side, text: Str) -> List<PastedLine> {
     }
   }
 
+  texts = text.lines()
   var lines = List<PastedLine>(), columns = Columns {}
-  for i, line in text.lines() {
+  for i, line in texts {
     invariant if last_heading(lines) is some(heading) { reads_own_column(columns, side, heading) }
 
     reading = if line.is_blank() {
       Reading.blank
     } else {
-      read_line(side, line, lines, edit columns)
+      read_line(side, texts, lines, edit columns)
     }
 
     lines.push(PastedLine { side, number: i + 1, text: line, reading })
@@ -85,8 +86,11 @@ spec fn reads_own_column(columns: Columns, side: Side, heading: Str) -> Bool {
   }
 }
 
-// A heading sets the columns for the lines below it.
-fn read_line(side: Side, line: Str, earlier: [PastedLine], edit columns: Columns) -> Reading {
+// Reads the line that comes after the `earlier` ones. A heading sets the columns for those below
+// it.
+fn read_line(side: Side, texts: [Str], earlier: [PastedLine], edit columns: Columns) -> Reading {
+  require earlier.size < texts.size
+  spec line = texts[earlier.size]
   claim result is not :blank
   claim if result is :heading {
     reads_own_column(columns, side, line)
@@ -100,12 +104,15 @@ fn read_line(side: Side, line: Str, earlier: [PastedLine], edit columns: Columns
       and read_share(cell) == entry.share
   }
 
-  split = split_cells(line)
+  at = earlier.size
+  if split_broken(texts[at..]) is some(cells) { columns.heed_partial_heading(cells, side) }
+
+  split = split_cells(texts[at])
   if split is some(cells) {
     if Columns.from_heading(cells, side) is some(named) {
       columns = named
       if earlier.last() is some(above) and above.reading is :unreadable(_) {
-        columns.heed_line_above(above.text, cells, side)
+        columns.heed_line_above(texts[..at], cells, side)
       }
 
       return :heading
