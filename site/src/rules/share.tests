@@ -5,6 +5,13 @@ test "a share is read as people and spreadsheets write it" {
   expect read_share("66.666") == some(66.67)
 }
 
+test "a spreadsheet's sixteen decimals are rounded" {
+  expect read_share("8.3333333333333339") == some(8.33)
+  expect read_share("29.9999999999999996") == some(30)
+}
+
+test "the page's own minus sign is read" { expect read_share("−5") == some(-5) }
+
 test "what isn't plainly a share is refused" {
   expect read_share(each("", "%", "2O", "ten", "$25", "1,000", "1.2.3", "(-5)", "(5")) is none
 }
