@@ -12,6 +12,31 @@ test "a spreadsheet's sixteen decimals are rounded" {
 
 test "the page's own minus sign is read" { expect read_share("−5") == some(-5) }
 
+type Hundredths = Int where -10_000 <= it <= 10_000
+type Digit = Int where 0 <= it <= 9
+
+test "any share that the page writes reads back" (hundredths: Hundredths) {
+  share = Share.units(hundredths)
+  expect read_share(each(figure(share), signed_figure(share), percent(share))) == share
+}
+
+test "any number of decimals rounds to the nearest hundredth" (
+  hundredths: Hundredths,
+  more: [Digit; 40],
+) {
+  (sign, size) = (if hundredths < 0 { "-" } else { "" }, hundredths.abs())
+  digits = size.zero_pad(5) + more[..each(1, 14, 40)].map(it => "{it}").join("")
+  written = each(
+    "{digits[..3]}.{digits[3..]}",
+    "{digits[..5]}.{digits[5..]}E-2",
+    "0.{"0".repeat(17)}{digits}e20",
+    "{digits}e-{digits.size - 3}%",
+  )
+  rounded = Share.units(size + if more[0] >= 5 { 1 } else { 0 })
+  expect read_share("{sign}{written}") == if hundredths < 0 { -rounded } else { rounded }
+  expect read_share("{digits[..3]}.{digits[3..]}{each("x", ".5", "e")}") is none
+}
+
 test "what isn't plainly a share is refused" {
   expect read_share(each("", "%", "2O", "ten", "$25", "1,000", "1.2.3", "(-5)", "(5")) is none
 }
