@@ -31,6 +31,8 @@ test "a spreadsheet's empty cells keep their places" {
     == ["It names no person.", "It names no person."]
 }
 
+test "a CSV's empty row is blank" { expect readings(",,,") == ["blank"] }
+
 test "a heading sets the order of the columns below it, and extra ones are passed over" {
   text = """
     Ann, Reef, Oct 2026, 10
