@@ -31,13 +31,13 @@ pub fn PastedLine.entry(self) -> Entry? {
 type Unreadable { why: Text }
 
 pub fn read_list(side: Side, text: Str) -> List<PastedLine> {
-  // Every line comes back as it was pasted, and only a blank one is called blank.
+  // Every line comes back as it was pasted, and is blank just when its cells are all empty.
   claim result.size == text.lines().size
   claim every i, line in result {
     line.side == side
       and line.number == i + 1
       and line.text == text.lines()[i]
-      and (line.reading is :blank) == line.text.is_blank()
+      and (line.reading is :blank) == has_only_empty_cells(line.text)
   }
 
   // No figure comes from a column that the nearest heading above it gives to the other list.
@@ -62,6 +62,10 @@ pub fn read_list(side: Side, text: Str) -> List<PastedLine> {
   }
 
   lines
+}
+
+spec fn has_only_empty_cells(line: Str) -> Bool {
+  line.is_blank() or (split_cells(line) is some(cells) and every cell in cells { cell == "" })
 }
 
 spec fn last_heading(lines: [PastedLine]) -> Text? {

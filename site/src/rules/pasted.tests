@@ -33,6 +33,13 @@ test "a spreadsheet's empty cells keep their places" {
 
 test "a CSV's empty row is blank" { expect readings(",,,") == ["blank"] }
 
+test "empty cells make a blank line, however they're written and whatever they're under" {
+  cells = List.filled(each(1, 2, 4, 7), Text(each("", " ", "\u{a0}", `""`, `" "`)))
+  line = cells.join(each(",", ";", "|", "\t"))
+  heading = "Person, Grant, Month, {each("Charged", "Promised", "Hours")}"
+  expect readings("{heading}\n{line}\n")[1] == "blank"
+}
+
 test "a heading sets the order of the columns below it, and extra ones are passed over" {
   text = """
     Ann, Reef, Oct 2026, 10
