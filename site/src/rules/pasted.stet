@@ -52,12 +52,7 @@ pub fn read_list(side: Side, text: Str) -> List<PastedLine> {
   for i, line in texts {
     invariant if last_heading(lines) is some(heading) { reads_own_column(columns, side, heading) }
 
-    reading = if line.is_blank() {
-      Reading.blank
-    } else {
-      read_line(side, texts, lines, edit columns)
-    }
-
+    reading = read_line(side, texts, lines, edit columns)
     lines.push(PastedLine { side, number: i + 1, text: line, reading })
   }
 
@@ -95,7 +90,7 @@ spec fn reads_own_column(columns: Columns, side: Side, heading: Str) -> Bool {
 fn read_line(side: Side, texts: [Str], earlier: [PastedLine], edit columns: Columns) -> Reading {
   require earlier.size < texts.size
   spec line = texts[earlier.size]
-  claim result is not :blank
+  claim (result is :blank) == has_only_empty_cells(line)
   claim if result is :heading {
     reads_own_column(columns, side, line)
   } else {
@@ -109,10 +104,12 @@ fn read_line(side: Side, texts: [Str], earlier: [PastedLine], edit columns: Colu
   }
 
   at = earlier.size
+  if texts[at].is_blank() { return :blank }
   if split_broken(texts[at..]) is some(cells) { columns.heed_partial_heading(cells, side) }
 
   split = split_cells(texts[at])
   if split is some(cells) {
+    if cells.all(cell => cell == "") { return :blank }
     if Columns.from_heading(cells, side) is some(named) {
       columns = named
       if earlier.last() is some(above) and above.reading is :unreadable(_) {
