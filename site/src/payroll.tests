@@ -133,3 +133,17 @@ test "a harmless word in a heading, or a row that's yet to be filled in, spoils 
   tab = open_with(promises, "{line}\n{promises}")
   expect tally(tab) == "5 rows, 4 matched, 0 corrected, 0 open, 1 unreadable"
 }
+
+test "a spreadsheet's oddities are read, and an undercharge isn't called a repeat" {
+  charged = """
+    Bo Wu, Kelp, Oct 2026, 29.9999999999999996
+    ,,,
+    Bo Wu, Reef, Oct 2026, 20
+    Bo Wu, Reef, Oct 2026, −5
+    """
+  tab = open_with(promises, charged)
+  expect tally(tab) == "5 rows, 2 matched, 0 corrected, 3 open, 0 unreadable"
+  expect remarks(tab) == ["No other difference is left that mirrors it."]
+  expect tab.texts(css("article ul p"))
+    == ["Bo Wu: Reef is 5 points under in October 2026: 20% promised, 15% charged."]
+}
