@@ -73,11 +73,28 @@ test "an open difference has a clue" {
   expect left_open(untouched(promised, charged, dates), dates).has(expected)
 }
 
-test "a repeated row is suspected, in either list" {
+test "a sum of several rows is pointed out, in either list" {
   (once, dates) = (promised, running("Reef"))
   twice = "{once}\n{once}"
   expect left_open(untouched(once, twice, dates), dates)[1].starts_with("The charge adds up")
   expect left_open(untouched(twice, once, dates), dates)[1].starts_with("The promise adds up")
+}
+
+type Tens = Int where 0 <= it <= 3
+type Rows = List<Tens> where 1 <= it.size <= 3
+
+fn list_of(rows: Rows) -> Text {
+  rows.map(tens => "Ann, Reef, Oct 2026, {tens * 10}").join("\n")
+}
+
+test "a repeat is suggested just for a grant that's over, with several payroll rows" (
+  promises: Rows,
+  charges: Rows,
+) {
+  dates = running("Reef")
+  said = left_open(untouched(list_of(promises), list_of(charges), dates), dates)
+  expect said.any(it => it.contains("repeat"))
+    == (charges.size > 1 and charges.sum(it => Int(it)) > promises.sum(it => Int(it)))
 }
 
 test "an obstacle names the date that's in the way" {
