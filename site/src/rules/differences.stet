@@ -99,7 +99,7 @@ fn clue_from_rows(sheet: Sheet, grant: Str, line: Line, dates: GrantDates) -> Cl
     return :outside_dates
   }
 
-  if line.charged_rows > 1 { return :several_charges }
+  if line.charged_rows > 1 and line.difference() > 0 { return :several_charges }
   if line.promised_rows > 1 { return :several_promises }
   :unmirrored
 }

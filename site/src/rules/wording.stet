@@ -62,7 +62,7 @@ pub fn clue(run: Run<Difference>, dates: GrantDates) -> Text {
     :nothing_promised => "No promise was read for this name in that time."
     :outside_dates => "The charge is outside the grant’s dates."
     :several_charges => "The charge adds up several payroll rows, so one may be a repeat."
-    :several_promises => "The promise adds up several rows, so one may be a repeat."
+    :several_promises => "The promise adds up several rows."
     :unmirrored => "No other difference is left that mirrors it."
   }
 }
