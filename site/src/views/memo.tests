@@ -1,4 +1,4 @@
-import test_tabs { css, open_tab, role }
+import test_tabs { css, open_tab, role, wait }
 import ../helpers { amara, chen, dalia, elias_reefs, elias_soil, open_with }
 
 with test_tabs
@@ -135,4 +135,12 @@ test "the printed page has all of the memo, and none of the controls" {
   tab.set_printing(true)
   expect tab.texts(css("article")) == memo and tab.is_visible(amara)
   for control in controls { expect not tab.is_visible(control) }
+}
+
+test "a memo that's left open overnight has today's date" {
+  tab = open_tab("/")
+  tab.click("Memo")
+  expect tab.is_visible("March 1, 2027")
+  wait(24h)
+  expect tab.is_visible("March 2, 2027")
 }
