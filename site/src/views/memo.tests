@@ -1,4 +1,4 @@
-import test_tabs { css, open_tab, role, wait }
+import test_tabs { css, open_blank_tab, open_tab, role, wait }
 import ../helpers { amara, chen, dalia, elias_reefs, elias_soil, open_with }
 
 with test_tabs
@@ -143,4 +143,22 @@ test "a memo that's left open overnight has today's date" {
   expect tab.is_visible("March 1, 2027")
   wait(24h)
   expect tab.is_visible("March 2, 2027")
+}
+
+// A test begins at 09:00 UTC on March 1.
+test "the date that's shown, copied and downloaded turns at her own midnight" {
+  (zone, until_midnight) = each(("Pacific/Auckland", 2h), ("Australia/Eucla", 6h + 15m))
+  tab = open_blank_tab()
+  tab.set_time_zone(zone)
+  tab.visit("/")
+  wait(25s)
+  tab.click("Memo")
+  for (time, date) in [(until_midnight - 30s, "March 1, 2027"), (10s, "March 2, 2027")] {
+    wait(time)
+    expect tab.is_visible(date)
+    tab.click("Copy the memo")
+    tab.click("Download")
+    expect tab.copied()?.contains("Date: {date}") == true
+    expect tab.downloads().last()?.text() == tab.copied()
+  }
 }
