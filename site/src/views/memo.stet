@@ -11,6 +11,27 @@ pub view MemoDesk() {
   live memo = write_memo(desk.review, desk.dates, desk.address, @today)
   live waiting = desk.review.proposed_count() - desk.review.accepted().size
 
+  // The buttons call this too, since timers run late after the computer has slept.
+  fn update_date() { @today = locale.local_date(Clock.now()) }
+
+  task follow_date {
+    loop {
+      await sleep(until_next_minute(Clock.now()))
+      update_date()
+    }
+  }
+
+  fn dated_text() -> Text {
+    update_date()
+    @memo.plain_text()
+  }
+
+  fn print_memo() {
+    update_date()
+    await next_draw()
+    Window.print()
+  }
+
   <LapsedCaution/>
   <div class="desk">
     <aside>
@@ -28,12 +49,12 @@ pub view MemoDesk() {
           on.input={desk.set_address(Address { ..desk.address, from: value })}
         />
       </label>
-      <button class="primary" on.click={copy_memo(@memo.plain_text())}>"Copy the memo"</button>
+      <button class="primary" on.click={copy_memo(dated_text())}>"Copy the memo"</button>
       <div class="others">
-        <button class="outlined" on.click={Files.download(File([@memo.plain_text()], "memo.txt"))}>
+        <button class="outlined" on.click={Files.download(File([dated_text()], "memo.txt"))}>
           "Download"
         </button>
-        <button class="outlined" on.click={Window.print()}>"Print"</button>
+        <button class="outlined" on.click={await print_memo()}>"Print"</button>
       </div>
       if @waiting > 0 {
         <p class="muted">
@@ -48,6 +69,8 @@ pub view MemoDesk() {
     <Paper memo={@memo}/>
   </div>
 }
+
+fn until_next_minute(now: Moment) -> Duration { 1m - Duration.from_ms(now.ms().floor_mod(60_000)) }
 
 action copy_memo(text: Text) {
   skip if running
