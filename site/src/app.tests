@@ -109,6 +109,16 @@ test "the page goes on working when the browser can't save" {
   expect accepted(tab) == [amara] and tab.has_text(css("[role=alert]"), "couldn't be saved")
 }
 
+const unread_work = "The work that was saved in this browser couldn’t be read, so these are the samples. Any change that you make will be saved in its place."
+
+test "saved work that can't be read is owned up to" {
+  tab = open_tab("/")
+  expect not tab.is_visible(unread_work)
+  tab.store(:local, "work", "garbage")
+  tab.reload()
+  expect tab.is_visible(unread_work)
+}
+
 test "five hundred people's rows are all accounted for" {
   set_time_limit(2m)
   promised = List.filled_by(1500, i => "Person {i / 3}, Grant {i % 3}, Oct–Dec 2026, 20")
