@@ -119,6 +119,29 @@ test "saved work that can't be read is owned up to" {
   expect tab.is_visible(unread_work)
 }
 
+test "however saved work is damaged, the page says so until there's new work" {
+  tab = open_tab("/")
+  tab.click("Accept: {amara}")
+  saved = tab.stored(:local, "work") else panic("it was saved")
+  damaged = each(
+    Text(saved.first_bytes(100)),
+    "[]",
+    saved.replace("exact", "inexact"),
+    saved.replace("2028-08-31", "2020-08-31"),
+  )
+  tab.store(:local, "work", damaged)
+  if each(false, true) { tab.reload() }
+  for part in ["Grant dates", "Every row", "Memo", "Ledger"] {
+    tab.click(part)
+    expect tab.is_visible(unread_work)
+  }
+
+  expect tab.stored(:local, "work") == damaged and accepted(tab).is_empty()
+  tab.click("Accept: {chen}")
+  expect not tab.is_visible(unread_work) and accepted(tab) == [chen]
+  expect tab.stored(:local, "work.unread") == damaged
+}
+
 test "five hundred people's rows are all accounted for" {
   set_time_limit(2m)
   promised = List.filled_by(1500, i => "Person {i / 3}, Grant {i % 3}, Oct–Dec 2026, 20")
