@@ -3,6 +3,7 @@ import widgets/tabs
 import widgets/toasts
 import ./desk
 import ./place { Part }
+import ./views/cautions { UnreadWorkCaution }
 import ./views/dates_dialog { DatesDialog }
 import ./views/grants { Grants }
 import ./views/ledger { Ledger }
@@ -31,6 +32,7 @@ view Page() {
       </tabs.Tabs>
       <Source/>
     </div>
+    <UnreadWorkCaution/>
     <tabs.Panel id="parts">
       match place.part {
         :lists => <Lists/>

@@ -130,7 +130,9 @@ test "however saved work is damaged, the page says so until there's new work" {
     saved.replace("2028-08-31", "2020-08-31"),
   )
   tab.store(:local, "work", damaged)
-  if each(false, true) { tab.reload() }
+  expect accepted(tab) == [amara] and not tab.is_visible(unread_work)
+
+  tab.reload()
   for part in ["Grant dates", "Every row", "Memo", "Ledger"] {
     tab.click(part)
     expect tab.is_visible(unread_work)
@@ -140,6 +142,15 @@ test "however saved work is damaged, the page says so until there's new work" {
   tab.click("Accept: {chen}")
   expect not tab.is_visible(unread_work) and accepted(tab) == [chen]
   expect tab.stored(:local, "work.unread") == damaged
+}
+
+test "a tab that's open when saved work is damaged goes on from what it has" {
+  tab = open_tab("/")
+  tab.click("Accept: {amara}")
+  tab.store(:local, "work", "garbage")
+  tab.click("Accept: {chen}")
+  tab.reload()
+  expect accepted(tab) == [amara, chen] and not tab.is_visible(unread_work)
 }
 
 test "five hundred people's rows are all accounted for" {

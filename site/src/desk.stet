@@ -19,6 +19,9 @@ pub live address = @saved.value.address
 live aligned = align(@promised, @charged)
 pub live review = Review(@aligned, @dates, @saved.value.decisions)
 
+// A tab that's already open keeps the work that it last read, so there nothing has been lost.
+pub live has_unread_work = @saved.is_unreadable and @saved.found is none
+
 pub live has_samples = are_samples(@saved.value)
 pub live is_blank = @promised.is_blank() and @charged.is_blank()
 

@@ -1,6 +1,12 @@
-.lapsed { margin-top: 1rem; padding: 0.5rem 1rem; border: var(--rule); overflow-wrap: anywhere; }
+.lapsed, .unread-work {
+  margin-top: 1rem;
+  padding: 0.5rem 1rem;
+  border: var(--rule);
+  overflow-wrap: anywhere;
+}
+
 .lapsed > :is(p, button) { margin-block: 0.5rem; }
 
 @media print {
-  .lapsed { display: none; }
+  .lapsed, .unread-work { display: none; }
 }

@@ -5,6 +5,14 @@ import ../rules/accounting { count_with }
 import ../rules/wording
 import ./rows { show_status }
 
+pub view UnreadWorkCaution() {
+  if desk.has_unread_work {
+    <p class="unread-work" role="alert">
+      "The work that was saved in this browser couldn’t be read, so these are the samples. Any change that you make will be saved in its place."
+    </p>
+  }
+}
+
 pub view StoppedCaution() {
   live count = desk.review.statements.values().sum(statement => statement.forbidden.size)
 
