@@ -15,7 +15,7 @@ pub type Refusal =
   | date_and_range
 
 pub fn Refusal.why(self) -> Text {
-  match self {
+  why: Text = match self {
     :for_other_list(title) => "Its percent column is headed “{title}”, so the rows under that heading may belong in the other list."
     :repeated(title) =>
       "More than one column is headed “{title}”, so rename those that shouldn’t be read."
@@ -26,6 +26,9 @@ pub fn Refusal.why(self) -> Text {
     :date_and_range =>
       "Its heading has Date as well as start and end columns, so rename what shouldn’t be read."
   }
+
+  // A title may have a line break, and a reason is one line of the memo.
+  why.replace("\n", " ")
 }
 
 pub type ShareColumn = at(Int) | refused(Refusal)
@@ -82,9 +85,8 @@ fn separator_of(trimmed: Str) -> csv.Separator {
   if trimmed.has(guess) { guess } else { '\t' }
 }
 
-// A spreadsheet quotes a title that has a line break, so its heading runs on until the quote
-// closes. If the first line leaves a quote open, this returns all of its cells. It never runs into
-// a row.
+// A spreadsheet quotes a title that has a line break. So if the first line leaves a quote open, its
+// cells run on to the line that closes it. If a row comes first, the open cell ends in "…" instead.
 pub fn split_broken(lines: [Str]) -> List<Text>? {
   first = try lines.first()
   if not has_lone_quote(first) { return none }
@@ -178,7 +180,7 @@ fn Columns.has_month(self, cells: [Text]) -> Bool {
 fn Columns.refusal_for_other_list(self, cells: [Text], side: Side) -> Refusal? {
   title = try @percent_title(cells)
   if mentions(title, side.other()) and not mentions(title, side) {
-    :for_other_list(title.replace("\n", " "))
+    :for_other_list(title)
   } else {
     none
   }
@@ -187,7 +189,7 @@ fn Columns.refusal_for_other_list(self, cells: [Text], side: Side) -> Refusal? {
 // A line with nothing over the percent column, such as a subtotal's label, says nothing about it.
 fn Columns.refusal_for_title(self, cells: [Text], side: Side) -> Refusal? {
   title = try @percent_title(cells)
-  if title.has('\n') { return :broken(title.replace("\n", " ")) }
+  if title.has('\n') { return :broken(title) }
   if title == "" or share_headings(side).has(heading_key(title)) { none } else { :unread(title) }
 }
 
@@ -257,8 +259,7 @@ fn heading_key(cell: Str) -> Text {
   if bare == "" { "%" } else { bare }
 }
 
-// A title that names one list and a percent, as "Salary Charged %" does, counts as that list's
-// word.
+// A title that names one list and a percent, such as "Salary Charged %", counts as the list's word.
 fn shortened(title: Str) -> Text? {
   words = words_of(title)
   if not title.has('%') and not percent_words.any(word => words.has(word)) { return none }

@@ -403,6 +403,11 @@ test "a broken title counts on the line above a heading" {
     == misplaced(title.replace("\n", " "))
 }
 
+test "a list's own title, broken in another column, stops the rows with a one-line reason" {
+  list = "Person,Grant,Month,Effort,\"Salary\nCharged %\"\nAnn,Reef,Oct 2026,20,"
+  expect readings(list)[2].starts_with("Its heading puts “Salary Charged %” in another column")
+}
+
 test "a break in another column's title needn't stop the rows" {
   heading = each("\"Staff\nname\",Grant,Month,Charged", "Person,Grant,\"Pay\nperiod\",Charged")
   expect readings("{heading}\nAnn,Reef,Oct 2026,20").last() == "Ann|Reef|October 2026|20.00"
