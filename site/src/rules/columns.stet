@@ -121,6 +121,9 @@ pub fn Columns.from_heading(cells: [Text], side: Side) -> Columns? {
     cells.get(column) is some(title) and not is_for_other_list(title, side)
   }
 
+  // Most lines are rows, and this spares them the search for longer titles.
+  if not cells.any(cell => person_headings.has(plain_key(cell))) { return none }
+
   keys = cells.map(cell => heading_key(cell))
   month = find_column(keys, month_headings)
   (start, end) = (find_column(keys, start_headings), find_column(keys, end_headings))
@@ -250,9 +253,10 @@ fn find_column(keys: [Text], headings: [Text]) -> Int? {
   none
 }
 
+fn heading_key(cell: Str) -> Text { shortened(cell) else plain_key(cell) }
+
 // Capitals and spacing don't count, nor does a percent sign beside a heading, as in "Effort (%)".
-fn heading_key(cell: Str) -> Text {
-  if shortened(cell) is some(word) { return word }
+fn plain_key(cell: Str) -> Text {
   key = unicode.words(cell).join(" ").lower_ascii()
   if not key.has('%') { return key }
   bare = unicode.trim_where(key, c => c is '%' | ' ' | '(' | ')' | '[' | ']' | '-' | '_' | ',')
