@@ -1,5 +1,5 @@
 // Lists as payroll really exports them, from the paste to the memo.
-import test_tabs { BrowserTab, css }
+import test_tabs { BrowserTab, css, open_tab }
 import ./helpers { open_with, open_with_dates, tally }
 
 with test_tabs
@@ -71,6 +71,30 @@ test "last quarter's transfer stays open, and stops nobody else's correction" {
   tab.type("What payroll charged", "{charged}\nAnn Lee, Kelp, Sep 2026, 10")
   tab.click("Ledger")
   expect offers(tab) == ["Move 10% of Ann Lee’s salary from Kelp to Reef in September 2026."]
+}
+
+// As it was saved when the page still offered to move a transfer back.
+const older_work: List<Text> = [
+  `{"promised":"Bo Wu, Kelp, Oct 2026, 30\nBo Wu, Reef, Oct 2026, 20",`,
+  `"charged":"Bo Wu, Kelp, Oct 2026, 50\nBo Wu, Kelp, Sep 2026, -20\nBo Wu, Reef, Sep 2026, 20",`,
+  `"dates":{"terms":{"reef":{"start":"2026-01-01","end":"2026-12-31"},`,
+  `"kelp":{"start":"2026-01-01","end":"2026-12-31"}}},"decisions":{"accepted":[`,
+  `{"person":"Bo Wu","mirror":{"from":"Reef","to":"Kelp","over":20.00,"under":20.00,`,
+  `"fit":"exact","has_rival":false},"period":{"first":"2026-09","last":"2026-09"}},`,
+  `{"person":"Bo Wu","mirror":{"from":"Kelp","to":"Reef","over":20.00,"under":20.00,`,
+  `"fit":"exact","has_rival":false},"period":{"first":"2026-10","last":"2026-10"}}`,
+  `]},"address":{"to":"","from":""}}`,
+]
+
+test "a saved acceptance that moved a transfer back lapses, and the next month's stands" {
+  tab = open_tab("/")
+  tab.store(:local, "work", older_work.join(""))
+  tab.reload()
+  tab.click("Memo")
+  expect tab.texts(css("article ol p")) == [kelp_to_reef]
+  tab.click(css("summary"))
+  expect tab.texts(css(".lapsed s"))
+    == ["Move 20% of Bo Wu’s salary from Reef to Kelp in September 2026."]
 }
 
 test "reversals that leave zero or more don't stop a correction" {
