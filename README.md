@@ -4,14 +4,8 @@ A page that compares the time people promised to research grants with what payro
 
 ## Open questions for the owner
 
-The spec leaves these open, and every claim permits them. The first four can put something wrong in a memo.
-
-1. **Should a longer title beat Effort?** Under `Effort %, Salary Charged %`, payroll's list reads Effort, since it has no column headed just Charged. An overcharge is then matched, with no warning. It could take any percent title with its own word, or refuse the rows.
-2. **Should an earlier quarter's transfer be compared?** If payroll's list has September's −20 on Kelp and +20 on Reef, without September's other rows, the page proposes moving the salary back to Kelp. It could leave open any month in which a grant's charge is below zero.
-3. **Which month is a pay period for?** `10/16/2026 - 11/15/2026` counts in full in both months, and a Date column is read in preference to Start and End, even if it's the day of posting. It could refuse both.
-4. **Should any heading that isn't understood stop its rows?** Under `Hours`, `Budgeted`, or a title with a line break in its cell, the fourth column is still read as this list's percent. Only the heading is unreadable. Refusing the rows would also refuse those under a harmless `Staff` or `FTE`.
-5. **Should she be able to choose another pair?** She can accept only the winner of a tie. A mirror that dates stop also keeps its grants from a split or near match that the dates would allow.
-6. **Is the browser's storage enough?** A browser that's killed can lose the last minute's work. Saved work that can't be read gives way to the samples without a word, though its text is kept. There could be a file to export.
+1. **Should "Percentage" or "Pct" count as "percent" in a longer title?** Only whole words count, so under `Effort %, Percentage Charged`, payroll's list reads Effort.
+2. **May a promise be called a repeat?** A promise that's pasted twice leaves its grant under, and a repeat is suggested only for a grant that's over. So the clue says just that the promise adds up several rows.
 
 ## Using it
 
@@ -25,16 +19,41 @@ It opens on a made-up quarter. For your own, choose **Paste your own**.
 
 ## How it decides
 
+### Headings
+
 - Under a heading row, each list reads one **percent column**. The promised list takes the first that it has of Promised, Committed, Percent, %, Share and Effort. Payroll's takes the first of Charged, Percent, %, Share and Effort. Capitals, a percent sign beside the heading and the order of the columns don't matter. The other percent columns are ignored, and a row whose chosen cell is empty or bad is unreadable.
+- A **longer title** that has Charged, Promised or Committed together with %, percent, share or effort counts as that word alone, in every rule here. So `Salary Charged %` beats `Effort %`. `Amount Charged` doesn't count, nor does a title with both lists' words.
 - If a heading's only percent columns belong to the other list, each row under it is unreadable, until the next heading. The reason names the column, and says that the rows may belong in the other list.
-- If a column that a list would read has the same heading as another, as with `%, %` or `Charged, Charged %`, the rows under it are unreadable until one is renamed.
-- A heading row has to name the person, grant, month and percent in words that the page knows. One that doesn't, such as `Staff, Grant, Month, Charged`, is an unreadable row, and the columns stay where they were. But the rows under it are unreadable too, until the next heading, if it names the person, the grant or the percent in another column, or if its title for the percent column has the other list's word, as `Committed effort` does in payroll's. So are those under a heading such as `%` that has such a title on the line above.
+- If a column that a list would read has the same heading as another, as with `%, %` or `Charged, Percent charged`, the rows under it are unreadable until one is renamed.
+- If a heading has Date as well as start and end columns, and no other month column, its rows are unreadable until she renames what shouldn't be read. Beside Month or Period, those columns are all ignored.
+- A heading row has to name the person, grant, month and percent in words that the page knows. One that doesn't, such as `Staff, Grant, Month, Charged`, is an unreadable row, and the columns stay where they were. But the rows under it are unreadable too, until the next whole heading, in each of these cases:
+  - Its title over the percent column has the other list's word, as `Committed time` does in payroll's. That also goes for such a title on the line above a heading such as `%`.
+  - It has a known title and no month or figure, and its title over the percent column isn't one that this list reads, such as Hours or FTE. The reason names that title. A title that's broken over lines is never read, whatever its words.
+  - It names the person, the grant or the percent in another column.
+- Otherwise the rows are read, as they are under a line with no known title at all, or with nothing over the percent column.
+
+### Rows
+
+- In payroll's list, a **range** that names its first day has to start on a 1st, and one that names its last day has to end on a month's last. Otherwise the row is unreadable, since shares are for whole months. A promise's range counts in full in each month that it touches.
+- A single date stands for its month, so two half months that each have only a date, or a Month column, are still added up. A date with slashes has its month first.
+- Rows for the same person, grant and month are added up. Shares are rounded to two decimals, however many follow the point. A decimal comma takes at most two.
+- Headings and blank lines aren't rows. A line whose cells are all empty is blank.
+- Promises are compared from payroll's first month to its last. One that lies wholly outside those is open, and is listed in the memo.
+
+### Corrections and the memo
+
 - An **exact mirror** is one grant over and another under by the same amount. A **split** is one difference that equals all those left on the other side. A **near match** is two that are within 2 points, with the larger less than twice the smaller. It moves the smaller, and leaves the rest open. They're tried in that order, and closer figures come first. A tie is flagged, and goes to a grant whose dates allow it, then to the pair of the month before, then to the pair whose differences go on for the most months, and then by name.
+- She can accept only the winner of a tie. A mirror that dates stop still keeps its grants from other matches.
+- If a grant's payroll rows add up to **less than zero** in a person's month, nothing is proposed for that person in that month. Its differences stay open, with the clue that the list may hold only an adjustment. Other months keep the pairs that they would have had, even in a tie. A transfer that leaves every grant at zero or more is compared as usual.
 - Two months have the **same mistake** if the same two grants are over and under by the same amounts, in the same kind of match. A run is cut where the dates of the grant that's under begin or end.
 - A share is for a whole month, so a grant can't take a month in which it starts late or ends early. A grant with no dates takes nothing. Dates only limit corrections: a charge that equals its promise is matched, even after its grant has ended.
-- Promises are compared from payroll's first month to its last. One that lies wholly outside those is open, and is listed in the memo.
-- Rows for the same person, grant and month are added up. Shares are rounded to two decimals. A date with slashes has its month first. Blank lines and headings aren't rows.
-- If a change to the lists or dates alters an accepted correction, it leaves the memo, and the page says so.
+- A repeat is suggested only for a grant that's over, and has several payroll rows.
+- If a change to the lists, the dates or these rules alters an accepted correction, it leaves the memo, and the page says so.
+- The memo has today's date, even if it's left open overnight.
+
+### Saved work
+
+Work is kept only in the browser, with no export, and a browser that's killed can lose the last minute of it. If saved work can't be read, the page opens on the samples, and says so until the next change is saved. The unread text then stays in the browser's storage, under `work.unread`.
 
 ## The rules, and what's proved
 
@@ -42,20 +61,21 @@ The rules are in site/src/rules, with their longer proofs in its proofs/ folder.
 
 | Rule | Proved | Only tested |
 |-|-|-|
-| The ledger's figures are the pasted ones. | Each is the sum of its list's rows for that person, grant and month, with their ranges and reversals. Every month of every payroll row is there, and so is each compared month of a promise (align.stet, review.stet). | Reading a cell as a name, a month or a percent. Which spellings are one name, and which is shown. That no month before or after payroll's is compared. |
+| The ledger's figures are the pasted ones. | Each is the sum of its list's rows for that person, grant and month, with their ranges and reversals. Every month of every payroll row is there, and so is each compared month of a promise (align.stet, review.stet). | Reading a cell as a name, a month or a percent, and refusing payroll's part months. Which spellings are one name, and which is shown. That no month before or after payroll's is compared. |
 | A correction never changes a person's total for the month. | Whichever corrections are accepted, each month's total is the sum of that person's payroll rows (review.stet). | The totals that the page draws. |
 | It never moves a charge onto a grant outside its dates. | A correction is proposed, and a grant's charge goes up, only if the grant has dates and every day of the month is within them. Such a month is always allowed. A mirror is set aside for its dates only if they forbid each of its months. The months that a grant is listed as able to take are just the compared ones that it can. Setting one grant's dates changes no other's (statement.stet, review.stet, grant_dates.stet, grants.stet). | The form for dates. Which spellings are one grant. |
-| Mirrored differences are found. | An exact mirror is proposed if the dates allow it and no third grant differs by as much. Otherwise it, or a flagged rival for one of its grants, is either proposed or set aside for its dates (mirrors.stet, statement.stet). | That splits and near matches are found. Which pair wins a tie, that just the ties are flagged, and that the flag is shown. |
+| No correction touches a month with a charge below zero. | In each month of a proposed correction, that person's payroll rows add up to zero or more for every grant. Only a proposed correction can stand (statement.stet, review.stet). | The clue about an adjustment. That the other months keep their splits, near matches and ties. |
+| Mirrored differences are found. | Unless its month has a charge below zero, an exact mirror is proposed if the dates allow it and no third grant differs by as much. With a tie or other dates, it or a flagged rival for one of its grants is either proposed or set aside for its dates (mirrors.stet, statement.stet). | That splits and near matches are found. Which pair wins a tie, that just the ties are flagged, and that the flag is shown. |
 | A correction settles real differences. | In each of its months, the two grants differ by just the figures that it gives. As each month is paired, a near match is within its limits, and a split's parts add up. Accepting an exact mirror settles both grants. No choice of corrections moves a grant away from its promise, or past it (mirrors.stet, statement.stet). | That folding months doesn't mix up splits and near matches. The arrows and notes that show it. |
-| Consecutive months with the same mistake are one sentence. | Two proposals for one person's same mistake always have a month between them. Folding loses no exact mirror, and invents no month (correction.stet, statement.stet). | That it loses no split or near match, and that a tie goes to the pair that makes a run. The sentences. |
-| Every pasted row is matched, corrected, open or unreadable. | Reading a list keeps every line. Each that isn't blank or a heading gets one status, and the four counts add up. A row is matched if the lists agree in all of its compared months, corrected if they agree only after corrections, and open if one still differs or none was compared (pasted.stet, accounting.stet, review.stet). | Which lines are headings, and which are unreadable. The counts as the page and the memo print them. |
-| A list never takes a figure from a column that's headed for the other list. | Under a heading row, each figure that's read is in a cell of its row that isn't headed Charged, in the promised list, or Promised or Committed, in payroll's (pasted.stet). | Splitting a line into cells, and recognizing a heading row and its spellings. That a list reads its first choice of column, and the reason that's given when it has none, or two. The rows under a heading that takes two lines, or has a word that the page doesn't know. |
-| Undoing one correction leaves the others standing. | Undo removes just that acceptance. Proposals don't depend on acceptances, and what a correction does to a grant doesn't depend on the others. An acceptance stands just while it's proposed, and otherwise counts as lapsed (decisions.stet, statement.stet, correction.stet, review.stet). | The buttons, saving, and several tabs at once. The notice of what has lapsed. |
-| The memo has the accepted corrections, with the unexplained differences beneath. | It has an item for each correction that stands, each run of a difference that remains, and each row that was unreadable or wholly outside the compared months, and no others. It has nothing unexplained just when no figure in the ledger still differs (memo.stet, differences.stet). | Its words, including the names and figures in each sentence, and the clues. The order of its corrections and differences, and that no difference is there twice. Showing, copying and downloading it. |
+| Consecutive months with the same mistake are one sentence. | Two proposals for one person's same mistake always have a month between them. Folding invents no month, and loses no exact mirror outside the months with a charge below zero (correction.stet, statement.stet). | That it loses no split or near match, and that a tie goes to the pair that makes a run. The sentences. |
+| Every pasted row is matched, corrected, open or unreadable. | Reading a list keeps every line, and calls one blank just when its cells are all empty. Each that isn't blank or a heading gets one status, and the four counts add up. A row is matched if the lists agree in all of its compared months, corrected if they agree only after corrections, and open if one still differs or none was compared (pasted.stet, accounting.stet, review.stet). | Which lines are headings, and which are unreadable. The counts as the page and the memo print them. |
+| A list never takes a figure from a column that's headed for the other list. | Under a heading row, each figure that's read is in a cell of its row that isn't headed Charged, in the promised list, or Promised or Committed, in payroll's, by a short title or a longer one (pasted.stet). | Splitting a line into cells and a title into words, and recognizing a heading row and its spellings. That a list reads its first choice of column, and the reason that's given when it has none, or two. The rows under a heading that takes two lines, or has a word that the page doesn't know. |
+| Undoing one correction leaves the others standing. | Undo removes just that acceptance. Proposals don't depend on acceptances, and what a correction does to a grant doesn't depend on the others. An acceptance stands just while it's proposed, and otherwise counts as lapsed (decisions.stet, statement.stet, correction.stet, review.stet). | The buttons, saving, and several tabs at once. The notices of what has lapsed, and of saved work that can't be read. |
+| The memo has the accepted corrections, with the unexplained differences beneath. | It has an item for each correction that stands, each run of a difference that remains, and each row that was unreadable or wholly outside the compared months, and no others. It has nothing unexplained just when no figure in the ledger still differs (memo.stet, differences.stet). | Its words, including the names and figures in each sentence, and the clues. The order of its corrections and differences, and that no difference is there twice. Its date. Showing, copying and downloading it. |
 
-What the page draws is only tested, and so are the memo's print styles. How it breaks into sheets of paper isn't tested.
+What the page draws is only tested, and so are the memo's print styles. How it breaks into sheets of paper isn't tested, nor is its date just after the computer has slept.
 
-Tests with drawn input cover the ends that the proofs leave. They compare the code with slow, plain models that call none of it (plain_*.tests). The longest, in memo.tests, writes two different lists, with ranges, reversals, bad cells and names spelled in several ways. It enters dates, accepts and undoes corrections, and checks the memo's text after each press. The clues beneath the unexplained differences are checked by examples alone, apart from the flag for a tie.
+Tests with drawn input cover the ends that the proofs leave. They compare the code with slow, plain models that call none of it (plain_*.tests). The longest, in memo.tests, writes two different lists, with ranges, reversals, transfers, bad cells and names spelled in several ways. It enters dates, accepts and undoes corrections, and checks the memo's text after each press. The clues beneath the unexplained differences are checked by examples alone, apart from the flag for a tie and the word of a repeat.
 
 ## Stet's parts
 

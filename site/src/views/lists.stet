@@ -148,13 +148,13 @@ view Guide() {
     <div>
       <dt>"Percent headings"</dt>
       <dd>
-        "The promised list takes Promised, then Committed, and payroll’s takes Charged. Failing those, each takes Percent, %, Share or Effort, in that order, and never the other list’s column."
+        "The promised list takes Promised, then Committed, and payroll’s takes Charged. Failing those, each takes Percent, %, Share or Effort, in that order, and never the other list’s column. A longer title with one of those four, such as Salary Charged %, counts as its list’s word."
       </dd>
     </div>
     <div>
       <dt>"Months"</dt>
       <dd>
-        "Oct 2026, 2026-10 or 10/31/2026, or a range such as Oct–Dec 2026. Promises are compared from payroll’s first month to its last."
+        "Oct 2026, 2026-10 or 10/31/2026, or a range such as Oct–Dec 2026. Payroll’s ranges have to be whole months. Promises are compared from payroll’s first month to its last."
       </dd>
     </div>
     <div>

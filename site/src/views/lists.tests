@@ -215,8 +215,10 @@ test "a heading for the other list lasts until the next heading" {
   ]
 }
 
-test "the guide says which percent column each list takes" {
+test "the guide says which percent column each list takes, and which ranges" {
   tab = open_tab("/")
   tab.click("Lists")
   expect tab.has_text(css(".guide"), "takes Promised, then Committed, and payroll’s takes Charged.")
+  expect tab.has_text(css(".guide"), "such as Salary Charged %, counts as its list’s word.")
+  expect tab.has_text(css(".guide"), "Payroll’s ranges have to be whole months.")
 }
