@@ -87,7 +87,7 @@ spec fn reads_own_column(columns: Columns, side: Side, heading: Str) -> Bool {
 
 // Reads the line after the `earlier` ones. A heading sets the columns for the lines below it.
 fn read_line(side: Side, texts: [Str], earlier: [PastedLine], edit columns: Columns) -> Reading {
-  require earlier.size < texts.size
+  proved require earlier.size < texts.size
   spec line = texts[earlier.size]
   claim (result is :blank) == has_only_empty_cells(line)
   claim if result is :heading {
