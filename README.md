@@ -4,15 +4,15 @@ A page that compares the time people promised to research grants with what payro
 
 ## Open questions for the owner
 
-1. **Should "Percentage" or "Pct" count as "percent" in a longer title?** Only whole words count, so under `Effort %, Percentage Charged`, payroll's list reads Effort.
-2. **May a promise be called a repeat?** A promise that's pasted twice leaves its grant under, and a repeat is suggested only for a grant that's over. So the clue says just that the promise adds up several rows.
+1. **Should a mirror's run be cut where the grant that's over ends?** A move to a fund is, since its reason changes. A mirror stays one sentence, as it was, and gives the grant's date as a reason for the months outside it.
+2. **Should a fund below zero stop that month's mirrors too?** It does, as it did before the name was marked, since the list may hold only an adjustment.
 
 ## Using it
 
 It opens on a made-up quarter. For your own, choose **Paste your own**.
 
 1. **Lists.** Paste what was promised and what was charged, or open CSV files. A row is a person, a grant, a month or a range of months, and a percent: `Ada Lovelace, NSF Engines, Oct–Dec 2026, 25`. Under a heading row, the columns can come in any order. The page asks before a file replaces a list of your own.
-2. **Grant dates.** Enter the first and last day of each grant that salary may move onto. They're kept for next quarter.
+2. **Grant dates.** Enter the first and last day of each grant that salary may move onto, and mark the names that are department funds. Dates and marks are kept for next quarter.
 3. **Ledger.** Read each person's months, and accept the corrections in the margin that you believe.
 4. **Every row** shows what became of each row, and links back to its line.
 5. **Memo.** Copy, download or print the corrections, with the unexplained differences beneath.
@@ -21,7 +21,7 @@ It opens on a made-up quarter. For your own, choose **Paste your own**.
 
 ### Headings
 
-- Under a heading row, each list reads one **percent column**. The promised list takes the first that it has of Promised, Committed, Percent, %, Share and Effort. Payroll's takes the first of Charged, Percent, %, Share and Effort. Capitals, a percent sign beside the heading and the order of the columns don't matter. The other percent columns are ignored, and a row whose chosen cell is empty or bad is unreadable.
+- Under a heading row, each list reads one **percent column**. The promised list takes the first that it has of Promised, Committed, Percent, %, Share and Effort. Payroll's takes the first of Charged, Percent, %, Share and Effort. Percentage and Pct count as Percent, in every rule here. Capitals, a percent sign beside the heading and the order of the columns don't matter. The other percent columns are ignored, and a row whose chosen cell is empty or bad is unreadable.
 - A **longer title** that has Charged, Promised or Committed together with %, percent, share or effort counts as that word alone, in every rule here. So `Salary Charged %` beats `Effort %`. `Amount Charged` doesn't count, nor does a title with both lists' words.
 - If a heading's only percent columns belong to the other list, each row under it is unreadable, until the next heading. The reason names the column, and says that the rows may belong in the other list.
 - If a column that a list would read has the same heading as another, as with `%, %` or `Charged, Percent charged`, the rows under it are unreadable until one is renamed.
@@ -46,14 +46,25 @@ It opens on a made-up quarter. For your own, choose **Paste your own**.
 - She can accept only the winner of a tie. A mirror that dates stop still keeps its grants from other matches.
 - If a grant's payroll rows add up to **less than zero** in a person's month, nothing is proposed for that person in that month. Its differences stay open, with the clue that the list may hold only an adjustment. Other months keep the pairs that they would have had, even in a tie. A transfer that leaves every grant at zero or more is compared as usual.
 - Two months have the **same mistake** if the same two grants are over and under by the same amounts, in the same kind of match. A run is cut where the dates of the grant that's under begin or end.
-- A share is for a whole month, so a grant can't take a month in which it starts late or ends early. A grant with no dates takes nothing. Dates only limit corrections: a charge that equals its promise is matched, even after its grant has ended.
+- A share is for a whole month, so a grant can't take a month in which it starts late or ends early. A grant with no dates takes nothing.
+- A grant that's charged above zero in a month **wholly outside its dates** counts as promised nothing there, so it's over by its whole charge. The ledger still shows the pasted promise, and the ledger and the memo give the grant's date as the reason. That doesn't go for a part month, or a grant with no dates.
 - A repeat is suggested only for a grant that's over, and has several payroll rows.
-- If a change to the lists, the dates or these rules alters an accepted correction, it leaves the memo, and the page says so.
+- If a change to the lists, the dates, the fund marks or these rules alters an accepted correction, it leaves the memo, and the page says so.
 - The memo has today's date, even if it's left open overnight.
+
+### Department funds
+
+- Any name in the lists can be **marked** as a department fund, under all of its spellings. A fund needs no dates, and any that it has only limit what moves onto it. The samples' own mark goes when the lists are cleared, as their dates do, but hers stays.
+- A fund is **never over or under**, whatever was promised to it, and is in no mirror, split or near match. Its rows are corrected if an accepted correction touches it in one of their months, even if the moves cancel out, and otherwise matched. The difference in the ledger's Total row is the sum of the differences above it.
+- A person's month is **whole** if payroll adds up to 100, give or take 0.1, with no grant or fund below zero. Otherwise nothing moves to or from a fund. If a fund has a row in such a month, in either list, that row stays open, and the ledger and the memo give the month's total as unexplained.
+- A person's **fund for a month** is the one that payroll charged most. A tie goes by name, whatever its capitals. If none was charged above zero, it's the only fund that a readable row of either list names. If they name several, there's none.
+- Grants are paired first. Then each grant that differs and is in no match, offered or stopped, gets a **move**: its excess goes to the fund, or its shortfall comes from it. If the fund's pasted charge can't cover all the shortfalls that dates allow, none of those is offered, and their clue says why. Dates stop a move as they stop a mirror.
+- Consecutive months fold if they have the same move for the same reason, which is that the grant is over, under, or outside its dates. The fund's own charge doesn't matter.
+- No move is offered for a person whom no readable promise names, in any month, since the name may be misspelled.
 
 ### Saved work
 
-Work is kept only in the browser, with no export, and a browser that's killed can lose the last minute of it. If saved work can't be read, the page opens on the samples, and says so until the next change is saved. The unread text then stays in the browser's storage, under `work.unread`.
+Work that was saved before there were funds opens with nothing marked. Work is kept only in the browser, with no export, and a browser that's killed can lose the last minute of it. If saved work can't be read, the page opens on the samples, and says so until the next change is saved. The unread text then stays in the browser's storage, under `work.unread`.
 
 ## The rules, and what's proved
 
