@@ -56,6 +56,7 @@ table own_words(side: Side) -> List<Text> {
 }
 
 const percent_words: List<Text> = ["percent", "%", "share", "effort"]
+const other_words_for_percent: List<Text> = ["percentage", "pct"]
 
 fn share_headings(side: Side) -> List<Text> { own_words(side) + percent_words }
 
@@ -253,7 +254,10 @@ fn find_column(keys: [Text], headings: [Text]) -> Int? {
   none
 }
 
-fn heading_key(cell: Str) -> Text { shortened(cell) else plain_key(cell) }
+fn heading_key(cell: Str) -> Text {
+  key = shortened(cell) else plain_key(cell)
+  if other_words_for_percent.has(key) { "percent" } else { key }
+}
 
 // Capitals and spacing don't count, nor does a percent sign beside a heading, as in "Effort (%)".
 fn plain_key(cell: Str) -> Text {
@@ -266,7 +270,8 @@ fn plain_key(cell: Str) -> Text {
 // A title that names one list and a percent, such as "Salary Charged %", counts as the list's word.
 fn shortened(title: Str) -> Text? {
   words = words_of(title)
-  if not title.has('%') and not percent_words.any(word => words.has(word)) { return none }
+  names_a_percent = words.any(word => percent_words.has(word) or other_words_for_percent.has(word))
+  if not title.has('%') and not names_a_percent { return none }
   match (own_word_in(words, :promised), own_word_in(words, :charged)) {
     (some(word), none) | (none, some(word)) => word
     else => none
@@ -278,8 +283,9 @@ pub spec fn is_for_other_list(title: Str, side: Side) -> Bool {
   (key, words) = (heading_key(title), words_of(title))
   says_promised = words.has("promised") or words.has("committed")
   says_charged = words.has("charged")
+  says_percent = words.has("percent") or words.has("percentage") or words.has("pct")
   is_longer = says_promised != says_charged
-    and (title.has('%') or words.has("percent") or words.has("share") or words.has("effort"))
+    and (title.has('%') or says_percent or words.has("share") or words.has("effort"))
   match side {
     :promised => key == "charged" or (is_longer and says_charged)
     :charged => key == "promised" or key == "committed" or (is_longer and says_promised)

@@ -92,7 +92,7 @@ fn Title.spellings(self) -> List<Text> {
 }
 
 fn longer_titles(word: Str) -> List<Text> {
-  ["%", "Percent", "share", "EFFORT"].flat_map(unit => {
+  ["%", "Percent", "Percentage", "pct", "share", "EFFORT"].flat_map(unit => {
     ["{word} {unit}", "{unit}_{word}", "Salary {word} ({unit})", "{unit} of time {word} in FY27"]
   })
 }
@@ -142,6 +142,25 @@ test "a longer title counts as its word alone, wherever it stands" {
     expect readings(list.replace("@", title), side).map(it => it.replace(title, word))
       == readings(list.replace("@", word), side)
   }
+}
+
+test "Percentage and Pct count as Percent, wherever it stands" {
+  (side, word) = (each(Side.promised, Side.charged), each("Percentage", "PCT"))
+  heading = each(
+    "Person, Grant, Month, @, Note",
+    "Person, Grant, Month, Effort, @ (%)",
+    "Person, Grant, Month, %, @",
+    "Person, Grant, Month, @, Charged",
+    "Person, Grant, Month, @, Percent",
+    "Person, Grant, Month, Effort, @ committed",
+    "Person, Grant, Month, %, Note\nStaff, Grant, Month, @, Note",
+    "Person, Grant, Month, %, Note\nStaff, Grant, Month, Effort, @",
+    "Person, Grant, Month, %, Note\nStaff, Sponsor, When, Hours, @",
+    ",,, {side.other().label}\nPerson, Grant, Month, @, Note",
+  )
+  list = "{heading}\nAnn, Reef, Oct 2026, 20, 40"
+  expect readings(list.replace("@", word), side).last()?.replace(word, "Percent")
+    == readings(list.replace("@", "Percent"), side).last()
 }
 
 test "a title with no word for a percent, or with both lists' words, doesn't beat Effort" {

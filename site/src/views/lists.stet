@@ -148,7 +148,7 @@ view Guide() {
     <div>
       <dt>"Percent headings"</dt>
       <dd>
-        "The promised list takes Promised, then Committed, and payroll’s takes Charged. Failing those, each takes Percent, %, Share or Effort, in that order, and never the other list’s column. A longer title with one of those four, such as Salary Charged %, counts as its list’s word."
+        "The promised list takes Promised, then Committed, and payroll’s takes Charged. Failing those, each takes Percent, %, Share or Effort, in that order, and never the other list’s column. A longer title with one of those four, such as Salary Charged %, counts as its list’s word. Percentage and Pct count as Percent."
       </dd>
     </div>
     <div>
