@@ -19,9 +19,9 @@ pub view StoppedCaution() {
   if @count > 0 {
     " "
     <button class="link" on.click={place.go_to(:grants)}>
-      "Dates stop {@count.with_commas()}"
+      {@count.with_noun("possible correction", "possible corrections")}
     </button>
-    " from being proposed."
+    " {if @count == 1 { "is" } else { "are" }} stopped by dates."
   }
 }
 

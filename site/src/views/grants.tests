@@ -20,7 +20,7 @@ test "nothing is proposed onto a grant until it has dates, even if a sample had 
   expect notes(tab, "Ann")[2]
     == "Nothing can move onto NSF Coral Reefs until its dates are entered."
   expect notes(tab, "Ann")[0] == "Needs dates"
-  tab.click("Dates stop 1")
+  tab.click("1 possible correction")
   tab.click("Enter dates of NSF Coral Reefs")
   enter_dates(tab, "2026-10-01", "2026-10-31")
   tab.click("Ledger")

@@ -7,10 +7,19 @@ test "the ledger counts what's accepted, and owns up to what it left out" {
   tab = open_tab("/")
   tab.click("Accept: {amara}")
   expect tab.texts(css(".toolbar p")) == [
-    "1 of 5 corrections accepted. Dates stop 1 from being proposed. The figures leave out 1 unreadable row.",
+    "1 of 5 corrections accepted. 1 possible correction is stopped by dates. The figures leave out 1 unreadable row.",
   ]
   tab.click("1 unreadable row")
   expect tab.count(css("tbody tr")) == 1 and tab.has_text(css("tbody"), "#REF!")
+}
+
+test "the ledger counts several corrections that dates stop" {
+  tab = open_with(
+    "Ann, Reef, Oct 2026, 5\nBo, Reef, Oct 2026, 5",
+    "Ann, Kelp, Oct 2026, 5\nBo, Kelp, Oct 2026, 5",
+  )
+  expect tab.texts(css(".toolbar p"))
+    == ["No corrections are proposed. 2 possible corrections are stopped by dates."]
 }
 
 test "people can be found by name or grant, and those who match can be hidden" {
