@@ -51,6 +51,10 @@ pub fn notes(tab: BrowserTab, person: Str) -> List<Text> {
   tab.texts(css("[aria-label='{person}'] .notes :is(h3, p, small, .in-order)"))
 }
 
+pub fn offers(tab: BrowserTab) -> List<Text> {
+  tab.texts(css(".notes li:has([aria-label^='Accept']) p"))
+}
+
 pub fn accepted(tab: BrowserTab) -> List<Text> { tab.texts(css("li.accepted p")) }
 
 pub fn tally(tab: BrowserTab) -> Text { tab.texts(css(".tally button")).join(", ") }

@@ -1,15 +1,11 @@
 // Lists as payroll really exports them, from the paste to the memo.
 import test_tabs { BrowserTab, css, open_tab }
-import ./helpers { open_with, open_with_dates, tally }
+import ./helpers { offers, open_with, open_with_dates, tally }
 
 with test_tabs
 
 const promises = "Bo Wu, Kelp, Oct 2026, 30\nBo Wu, Reef, Oct 2026, 20"
 const kelp_to_reef = "Move 20% of Bo Wu’s salary from Kelp to Reef in October 2026."
-
-fn offers(tab: BrowserTab) -> List<Text> {
-  tab.texts(css(".notes li:has([aria-label^='Accept']) p"))
-}
 
 // The memo's clues, and then its reasons for the rows that weren't compared.
 fn remarks(tab: BrowserTab) -> List<Text> {

@@ -1,6 +1,6 @@
 // Says what became of each pasted row.
 import ./pasted { Entry, PastedLine }
-import ./sheet { Line }
+import ./sheet { Line, excess_in }
 import ./statement { Statement }
 
 pub type Status = matched | corrected | open | unreadable
@@ -55,10 +55,10 @@ fn ledger_lines(entry: Entry, statements: Map<Text, Statement>) -> List<Line> {
 // A row takes the status of its worst month. One that was compared with nothing stays open.
 pub fn status_of(lines: [Line]) -> Status {
   spec is_settled = not lines.is_empty()
-    and every line in lines { line.charged + line.moved == line.promised }
+    and every line in lines { excess_in(line) == 0 }
   claim (result == :open) == not is_settled and result != :unreadable
   claim (result == :matched)
-    == (is_settled and every line in lines { line.charged == line.promised })
+    == (is_settled and every line in lines { line.moved == 0 })
 
   if lines.is_empty() or lines.any(line => line.difference() != 0) { return :open }
   if lines.any(line => line.moved != 0) { :corrected } else { :matched }
@@ -86,11 +86,11 @@ spec fn is_line_of(entry: Entry, line: Line, statements: Map<Text, Statement>) -
 pub spec fn is_status_of(entry: Entry, status: Status, statements: Map<Text, Statement>) -> Bool {
   is_compared = any line: Line { is_line_of(entry, line, statements) }
   differed = any line: Line {
-    is_line_of(entry, line, statements) and line.charged != line.promised
+    is_line_of(entry, line, statements) and line.moved != 0
   }
 
   differs = any line: Line {
-    is_line_of(entry, line, statements) and line.charged + line.moved != line.promised
+    is_line_of(entry, line, statements) and excess_in(line) != 0
   }
 
   status

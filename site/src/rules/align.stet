@@ -12,6 +12,12 @@ part proofs/align
 pub type Account { pub readonly person: Text, pub readonly sheets: List<Sheet> }
   claim are_in_order(@sheets)
 
+pub fn Account.new(person: Str, take sheets: List<Sheet>) -> Account {
+  proved require are_in_order(sheets)
+
+  Account { person, sheets }
+}
+
 // `period` runs from payroll's first month to its last. A promise often lasts for years, and only
 // these months of it are compared.
 pub type Aligned {

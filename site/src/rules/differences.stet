@@ -1,9 +1,8 @@
 // Finds the differences that remain after the accepted corrections, each with what's known of it.
 import time { YearMonth }
-import ./grant_dates { GrantDates }
 import ./runs { Run, add_month, are_whole, covers }
 import ./share { Share }
-import ./sheet { Line, Sheet, are_in_order }
+import ./sheet { Line, Sheet, are_in_order, excess_in }
 import ./statement { Statement }
 
 part proofs/differences
@@ -20,9 +19,17 @@ pub type Clue =
   | several_promises
   | unmirrored
 
-pub data Difference { grant: Text, promised: Share, charged: Share, is_corrected: Bool, clue: Clue }
+pub data Difference {
+  grant: Text,
+  promised: Share,
+  charged: Share,
+  excess: Share,
+  is_corrected: Bool,
+  is_outside_dates: Bool,
+  clue: Clue,
+}
 
-pub fn open_differences(statement: Statement, dates: GrantDates) -> List<Run<Difference>> {
+pub fn open_differences(statement: Statement) -> List<Run<Difference>> {
   claim lists_just_what_differs(result, statement.sheets)
   claim result.is_empty() == are_settled(statement.sheets)
   claim if are_in_order(statement.sheets) { are_whole(result) }
@@ -34,18 +41,13 @@ pub fn open_differences(statement: Statement, dates: GrantDates) -> List<Run<Dif
         and every run in runs { at > 0 and run.period.last <= statement.sheets[at - 1].month }
     }
 
-    add_differences(edit runs, statement, sheet, dates)
+    add_differences(edit runs, statement, sheet)
   }
 
   runs
 }
 
-fn add_differences(
-  edit runs: List<Run<Difference>>,
-  statement: Statement,
-  sheet: Sheet,
-  dates: GrantDates,
-) {
+fn add_differences(edit runs: List<Run<Difference>>, statement: Statement, sheet: Sheet) {
   claim every grant, line in sheet.lines { is_listed_if_it_differs(runs, grant, line, sheet.month) }
   claim gains_only_from(sheet, old runs, runs)
   claim if are_ready_for(sheet.month, old runs) {
@@ -66,12 +68,14 @@ fn add_differences(
     }
 
     if line.difference() == 0 { continue }
-    clue = clue_from_mirrors(statement, sheet, grant) else clue_from_rows(sheet, grant, line, dates)
+    clue = clue_from_mirrors(statement, sheet, grant) else clue_from_rows(sheet, line)
     difference = Difference {
       grant,
       promised: line.promised,
       charged: line.corrected(),
+      excess: line.difference(),
       is_corrected: line.moved != 0,
+      is_outside_dates: line.role == :outside_dates,
       clue,
     }
 
@@ -90,15 +94,12 @@ fn clue_from_mirrors(statement: Statement, sheet: Sheet, grant: Str) -> Clue? {
   :forbidden(forbidden.mirror.to, forbidden.mirror.has_rival)
 }
 
-fn clue_from_rows(sheet: Sheet, grant: Str, line: Line, dates: GrantDates) -> Clue {
+fn clue_from_rows(sheet: Sheet, line: Line) -> Clue {
   if sheet.may_be_adjustment() { return :adjustment }
   if line.moved != 0 { return :remainder }
   if sheet.lines.all((_, other) => other.charged_rows == 0) { return :nothing_charged }
   if sheet.lines.all((_, other) => other.promised_rows == 0) { return :nothing_promised }
-  if line.charged > 0 and dates.term(grant) is some(term) and term.misses(sheet.month) {
-    return :outside_dates
-  }
-
+  if line.role == :outside_dates { return :outside_dates }
   if line.charged_rows > 1 and line.difference() > 0 { return :several_charges }
   if line.promised_rows > 1 { return :several_promises }
   :unmirrored
@@ -124,13 +125,13 @@ spec fn is_listed_if_it_differs(
   line: Line,
   month: YearMonth,
 ) -> Bool {
-  line.charged + line.moved == line.promised or any it: Difference {
+  excess_in(line) == 0 or any it: Difference {
     covers(runs, it, month) and it.grant == grant and has_figures_of(line, it)
   }
 }
 
 spec fn is_in(sheet: Sheet, difference: Difference) -> Bool {
-  difference.charged != difference.promised
+  difference.excess != 0
     and sheet.lines.get(difference.grant) is some(line)
     and has_figures_of(line, difference)
 }
@@ -138,11 +139,13 @@ spec fn is_in(sheet: Sheet, difference: Difference) -> Bool {
 spec fn has_figures_of(line: Line, difference: Difference) -> Bool {
   difference.promised == line.promised
     and difference.charged == line.charged + line.moved
+    and difference.excess == excess_in(line)
     and difference.is_corrected == (line.moved != 0)
+    and difference.is_outside_dates == (line.role == :outside_dates)
 }
 
 pub spec fn are_settled(sheets: [Sheet]) -> Bool {
   every sheet in sheets {
-    every _, line in sheet.lines { line.charged + line.moved == line.promised }
+    every _, line in sheet.lines { excess_in(line) == 0 }
   }
 }

@@ -29,7 +29,7 @@ const assurance = "No correction changes a person’s total for a month, or move
 
 pub fn write_memo(review: Review, dates: GrantDates, address: Address, today: Date?) -> Memo {
   claim result.sections.size >= 2
-  claim instructs_just_the_accepted(result.sections[0], review)
+  claim instructs_just_the_accepted(result.sections[0], review, dates)
   claim reports_just_what_differs(result.sections[1], review, dates)
 
   // It says that nothing is unexplained just when every grant is now charged as promised.
@@ -50,7 +50,7 @@ pub fn write_memo(review: Review, dates: GrantDates, address: Address, today: Da
     ("Subject", review.period.map(period => "Salary charges for {period.label()}") else ""),
   ]
 
-  var sections: List<Section> = [corrections(review), unexplained(review, dates)]
+  var sections: List<Section> = [corrections(review, dates), unexplained(review, dates)]
   not_compared = left_out(review)
   if not not_compared.items.is_empty() { sections.push(not_compared) }
 
@@ -62,15 +62,15 @@ pub fn write_memo(review: Review, dates: GrantDates, address: Address, today: Da
   }
 }
 
-fn corrections(review: Review) -> Section {
-  claim instructs_just_the_accepted(result, review)
+fn corrections(review: Review, dates: GrantDates) -> Section {
+  claim instructs_just_the_accepted(result, review, dates)
 
-  items = review.accepted().map(correction => correction_item(correction))
+  items = review.accepted().map(correction => correction_item(correction, dates))
   Section { title: "Corrections to make", items, is_numbered: true }
 }
 
-fn correction_item(correction: Correction) -> Item {
-  Item { sentence: wording.instruction(correction), detail: wording.evidence(correction.mirror) }
+fn correction_item(correction: Correction, dates: GrantDates) -> Item {
+  Item { sentence: wording.instruction(correction), detail: wording.evidence(correction, dates) }
 }
 
 fn unexplained(review: Review, dates: GrantDates) -> Section {
@@ -86,7 +86,7 @@ fn difference_items(statement: Statement, dates: GrantDates) -> List<Item> {
   claim every item: Item { result.has(item) == reports_on(statement, item, dates) }
   claim result.is_empty() == are_settled(statement.sheets)
 
-  open_differences(statement, dates).map(run => difference_item(statement.person, run, dates))
+  open_differences(statement).map(run => difference_item(statement.person, run, dates))
 }
 
 fn difference_item(person: Str, run: Run<Difference>, dates: GrantDates) -> Item {
@@ -131,11 +131,11 @@ fn Section.plain_text(self) -> Text {
   text
 }
 
-spec fn instructs_just_the_accepted(section: Section, review: Review) -> Bool {
+spec fn instructs_just_the_accepted(section: Section, review: Review, dates: GrantDates) -> Bool {
   section.items.size == review.statements.values().sum(statement => statement.accepted.size)
     and every item: Item {
       section.items.has(item) == any it: Correction {
-        stands(it, review.statements) and item == correction_item(it)
+        stands(it, review.statements) and item == correction_item(it, dates)
       }
     }
 }
@@ -148,7 +148,5 @@ spec fn reports_just_what_differs(section: Section, review: Review, dates: Grant
 }
 
 spec fn reports_on(statement: Statement, item: Item, dates: GrantDates) -> Bool {
-  any run in open_differences(statement, dates) {
-    item == difference_item(statement.person, run, dates)
-  }
+  any run in open_differences(statement) { item == difference_item(statement.person, run, dates) }
 }

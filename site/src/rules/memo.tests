@@ -9,6 +9,17 @@ import ./work { Work }
 
 type Dates = throughout | between(Month, Month) | midway(Month, Month) | not_entered
 
+fn Dates.misses(self, month: Int) -> Bool {
+  match self {
+    :between(a, b) | :midway(a, b) => month < min(a, b) or month > max(a, b)
+    :throughout | :not_entered => false
+  }
+}
+
+fn number_of(grant: Str) -> Int {
+  grants.find_where(spellings => spellings.has(grant)) else panic("that's a grant")
+}
+
 // Enters the dates under any spelling of each name, and returns the months that they cover.
 fn enter_dates(edit work: Work, all_dates: [Dates], seed: u32) -> OpenMonths {
   var rng = random.new(seed), open = OpenMonths()
@@ -67,14 +78,29 @@ fn by_month(sentence: Str) -> List<(Int, Text)> {
   panic("the sentence names its months")
 }
 
+// Takes the sentences that give a grant's dates out of a detail, and says whether it had any.
+fn apart_from_dates(detail: Str) -> (Text, Bool) {
+  sentences = "{detail} ".split_text(". ").list().filter(it => it != "")
+  others = sentences.filter(it => not it.contains("so it counts as promised nothing"))
+  (others.map(it => "{it}.").join(" "), others.size < sentences.size)
+}
+
 fn expect_memo(work: Work, rows: [drawn_lists.Row], cells: [Cell], accepted: [Fix]) {
   review = reviewed(work)
   memo = write_memo(review, work.dates, work.address, none).plain_text()
   expect review.lapsed.is_empty()
-  expect items_under("CORRECTIONS TO MAKE", memo).sorted()
-    == accepted.map(fix => (fix.sentence(), fix.detail())).sorted()
-  expect items_under("UNEXPLAINED DIFFERENCES", memo).flat_map(it => by_month(it.0)).sorted()
-    == cells.filter_map(cell => (cell.month, try plain_memo.unexplained(cell, accepted))).sorted()
+  expect items_under("CORRECTIONS TO MAKE", memo).map(it => (it.0, apart_from_dates(it.1))).sorted()
+    == accepted.map(fix => (fix.sentence(), (fix.detail(), fix.moves_a_stray(cells)))).sorted()
+
+  listed = items_under("UNEXPLAINED DIFFERENCES", memo).flat_map(((sentence, detail)) => {
+    by_month(sentence).map(((month, text)) => (month, text, apart_from_dates(detail).1))
+  })
+
+  differing = cells.filter_map(cell => {
+    (cell.month, try plain_memo.unexplained(cell, accepted), cell.is_stray())
+  })
+
+  expect listed.sorted() == differing.sorted()
 
   uncompared = rows.filter(row => plain_memo.cells_for(row, cells).is_empty())
   expect items_under("ROWS NOT COMPARED", memo).map(it => it.0)
@@ -101,9 +127,13 @@ test "from pasted text to the memo, each acceptance and undo does what a plain m
   var work = Work {}
   work.set_list(:promised, lists.promised)
   work.set_list(:charged, lists.charged.replace("\n", "\r\n"))
-  open = enter_dates(edit work, each(dates, [Dates.throughout; 4]), seed)
+  entered = each(dates, [Dates.throughout; 4])
+  open = enter_dates(edit work, entered, seed)
 
-  cells = cells_of(lists.rows)
+  cells = cells_of(lists.rows).map(cell => {
+    Cell { ..cell, misses_dates: entered[number_of(cell.grant)].misses(cell.month) }
+  })
+
   fixes = plain_memo.fixes_for(cells, open).sorted_by(fix => fix.sentence())
   offered = reviewed(work).statements
     .values()

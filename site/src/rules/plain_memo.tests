@@ -18,7 +18,7 @@ pub fn fixes_for(cells: [Cell], open: OpenMonths) -> List<Fix> {
     standings = List.filled_by(calendar.size, month => {
       cells.filter(it => it.person == person and it.month == month).map(it => Standing {
         grant: it.grant,
-        excess: it.charges.sum() - it.promises.sum(),
+        excess: it.excess(),
         is_within_dates: can_take(it.grant, month, open),
       })
     })
@@ -74,8 +74,8 @@ pub fn status(row: Row, cells: [Cell], accepted: [Fix]) -> Text {
   if row.posting is none { return "unreadable" }
   own = cells_for(row, cells)
   if own.is_empty() { return "open" }
-  if own.all(it => it.charges.sum() == it.promises.sum()) { return "matched" }
-  is_settled = own.all(it => it.charges.sum() + moved_onto(it, accepted) == it.promises.sum())
+  if own.all(it => it.excess() == 0) { return "matched" }
+  is_settled = own.all(it => it.excess() + moved_onto(it, accepted) == 0)
   if is_settled { "corrected" } else { "open" }
 }
 
@@ -84,6 +84,14 @@ pub fn Fix.sentence(self) -> Text {
   "Move {salary} from {@mistake.from} to {@mistake.to} {@months.words()}."
 }
 
+// Whether it takes a charge off a grant in a month that's outside the grant's dates.
+pub fn Fix.moves_a_stray(self, cells: [Cell]) -> Bool {
+  cells.any(it => {
+    (it.person, it.grant) == (@person, @mistake.from) and @months.has(it.month) and it.is_stray()
+  })
+}
+
+// This leaves out the sentences that give a grant's dates.
 pub fn Fix.detail(self) -> Text {
   Mistake { from, to, over, under, kind } = @mistake
   var text = "{from} was {excess(over)} and {to} was {excess(-under)}."
@@ -103,10 +111,11 @@ pub fn Fix.detail(self) -> Text {
 pub fn unexplained(cell: Cell, accepted: [Fix]) -> Text? {
   (promised, moved) = (cell.promises.sum(), moved_onto(cell, accepted))
   charged = cell.charges.sum() + moved
-  if charged == promised { return none }
+  if cell.excess() + moved == 0 { return none }
+  aside = if cell.is_stray() and promised > 0 { " but not counted" } else { "" }
   ending = if moved == 0 { "charged" } else { "charged once corrected" }
-  figures = "{number(promised)}% promised, {number(charged)}% {ending}"
-  "{cell.person}: {cell.grant} is {excess(charged - promised)} …: {figures}."
+  figures = "{number(promised)}% promised{aside}, {number(charged)}% {ending}"
+  "{cell.person}: {cell.grant} is {excess(cell.excess() + moved)} …: {figures}."
 }
 
 pub fn Stretch.words(self) -> Text {

@@ -3,8 +3,23 @@ import ./drawn_lists { Posting, Row }
 import ./pasted { Side }
 import ./share { Share }
 
-// The shares of the rows for one person, grant and month.
-pub data Cell { person: Text, grant: Text, month: Int, promises: List<Share>, charges: List<Share> }
+// The shares of the rows for one person, grant and month. `misses_dates` says that the grant has
+// dates, and that no day of the month is within them.
+pub data Cell {
+  person: Text,
+  grant: Text,
+  month: Int,
+  promises: List<Share>,
+  charges: List<Share>,
+  misses_dates: Bool = false,
+}
+
+pub fn Cell.is_stray(self) -> Bool { @misses_dates and @charges.sum() > 0 }
+
+// How far it's over, before any correction.
+pub fn Cell.excess(self) -> Share {
+  if @is_stray() { @charges.sum() } else { @charges.sum() - @promises.sum() }
+}
 
 pub fn Cell.is_in(self, posting: Posting) -> Bool {
   @person == posting.person and @grant == posting.grant and posting.first <= @month <= posting.last

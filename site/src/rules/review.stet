@@ -6,6 +6,7 @@ import ./decisions { Decisions }
 import ./grant_dates { GrantDates }
 import ./pasted { Entry, PastedLine }
 import ./period { Period }
+import ./roles { with_roles }
 import ./row_sums { pasted_sum, payroll_total }
 import ./sheet { Sheet, are_in_order, line_of, total_of }
 import ./statement { Statement, reconcile }
@@ -81,8 +82,10 @@ fn statements_of(
   claim have_every_month(result, aligned)
   claim every _, statement in result { are_in_order(statement.sheets) }
 
-  statements =
-    Map.of(aligned.accounts, account => (account.person, reconcile(account, dates, decisions)))
+  statements = Map.of(aligned.accounts, account => {
+    (account.person, reconcile(with_roles(account, dates), dates, decisions))
+  })
+
   prove every person, statement in statements { follows(decisions, person, statement) }
   statements
 }
@@ -116,7 +119,7 @@ spec fn are_reconciled(
 ) -> Bool {
   statements.size == aligned.accounts.size and every account in aligned.accounts {
     statements.get(account.person) is some(statement)
-      and identical(statement, reconcile(account, dates, decisions))
+      and identical(statement, reconcile(with_roles(account, dates), dates, decisions))
   }
 }
 

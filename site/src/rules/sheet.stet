@@ -1,6 +1,9 @@
 import time { YearMonth }
 import ./share { Share }
 
+// A grant that's charged in a month wholly `outside_dates` counts as promised nothing there.
+pub type Role = grant | outside_dates
+
 // One grant's figures for one person in one month, and how many pasted rows were added up for them.
 pub data Line {
   promised: Share = 0,
@@ -8,12 +11,20 @@ pub data Line {
   moved: Share = 0,
   promised_rows: Int = 0,
   charged_rows: Int = 0,
+  role: Role = :grant,
 }
 
 pub fn Line.corrected(self) -> Share { @charged + @moved }
 
 // This is positive if the grant is overcharged.
-pub fn Line.difference(self) -> Share { @corrected() - @promised }
+pub fn Line.difference(self) -> Share {
+  claim result == excess_in(self)
+
+  match @role {
+    :grant => @corrected() - @promised
+    :outside_dates => @corrected()
+  }
+}
 
 // One person's month, with a line for each grant.
 pub data Sheet { month: YearMonth, lines: Map<Text, Line> = Map() }
@@ -25,6 +36,8 @@ pub fn Sheet.total_charged(self) -> Share {
 
   @lines.values().sum(line => line.charged + line.moved)
 }
+
+pub fn Sheet.total_difference(self) -> Share { @lines.values().sum(line => line.difference()) }
 
 // A charge below zero undoes one that isn't in the list, so the month's figures can't be trusted.
 pub fn Sheet.may_be_adjustment(self) -> Bool {
@@ -59,7 +72,11 @@ pub spec fn charge_of(sheet: Sheet, grant: Text) -> Share {
 
 // How far a grant is over its promise, after any corrections. It's negative if the grant is under.
 pub spec fn excess_of(sheet: Sheet, grant: Text) -> Share {
-  if sheet.lines.get(grant) is some(line) { line.charged + line.moved - line.promised } else { 0 }
+  if sheet.lines.get(grant) is some(line) { excess_in(line) } else { 0 }
+}
+
+pub spec fn excess_in(line: Line) -> Share {
+  line.charged + line.moved - (if line.role == :outside_dates { 0 } else { line.promised })
 }
 
 pub spec fn distance_of(sheet: Sheet, grant: Text) -> Share {
@@ -73,12 +90,13 @@ pub spec fn has_charge_below_zero(sheet: Sheet) -> Bool {
   any grant: Text { line_of(sheet, grant).charged < 0 }
 }
 
-// Whether it has the same grants, with the same figures as pasted.
+// Whether it has the same grants, in the same roles, with the same figures as pasted.
 pub spec fn keeps_figures(before: Sheet, after: Sheet) -> Bool {
   every grant: Text {
     after.lines.has(grant) == before.lines.has(grant)
       and line_of(after, grant).promised == line_of(before, grant).promised
       and line_of(after, grant).charged == line_of(before, grant).charged
+      and line_of(after, grant).role == line_of(before, grant).role
   }
 }
 

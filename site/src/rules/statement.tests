@@ -1,6 +1,7 @@
 import ./align { align }
 import ./differences { open_differences }
 import ./helpers { running, term }
+import ./roles { with_roles }
 
 // Few values are used, so that differences often mirror each other, exactly or nearly.
 table Amount | percent: Int {
@@ -20,7 +21,7 @@ fn account_with(cells: [(Amount, Amount); 12]) -> Account {
     charged += "{place}, {charge.percent}\n"
   }
 
-  align(promised, charged).accounts[0]
+  with_roles(align(promised, charged).accounts[0], some_dates())
 }
 
 // C ends in the middle of November, and D has no dates.
@@ -46,9 +47,9 @@ test "no choice of corrections pushes a grant past its promise or outside its da
 ) {
   for sheet in reconciled(account_with(cells), choices).sheets {
     for grant, line in sheet.lines {
-      expect min(line.promised, line.charged)
-        <= line.corrected()
-        <= max(line.promised, line.charged)
+      has_ended = grant == "C" and sheet.month.month == 12
+      due: Share = if has_ended and line.charged > 0 { 0 } else { line.promised }
+      expect min(due, line.charged) <= line.corrected() <= max(due, line.charged)
       if grant == "D" or (grant == "C" and sheet.month.month > 10) { expect line.moved <= 0 }
     }
   }
@@ -90,12 +91,12 @@ test "each difference that remains is reported once, and nothing else is" (
   choices: [Bool; 12],
 ) {
   statement = reconciled(account_with(cells), choices)
-  reported = open_differences(statement, some_dates())
+  reported = open_differences(statement)
   for sheet in statement.sheets {
     for grant, line in sheet.lines {
       runs = reported.filter(run => run.what.grant == grant and run.period.has(sheet.month))
       expect runs.size == if line.difference() == 0 { 0 } else { 1 }
-      expect runs.sum(run => run.what.charged - run.what.promised) == line.difference()
+      expect runs.sum(run => run.what.excess) == line.difference()
     }
   }
 }

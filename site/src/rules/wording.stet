@@ -14,7 +14,8 @@ pub fn instruction(correction: Correction) -> Text {
 }
 
 // Why a correction is proposed, and any reason to doubt it.
-pub fn evidence(mirror: Mirror) -> Text {
+pub fn evidence(correction: Correction, dates: GrantDates) -> Text {
+  mirror = correction.mirror
   fit = match mirror.fit {
     :exact => ""
     :split => " It’s one part of a split that adds up exactly."
@@ -24,12 +25,14 @@ pub fn evidence(mirror: Mirror) -> Text {
     }
   }
 
-  "{both_sides(mirror)}.{fit}{tie_flag(mirror.has_rival)}"
+  reason = date_reason(mirror.from, correction.period, dates)
+  "{both_sides(mirror)}.{reason}{fit}{tie_flag(mirror.has_rival)}"
 }
 
-pub fn forbidden_mirror(correction: Correction) -> Text {
+pub fn forbidden_mirror(correction: Correction, dates: GrantDates) -> Text {
   mirror = correction.mirror
-  "{both_sides(mirror)} {during(correction.period)}.{tie_flag(mirror.has_rival)}"
+  reason = date_reason(mirror.from, correction.period, dates)
+  "{both_sides(mirror)} {during(correction.period)}.{reason}{tie_flag(mirror.has_rival)}"
 }
 
 // Why a grant can't take a charge for a period that its dates don't allow.
@@ -45,13 +48,20 @@ pub fn obstacle(grant: Str, period: Period, dates: GrantDates) -> Text {
 }
 
 pub fn difference(run: Run<Difference>) -> Text {
-  Difference { grant, promised, charged, is_corrected, .. } = run.what
+  Difference { grant, promised, charged, excess, is_corrected, is_outside_dates, .. } = run.what
+  aside = if is_outside_dates and promised != 0 { " but not counted" } else { "" }
   when = if is_corrected { " once corrected" } else { "" }
-  figures = "{percent(promised)} promised, {percent(charged)} charged{when}"
-  "{grant} is {over_or_under(charged - promised)} {during(run.period)}: {figures}."
+  figures = "{percent(promised)} promised{aside}, {percent(charged)} charged{when}"
+  "{grant} is {over_or_under(excess)} {during(run.period)}: {figures}."
 }
 
 pub fn clue(run: Run<Difference>, dates: GrantDates) -> Text {
+  Difference { grant, is_outside_dates, .. } = run.what
+  reason: Text = if is_outside_dates { date_reason(grant, run.period, dates) } else { "" }
+  "{clue_alone(run, dates)}{reason}"
+}
+
+fn clue_alone(run: Run<Difference>, dates: GrantDates) -> Text {
   match run.what.clue {
     :not_accepted => "A correction was proposed, and has not been accepted."
     :forbidden(grant, has_rival) =>
@@ -65,6 +75,21 @@ pub fn clue(run: Run<Difference>, dates: GrantDates) -> Text {
     :several_promises => "The promise adds up several rows."
     :unmirrored => "No other difference is left that mirrors it."
   }
+}
+
+// For a grant that's charged throughout the period, gives any date that sets its promise aside.
+fn date_reason(grant: Str, period: Period, dates: GrantDates) -> Text {
+  term = dates.term(grant) else return ""
+  var reason = ""
+  if period.first < term.start.year_month() {
+    reason += " {grant}’s first day is {day_label(term.start)}, so it counts as promised nothing in earlier months."
+  }
+
+  if period.last > term.end.year_month() {
+    reason += " {grant}’s last day is {day_label(term.end)}, so it counts as promised nothing in later months."
+  }
+
+  reason
 }
 
 fn tie_flag(has_rival: Bool) -> Text {

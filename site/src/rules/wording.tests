@@ -6,11 +6,11 @@ const promised = "Ann, Reef, Oct–Dec 2026, 20"
 
 fn proposals(charged: Str) -> List<Text> {
   statement = untouched(promised, charged, running("Reef")).statements.values()[0]
-  statement.proposed.flat_map(it => [instruction(it), evidence(it.mirror)])
+  statement.proposed.flat_map(it => [instruction(it), evidence(it, running("Reef"))])
 }
 
 fn left_open(review: Review, dates: GrantDates) -> List<Text> {
-  runs = review.statements.values().flat_map(statement => open_differences(statement, dates))
+  runs = review.statements.values().flat_map(statement => open_differences(statement))
   runs.flat_map(run => [difference(run), clue(run, dates)])
 }
 
@@ -41,12 +41,12 @@ test "whatever describes a mirror flags it just when it's tied" (
 
   flag = "Another pair"
   for it in statement.proposed {
-    expect evidence(it.mirror).contains(flag) == it.mirror.has_rival
+    expect evidence(it, dates).contains(flag) == it.mirror.has_rival
   }
 
   for it in statement.forbidden {
-    expect forbidden_mirror(it).contains(flag) == it.mirror.has_rival
-    for run in open_differences(statement, dates).filter(run => run.what.grant == it.mirror.to) {
+    expect forbidden_mirror(it, dates).contains(flag) == it.mirror.has_rival
+    for run in open_differences(statement).filter(run => run.what.grant == it.mirror.to) {
       expect clue(run, dates).contains(flag) == it.mirror.has_rival
     }
   }
@@ -67,7 +67,10 @@ test "an open difference has a clue" {
     ("Ann, Kelp, Oct 2026, 20", "A correction was proposed, and has not been accepted."),
     ("Anne, Reef, Oct 2026, 20", "No payroll row was read for this name in that time."),
     ("Anne, Reef, Oct 2026, 20", "No promise was read for this name in that time."),
-    ("Ann, Old, Oct 2026, 5", "The charge is outside the grant’s dates."),
+    (
+      "Ann, Old, Oct 2026, 5",
+      "The charge is outside the grant’s dates. Old’s last day is September 30, 2026, so it counts as promised nothing in later months.",
+    ),
     ("Ann, Reef, Oct 2026, 25", "No other difference is left that mirrors it."),
   )
   expect left_open(untouched(promised, charged, dates), dates).has(expected)
@@ -104,4 +107,35 @@ test "an obstacle names the date that's in the way" {
   dates.set("Reef", term("2026-10-15", "2026-12-30"))
   expect obstacle("Reef", months("Oct 2026"), dates).ends_with("first day is October 15, 2026.")
   expect obstacle("Reef", months("Dec 2026"), dates).ends_with("last day is December 30, 2026.")
+}
+
+const ended =
+  "Kelp’s last day is September 30, 2026, so it counts as promised nothing in later months."
+
+test "whatever else is said of a charge outside its grant's dates, the date is given" {
+  var dates = running(each("Reef", ""))
+  dates.set("Kelp", term("2026-01-01", "2026-09-30"))
+  promises = each(promised, "Ann, Kelp, Oct 2026, 50", "")
+  charged = each("20", "21", "20\nAnn, Tide, Oct 2026, -5")
+  review = if each(false, true) {
+    untouched(promises, "Ann, Kelp, Oct 2026, {charged}", dates)
+  } else {
+    all_accepted(promises, "Ann, Kelp, Oct 2026, {charged}", dates)
+  }
+
+  statement = review.statements.values()[0]
+  kelp = open_differences(statement).filter(run => run.what.grant == "Kelp")
+  said = kelp.map(run => clue(run, dates))
+    + statement.proposed.map(it => evidence(it, dates))
+    + statement.forbidden.map(it => forbidden_mirror(it, dates))
+  expect not said.is_empty() and said.all(it => it.contains(ended))
+}
+
+test "a mirror that outlasts its grant at both ends is one sentence, with both dates" {
+  var dates = running("Reef")
+  dates.set("Kelp", term("2026-11-10", "2026-11-20"))
+  statement = untouched(promised, "Ann, Kelp, Oct–Dec 2026, 20", dates).statements.values()[0]
+  expect statement.proposed.map(it => evidence(it, dates)) == [
+    "Kelp was 20 points over and Reef was 20 points under. Kelp’s first day is November 10, 2026, so it counts as promised nothing in earlier months. Kelp’s last day is November 20, 2026, so it counts as promised nothing in later months.",
+  ]
 }

@@ -57,9 +57,7 @@ view Totals(sheets: [Sheet]) {
       for i, sheet in sheets key i {
         <td>{figure(sheet.total_promised())}</td>
         <td>{figure(sheet.total_charged())}</td>
-        <td class="difference">
-          <Difference share={sheet.total_charged() - sheet.total_promised()}/>
-        </td>
+        <td class="difference"><Difference share={sheet.total_difference()}/></td>
       }
     </tr>
   </tfoot>

@@ -17,7 +17,7 @@ table fit_label(fit: Fit) -> Str {
 // `on.point` gets the correction that the pointer or the focus is on.
 pub view Notes(statement: Statement, on.point: Correction?) {
   // A mirrored difference is described by its correction's note.
-  live unmirrored = open_differences(statement, desk.dates)
+  live unmirrored = open_differences(statement)
     .filter(run => run.what.clue is not :not_accepted | :forbidden(_, _))
 
   <ul class="notes">
@@ -53,7 +53,7 @@ view Proposal(correction: Correction, is_accepted: Bool, ...li) {
       {fit_label(correction.mirror.fit)}
     </h3>
     <p>{@instruction}</p>
-    <small>{wording.evidence(correction.mirror)}</small>
+    <small>{wording.evidence(correction, desk.dates)}</small>
     // One button does both jobs, so that it keeps the focus. A double click counts only once.
     <button
       class={if is_accepted { "small ghost" } else { "small outlined" }}
@@ -75,7 +75,7 @@ view Forbidden(correction: Correction) {
     <h3>
       if @needs_dates { "Needs dates" } else { "Stopped by dates" }
     </h3>
-    <p>{wording.forbidden_mirror(correction)}</p>
+    <p>{wording.forbidden_mirror(correction, desk.dates)}</p>
     <small>{wording.obstacle(correction.mirror.to, correction.period, desk.dates)}</small>
     <DatesButton class="dates" grant={correction.mirror.to}/>
   </li>
