@@ -10,7 +10,8 @@ pub fn Term.misses(self, month: YearMonth) -> Bool {
   month.last_day() < @start or @end < month.first_day()
 }
 
-pub type GrantDates { terms: Map<Text, Term> }
+// What's entered under Grant dates: each name's dates, and which names are department funds.
+pub type GrantDates { terms: Map<Text, Term>, funds: Set<Text> = Set() }
 pub GrantDates is Json
 
 pub fn GrantDates.new() -> GrantDates { GrantDates { terms: Map() } }
@@ -24,6 +25,8 @@ pub fn GrantDates.set(edit self, grant: Str, term: Term) {
       == if grant_key(other) == grant_key(grant) { some(term) } else { (old self).term(other) }
   }
 
+  claim every other: Text { @is_fund(other) == (old self).is_fund(other) }
+
   @terms[grant_key(grant)] = term
 }
 
@@ -32,13 +35,29 @@ pub fn GrantDates.forget(edit self, grant: Str) {
     @term(other) == if grant_key(other) == grant_key(grant) { none } else { (old self).term(other) }
   }
 
+  claim every other: Text { @is_fund(other) == (old self).is_fund(other) }
+
   _ = @terms.swap_remove(grant_key(grant))
 }
 
+pub fn GrantDates.is_fund(self, name: Str) -> Bool { @funds.has(grant_key(name)) }
+
+pub fn GrantDates.set_fund(edit self, name: Str, is_fund: Bool) {
+  // The mark holds under every spelling of the name, and for no other. Dates stay as they are.
+  claim every other: Text {
+    @is_fund(other)
+      == if grant_key(other) == grant_key(name) { is_fund } else { (old self).is_fund(other) }
+  }
+
+  claim every other: Text { @term(other) == (old self).term(other) }
+
+  if is_fund { _ = @funds.add(grant_key(name)) } else { _ = @funds.swap_remove(grant_key(name)) }
+}
+
 // Whether salary for these months may be moved onto the grant. A share is for a whole month, so a
-// grant that starts or ends partway through one can't take it.
+// grant that starts or ends partway through one can't take it. Only a fund needs no dates.
 pub fn GrantDates.allows(self, grant: Str, period: Period) -> Bool {
-  claim if result { @term(grant) is not none }
+  claim if @term(grant) is none { result == @is_fund(grant) }
   claim if result and @term(grant) is some(term) {
     every day: Date {
       if period.has(day.year_month()) { term.start <= day and day <= term.end }
@@ -52,7 +71,7 @@ pub fn GrantDates.allows(self, grant: Str, period: Period) -> Bool {
     result
   }
 
-  term = @term(grant) else return false
+  term = @term(grant) else return @is_fund(grant)
   term.start <= period.first.first_day() and period.last.last_day() <= term.end
 }
 

@@ -21,3 +21,13 @@ test "a charge is called outside a grant's dates only if its whole month is" {
   expect not dates.misses(months(each("Oct 2026", "Dec 2026")).first)
   expect dates.misses(months(each("Sep 2026", "Jan 2027")).first)
 }
+
+test "a fund takes any month until it has dates, and keeps them when it's unmarked" {
+  var dates = GrantDates()
+  dates.set_fund("Dept  Fund", true)
+  expect dates.allows("DEPT FUND", months("Oct 2026")) and not dates.is_fund("Dept")
+  dates.set("Dept Fund", term("2026-10-02", "2026-11-30"))
+  expect not dates.allows("Dept Fund", months("Oct 2026"))
+  dates.set_fund("dept fund", false)
+  expect not dates.is_fund("Dept Fund") and dates.allows("Dept Fund", months("Nov 2026"))
+}

@@ -7,7 +7,15 @@ import ./period { Period }
 import ./review { Review }
 
 // `stopped` counts the corrections that the grant's dates, or the lack of them, forbid.
-pub data Grant { name: Text, start: Date?, end: Date?, open_months: Text, stopped: Int }
+pub data Grant {
+  name: Text,
+  is_fund: Bool,
+  start: Date?,
+  end: Date?,
+  open_months: Text,
+  stopped: Int,
+}
+
 pub Grant is Fields
 
 pub fn grants_in(review: Review, dates: GrantDates) -> List<Grant> {
@@ -15,6 +23,7 @@ pub fn grants_in(review: Review, dates: GrantDates) -> List<Grant> {
   names = Set.of(review.rows.filter_map(row => row.line.entry()?.grant))
   names.keys().map(name => Grant {
     name,
+    is_fund: dates.is_fund(name),
     start: dates.term(name)?.start,
     end: dates.term(name)?.end,
     open_months: open_months(name, review.period, dates)?.label() else "None",
@@ -28,7 +37,8 @@ fn open_months(grant: Str, compared: Period?, dates: GrantDates) -> Period? {
       == (is_compared(compared, month) and dates.allows(grant, Period.only(month)))
   }
 
-  Term { start, end } = try dates.term(grant)
+  Term { start, end } = dates.term(grant)
+    else return if dates.is_fund(grant) { compared } else { none }
   var first = start.year_month(), last = end.year_month()
   if start > first.first_day() { first = try first.plus_months(1) }
   if end < last.last_day() { last = try last.plus_months(-1) }

@@ -23,6 +23,8 @@ th[scope="col"] {
   font-size: 0.8rem;
 }
 
+.fund { padding-inline: 0.3em; border: var(--hairline); font-size: 0.75rem; white-space: nowrap; }
+
 th.month { padding-bottom: 0; font-style: italic; text-align: center; }
 
 .difference { position: relative; padding-inline: 0.6rem 1.9rem; }

@@ -1,4 +1,5 @@
 // The ledger's table for one person, with a row for each grant and three columns for each month.
+import ../desk
 import ../rules/correction { Correction }
 import ../rules/period { month_label }
 import ../rules/share { Share, figure, signed_figure }
@@ -15,7 +16,10 @@ pub view Figures(statement: Statement, sheets: [Sheet], pointed_at: Correction?)
     <tbody>
       for row, grant in @grants key grant {
         <tr>
-          <th scope="row">{grant}</th>
+          <th scope="row">
+            {grant}
+            if desk.dates.is_fund(grant) { " " <small class="fund">"fund"</small> }
+          </th>
           for i, sheet in sheets key i {
             line = sheet.lines.get(grant) else Line {}
             <td>{figure_or_dash(line.promised)}</td>

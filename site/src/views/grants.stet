@@ -8,6 +8,7 @@ import ./dates_dialog { DatesButton }
 pub view Grants() {
   live columns = [
     column("name", "Grant", cell_class: "wrap"),
+    column("is_fund", "Department fund"),
     column("start", "First day"),
     column("end", "Last day"),
     column("open_months", "Months it can take", sortable: false),
@@ -19,7 +20,7 @@ pub view Grants() {
 
   <div class="toolbar">
     <p>
-      "Salary is moved onto a grant only for months that lie wholly within its dates, and never onto one that has none."
+      "Salary is moved onto a grant only for months that lie wholly within its dates, and never onto one that has none. Mark a name as a department fund if it pays the rest of people’s salary. A fund needs no dates."
     </p>
   </div>
   <data_table.Table
@@ -30,8 +31,14 @@ pub view Grants() {
   >
     view cell(grant, field) {
       match field {
-        "start" => <Day day={grant.start}/>
-        "end" => <Day day={grant.end}/>
+        "is_fund" => <input
+          type="checkbox"
+          aria-label="{grant.name} is a department fund"
+          checked={grant.is_fund}
+          on.change={desk.set_fund(grant.name, checked)}
+        />
+        "start" => <Day day={grant.start} is_needed={not grant.is_fund}/>
+        "end" => <Day day={grant.end} is_needed={not grant.is_fund}/>
         "stopped" => if grant.stopped == 0 { "–" } else { <b>"{grant.stopped}"</b> }
         "actions" => <DatesButton grant={grant.name}/>
         else => "{@table.cell_text(grant, field)}"
@@ -41,6 +48,8 @@ pub view Grants() {
   if @grants.size > data_table.Query {}.page_size { <data_table.Footer table={@table}/> }
 }
 
-view Day(day: Date?) {
-  if day is some(known) { {day_label(known)} } else { <i class="muted">"Not entered"</i> }
+view Day(day: Date?, is_needed: Bool) {
+  live absence = if is_needed { "Not entered" } else { "Not needed" }
+
+  if day is some(known) { {day_label(known)} } else { <i class="muted">{@absence}</i> }
 }

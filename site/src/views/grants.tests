@@ -15,6 +15,27 @@ test "each grant is listed with the months that it can take" {
   ]
 }
 
+test "a mark is kept like dates, under every spelling, until she takes it off" {
+  tab = open_with("", "Ann, Dept, Oct 2026, 100")
+  tab.click("Grant dates")
+  tab.click("Dept is a department fund")
+  expect tab.texts(css("tbody tr")) == ["Dept Not needed Not needed October 2026 – Enter dates"]
+
+  tab.reload()
+  tab.click("Lists")
+  tab.click("Clear both")
+  tab.click("Discard")
+  tab.type("What payroll charged", "Bo, DEPT, Nov 2026, 100")
+  tab.click("Ledger")
+  expect tab.texts(css("tbody th")) == ["DEPT fund"]
+
+  tab.click("Grant dates")
+  expect tab.is_checked("DEPT is a department fund")
+  tab.click("DEPT is a department fund")
+  tab.click("Ledger")
+  expect tab.texts(css("tbody th")) == ["DEPT"]
+}
+
 test "nothing is proposed onto a grant until it has dates, even if a sample had its name" {
   tab = open_with("Ann, NSF Coral Reefs, Oct 2026, 20", "Ann, Kelp, Oct 2026, 20")
   expect notes(tab, "Ann")[2]

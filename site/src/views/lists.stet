@@ -47,7 +47,7 @@ fn may_discard() -> Bool {
   if desk.has_samples or desk.is_blank { return true }
   await dialog.confirm(
     "Discard both lists?",
-    detail: "The corrections that you accepted go with them. Grant dates are kept.",
+    detail: "The corrections that you accepted go with them. Grant dates and fund marks are kept.",
     accept: "Discard",
   )
 }
