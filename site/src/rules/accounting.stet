@@ -1,6 +1,6 @@
 // Says what became of each pasted row.
 import ./pasted { Entry, PastedLine }
-import ./sheet { Line, excess_in }
+import ./sheet { Line, is_settled }
 import ./statement { Statement }
 
 pub type Status = matched | corrected | open | unreadable
@@ -54,13 +54,12 @@ fn ledger_lines(entry: Entry, statements: Map<Text, Statement>) -> List<Line> {
 
 // A row takes the status of its worst month. One that was compared with nothing stays open.
 pub fn status_of(lines: [Line]) -> Status {
-  spec is_settled = not lines.is_empty()
-    and every line in lines { excess_in(line) == 0 }
-  claim (result == :open) == not is_settled and result != :unreadable
+  spec are_settled = not lines.is_empty() and every line in lines { is_settled(line) }
+  claim (result == :open) == not are_settled and result != :unreadable
   claim (result == :matched)
-    == (is_settled and every line in lines { line.moved == 0 })
+    == (are_settled and every line in lines { line.moved == 0 })
 
-  if lines.is_empty() or lines.any(line => line.difference() != 0) { return :open }
+  if lines.is_empty() or lines.any(line => line.is_open()) { return :open }
   if lines.any(line => line.moved != 0) { :corrected } else { :matched }
 }
 
@@ -90,7 +89,7 @@ pub spec fn is_status_of(entry: Entry, status: Status, statements: Map<Text, Sta
   }
 
   differs = any line: Line {
-    is_line_of(entry, line, statements) and excess_in(line) != 0
+    is_line_of(entry, line, statements) and not is_settled(line)
   }
 
   status

@@ -2,7 +2,7 @@
 import time { YearMonth }
 import ./runs { Run, add_month, are_whole, covers }
 import ./share { Share }
-import ./sheet { Line, Sheet, are_in_order, excess_in }
+import ./sheet { Line, Sheet, are_in_order, excess_in, has_charge_below_zero, is_settled, total_of }
 import ./statement { Statement }
 
 part proofs/differences
@@ -31,7 +31,10 @@ pub data Difference {
 
 pub fn open_differences(statement: Statement) -> List<Run<Difference>> {
   claim lists_just_what_differs(result, statement.sheets)
-  claim result.is_empty() == are_settled(statement.sheets)
+  claim result.is_empty() == every sheet in statement.sheets {
+    every _, line in sheet.lines { excess_in(line) == 0 }
+  }
+
   claim if are_in_order(statement.sheets) { are_whole(result) }
 
   var runs = List<Run<Difference>>()
@@ -81,6 +84,31 @@ fn add_differences(edit runs: List<Run<Difference>>, statement: Statement, sheet
 
     add_month(edit runs, difference, sheet.month)
   }
+}
+
+// What payroll charged in all, in a month that isn't whole.
+pub data Total { charged: Share, may_be_adjustment: Bool }
+
+// Such a month is reported only if a fund has a row in it.
+pub fn open_totals(statement: Statement) -> List<Run<Total>> {
+  claim every total: Total {
+    every month: YearMonth {
+      covers(result, total, month) == any sheet in statement.sheets {
+        sheet.month == month and is_open_total(total, sheet)
+      }
+    }
+  }
+
+  claim result.is_empty() == every sheet in statement.sheets { not has_open_fund(sheet) }
+
+  var runs = List<Run<Total>>()
+  for sheet in statement.sheets {
+    if not sheet.lines.any((_, line) => line.role == :open_fund) { continue }
+    total = Total { charged: sheet.total_charged(), may_be_adjustment: sheet.may_be_adjustment() }
+    add_month(edit runs, total, sheet.month)
+  }
+
+  runs
 }
 
 fn clue_from_mirrors(statement: Statement, sheet: Sheet, grant: Str) -> Clue? {
@@ -144,8 +172,16 @@ spec fn has_figures_of(line: Line, difference: Difference) -> Bool {
     and difference.is_outside_dates == (line.role == :outside_dates)
 }
 
+spec fn has_open_fund(sheet: Sheet) -> Bool { any _, line in sheet.lines { line.role == :open_fund } }
+
+spec fn is_open_total(total: Total, sheet: Sheet) -> Bool {
+  has_open_fund(sheet)
+    and total.charged == total_of(sheet)
+    and total.may_be_adjustment == has_charge_below_zero(sheet)
+}
+
 pub spec fn are_settled(sheets: [Sheet]) -> Bool {
   every sheet in sheets {
-    every _, line in sheet.lines { excess_in(line) == 0 }
+    every _, line in sheet.lines { is_settled(line) }
   }
 }

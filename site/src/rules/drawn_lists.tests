@@ -53,7 +53,16 @@ pub const grants: List<List<Text>> = [
   ["NSF Reefs", "nsf reefs"],
   ["Kelp", "KELP"],
   ["Tide, Phase 2", "tide, phase 2"],
+  ["Dept", "dept"],
+  ["Startup", "STARTUP"],
 ]
+
+// How payroll charges the rest of a month, mostly to the last two names above. Drawn stories would
+// seldom add up to 100 by themselves.
+pub type Rest = nowhere | to_first | to_second | evenly | mostly_second | rounded | short | to_a_grant
+
+// There's one for each person and month.
+pub type Rests = [[Rest; 6]; 2]
 
 pub const calendar: List<(Text, Int, Int)> = [
   ("October", 10, 2026), ("November", 11, 2026), ("December", 12, 2026), ("January", 1, 2027),
@@ -61,9 +70,10 @@ pub const calendar: List<(Text, Int, Int)> = [
 ]
 
 // The seed chooses the order of the rows, and how each is written.
-pub fn write_lists(stories: [Story], seed: u32) -> Lists {
+pub fn write_lists(stories: [Story], seed: u32, rests: Rests? = none) -> Lists {
   var rng = random.new(seed), lists = Lists {}
   var drafts = stories.flat_map(story => story.drafts())
+  if rests is some(given) { drafts += rest_of(drafts, given) }
   rng.shuffle(edit drafts)
 
   var person_names = Map<Int, Text>(), grant_names = Map<Int, Text>()
@@ -97,6 +107,35 @@ pub fn write_lists(stories: [Story], seed: u32) -> Lists {
   }
 
   lists
+}
+
+fn rest_of(drafts: [Draft], rests: Rests) -> List<Draft> {
+  var added = List<Draft>()
+  for person, months in rests {
+    for month, rest in months {
+      own = drafts.filter(it => it.side == :charged and it.person == person)
+      left: Share = 100 - own.filter(it => it.first <= month <= it.last).sum(it => it.share else 0)
+      for (grant, share) in rest.charges(left).filter(it => it.1.abs() <= 100) {
+        added.push(Draft { side: :charged, person, grant, first: month, last: month, share })
+      }
+    }
+  }
+
+  added
+}
+
+fn Rest.charges(self, left: Share) -> List<(Int, Share)> {
+  half = Share.units(left.units / 2)
+  match self {
+    :nowhere => []
+    :to_first => [(4, left)]
+    :to_second => [(4, 0), (5, left)]
+    :evenly => [(4, half), (5, half)]
+    :mostly_second => [(4, 5), (5, left - 5)]
+    :rounded => [(4, left + 0.1)]
+    :short => [(4, left - 0.11)]
+    :to_a_grant => [(2, left)]
+  }
 }
 
 // Payroll has rows for each stretch of months in which it did the same thing.

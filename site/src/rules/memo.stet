@@ -2,7 +2,7 @@
 import time { Date }
 import ./accounting { Row, Status, count_with }
 import ./correction { Correction }
-import ./differences { Difference, are_settled, open_differences }
+import ./differences { Difference, Total, are_settled, open_differences, open_totals }
 import ./grant_dates { GrantDates }
 import ./pasted { PastedLine }
 import ./period { day_label }
@@ -32,7 +32,8 @@ pub fn write_memo(review: Review, dates: GrantDates, address: Address, today: Da
   claim instructs_just_the_accepted(result.sections[0], review, dates)
   claim reports_just_what_differs(result.sections[1], review, dates)
 
-  // It says that nothing is unexplained just when every grant is now charged as promised.
+  // It says that nothing is unexplained just when every grant is now charged as promised, and
+  // every fund's month is whole.
   claim result.sections[1].items.is_empty()
     == every _, statement in review.statements { are_settled(statement.sheets) }
 
@@ -86,7 +87,12 @@ fn difference_items(statement: Statement, dates: GrantDates) -> List<Item> {
   claim every item: Item { result.has(item) == reports_on(statement, item, dates) }
   claim result.is_empty() == are_settled(statement.sheets)
 
-  open_differences(statement).map(run => difference_item(statement.person, run, dates))
+  open_totals(statement).map(run => total_item(statement.person, run))
+    + open_differences(statement).map(run => difference_item(statement.person, run, dates))
+}
+
+fn total_item(person: Str, run: Run<Total>) -> Item {
+  Item { sentence: "{person}: {wording.total(run)}", detail: wording.why_not_whole(run.what) }
 }
 
 fn difference_item(person: Str, run: Run<Difference>, dates: GrantDates) -> Item {
@@ -148,5 +154,8 @@ spec fn reports_just_what_differs(section: Section, review: Review, dates: Grant
 }
 
 spec fn reports_on(statement: Statement, item: Item, dates: GrantDates) -> Bool {
-  any run in open_differences(statement) { item == difference_item(statement.person, run, dates) }
+  (any run in open_totals(statement) { item == total_item(statement.person, run) })
+    or any run in open_differences(statement) {
+      item == difference_item(statement.person, run, dates)
+    }
 }

@@ -1,7 +1,7 @@
 import json
 import random
 import ./align { align }
-import ./drawn_lists { Month, Stories, calendar, grants, one_of, write_lists }
+import ./drawn_lists { Lists, Month, Rests, Stories, calendar, grants, one_of, write_lists }
 import ./helpers { term }
 import ./plain_memo { Fix, OpenMonths, Stretch }
 import ./plain_sums { Cell, cells_of }
@@ -100,7 +100,8 @@ fn expect_memo(work: Work, rows: [drawn_lists.Row], cells: [Cell], accepted: [Fi
     (cell.month, try plain_memo.unexplained(cell, accepted), cell.is_stray())
   })
 
-  expect listed.sorted() == differing.sorted()
+  totals = plain_memo.open_totals(cells).map(((month, text)) => (month, text, false))
+  expect listed.sorted() == (differing + totals).sorted()
 
   uncompared = rows.filter(row => plain_memo.cells_for(row, cells).is_empty())
   expect items_under("ROWS NOT COMPARED", memo).map(it => it.0)
@@ -123,15 +124,34 @@ test "from pasted text to the memo, each acceptance and undo does what a plain m
   presses: Presses,
   seed: u32,
 ) {
-  lists = write_lists(stories, seed)
+  entered = each(dates, [Dates.throughout; 4])
+  expect_as_modeled(write_lists(stories, seed), entered, [], presses, seed)
+}
+
+test "with funds marked, each acceptance and undo does what a plain model says" (
+  stories: Stories,
+  rests: Rests,
+  dates: [Dates; 6],
+  presses: Presses,
+  seed: u32,
+) {
+  set_time_limit(2m)
+  (always, undated) = (Dates.throughout, Dates.not_entered)
+  entered = each(dates, [always, always, always, always, undated, undated])
+  funds = each<List<Int>>([4], [4, 5], [0, 5])
+  expect_as_modeled(write_lists(stories, seed, rests: rests), entered, funds, presses, seed)
+}
+
+fn expect_as_modeled(lists: Lists, entered: [Dates], funds: [Int], presses: Presses, seed: u32) {
   var work = Work {}
   work.set_list(:promised, lists.promised)
   work.set_list(:charged, lists.charged.replace("\n", "\r\n"))
-  entered = each(dates, [Dates.throughout; 4])
+  for fund in funds { work.dates.set_fund(grants[fund][1], true) }
   open = enter_dates(edit work, entered, seed)
 
   cells = cells_of(lists.rows).map(cell => {
-    Cell { ..cell, misses_dates: entered[number_of(cell.grant)].misses(cell.month) }
+    grant = number_of(cell.grant)
+    Cell { ..cell, misses_dates: entered[grant].misses(cell.month), is_fund: funds.has(grant) }
   })
 
   fixes = plain_memo.fixes_for(cells, open).sorted_by(fix => fix.sentence())

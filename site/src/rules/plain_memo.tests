@@ -65,6 +65,26 @@ fn moved_onto(cell: Cell, accepted: [Fix]) -> Share {
 
 fn Fix.share(self) -> Share { min(@mistake.over, @mistake.under) }
 
+fn month_of(cell: Cell, cells: [Cell]) -> List<Cell> {
+  cells.filter(it => it.person == cell.person and it.month == cell.month)
+}
+
+fn total(month: [Cell]) -> Share { month.sum(it => it.charges.sum()) }
+
+fn is_whole(month: [Cell]) -> Bool {
+  9990 <= total(month).units <= 10010 and month.all(it => it.charges.sum() >= 0)
+}
+
+// A sentence for each month that isn't whole and has a fund's row, with "…" in place of the month.
+pub fn open_totals(cells: [Cell]) -> List<(Int, Text)> {
+  open = cells.filter(it => it.is_fund and not is_whole(month_of(it, cells)))
+  sentences = open.map(it => {
+    (it.month, "{it.person}: Payroll’s total is {number(total(month_of(it, cells)))}% ….")
+  })
+
+  Set.of(sentences).keys()
+}
+
 pub fn cells_for(row: Row, cells: [Cell]) -> List<Cell> {
   posting = row.posting else return []
   cells.filter(cell => cell.is_in(posting))
@@ -74,6 +94,10 @@ pub fn status(row: Row, cells: [Cell], accepted: [Fix]) -> Text {
   if row.posting is none { return "unreadable" }
   own = cells_for(row, cells)
   if own.is_empty() { return "open" }
+  if own[0].is_fund {
+    return if own.all(it => is_whole(month_of(it, cells))) { "matched" } else { "open" }
+  }
+
   if own.all(it => it.excess() == 0) { return "matched" }
   is_settled = own.all(it => it.excess() + moved_onto(it, accepted) == 0)
   if is_settled { "corrected" } else { "open" }
@@ -111,7 +135,7 @@ pub fn Fix.detail(self) -> Text {
 pub fn unexplained(cell: Cell, accepted: [Fix]) -> Text? {
   (promised, moved) = (cell.promises.sum(), moved_onto(cell, accepted))
   charged = cell.charges.sum() + moved
-  if cell.excess() + moved == 0 { return none }
+  if cell.is_fund or cell.excess() + moved == 0 { return none }
   aside = if cell.is_stray() and promised > 0 { " but not counted" } else { "" }
   ending = if moved == 0 { "charged" } else { "charged once corrected" }
   figures = "{number(promised)}% promised{aside}, {number(charged)}% {ending}"

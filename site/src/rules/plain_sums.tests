@@ -12,12 +12,14 @@ pub data Cell {
   promises: List<Share>,
   charges: List<Share>,
   misses_dates: Bool = false,
+  is_fund: Bool = false,
 }
 
-pub fn Cell.is_stray(self) -> Bool { @misses_dates and @charges.sum() > 0 }
+pub fn Cell.is_stray(self) -> Bool { not @is_fund and @misses_dates and @charges.sum() > 0 }
 
 // How far it's over, before any correction.
 pub fn Cell.excess(self) -> Share {
+  if @is_fund { return 0 }
   if @is_stray() { @charges.sum() } else { @charges.sum() - @promises.sum() }
 }
 

@@ -9,11 +9,13 @@ pub fn with_roles(account: Account, dates: GrantDates) -> Account {
 }
 
 fn sheet_with_roles(take sheet: Sheet, dates: GrantDates) -> Sheet {
-  for grant, edit line in sheet.lines { line.role = role_of(grant, line, sheet.month, dates) }
+  (month, is_whole) = (sheet.month, sheet.is_whole())
+  for grant, edit line in sheet.lines { line.role = role_of(grant, line, month, is_whole, dates) }
   sheet
 }
 
-fn role_of(grant: Str, line: Line, month: YearMonth, dates: GrantDates) -> Role {
+fn role_of(grant: Str, line: Line, month: YearMonth, is_whole: Bool, dates: GrantDates) -> Role {
+  if dates.is_fund(grant) { return if is_whole { :fund } else { :open_fund } }
   if line.charged > 0 and dates.term(grant) is some(term) and term.misses(month) {
     return :outside_dates
   }

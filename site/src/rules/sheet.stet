@@ -1,8 +1,9 @@
 import time { YearMonth }
 import ./share { Share }
 
-// A grant that's charged in a month wholly `outside_dates` counts as promised nothing there.
-pub type Role = grant | outside_dates
+// A grant that's charged in a month wholly `outside_dates` counts as promised nothing there. A fund
+// is never over or under, but in a month that isn't whole it's an `open_fund`.
+pub type Role = grant | outside_dates | fund | open_fund
 
 // One grant's figures for one person in one month, and how many pasted rows were added up for them.
 pub data Line {
@@ -23,8 +24,11 @@ pub fn Line.difference(self) -> Share {
   match @role {
     :grant => @corrected() - @promised
     :outside_dates => @corrected()
+    :fund | :open_fund => 0
   }
 }
+
+pub fn Line.is_open(self) -> Bool { @difference() != 0 or @role == :open_fund }
 
 // One person's month, with a line for each grant.
 pub data Sheet { month: YearMonth, lines: Map<Text, Line> = Map() }
@@ -44,6 +48,13 @@ pub fn Sheet.may_be_adjustment(self) -> Bool {
   claim result == has_charge_below_zero(self)
 
   @lines.any((_, line) => line.charged < 0)
+}
+
+// Whether payroll accounts for all of the person's salary, give or take its rounding.
+pub fn Sheet.is_whole(self) -> Bool {
+  claim result == (99.9 <= total_of(self) <= 100.1 and not has_charge_below_zero(self))
+
+  (@total_charged() - 100).abs() <= 0.1 and not @may_be_adjustment()
 }
 
 pub fn Sheet.move(edit self, share: Share, from: Str, to: Str) {
@@ -76,8 +87,11 @@ pub spec fn excess_of(sheet: Sheet, grant: Text) -> Share {
 }
 
 pub spec fn excess_in(line: Line) -> Share {
+  if line.role is :fund | :open_fund { return 0 }
   line.charged + line.moved - (if line.role == :outside_dates { 0 } else { line.promised })
 }
+
+pub spec fn is_settled(line: Line) -> Bool { excess_in(line) == 0 and line.role != :open_fund }
 
 pub spec fn distance_of(sheet: Sheet, grant: Text) -> Share {
   max(excess_of(sheet, grant), -excess_of(sheet, grant))

@@ -30,7 +30,7 @@ pub data Statement {
 }
 
 pub fn Statement.is_as_promised(self) -> Bool {
-  @sheets.all(sheet => sheet.lines.all((_, line) => line.moved == 0 and line.difference() == 0))
+  @sheets.all(sheet => sheet.lines.all((_, line) => line.moved == 0 and not line.is_open()))
 }
 
 pub fn Statement.mentions(self, words: Str) -> Bool {

@@ -1,6 +1,6 @@
 // The sentences that the ledger and the memo share.
 import ./correction { Correction }
-import ./differences { Clue, Difference }
+import ./differences { Clue, Difference, Total }
 import ./grant_dates { GrantDates }
 import ./mirrors { Mirror }
 import ./period { Period, day_label }
@@ -75,6 +75,20 @@ fn clue_alone(run: Run<Difference>, dates: GrantDates) -> Text {
     :several_promises => "The promise adds up several rows."
     :unmirrored => "No other difference is left that mirrors it."
   }
+}
+
+pub fn total(run: Run<Total>) -> Text {
+  "Payroll’s total is {percent(run.what.charged)} {during(run.period)}."
+}
+
+pub fn why_not_whole(month: Total) -> Text {
+  fault = if month.may_be_adjustment {
+    "A grant or fund is charged less than zero"
+  } else {
+    "That isn’t a whole month’s 100%"
+  }
+
+  "{fault}, so nothing moves to or from a fund in that time, and any fund’s rows stay open."
 }
 
 // For a grant that's charged throughout the period, gives any date that sets its promise aside.

@@ -2,7 +2,7 @@
 import icons { Icon }
 import ../desk
 import ../rules/correction { Correction }
-import ../rules/differences { open_differences }
+import ../rules/differences { open_differences, open_totals }
 import ../rules/mirrors { Fit }
 import ../rules/statement { Statement }
 import ../rules/wording
@@ -32,15 +32,18 @@ pub view Notes(statement: Statement, on.point: Correction?) {
       />
     }
     for i, correction in statement.forbidden key i { <Forbidden correction={correction}/> }
+    for i, run in open_totals(statement) key i {
+      <Unexplained sentence={wording.total(run)} clue={wording.why_not_whole(run.what)}/>
+    }
     for i, run in @unmirrored key i {
-      <li>
-        <h3>"Unexplained"</h3>
-        <p>{wording.difference(run)}</p>
-        <small>{wording.clue(run, desk.dates)}</small>
-      </li>
+      <Unexplained sentence={wording.difference(run)} clue={wording.clue(run, desk.dates)}/>
     }
     if statement.is_as_promised() { <li class="in-order">"Charged as promised."</li> }
   </ul>
+}
+
+view Unexplained(sentence: Str, clue: Str) {
+  <li><h3>"Unexplained"</h3><p>{sentence}</p><small>{clue}</small></li>
 }
 
 view Proposal(correction: Correction, is_accepted: Bool, ...li) {

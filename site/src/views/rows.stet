@@ -64,7 +64,7 @@ pub view Rows() {
 
   <div class="toolbar">
     <p>
-      "Every pasted row is here. One that covers several months is open until all of them agree."
+      "Every pasted row is here. One that covers several months is open until all of them agree. A fund’s row is open in a month that isn’t whole."
     </p>
   </div>
   <DataTable table={@table} label="Pasted rows" class="ruled" empty="Nothing has been pasted yet.">
