@@ -1,7 +1,7 @@
 // Department funds and ended grants, from the paste to the memo.
 import json
 import test_tabs { BrowserTab, css, open_tab }
-import ./helpers { enter_dates, figures, notes, offers, tally }
+import ./helpers { accepted, enter_dates, figures, notes, offers, tally }
 import ./rules/helpers as rule_helpers { term }
 import ./rules/work { Work }
 
@@ -85,13 +85,13 @@ test "an ended grant's whole charge can go to another grant" {
   charged = "Person, Grant, Month, Effort %, {title}\nBo Wu, Kelp, Oct 2026, 5, 20"
   tab = open_case(rows("Kelp 20, Reef 20"), charged)
   change_dates(tab, "Kelp", end: "2026-09-30")
-  move = "Move 20% of Bo Wu’s salary from Kelp to Reef in October 2026."
+  offer = "Move 20% of Bo Wu’s salary from Kelp to Reef in October 2026."
   why = "Kelp was 20 points over and Reef was 20 points under. {kelp_ended("September 30")}"
-  expect notes(tab, "Bo Wu") == ["Exact mirror", move, why]
-  tab.click("Accept: {move}")
+  expect notes(tab, "Bo Wu") == ["Exact mirror", offer, why]
+  tab.click("Accept: {offer}")
   expect tally(tab) == "3 rows, 0 matched, 3 corrected, 0 open, 0 unreadable"
   tab.click("Memo")
-  expect tab.texts(css("article li :is(p, small)")) == [move, why]
+  expect tab.texts(css("article li :is(p, small)")) == [offer, why]
 }
 
 fn expect_all_matched(tab: BrowserTab, count: Int) {
@@ -152,4 +152,180 @@ test "a month with a grant or a fund below zero isn't whole, though it adds up t
     "Bo Wu: Payroll’s total is 100% in October 2026.",
     "A grant or fund is charged less than zero, {stays_open}",
   ]
+}
+
+fn move(share: Int, from: Str, to: Str, when: Str = "in October 2026") -> Text {
+  "Move {share}% of Bo Wu’s salary from {from} to {to} {when}."
+}
+
+test "moves to and from a fund fold, are undone one at a time, and lapse with its mark" {
+  set_time_limit(2m)
+  usual = "Kelp 30, Dept 70"
+  charged =
+    rows(usual) + rows(usual, months: "Nov 2026") + rows("Kelp 40, Dept 60", months: "Dec 2026")
+  tab = open_case(rows("Kelp 30, Reef 20", months: quarter), charged)
+  first = move(20, "Dept", "Reef", when: "in each month from October to December 2026")
+  second = move(10, "Kelp", "Dept", when: "in December 2026")
+  expect notes(tab, "Bo Wu") == [
+    "Move from a fund",
+    first,
+    "Reef was 20 points under. The other side is Dept, a department fund.",
+    "Move to a fund",
+    second,
+    "Kelp was 10 points over. The other side is Dept, a department fund.",
+  ]
+  expect tab.texts(css("tr:has(.head) th")) == ["Reef", "Dept fund"]
+    and tab.count(css(".head")) == 4
+
+  for it in [first, second] { tab.click("Accept: {it}") }
+  expect figures(tab, "Bo Wu")[2] == "Dept fund – 70 50 · – 70 50 · – 60 50 ·"
+  expect tally(tab) == "8 rows, 2 matched, 6 corrected, 0 open, 0 unreadable"
+  expect unexplained(tab).is_empty()
+
+  tab.click("Undo: {first}")
+  expect accepted(tab) == [second]
+  expect tally(tab) == "8 rows, 4 matched, 3 corrected, 1 open, 0 unreadable"
+
+  toggle_mark(tab, "Dept")
+  tab.click(css("summary"))
+  expect accepted(tab).is_empty() and tab.texts(css(".lapsed s")) == [second]
+}
+
+test "grants are paired first, and what a near match leaves stays open" {
+  expect offers(open_case(promises, rows("Kelp 50, Dept 50"))) == [move(20, "Kelp", "Reef")]
+  tab = open_case(promises, rows("Kelp 51, Dept 49"))
+  expect offers(tab) == [move(20, "Kelp", "Reef")] and notes(tab, "Bo Wu")[0] == "Near match"
+  tab.click("Accept: {move(20, "Kelp", "Reef")}")
+  expect offers(tab).is_empty()
+    and unexplained(tab) == [
+      "Bo Wu: Kelp is 1 point over in October 2026: 30% promised, 31% charged once corrected.",
+      "This is what remains after a near match.",
+    ]
+}
+
+test "dates stop a move from a fund, and a mirror that they stop keeps its grants from one" {
+  set_time_limit(2m)
+  tab = open_case(promises, rows("Kelp 50, Dept 50"))
+  change_dates(tab, "Reef", start: "2026-10-02")
+  obstacle = "The charge can’t move onto Reef, whose first day is October 2, 2026."
+  expect notes(tab, "Bo Wu") == [
+    "Stopped by dates",
+    "Kelp was 20 points over and Reef was 20 points under in October 2026.",
+    obstacle,
+  ]
+
+  paste(tab, promises, rows("Kelp 30, Dept 70"))
+  expect notes(tab, "Bo Wu") == [
+    "Stopped by dates",
+    "Reef was 20 points under in October 2026. The other side is Dept, a department fund.",
+    obstacle,
+  ]
+  expect unexplained(tab)[1] == "A move from Dept to Reef would settle it. {obstacle}"
+}
+
+test "a fund gives all that it was charged, if that covers every shortfall" {
+  tab = open_case(promises + rows("Tide 50"), rows("Tide 50, Dept 50"))
+  moves: List<Text> = [move(30, "Dept", "Kelp"), move(20, "Dept", "Reef")]
+  expect offers(tab) == moves
+  for it in moves { tab.click("Accept: {it}") }
+  expect figures(tab, "Bo Wu")[3] == "Dept fund – 50 0 ·"
+}
+
+test "a fund that can't cover the shortfalls that dates allow gives nothing" {
+  set_time_limit(2m)
+  tab = open_case(promises + rows("Tide 50"), rows("Tide 60, Dept 40"))
+  onto = move(10, "Tide", "Dept")
+  why = "Dept can’t cover Kelp and Reef from what payroll charged to it, so nothing is proposed from that fund."
+  expect offers(tab) == [onto] and unexplained(tab).count(it => it == why) == 2
+  tab.click("Accept: {onto}")
+  expect offers(tab).is_empty() and notes(tab, "Bo Wu").count(it => it == why) == 2
+  expect unexplained(tab).count(it => it == why) == 2
+
+  change_dates(tab, "Reef", start: "2026-10-02")
+  expect offers(tab) == [move(30, "Dept", "Kelp")] and accepted(tab) == [onto]
+}
+
+test "a move needs a month within a tenth of a point of 100" {
+  (dept, is_whole) = each(("69.89", false), ("69.9", true), ("70.1", true), ("70.11", false))
+  found = offers(open_case(promises, rows("Kelp 30, Dept {dept}")))
+  expect if is_whole { found == [move(20, "Dept", "Reef")] } else { found.is_empty() }
+}
+
+test "nothing moves for a name that no promise has, though one for any month will do" {
+  charged = rows("Kelp 30, Reef 20, Dept 50", person: "Bo J. Wu")
+  tab = open_case(promises, charged)
+  expect offers(tab).is_empty()
+  expect tally(tab) == "5 rows, 1 matched, 0 corrected, 4 open, 0 unreadable"
+  expect offers(open_case(rows("Kelp 30", months: "Jan 2027"), rows("Kelp 30, Dept 70")))
+    == [move(30, "Kelp", "Dept")]
+}
+
+test "a person's fund is the one that was charged most, and then the first by name" {
+  (charged, fund) = each(
+    ("Kelp 30, Dept 30, Startup 40", "Startup"),
+    ("Kelp 30, Startup 35, Dept 35", "Dept"),
+    ("Kelp 30, Startup 35, dept 35", "dept"),
+  )
+  expect offers(open_case(promises, rows(charged))) == [move(20, fund, "Reef")]
+}
+
+test "someone who's charged to no fund has the only one that the lists name" {
+  charged = rows("Kelp 80, Reef 20") + rows("Dept 100", person: "Ann Lee")
+  tab = open_case(promises, charged)
+  expect offers(tab) == [move(50, "Kelp", "Dept")]
+  expect tab.texts(css("tr:has(.head) th")) == ["Dept fund"]
+  tab.click("Accept: {move(50, "Kelp", "Dept")}")
+  expect figures(tab, "Bo Wu")
+    == ["Kelp 30 80 30 ·", "Reef 20 20 ·", "Dept fund – 0 50 ·", "Total 50 100 ·"]
+  expect tally(tab) == "5 rows, 3 matched, 2 corrected, 0 open, 0 unreadable"
+
+  expect offers(open_case(promises, charged + rows("Startup 100", person: "Cy Fox"))).is_empty()
+  expect figures(open_case(rows("Kelp 80, Reef 20"), charged), "Bo Wu")
+    == ["Kelp 80 80 ·", "Reef 20 20 ·", "Total 100 100 ·"]
+}
+
+test "a fund's row is corrected even if its moves cancel out" {
+  tab = open_case(rows("Kelp 5, Reef 20"), rows("Tide 10, Wave 15, Dept 75"))
+  for it in offers(tab) { tab.click("Accept: {it}") }
+  expect accepted(tab).size == 4 and figures(tab, "Bo Wu")[4] == "Dept fund – 75 ·"
+  expect tally(tab) == "5 rows, 0 matched, 5 corrected, 0 open, 0 unreadable"
+}
+
+test "an ended grant's charge goes to the fund, with its last day as the reason" {
+  set_time_limit(2m)
+  list = rows("Kelp 30, Reef 20", months: quarter)
+  tab = open_case(list, list + rows("Dept 50", months: quarter))
+  change_dates(tab, "Kelp", end: "2026-11-15")
+  december = move(30, "Kelp", "Dept", when: "in December 2026")
+  why = "Kelp was 30 points over. {kelp_ended("November 15")} The other side is Dept, a department fund."
+  expect notes(tab, "Bo Wu") == ["Move to a fund", december, why]
+  expect tally(tab) == "5 rows, 3 matched, 0 corrected, 2 open, 0 unreadable"
+  tab.click("Accept: {december}")
+  expect tally(tab) == "5 rows, 2 matched, 3 corrected, 0 open, 0 unreadable"
+  tab.click("Memo")
+  expect tab.texts(css("article li :is(p, small)")) == [december, why]
+
+  // The same move for another reason doesn't fold with it.
+  paste(tab, rows("Reef 20", months: quarter), list + rows("Dept 50", months: quarter))
+  expect offers(tab)
+    == [move(30, "Kelp", "Dept", when: "in each month from October to November 2026")]
+  expect accepted(tab) == [december]
+}
+
+test "a fund's dates limit only what moves onto it" {
+  set_time_limit(2m)
+  tab = open_case(promises, rows("Kelp 40, Dept 60"))
+  tab.click("Grant dates")
+  tab.click("Enter dates of Dept")
+  enter_dates(tab, "2026-01-01", "2026-09-30")
+  tab.click("Ledger")
+  expect notes(tab, "Bo Wu") == [
+    "Move from a fund",
+    move(20, "Dept", "Reef"),
+    "Reef was 20 points under. The other side is Dept, a department fund.",
+    "Stopped by dates",
+    "Kelp was 10 points over in October 2026. The other side is Dept, a department fund.",
+    "The charge can’t move onto Dept, whose last day is September 30, 2026.",
+  ]
+  expect tally(tab) == "4 rows, 1 matched, 0 corrected, 3 open, 0 unreadable"
 }

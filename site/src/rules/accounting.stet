@@ -57,10 +57,10 @@ pub fn status_of(lines: [Line]) -> Status {
   spec are_settled = not lines.is_empty() and every line in lines { is_settled(line) }
   claim (result == :open) == not are_settled and result != :unreadable
   claim (result == :matched)
-    == (are_settled and every line in lines { line.moved == 0 })
+    == (are_settled and every line in lines { not line.is_touched })
 
   if lines.is_empty() or lines.any(line => line.is_open()) { return :open }
-  if lines.any(line => line.moved != 0) { :corrected } else { :matched }
+  if lines.any(line => line.is_touched) { :corrected } else { :matched }
 }
 
 pub fn count_with(rows: [Row], status: Status) -> Int { rows.count(row => row.status == status) }
@@ -85,7 +85,7 @@ spec fn is_line_of(entry: Entry, line: Line, statements: Map<Text, Statement>) -
 pub spec fn is_status_of(entry: Entry, status: Status, statements: Map<Text, Statement>) -> Bool {
   is_compared = any line: Line { is_line_of(entry, line, statements) }
   differed = any line: Line {
-    is_line_of(entry, line, statements) and line.moved != 0
+    is_line_of(entry, line, statements) and line.is_touched
   }
 
   differs = any line: Line {

@@ -1,5 +1,6 @@
 import time { YearMonth }
 import ./align { Account }
+import ./fund_moves { find_fund_moves }
 import ./grant_dates { GrantDates, a_period_is_allowed_if_its_months_are }
 import ./mirrors {
   Mirror, are_distinct, find_mirrors, is_alike, is_true_of, mirror_exactly, moved_by, part_for,
@@ -21,8 +22,9 @@ pub fn Correction.touches(self, grant: Str, month: YearMonth) -> Bool {
   @period.has(month) and (grant == @mirror.from or grant == @mirror.to)
 }
 
-// Finds a person's mirrored differences, and folds the months in which one repeats. A run is cut
-// where a grant's dates begin or end, so that the months within them can still be corrected.
+// Finds a person's mirrored differences and moves with a fund, and folds the months in which one
+// repeats. A run is cut where a grant's dates begin or end, so that the months within them can
+// still be corrected.
 pub fn find_corrections(account: Account, dates: GrantDates) -> List<Correction> {
   claim every correction in result { is_true_throughout(correction, account) }
   claim every sheet in account.sheets {
@@ -85,7 +87,8 @@ fn fold_mirrors(account: Account, dates: GrantDates) -> (Runs, Ties) {
 
     // Such a month's mirrors still settle the next one's ties, so that no other month is affected.
     if sheet.may_be_adjustment() { continue }
-    add_mirrors(edit runs, edit ties, mirrors, sheet.month, dates)
+    found = copy mirrors + find_fund_moves(sheet, mirrors, dates)
+    add_mirrors(edit runs, edit ties, found, sheet.month, dates)
     prove is_folded(sheet, runs, ties)
   }
 

@@ -10,6 +10,8 @@ part proofs/differences
 pub type Clue =
   | not_accepted
   | forbidden(onto: Text, has_rival: Bool)
+  | fund_move_forbidden(from: Text, onto: Text)
+  | uncovered(fund: Text, grants: List<Text>)
   | adjustment
   | remainder
   | nothing_charged
@@ -118,8 +120,20 @@ fn clue_from_mirrors(statement: Statement, sheet: Sheet, grant: Str) -> Clue? {
     return :not_accepted
   }
 
-  forbidden = try statement.forbidden.first_where(it => it.touches(grant, sheet.month))
-  :forbidden(forbidden.mirror.to, forbidden.mirror.has_rival)
+  if statement.forbidden.first_where(it => it.touches(grant, sheet.month))?.mirror is some(mirror) {
+    if mirror.fit.has_fund() { return :fund_move_forbidden(mirror.from, mirror.to) }
+    return :forbidden(mirror.to, mirror.has_rival)
+  }
+
+  // In a month that has a fund, a shortfall goes without a correction only if that can't cover it.
+  fund = try sheet.fund
+  uncovered = sheet.lines.keys().filter(name => {
+    sheet.lines.get(name) is some(line)
+      and line.difference() < 0
+      and not statement.has_correction_for(name, sheet.month)
+  })
+
+  if uncovered.has(grant) { :uncovered(fund, uncovered.sorted()) } else { none }
 }
 
 fn clue_from_rows(sheet: Sheet, line: Line) -> Clue {

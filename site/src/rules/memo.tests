@@ -2,8 +2,9 @@ import json
 import random
 import ./align { align }
 import ./drawn_lists { Lists, Month, Rests, Stories, calendar, grants, one_of, write_lists }
+import ./grant_dates { Term }
 import ./helpers { term }
-import ./plain_memo { Fix, OpenMonths, Stretch }
+import ./plain_memo { Fix, Named, OpenMonths, Stretch }
 import ./plain_sums { Cell, cells_of }
 import ./work { Work }
 
@@ -21,18 +22,19 @@ fn number_of(grant: Str) -> Int {
 }
 
 // Enters the dates under any spelling of each name, and returns the months that they cover.
-fn enter_dates(edit work: Work, all_dates: [Dates], seed: u32) -> OpenMonths {
+fn enter_dates(edit work: Work, all_dates: [Dates], funds: [Int], seed: u32) -> OpenMonths {
   var rng = random.new(seed), open = OpenMonths()
   for grant, dates in all_dates {
-    (entered, first, last) = match dates {
+    (entered, first, last): (Term?, Int, Int) = match dates {
       :throughout => (term("2020-01-01", "2030-12-31"), 0, calendar.size)
       :between(a, b) => (term(day_in(min(a, b), 1), last_day_in(max(a, b))), min(a, b), max(a, b))
       :midway(a, b) =>
         (term(day_in(min(a, b), 2), day_in(max(a, b), 27)), min(a, b) + 1, max(a, b) - 1)
+      :not_entered if funds.has(grant) => (none, 0, calendar.size)
       :not_entered => continue
     }
 
-    work.dates.set(one_of(grants[grant], edit rng), entered)
+    if entered is some(given) { work.dates.set(one_of(grants[grant], edit rng), given) }
     for month in first..=last {
       for spelling in grants[grant] { open.get_or_insert(spelling, []).push(month) }
     }
@@ -147,14 +149,21 @@ fn expect_as_modeled(lists: Lists, entered: [Dates], funds: [Int], presses: Pres
   work.set_list(:promised, lists.promised)
   work.set_list(:charged, lists.charged.replace("\n", "\r\n"))
   for fund in funds { work.dates.set_fund(grants[fund][1], true) }
-  open = enter_dates(edit work, entered, seed)
+  open = enter_dates(edit work, entered, funds, seed)
 
   cells = cells_of(lists.rows).map(cell => {
     grant = number_of(cell.grant)
     Cell { ..cell, misses_dates: entered[grant].misses(cell.month), is_fund: funds.has(grant) }
   })
 
-  fixes = plain_memo.fixes_for(cells, open).sorted_by(fix => fix.sentence())
+  named = Named {
+    funds: Set.of(lists.rows.filter_map(row => row.posting?.grant))
+      .keys()
+      .filter(it => funds.has(number_of(it))),
+    people: lists.rows.filter(row => row.side == :promised).filter_map(row => row.posting?.person),
+  }
+
+  fixes = plain_memo.fixes_for(cells, open, named: named).sorted_by(fix => fix.sentence())
   offered = reviewed(work).statements
     .values()
     .flat_map(statement => statement.proposed)

@@ -10,10 +10,14 @@ part proofs/mirrors
 // How far apart two differences can be, in points, and still be offered as a near match.
 pub const near_points: Share = 2
 
-// In a split, one difference equals several on the other side together.
-pub type Fit = exact | split | near
+// In a split, one difference equals several on the other side together. The last three settle one
+// grant with a fund, since it's over, is outside its dates or is under.
+pub type Fit = exact | split | near | to_fund | outside_to_fund | from_fund
 
-// `from` is over and `to` is under. `has_rival` says that another pairing fits just as well.
+pub fn Fit.has_fund(self) -> Bool { self is :to_fund | :outside_to_fund | :from_fund }
+
+// `from` is over and `to` is under. A fund is neither, so with one, both figures are the share that
+// moves. `has_rival` says that another pairing fits just as well.
 pub data Mirror {
   from: Text,
   to: Text,

@@ -11,7 +11,10 @@ pub type OpenMonths = Map<Text, List<Int>>
 pub data Stretch { first: Int, last: Int }
 pub data Fix { person: Text, mistake: Mistake, months: Stretch, is_tied: Bool }
 
-pub fn fixes_for(cells: [Cell], open: OpenMonths) -> List<Fix> {
+// The funds that the lists name, and the people whom the promises do.
+pub data Named { funds: List<Text> = [], people: List<Text> = [] }
+
+pub fn fixes_for(cells: [Cell], open: OpenMonths, named: Named = Named {}) -> List<Fix> {
   var fixes = List<Fix>()
   for person in Set.of(cells.map(cell => cell.person)) {
     var allowed = List<(Int, Pair)>(), pairs = List<Pair>()
@@ -30,6 +33,11 @@ pub fn fixes_for(cells: [Cell], open: OpenMonths) -> List<Fix> {
       }
 
       allowed += pairs.filter(it => can_take(it.mistake.to, month, open)).map(it => (month, it))
+      if not named.people.has(person) { continue }
+      own = cells.filter(it => it.person == person and it.month == month)
+      for mistake in fund_moves(own, pairs, open, named.funds) {
+        allowed.push((month, Pair { mistake, is_tied: false }))
+      }
     }
 
     for (month, pair) in allowed {
@@ -41,6 +49,27 @@ pub fn fixes_for(cells: [Cell], open: OpenMonths) -> List<Fix> {
   }
 
   fixes
+}
+
+// The moves that are offered in one person's month.
+fn fund_moves(month: [Cell], pairs: [Pair], open: OpenMonths, funds: [Text]) -> List<Mistake> {
+  if not is_whole(month) { return [] }
+  charged = month.filter(it => it.is_fund and it.charges.sum() > 0)
+  (fund, charge): (Text, Share) =
+    match charged.sorted_by(it => (-it.charges.sum(), it.grant.lower_ascii())).first() {
+      some(most) => (most.grant, most.charges.sum())
+      none => if funds.size == 1 { (funds[0], 0) } else { return [] }
+    }
+
+  left = month.filter(it => pairs.all(pair => pair.mistake.from != it.grant and pair.mistake.to != it.grant))
+  overs = left.filter(it => it.excess() > 0 and can_take(fund, it.month, open))
+  var unders = left.filter(it => it.excess() < 0 and can_take(it.grant, it.month, open))
+  if charge + unders.sum(it => it.excess()) < 0 { unders.clear() }
+  (overs + unders).map(it => {
+    (over, under) = (it.excess().abs(), it.excess().abs())
+    if it.excess() < 0 { return Mistake { from: fund, to: it.grant, over, under, kind: :shortfall } }
+    Mistake { from: it.grant, to: fund, over, under, kind: if it.is_stray() { :stray } else { :excess } }
+  })
 }
 
 fn can_take(grant: Str, month: Int, open: OpenMonths) -> Bool {
@@ -61,6 +90,12 @@ fn moved_onto(cell: Cell, accepted: [Fix]) -> Share {
   here = accepted.filter(fix => fix.person == cell.person and fix.months.has(cell.month))
   here.filter(fix => fix.mistake.to == cell.grant).sum(fix => fix.share())
     - here.filter(fix => fix.mistake.from == cell.grant).sum(fix => fix.share())
+}
+
+fn Fix.touches(self, cell: Cell) -> Bool {
+  @person == cell.person
+    and @months.has(cell.month)
+    and (@mistake.from == cell.grant or @mistake.to == cell.grant)
 }
 
 fn Fix.share(self) -> Share { min(@mistake.over, @mistake.under) }
@@ -95,7 +130,8 @@ pub fn status(row: Row, cells: [Cell], accepted: [Fix]) -> Text {
   own = cells_for(row, cells)
   if own.is_empty() { return "open" }
   if own[0].is_fund {
-    return if own.all(it => is_whole(month_of(it, cells))) { "matched" } else { "open" }
+    if not own.all(it => is_whole(month_of(it, cells))) { return "open" }
+    return if own.any(it => accepted.any(fix => fix.touches(it))) { "corrected" } else { "matched" }
   }
 
   if own.all(it => it.excess() == 0) { return "matched" }
@@ -118,6 +154,14 @@ pub fn Fix.moves_a_stray(self, cells: [Cell]) -> Bool {
 // This leaves out the sentences that give a grant's dates.
 pub fn Fix.detail(self) -> Text {
   Mistake { from, to, over, under, kind } = @mistake
+  if kind is :excess | :stray {
+    return "{from} was {excess(over)}. The other side is {to}, a department fund."
+  }
+
+  if kind == :shortfall {
+    return "{to} was {excess(-under)}. The other side is {from}, a department fund."
+  }
+
   var text = "{from} was {excess(over)} and {to} was {excess(-under)}."
   if kind == :split { text += " It’s one part of a split that adds up exactly." }
   if kind == :near {

@@ -5,7 +5,7 @@ import ./share { Share }
 // `excess` is the charge less the promise.
 pub data Standing { grant: Text, excess: Share, is_within_dates: Bool }
 
-pub type Kind = exact | split | near
+pub type Kind = exact | split | near | excess | stray | shortfall
 pub data Mistake { from: Text, to: Text, over: Share, under: Share, kind: Kind }
 pub data Pair { mistake: Mistake, is_tied: Bool }
 
@@ -15,7 +15,7 @@ pub fn pair_up(
   months_after: [List<Standing>],
 ) -> List<Pair> {
   var pairs = List<Pair>()
-  for kind in Kind.all {
+  for kind in [Kind.exact, :split, :near] {
     left = month.filter(it => not pairs.any(pair => pair.mistake.names(it.grant)))
     candidates = candidates_of(kind, left).sorted_by(
       it => (
@@ -45,6 +45,7 @@ fn candidates_of(kind: Kind, left: [Standing]) -> List<Mistake> {
         :exact => over == under
         :split => over == -unders.sum(it => it.excess) or under == overs.sum(it => it.excess)
         :near => larger - smaller <= 2 and larger < smaller * 2
+        :excess | :stray | :shortfall => false
       }
 
       if fits {

@@ -82,10 +82,8 @@ fn statements_of(
   claim have_every_month(result, aligned)
   claim every _, statement in result { are_in_order(statement.sheets) }
 
-  statements = Map.of(aligned.accounts, account => {
-    (account.person, reconcile(with_roles(account, dates), dates, decisions))
-  })
-
+  accounts = with_roles(aligned, dates)
+  statements = Map.of(accounts, account => (account.person, reconcile(account, dates, decisions)))
   prove every person, statement in statements { follows(decisions, person, statement) }
   statements
 }
@@ -117,9 +115,9 @@ spec fn are_reconciled(
   dates: GrantDates,
   decisions: Decisions,
 ) -> Bool {
-  statements.size == aligned.accounts.size and every account in aligned.accounts {
+  statements.size == aligned.accounts.size and every account in with_roles(aligned, dates) {
     statements.get(account.person) is some(statement)
-      and identical(statement, reconcile(with_roles(account, dates), dates, decisions))
+      and identical(statement, reconcile(account, dates, decisions))
   }
 }
 

@@ -6,6 +6,7 @@ import ./share { Share }
 pub type Role = grant | outside_dates | fund | open_fund
 
 // One grant's figures for one person in one month, and how many pasted rows were added up for them.
+// It `is_touched` once a correction moves salary on or off it, though a fund's moves may cancel out.
 pub data Line {
   promised: Share = 0,
   charged: Share = 0,
@@ -13,6 +14,7 @@ pub data Line {
   promised_rows: Int = 0,
   charged_rows: Int = 0,
   role: Role = :grant,
+  is_touched: Bool = false,
 }
 
 pub fn Line.corrected(self) -> Share { @charged + @moved }
@@ -30,8 +32,8 @@ pub fn Line.difference(self) -> Share {
 
 pub fn Line.is_open(self) -> Bool { @difference() != 0 or @role == :open_fund }
 
-// One person's month, with a line for each grant.
-pub data Sheet { month: YearMonth, lines: Map<Text, Line> = Map() }
+// One person's month, with a line for each grant. `fund` is the one that salary may move to or from.
+pub data Sheet { month: YearMonth, lines: Map<Text, Line> = Map(), fund: Text? = none }
 
 pub fn Sheet.total_promised(self) -> Share { @lines.values().sum(line => line.promised) }
 
@@ -68,8 +70,13 @@ pub fn Sheet.move(edit self, share: Share, from: Str, to: Str) {
 
   claim if old @lines.has(from) and old @lines.has(to) { keeps_figures(old self, self) }
 
-  @lines.get_or_insert(from, Line {}).moved -= share
-  @lines.get_or_insert(to, Line {}).moved += share
+  @lines.get_or_insert(from, Line {}).add(-share)
+  @lines.get_or_insert(to, Line {}).add(share)
+}
+
+fn Line.add(edit self, share: Share) {
+  @moved += share
+  @is_touched = true
 }
 
 // All of the person's salary that's charged in the month, after any corrections.

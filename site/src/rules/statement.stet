@@ -30,12 +30,25 @@ pub data Statement {
 }
 
 pub fn Statement.is_as_promised(self) -> Bool {
-  @sheets.all(sheet => sheet.lines.all((_, line) => line.moved == 0 and not line.is_open()))
+  @sheets.all(sheet => sheet.lines.all((_, line) => not line.is_touched and not line.is_open()))
+}
+
+// Whether a correction has this grant in this month, even one that dates forbid.
+pub fn Statement.has_correction_for(self, grant: Str, month: YearMonth) -> Bool {
+  @proposed.any(it => it.touches(grant, month)) or @forbidden.any(it => it.touches(grant, month))
+}
+
+// A month's fund has a line even if no row names it, which is shown only if a correction does.
+pub fn Statement.names_in(self, sheet: Sheet) -> List<Text> {
+  sheet.lines.keys().filter(name => {
+    sheet.lines.get(name) is some(line) and line.promised_rows + line.charged_rows > 0
+      or @has_correction_for(name, sheet.month)
+  })
 }
 
 pub fn Statement.mentions(self, words: Str) -> Bool {
   text_search.contains(@person, words)
-    or @sheets.any(sheet => sheet.lines.any((grant, _) => text_search.contains(grant, words)))
+    or @sheets.any(sheet => @names_in(sheet).any(name => text_search.contains(name, words)))
 }
 
 pub fn reconcile(account: Account, dates: GrantDates, decisions: Decisions) -> Statement {

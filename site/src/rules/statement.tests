@@ -21,7 +21,7 @@ fn account_with(cells: [(Amount, Amount); 12]) -> Account {
     charged += "{place}, {charge.percent}\n"
   }
 
-  with_roles(align(promised, charged).accounts[0], some_dates())
+  with_roles(align(promised, charged), some_dates())[0]
 }
 
 // C ends in the middle of November, and D has no dates.

@@ -18,6 +18,7 @@ pub fn evidence(correction: Correction, dates: GrantDates) -> Text {
   mirror = correction.mirror
   fit = match mirror.fit {
     :exact => ""
+    :to_fund | :outside_to_fund | :from_fund => fund_note(mirror)
     :split => " It’s one part of a split that adds up exactly."
     :near => {
       larger = if mirror.over > mirror.under { mirror.from } else { mirror.to }
@@ -25,14 +26,13 @@ pub fn evidence(correction: Correction, dates: GrantDates) -> Text {
     }
   }
 
-  reason = date_reason(mirror.from, correction.period, dates)
-  "{both_sides(mirror)}.{reason}{fit}{tie_flag(mirror.has_rival)}"
+  "{both_sides(mirror)}.{source_date_reason(correction, dates)}{fit}{tie_flag(mirror.has_rival)}"
 }
 
 pub fn forbidden_mirror(correction: Correction, dates: GrantDates) -> Text {
   mirror = correction.mirror
-  reason = date_reason(mirror.from, correction.period, dates)
-  "{both_sides(mirror)} {during(correction.period)}.{reason}{tie_flag(mirror.has_rival)}"
+  reason = source_date_reason(correction, dates)
+  "{both_sides(mirror)} {during(correction.period)}.{reason}{fund_note(mirror)}{tie_flag(mirror.has_rival)}"
 }
 
 // Why a grant can't take a charge for a period that its dates don't allow.
@@ -66,6 +66,9 @@ fn clue_alone(run: Run<Difference>, dates: GrantDates) -> Text {
     :not_accepted => "A correction was proposed, and has not been accepted."
     :forbidden(grant, has_rival) =>
       "It mirrors another difference. {obstacle(grant, run.period, dates)}{tie_flag(has_rival)}"
+    :fund_move_forbidden(from, onto) =>
+      "A move from {from} to {onto} would settle it. {obstacle(onto, run.period, dates)}"
+    :uncovered(fund, grants) => "{fund} can’t cover {listed(grants)} from what payroll charged to it, so nothing is proposed from that fund."
     :adjustment => "This person’s charges to a grant add up to less than zero in that time, so payroll’s list may hold only an adjustment. No correction is proposed."
     :remainder => "This is what remains after a near match."
     :nothing_charged => "No payroll row was read for this name in that time."
@@ -91,6 +94,12 @@ pub fn why_not_whole(month: Total) -> Text {
   "{fault}, so nothing moves to or from a fund in that time, and any fund’s rows stay open."
 }
 
+// A fund's dates don't limit what moves off it.
+fn source_date_reason(correction: Correction, dates: GrantDates) -> Text {
+  if correction.mirror.fit == :from_fund { return "" }
+  date_reason(correction.mirror.from, correction.period, dates)
+}
+
 // For a grant that's charged throughout the period, gives any date that sets its promise aside.
 fn date_reason(grant: Str, period: Period, dates: GrantDates) -> Text {
   term = dates.term(grant) else return ""
@@ -110,8 +119,29 @@ fn tie_flag(has_rival: Bool) -> Text {
   if has_rival { " Another pair of grants fits these figures just as well." } else { "" }
 }
 
+// A fund is never over or under, so only its grant's side is given.
 fn both_sides(mirror: Mirror) -> Text {
-  "{mirror.from} was {points(mirror.over)} over and {mirror.to} was {points(mirror.under)} under"
+  over = "{mirror.from} was {points(mirror.over)} over"
+  under = "{mirror.to} was {points(mirror.under)} under"
+  match mirror.fit {
+    :exact | :split | :near => "{over} and {under}"
+    :to_fund | :outside_to_fund => over
+    :from_fund => under
+  }
+}
+
+fn fund_note(mirror: Mirror) -> Text {
+  match mirror.fit {
+    :exact | :split | :near => ""
+    :to_fund | :outside_to_fund => " The other side is {mirror.to}, a department fund."
+    :from_fund => " The other side is {mirror.from}, a department fund."
+  }
+}
+
+// As in "Kelp, Reef and Tide".
+fn listed(names: [Text]) -> Text {
+  if names.size < 2 { return names.join("") }
+  "{names[..names.size - 1].join(", ")} and {names[names.size - 1]}"
 }
 
 fn over_or_under(excess: Share) -> Text {

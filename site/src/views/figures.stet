@@ -9,7 +9,7 @@ import ./arrows { Arrows }
 
 // The differences that `pointed_at` would settle are highlighted.
 pub view Figures(statement: Statement, sheets: [Sheet], pointed_at: Correction?) {
-  live grants = Set.of(sheets.flat_map(sheet => sheet.lines.keys())).keys()
+  live grants = Set.of(sheets.flat_map(sheet => statement.names_in(sheet))).keys()
 
   <table aria-label="{statement.person}, in percent of each month">
     <Headings sheets={sheets}/>
