@@ -58,6 +58,15 @@ fn unexplained(tab: BrowserTab) -> List<Text> {
   texts
 }
 
+// The one correction that has lapsed, and any reason that's given.
+fn lapsed(tab: BrowserTab) -> List<Text> {
+  tab.click(css("summary"))
+  expect tab.texts(css("summary")) == [
+    "A change to the lists, the dates, the fund marks or this page’s rules has taken 1 accepted correction out of the memo.",
+  ]
+  tab.texts(css(".lapsed :is(s, small)"))
+}
+
 fn kelp_ended(day: Str) -> Text {
   "Kelp’s last day is {day}, 2026, so it counts as promised nothing in later months."
 }
@@ -187,8 +196,8 @@ test "moves to and from a fund fold, are undone one at a time, and lapse with it
   expect tally(tab) == "8 rows, 4 matched, 3 corrected, 1 open, 0 unreadable"
 
   toggle_mark(tab, "Dept")
-  tab.click(css("summary"))
-  expect accepted(tab).is_empty() and tab.texts(css(".lapsed s")) == [second]
+  expect accepted(tab).is_empty()
+  expect lapsed(tab) == [second, "Dept is no longer marked as a department fund."]
 }
 
 test "grants are paired first, and what a near match leaves stays open" {
@@ -328,4 +337,36 @@ test "a fund's dates limit only what moves onto it" {
     "The charge can’t move onto Dept, whose last day is September 30, 2026.",
   ]
   expect tally(tab) == "4 rows, 1 matched, 0 corrected, 3 open, 0 unreadable"
+}
+
+// As it was saved before there were funds, with Kelp ending on September 30.
+fn older_work(promised: Str, charged: Str, from: Str) -> Text {
+  parts: List<Text> = [
+    `{"promised":` + json.encode(Text(promised)) + `,"charged":` + json.encode(Text(charged)),
+    `,"dates":{"terms":{"reef":{"start":"2026-01-01","end":"2026-12-31"},`,
+    `"kelp":{"start":"2026-01-01","end":"2026-09-30"}}},"decisions":{"accepted":[`,
+    `{"person":"Bo Wu","mirror":{"from":"` + from + `","to":"Reef","over":20.00,"under":20.00,`,
+    `"fit":"exact","has_rival":false},"period":{"first":"2026-10","last":"2026-10"}}`,
+    `]},"address":{"to":"","from":""}}`,
+  ]
+  parts.join("")
+}
+
+test "older work opens with nothing marked, and a mark makes its mirror lapse" {
+  set_time_limit(2m)
+  tab = open_saved(older_work(rows("Reef 20, Dept 80"), rows("Dept 100"), "Dept"))
+  offer = move(20, "Dept", "Reef")
+  expect accepted(tab) == [offer] and tab.texts(css("tbody th")) == ["Reef", "Dept"]
+  toggle_mark(tab, "Dept")
+  expect offers(tab) == [offer]
+  expect lapsed(tab) == [offer, "Dept is now marked as a department fund."]
+  toggle_mark(tab, "Dept")
+  expect accepted(tab) == [offer] and tab.count(css(".lapsed")) == 0
+}
+
+test "an older acceptance off an ended grant lapses only if its figures change" {
+  offer = move(20, "Kelp", "Reef")
+  expect accepted(open_saved(older_work(rows("Reef 20"), rows("Kelp 20"), "Kelp"))) == [offer]
+  tab = open_saved(older_work(promises, rows("Kelp 50"), "Kelp"))
+  expect accepted(tab).is_empty() and lapsed(tab) == [offer]
 }

@@ -35,6 +35,18 @@ pub fn forbidden_mirror(correction: Correction, dates: GrantDates) -> Text {
   "{both_sides(mirror)} {during(correction.period)}.{reason}{fund_note(mirror)}{tie_flag(mirror.has_rival)}"
 }
 
+// For a correction that has lapsed, says if one of its names has been marked or unmarked since.
+pub fn changed_mark(mirror: Mirror, dates: GrantDates) -> Text? {
+  was_onto_fund = mirror.fit is :to_fund | :outside_to_fund
+  for (name, was_fund) in [(mirror.from, mirror.fit == :from_fund), (mirror.to, was_onto_fund)] {
+    if dates.is_fund(name) != was_fund {
+      return "{name} is {if was_fund { "no longer" } else { "now" }} marked as a department fund."
+    }
+  }
+
+  none
+}
+
 // Why a grant can't take a charge for a period that its dates don't allow.
 pub fn obstacle(grant: Str, period: Period, dates: GrantDates) -> Text {
   term = dates.term(grant) else return "Nothing can move onto {grant} until its dates are entered."

@@ -43,10 +43,15 @@ pub view LapsedCaution() {
   if not @lapsed.is_empty() {
     <details class="lapsed">
       <summary>
-        "A change to the lists or dates has taken {@lapsed.size.with_noun("accepted correction", "accepted corrections")} out of the memo."
+        "A change to the lists, the dates, the fund marks or this page’s rules has taken {@lapsed.size.with_noun("accepted correction", "accepted corrections")} out of the memo."
       </summary>
-      for i, correction in @lapsed key i { <p><s>{wording.instruction(correction)}</s></p> }
-      <p>"Each one stands again if the change is put back."</p>
+      for i, correction in @lapsed key i {
+        <p>
+          <s>{wording.instruction(correction)}</s>
+          if wording.changed_mark(correction.mirror, desk.dates) is some(why) { " " <small>{why}</small> }
+        </p>
+      }
+      <p>"If the change was yours, each one stands again when you put it back."</p>
       <button class="small outlined" on.click={desk.forget_lapsed()}>"Forget these"</button>
     </details>
   }
