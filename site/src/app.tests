@@ -1,6 +1,6 @@
 import test_tabs { css, open_tab }
 import ./helpers {
-  accepted, amara, chen, dalia, elias_reefs, elias_soil, figures, notes, open_with,
+  accepted, amara, chen, dalia, elias_reefs, figures, hana, ivan_reefs, ivan_soil, notes, open_with,
 }
 
 with test_tabs
@@ -10,6 +10,7 @@ test "the ledger aligns the samples by person and month" {
   expect tab.is_visible("Samples for October to December 2026")
   expect tab.texts(css(".person h2")) == [
     "Amara Okafor", "Chen Wei", "Dalia Haddad", "Elias Lindqvist", "Farah Mahmood", "Grace Tanaka",
+    "Hana Novak", "Ivan Petrov",
   ]
   expect tab.texts(css("[aria-label='Dalia Haddad'] .month"))
     == ["October 2026", "November 2026", "December 2026"]
@@ -22,7 +23,7 @@ test "the ledger aligns the samples by person and month" {
 
 test "each person's notes say what was found" {
   tab = open_tab("/")
-  expect tab.count(css("button", text: "Accept")) == 5
+  expect tab.count(css("button", text: "Accept")) == 8
   expect notes(tab, "Chen Wei") == [
     "Exact mirror",
     chen,
@@ -37,6 +38,9 @@ test "each person's notes say what was found" {
     "DOE Solar Films is 15 points under in December 2026: 15% promised, 0% charged.",
   ]
   expect notes(tab, "Grace Tanaka") == ["Charged as promised."]
+  expect notes(tab, "Elias Lindqvist")[..2] == ["Move from a fund", elias_reefs]
+  expect notes(tab, "Hana Novak")[..2] == ["Move to a fund", hana]
+  expect notes(tab, "Ivan Petrov")[..2] == ["Split", ivan_reefs]
 }
 
 test "one correction settles both grants for three months, and keeps the totals" {
@@ -45,7 +49,7 @@ test "one correction settles both grants for three months, and keeps the totals"
   expect figures(tab, "Amara Okafor") == [
     "NSF Coral Reefs 30 50 30 · 30 50 30 · 30 50 30 ·",
     "NOAA Tide Gauges 20 0 20 · 20 0 20 · 20 0 20 ·",
-    "Department funds 50 50 · 50 50 · 50 50 ·",
+    "Department funds fund 50 50 · 50 50 · 50 50 ·",
     "Total 100 100 · 100 100 · 100 100 ·",
   ]
   expect tab.is_focused("Undo: {amara}")
@@ -53,14 +57,11 @@ test "one correction settles both grants for three months, and keeps the totals"
 
 test "undoing half of a split leaves the other half, and everyone else's" {
   tab = open_tab("/")
-  for correction in [elias_reefs, amara, elias_soil] { tab.click("Accept: {correction}") }
-  tab.click("Undo: {elias_reefs}")
-  expect accepted(tab) == [amara, elias_soil]
-  expect figures(tab, "Elias Lindqvist")[..3] == [
-    "NSF Coral Reefs 60 – −60 60 60 · 60 60 ·",
-    "USDA Soil Carbon 40 0 40 · 40 40 · 40 40 ·",
-    "Department funds – 100 60 +60 – – · – – ·",
-  ]
+  for correction in [ivan_reefs, amara, ivan_soil] { tab.click("Accept: {correction}") }
+  tab.click("Undo: {ivan_reefs}")
+  expect accepted(tab) == [amara, ivan_soil]
+  expect figures(tab, "Ivan Petrov")[..3]
+    == ["NSF Coral Reefs 35 – −35", "USDA Soil Carbon 15 0 15 ·", "DOE Solar Films – 50 35 +35"]
 }
 
 test "a double click accepts a correction, and doesn't undo it again" {
@@ -83,7 +84,7 @@ test "an arrow points at the grant that's under, in just the months of its corre
   expect tab.texts(css("tr:has(.head.accepted) th")) == ["NIH Sleep Study"]
   expect tab.count(css(".head.accepted.arrow-top")) == 2
   expect tab.texts(css("tr:has(td:last-child .head.forbidden) th")) == ["Quill Fellowship"]
-  expect tab.count(css(".head")) == 9
+  expect tab.count(css(".head")) == 12
 }
 
 test "pointing at a correction highlights its differences" {

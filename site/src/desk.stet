@@ -37,7 +37,7 @@ pub fn use_samples() { @saved.change(work => work = with_samples(work)) }
 
 pub fn set_dates(grant: Str, term: Term) { @saved.change(work => work.dates.set(grant, term)) }
 
-pub fn set_fund(name: Str, is_fund: Bool) { @saved.change(work => work.dates.set_fund(name, is_fund)) }
+pub fn set_fund(name: Str, is_fund: Bool) { @saved.change(work => work.set_fund(name, is_fund)) }
 
 pub fn set_address(changed: Address) { @saved.change(work => work.address = changed) }
 

@@ -1,6 +1,6 @@
 import test_tabs { BrowserTab, css, open_tab, role }
 
-// The samples' five corrections, worked out by hand.
+// The samples' eight corrections, worked out by hand.
 pub const amara = "Move 20% of Amara Okafor’s salary from NSF Coral Reefs to NOAA Tide Gauges in each month from October to December 2026."
 
 pub const chen =
@@ -13,6 +13,15 @@ pub const elias_reefs =
 
 pub const elias_soil =
   "Move 40% of Elias Lindqvist’s salary from Department funds to USDA Soil Carbon in October 2026."
+
+pub const hana =
+  "Move 30% of Hana Novak’s salary from Mellon Archive to Department funds in December 2026."
+
+pub const ivan_reefs =
+  "Move 35% of Ivan Petrov’s salary from DOE Solar Films to NSF Coral Reefs in October 2026."
+
+pub const ivan_soil =
+  "Move 15% of Ivan Petrov’s salary from DOE Solar Films to USDA Soil Carbon in October 2026."
 
 // Opens the ledger for these lists.
 pub fn open_with(promised: Str, charged: Str) -> BrowserTab {

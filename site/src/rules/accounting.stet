@@ -56,8 +56,7 @@ fn ledger_lines(entry: Entry, statements: Map<Text, Statement>) -> List<Line> {
 pub fn status_of(lines: [Line]) -> Status {
   spec are_settled = not lines.is_empty() and every line in lines { is_settled(line) }
   claim (result == :open) == not are_settled and result != :unreadable
-  claim (result == :matched)
-    == (are_settled and every line in lines { not line.is_touched })
+  claim (result == :matched) == (are_settled and every line in lines { not line.is_touched })
 
   if lines.is_empty() or lines.any(line => line.is_open()) { return :open }
   if lines.any(line => line.is_touched) { :corrected } else { :matched }
@@ -84,13 +83,9 @@ spec fn is_line_of(entry: Entry, line: Line, statements: Map<Text, Statement>) -
 
 pub spec fn is_status_of(entry: Entry, status: Status, statements: Map<Text, Statement>) -> Bool {
   is_compared = any line: Line { is_line_of(entry, line, statements) }
-  differed = any line: Line {
-    is_line_of(entry, line, statements) and line.is_touched
-  }
+  differed = any line: Line { is_line_of(entry, line, statements) and line.is_touched }
 
-  differs = any line: Line {
-    is_line_of(entry, line, statements) and not is_settled(line)
-  }
+  differs = any line: Line { is_line_of(entry, line, statements) and not is_settled(line) }
 
   status
     == if differs or not is_compared { :open } else if differed { :corrected } else { :matched }

@@ -95,9 +95,8 @@ pub data Total { charged: Share, may_be_adjustment: Bool }
 pub fn open_totals(statement: Statement) -> List<Run<Total>> {
   claim every total: Total {
     every month: YearMonth {
-      covers(result, total, month) == any sheet in statement.sheets {
-        sheet.month == month and is_open_total(total, sheet)
-      }
+      covers(result, total, month)
+        == any sheet in statement.sheets { sheet.month == month and is_open_total(total, sheet) }
     }
   }
 
@@ -186,7 +185,9 @@ spec fn has_figures_of(line: Line, difference: Difference) -> Bool {
     and difference.is_outside_dates == (line.role == :outside_dates)
 }
 
-spec fn has_open_fund(sheet: Sheet) -> Bool { any _, line in sheet.lines { line.role == :open_fund } }
+spec fn has_open_fund(sheet: Sheet) -> Bool {
+  any _, line in sheet.lines { line.role == :open_fund }
+}
 
 spec fn is_open_total(total: Total, sheet: Sheet) -> Bool {
   has_open_fund(sheet)

@@ -59,7 +59,15 @@ pub const grants: List<List<Text>> = [
 
 // How payroll charges the rest of a month, mostly to the last two names above. Drawn stories would
 // seldom add up to 100 by themselves.
-pub type Rest = nowhere | to_first | to_second | evenly | mostly_second | rounded | short | to_a_grant
+pub type Rest =
+  | nowhere
+  | to_first
+  | to_second
+  | evenly
+  | mostly_second
+  | rounded
+  | short
+  | to_a_grant
 
 // There's one for each person and month.
 pub type Rests = [[Rest; 6]; 2]

@@ -19,7 +19,11 @@ pub fn find_fund_moves(sheet: Sheet, paired: [Mirror], dates: GrantDates) -> Lis
   // Money that could move onto the fund isn't counted, since that move may never be accepted.
   drawn = moves.filter(it => draws_on_fund(it, sheet.month, dates)).sum(it => it.share())
   charge = sheet.lines.get(fund)?.charged else panic("a month's fund has a line")
-  if drawn <= charge { moves } else { moves.filter(it => not draws_on_fund(it, sheet.month, dates)) }
+  if drawn <= charge {
+    moves
+  } else {
+    moves.filter(it => not draws_on_fund(it, sheet.month, dates))
+  }
 }
 
 fn move_for(grant: Str, line: Line, fund: Str) -> Mirror {

@@ -55,20 +55,32 @@ pub fn fixes_for(cells: [Cell], open: OpenMonths, named: Named = Named {}) -> Li
 fn fund_moves(month: [Cell], pairs: [Pair], open: OpenMonths, funds: [Text]) -> List<Mistake> {
   if not is_whole(month) { return [] }
   charged = month.filter(it => it.is_fund and it.charges.sum() > 0)
-  (fund, charge): (Text, Share) =
-    match charged.sorted_by(it => (-it.charges.sum(), it.grant.lower_ascii())).first() {
-      some(most) => (most.grant, most.charges.sum())
-      none => if funds.size == 1 { (funds[0], 0) } else { return [] }
-    }
+  (fund, charge): (Text, Share) = match charged
+      .sorted_by(it => (-it.charges.sum(), it.grant.lower_ascii()))
+      .first() {
+    some(most) => (most.grant, most.charges.sum())
+    none => if funds.size == 1 { (funds[0], 0) } else { return [] }
+  }
 
-  left = month.filter(it => pairs.all(pair => pair.mistake.from != it.grant and pair.mistake.to != it.grant))
+  left = month.filter(
+    it => pairs.all(pair => pair.mistake.from != it.grant and pair.mistake.to != it.grant)
+  )
   overs = left.filter(it => it.excess() > 0 and can_take(fund, it.month, open))
   var unders = left.filter(it => it.excess() < 0 and can_take(it.grant, it.month, open))
   if charge + unders.sum(it => it.excess()) < 0 { unders.clear() }
   (overs + unders).map(it => {
     (over, under) = (it.excess().abs(), it.excess().abs())
-    if it.excess() < 0 { return Mistake { from: fund, to: it.grant, over, under, kind: :shortfall } }
-    Mistake { from: it.grant, to: fund, over, under, kind: if it.is_stray() { :stray } else { :excess } }
+    if it.excess() < 0 {
+      return Mistake { from: fund, to: it.grant, over, under, kind: :shortfall }
+    }
+
+    Mistake {
+      from: it.grant,
+      to: fund,
+      over,
+      under,
+      kind: if it.is_stray() { :stray } else { :excess },
+    }
   })
 }
 

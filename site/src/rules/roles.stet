@@ -40,7 +40,10 @@ fn prepared(take sheet: Sheet, dates: GrantDates, only_fund: Text?, may_move: Bo
 }
 
 fn role_of(grant: Str, line: Line, month: YearMonth, is_whole: Bool, dates: GrantDates) -> Role {
-  if dates.is_fund(grant) { return if is_whole { :fund } else { :open_fund } }
+  if dates.is_fund(grant) {
+    return if is_whole { :fund } else { :open_fund }
+  }
+
   if line.charged > 0 and dates.term(grant) is some(term) and term.misses(month) {
     return :outside_dates
   }

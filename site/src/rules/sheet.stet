@@ -6,7 +6,8 @@ import ./share { Share }
 pub type Role = grant | outside_dates | fund | open_fund
 
 // One grant's figures for one person in one month, and how many pasted rows were added up for them.
-// It `is_touched` once a correction moves salary on or off it, though a fund's moves may cancel out.
+// It `is_touched` once a correction moves salary on or off it, though a fund's moves may cancel
+// out.
 pub data Line {
   promised: Share = 0,
   charged: Share = 0,
@@ -32,7 +33,8 @@ pub fn Line.difference(self) -> Share {
 
 pub fn Line.is_open(self) -> Bool { @difference() != 0 or @role == :open_fund }
 
-// One person's month, with a line for each grant. `fund` is the one that salary may move to or from.
+// One person's month, with a line for each grant. `fund` is the one that salary may move to or
+// from.
 pub data Sheet { month: YearMonth, lines: Map<Text, Line> = Map(), fund: Text? = none }
 
 pub fn Sheet.total_promised(self) -> Share { @lines.values().sum(line => line.promised) }

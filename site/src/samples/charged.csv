@@ -27,3 +27,11 @@ Employee,            Fund,              Month,    Percent
 "Tanaka, Grace",     NIH Sleep Study,   2026-10,  12.5
 "Tanaka, Grace",     NIH Sleep Study,   2026-11,  12.5
 "Tanaka, Grace",     NIH Sleep Study,   2026-12,  12.5
+"Novak, Hana",       Mellon Archive,    2026-10,  30
+"Novak, Hana",       Mellon Archive,    2026-11,  30
+"Novak, Hana",       Mellon Archive,    2026-12,  30
+"Novak, Hana",       Department funds,  2026-10,  70
+"Novak, Hana",       Department funds,  2026-11,  70
+"Novak, Hana",       Department funds,  2026-12,  70
+"Petrov, Ivan",      DOE Solar Films,   2026-10,  50
+"Petrov, Ivan",      Department funds,  2026-10,  50

@@ -48,7 +48,9 @@ pub view LapsedCaution() {
       for i, correction in @lapsed key i {
         <p>
           <s>{wording.instruction(correction)}</s>
-          if wording.changed_mark(correction.mirror, desk.dates) is some(why) { " " <small>{why}</small> }
+          if wording.changed_mark(correction.mirror, desk.dates) is some(why) {
+            " " <small>{why}</small>
+          }
         </p>
       }
       <p>"If the change was yours, each one stands again when you put it back."</p>

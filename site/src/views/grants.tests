@@ -7,9 +7,9 @@ test "each grant is listed with the months that it can take" {
   tab = open_tab("/")
   tab.click("Grant dates")
   rows = tab.texts(css("tbody tr"))
-  expect rows.size == 8
+  expect rows.size == 9
   expect rows[2..5] == [
-    "Department funds Not entered Not entered None – Enter dates",
+    "Department funds Not needed Not needed October to December 2026 – Enter dates",
     "DOE Solar Films July 1, 2024 June 30, 2027 October to December 2026 – Change dates",
     "Quill Fellowship December 1, 2024 November 30, 2026 October to November 2026 1 Change dates",
   ]

@@ -7,7 +7,7 @@ test "the ledger counts what's accepted, and owns up to what it left out" {
   tab = open_tab("/")
   tab.click("Accept: {amara}")
   expect tab.texts(css(".toolbar p")) == [
-    "1 of 5 corrections accepted. 1 possible correction is stopped by dates. The figures leave out 1 unreadable row.",
+    "1 of 8 corrections accepted. 1 possible correction is stopped by dates. The figures leave out 1 unreadable row.",
   ]
   tab.click("1 unreadable row")
   expect tab.count(css("tbody tr")) == 1 and tab.has_text(css("tbody"), "#REF!")

@@ -19,7 +19,7 @@ test "an unreadable line is named, and its link goes to the list" {
   tab = open_tab("/")
   tab.click("Lists")
   expect tab.texts(css(".problems p"))
-    == ["11 rows read", "27 rows read, 1 unreadable", "Line 26: “#REF!” isn’t a percentage."]
+    == ["14 rows read", "35 rows read, 1 unreadable", "Line 26: “#REF!” isn’t a percentage."]
   tab.click("Line 26")
   expect tab.is_focused("What payroll charged")
 }

@@ -1,11 +1,11 @@
 import test_tabs { css, open_blank_tab, open_tab, role, wait }
-import ../helpers { amara, chen, dalia, elias_reefs, elias_soil, open_with }
+import ../helpers { amara, chen, dalia, elias_reefs, elias_soil, hana, ivan_reefs, open_with }
 
 with test_tabs
 
 test "the copied memo has the accepted corrections, with all that's unexplained beneath" {
   tab = open_tab("/")
-  for correction in [dalia, amara, elias_reefs, chen, elias_soil] {
+  for correction in [dalia, hana, amara, ivan_reefs, elias_reefs, chen, elias_soil] {
     tab.click("Accept: {correction}")
   }
 
@@ -37,7 +37,13 @@ test "the copied memo has the accepted corrections, with all that's unexplained 
        NIH Memory Trial was 16 points over and NIH Sleep Study was 15 points under. This leaves NIH Memory Trial 1 point over.
 
     4. {elias_reefs}
-       Department funds was 100 points over and NSF Coral Reefs was 60 points under. It’s one part of a split that adds up exactly.
+       NSF Coral Reefs was 60 points under. The other side is Department funds, a department fund.
+
+    5. {hana}
+       Mellon Archive was 30 points over. Mellon Archive’s last day is November 15, 2026, so it counts as promised nothing in later months. The other side is Department funds, a department fund.
+
+    6. {ivan_reefs}
+       DOE Solar Films was 50 points over and NSF Coral Reefs was 35 points under. It’s one part of a split that adds up exactly.
 
     UNEXPLAINED DIFFERENCES
 
@@ -53,25 +59,28 @@ test "the copied memo has the accepted corrections, with all that's unexplained 
     - Elias Lindqvist: USDA Soil Carbon is 40 points under in October 2026: 40% promised, 0% charged.
       A correction was proposed, and has not been accepted.
 
-    - Elias Lindqvist: Department funds is 40 points over in October 2026: 0% promised, 40% charged once corrected.
-      A correction was proposed, and has not been accepted.
-
     - Farah Mahmood: DOE Solar Films is 15 points over in November 2026: 15% promised, 30% charged.
       The charge adds up several payroll rows, so one may be a repeat.
 
     - Farah Mahmood: DOE Solar Films is 15 points under in December 2026: 15% promised, 0% charged.
       No payroll row was read for this name in that time.
 
+    - Ivan Petrov: USDA Soil Carbon is 15 points under in October 2026: 15% promised, 0% charged.
+      A correction was proposed, and has not been accepted.
+
+    - Ivan Petrov: DOE Solar Films is 15 points over in October 2026: 0% promised, 15% charged once corrected.
+      A correction was proposed, and has not been accepted.
+
     ROWS NOT COMPARED
 
     - Charged list, line 26.
       “#REF!” isn’t a percentage. The row reads: "Mahmood, Farah", DOE Solar Films, 2026-12, #REF!
 
-    39 rows in all: 17 matched, 10 corrected, 11 open, 1 unreadable.
+    50 rows in all: 22 matched, 15 corrected, 12 open, 1 unreadable.
 
     """
-  expect tab.texts(css("article ol p")) == [amara, chen, dalia, elias_reefs]
-  expect tab.count(css("article ul li")) == 8 and tab.is_visible("1 correction")
+  expect tab.texts(css("article ol p")) == [amara, chen, dalia, elias_reefs, hana, ivan_reefs]
+  expect tab.count(css("article ul li")) == 9 and tab.is_visible("2 corrections")
 }
 
 test "as two tabs go through every choice of corrections, a third shows and copies what stands" {
@@ -128,7 +137,7 @@ test "the printed page has all of the memo, and none of the controls" {
   tab.click("Memo")
   memo = tab.texts(css("article"))
   controls: List<Text> = [
-    role(:button, "39 rows"), "Ledger", "Paste your own", "Copy the memo", "Print",
+    role(:button, "50 rows"), "Ledger", "Paste your own", "Copy the memo", "Print",
   ]
   for control in controls { expect tab.is_visible(control) }
 

@@ -9,18 +9,19 @@ import ../rules/wording
 import ./dates_dialog { DatesButton }
 
 table fit_label(fit: Fit) -> Str {
-  :exact => "Exact mirror"
-  :split => "Split"
-  :near  => "Near match"
+  :exact                       => "Exact mirror"
+  :split                       => "Split"
+  :near                        => "Near match"
   :to_fund or :outside_to_fund => "Move to a fund"
-  :from_fund => "Move from a fund"
+  :from_fund                   => "Move from a fund"
 }
 
 // `on.point` gets the correction that the pointer or the focus is on.
 pub view Notes(statement: Statement, on.point: Correction?) {
   // A mirrored difference is described by its correction's note.
-  live unmirrored = open_differences(statement)
-    .filter(run => run.what.clue is not :not_accepted | :forbidden(_, _) | :fund_move_forbidden(_, _))
+  live unmirrored = open_differences(statement).filter(
+    run => run.what.clue is not :not_accepted | :forbidden(_, _) | :fund_move_forbidden(_, _)
+  )
 
   <ul class="notes">
     for i, correction in statement.proposed key i {

@@ -5,13 +5,13 @@ with test_tabs
 
 test "the tally follows each acceptance and undo" {
   tab = open_tab("/")
-  expect tally(tab) == "39 rows, 17 matched, 0 corrected, 21 open, 1 unreadable"
+  expect tally(tab) == "50 rows, 24 matched, 0 corrected, 25 open, 1 unreadable"
   tab.click("Accept: {amara}")
-  expect tally(tab) == "39 rows, 17 matched, 5 corrected, 16 open, 1 unreadable"
+  expect tally(tab) == "50 rows, 24 matched, 5 corrected, 20 open, 1 unreadable"
   for correction in [chen, dalia, elias_reefs, elias_soil] { tab.click("Accept: {correction}") }
-  expect tally(tab) == "39 rows, 17 matched, 12 corrected, 9 open, 1 unreadable"
+  expect tally(tab) == "50 rows, 23 matched, 12 corrected, 14 open, 1 unreadable"
   tab.click("Undo: {amara}")
-  expect tally(tab) == "39 rows, 17 matched, 7 corrected, 14 open, 1 unreadable"
+  expect tally(tab) == "50 rows, 23 matched, 7 corrected, 19 open, 1 unreadable"
 }
 
 test "a count leads to its rows, and a row to its line" {
