@@ -68,7 +68,7 @@ fn lapsed(tab: BrowserTab) -> List<Text> {
 }
 
 fn kelp_ended(day: Str) -> Text {
-  "Kelp’s last day is {day}, 2026, so it counts as promised nothing in later months."
+  "Kelp, whose last day is {day}, 2026, counts as promised nothing in later months."
 }
 
 test "a charge to an ended grant is open though it was promised, and its part month is matched" {

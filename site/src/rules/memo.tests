@@ -83,7 +83,7 @@ fn by_month(sentence: Str) -> List<(Int, Text)> {
 // Takes the sentences that give a grant's dates out of a detail, and says whether it had any.
 fn apart_from_dates(detail: Str) -> (Text, Bool) {
   sentences = "{detail} ".split_text(". ").list().filter(it => it != "")
-  others = sentences.filter(it => not it.contains("so it counts as promised nothing"))
+  others = sentences.filter(it => not it.contains("counts as promised nothing"))
   (others.map(it => "{it}.").join(" "), others.size < sentences.size)
 }
 

@@ -117,11 +117,11 @@ fn date_reason(grant: Str, period: Period, dates: GrantDates) -> Text {
   term = dates.term(grant) else return ""
   var reason = ""
   if period.first < term.start.year_month() {
-    reason += " {grant}’s first day is {day_label(term.start)}, so it counts as promised nothing in earlier months."
+    reason += " {grant}, whose first day is {day_label(term.start)}, counts as promised nothing in earlier months."
   }
 
   if period.last > term.end.year_month() {
-    reason += " {grant}’s last day is {day_label(term.end)}, so it counts as promised nothing in later months."
+    reason += " {grant}, whose last day is {day_label(term.end)}, counts as promised nothing in later months."
   }
 
   reason

@@ -69,7 +69,7 @@ test "an open difference has a clue" {
     ("Anne, Reef, Oct 2026, 20", "No promise was read for this name in that time."),
     (
       "Ann, Old, Oct 2026, 5",
-      "The charge is outside the grant’s dates. Old’s last day is September 30, 2026, so it counts as promised nothing in later months.",
+      "The charge is outside the grant’s dates. Old, whose last day is September 30, 2026, counts as promised nothing in later months.",
     ),
     ("Ann, Reef, Oct 2026, 25", "No other difference is left that mirrors it."),
   )
@@ -110,7 +110,7 @@ test "an obstacle names the date that's in the way" {
 }
 
 const ended =
-  "Kelp’s last day is September 30, 2026, so it counts as promised nothing in later months."
+  "Kelp, whose last day is September 30, 2026, counts as promised nothing in later months."
 
 test "whatever else is said of a charge outside its grant's dates, the date is given" {
   var dates = running(each("Reef", ""))
@@ -136,6 +136,6 @@ test "a mirror that outlasts its grant at both ends is one sentence, with both d
   dates.set("Kelp", term("2026-11-10", "2026-11-20"))
   statement = untouched(promised, "Ann, Kelp, Oct–Dec 2026, 20", dates).statements.values()[0]
   expect statement.proposed.map(it => evidence(it, dates)) == [
-    "Kelp was 20 points over and Reef was 20 points under. Kelp’s first day is November 10, 2026, so it counts as promised nothing in earlier months. Kelp’s last day is November 20, 2026, so it counts as promised nothing in later months.",
+    "Kelp was 20 points over and Reef was 20 points under. Kelp, whose first day is November 10, 2026, counts as promised nothing in earlier months. Kelp, whose last day is November 20, 2026, counts as promised nothing in later months.",
   ]
 }

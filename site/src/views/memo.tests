@@ -40,7 +40,7 @@ test "the copied memo has the accepted corrections, with all that's unexplained 
        NSF Coral Reefs was 60 points under. The other side is Department funds, a department fund.
 
     5. {hana}
-       Mellon Archive was 30 points over. Mellon Archive’s last day is November 15, 2026, so it counts as promised nothing in later months. The other side is Department funds, a department fund.
+       Mellon Archive was 30 points over. Mellon Archive, whose last day is November 15, 2026, counts as promised nothing in later months. The other side is Department funds, a department fund.
 
     6. {ivan_reefs}
        DOE Solar Films was 50 points over and NSF Coral Reefs was 35 points under. It’s one part of a split that adds up exactly.
