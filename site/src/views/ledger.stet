@@ -31,7 +31,8 @@ pub view Ledger() {
     <People/>
     <footer>
       <small>
-        "Figures are percent of a month. Each arrow runs from a grant that’s over to one that’s under, or between a grant and a fund. "
+        "Figures are percent of a month, and the total difference leaves out funds. "
+        "Each arrow runs from a grant that’s over to one that’s under, or between a grant and a fund. "
         "It’s dotted until you accept it, and ends in × if dates stop it."
       </small>
       <button class="primary" on.click={place.go_to(:memo)}>"Read the memo"</button>
