@@ -75,7 +75,7 @@ pub proof fn the_counts_add_up(rows: [Row]) {
 }
 
 // Whether the ledger has this line for the row's person and grant, in one of the row's months.
-spec fn is_line_of(entry: Entry, line: Line, statements: Map<Text, Statement>) -> Bool {
+pub spec fn is_line_of(entry: Entry, line: Line, statements: Map<Text, Statement>) -> Bool {
   statements.get(entry.person) is some(statement) and any sheet in statement.sheets {
     entry.period.has(sheet.month) and sheet.lines.get(entry.grant) == line
   }

@@ -1,6 +1,6 @@
 import time { YearMonth }
 import ./align { Account }
-import ./fund_moves { find_fund_moves }
+import ./fund_moves { draw_of, drawn_by, find_fund_moves, grant_in, is_in, is_move_in }
 import ./grant_dates { GrantDates, a_period_is_allowed_if_its_months_are }
 import ./mirrors {
   Mirror, are_distinct, find_mirrors, is_alike, is_true_of, mirror_exactly, moved_by, part_for,
@@ -9,7 +9,10 @@ import ./mirrors {
 import ./period { Period, are_apart }
 import ./runs { Run, add_month, are_whole, covers, ends_before }
 import ./share { Share }
-import ./sheet { Sheet, charge_of, distance_of, has_charge_below_zero, keeps_figures, total_of }
+import ./sheet {
+  Sheet, charge_of, distance_of, excess_of, has_charge_below_zero, has_its_fund, keeps_figures,
+  line_of, reserve_of, total_of,
+}
 
 part proofs/correction
 
@@ -26,6 +29,7 @@ pub fn Correction.touches(self, grant: Str, month: YearMonth) -> Bool {
 // repeats. A run is cut where a grant's dates begin or end, so that the months within them can
 // still be corrected.
 pub fn find_corrections(account: Account, dates: GrantDates) -> List<Correction> {
+  proved require every sheet in account.sheets { has_its_fund(sheet) }
   claim every correction in result { is_true_throughout(correction, account) }
   claim every sheet in account.sheets {
     has_charge_below_zero(sheet) or has_every_exact_mirror(result, sheet)
@@ -38,9 +42,16 @@ pub fn find_corrections(account: Account, dates: GrantDates) -> List<Correction>
   // All of them together never move more off a grant, or onto it, than its difference.
   claim every sheet in account.sheets {
     every grant: Text {
-      result.sum(it => part_in(it.period, it.mirror, grant, sheet.month))
-        <= distance_of(sheet, grant)
+      line_of(sheet, grant).role == :fund
+        or result.sum(it => part_in(it.period, it.mirror, grant, sheet.month))
+          <= distance_of(sheet, grant)
     }
+  }
+
+  // Nor do those that the dates allow take more from a fund than payroll charged to it.
+  claim every sheet in account.sheets {
+    result.sum(it => draw_in(it.period, it.mirror, it.is_allowed(dates), sheet.month))
+      <= reserve_of(sheet)
   }
 
   (runs, ties) = fold_mirrors(account, dates)
@@ -68,6 +79,7 @@ type Runs = List<Run<(Mirror, Bool)>>
 type Ties = List<(Mirror, YearMonth)>
 
 fn fold_mirrors(account: Account, dates: GrantDates) -> (Runs, Ties) {
+  proved require every sheet in account.sheets { has_its_fund(sheet) }
   claim are_whole(result.0) and are_founded(result.0, account.sheets, dates)
   claim every sheet in account.sheets {
     (has_charge_below_zero(sheet) or is_folded(sheet, result.0, result.1))
@@ -87,12 +99,26 @@ fn fold_mirrors(account: Account, dates: GrantDates) -> (Runs, Ties) {
 
     // Such a month's mirrors still settle the next one's ties, so that no other month is affected.
     if sheet.may_be_adjustment() { continue }
-    found = copy mirrors + find_fund_moves(sheet, mirrors, dates)
-    add_mirrors(edit runs, edit ties, found, sheet.month, dates)
+    add_mirrors(edit runs, edit ties, with_fund_moves(mirrors, sheet, dates), sheet.month, dates)
     prove is_folded(sheet, runs, ties)
   }
 
   (runs, ties)
+}
+
+fn with_fund_moves(mirrors: [Mirror], sheet: Sheet, dates: GrantDates) -> List<Mirror> {
+  proved require has_its_fund(sheet) and are_distinct(mirrors)
+  proved require every mirror in mirrors { is_true_of(mirror, sheet) }
+  proved require every grant: Text { moved_by(mirrors, grant) <= distance_of(sheet, grant) }
+  claim are_distinct(result) and every mirror in mirrors { result.has(mirror) }
+  claim every mirror in result { is_real(mirror, sheet) }
+  claim every grant: Text {
+    line_of(sheet, grant).role == :fund or moved_by(result, grant) <= distance_of(sheet, grant)
+  }
+
+  claim drawn_by(result, sheet.month, dates) <= reserve_of(sheet)
+
+  mirrors + find_fund_moves(sheet, mirrors, dates)
 }
 
 fn add_mirrors(
@@ -109,6 +135,7 @@ fn add_mirrors(
   claim every tie in old ties { ties.has(tie) }
   claim every mirror in mirrors { is_recorded(mirror, month, runs, ties) }
   claim moves_more(old runs, runs, mirrors, month)
+  claim draws_more(old runs, runs, drawn_by(mirrors, month, dates), month)
 
   for at, mirror in mirrors {
     invariant are_whole(runs) and every run in runs { run.period.last <= month }
@@ -116,6 +143,7 @@ fn add_mirrors(
     invariant every tie in old ties { ties.has(tie) }
     invariant every done in mirrors[..at] { is_recorded(done, month, runs, ties) }
     invariant moves_more(old runs, runs, mirrors[..at], month)
+    invariant draws_more(old runs, runs, drawn_by(mirrors[..at], month, dates), month)
 
     mistake = unflagged(mirror)
     what = (mistake, dates.allows(mirror.to, Period.only(month)))
@@ -126,7 +154,7 @@ fn add_mirrors(
   }
 }
 
-// This is add_month, with a claim that only makes sense for mirrors.
+// This is add_month, with claims that only make sense for mirrors.
 fn add_mistake(edit runs: Runs, what: (Mirror, Bool), month: YearMonth) {
   claim every grant: Text {
     every other: YearMonth {
@@ -135,6 +163,8 @@ fn add_mistake(edit runs: Runs, what: (Mirror, Bool), month: YearMonth) {
           + (if other == month { part_for(what.0, grant) } else { 0 })
     }
   }
+
+  claim draws_more(old runs, runs, draw_of(what.0, what.1), month)
 
   add_month(edit runs, what, month)
 }
@@ -152,6 +182,7 @@ pub fn corrected(sheet: Sheet, corrections: [Correction]) -> Sheet {
       == charge_of(sheet, grant) + corrections.sum(it => effect(it, grant, sheet.month))
   }
 
+  claim touches_just(corrections, sheet, result)
   claim rises_only_by(corrections, sheet, result)
   claim if are_true_of(corrections, sheet) { keeps_figures(sheet, result) }
 
@@ -170,6 +201,19 @@ pub spec fn effect(correction: Correction, grant: Text, month: YearMonth) -> Sha
   (if grant == mirror.to { share } else { 0 }) - (if grant == mirror.from { share } else { 0 })
 }
 
+pub spec fn touches_just(corrections: [Correction], before: Sheet, after: Sheet) -> Bool {
+  every grant: Text {
+    line_of(after, grant).is_touched
+      == (line_of(before, grant).is_touched
+        or any it in corrections { it.touches(grant, before.month) })
+  }
+}
+
+// Whether it's a mirror of two of the sheet's grants, or a move between one and its fund.
+pub spec fn is_real(mirror: Mirror, sheet: Sheet) -> Bool {
+  is_true_of(mirror, sheet) or is_move_in(sheet, mirror)
+}
+
 // A grant's charge goes up only if a correction moves salary onto it in that month.
 spec fn rises_only_by(corrections: [Correction], before: Sheet, after: Sheet) -> Bool {
   every grant: Text {
@@ -184,7 +228,7 @@ pub spec fn is_true_throughout(correction: Correction, account: Account) -> Bool
     if correction.period.has(month) {
       any sheet in account.sheets {
         sheet.month == month
-          and is_true_of(correction.mirror, sheet)
+          and is_real(correction.mirror, sheet)
           and not has_charge_below_zero(sheet)
       }
     }
@@ -227,8 +271,12 @@ pub spec fn part_in(period: Period, mirror: Mirror, grant: Text, month: YearMont
   if period.has(month) { part_for(mirror, grant) } else { 0 }
 }
 
+pub spec fn draw_in(period: Period, mirror: Mirror, is_allowed: Bool, month: YearMonth) -> Share {
+  if period.has(month) { draw_of(mirror, is_allowed) } else { 0 }
+}
+
 pub spec fn are_true_of(corrections: [Correction], sheet: Sheet) -> Bool {
   every it in corrections {
-    if it.period.has(sheet.month) { is_true_of(it.mirror, sheet) }
+    if it.period.has(sheet.month) { is_real(it.mirror, sheet) }
   }
 }

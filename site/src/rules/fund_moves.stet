@@ -1,16 +1,51 @@
 // Settles with a department fund the differences that no other grant mirrors.
 import time { YearMonth }
 import ./grant_dates { GrantDates }
-import ./mirrors { Mirror }
+import ./mirrors { Mirror, are_distinct, moved_by }
 import ./period { Period }
-import ./sheet { Line, Sheet }
+import ./share { Share }
+import ./sheet { Line, Sheet, distance_of, excess_of, has_its_fund, line_of, reserve_of }
 
 // `paired` has the month's mirrors, even those that dates forbid. A move that they forbid is found
 // too, since it explains its difference.
 pub fn find_fund_moves(sheet: Sheet, paired: [Mirror], dates: GrantDates) -> List<Mirror> {
+  proved require has_its_fund(sheet)
+  claim every move in result {
+    is_move_in(sheet, move) and not is_in(paired, grant_in(move))
+  }
+
+  claim every i, a in result {
+    every j, b in result { i == j or grant_in(a) != grant_in(b) }
+  }
+
+  // Those that the dates allow never take more than payroll charged to the fund.
+  claim drawn_by(result, sheet.month, dates) <= reserve_of(sheet)
+
+  // Every other grant that differs has a move, unless it's one of the shortfalls that the dates
+  // allow, and the fund can't cover them all.
+  spec needed = sheet.lines.keys().sum(grant => need_of(grant, sheet, paired, dates))
+  spec is_covered = sheet.fund is some(name) and needed <= line_of(sheet, name).charged
+  claim every grant: Text {
+    if sheet.fund is not none and excess_of(sheet, grant) != 0 and not is_in(paired, grant) {
+      (any move in result { grant_in(move) == grant })
+        == (is_covered or need_of(grant, sheet, paired, dates) == 0)
+    }
+  }
+
   fund = sheet.fund else return []
   var moves = List<Mirror>()
   for grant, line in sheet.lines {
+    invariant every move in moves { not _rest.has(grant_in(move)) }
+    invariant drawn_by(moves, sheet.month, dates)
+        + _rest.keys().sum(it => need_of(it, sheet, paired, dates))
+      == needed
+    invariant every done: Text {
+      _rest.has(done)
+        or excess_of(sheet, done) == 0
+        or is_in(paired, done)
+        or any move in moves { grant_in(move) == done }
+    }
+
     if line.difference() != 0 and not paired.any(it => it.from == grant or it.to == grant) {
       moves.push(move_for(grant, line, fund))
     }
@@ -18,6 +53,8 @@ pub fn find_fund_moves(sheet: Sheet, paired: [Mirror], dates: GrantDates) -> Lis
 
   // Money that could move onto the fund isn't counted, since that move may never be accepted.
   drawn = moves.filter(it => draws_on_fund(it, sheet.month, dates)).sum(it => it.share())
+  prove drawn == drawn_by(moves, sheet.month, dates)
+  prove drawn == needed
   charge = sheet.lines.get(fund)?.charged else panic("a month's fund has a line")
   if drawn <= charge {
     moves
@@ -43,4 +80,40 @@ fn move_for(grant: Str, line: Line, fund: Str) -> Mirror {
 
 fn draws_on_fund(move: Mirror, month: YearMonth, dates: GrantDates) -> Bool {
   move.fit == :from_fund and dates.allows(move.to, Period.only(month))
+}
+
+// The side of a move that isn't the fund.
+pub spec fn grant_in(move: Mirror) -> Text {
+  if move.fit == :from_fund { move.to } else { move.from }
+}
+
+// Whether it moves just its grant's difference, to or from the month's fund, for the right reason.
+pub spec fn is_move_in(sheet: Sheet, move: Mirror) -> Bool {
+  fund = sheet.fund else return false
+  line_of(sheet, fund).role == :fund and move.over == move.under and match move.fit {
+    :from_fund => move.from == fund and excess_of(sheet, move.to) == -move.under
+    :to_fund | :outside_to_fund => move.to == fund
+      and excess_of(sheet, move.from) == move.over
+      and (move.fit == :outside_to_fund) == (line_of(sheet, move.from).role == :outside_dates)
+    :exact | :split | :near => false
+  }
+}
+
+pub spec fn is_in(mirrors: [Mirror], grant: Text) -> Bool {
+  any it in mirrors { it.from == grant or it.to == grant }
+}
+
+// The grant's shortfall, if it's in no mirror and the dates allow a move onto it.
+spec fn need_of(grant: Text, sheet: Sheet, paired: [Mirror], dates: GrantDates) -> Share {
+  if excess_of(sheet, grant) >= 0 or is_in(paired, grant) { return 0 }
+  if dates.allows(grant, Period.only(sheet.month)) { -excess_of(sheet, grant) } else { 0 }
+}
+
+// How much it takes from a fund, if the dates allow it.
+pub spec fn draw_of(mirror: Mirror, is_allowed: Bool) -> Share {
+  if is_allowed and mirror.fit == :from_fund { min(mirror.over, mirror.under) } else { 0 }
+}
+
+pub spec fn drawn_by(mirrors: [Mirror], month: YearMonth, dates: GrantDates) -> Share {
+  mirrors.sum(it => draw_of(it, dates.allows(it.to, Period.only(month))))
 }

@@ -75,6 +75,12 @@ pub fn GrantDates.allows(self, grant: Str, period: Period) -> Bool {
   term.start <= period.first.first_day() and period.last.last_day() <= term.end
 }
 
+// Whether it has dates, and no day of the month is within them.
+pub spec fn is_outside(dates: GrantDates, grant: Text, month: YearMonth) -> Bool {
+  dates.term(grant) is some(term)
+    and (month.last_day() < term.start or term.end < month.first_day())
+}
+
 pub proof fn a_period_is_allowed_if_its_months_are(dates: GrantDates, grant: Text, period: Period) {
   claim dates.allows(grant, period) == every month: YearMonth {
     if period.has(month) { dates.allows(grant, Period.only(month)) }

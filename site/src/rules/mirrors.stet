@@ -245,6 +245,7 @@ fn is_split(pairs: [Mirror]) -> Bool {
 pub spec fn is_true_of(mirror: Mirror, sheet: Sheet) -> Bool {
   excess_of(sheet, mirror.from) == mirror.over
     and excess_of(sheet, mirror.to) == -mirror.under
+    and not mirror.fit.has_fund()
     and (mirror.fit == :exact) == (mirror.over == mirror.under)
 }
 

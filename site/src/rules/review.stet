@@ -1,20 +1,20 @@
 import time { YearMonth }
-import ./accounting { Row, account_for, is_status_of }
-import ./align { Aligned, is_compared }
-import ./correction { Correction }
+import ./accounting { Row, account_for, is_line_of, is_status_of }
+import ./align { Account, Aligned, is_compared }
+import ./correction { Correction, is_true_throughout }
 import ./decisions { Decisions }
-import ./grant_dates { GrantDates }
+import ./grant_dates { GrantDates, is_outside }
 import ./pasted { Entry, PastedLine }
 import ./period { Period }
-import ./roles { with_roles }
-import ./row_sums { pasted_sum, payroll_total }
-import ./sheet { Sheet, are_in_order, line_of, total_of }
-import ./statement { Statement, reconcile }
+import ./roles { has_right_roles, has_same_months, is_prepared, with_roles }
+import ./row_sums { adds_up_to_a_whole, has_a_promise, pasted_sum, payroll_total }
+import ./sheet { Sheet, are_in_order, has_its_fund, is_settled, keeps_figures, line_of, total_of }
+import ./statement { Statement, never_overdraws, reconcile, rises_only_within, spares_the_rest }
 
 part proofs/review
 
-// All that the page and the memo show. The `lapsed` corrections were accepted, but the lists or the
-// dates have changed since, and they're no longer proposed.
+// All that the page and the memo show. The `lapsed` corrections were accepted, but the lists, the
+// dates or the marks have changed since, and they're no longer proposed.
 pub data Review {
   period: Period?,
   statements: Map<Text, Statement>,
@@ -25,7 +25,7 @@ pub data Review {
 pub fn Review.new(aligned: Aligned, dates: GrantDates, decisions: Decisions) -> Review {
   // Each person has the statement, and each row the status, that their own claims are about.
   claim result.period == aligned.period
-  claim are_reconciled(result.statements, aligned, dates, decisions)
+  claim are_reconciled(result.statements, with_roles(aligned, dates), dates, decisions)
   claim result.rows == account_for(aligned.lines, result.statements)
   claim every _, statement in result.statements { are_in_order(statement.sheets) }
 
@@ -35,15 +35,26 @@ pub fn Review.new(aligned: Aligned, dates: GrantDates, decisions: Decisions) -> 
     every sheet in statement.sheets { is_true_to(aligned.lines, dates, person, sheet) }
   }
 
+  // Nor is a fund ever taken below zero. It's touched only in a whole month, and only for a person
+  // whom a promise names.
+  claim every person, statement in result.statements {
+    every sheet in statement.sheets { is_fair_to_funds(aligned.lines, dates, person, sheet) }
+  }
+
+  claim every person, statement in result.statements {
+    every sheet in statement.sheets { has_right_roles(aligned.lines, dates, person, sheet) }
+  }
+
   // No correction touches a person's month in which a grant's rows add up to less than zero.
   claim every it: Correction {
     if is_proposed(it, result.statements) { meets_no_charge_below_zero(it, aligned.lines) }
   }
 
-  // A row is never called matched while the two lists differ in one of its compared months.
+  // A grant's row is never called matched while the two lists differ in one of its compared months,
+  // or while it's charged in one that's outside its dates.
   claim every row in result.rows {
     if row.status == :matched and row.line.reading is :entry(entry) {
-      lists_agree_on(entry, aligned)
+      is_rightly_matched(entry, aligned, dates)
     }
   }
 
@@ -57,10 +68,12 @@ pub fn Review.new(aligned: Aligned, dates: GrantDates, decisions: Decisions) -> 
     result.lapsed.has(it) == (decisions.accepted.has(it) and not stands(it, result.statements))
   }
 
-  statements = statements_of(aligned, dates, decisions)
+  accounts = with_roles(aligned, dates)
+  statements = statements_of(accounts, dates, decisions)
+  proof the_statements_are_sound(aligned, dates, accounts, statements)
   rows = account_for(aligned.lines, statements)
   prove every entry: Entry {
-    if is_status_of(entry, :matched, statements) { lists_agree_on(entry, aligned) }
+    if is_status_of(entry, :matched, statements) { is_rightly_matched(entry, aligned, dates) }
   } by {
     a_match_is_real(entry, aligned, dates, statements)
   }
@@ -69,20 +82,20 @@ pub fn Review.new(aligned: Aligned, dates: GrantDates, decisions: Decisions) -> 
 }
 
 fn statements_of(
-  aligned: Aligned,
+  accounts: [Account],
   dates: GrantDates,
   decisions: Decisions,
 ) -> Map<Text, Statement> {
-  claim are_reconciled(result, aligned, dates, decisions)
-  claim every person, statement in result {
-    every sheet in statement.sheets { is_true_to(aligned.lines, dates, person, sheet) }
+  proved require accounts.all_distinct(account => account.person)
+  proved require every account in accounts {
+    every sheet in account.sheets { has_its_fund(sheet) }
   }
 
+  claim are_reconciled(result, accounts, dates, decisions)
+  claim are_drawn_from(accounts, dates, result)
   claim every person, statement in result { follows(decisions, person, statement) }
-  claim have_every_month(result, aligned)
   claim every _, statement in result { are_in_order(statement.sheets) }
 
-  accounts = with_roles(aligned, dates)
   statements = Map.of(accounts, account => (account.person, reconcile(account, dates, decisions)))
   prove every person, statement in statements { follows(decisions, person, statement) }
   statements
@@ -111,11 +124,11 @@ pub fn Review.proposed_count(self) -> Int {
 
 spec fn are_reconciled(
   statements: Map<Text, Statement>,
-  aligned: Aligned,
+  accounts: [Account],
   dates: GrantDates,
   decisions: Decisions,
 ) -> Bool {
-  statements.size == aligned.accounts.size and every account in with_roles(aligned, dates) {
+  statements.size == accounts.size and every account in accounts {
     statements.get(account.person) is some(statement)
       and identical(statement, reconcile(account, dates, decisions))
   }
@@ -129,6 +142,22 @@ spec fn is_true_to(lines: [PastedLine], dates: GrantDates, person: Text, sheet: 
   }
 }
 
+spec fn is_fair_to_funds(
+  lines: [PastedLine],
+  dates: GrantDates,
+  person: Text,
+  sheet: Sheet,
+) -> Bool {
+  opaque
+  every name, line in sheet.lines {
+    if dates.is_fund(name) and (line.is_touched or line.moved != 0) {
+      line.charged + line.moved >= 0
+        and adds_up_to_a_whole(lines, person, sheet.month)
+        and has_a_promise(lines, person)
+    }
+  }
+}
+
 spec fn meets_no_charge_below_zero(correction: Correction, lines: [PastedLine]) -> Bool {
   every month: YearMonth {
     every grant: Text {
@@ -139,13 +168,24 @@ spec fn meets_no_charge_below_zero(correction: Correction, lines: [PastedLine]) 
   }
 }
 
-spec fn lists_agree_on(entry: Entry, aligned: Aligned) -> Bool {
+spec fn is_rightly_matched(entry: Entry, aligned: Aligned, dates: GrantDates) -> Bool {
   every month: YearMonth {
     if entry.period.has(month) and is_compared(aligned.period, month) {
-      pasted_sum(aligned.lines, :promised, entry.person, entry.grant, month)
-        == pasted_sum(aligned.lines, :charged, entry.person, entry.grant, month)
+      is_rightly_matched_in(month, entry, aligned.lines, dates)
     }
   }
+}
+
+spec fn is_rightly_matched_in(
+  month: YearMonth,
+  entry: Entry,
+  lines: [PastedLine],
+  dates: GrantDates,
+) -> Bool {
+  if dates.is_fund(entry.grant) returns true { return true }
+  charged = pasted_sum(lines, :charged, entry.person, entry.grant, month)
+  charged == pasted_sum(lines, :promised, entry.person, entry.grant, month)
+    and not (charged > 0 and is_outside(dates, entry.grant, month))
 }
 
 pub spec fn stands(correction: Correction, statements: Map<Text, Statement>) -> Bool {

@@ -7,13 +7,17 @@ import ./sheet { Sheet, line_of, total_of }
 // Whether the sheet has a line for just the grants that the person's rows name in its month, and
 // each figure is the sum of those rows.
 pub spec fn is_sum_of(lines: [PastedLine], person: Text, sheet: Sheet) -> Bool {
-  total_of(sheet) == payroll_total(lines, person, sheet.month) and every grant: Text {
-    sheet.lines.has(grant)
-        == (any line in lines { is_for(line, person, sheet.month) and names(line, grant) })
-      and line_of(sheet, grant).promised == pasted_sum(lines, :promised, person, grant, sheet.month)
-      and line_of(sheet, grant).charged == pasted_sum(lines, :charged, person, grant, sheet.month)
-      and line_of(sheet, grant).moved == 0
-  }
+  sheet.fund is none
+    and total_of(sheet) == payroll_total(lines, person, sheet.month)
+    and every grant: Text {
+      sheet.lines.has(grant)
+          == (any line in lines { is_for(line, person, sheet.month) and names(line, grant) })
+        and line_of(sheet, grant).promised
+          == pasted_sum(lines, :promised, person, grant, sheet.month)
+        and line_of(sheet, grant).charged == pasted_sum(lines, :charged, person, grant, sheet.month)
+        and line_of(sheet, grant).moved == 0
+        and not line_of(sheet, grant).is_touched
+    }
 }
 
 pub spec fn pasted_sum(
@@ -28,6 +32,17 @@ pub spec fn pasted_sum(
 
 pub spec fn payroll_total(lines: [PastedLine], person: Text, month: YearMonth) -> Share {
   lines.sum(line => share_for(line, :charged, person, month))
+}
+
+pub spec fn adds_up_to_a_whole(lines: [PastedLine], person: Text, month: YearMonth) -> Bool {
+  99.9 <= payroll_total(lines, person, month) <= 100.1
+    and every grant: Text { pasted_sum(lines, :charged, person, grant, month) >= 0 }
+}
+
+pub spec fn has_a_promise(lines: [PastedLine], person: Text) -> Bool {
+  any line in lines {
+    line.side == :promised and line.reading is :entry(entry) and entry.person == person
+  }
 }
 
 pub spec fn has_a_row(lines: [PastedLine], person: Text, month: YearMonth) -> Bool {

@@ -56,7 +56,7 @@ pub fn Sheet.may_be_adjustment(self) -> Bool {
 
 // Whether payroll accounts for all of the person's salary, give or take its rounding.
 pub fn Sheet.is_whole(self) -> Bool {
-  claim result == (99.9 <= total_of(self) <= 100.1 and not has_charge_below_zero(self))
+  claim result == is_whole_month(self)
 
   (@total_charged() - 100).abs() <= 0.1 and not @may_be_adjustment()
 }
@@ -68,6 +68,11 @@ pub fn Sheet.move(edit self, share: Share, from: Str, to: Str) {
       == charge_of(old self, grant)
         + (if grant == to { share } else { 0 })
         - (if grant == from { share } else { 0 })
+  }
+
+  claim every grant: Text {
+    line_of(self, grant).is_touched
+      == (line_of(old self, grant).is_touched or grant == from or grant == to)
   }
 
   claim if old @lines.has(from) and old @lines.has(to) { keeps_figures(old self, self) }
@@ -111,6 +116,20 @@ pub spec fn line_of(sheet: Sheet, grant: Text) -> Line { sheet.lines.get(grant) 
 // Whether some grant's payroll rows add up to less than zero.
 pub spec fn has_charge_below_zero(sheet: Sheet) -> Bool {
   any grant: Text { line_of(sheet, grant).charged < 0 }
+}
+
+pub spec fn is_whole_month(sheet: Sheet) -> Bool {
+  99.9 <= total_of(sheet) <= 100.1 and not has_charge_below_zero(sheet)
+}
+
+// Whether the month's fund, if it has one, has a fund's line.
+pub spec fn has_its_fund(sheet: Sheet) -> Bool {
+  if sheet.fund is some(fund) { line_of(sheet, fund).role == :fund } else { true }
+}
+
+// The most that may be taken from the month's fund.
+pub spec fn reserve_of(sheet: Sheet) -> Share {
+  if sheet.fund is some(fund) { max(line_of(sheet, fund).charged, 0) } else { 0 }
 }
 
 // Whether it has the same grants, in the same roles, with the same figures as pasted.

@@ -4,8 +4,8 @@ import text_search
 import time { YearMonth }
 import ./align { Account }
 import ./correction {
-  Correction, are_cut_only_by, are_true_of, corrected, effect, find_corrections,
-  has_every_exact_mirror, is_on_one_side_of, is_true_throughout, part_in,
+  Correction, are_cut_only_by, are_true_of, corrected, draw_in, effect, find_corrections,
+  has_every_exact_mirror, is_on_one_side_of, is_true_throughout, part_in, touches_just,
 }
 import ./decisions { Decisions }
 import ./grant_dates { GrantDates }
@@ -13,8 +13,8 @@ import ./mirrors { is_alike, mirror_exactly, stands_for }
 import ./period { Period, are_apart }
 import ./share { Share }
 import ./sheet {
-  Sheet, are_in_order, charge_of, distance_of, excess_of, has_charge_below_zero, keeps_figures,
-  total_of,
+  Sheet, are_in_order, charge_of, distance_of, excess_of, has_charge_below_zero, has_its_fund,
+  keeps_figures, line_of, reserve_of, total_of,
 }
 
 part proofs/statement
@@ -52,6 +52,8 @@ pub fn Statement.mentions(self, words: Str) -> Bool {
 }
 
 pub fn reconcile(account: Account, dates: GrantDates, decisions: Decisions) -> Statement {
+  proved require every sheet in account.sheets { has_its_fund(sheet) }
+
   // A correction never changes a person's total for the month.
   claim result.sheets.size == account.sheets.size
   claim every i, sheet in result.sheets {
@@ -100,6 +102,9 @@ pub fn reconcile(account: Account, dates: GrantDates, decisions: Decisions) -> S
   claim every i, sheet in result.sheets { keeps_figures(account.sheets[i], sheet) }
   claim every i, sheet in result.sheets { moves_toward_promises(account.sheets[i], sheet) }
   claim every sheet in result.sheets { is_settled_by(result.accepted, sheet) }
+  claim every i, sheet in result.sheets { touches_just(result.accepted, account.sheets[i], sheet) }
+  claim every i, sheet in result.sheets { spares_the_rest(account.sheets[i], sheet) }
+  claim every i, sheet in result.sheets { never_overdraws(account.sheets[i], sheet) }
 
   found = find_corrections(account, dates)
   proposed = found.filter(correction => correction.is_allowed(dates))
@@ -121,7 +126,8 @@ pub fn reconcile(account: Account, dates: GrantDates, decisions: Decisions) -> S
     moves_toward_promises(account.sheets[i], sheet) and is_settled_by(accepted, sheet)
   } by {
     prove every grant: Text {
-      moved(accepted, grant, sheet.month) <= distance_of(account.sheets[i], grant)
+      line_of(account.sheets[i], grant).role == :fund
+        or moved(accepted, grant, sheet.month) <= distance_of(account.sheets[i], grant)
     } by {
       prove moved(proposed, grant, sheet.month) <= moved(found, grant, sheet.month)
       prove moved(accepted, grant, sheet.month) <= moved(proposed, grant, sheet.month)
@@ -130,10 +136,16 @@ pub fn reconcile(account: Account, dates: GrantDates, decisions: Decisions) -> S
     each_moves_toward_the_promise(accepted, account.sheets[i], sheet)
   }
 
+  prove every i, sheet in sheets { never_overdraws(account.sheets[i], sheet) } by {
+    prove drawn(proposed, dates, sheet.month) <= drawn(found, dates, sheet.month)
+    prove drawn(accepted, dates, sheet.month) <= drawn(proposed, dates, sheet.month)
+    the_fund_covers_them(accepted, dates, account.sheets[i], sheet)
+  }
+
   Statement { person: account.person, sheets, proposed, accepted, forbidden }
 }
 
-spec fn rises_only_within(dates: GrantDates, before: Sheet, after: Sheet) -> Bool {
+pub spec fn rises_only_within(dates: GrantDates, before: Sheet, after: Sheet) -> Bool {
   every grant: Text {
     charge_of(after, grant) <= charge_of(before, grant)
       or dates.allows(grant, Period.only(before.month))
@@ -183,10 +195,24 @@ spec fn moves_toward_promises(before: Sheet, after: Sheet) -> Bool {
   }
 }
 
-// Whether both grants of each exact mirror are now charged as promised.
+// Whether nothing has been touched or changed but the month's fund and the grants that differed.
+pub spec fn spares_the_rest(before: Sheet, after: Sheet) -> Bool {
+  every name: Text {
+    (was, now) = (line_of(before, name), line_of(after, name))
+    (now.is_touched or now.moved == was.moved)
+      and (before.fund == name or excess_of(before, name) != 0 or now.is_touched == was.is_touched)
+  }
+}
+
+pub spec fn never_overdraws(before: Sheet, after: Sheet) -> Bool {
+  fund = before.fund else return true
+  charge_of(after, fund) >= charge_of(before, fund) - reserve_of(before)
+}
+
+// Whether each exact mirror, and each move with a fund, has left neither side over or under.
 spec fn is_settled_by(accepted: [Correction], sheet: Sheet) -> Bool {
   every it in accepted {
-    if it.mirror.fit == :exact and it.period.has(sheet.month) {
+    if (it.mirror.fit == :exact or it.mirror.fit.has_fund()) and it.period.has(sheet.month) {
       excess_of(sheet, it.mirror.from) == 0 and excess_of(sheet, it.mirror.to) == 0
     }
   }

@@ -22,11 +22,13 @@ spec fn adds(side: Side, entry: Entry, before: Sheet, after: Sheet) -> Bool {
   promised = if side == :promised { entry.share } else { 0 }
   charged = if side == :charged { entry.share } else { 0 }
   after.month == before.month
+    and after.fund == before.fund
     and total_of(after) == total_of(before) + charged
     and after.lines.has(entry.grant)
     and line_of(after, entry.grant).promised == line_of(before, entry.grant).promised + promised
     and line_of(after, entry.grant).charged == line_of(before, entry.grant).charged + charged
     and line_of(after, entry.grant).moved == line_of(before, entry.grant).moved
+    and line_of(after, entry.grant).is_touched == line_of(before, entry.grant).is_touched
     and every grant: Text {
       grant == entry.grant or after.lines.get(grant) == before.lines.get(grant)
     }

@@ -8,7 +8,7 @@ spec fn are_founded(runs: Runs, sheets: [Sheet], dates: GrantDates) -> Bool {
         not what.0.has_rival
           and what.1 == dates.allows(what.0.to, Period.only(month))
           and any sheet in sheets {
-            sheet.month == month and is_true_of(what.0, sheet) and not has_charge_below_zero(sheet)
+            sheet.month == month and is_real(what.0, sheet) and not has_charge_below_zero(sheet)
           }
       }
     }
@@ -70,8 +70,19 @@ spec fn moves_more(before: Runs, after: Runs, mirrors: [Mirror], month: YearMont
   }
 }
 
+spec fn drawn_in(runs: Runs, month: YearMonth) -> Share {
+  runs.sum(run => draw_in(run.period, run.what.0, run.what.1, month))
+}
+
+spec fn draws_more(before: Runs, after: Runs, share: Share, month: YearMonth) -> Bool {
+  every other: YearMonth {
+    drawn_in(after, other) == drawn_in(before, other) + (if other == month { share } else { 0 })
+  }
+}
+
 spec fn stay_within(runs: Runs, sheet: Sheet) -> Bool {
-  every grant: Text {
-    moved_in(runs, grant, sheet.month) <= distance_of(sheet, grant)
+  drawn_in(runs, sheet.month) <= reserve_of(sheet) and every grant: Text {
+    line_of(sheet, grant).role == :fund
+      or moved_in(runs, grant, sheet.month) <= distance_of(sheet, grant)
   }
 }

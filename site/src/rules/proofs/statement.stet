@@ -4,12 +4,34 @@ spec fn moved(corrections: [Correction], grant: Text, month: YearMonth) -> Share
   corrections.sum(it => part_in(it.period, it.mirror, grant, month))
 }
 
+spec fn drawn(corrections: [Correction], dates: GrantDates, month: YearMonth) -> Share {
+  corrections.sum(it => draw_in(it.period, it.mirror, it.is_allowed(dates), month))
+}
+
+proof fn the_fund_covers_them(
+  accepted: [Correction],
+  dates: GrantDates,
+  before: Sheet,
+  after: Sheet,
+) {
+  require has_its_fund(before) and are_true_of(accepted, before)
+  require every it in accepted { it.is_allowed(dates) }
+  require drawn(accepted, dates, before.month) <= reserve_of(before)
+  require every grant: Text {
+    charge_of(after, grant)
+      == charge_of(before, grant) + accepted.sum(it => effect(it, grant, before.month))
+  }
+
+  claim never_overdraws(before, after)
+}
+
 proof fn each_moves_toward_the_promise(accepted: [Correction], before: Sheet, after: Sheet) {
   require after.month == before.month
     and are_true_of(accepted, before)
     and keeps_figures(before, after)
   require every grant: Text {
-    moved(accepted, grant, before.month) <= distance_of(before, grant)
+    line_of(before, grant).role == :fund
+      or moved(accepted, grant, before.month) <= distance_of(before, grant)
   }
 
   require every grant: Text {
@@ -22,17 +44,18 @@ proof fn each_moves_toward_the_promise(accepted: [Correction], before: Sheet, af
 
   // A grant that's over only gives, and one that's under only takes.
   prove every grant: Text {
-    excess_of(after, grant)
-        == excess_of(before, grant)
-          + (if excess_of(before, grant) > 0 {
-            -moved(accepted, grant, before.month)
-          } else {
-            moved(accepted, grant, before.month)
-          })
-      and moved(accepted, grant, before.month) >= 0
-      and every it in accepted {
-        part_in(it.period, it.mirror, grant, before.month) <= moved(accepted, grant, before.month)
-      }
+    line_of(before, grant).role == :fund
+      or (excess_of(after, grant)
+          == excess_of(before, grant)
+            + (if excess_of(before, grant) > 0 {
+              -moved(accepted, grant, before.month)
+            } else {
+              moved(accepted, grant, before.month)
+            })
+        and moved(accepted, grant, before.month) >= 0
+        and every it in accepted {
+          part_in(it.period, it.mirror, grant, before.month) <= moved(accepted, grant, before.month)
+        })
   }
 }
 
