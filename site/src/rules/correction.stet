@@ -88,6 +88,7 @@ fn fold_mirrors(account: Account, dates: GrantDates) -> (Runs, Ties) {
 
   var runs = Runs(), ties = Ties(), mirrors = List<Mirror>()
   for at, sheet in account.sheets {
+    // The runs so far are true of the months so far, and take no more than those allow.
     invariant are_founded(runs, account.sheets[..at], dates)
     invariant every done in account.sheets[..at] { stay_within(runs, done) }
 

@@ -111,6 +111,14 @@ pub fn reconcile(account: Account, dates: GrantDates, decisions: Decisions) -> S
   forbidden = found.filter(correction => not correction.is_allowed(dates))
   accepted = proposed.filter(correction => decisions.accepted.has(correction))
   sheets = account.sheets.map(sheet => corrected(sheet, accepted))
+
+  // A grant gains only by a correction, whose dates allow each of its months.
+  prove every i, sheet in sheets { rises_only_within(dates, account.sheets[i], sheet) } by {
+    prove every it in accepted {
+      if it.period.has(sheet.month) { dates.allows(it.mirror.to, Period.only(sheet.month)) }
+    }
+  }
+
   proof the_allowed_are_folded(found, proposed, dates)
   prove every sheet in account.sheets { are_true_of(found, sheet) }
   prove every sheet in account.sheets {
@@ -134,6 +142,11 @@ pub fn reconcile(account: Account, dates: GrantDates, decisions: Decisions) -> S
     }
 
     each_moves_toward_the_promise(accepted, account.sheets[i], sheet)
+  }
+
+  // A correction that touches a line is real, so the line differed or is the month's fund's.
+  prove every i, sheet in sheets { spares_the_rest(account.sheets[i], sheet) } by {
+    they_spare_the_rest(accepted, account.sheets[i], sheet)
   }
 
   prove every i, sheet in sheets { never_overdraws(account.sheets[i], sheet) } by {

@@ -139,8 +139,8 @@ proof fn a_match_is_real(
   } by {
     if statements.get(entry.person) is some(statement)
         and statement.sheets.find_where(it => it.month == month) is some(i) {
-      line = line_of(statement.sheets[i], entry.grant)
       sheet = statement.sheets[i]
+      line = line_of(sheet, entry.grant)
       prove has_right_roles(aligned.lines, dates, entry.person, sheet) by {
         unfold has_right_roles(aligned.lines, dates, entry.person, sheet) 1
       }

@@ -42,6 +42,4 @@ proof fn a_sheet_is_prepared(
   require has_its_fund(after) and is_most_charged(after)
   require after.fund is none or has_a_promise(lines, person)
   claim is_prepared(lines, dates, person, after)
-
-  prove is_whole_month(before) == adds_up_to_a_whole(lines, person, before.month)
 }

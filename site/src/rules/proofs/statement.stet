@@ -25,6 +25,17 @@ proof fn the_fund_covers_them(
   claim never_overdraws(before, after)
 }
 
+proof fn they_spare_the_rest(accepted: [Correction], before: Sheet, after: Sheet) {
+  require are_true_of(accepted, before) and keeps_figures(before, after)
+  require touches_just(accepted, before, after)
+  require every grant: Text {
+    charge_of(after, grant)
+      == charge_of(before, grant) + accepted.sum(it => effect(it, grant, before.month))
+  }
+
+  claim spares_the_rest(before, after)
+}
+
 proof fn each_moves_toward_the_promise(accepted: [Correction], before: Sheet, after: Sheet) {
   require after.month == before.month
     and are_true_of(accepted, before)
