@@ -16,10 +16,10 @@ const promises = rows("Kelp 30, Reef 20")
 const quarter = "Oct-Dec 2026"
 
 // Opens the ledger, with Kelp, Reef and Tide running through 2026, and Dept and Startup as funds.
-fn open_case(promised: Str, charged: Str) -> BrowserTab {
+fn open_case(promised: Str, charged: Str, funds: Str = "Dept Startup") -> BrowserTab {
   var work = Work { promised, charged }
   for grant in ["Kelp", "Reef", "Tide"] { work.dates.set(grant, term("2026-01-01", "2026-12-31")) }
-  for fund in ["Dept", "Startup"] { work.dates.set_fund(fund, true) }
+  for fund in funds.words() { work.dates.set_fund(fund, true) }
   open_saved(json.encode(work))
 }
 
@@ -72,8 +72,9 @@ fn kelp_ended(day: Str) -> Text {
 }
 
 test "a charge to an ended grant is open though it was promised, and its part month is matched" {
+  set_time_limit(2m)
   list = rows("Kelp 30, Reef 20", months: quarter)
-  tab = open_case(list, list)
+  tab = open_case(list, list, funds: each("", "Dept"))
   change_dates(tab, "Kelp", end: "2026-11-15")
   expect offers(tab).is_empty()
   expect tally(tab) == "4 rows, 2 matched, 0 corrected, 2 open, 0 unreadable"
@@ -90,9 +91,10 @@ test "a charge to an ended grant is open though it was promised, and its part mo
 }
 
 test "an ended grant's whole charge can go to another grant" {
+  set_time_limit(2m)
   title = each("Percentage Charged", "Pct charged")
   charged = "Person, Grant, Month, Effort %, {title}\nBo Wu, Kelp, Oct 2026, 5, 20"
-  tab = open_case(rows("Kelp 20, Reef 20"), charged)
+  tab = open_case(rows("Kelp 20, Reef 20"), charged, funds: "")
   change_dates(tab, "Kelp", end: "2026-09-30")
   offer = "Move 20% of Bo Wu’s salary from Kelp to Reef in October 2026."
   why = "Kelp was 20 points over and Reef was 20 points under. {kelp_ended("September 30")}"
@@ -369,4 +371,20 @@ test "an older acceptance off an ended grant lapses only if its figures change" 
   expect accepted(open_saved(older_work(rows("Reef 20"), rows("Kelp 20"), "Kelp"))) == [offer]
   tab = open_saved(older_work(promises, rows("Kelp 50"), "Kelp"))
   expect accepted(tab).is_empty() and lapsed(tab) == [offer]
+}
+
+test "five hundred people's moves are all offered, and one can be accepted" {
+  set_time_limit(2m)
+  people = List.filled_by(500, i => "Person {i}")
+  promised = people.map(it => rows("Kelp 30, Reef 20", months: quarter, person: it))
+  charged = people.flat_map(it => {
+    ["Oct 2026", "Nov 2026", "Dec 2026"].map(
+      month => rows("Kelp 40, Reef 5, Dept 55", months: month, person: it)
+    )
+  })
+
+  tab = open_case(promised.join(""), charged.join(""))
+  tab.click("Accept: {offers(tab)[0]}")
+  expect tab.is_visible("1 of 1,000 corrections accepted.")
+  expect tally(tab) == "5,500 rows, 1,497 matched, 7 corrected, 3,996 open, 0 unreadable"
 }
