@@ -2,10 +2,9 @@
 
 A page that compares the time people promised to research grants with what payroll charged, and finds salary that landed on the wrong grant. It has no server, and what you paste stays in your browser. It's written in Stet, whose pages are experimental, and has been tried only in Chromium.
 
-## Open questions for the owner
+## Open question for the owner
 
-1. **Should a mirror's run be cut where the grant that's over ends?** A move to a fund is, since its reason changes. A mirror stays one sentence, as it was, and gives the grant's date as a reason for the months outside it.
-2. **Should a fund below zero stop that month's mirrors too?** It does, as it did before the name was marked, since the list may hold only an adjustment.
+**Should a charge of half a point or less to a grant outside its dates be rounding?** It isn't, since its row would then be matched, and such a charge must never be. It stays open, and is paired or moved like a larger one. What an accepted near match leaves on such a grant is rounding, since its rows are then corrected.
 
 ## Using it
 
@@ -40,11 +39,23 @@ It opens on a made-up quarter. For your own, choose **Paste your own**.
 - Headings and blank lines aren't rows. A line whose cells are all empty is blank.
 - Promises are compared from payroll's first month to its last. One that lies wholly outside those is open, and is listed in the memo.
 
+### Rounding
+
+- A grant's difference of **half a point or less** in a month, over or under, is rounding. The limit is fixed, and applies once the rows are added up. The same goes for what remains after an accepted correction, such as a near match.
+- Rounding is in no mirror, split, near match or move, and a fund needn't cover it. It leaves no row open, and isn't listed as unexplained. A person with nothing else is charged as promised.
+- A charge in a month wholly outside its grant's dates isn't rounding, however small, until an accepted correction has moved part of it.
+- Larger differences are paired, moved and folded by their exact figures. Rounding doesn't widen what counts as a whole month, or as a charge below zero.
+- The ledger shows the pasted figures, with a rounding difference in light type. If there's any rounding, the memo's opening says how it's treated.
+
+### The ledger's Total row
+
+Its difference is the sum of the differences above it, rounding included, and is in light type if it comes to nothing without the rounding. It's shown only where it equals the row's charged less its promised. Otherwise the cell is empty, as it often is with a fund, or with a promise that's set aside.
+
 ### Corrections and the memo
 
 - An **exact mirror** is one grant over and another under by the same amount. A **split** is one difference that equals all those left on the other side. A **near match** is two that are within 2 points, with the larger less than twice the smaller. It moves the smaller, and leaves the rest open. They're tried in that order, and closer figures come first. A tie is flagged, and goes to a grant whose dates allow it, then to the pair of the month before, then to the pair whose differences go on for the most months, and then by name.
 - She can accept only the winner of a tie. A mirror that dates stop still keeps its grants from other matches.
-- If a grant's or a fund's payroll rows add up to **less than zero** in a person's month, nothing is proposed for that person in that month. Its differences stay open, with the clue that the list may hold only an adjustment. Other months keep the pairs that they would have had, even in a tie. A transfer that leaves every grant at zero or more is compared as usual.
+- If a grant's or a fund's payroll rows add up to **less than zero** in a person's month, nothing is proposed for that person in that month. Its differences, apart from rounding, stay open, with the clue that the list may hold only an adjustment. Other months keep the pairs that they would have had, even in a tie. A transfer that leaves every grant at zero or more is compared as usual.
 - Two months have the **same mistake** if the same two grants are over and under by the same amounts, in the same kind of match. A run is cut where the dates of the grant that's under begin or end. A mirror's isn't cut by those of the grant that's over.
 - A share is for a whole month, so a grant can't take a month in which it starts late or ends early. A grant with no dates takes nothing.
 - A grant that's charged above zero in a month **wholly outside its dates** counts as promised nothing there, so it's over by its whole charge. The ledger still shows the pasted promise, and the ledger and the memo give the grant's date as the reason. That doesn't go for a part month, or a grant with no dates.
@@ -55,7 +66,7 @@ It opens on a made-up quarter. For your own, choose **Paste your own**.
 ### Department funds
 
 - Any name in the lists can be **marked** as a department fund, under all of its spellings. A fund needs no dates, and any that it has only limit what moves onto it. The samples' own mark goes when the lists are cleared, as their dates do, but hers stays.
-- A fund is **never over or under**, whatever was promised to it, and is in no mirror, split or near match. Its rows are corrected if an accepted correction touches it in one of their months, even if the moves cancel out, and otherwise matched. The difference in the ledger's Total row is the sum of the differences above it.
+- A fund is **never over or under**, whatever was promised to it, and is in no mirror, split or near match. Its rows are corrected if an accepted correction touches it in one of their months, even if the moves cancel out, and otherwise matched.
 - A person's month is **whole** if payroll adds up to 100, give or take 0.1, with no grant or fund below zero. Otherwise nothing moves to or from a fund. If a fund has a row in such a month, in either list, that row stays open, and the ledger and the memo give the month's total as unexplained.
 - A person's **fund for a month** is the one that payroll charged most. A tie goes by name, whatever its capitals. If none was charged above zero, it's the only fund that a readable row of either list names. If they name several, there's none.
 - Grants are paired first. Then each grant that differs and is in no match, offered or stopped, gets a **move**: its excess goes to the fund, or its shortfall comes from it. If the fund's pasted charge can't cover all the shortfalls that dates allow, none of those is offered, and their clue says why. Dates stop a move as they stop a mirror.
