@@ -1,6 +1,7 @@
 import test_tabs { css, open_tab }
 import ./helpers {
-  accepted, amara, chen, dalia, elias_reefs, figures, hana, ivan_reefs, ivan_soil, notes, open_with,
+  accepted, amara, chen, dalia, elias_reefs, elias_soil, figures, hana, ivan_reefs, ivan_soil,
+  notes, open_with,
 }
 
 with test_tabs
@@ -19,6 +20,19 @@ test "the ledger aligns the samples by person and month" {
     "NIH Memory Trial 25 25 · 25 41 +16 25 41 +16",
     "Total 55 55 · 55 56 +1 55 56 +1",
   ]
+}
+
+test "a Total row has a difference only where that's its charged less its promised" {
+  tab = open_tab("/")
+  elias = css("[aria-label='Elias Lindqvist'] tfoot td")
+  later: List<Text> = ["100", "100", "·", "100", "100", "·"]
+  expect tab.texts(elias) == ["100", "100", ""] + later
+  expect tab.texts(css("[aria-label='Dalia Haddad'] tfoot td"))[3..6] == ["55", "56", "+1"]
+
+  tab.click("Accept: {elias_reefs}")
+  expect tab.texts(elias) == ["100", "100", ""] + later
+  tab.click("Accept: {elias_soil}")
+  expect tab.texts(elias) == ["100", "100", "·"] + later
 }
 
 test "each person's notes say what was found" {

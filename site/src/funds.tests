@@ -81,7 +81,7 @@ test "a charge to an ended grant is open though it was promised, and its part mo
   expect figures(tab, "Bo Wu") == [
     "Kelp 30 30 · 30 30 · 30 30 +30",
     "Reef 20 20 · 20 20 · 20 20 ·",
-    "Total 50 50 · 50 50 · 50 50 +30",
+    "Total 50 50 · 50 50 · 50 50",
   ]
 
   over = "Kelp is 30 points over in December 2026: 30% promised but not counted, 30% charged."
@@ -116,7 +116,7 @@ test "a fund is never over or under, whatever was promised to it" {
   tab = open_case(promises, charged)
   expect_all_matched(tab, 5)
   expect figures(tab, "Bo Wu")
-    == ["Kelp 30 30 ·", "Reef 20 20 ·", "Dept fund – 50 ·", "Total 50 100 ·"]
+    == ["Kelp 30 30 ·", "Reef 20 20 ·", "Dept fund – 50 ·", "Total 50 100"]
   tab.reload()
   expect_all_matched(tab, 5)
   paste(tab, promises, charged.replace("Dept", "DEPT"))
@@ -287,7 +287,7 @@ test "someone who's charged to no fund has the only one that the lists name" {
   expect tab.texts(css("tr:has(.head) th")) == ["Dept fund"]
   tab.click("Accept: {move(50, "Kelp", "Dept")}")
   expect figures(tab, "Bo Wu")
-    == ["Kelp 30 80 30 ·", "Reef 20 20 ·", "Dept fund – 0 50 ·", "Total 50 100 ·"]
+    == ["Kelp 30 80 30 ·", "Reef 20 20 ·", "Dept fund – 0 50 ·", "Total 50 100"]
   expect tally(tab) == "5 rows, 3 matched, 2 corrected, 0 open, 0 unreadable"
 
   expect offers(open_case(promises, charged + rows("Startup 100", person: "Cy Fox"))).is_empty()

@@ -45,7 +45,16 @@ pub fn Sheet.total_charged(self) -> Share {
   @lines.values().sum(line => line.charged + line.moved)
 }
 
-pub fn Sheet.total_difference(self) -> Share { @lines.values().sum(line => line.difference()) }
+// The sum of the differences leaves out funds, and promises that are set aside. So it's given only
+// if it's also the total charged less the total promised.
+pub fn Sheet.total_difference(self) -> Share? {
+  spec gap = total_of(self) - @lines.values().sum(line => line.promised)
+  claim (result is not none) == (@lines.values().sum(line => excess_in(line)) == gap)
+  claim if result is some(shown) { shown == gap }
+
+  sum = @lines.values().sum(line => line.difference())
+  if sum == @total_charged() - @total_promised() { sum } else { none }
+}
 
 // A charge below zero undoes one that isn't in the list, so the month's figures can't be trusted.
 pub fn Sheet.may_be_adjustment(self) -> Bool {

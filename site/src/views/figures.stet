@@ -61,7 +61,9 @@ view Totals(sheets: [Sheet]) {
       for i, sheet in sheets key i {
         <td>{figure(sheet.total_promised())}</td>
         <td>{figure(sheet.total_charged())}</td>
-        <td class="difference"><Difference share={sheet.total_difference()}/></td>
+        <td class="difference">
+          if sheet.total_difference() is some(share) { <Difference share={share}/> }
+        </td>
       }
     </tr>
   </tfoot>

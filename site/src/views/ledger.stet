@@ -31,7 +31,8 @@ pub view Ledger() {
     <People/>
     <footer>
       <small>
-        "Figures are percent of a month, and the total difference leaves out funds. "
+        "Figures are percent of a month. "
+        "The total difference leaves out funds, and is shown only where it’s the total charged less the total promised. "
         "Each arrow runs from a grant that’s over to one that’s under, or between a grant and a fund. "
         "It’s dotted until you accept it, and ends in × if dates stop it."
       </small>
