@@ -1,34 +1,12 @@
 // Department funds and ended grants, from the paste to the memo.
 import json
-import test_tabs { BrowserTab, css, open_tab }
-import ./helpers { accepted, enter_dates, figures, notes, offers, tally }
-import ./rules/helpers as rule_helpers { term }
-import ./rules/work { Work }
+import test_tabs { BrowserTab, css }
+import ./helpers {
+  accepted, change_dates, enter_dates, expect_all_matched, figures, lapsed, move, notes, offers,
+  open_case, open_saved, promises, quarter, rows, tally, unexplained,
+}
 
 with test_tabs
-
-// Writes "Kelp 30, Reef 20" as a list.
-fn rows(shares: Str, months: Str = "Oct 2026", person: Str = "Bo Wu") -> Text {
-  shares.split_text(", ").list().map(it => "{person}, {it.replace(" ", ", {months}, ")}\n").join("")
-}
-
-const promises = rows("Kelp 30, Reef 20")
-const quarter = "Oct-Dec 2026"
-
-// Opens the ledger, with Kelp, Reef and Tide running through 2026, and Dept and Startup as funds.
-fn open_case(promised: Str, charged: Str, funds: Str = "Dept Startup") -> BrowserTab {
-  var work = Work { promised, charged }
-  for grant in ["Kelp", "Reef", "Tide"] { work.dates.set(grant, term("2026-01-01", "2026-12-31")) }
-  for fund in funds.words() { work.dates.set_fund(fund, true) }
-  open_saved(json.encode(work))
-}
-
-fn open_saved(work: Str) -> BrowserTab {
-  tab = open_tab("/")
-  tab.store(:local, "work", work)
-  tab.reload()
-  tab
-}
 
 fn toggle_mark(tab: BrowserTab, name: Str) {
   tab.click("Grant dates")
@@ -41,30 +19,6 @@ fn paste(tab: BrowserTab, promised: Str, charged: Str) {
   tab.type("What was promised", promised)
   tab.type("What payroll charged", charged)
   tab.click("Ledger")
-}
-
-fn change_dates(tab: BrowserTab, grant: Str, start: Str = "2026-01-01", end: Str = "2026-12-31") {
-  tab.click("Grant dates")
-  tab.click("Change dates of {grant}")
-  enter_dates(tab, start, end)
-  tab.click("Ledger")
-}
-
-// Each of the memo's unexplained items, and then its clue.
-fn unexplained(tab: BrowserTab) -> List<Text> {
-  tab.click("Memo")
-  texts = tab.texts(css("article section:nth-of-type(2) li :is(p, small)"))
-  tab.click("Ledger")
-  texts
-}
-
-// The one correction that has lapsed, and any reason that's given.
-fn lapsed(tab: BrowserTab) -> List<Text> {
-  tab.click(css("summary"))
-  expect tab.texts(css("summary")) == [
-    "A change to the lists, the dates, the fund marks or this page’s rules has taken 1 accepted correction out of the memo.",
-  ]
-  tab.texts(css(".lapsed :is(s, small)"))
 }
 
 fn kelp_ended(day: Str) -> Text {
@@ -103,11 +57,6 @@ test "an ended grant's whole charge can go to another grant" {
   expect tally(tab) == "3 rows, 0 matched, 3 corrected, 0 open, 0 unreadable"
   tab.click("Memo")
   expect tab.texts(css("article li :is(p, small)")) == [offer, why]
-}
-
-fn expect_all_matched(tab: BrowserTab, count: Int) {
-  expect tally(tab) == "{count} rows, {count} matched, 0 corrected, 0 open, 0 unreadable"
-  expect notes(tab, "Bo Wu") == ["Charged as promised."] and unexplained(tab).is_empty()
 }
 
 test "a fund is never over or under, whatever was promised to it" {
@@ -163,10 +112,6 @@ test "a month with a grant or a fund below zero isn't whole, though it adds up t
     "Bo Wu: Payroll’s total is 100% in October 2026.",
     "A grant or fund is charged less than zero, {stays_open}",
   ]
-}
-
-fn move(share: Int, from: Str, to: Str, when: Str = "in October 2026") -> Text {
-  "Move {share}% of Bo Wu’s salary from {from} to {to} {when}."
 }
 
 test "moves to and from a fund fold, are undone one at a time, and lapse with its mark" {

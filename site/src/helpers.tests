@@ -1,4 +1,7 @@
+import json
 import test_tabs { BrowserTab, css, open_tab, role }
+import ./rules/helpers as rule_helpers { term }
+import ./rules/work { Work }
 
 // The samples' eight corrections, worked out by hand.
 pub const amara = "Move 20% of Amara Okafor’s salary from NSF Coral Reefs to NOAA Tide Gauges in each month from October to December 2026."
@@ -67,3 +70,59 @@ pub fn offers(tab: BrowserTab) -> List<Text> {
 pub fn accepted(tab: BrowserTab) -> List<Text> { tab.texts(css("li.accepted p")) }
 
 pub fn tally(tab: BrowserTab) -> Text { tab.texts(css(".tally button")).join(", ") }
+
+// Writes "Kelp 30, Reef 20" as a list.
+pub fn rows(shares: Str, months: Str = "Oct 2026", person: Str = "Bo Wu") -> Text {
+  shares.split_text(", ").list().map(it => "{person}, {it.replace(" ", ", {months}, ")}\n").join("")
+}
+
+pub const promises = rows("Kelp 30, Reef 20")
+pub const quarter = "Oct-Dec 2026"
+
+// Opens the ledger, with Kelp, Reef and Tide running through 2026, and Dept and Startup as funds.
+pub fn open_case(promised: Str, charged: Str, funds: Str = "Dept Startup") -> BrowserTab {
+  var work = Work { promised, charged }
+  for grant in ["Kelp", "Reef", "Tide"] { work.dates.set(grant, term("2026-01-01", "2026-12-31")) }
+  for fund in funds.words() { work.dates.set_fund(fund, true) }
+  open_saved(json.encode(work))
+}
+
+pub fn open_saved(work: Str) -> BrowserTab {
+  tab = open_tab("/")
+  tab.store(:local, "work", work)
+  tab.reload()
+  tab
+}
+
+pub fn change_dates(tab: BrowserTab, grant: Str, start: Str = "2026-01-01", end: Str = "2026-12-31") {
+  tab.click("Grant dates")
+  tab.click("Change dates of {grant}")
+  enter_dates(tab, start, end)
+  tab.click("Ledger")
+}
+
+// Each of the memo's unexplained items, and then its clue.
+pub fn unexplained(tab: BrowserTab) -> List<Text> {
+  tab.click("Memo")
+  texts = tab.texts(css("article section:nth-of-type(2) li :is(p, small)"))
+  tab.click("Ledger")
+  texts
+}
+
+// The one correction that has lapsed, and any reason that's given.
+pub fn lapsed(tab: BrowserTab) -> List<Text> {
+  tab.click(css("summary"))
+  expect tab.texts(css("summary")) == [
+    "A change to the lists, the dates, the fund marks or this page’s rules has taken 1 accepted correction out of the memo.",
+  ]
+  tab.texts(css(".lapsed :is(s, small)"))
+}
+
+pub fn expect_all_matched(tab: BrowserTab, count: Int) {
+  expect tally(tab) == "{count} rows, {count} matched, 0 corrected, 0 open, 0 unreadable"
+  expect notes(tab, "Bo Wu") == ["Charged as promised."] and unexplained(tab).is_empty()
+}
+
+pub fn move(share: Int, from: Str, to: Str, when: Str = "in October 2026") -> Text {
+  "Move {share}% of Bo Wu’s salary from {from} to {to} {when}."
+}
