@@ -1,6 +1,7 @@
 import json
 import test_tabs { BrowserTab, css, open_tab, role }
 import ./rules/helpers as rule_helpers { term }
+import ./rules/share { Share, figure }
 import ./rules/work { Work }
 
 // The samples' eight corrections, worked out by hand.
@@ -94,7 +95,12 @@ pub fn open_saved(work: Str) -> BrowserTab {
   tab
 }
 
-pub fn change_dates(tab: BrowserTab, grant: Str, start: Str = "2026-01-01", end: Str = "2026-12-31") {
+pub fn change_dates(
+  tab: BrowserTab,
+  grant: Str,
+  start: Str = "2026-01-01",
+  end: Str = "2026-12-31",
+) {
   tab.click("Grant dates")
   tab.click("Change dates of {grant}")
   enter_dates(tab, start, end)
@@ -123,6 +129,6 @@ pub fn expect_all_matched(tab: BrowserTab, count: Int) {
   expect notes(tab, "Bo Wu") == ["Charged as promised."] and unexplained(tab).is_empty()
 }
 
-pub fn move(share: Int, from: Str, to: Str, when: Str = "in October 2026") -> Text {
-  "Move {share}% of Bo Wu’s salary from {from} to {to} {when}."
+pub fn move(share: Share, from: Str, to: Str, when: Str = "in October 2026") -> Text {
+  "Move {figure(share)}% of Bo Wu’s salary from {from} to {to} {when}."
 }

@@ -10,10 +10,14 @@ type Grant = Int where 0 <= it <= 3
 type Tens = Int where 1 <= it <= 3
 
 // What goes wrong in payroll's list. A `reversed` charge was misplaced, and then put right. Of a
-// `transferred` one, the list has only the rows that put it right.
+// `transferred` one, the list has only the rows that put it right. An `inexact` one is
+// off by about half a point, and a `trace` is as small a charge to another grant.
 type Slip =
   | misplaced
   | nearly
+  | inexact
+  | misplaced_inexact
+  | trace
   | split
   | reversed
   | transferred
@@ -168,9 +172,13 @@ fn Story.share(self) -> Share { Share.units(@tens * 1000) }
 fn Story.charges(self, has_slipped: Bool) -> List<(Int, Share?)> {
   (right, wrong, share) = (Int(@grant), Int(@wrong_grant), @share())
   if not has_slipped { return [(right, share)] }
+  little = Share.units([50, -50, 51, -51, 33, -40][(wrong + @tens) % 6])
   match @slip {
     :misplaced => [(wrong, share)]
     :nearly => [(wrong, share + if wrong < 2 { 1.5 } else { -2 })]
+    :inexact => [(right, share + little)]
+    :misplaced_inexact => [(wrong, share + little)]
+    :trace => [(right, share), (wrong, little.abs())]
     :split => [(wrong, share - 3.25), ((wrong + 1) % 4, 3.25)]
     :reversed => [(wrong, share), (wrong, -share), (right, share)]
     :transferred => [(wrong, -share), (right, share)]

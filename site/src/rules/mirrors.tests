@@ -51,6 +51,13 @@ test "one difference can mirror several together" {
   expect found([30, -10, -15]).is_empty()
 }
 
+test "rounding is in no mirror, split or near match, and doesn't hide a split" {
+  expect found([0.5, -0.5]).is_empty() and found([0.51, -0.51]) == ["A→B 0.51 exact"]
+  expect found([0.6, -0.5]).is_empty() and found([0.8, -0.4, -0.4]).is_empty()
+  expect found([20.3, -20, -0.3]) == ["A→B 20 near"]
+  expect found([30, -10, -20, -0.5]) == ["A→C 20 split", "A→B 10 split"]
+}
+
 test "a tie is flagged, and goes to a grant that can take the charge" {
   expect found([10, -10, -10]) == ["A→B 10 exact?"]
   expect found([10, -10, -10], dated: "C") == ["A→C 10 exact?"]
@@ -87,7 +94,11 @@ fn expect_as_modeled(first: [Share], second: [Share], dated: Str) {
     mirrors = find_mirrors(sheet, running(dated), mirrors, [])
     standings = sheet.lines.map((grant, line) => Standing {
       grant,
-      excess: line.charged - line.promised,
+      excess: if (line.charged - line.promised).abs() > 0.5 {
+        line.charged - line.promised
+      } else {
+        0
+      },
       is_within_dates: dated.contains(grant),
     })
 
@@ -110,9 +121,10 @@ test "differences are paired as a plain model pairs them" (
   changes: [Points?; 6],
 ) {
   second = List.filled_by(6, i => changes[i] else first[i])
+  hundredths = each(100, 25)
   expect_as_modeled(
-    first.map(it => Share.units(it * 100)),
-    second.map(it => Share.units(it * 100)),
+    first.map(it => Share.units(it * hundredths)),
+    second.map(it => Share.units(it * hundredths)),
     each("A B C D E F", "B D F"),
   )
 }

@@ -147,7 +147,7 @@ pub fn status(row: Row, cells: [Cell], accepted: [Fix]) -> Text {
   }
 
   if own.all(it => it.excess() == 0) { return "matched" }
-  is_settled = own.all(it => it.excess() + moved_onto(it, accepted) == 0)
+  is_settled = own.all(it => it.excess(moved: moved_onto(it, accepted)) == 0)
   if is_settled { "corrected" } else { "open" }
 }
 
@@ -191,11 +191,11 @@ pub fn Fix.detail(self) -> Text {
 pub fn unexplained(cell: Cell, accepted: [Fix]) -> Text? {
   (promised, moved) = (cell.promises.sum(), moved_onto(cell, accepted))
   charged = cell.charges.sum() + moved
-  if cell.is_fund or cell.excess() + moved == 0 { return none }
+  if cell.is_fund or cell.excess(moved: moved) == 0 { return none }
   aside = if cell.is_stray() and promised > 0 { " but not counted" } else { "" }
   ending = if moved == 0 { "charged" } else { "charged once corrected" }
   figures = "{number(promised)}% promised{aside}, {number(charged)}% {ending}"
-  "{cell.person}: {cell.grant} is {excess(cell.excess() + moved)} …: {figures}."
+  "{cell.person}: {cell.grant} is {excess(cell.excess(moved: moved))} …: {figures}."
 }
 
 pub fn Stretch.words(self) -> Text {

@@ -17,8 +17,17 @@ pub data Cell {
 
 pub fn Cell.is_stray(self) -> Bool { not @is_fund and @misses_dates and @charges.sum() > 0 }
 
-// How far it's over, before any correction.
-pub fn Cell.excess(self) -> Share {
+// How far it's over once `moved` has been moved onto it, with rounding counted as nothing.
+pub fn Cell.excess(self, moved: Share = 0) -> Share {
+  if @is_rounding(moved) { 0 } else { @gap() + moved }
+}
+
+pub fn Cell.is_rounding(self, moved: Share) -> Bool {
+  if @is_fund or (@is_stray() and moved == 0) { return false }
+  (@gap() + moved).abs().units is 1..=50
+}
+
+fn Cell.gap(self) -> Share {
   if @is_fund { return 0 }
   if @is_stray() { @charges.sum() } else { @charges.sum() - @promises.sum() }
 }

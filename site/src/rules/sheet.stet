@@ -5,6 +5,9 @@ import ./share { Share }
 // is never over or under, but in a month that isn't whole it's an `open_fund`.
 pub type Role = grant | outside_dates | fund | open_fund
 
+// The largest difference in a month that's only rounding, in points.
+const rounding_points: Share = 0.5
+
 // One grant's figures for one person in one month, and how many pasted rows were added up for them.
 // It `is_touched` once a correction moves salary on or off it, though a fund's moves may cancel
 // out.
@@ -21,14 +24,29 @@ pub data Line {
 pub fn Line.corrected(self) -> Share { @charged + @moved }
 
 // This is positive if the grant is overcharged.
-pub fn Line.difference(self) -> Share {
-  claim result == excess_in(self)
+pub fn Line.exact_difference(self) -> Share {
+  claim result == exact_excess_in(self)
 
   match @role {
     :grant => @corrected() - @promised
     :outside_dates => @corrected()
     :fund | :open_fund => 0
   }
+}
+
+// A charge outside its grant's dates must never be called matched, so however small it is, it isn't
+// rounding until a correction has touched it.
+pub fn Line.is_rounding(self) -> Bool {
+  claim result == has_rounding(self)
+
+  0 < @exact_difference().abs() <= rounding_points and (@role != :outside_dates or @is_touched)
+}
+
+// The difference that has to be corrected or explained, which rounding doesn't.
+pub fn Line.difference(self) -> Share {
+  claim result == excess_in(self)
+
+  if @is_rounding() { 0 } else { @exact_difference() }
 }
 
 pub fn Line.is_open(self) -> Bool { @difference() != 0 or @role == :open_fund }
@@ -49,10 +67,10 @@ pub fn Sheet.total_charged(self) -> Share {
 // if it's also the total charged less the total promised.
 pub fn Sheet.total_difference(self) -> Share? {
   spec gap = total_of(self) - @lines.values().sum(line => line.promised)
-  claim (result is not none) == (@lines.values().sum(line => excess_in(line)) == gap)
+  claim (result is not none) == (@lines.values().sum(line => exact_excess_in(line)) == gap)
   claim if result is some(shown) { shown == gap }
 
-  sum = @lines.values().sum(line => line.difference())
+  sum = @lines.values().sum(line => line.exact_difference())
   if sum == @total_charged() - @total_promised() { sum } else { none }
 }
 
@@ -104,12 +122,23 @@ pub spec fn charge_of(sheet: Sheet, grant: Text) -> Share {
   if sheet.lines.get(grant) is some(line) { line.charged + line.moved } else { 0 }
 }
 
-// How far a grant is over its promise, after any corrections. It's negative if the grant is under.
+// How far a grant is over its promise, after any corrections. It's negative if the grant is under,
+// and zero if it's only rounding.
 pub spec fn excess_of(sheet: Sheet, grant: Text) -> Share {
   if sheet.lines.get(grant) is some(line) { excess_in(line) } else { 0 }
 }
 
 pub spec fn excess_in(line: Line) -> Share {
+  if has_rounding(line) { 0 } else { exact_excess_in(line) }
+}
+
+pub spec fn has_rounding(line: Line) -> Bool {
+  -0.5 <= exact_excess_in(line) <= 0.5
+    and exact_excess_in(line) != 0
+    and not (line.role == :outside_dates and not line.is_touched)
+}
+
+pub spec fn exact_excess_in(line: Line) -> Share {
   if line.role is :fund | :open_fund { return 0 }
   line.charged + line.moved - (if line.role == :outside_dates { 0 } else { line.promised })
 }

@@ -25,7 +25,7 @@ pub view Figures(statement: Statement, sheets: [Sheet], pointed_at: Correction?)
             <td>{figure_or_dash(line.promised)}</td>
             <td><Charge line={line}/></td>
             <td class="difference" class.lit={pointed_at?.touches(grant, sheet.month) else false}>
-              <Difference share={line.difference()}/>
+              <Difference share={line.exact_difference()}/>
               <Arrows statement={statement} month={sheet.month} grants={@grants} row={row}/>
             </td>
           }

@@ -1,0 +1,142 @@
+// Differences of half a point or less, from the paste to the memo.
+import test_tabs { css }
+import ./helpers {
+  accepted, change_dates, expect_all_matched, figures, lapsed, move, notes, offers, open_case,
+  open_saved, promises, quarter, rows, tally, unexplained,
+}
+
+with test_tabs
+
+const twelfths = rows("Kelp 8.33, Reef 16.67")
+
+test "twelfths that payroll keeps as whole percents are charged as promised" {
+  tab = open_case(twelfths, rows("Kelp 8, Reef 17, Dept 75"))
+  expect_all_matched(tab, 5)
+  expect figures(tab, "Bo Wu")
+    == ["Kelp 8.33 8 −0.33", "Reef 16.67 17 +0.33", "Dept fund – 75 ·", "Total 25 100"]
+  tab.click("Only people with differences")
+  expect tab.is_visible("Nobody in the ledger fits that.")
+
+  expect_all_matched(open_case(twelfths, rows("Kelp 8, Reef 17"), funds: ""), 4)
+}
+
+test "half a point is rounding, and a hundredth more isn't" {
+  expect_all_matched(open_case(promises, rows("Kelp 30.5, Reef 19.5, Dept 50")), 5)
+  expect offers(open_case(promises, rows("Kelp 30.51, Reef 19.49, Dept 50")))
+    == [move(0.51, "Kelp", "Reef")]
+  expect offers(open_case(promises, rows("Kelp 30.51, Reef 19.5, Dept 49.99")))
+    == [move(0.51, "Kelp", "Dept")]
+}
+
+test "what an accepted near match leaves is rounding, until it's undone" {
+  tab = open_case(promises, rows("Kelp 50.3, Dept 49.7"))
+  offer = move(20, "Kelp", "Reef")
+  expect offers(tab) == [offer] and notes(tab, "Bo Wu")[0] == "Near match"
+  tab.click("Accept: {offer}")
+  expect tally(tab) == "4 rows, 1 matched, 3 corrected, 0 open, 0 unreadable"
+  expect figures(tab, "Bo Wu")[0] == "Kelp 30 50.3 30.3 +0.3"
+  expect not notes(tab, "Bo Wu").has("Unexplained") and unexplained(tab).is_empty()
+  tab.click("Undo: {offer}")
+  expect tally(tab) == "4 rows, 1 matched, 0 corrected, 3 open, 0 unreadable"
+}
+
+test "a near match that leaves more than half a point leaves it open" {
+  tab = open_case(promises, rows("Kelp 50.6, Dept 49.4"))
+  tab.click("Accept: {move(20, "Kelp", "Reef")}")
+  expect tally(tab) == "4 rows, 1 matched, 1 corrected, 2 open, 0 unreadable"
+  expect unexplained(tab) == [
+    "Bo Wu: Kelp is 0.6 points over in October 2026: 30% promised, 30.6% charged once corrected.",
+    "This is what remains after a near match.",
+  ]
+}
+
+test "the limit applies once the rows are added up" {
+  expect offers(open_case(promises, rows("Kelp 30.4, Kelp 0.4, Reef 20, Dept 49.2")))
+    == [move(0.8, "Kelp", "Dept")]
+}
+
+test "a month that's short of 100 by less than half a point still isn't whole" {
+  tab = open_case(promises, rows("Kelp 30, Reef 20, Dept 49.6"))
+  expect tally(tab) == "5 rows, 4 matched, 0 corrected, 1 open, 0 unreadable"
+  expect unexplained(tab)[0] == "Bo Wu: Payroll’s total is 99.6% in October 2026."
+}
+
+test "rounding doesn't add up over the months, and a month of it cuts a run" {
+  (promised, rounded) = (rows("Kelp 30, Reef 20", months: quarter), "Kelp 30.4, Reef 20, Dept 49.6")
+  expect_all_matched(open_case(promised, rows(rounded, months: quarter)), 5)
+
+  over = "Kelp 35, Reef 20, Dept 45"
+  charged = rows(over) + rows(rounded, months: "Nov 2026") + rows(over, months: "Dec 2026")
+  expect offers(open_case(promised, charged))
+    == [move(5, "Kelp", "Dept"), move(5, "Kelp", "Dept", when: "in December 2026")]
+}
+
+test "larger differences fold only if their exact figures are the same" {
+  charged =
+    rows("Kelp 35, Reef 20, Dept 45") + rows("Kelp 35.25, Reef 20, Dept 44.75", months: "Nov 2026")
+  expect offers(open_case(rows("Kelp 30, Reef 20", months: quarter), charged))
+    == [move(5, "Kelp", "Dept"), move(5.25, "Kelp", "Dept", when: "in November 2026")]
+}
+
+test "a fund needn't cover rounding" {
+  tab = open_case(promises + rows("Tide 50.4"), rows("Kelp 29.6, Tide 50.4, Dept 20"))
+  expect offers(tab) == [move(20, "Dept", "Reef")]
+  tab.click("Accept: {move(20, "Dept", "Reef")}")
+  expect figures(tab, "Bo Wu")[3] == "Dept fund – 20 0 ·"
+  expect tally(tab) == "6 rows, 4 matched, 2 corrected, 0 open, 0 unreadable"
+}
+
+test "rounding isn't named among the shortfalls that a fund can't cover" {
+  tab = open_case(promises + rows("Tide 60.4"), rows("Kelp 29.6, Tide 60.4, Dept 10"))
+  expect unexplained(tab) == [
+    "Bo Wu: Reef is 20 points under in October 2026: 20% promised, 0% charged.",
+    "Dept can’t cover Reef from what payroll charged to it, so nothing is proposed from that fund.",
+  ]
+}
+
+test "a charge outside its grant's dates isn't rounding, however small" {
+  set_time_limit(2m)
+  promised = each(promises, rows("Reef 20"), rows("Kelp 0.3, Reef 20"))
+  tab = open_case(promised, rows("Kelp 0.3, Reef 20, Dept 79.7"))
+  change_dates(tab, "Kelp", end: "2026-09-30")
+  expect offers(tab) == [move(0.3, "Kelp", "Dept")]
+  expect tally(tab).contains(" 3 matched, 0 corrected, ")
+  expect unexplained(tab)[0].starts_with("Bo Wu: Kelp is 0.3 points over in October 2026")
+}
+
+test "what a near match leaves on an ended grant is rounding, and its rows aren't called matched" {
+  set_time_limit(2m)
+  tab = open_case(promises, rows("Kelp 20.3, Dept 79.7"))
+  change_dates(tab, "Kelp", end: "2026-09-30")
+  tab.click("Accept: {move(20, "Kelp", "Reef")}")
+  expect tally(tab) == "4 rows, 1 matched, 3 corrected, 0 open, 0 unreadable"
+  expect unexplained(tab).is_empty()
+}
+
+test "a charge that's below zero by only rounding still stops its month's corrections" {
+  tab = open_case(promises, rows("Kelp 50, Tide -0.3"))
+  expect offers(tab).is_empty()
+  expect tally(tab) == "4 rows, 1 matched, 0 corrected, 3 open, 0 unreadable"
+}
+
+// As the page saved it before there was rounding, with both of its offers accepted.
+const older_work: List<Text> = [
+  `{"promised":"Bo Wu, Kelp, Oct 2026, 8.33\nBo Wu, Reef, Oct 2026, 16.67\n",`,
+  `"charged":"Bo Wu, Kelp, Oct 2026, 8\nBo Wu, Dept, Oct 2026, 92\n",`,
+  `"dates":{"terms":{"kelp":{"start":"2026-01-01","end":"2026-12-31"},`,
+  `"reef":{"start":"2026-01-01","end":"2026-12-31"},`,
+  `"tide":{"start":"2026-01-01","end":"2026-12-31"}},"funds":["dept"]},"decisions":{"accepted":[`,
+  `{"person":"Bo Wu","mirror":{"from":"Dept","to":"Kelp","over":0.33,"under":0.33,`,
+  `"fit":"from_fund","has_rival":false},"period":{"first":"2026-10","last":"2026-10"}},`,
+  `{"person":"Bo Wu","mirror":{"from":"Dept","to":"Reef","over":16.67,"under":16.67,`,
+  `"fit":"from_fund","has_rival":false},"period":{"first":"2026-10","last":"2026-10"}}`,
+  `]},"address":{"to":"","from":""}}`,
+]
+
+test "an older acceptance of what's now rounding lapses, and a larger one stands" {
+  set_time_limit(2m)
+  tab = open_saved(older_work.join(""))
+  expect accepted(tab) == [move(16.67, "Dept", "Reef")] and offers(tab).is_empty()
+  expect lapsed(tab) == [move(0.33, "Dept", "Kelp")]
+  expect tally(tab) == "4 rows, 2 matched, 2 corrected, 0 open, 0 unreadable"
+}
