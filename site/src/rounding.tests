@@ -50,6 +50,16 @@ test "a near match that leaves more than half a point leaves it open" {
   ]
 }
 
+test "the ledger has rounding in light type, and a total too if that's all that it is" {
+  tab = open_case(promises + rows("Tide 10"), rows("Kelp 50.3, Tide 9.5"), funds: "")
+  expect tab.texts(css("td .rounding")) == ["−0.5"]
+  expect tab.texts(css("td b")) == ["+20.3", "−20", "−0.2"]
+
+  tab.click("Accept: {move(20, "Kelp", "Reef")}")
+  expect tab.texts(css("td .rounding")) == ["+0.3", "−0.5", "−0.2"] and tab.count(css("td b")) == 0
+  expect figures(tab, "Bo Wu")[3] == "Total 60 59.8 −0.2"
+}
+
 test "the limit applies once the rows are added up" {
   expect offers(open_case(promises, rows("Kelp 30.4, Kelp 0.4, Reef 20, Dept 49.2")))
     == [move(0.8, "Kelp", "Dept")]

@@ -74,6 +74,9 @@ pub fn Sheet.total_difference(self) -> Share? {
   if sum == @total_charged() - @total_promised() { sum } else { none }
 }
 
+// Whether the differences come to nothing once rounding is left out.
+pub fn Sheet.nets_to_rounding(self) -> Bool { @lines.values().sum(line => line.difference()) == 0 }
+
 // A charge below zero undoes one that isn't in the list, so the month's figures can't be trusted.
 pub fn Sheet.may_be_adjustment(self) -> Bool {
   claim result == has_charge_below_zero(self)

@@ -29,6 +29,7 @@ th.month { padding-bottom: 0; font-style: italic; text-align: center; }
 
 .difference { position: relative; padding-inline: 0.6rem 1.9rem; }
 th.difference { width: 4.9rem; }
+.rounding { color: var(--muted-foreground); font-weight: 300; }
 .lit { background: var(--secondary); }
 
 del { color: var(--muted-foreground); font-size: 0.85em; }

@@ -25,7 +25,7 @@ pub view Figures(statement: Statement, sheets: [Sheet], pointed_at: Correction?)
             <td>{figure_or_dash(line.promised)}</td>
             <td><Charge line={line}/></td>
             <td class="difference" class.lit={pointed_at?.touches(grant, sheet.month) else false}>
-              <Difference share={line.exact_difference()}/>
+              <Difference share={line.exact_difference()} is_rounding={line.is_rounding()}/>
               <Arrows statement={statement} month={sheet.month} grants={@grants} row={row}/>
             </td>
           }
@@ -62,7 +62,9 @@ view Totals(sheets: [Sheet]) {
         <td>{figure(sheet.total_promised())}</td>
         <td>{figure(sheet.total_charged())}</td>
         <td class="difference">
-          if sheet.total_difference() is some(share) { <Difference share={share}/> }
+          if sheet.total_difference() is some(share) {
+            <Difference share={share} is_rounding={sheet.nets_to_rounding()}/>
+          }
         </td>
       }
     </tr>
@@ -78,8 +80,14 @@ view Charge(line: Line) {
   }
 }
 
-view Difference(share: Share) {
-  if share == 0 { <span class="muted">"·"</span> } else { <b>{signed_figure(share)}</b> }
+view Difference(share: Share, is_rounding: Bool) {
+  if share == 0 {
+    <span class="muted">"·"</span>
+  } else if is_rounding {
+    <span class="rounding">{signed_figure(share)}</span>
+  } else {
+    <b>{signed_figure(share)}</b>
+  }
 }
 
 fn figure_or_dash(share: Share) -> Text {

@@ -31,7 +31,7 @@ pub view Ledger() {
     <People/>
     <footer>
       <small>
-        "Figures are percent of a month. "
+        "Figures are percent of a month, and a difference in light type is rounding. "
         "The total difference leaves out funds, and is shown only where it’s the total charged less the total promised. "
         "Each arrow runs from a grant that’s over to one that’s under, or between a grant and a fund. "
         "It’s dotted until you accept it, and ends in × if dates stop it."
