@@ -1,5 +1,5 @@
 // Differences of half a point or less, from the paste to the memo.
-import test_tabs { css }
+import test_tabs { BrowserTab, css }
 import ./helpers {
   accepted, change_dates, expect_all_matched, figures, lapsed, move, notes, offers, open_case,
   open_saved, promises, quarter, rows, tally, unexplained,
@@ -9,11 +9,30 @@ with test_tabs
 
 const twelfths = rows("Kelp 8.33, Reef 16.67")
 
+const on_rounding = "A grant’s difference of half a point or less in a month is treated as rounding and left as it is, unless it’s the whole of a charge outside the grant’s dates."
+
+// The memo's sentences that mention rounding, which are the same as it's shown and as it's copied.
+fn said_of_rounding(tab: BrowserTab) -> List<Text> {
+  tab.click("Memo")
+  tab.click("Copy the memo")
+  shown = about_rounding(tab.texts(css("article :is(p, small)")))
+  expect about_rounding((tab.copied() else panic("it was copied")).lines().map(it => Text(it)))
+    == shown
+  tab.click("Ledger")
+  shown
+}
+
+fn about_rounding(paragraphs: [Text]) -> List<Text> {
+  sentences = paragraphs.flat_map(it => it.replace(". ", ".\n").lines().map(line => Text(line)))
+  sentences.filter(it => it.contains("rounding"))
+}
+
 test "twelfths that payroll keeps as whole percents are charged as promised" {
   tab = open_case(twelfths, rows("Kelp 8, Reef 17, Dept 75"))
   expect_all_matched(tab, 5)
   expect figures(tab, "Bo Wu")
     == ["Kelp 8.33 8 −0.33", "Reef 16.67 17 +0.33", "Dept fund – 75 ·", "Total 25 100"]
+  expect said_of_rounding(tab) == [on_rounding]
   tab.click("Only people with differences")
   expect tab.is_visible("Nobody in the ledger fits that.")
 
@@ -28,6 +47,10 @@ test "half a point is rounding, and a hundredth more isn't" {
     == [move(0.51, "Kelp", "Dept")]
 }
 
+test "the memo doesn't mention rounding if there's none" {
+  expect said_of_rounding(open_case(promises, rows("Kelp 30, Reef 20, Dept 50"))).is_empty()
+}
+
 test "what an accepted near match leaves is rounding, until it's undone" {
   tab = open_case(promises, rows("Kelp 50.3, Dept 49.7"))
   offer = move(20, "Kelp", "Reef")
@@ -36,7 +59,9 @@ test "what an accepted near match leaves is rounding, until it's undone" {
   expect tally(tab) == "4 rows, 1 matched, 3 corrected, 0 open, 0 unreadable"
   expect figures(tab, "Bo Wu")[0] == "Kelp 30 50.3 30.3 +0.3"
   expect not notes(tab, "Bo Wu").has("Unexplained") and unexplained(tab).is_empty()
+  expect said_of_rounding(tab) == [on_rounding]
   tab.click("Undo: {offer}")
+  expect said_of_rounding(tab).is_empty()
   expect tally(tab) == "4 rows, 1 matched, 0 corrected, 3 open, 0 unreadable"
 }
 

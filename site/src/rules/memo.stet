@@ -26,14 +26,15 @@ pub data Address { to: Text = "", from: Text = "" }
 
 const opening = "Payroll’s charges were compared with the effort promised to each grant."
 const assurance = "No correction changes a person’s total for a month, or moves a charge onto a grant outside its dates."
+const on_rounding = "A grant’s difference of half a point or less in a month is treated as rounding and left as it is, unless it’s the whole of a charge outside the grant’s dates."
 
 pub fn write_memo(review: Review, dates: GrantDates, address: Address, today: Date?) -> Memo {
   claim result.sections.size >= 2
   claim instructs_just_the_accepted(result.sections[0], review, dates)
   claim reports_just_what_differs(result.sections[1], review, dates)
 
-  // It says that nothing is unexplained just when every grant is now charged as promised, and
-  // every fund's month is whole.
+  // It says that nothing is unexplained just when every grant is now charged as promised, apart
+  // from rounding, and every fund's month is whole.
   claim result.sections[1].items.is_empty()
     == every _, statement in review.statements { are_settled(statement.sheets) }
 
@@ -57,10 +58,17 @@ pub fn write_memo(review: Review, dates: GrantDates, address: Address, today: Da
 
   Memo {
     headings: headings.filter(((_, text)) => text != ""),
-    opening: if review.accepted().is_empty() { opening } else { "{opening} {assurance}" },
+    opening: opening_for(review),
     sections,
     closing: tally(review.rows),
   }
+}
+
+fn opening_for(review: Review) -> Text {
+  var text: Text = opening
+  if not review.accepted().is_empty() { text += " {assurance}" }
+  if review.statements.any((_, statement) => statement.has_rounding()) { text += " {on_rounding}" }
+  text
 }
 
 fn corrections(review: Review, dates: GrantDates) -> Section {

@@ -105,6 +105,9 @@ fn expect_memo(work: Work, rows: [drawn_lists.Row], cells: [Cell], accepted: [Fi
   totals = plain_memo.open_totals(cells).map(((month, text)) => (month, text, false))
   expect listed.sorted() == (differing + totals).sorted()
 
+  mentions = memo.split_text("rounding").list().size - 1
+  expect mentions == if plain_memo.has_rounding(cells, accepted) { 1 } else { 0 }
+
   uncompared = rows.filter(row => plain_memo.cells_for(row, cells).is_empty())
   expect items_under("ROWS NOT COMPARED", memo).map(it => it.0)
     == uncompared.map(row => "{row.side.label} list, line {row.number}.")

@@ -104,6 +104,10 @@ fn moved_onto(cell: Cell, accepted: [Fix]) -> Share {
     - here.filter(fix => fix.mistake.from == cell.grant).sum(fix => fix.share())
 }
 
+pub fn has_rounding(cells: [Cell], accepted: [Fix]) -> Bool {
+  cells.any(cell => cell.is_rounding(moved_onto(cell, accepted)))
+}
+
 fn Fix.touches(self, cell: Cell) -> Bool {
   @person == cell.person
     and @months.has(cell.month)

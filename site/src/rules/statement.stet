@@ -33,6 +33,10 @@ pub fn Statement.is_as_promised(self) -> Bool {
   @sheets.all(sheet => sheet.lines.all((_, line) => not line.is_touched and not line.is_open()))
 }
 
+pub fn Statement.has_rounding(self) -> Bool {
+  @sheets.any(sheet => sheet.lines.any((_, line) => line.is_rounding()))
+}
+
 // Whether a correction has this grant in this month, even one that dates forbid.
 pub fn Statement.has_correction_for(self, grant: Str, month: YearMonth) -> Bool {
   @proposed.any(it => it.touches(grant, month)) or @forbidden.any(it => it.touches(grant, month))
