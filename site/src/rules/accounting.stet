@@ -1,6 +1,6 @@
 // Says what became of each pasted row.
 import ./pasted { Entry, PastedLine }
-import ./sheet { Line, is_settled }
+import ./sheet { Line, is_far_off, is_settled }
 import ./statement { Statement }
 
 pub type Status = matched | corrected | open | unreadable
@@ -22,6 +22,17 @@ pub fn account_for(lines: [PastedLine], statements: Map<Text, Statement>) -> Lis
 
   claim every row in result {
     if row.line.reading is :entry(entry) { is_status_of(entry, row.status, statements) }
+  }
+
+  // Rounding never hides a grant that's more than half a point from its promise.
+  claim every row in result {
+    every line: Line {
+      if row.line.reading is :entry(entry)
+          and is_line_of(entry, line, statements)
+          and is_far_off(line) {
+        row.status == :open
+      }
+    }
   }
 
   var rows = List<Row>()

@@ -9,6 +9,7 @@ import ./period { day_label }
 import ./register { is_left_out, why_left_out }
 import ./review { Review, stands }
 import ./runs { Run }
+import ./sheet { exact_excess_in, has_rounding, is_far_off }
 import ./statement { Statement }
 import ./wording
 
@@ -38,6 +39,14 @@ pub fn write_memo(review: Review, dates: GrantDates, address: Address, today: Da
   claim result.sections[1].items.is_empty()
     == every _, statement in review.statements { are_settled(statement.sheets) }
 
+  // Rounding never hides a grant that's more than half a point from its promise.
+  claim every _, statement in review.statements {
+    reports_the_far_off(result.sections[1].items, statement, dates)
+  }
+
+  // It says how rounding is treated just when there's some.
+  claim result.opening.ends_with(on_rounding) == has_any_rounding(review)
+
   // A third section has the rows that weren't compared, if there are any.
   spec uncompared = review.rows.filter(row => is_left_out(row.line, review.period))
   claim result.sections.size == if uncompared.is_empty() { 2 } else { 3 }
@@ -65,6 +74,8 @@ pub fn write_memo(review: Review, dates: GrantDates, address: Address, today: Da
 }
 
 fn opening_for(review: Review) -> Text {
+  claim result.ends_with(on_rounding) == has_any_rounding(review)
+
   var text: Text = opening
   if not review.accepted().is_empty() { text += " {assurance}" }
   if review.statements.any((_, statement) => statement.has_rounding()) { text += " {on_rounding}" }
@@ -86,6 +97,9 @@ fn unexplained(review: Review, dates: GrantDates) -> Section {
   claim reports_just_what_differs(result, review, dates)
   claim result.items.is_empty()
     == every _, statement in review.statements { are_settled(statement.sheets) }
+  claim every _, statement in review.statements {
+    reports_the_far_off(result.items, statement, dates)
+  }
 
   items = review.statements.values().flat_map(statement => difference_items(statement, dates))
   Section { title: "Unexplained differences", items }
@@ -94,6 +108,7 @@ fn unexplained(review: Review, dates: GrantDates) -> Section {
 fn difference_items(statement: Statement, dates: GrantDates) -> List<Item> {
   claim every item: Item { result.has(item) == reports_on(statement, item, dates) }
   claim result.is_empty() == are_settled(statement.sheets)
+  claim reports_the_far_off(result, statement, dates)
 
   open_totals(statement).map(run => total_item(statement.person, run))
     + open_differences(statement).map(run => difference_item(statement.person, run, dates))
@@ -158,6 +173,27 @@ spec fn reports_just_what_differs(section: Section, review: Review, dates: Grant
   every item: Item {
     section.items.has(item)
       == any _, statement in review.statements { reports_on(statement, item, dates) }
+  }
+}
+
+spec fn reports_the_far_off(items: [Item], statement: Statement, dates: GrantDates) -> Bool {
+  every sheet in statement.sheets {
+    every grant, line in sheet.lines {
+      not is_far_off(line) or any run in open_differences(statement) {
+        run.what.grant == grant
+          and run.what.excess == exact_excess_in(line)
+          and run.period.has(sheet.month)
+          and items.has(difference_item(statement.person, run, dates))
+      }
+    }
+  }
+}
+
+spec fn has_any_rounding(review: Review) -> Bool {
+  any _, statement in review.statements {
+    any sheet in statement.sheets {
+      any _, line in sheet.lines { has_rounding(line) }
+    }
   }
 }
 

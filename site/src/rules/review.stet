@@ -50,8 +50,8 @@ pub fn Review.new(aligned: Aligned, dates: GrantDates, decisions: Decisions) -> 
     if is_proposed(it, result.statements) { meets_no_charge_below_zero(it, aligned.lines) }
   }
 
-  // A grant's row is never called matched while the two lists differ in one of its compared months,
-  // or while it's charged in one that's outside its dates.
+  // A grant's row is never called matched while the two lists differ by more than half a point in
+  // one of its compared months, or while it's charged in one that's outside its dates.
   claim every row in result.rows {
     if row.status == :matched and row.line.reading is :entry(entry) {
       is_rightly_matched(entry, aligned, dates)
@@ -184,7 +184,7 @@ spec fn is_rightly_matched_in(
 ) -> Bool {
   if dates.is_fund(entry.grant) returns true { return true }
   charged = pasted_sum(lines, :charged, entry.person, entry.grant, month)
-  charged == pasted_sum(lines, :promised, entry.person, entry.grant, month)
+  -0.5 <= charged - pasted_sum(lines, :promised, entry.person, entry.grant, month) <= 0.5
     and not (charged > 0 and is_outside(dates, entry.grant, month))
 }
 

@@ -146,6 +146,16 @@ pub spec fn exact_excess_in(line: Line) -> Share {
   line.charged + line.moved - (if line.role == :outside_dates { 0 } else { line.promised })
 }
 
+pub spec fn exact_excess_of(sheet: Sheet, grant: Text) -> Share {
+  exact_excess_in(line_of(sheet, grant))
+}
+
+// Whether it's a grant that's more than half a point from its promise, after any corrections.
+pub spec fn is_far_off(line: Line) -> Bool {
+  due = if line.role == :outside_dates { 0 } else { line.promised }
+  line.role is :grant | :outside_dates and not (due - 0.5 <= line.charged + line.moved <= due + 0.5)
+}
+
 pub spec fn is_settled(line: Line) -> Bool { excess_in(line) == 0 and line.role != :open_fund }
 
 pub spec fn distance_of(sheet: Sheet, grant: Text) -> Share {

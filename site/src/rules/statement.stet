@@ -13,8 +13,8 @@ import ./mirrors { is_alike, mirror_exactly, stands_for }
 import ./period { Period, are_apart }
 import ./share { Share }
 import ./sheet {
-  Sheet, are_in_order, charge_of, distance_of, excess_of, has_charge_below_zero, has_its_fund,
-  keeps_figures, line_of, reserve_of, total_of,
+  Sheet, are_in_order, charge_of, distance_of, exact_excess_of, excess_of, has_charge_below_zero,
+  has_its_fund, keeps_figures, line_of, reserve_of, total_of,
 }
 
 part proofs/statement
@@ -208,7 +208,8 @@ spec fn are_folded(corrections: [Correction]) -> Bool {
 // Whether no grant has moved away from its promise, or past it.
 spec fn moves_toward_promises(before: Sheet, after: Sheet) -> Bool {
   every grant: Text {
-    min(excess_of(before, grant), 0) <= excess_of(after, grant) <= max(excess_of(before, grant), 0)
+    was = exact_excess_of(before, grant)
+    min(was, 0) <= exact_excess_of(after, grant) <= max(was, 0)
   }
 }
 
@@ -230,7 +231,7 @@ pub spec fn never_overdraws(before: Sheet, after: Sheet) -> Bool {
 spec fn is_settled_by(accepted: [Correction], sheet: Sheet) -> Bool {
   every it in accepted {
     if (it.mirror.fit == :exact or it.mirror.fit.has_fund()) and it.period.has(sheet.month) {
-      excess_of(sheet, it.mirror.from) == 0 and excess_of(sheet, it.mirror.to) == 0
+      exact_excess_of(sheet, it.mirror.from) == 0 and exact_excess_of(sheet, it.mirror.to) == 0
     }
   }
 }

@@ -63,8 +63,8 @@ test "an exact correction settles both of its grants by itself" (cells: [(Amount
     decisions.accept(correction)
     for sheet in reconcile(account, some_dates(), decisions).sheets {
       if not correction.period.has(sheet.month) { continue }
-      expect sheet.lines.get(correction.mirror.from)?.difference() == some(0)
-      expect sheet.lines.get(correction.mirror.to)?.difference() == some(0)
+      expect sheet.lines.get(correction.mirror.from)?.exact_difference() == some(0)
+      expect sheet.lines.get(correction.mirror.to)?.exact_difference() == some(0)
     }
   }
 }

@@ -149,7 +149,7 @@ proof fn a_match_is_real(
       prove is_settled(line) and not line.is_touched
       prove line.moved == 0
       prove line.role == :fund or line.role == :grant
-      prove line.role == :fund or (line.promised == line.charged and line.role == :grant)
+      prove line.role == :fund or -0.5 <= line.charged - line.promised <= 0.5
     }
   }
 }

@@ -56,8 +56,8 @@ proof fn each_moves_toward_the_promise(accepted: [Correction], before: Sheet, af
   // A grant that's over only gives, and one that's under only takes.
   prove every grant: Text {
     line_of(before, grant).role == :fund
-      or (excess_of(after, grant)
-          == excess_of(before, grant)
+      or (exact_excess_of(after, grant)
+          == exact_excess_of(before, grant)
             + (if excess_of(before, grant) > 0 {
               -moved(accepted, grant, before.month)
             } else {
