@@ -79,29 +79,32 @@ Work that was saved before there were funds opens with nothing marked. Work is k
 
 ## The rules, and what's proved
 
-The rules are in site/src/rules, with their longer proofs in its proofs/ folder. The proofs cover calls that return, and don't rule out a panic. Those about figures begin with the rows as they were read from their cells, and end with the memo's items, before they're put into words. None of these rules rests on a check at run time. Below, a grant's promise counts as nothing in a month in which it's charged wholly outside its dates.
+The rules are in site/src/rules, with their longer proofs in its proofs/ folder. The proofs cover calls that return, and don't rule out a panic. Those about figures begin with the rows as they were read from their cells, and end with the memo's items, before they're put into words. None of these rules rests on a check at run time. Below, a grant's promise counts as nothing in a month in which it's charged wholly outside its dates, and a grant whose difference is only rounding doesn't count as differing.
 
 | Rule | Proved | Only tested |
 |-|-|-|
 | The ledger's figures are the pasted ones. | Each is the sum of its list's rows for that person, grant and month, with their ranges and reversals. Every month of every payroll row is there, and so is each compared month of a promise (align.stet, review.stet). | Reading a cell as a name, a month or a percent, and refusing payroll's part months. Which spellings are one name, and which is shown. That no month before or after payroll's is compared. |
 | A correction never changes a person's total for the month. | Whichever corrections are accepted, each month's total is the sum of that person's payroll rows (review.stet). | The totals that the page draws. |
+| The Total row's difference is shown only where it's charged less promised. | It's given just when the exact differences above it add up to that, and is then that figure (sheet.stet). | The empty cell, and when it's in light type. |
+| Half a point or less is rounding. | A grant's difference is rounding just when it's that small, unless it's a charge outside the grant's dates that no accepted correction has touched. A grant that's only off by rounding as pasted is in no correction, offered or stopped, and a fund needn't cover it. Rounding leaves no row open and isn't unexplained. The memo's opening ends with the sentence on it just when the ledger has some (sheet.stet, correction.stet, fund_moves.stet, accounting.stet, memo.stet). | The light type, and "Charged as promised". That the memo mentions rounding nowhere else. |
+| Rounding hides nothing larger. | If a grant in the ledger is more than half a point from its promise after the accepted corrections, each of its rows for that month is open, and the memo has an item for it, made from its exact difference (accounting.stet, memo.stet). Any larger difference is used exactly (sheet.stet). | That lists with no difference or remainder that small give the earlier corrections and counts, by the plain model. |
 | It never moves a charge onto a grant outside its dates. | A correction is proposed, and a grant's charge goes up, only if the grant has dates and every day of the month is within them. The same goes for a fund, unless it has no dates. Such a month is always allowed. A correction is set aside for its dates only if they forbid each of its months. The months that a grant is listed as able to take are just the compared ones that it can. Setting one name's dates or mark changes no other's (statement.stet, review.stet, grant_dates.stet, grants.stet). | The form for dates, and the box for a mark. Which spellings are one grant. |
 | No correction touches a month with a charge below zero. | In each month of a proposed correction, that person's payroll rows add up to zero or more for every grant and fund. Only a proposed correction can stand (statement.stet, review.stet). | The clue about an adjustment. That the other months keep their splits, near matches and ties. |
 | No correction takes a fund below zero. | Whichever corrections are accepted, a fund that one touches is left with zero or more. It's touched only in a whole month, and only for a person whom a readable promise names (review.stet). | Keeping the marks, and the samples' mark. |
 | A fund is never over or under, and takes or gives what no mirror explains. | A line counts as a fund's just when its name is marked, and is then in no mirror, split or near match. If a month has a fund, no other was charged more. As such a month is paired, each grant that differs and is in no match gets one move, of its whole difference. The shortfalls that dates allow get theirs just when the fund's pasted charge covers them all. Accepting a move settles its grant (roles.stet, fund_moves.stet, statement.stet). | That a month has a fund whenever it should, which one wins a tie, and the only fund in the lists. That folding months loses no move. The clue that a fund can't cover its shortfalls. The labels. |
 | A charge outside a grant's dates is never matched. | A line's promise is set aside just when it's a grant's, and is charged above zero in a month wholly outside its dates. No row of that person, grant and month is called matched (roles.stet, review.stet). | The date that's given as the reason. |
-| With no fund and no such charge, nothing has changed. | Every line is then compared with its pasted promise, and no month has a fund to move to or from (roles.stet, fund_moves.stet). | That the corrections and counts are the earlier ones, by the plain model of pairing. |
+| With no fund, no such charge and no rounding, nothing has changed. | Every line is then compared with its pasted promise, and no month has a fund to move to or from (roles.stet, fund_moves.stet). | That the corrections and counts are the earlier ones, by the plain model of pairing. |
 | Mirrored differences are found. | Unless its month has a charge below zero, an exact mirror is proposed if the dates allow it and no third grant differs by as much. With a tie or other dates, it or a flagged rival for one of its grants is either proposed or set aside for its dates (mirrors.stet, statement.stet). | That splits and near matches are found. Which pair wins a tie, that just the ties are flagged, and that the flag is shown. |
-| A correction settles real differences. | In each of its months, its two grants, or the one beside a fund, differ by just the figures that it gives. As each month is paired, a near match is within its limits, and a split's parts add up. Accepting an exact mirror settles both grants. No choice of corrections moves a grant away from its promise, or past it (mirrors.stet, statement.stet). | That folding months doesn't mix up splits and near matches. The arrows and notes that show it. |
+| A correction settles real differences. | In each of its months, its two grants, or the one beside a fund, differ by just the figures that it gives. As each month is paired, a near match is within its limits, and a split's parts add up. Accepting an exact mirror settles both grants exactly. No choice of corrections moves a grant away from its promise, or past it, even by rounding (mirrors.stet, statement.stet). | That folding months doesn't mix up splits and near matches. The arrows and notes that show it. |
 | Consecutive months with the same mistake are one sentence. | Two proposals for one person's same mistake always have a month between them. Folding invents no month, and loses no exact mirror outside the months with a charge below zero (correction.stet, statement.stet). | That it loses no split or near match, and that a tie goes to the pair that makes a run. The sentences. |
-| Every pasted row is matched, corrected, open or unreadable. | Reading a list keeps every line, and calls one blank just when its cells are all empty. Each that isn't blank or a heading gets one status, and the four counts add up. A row is open if none of its months was compared, if its grant still differs in one, or if it's a fund's and one isn't whole. Otherwise it's corrected if an accepted correction touches its line in one of them, and else matched. A correction touches only the month's fund and grants that differed, and a grant's row is matched only if the lists agree (pasted.stet, accounting.stet, statement.stet, review.stet). | Which lines are headings, and which are unreadable. The counts as the page and the memo print them. |
+| Every pasted row is matched, corrected, open or unreadable. | Reading a list keeps every line, and calls one blank just when its cells are all empty. Each that isn't blank or a heading gets one status, and the four counts add up. A row is open if none of its months was compared, if its grant still differs in one, or if it's a fund's and one isn't whole. Otherwise it's corrected if an accepted correction touches its line in one of them, and else matched. A correction touches only the month's fund and grants that differed, and a grant's row is matched only if the lists agree to within half a point (pasted.stet, accounting.stet, statement.stet, review.stet). | Which lines are headings, and which are unreadable. The counts as the page and the memo print them. |
 | A list never takes a figure from a column that's headed for the other list. | Under a heading row, each figure that's read is in a cell of its row that isn't headed Charged, in the promised list, or Promised or Committed, in payroll's, by a short title or a longer one (pasted.stet). | Splitting a line into cells and a title into words, and recognizing a heading row and its spellings. That a list reads its first choice of column, and the reason that's given when it has none, or two. The rows under a heading that takes two lines, or has a word that the page doesn't know. |
 | Undoing one correction leaves the others standing. | Undo removes just that acceptance. Proposals don't depend on acceptances, and what a correction does to a grant doesn't depend on the others. An acceptance stands just while it's proposed, and otherwise counts as lapsed (decisions.stet, statement.stet, correction.stet, review.stet). | The buttons, saving, and several tabs at once. The notices of what has lapsed, and of saved work that can't be read. |
 | The memo has the accepted corrections, with the unexplained differences beneath. | It has an item for each correction that stands, each run of a difference that remains, each run of a total that leaves a fund's rows open, and each row that was unreadable or wholly outside the compared months, and no others. It has nothing unexplained just when no grant in the ledger still differs, and no fund has a row in a month that isn't whole (memo.stet, differences.stet). | Its words, including the names and figures in each sentence, and the clues. The order of its corrections and differences, and that no difference is there twice. Its date. Showing, copying and downloading it. |
 
 What the page draws is only tested, and so are the memo's print styles. How it breaks into sheets of paper isn't tested, nor is its date just after the computer has slept.
 
-Tests with drawn input cover the ends that the proofs leave. They compare the code with slow, plain models that call none of it (plain_*.tests). The longest, in memo.tests, writes two different lists, with ranges, reversals, transfers, bad cells and names spelled in several ways. It enters dates, accepts and undoes corrections, and checks the memo's text after each press. It runs with no fund marked, and with one or two that take the rest of most months. The clues beneath the unexplained differences are checked by examples alone, apart from the flag for a tie, the word of a repeat, and whether a grant's date is given.
+Tests with drawn input cover the ends that the proofs leave. They compare the code with slow, plain models that call none of it (plain_*.tests). The longest, in memo.tests, writes two different lists, with ranges, reversals, transfers, differences on both sides of half a point, bad cells and names spelled in several ways. It enters dates, accepts and undoes corrections, and checks the memo's text after each press. It runs with no fund marked, and with one or two that take the rest of most months. The clues beneath the unexplained differences are checked by examples alone, apart from the flag for a tie, the word of a repeat, and whether a grant's date is given.
 
 ## Stet's parts
 
