@@ -102,6 +102,7 @@ fn fold_mirrors(account: Account, dates: GrantDates) -> (Runs, Ties) {
     if sheet.may_be_adjustment() { continue }
     add_mirrors(edit runs, edit ties, with_fund_moves(mirrors, sheet, dates), sheet.month, dates)
     prove is_folded(sheet, runs, ties)
+    prove stay_within(runs, sheet)
   }
 
   (runs, ties)
