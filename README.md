@@ -79,32 +79,38 @@ Work that was saved before there were funds opens with nothing marked. Work is k
 
 ## The rules, and what's proved
 
-The rules are in site/src/rules, with their longer proofs in its proofs/ folder. The proofs cover calls that return, and don't rule out a panic. Those about figures begin with the rows as they were read from their cells, and end with the memo's items, before they're put into words. None of these rules rests on a check at run time. Below, a grant's promise counts as nothing in a month in which it's charged wholly outside its dates, and a grant whose difference is only rounding doesn't count as differing.
+The proofs begin with the rows once they've been read, and end with the memo's items before they're put into words. So for every rule below, these are **only tested**:
 
-| Rule | Proved | Only tested |
+- **Reading the lists.** That covers which lines are headings or unreadable, which columns hold the person, the grant, the month and the percent, what each cell says, and which spellings are one name. A misread row can give a wrong correction that keeps every proved rule.
+- **Every sentence,** in the ledger and the memo, including the names, figures and months in it, and the clues.
+- **The page.** That covers all that it draws, its buttons and forms, saving, several tabs at once, and copying, downloading and printing the memo.
+
+In the table, a grant "differs" if it's off by more than rounding. A grant that's charged in a month wholly outside its dates counts as promised nothing there. The files are in site/src/rules, with the longer proofs in its proofs/ folder.
+
+| Rule | Proved | Also only tested |
 |-|-|-|
-| The ledger's figures are the pasted ones. | Each is the sum of its list's rows for that person, grant and month, with their ranges and reversals. Every month of every payroll row is there, and so is each compared month of a promise (align.stet, review.stet). | Reading a cell as a name, a month or a percent, and refusing payroll's part months. Which spellings are one name, and which is shown. That no month before or after payroll's is compared. |
-| A correction never changes a person's total for the month. | Whichever corrections are accepted, each month's total is the sum of that person's payroll rows (review.stet). | The totals that the page draws. |
-| The Total row's difference is shown only where it's charged less promised. | It's given just when the exact differences above it add up to that, and is then that figure (sheet.stet). | The empty cell, and when it's in light type. |
-| Half a point or less is rounding. | A grant's difference is rounding just when it's that small, unless it's a charge outside the grant's dates that no accepted correction has touched. A grant that's only off by rounding as pasted is in no correction, offered or stopped, and a fund needn't cover it. Rounding leaves no row open and isn't unexplained. The memo's opening ends with the sentence on it just when the ledger has some (sheet.stet, correction.stet, fund_moves.stet, accounting.stet, memo.stet). | The light type, and "Charged as promised". That the memo mentions rounding nowhere else. |
-| Rounding hides nothing larger. | If a grant in the ledger is more than half a point from its promise after the accepted corrections, each of its rows for that month is open, and the memo has an item for it, made from its exact difference (accounting.stet, memo.stet). Any larger difference is used exactly (sheet.stet). | That lists with no difference or remainder that small give the earlier corrections and counts, by the plain model. |
-| It never moves a charge onto a grant outside its dates. | A correction is proposed, and a grant's charge goes up, only if the grant has dates and every day of the month is within them. The same goes for a fund, unless it has no dates. Such a month is always allowed. A correction is set aside for its dates only if they forbid each of its months. The months that a grant is listed as able to take are just the compared ones that it can. Setting one name's dates or mark changes no other's (statement.stet, review.stet, grant_dates.stet, grants.stet). | The form for dates, and the box for a mark. Which spellings are one grant. |
-| No correction touches a month with a charge below zero. | In each month of a proposed correction, that person's payroll rows add up to zero or more for every grant and fund. Only a proposed correction can stand (statement.stet, review.stet). | The clue about an adjustment. That the other months keep their splits, near matches and ties. |
-| No correction takes a fund below zero. | Whichever corrections are accepted, a fund that one touches is left with zero or more. It's touched only in a whole month, and only for a person whom a readable promise names (review.stet). | Keeping the marks, and the samples' mark. |
-| A fund is never over or under, and takes or gives what no mirror explains. | A line counts as a fund's just when its name is marked, and is then in no mirror, split or near match. If a month has a fund, no other was charged more. As such a month is paired, each grant that differs and is in no match gets one move, of its whole difference. The shortfalls that dates allow get theirs just when the fund's pasted charge covers them all. Accepting a move settles its grant (roles.stet, fund_moves.stet, statement.stet). | That a month has a fund whenever it should, which one wins a tie, and the only fund in the lists. That folding months loses no move. The clue that a fund can't cover its shortfalls. The labels. |
-| A charge outside a grant's dates is never matched. | A line's promise is set aside just when it's a grant's, and is charged above zero in a month wholly outside its dates. No row of that person, grant and month is called matched (roles.stet, review.stet). | The date that's given as the reason. |
-| With no fund, no such charge and no rounding, nothing has changed. | Every line is then compared with its pasted promise, and no month has a fund to move to or from (roles.stet, fund_moves.stet). | That the corrections and counts are the earlier ones, by the plain model of pairing. |
-| Mirrored differences are found. | Unless its month has a charge below zero, an exact mirror is proposed if the dates allow it and no third grant differs by as much. With a tie or other dates, it or a flagged rival for one of its grants is either proposed or set aside for its dates (mirrors.stet, statement.stet). | That splits and near matches are found. Which pair wins a tie, that just the ties are flagged, and that the flag is shown. |
-| A correction settles real differences. | In each of its months, its two grants, or the one beside a fund, differ by just the figures that it gives. As each month is paired, a near match is within its limits, and a split's parts add up. Accepting an exact mirror settles both grants exactly. No choice of corrections moves a grant away from its promise, or past it, even by rounding (mirrors.stet, statement.stet). | That folding months doesn't mix up splits and near matches. The arrows and notes that show it. |
-| Consecutive months with the same mistake are one sentence. | Two proposals for one person's same mistake always have a month between them. Folding invents no month, and loses no exact mirror outside the months with a charge below zero (correction.stet, statement.stet). | That it loses no split or near match, and that a tie goes to the pair that makes a run. The sentences. |
-| Every pasted row is matched, corrected, open or unreadable. | Reading a list keeps every line, and calls one blank just when its cells are all empty. Each that isn't blank or a heading gets one status, and the four counts add up. A row is open if none of its months was compared, if its grant still differs in one, or if it's a fund's and one isn't whole. Otherwise it's corrected if an accepted correction touches its line in one of them, and else matched. A correction touches only the month's fund and grants that differed, and a grant's row is matched only if the lists agree to within half a point (pasted.stet, accounting.stet, statement.stet, review.stet). | Which lines are headings, and which are unreadable. The counts as the page and the memo print them. |
-| A list never takes a figure from a column that's headed for the other list. | Under a heading row, each figure that's read is in a cell of its row that isn't headed Charged, in the promised list, or Promised or Committed, in payroll's, by a short title or a longer one (pasted.stet). | Splitting a line into cells and a title into words, and recognizing a heading row and its spellings. That a list reads its first choice of column, and the reason that's given when it has none, or two. The rows under a heading that takes two lines, or has a word that the page doesn't know. |
-| Undoing one correction leaves the others standing. | Undo removes just that acceptance. Proposals don't depend on acceptances, and what a correction does to a grant doesn't depend on the others. An acceptance stands just while it's proposed, and otherwise counts as lapsed (decisions.stet, statement.stet, correction.stet, review.stet). | The buttons, saving, and several tabs at once. The notices of what has lapsed, and of saved work that can't be read. |
-| The memo has the accepted corrections, with the unexplained differences beneath. | It has an item for each correction that stands, each run of a difference that remains, each run of a total that leaves a fund's rows open, and each row that was unreadable or wholly outside the compared months, and no others. It has nothing unexplained just when no grant in the ledger still differs, and no fund has a row in a month that isn't whole (memo.stet, differences.stet). | Its words, including the names and figures in each sentence, and the clues. The order of its corrections and differences, and that no difference is there twice. Its date. Showing, copying and downloading it. |
+| The ledger's figures are the pasted ones. | Each is the sum of its list's rows for that person, grant and month. No month of a payroll row is left out, nor any compared month of a promise (align.stet, review.stet). | That no month before or after payroll's is compared. |
+| A correction never changes a person's total for the month. | Whichever corrections are accepted, each month's total is the sum of that person's payroll rows (review.stet). | |
+| The Total row's difference is shown only where it's charged less promised. | It's given just when the differences above it, rounding included, add up to that figure (sheet.stet). | |
+| Half a point or less is rounding. | A difference is rounding just when it's that small, apart from a charge outside its grant's dates that no accepted correction has touched. A grant that's pasted with only rounding is in no correction, and a fund needn't cover it. Rounding leaves no row open and isn't listed as unexplained. The memo's opening has its sentence on rounding just when there's some (sheet.stet, correction.stet, fund_moves.stet, accounting.stet, memo.stet). | |
+| Rounding hides nothing larger. | If a grant is more than half a point from its promise after the accepted corrections, its rows for that month are open, and the memo has an item for its exact difference (accounting.stet, memo.stet). | |
+| A correction never moves a charge onto a grant outside its dates. | Salary moves onto a grant only if it has dates, and the whole month is within them. The same goes for a fund that has dates. Dates never stop a correction in a month that they allow, and the months that a grant is listed as able to take are right. Setting one name's dates or mark changes no other's (statement.stet, review.stet, grant_dates.stet, grants.stet). | |
+| No correction touches a month with a charge below zero. | In each month of a correction, that person's payroll rows add up to zero or more for every grant and fund (statement.stet, review.stet). | That the other months keep their splits, near matches and ties. |
+| No correction takes a fund below zero. | Whichever corrections are accepted, a fund that they touch is left with zero or more. It's touched only in a whole month, and only for a person whom a readable promise names (review.stet). | |
+| A fund is never over or under, and takes or gives what no mirror explains. | A name counts as a fund just when it's marked, and is then in no mirror, split or near match. A move uses a fund that was charged at least as much as any other that month, and settles its grant exactly. In a month that has a fund, one move is worked out for each grant that differs and is in no match. The shortfalls that dates allow get theirs only if the fund's pasted charge covers them all (roles.stet, fund_moves.stet, statement.stet). | **That a move is offered whenever it should be.** No claim says that a month gets its fund, or that the moves that were worked out reach the ledger. Which fund wins a tie, or is used if none was charged. |
+| A charge outside a grant's dates is never matched. | If a grant is charged above zero in a month wholly outside its dates, none of that person's rows for that grant and month is matched. No other promise is set aside. This needs the grant's dates to have been entered (roles.stet, review.stet). | |
+| Lists with no fund, no charge outside a grant's dates and no rounding aren't affected by those rules. | In such lists, each difference is simply charged less promised, and nothing moves to or from a fund (sheet.stet, roles.stet, fund_moves.stet). | That they get the same corrections and counts as before those rules were added. |
+| Mirrored differences are found. | An exact mirror is proposed if the dates allow it, no third grant differs by the same amount, and the month has no charge below zero. If there's a tie, or the dates forbid it, then it or a flagged rival is either proposed or reported as stopped by dates (mirrors.stet, statement.stet). | **That splits and near matches are found.** Which pair wins a tie, and that just the ties are flagged. |
+| A correction settles real differences. | In each of its months, its grants differ by just the figures that it holds. Accepting an exact mirror settles both grants exactly. No choice of corrections moves a grant away from its promise, or past it. When a month is paired, a near match is within its limits, and a split's parts add up (mirrors.stet, statement.stet). | That splits and near matches keep their kind when months are folded. |
+| Consecutive months with the same mistake are one sentence. | Two proposals for one person's same mistake always have a month between them. Folding invents no month, and loses no exact mirror (correction.stet, statement.stet). | That it loses no split or near match. |
+| Every pasted row is matched, corrected, open or unreadable. | Each line that isn't blank or a heading gets one status, and the four counts add up. A readable row is open if none of its months was compared, if its grant still differs in one, or if it's a fund's and one isn't whole. Otherwise it's corrected if an accepted correction touches it, and matched if none does. A grant's row is matched only if the lists agree to within half a point (pasted.stet, accounting.stet, review.stet). | |
+| A list never takes a figure from a column that's headed for the other list. | Under a heading row that the page has recognized, each figure is in a cell that isn't headed Charged, in the promised list, or Promised or Committed, in payroll's. That goes for longer titles too (pasted.stet). | Splitting a line into cells, and a title into words. The rows under a heading that takes two lines, or has a word that the page doesn't know. |
+| Undoing one correction leaves the others standing. | Undo removes just that acceptance. What's proposed doesn't depend on what's accepted, and what a correction moves doesn't depend on the others. An acceptance stands just while its correction is proposed, and otherwise counts as lapsed (decisions.stet, statement.stet, correction.stet, review.stet). | |
+| The memo has the accepted corrections, with the unexplained differences beneath. | It has an item for each correction that stands, each difference that remains, each month's total that leaves a fund's rows open, and each row that was unreadable or wholly outside the compared months. It has no other items (memo.stet, differences.stet). | Their order, that no difference is there twice, and the memo's date. |
 
-What the page draws is only tested, and so are the memo's print styles. How it breaks into sheets of paper isn't tested, nor is its date just after the computer has slept.
+The proofs don't rule out a panic, or a calculation that never ends. No rule here holds only because the code checks its own answer. How the printed memo breaks into pages isn't tested, nor is its date just after the computer has slept.
 
-Tests with drawn input cover the ends that the proofs leave. They compare the code with slow, plain models that call none of it (plain_*.tests). The longest, in memo.tests, writes two different lists, with ranges, reversals, transfers, differences on both sides of half a point, bad cells and names spelled in several ways. It enters dates, accepts and undoes corrections, and checks the memo's text after each press. It runs with no fund marked, and with one or two that take the rest of most months. The clues beneath the unexplained differences are checked by examples alone, apart from the flag for a tie, the word of a repeat, and whether a grant's date is given.
+Tests with random lists compare the code with slow, plain models that call none of it (plain_*.tests). The longest, in memo.tests, goes from pasted text to the memo's text, with and without funds, and checks it after each acceptance and undo. Most of the clues beneath the unexplained differences are checked by examples alone.
 
 ## Stet's parts
 
