@@ -45,3 +45,67 @@ Each of these was seen. They follow the rules as written, or fall where the rule
 8. **Salary can stay on an ended grant with its rows closed.** Let Kelp end in September, promise Reef 20, and charge Kelp 20.5 and Dept 79.5. After the near match, Kelp keeps 0.5, and nothing is open or unexplained. The correction's note does give the remainder. This is the second half of README.md's open question.
 9. **Capitals alone can make an acceptance lapse.** Accept a move from payroll's `DEPT`, and then add someone else's promise that spells it `Dept`. The move leaves the memo, with the usual notice, and is offered again.
 10. **Clearing can drop a mark that she relies on.** If she pastes over the samples, her own "Department funds" has the samples' mark. Clear both removes it, though its dialog says that fund marks are kept.
+
+## January 8, 2027, a second review of the same code (9917db5)
+
+Two bugs were found in reading CSV rows, and a small one in printing. The bug above is still there, since no code has changed.
+
+**Tried,** on the released page in Chromium, where the first review didn't look:
+- Which corrections are offered. For 2,000 random people over four months, a separate model of README.md's rules gave the same 11,986 offers, and the same number stopped by dates. That covers ties, splits, near matches, two funds, part months and folding, but not the tie flags or the clues.
+- Cells that hold separators, quotes or line breaks, headings on two lines, names such as `__proto__`, and years from 0 to 9999.
+- The real clipboard and keyboard: pasting cells with a picture, undo, Tab, and retyping part of a date. Also saving dates while another tab changes a list.
+- Sorting, searching and filtering the tables, downloading the memo, and printing to PDF, in dark mode too.
+- 20,000 unreadable rows, a whole list on one line, and ten years for 500 people. No step took more than about 5 seconds.
+
+As above, Kelp and Reef run through 2026, Dept is marked as a fund, and a row is Bo Wu's for October 2026 unless it says otherwise.
+
+### Bug 1: the second line of a cell is read as a whole name, and two people become one
+
+A spreadsheet quotes a cell that has a line break. Open this file as the promised list:
+
+    Person,Grant,Month,Percent
+    "Bo Wu
+    (postdoc)",Kelp,Oct 2026,30
+    "Cy Fox
+    (postdoc)",Reef,Oct 2026,40
+
+Payroll's file is the same, with 50 and 20 in place of 30 and 40.
+
+**The right answer** is that Bo Wu is 20 over and Cy Fox 20 under, or else that these rows are unreadable. Either way nothing is offered, since SPEC.md pairs differences only for the same person.
+
+**The page** calls each row's first line unreadable, but reads its second as a row for someone called `(postdoc)"`. It adds the two people together, and offers the exact mirror `Move 20% of (postdoc)"’s salary from Kelp to Reef in October 2026.` Once that's accepted, it's in the memo, with nothing unexplained. The 4 rows are counted as 8.
+
+It can hide a real mistake too. With Grant as the first column, promise 30 on `"Kelp⏎year 2"` and 20 on `"Reef⏎year 2"`, where ⏎ is a line break, and charge 50 to the first. Bo Wu is "Charged as promised", with 3 rows matched and 3 unreadable.
+
+### Bug 2: a semicolon or a bar inside a cell makes a good CSV row unreadable
+
+The promised list:
+
+    Person,Grant,Month,Percent,Notes
+    Bo Wu,Kelp,2026-10,30,
+    Bo Wu,Reef,2026-10,20,"PI; year 2; renewed; no cost share"
+
+Payroll has Kelp 30, Reef 20 and Dept 50.
+
+**The right answer** is that all 5 rows are matched. This is a valid CSV file, and the page's guide says that the four columns can come "among others".
+
+**The page** says of line 3, "It has 4 columns, not 5", though it has 5. It then offers "Move 20% of Bo Wu’s salary from Reef to Dept in October 2026", which takes a correct charge off its grant. The false reason gives her no way to mend the row. It's the same without the quotes.
+
+One semicolon can be enough. `Bo Wu,"Reef; year 2",2026-10,20` "has 2 columns, not 4", though a row like it with `Oct 2026` is read. `Bo Wu,"10|200|3000|40|55",Oct 2026,30` "has 5 columns, not 4".
+
+### Bug 3, a small one: the printed memo clips its numbers from 100 on
+
+Accept 130 corrections, and print the memo to PDF on Letter paper. **Each number should be whole,** but from 100 on, the left half of the first digit is cut off at the margin. The sentences are whole.
+
+### For the owner to decide
+
+Each of these was seen, and none is in the list above. The worst come first.
+
+1. **The memo can give away private columns.** It quotes an unreadable row in full, with the columns that the page ignores. Under `Person, SSN, Annual salary, Grant, Month, Percent`, a row dated `10/31/26` puts that person's SSN and salary in the memo. Should it quote only the four cells that are read?
+2. **A promise that's renewed in mid-month counts twice,** as README.md's rule implies. Promise Kelp 30 from 1/1/2026 to 10/15/2026, and 30 from 10/16/2026 to 12/31/2026, and charge Kelp 30 and Dept 70. The page offers another 30% from Dept to Kelp, with no clue. Nothing was pasted twice, and the list is correct.
+3. **Two people with one name are added together,** even beside an Employee ID column that tells them apart. Promise one Bo Wu 30 on Kelp and the other 30 on Reef, and swap their charges. All 4 rows are matched.
+4. **A transfer that payroll posts a month later is offered back.** Promise Kelp 30 and Reef 20 for October and November. Charge Kelp 50 in October, and in November the right figures, along with Kelp −20 and Reef 20. The page offers 20% from Kelp to Reef in October, and the reverse in November. If she accepts just the first, the mistake is corrected twice.
+5. **A grant's last month can be charged in full, however few days it has.** Let Kelp and its promise of 30 end on October 1, and charge Kelp 30 and Dept 70. Bo Wu is "Charged as promised". README.md exempts part months, but should the ledger point them out?
+6. **A grant that's spelled two ways is an exact mirror of itself.** With a zero-width space after Kelp in payroll's list, the offer reads "from Kelp to Kelp". Likewise `O’Wu` and `O'Wu` are two people, though that only leaves their rows open.
+7. **Pasting over the samples keeps their made-up dates.** A real grant called NIH Memory Trial then takes salary with no dates entered by her. **Paste your own** and **Clear both** do remove them.
+8. **The memo doesn't say whose promise wasn't compared.** It has only "Promised list, line 2. Payroll’s list doesn’t reach January 2027", and its reader doesn't have the list.
