@@ -1,0 +1,62 @@
+// What the memo says of rows that can't be read, when payroll's export has private columns.
+import test_tabs { BrowserTab, css }
+import ./helpers { open_case, promises, tally }
+
+with test_tabs
+
+const export = """
+  Person, SSN, Annual salary, Grant, Month, Percent
+  Bo Wu, 000-12-3456, 81234, Kelp, 10/31/26, 30
+  Cy Fox, 000-65-4321, 70555, Kelp, Oct 2026
+  """
+
+// The memo as it's shown, copied, downloaded and printed.
+fn memos(tab: BrowserTab) -> List<Text> {
+  tab.click("Memo")
+  tab.click("Copy the memo")
+  tab.click("Download")
+  copied = tab.copied() else panic("it was copied")
+  downloaded = tab.downloads().last()?.text() else panic("it was downloaded")
+  shown = tab.screen()
+  tab.set_printing(true)
+  [shown, copied, downloaded, tab.screen()]
+}
+
+test "the memo has an unreadable row's own four cells, or none if it has the wrong columns" {
+  set_time_limit(2m)
+  tab = open_case(promises, export)
+  expect tally(tab) == "4 rows, 0 matched, 0 corrected, 2 open, 2 unreadable"
+  for memo in memos(tab) {
+    expect memo.contains("Charged list, line 3.")
+    for private in ["000-12-3456", "81234", "000-65-4321", "70555"] {
+      expect not memo.contains(private)
+    }
+  }
+
+  expect tab.texts(css("article li > *"))[4..] == [
+    "Charged list, line 2.",
+    "“10/31/26” isn’t a month, such as Oct 2026, or a range of them. The row has person “Bo Wu”, grant “Kelp”, month “10/31/26” and percent “30”.",
+    "Charged list, line 3.",
+    "It has 5 columns, not 6.",
+  ]
+}
+
+test "the memo has no cell from under a heading that was refused" {
+  set_time_limit(2m)
+  tab = open_case(promises, export.replace("Person", "Staff"))
+  expect tally(tab) == "5 rows, 0 matched, 0 corrected, 2 open, 3 unreadable"
+  cells = export.lines()[1..].flat_map(line => line.split_text(", "))
+  for memo in memos(tab) {
+    expect memo.count("from a column headed “Grant”") == 3
+    expect cells.filter(cell => memo.contains(cell)).is_empty()
+  }
+}
+
+test "Lists and Every row still show the whole line" {
+  tab = open_case(promises, export)
+  tab.click("2 unreadable")
+  expect tab.texts(css("tbody tr")).map(row => Text(row.cut_text("The row reads: ").1 else ""))
+    == export.lines()[1..].map(line => Text(line))
+  tab.click("Lists")
+  expect tab.value("What payroll charged") == export
+}
