@@ -63,6 +63,13 @@ Its difference is the sum of the differences above it, rounding included, and is
 - If a change to the lists, the dates, the fund marks or these rules alters an accepted correction, it leaves the memo, and the page says so.
 - The memo has today's date, even if it's left open overnight.
 
+### Private columns
+
+- For an **unreadable row**, the memo gives the list, the line and the reason, and only the person, grant, month and percent cells. Start and end columns are both the month's. Lists and Every row show the whole line.
+- It quotes no cell if the row doesn't split into the expected columns, or its heading was refused. Where any column is ignored, even an extra empty cell counts as the wrong number, since a stray comma may have moved the cells along.
+- A reason may name a column's title. But if the title's line isn't a whole heading and has a digit, it may really be a row, so the memo says only that the heading was refused.
+- The limit is that **the page knows a cell only by its place.** If a private cell lands in a column that's read, and the row can still be read or has just the expected number of cells, it can reach the memo. That can happen under a heading that the page doesn't know, or when a row is out of step with its heading. A row with no digit at all can also be taken for a heading, and one of its cells for a title.
+
 ### Department funds
 
 - Any name in the lists can be **marked** as a department fund, under all of its spellings. A fund needs no dates, and any that it has only limit what moves onto it. The samples' own mark goes when the lists are cleared, as their dates do, but hers stays.
@@ -107,6 +114,7 @@ In the table, a grant "differs" if it's off by more than rounding. A grant that'
 | A list never takes a figure from a column that's headed for the other list. | Under a heading row that the page has recognized, each figure is in a cell that isn't headed Charged, in the promised list, or Promised or Committed, in payroll's. That goes for longer titles too (pasted.stet). | Splitting a line into cells, and a title into words. The rows under a heading that takes two lines, or has a word that the page doesn't know. |
 | Undoing one correction leaves the others standing. | Undo removes just that acceptance. What's proposed doesn't depend on what's accepted, and what a correction moves doesn't depend on the others. An acceptance stands just while its correction is proposed, and otherwise counts as lapsed (decisions.stet, statement.stet, correction.stet, review.stet). | |
 | The memo has the accepted corrections, with the unexplained differences beneath. | It has an item for each correction that stands, each difference that remains, each month's total that leaves a fund's rows open, and each row that was unreadable or wholly outside the compared months. It has no other items (memo.stet, differences.stet). | Their order, that no difference is there twice, and the memo's date. |
+| The memo has nothing from a column that the page ignores, apart from its title. | | **All of it.** Damaged exports that differ only in their ignored columns have to give the same memo (rules/privacy.tests). |
 
 The proofs don't rule out a panic, or a calculation that never ends. No rule here holds only because the code checks its own answer. How the printed memo breaks into pages isn't tested, nor is its date just after the computer has slept.
 

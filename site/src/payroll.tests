@@ -114,7 +114,7 @@ test "a pay period that isn't whole months is unreadable, though a promise's may
   tab = open_with_dates("Bo Wu, Kelp, {months}, 30\nBo Wu, Reef, Oct 2026, 20", charged)
   expect tally(tab) == "6 rows, 4 matched, 0 corrected, 0 open, 2 unreadable"
   expect tab.texts(css(".source")) == ["October 2026"]
-  expect remarks(tab).map(it => Text(it.cut_text(" The row reads").0)) == [
+  expect remarks(tab).map(it => Text(it.cut_text(" The row has").0)) == [
     "“10/16/2026 - 11/15/2026” starts or ends partway through a month, and shares are for whole months.",
     "“10/1/2026 - 10/15/2026” starts or ends partway through a month, and shares are for whole months.",
   ]
@@ -137,9 +137,8 @@ test "a posting date beside Start and End doesn't put October's pay in November"
 test "hours aren't read as percents" {
   tab = open_with(promises, "Person, Grant, Month, Hours\n{promises}")
   expect tally(tab) == "5 rows, 0 matched, 0 corrected, 2 open, 3 unreadable"
-  expect remarks(tab)[3..] == promises.lines().map(row => {
-    "Its percent would come from a column headed “Hours”, which this list doesn’t read. A heading needs Person, Grant, Month and Percent. The row reads: {row}"
-  })
+  why = "Its percent would come from a column headed “Hours”, which this list doesn’t read. A heading needs Person, Grant, Month and Percent."
+  expect remarks(tab)[3..] == [why, why]
 }
 
 test "a title that's broken over two lines stops its rows" {

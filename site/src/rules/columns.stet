@@ -34,6 +34,7 @@ pub fn Refusal.why(self) -> Text {
 pub type ShareColumn = at(Int) | refused(Refusal)
 
 // Where each part of a row is. `last_month` is for a list that has start and end columns.
+// `has_doubtful_title` says that a refusal's title comes from a line that may really be a row.
 pub data Columns {
   person: Int = 0,
   grant: Int = 1,
@@ -41,7 +42,15 @@ pub data Columns {
   last_month: Int? = none,
   share: ShareColumn = :at(3),
   count: Int = 4,
+  has_doubtful_title: Bool = false,
 }
+
+// Empty cells after the last column don't count.
+pub fn Columns.fit(self, cells: [Text]) -> Bool {
+  cells.size >= @count and cells[@count..].all(cell => cell == "")
+}
+
+pub fn Columns.ignores_any(self) -> Bool { @count > if @last_month is none { 4 } else { 5 } }
 
 // If a list has several headings of one kind, the one that's earliest here is used.
 const person_headings: List<Text> = ["person", "employee name", "name", "employee", "investigator"]
@@ -159,12 +168,12 @@ fn Columns.first_repeated(self, keys: [Text]) -> Int? {
 pub fn Columns.heed_partial_heading(edit self, cells: [Text], side: Side) {
   if @has_month(cells) { return }
   if @refusal_for_other_list(cells, side) is some(refusal) {
-    @share = :refused(refusal)
+    @refuse(refusal, cells)
   } else if looks_like_heading(cells) {
     if @refusal_for_title(cells, side) is some(refusal) {
-      @share = :refused(refusal)
+      @refuse(refusal, cells)
     } else if @are_filled_by(cells) and @first_moved(cells, side) is some(column) {
-      @share = :refused(:moved(cells[column]))
+      @refuse(:moved(cells[column]), cells)
     }
   }
 }
@@ -173,7 +182,13 @@ pub fn Columns.heed_partial_heading(edit self, cells: [Text], side: Side) {
 pub fn Columns.heed_line_above(edit self, above: [Str], heading: [Text], side: Side) {
   (:at(column), some(cells)) = (@share, split_last(above)) else return
   if @has_month(cells) or mentions(heading[column], side) { return }
-  if @refusal_for_other_list(cells, side) is some(refusal) { @share = :refused(refusal) }
+  if @refusal_for_other_list(cells, side) is some(refusal) { @refuse(refusal, cells) }
+}
+
+// A line that isn't a whole heading, and has a digit, may be a row whose cells are out of place.
+fn Columns.refuse(edit self, refusal: Refusal, line: [Text]) {
+  @share = :refused(refusal)
+  @has_doubtful_title = line.any(cell => cell.bytes.any(byte => byte.is_digit()))
 }
 
 // A line that has a month is a row, whatever is in its other columns.

@@ -1,5 +1,5 @@
 // Reads a pasted list, without losing any of its lines.
-import ./columns { Columns, is_for_other_list, split_broken, split_cells }
+import ./columns { Columns, Refusal, is_for_other_list, split_broken, split_cells }
 import ./period { Period }
 import ./read_period { WrittenPeriod, read_period }
 import ./share { Share, read_share }
@@ -19,7 +19,10 @@ pub fn Side.other(self) -> Side {
 // What a row says. The share is for each month of the period.
 pub data Entry { person: Text, grant: Text, period: Period, share: Share }
 
-pub type Reading = blank | heading | entry(Entry) | unreadable(why: Text)
+// `why` is for her own eyes. The memo is sent out, so `for_memo` has no cell of an ignored column.
+pub data Fault { why: Text, for_memo: Text }
+
+pub type Reading = blank | heading | entry(Entry) | unreadable(Fault)
 
 // Lines are numbered from 1.
 pub data PastedLine { side: Side, number: Int, text: Text, reading: Reading }
@@ -122,25 +125,51 @@ fn read_line(side: Side, texts: [Str], earlier: [PastedLine], edit columns: Colu
   }
 
   match columns.share {
-    :refused(refusal) => :unreadable(refusal.why())
+    :refused(refusal) => under_refused_heading(refusal, columns)
     :at(column) => {
-      cells = split else return :unreadable("Its quotation marks don’t pair up.")
-      :entry(read_entry(side, cells, columns, column) catch failure {
-        return :unreadable(failure.why)
-      })
+      cells = split else return unquoted("Its quotation marks don’t pair up.")
+      read_row(side, cells, columns, column)
     }
   }
+}
+
+// For a reason that quotes no cell.
+fn unquoted(why: Str) -> Reading { :unreadable(Fault { why, for_memo: why }) }
+
+fn under_refused_heading(refusal: Refusal, columns: Columns) -> Reading {
+  if not columns.has_doubtful_title { return unquoted(refusal.why()) }
+  :unreadable(Fault {
+    why: refusal.why(),
+    for_memo: "Its heading was refused, and isn’t quoted here, since it may be a row.",
+  })
+}
+
+fn read_row(side: Side, cells: [Text], columns: Columns, share_column: Int) -> Reading {
+  if not columns.fit(cells) { return unquoted(miscount(cells, columns)) }
+  :entry(read_entry(side, cells, columns, share_column) catch failure {
+    // A stray separator may have made the extra cell, and moved a private one into a read column.
+    for_memo = if cells.size > columns.count and columns.ignores_any() {
+      miscount(cells, columns)
+    } else {
+      "{failure.why} {quote_read_cells(cells, columns, share_column)}"
+    }
+
+    return :unreadable(Fault { why: failure.why, for_memo })
+  })
+}
+
+fn miscount(cells: [Text], columns: Columns) -> Text {
+  "It has {cells.size.with_noun("column", "columns")}, not {columns.count}."
+}
+
+fn quote_read_cells(cells: [Text], columns: Columns, share_column: Int) -> Text {
+  names = "person “{cells[columns.person]}”, grant “{cells[columns.grant]}”"
+  "The row has {names}, month “{months_in(cells, columns)}” and percent “{cells[share_column]}”."
 }
 
 fn read_entry(side: Side, cells: [Text], columns: Columns, share_column: Int) -> Entry {
   claim if succeeds {
     cells.get(share_column) is some(cell) and read_share(cell) == result.share
-  }
-
-  if cells.size < columns.count or cells[columns.count..].any(cell => cell != "") {
-    fail Unreadable {
-      why: "It has {cells.size.with_noun("column", "columns")}, not {columns.count}.",
-    }
   }
 
   (person, grant) = (cells[columns.person], cells[columns.grant])
@@ -154,9 +183,13 @@ fn read_entry(side: Side, cells: [Text], columns: Columns, share_column: Int) ->
   }
 }
 
-fn period_in(cells: [Text], columns: Columns, side: Side) -> Period {
+fn months_in(cells: [Text], columns: Columns) -> Text {
   ending = if columns.last_month is some(column) { " to {cells[column]}" } else { "" }
-  written = "{cells[columns.month]}{ending}"
+  "{cells[columns.month]}{ending}"
+}
+
+fn period_in(cells: [Text], columns: Columns, side: Side) -> Period {
+  written = months_in(cells, columns)
   WrittenPeriod { period, has_part_month } = read_period(written)
     else fail Unreadable { why: "“{written}” isn’t a month, such as Oct 2026, or a range of them." }
   if period.month_count() > max_years * 12 {

@@ -5,7 +5,7 @@ fn readings(text: Str, side: Side = :charged) -> List<Text> {
     :blank => "blank"
     :heading => "heading"
     :entry(entry) => "{entry.person}|{entry.grant}|{entry.period.label()}|{entry.share}"
-    :unreadable(why) => why
+    :unreadable(fault) => fault.why
   })
 }
 

@@ -78,3 +78,32 @@ test "nothing in a column that's ignored can change the memo" (rows: Rows, seed:
     expect (first, memo_for(first)) == (first, memo_for(second))
   }
 }
+
+// What the memo says of the list's last row.
+fn said_of_last(list: Str) -> Text {
+  dates = running("")
+  memo = write_memo(all_accepted("", list, dates), dates, Address {}, none)
+  memo.sections[2].items.last()?.detail else panic("a row is unreadable")
+}
+
+test "both ends of a range are quoted, and so is an empty cell" {
+  expect said_of_last("Name, SSN, Fund, From, To, %\n, 000-12-3456, Kelp, 2026-10, 2026-12, 30")
+    == "It names no person. The row has person “”, grant “Kelp”, month “2026-10 to 2026-12” and percent “30”."
+}
+
+test "an extra empty cell stops the quoting only where a column is ignored" {
+  heading = "Person, Salary, Grant, Month, Percent, Note"
+  expect said_of_last("{heading}\nWu, Bo, 81234, Kelp, Oct 2026, 30,") == "It has 7 columns, not 6."
+  expect said_of_last("Bo Wu, Kelp, Q4, 30,").ends_with("month “Q4” and percent “30”.")
+}
+
+test "a row's cell isn't quoted as a title" {
+  heading = "Person,SSN,Grant,Month,Percent"
+  list = each(
+    "{heading},Note\nBo Wu,Kelp,Oct 2026,30,committed 81234",
+    "{heading},Note\nBo Wu,,Kelp,TBD,30,committed 81234\nPerson,Grant,Month,A,B,%\nCy Fox",
+    "Person,Grant,Month,\"Percent,SSN\nBo Wu,Kelp,TBD,TBD,000-12-3456\"\nCy Fox",
+  )
+  expect said_of_last(list)
+    == "Its heading was refused, and isn’t quoted here, since it may be a row."
+}

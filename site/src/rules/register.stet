@@ -37,12 +37,13 @@ pub fn register(review: Review) -> List<RegisterRow> {
   })
 }
 
-// Says why a row has no place in the ledger, or returns none if it has one.
+// Says why a row has no place in the ledger, in words that may go in the memo, or returns none if it
+// has one.
 pub fn why_left_out(line: PastedLine, compared: Period?) -> Text? {
   claim (result is not none) == is_left_out(line, compared)
 
   match line.reading {
-    :unreadable(why) => "{why} The row reads: {line.text.words().list().join(" ")}"
+    :unreadable(fault) => fault.for_memo
     :entry(entry) if compared?.overlap(entry.period) is none =>
       "Payroll’s list doesn’t reach {entry.period.label()}."
     else => none
@@ -50,6 +51,10 @@ pub fn why_left_out(line: PastedLine, compared: Period?) -> Text? {
 }
 
 fn remark(line: PastedLine, compared: Period?) -> Text {
+  if line.reading is :unreadable(fault) {
+    return "{fault.why} The row reads: {line.text.words().list().join(" ")}"
+  }
+
   if line.entry() is some(entry)
       and compared?.overlap(entry.period) is some(part)
       and part != entry.period {

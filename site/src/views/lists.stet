@@ -123,12 +123,12 @@ view Problems(rows: [PastedLine], unreadable: [PastedLine]) {
       <p>"No share here is over 1%. If 0.25 means a quarter of a month, write it as 25."</p>
     }
     for line in unreadable[..min(unreadable.size, max_problems_shown)] key line.number {
-      :unreadable(why) = line.reading else continue
+      :unreadable(fault) = line.reading else continue
       <p>
         <button class="link" on.click={place.go_to_line(line.side, line.number)}>
           "Line {line.number}"
         </button>
-        ": {why}"
+        ": {fault.why}"
       </p>
     }
     if unreadable.size > max_problems_shown {

@@ -196,9 +196,9 @@ test "lists in each other's boxes aren't compared, and the memo says why" {
   expect tab.texts(css("article h3")).last() == "Rows not compared"
   expect tab.texts(css("article li > *")) == [
     "Promised list, line 2.",
-    "Its percent column is headed “Charged”, so the rows under that heading may belong in the other list. The row reads: {ann}",
+    "Its percent column is headed “Charged”, so the rows under that heading may belong in the other list.",
     "Charged list, line 2.",
-    "Its percent column is headed “Promised”, so the rows under that heading may belong in the other list. The row reads: Ann, Kelp, Oct 2026, 20",
+    "Its percent column is headed “Promised”, so the rows under that heading may belong in the other list.",
   ]
 }
 
