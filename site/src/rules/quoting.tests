@@ -1,0 +1,73 @@
+// Writes drawn cells as a spreadsheet would, and expects to read back just those cells.
+import random { Rng }
+import ./drawn_lists { one_of }
+import ./pasted { read_list }
+
+const separators: List<Text> = [",", ";", "|", "\t"]
+
+// Some of these would be a whole row or a heading, if they were split by themselves.
+fn drawn_cell(edit rng: Rng) -> Text {
+  pieces: List<Text> = ["a", "7", "\"", "_Cy_Reef_2026-11_5_", "_Person_Grant_Month_%_", "_", "_ "]
+  var cell = "x"
+  for _ in 0..rng.below(4) {
+    cell += one_of(pieces, edit rng).replace("_", one_of(separators, edit rng))
+  }
+
+  cell + one_of(["x", "1", "\""], edit rng)
+}
+
+// A cell has to be quoted if it has a quote or one of the `special` characters.
+fn written(cell: Str, special: [Text], edit rng: Rng) -> Text {
+  if cell.has('"') or special.any(it => cell.contains(it)) or rng.chance(0.2) {
+    "\"{cell.replace("\"", "\"\"")}\""
+  } else {
+    cell
+  }
+}
+
+fn entries(list: Str) -> List<(Text, Text, Text)?> {
+  read_list(:promised, list).map(line => {
+    line.entry().map(it => (it.person, it.grant, "{it.period.label()}, {it.share}"))
+  })
+}
+
+test "a row is read as it was written, whatever its cells hold" (seed: u32) {
+  var rng = random.new(seed)
+  (separator, has_heading) = (separators[each(0..4)], each(true, false))
+  for _ in 0..20 {
+    (person, grant) = (drawn_cell(edit rng), drawn_cell(edit rng))
+    month = one_of(["Oct 2026", "2026-10", "Q4"], edit rng)
+    var columns: List<(Text, Text)> = [
+      ("Person", person),
+      ("Grant", grant),
+      ("Month", month),
+      ("%", "20"),
+    ]
+    if has_heading {
+      for _ in 0..rng.below(3) { columns.push(("Note", drawn_cell(edit rng))) }
+      rng.shuffle(edit columns)
+    }
+
+    // With no heading to go by, any separator in a cell has to be quoted.
+    special: List<Text> = if has_heading { [separator] } else { separators }
+    between = separator + one_of(["", " "], edit rng)
+    row = columns.map(it => written(it.1, special, edit rng)).join(between)
+    list = if has_heading { "{columns.map(it => it.0).join(between)}\n{row}" } else { row }
+
+    expected: (Text, Text, Text)? = if month == "Q4" {
+      none
+    } else {
+      (person, grant, "October 2026, 20.00")
+    }
+
+    expect (list, entries(list).last()) == (list, some(expected))
+  }
+}
+
+test "a quoted cell is never split, even where that would give a row its heading's cells" {
+  (of_heading, of_row, inside) = (each(0..4), each(0..4), each(0..4))
+  heading = "Note_Person_Grant_Month_%_Ref".replace("_", separators[of_heading])
+  cell = "\"x_Cy_Reef_2026-11_5_x\"".replace("_", separators[inside])
+  row = each("@", "a_@", "@_a", "a_@_b").replace("_", separators[of_row]).replace("@", cell)
+  expect entries("{heading}\n{row}") == [none, none]
+}
