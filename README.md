@@ -33,6 +33,8 @@ It opens on a made-up quarter. For your own, choose **Paste your own**.
 
 ### Rows
 
+- Tabs, commas, semicolons or bars **separate cells**, but never inside quotes. A row is split as its heading is, if that gives it the heading's number of cells. Otherwise, or with no heading, it's split at its tabs, or else at its likeliest separator, so there a cell that holds one should be quoted. It's also split that way if that gives the right number too, and the heading's way would leave a tab, semicolon or bar in its month.
+- As in CSV, a quote counts only at the start of a cell. One in the middle, as in `12" pipe`, is ordinary text.
 - In payroll's list, a **range** that names its first day has to start on a 1st, and one that names its last day has to end on a month's last. Otherwise the row is unreadable, since shares are for whole months. A promise's range counts in full in each month that it touches.
 - A single date stands for its month, so two half months that each have only a date, or a Month column, are still added up. A date with slashes has its month first.
 - Rows for the same person, grant and month are added up. Shares are rounded to two decimals, however many follow the point. A decimal comma takes at most two.

@@ -2,6 +2,7 @@
 import csv
 import unicode
 import ./pasted { Side }
+import ./quotes { outside_quotes }
 import ./read_period { read_period }
 import ./share { read_share }
 
@@ -34,6 +35,7 @@ pub fn Refusal.why(self) -> Text {
 pub type ShareColumn = at(Int) | refused(Refusal)
 
 // Where each part of a row is. `last_month` is for a list that has start and end columns.
+// `separator` is the heading's.
 // `has_doubtful_title` says that a refusal's title comes from a line that may really be a row.
 pub data Columns {
   person: Int = 0,
@@ -42,6 +44,7 @@ pub data Columns {
   last_month: Int? = none,
   share: ShareColumn = :at(3),
   count: Int = 4,
+  separator: csv.Separator? = none,
   has_doubtful_title: Bool = false,
 }
 
@@ -50,7 +53,9 @@ pub fn Columns.fit(self, cells: [Text]) -> Bool {
   cells.size >= @count and cells[@count..].all(cell => cell == "")
 }
 
-pub fn Columns.ignores_any(self) -> Bool { @count > if @last_month is none { 4 } else { 5 } }
+pub fn Columns.ignores_any(self) -> Bool {
+  @count > if @last_month is none { 4 } else { 5 }
+}
 
 // If a list has several headings of one kind, the one that's earliest here is used.
 const person_headings: List<Text> = ["person", "employee name", "name", "employee", "investigator"]
@@ -80,19 +85,39 @@ const known_headings = person_headings
 const leniency = csv.Leniency { quotes: :allow_bare, trim_around_quotes: true }
 
 // Each line is split by itself, so that a stray quote can't swallow the rows below it.
-pub fn split_cells(line: Str) -> List<Text>? {
-  separator = separator_of(line.trim())
+pub fn split_cells(line: Str) -> List<Text>? { split_at(line, separator_of(line)) }
+
+pub fn split_at(line: Str, separator: csv.Separator) -> List<Text>? {
   text = if separator == '\t' { line } else { line.trim() }
   rows = csv.rows(csv.repair(text, separator, leniency), separator) catch _ { return none }
   [cells] = rows else return none
+
+  // It has cut a cell that was quoted after some other separator.
+  if cells.size > 1 + outside_quotes(text).bytes.count(byte => byte == separator) { return none }
   cells.map(cell => Text(unicode.trim(cell)))
 }
 
 // A tab at either end of a line is an empty cell, unless something else separates the cells.
-fn separator_of(trimmed: Str) -> csv.Separator {
-  if trimmed.has('\t') { return '\t' }
-  guess = csv.guess_separator(trimmed)
-  if trimmed.has(guess) { guess } else { '\t' }
+pub fn separator_of(line: Str) -> csv.Separator {
+  outside = outside_quotes(line.trim())
+  if outside.has('\t') { return '\t' }
+  guess = csv.guess_separator(outside)
+  if outside.has(guess) { guess } else { '\t' }
+}
+
+// Splits a line at its heading's separator, if that isn't its `own` but gives the heading's cells.
+pub fn Columns.split_as_heading(self, line: Str, own: csv.Separator) -> List<Text>? {
+  claim result is none or (@separator is some(it) and result == split_at(line, it))
+
+  separator = try @separator
+  if separator == own or not line.trim().has(separator) { return none }
+  cells = try split_at(line, separator)
+  if not @fit(cells) { return none }
+
+  // Lists may be pasted together, and the commas in a row of tabs may come to the right number.
+  is_chance =
+    own != ',' and cells[@month].has(own) and split_at(line, own) is some(others) and @fit(others)
+  if is_chance { none } else { cells }
 }
 
 // A spreadsheet quotes a title that has a line break. So if the first line leaves a quote open, its
@@ -192,7 +217,7 @@ fn Columns.refuse(edit self, refusal: Refusal, line: [Text]) {
 }
 
 // A line that has a month is a row, whatever is in its other columns.
-fn Columns.has_month(self, cells: [Text]) -> Bool {
+pub fn Columns.has_month(self, cells: [Text]) -> Bool {
   cells.get(@month) is some(cell) and read_period(cell) is not none
 }
 

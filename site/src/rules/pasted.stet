@@ -1,5 +1,7 @@
 // Reads a pasted list, without losing any of its lines.
-import ./columns { Columns, Refusal, is_for_other_list, split_broken, split_cells }
+import ./columns {
+  Columns, Refusal, is_for_other_list, separator_of, split_at, split_broken, split_cells,
+}
 import ./period { Period }
 import ./read_period { WrittenPeriod, read_period }
 import ./share { Share, read_share }
@@ -72,17 +74,26 @@ spec fn last_heading(lines: [PastedLine]) -> Text? {
 
 // Whether the row has this share in a column that isn't headed for the other list.
 spec fn is_own_figure(share: Share, side: Side, row: Str, heading: Str) -> Bool {
-  (some(cells), some(titles)) = (split_cells(row), split_cells(heading)) else return false
+  is_own_cell(share, side, split_cells(row), heading)
+    or is_own_cell(share, side, split_at(row, separator_of(heading)), heading)
+}
+
+spec fn is_own_cell(share: Share, side: Side, row: List<Text>?, heading: Str) -> Bool {
+  (some(cells), some(titles)) = (row, split_cells(heading)) else return false
   any column in 0..min(cells.size, titles.size) {
     read_share(cells[column]) == share and not is_for_other_list(titles[column], side)
   }
 }
 
-spec fn cell_at(line: Str, column: Int) -> Text? { split_cells(line)?.get(column) }
+spec fn has_share_at(row: List<Text>?, column: Int, share: Share) -> Bool {
+  row?.get(column) is some(cell) and read_share(cell) == share
+}
 
 spec fn reads_own_column(columns: Columns, side: Side, heading: Str) -> Bool {
   if columns.share is :at(column) {
-    cell_at(heading, column) is some(title) and not is_for_other_list(title, side)
+    columns.separator == separator_of(heading)
+      and split_cells(heading)?.get(column) is some(title)
+      and not is_for_other_list(title, side)
   } else {
     true
   }
@@ -96,33 +107,41 @@ fn read_line(side: Side, texts: [Str], earlier: [PastedLine], edit columns: Colu
   claim if result is :heading {
     reads_own_column(columns, side, line)
   } else {
-    columns.share == old columns.share or columns.share is :refused(_)
+    columns.separator == old columns.separator
+      and (columns.share == old columns.share or columns.share is :refused(_))
   }
 
   claim if result is :entry(entry) {
     columns.share is :at(column)
-      and cell_at(line, column) is some(cell)
-      and read_share(cell) == entry.share
+      and (has_share_at(split_cells(line), column, entry.share)
+        or (columns.separator is some(separator)
+          and has_share_at(split_at(line, separator), column, entry.share)))
   }
 
   at = earlier.size
   if texts[at].is_blank() { return :blank }
   if split_broken(texts[at..]) is some(cells) { columns.heed_partial_heading(cells, side) }
 
-  split = split_cells(texts[at])
+  own = separator_of(texts[at])
+  as_heading = columns.split_as_heading(texts[at], own)
+  var split = split_at(texts[at], own)
   if split is some(cells) {
     if cells.all(cell => cell == "") { return :blank }
-    if Columns.from_heading(cells, side) is some(named) {
-      columns = named
+
+    // A new heading may have a new separator, but a row's note isn't a heading.
+    is_row = as_heading is some(row) and columns.has_month(row)
+    if not is_row and Columns.from_heading(cells, side) is some(named) {
+      columns = Columns { ..named, separator: own }
       if earlier.last() is some(above) and above.reading is :unreadable(_) {
         columns.heed_line_above(texts[..at], cells, side)
       }
 
       return :heading
     }
-
-    columns.heed_partial_heading(cells, side)
   }
+
+  if as_heading is not none { split = as_heading }
+  if split is some(cells) { columns.heed_partial_heading(cells, side) }
 
   match columns.share {
     :refused(refusal) => under_refused_heading(refusal, columns)

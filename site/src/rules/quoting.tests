@@ -71,3 +71,14 @@ test "a quoted cell is never split, even where that would give a row its heading
   row = each("@", "a_@", "@_a", "a_@_b").replace("_", separators[of_row]).replace("@", cell)
   expect entries("{heading}\n{row}") == [none, none]
 }
+
+test "a row with another separator is still read, even if its commas come to its heading's" {
+  row = "Wu, Bo_Tide, Phase 2_2026-10_12,5".replace("_", each("\t", ";", "|"))
+  expect entries("Person,Grant,Month,%\n{row}")[1]
+    == ("Wu, Bo", "Tide, Phase 2", "October 2026, 12.50")
+}
+
+test "tabs after a row of commas aren't its cells, even under a heading of tabs" {
+  expect entries("Person\tGrant\tMonth\t%\nBo, Kelp, Oct 2026, 5\t\t\t")[1]
+    == ("Bo", "Kelp", "October 2026, 5.00")
+}

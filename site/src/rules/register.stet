@@ -37,8 +37,8 @@ pub fn register(review: Review) -> List<RegisterRow> {
   })
 }
 
-// Says why a row has no place in the ledger, in words that may go in the memo, or returns none if it
-// has one.
+// Says why a row has no place in the ledger, in words that may go in the memo, or returns none if
+// it has one.
 pub fn why_left_out(line: PastedLine, compared: Period?) -> Text? {
   claim (result is not none) == is_left_out(line, compared)
 
