@@ -1,6 +1,6 @@
 // CSV rows whose cells hold separators or line breaks, from the paste to the ledger.
-import test_tabs
-import ./helpers { expect_all_matched, figures, open_case, rows, tally }
+import test_tabs { css }
+import ./helpers { expect_all_matched, figures, offers, open_case, promises, rows, tally }
 
 with test_tabs
 
@@ -26,4 +26,29 @@ test "with no heading, nothing inside quotes separates cells, and semicolons out
   expect tally(tab) == "6 rows, 6 matched, 0 corrected, 0 open, 0 unreadable"
   expect figures(tab, "Bo Wu")[..3]
     == ["Reef; year 2 20 20 ·", "10|200|3000|40|55 30 30 ·", "Kelp 12.5 12.5 ·"]
+}
+
+fn postdocs(on_kelp: Int, on_reef: Int) -> Text {
+  """
+    Person,Grant,Month,Percent
+    "Bo Wu
+    (postdoc)",Kelp,Oct 2026,{on_kelp}
+    "Cy Fox
+    (postdoc)",Reef,Oct 2026,{on_reef}
+    """
+}
+
+test "two names that are broken over lines don't become one person" {
+  tab = open_case(postdocs(30, 40), postdocs(50, 20))
+  expect tally(tab) == "8 rows, 0 matched, 0 corrected, 0 open, 8 unreadable"
+  expect offers(tab).is_empty()
+  tab.click("Memo")
+  expect tab.texts(css("article ul small")) == [2, 2, 4, 4, 2, 2, 4, 4].map(first => {
+    "Its row is broken inside quotation marks, over lines {first} to {first + 1}. Put it on one line."
+  })
+}
+
+test "a stray quote doesn't cost the good rows beneath it" {
+  tab = open_case("\"Cy Fox,Kelp,Oct 2026,10\n{promises}", payroll)
+  expect tally(tab) == "6 rows, 5 matched, 0 corrected, 0 open, 1 unreadable"
 }
