@@ -82,3 +82,67 @@ test "tabs after a row of commas aren't its cells, even under a heading of tabs"
   expect entries("Person\tGrant\tMonth\t%\nBo, Kelp, Oct 2026, 5\t\t\t")[1]
     == ("Bo", "Kelp", "October 2026, 5.00")
 }
+
+// A `stray` row opens a quote that it doesn't close, and an `inches` one ends its note with one.
+type Kind = plain | quoted | inches | stray | broken | broken_and_long | broken_and_short
+type Kinds = List<Kind> where it.size <= 6
+
+// A cell's lines may look like rows, headings or nothing at all.
+fn broken_cell(separator: Str, edit rng: Rng) -> Text {
+  looks: List<Text> = [
+    "(postdoc)", "", "say \"so\"", "Cy_Reef_2026-11_5_x", "Grant_Person_Month_%_Note",
+    "x_x_x_Charged_x",
+  ]
+
+  later = List.filled_by(1 + rng.below(3), _ => one_of(looks, edit rng).replace("_", separator))
+  written("x\n{later.join("\n")}", ["\n"], edit rng)
+}
+
+fn drawn_row(kind: Kind, separator: Str, edit rng: Rng) -> Text {
+  var cells: List<Text> = ["Bo", "Kelp", "Oct 2026", "20", "x"]
+  match kind {
+    :plain => {}
+    :quoted => cells = cells.map(cell => "\"{cell}\"")
+    :inches => cells[4] = "pipe 12\""
+
+    // In the last column, a stray and the next inch mark would make valid CSV.
+    :stray => {
+      column = rng.below(4)
+      cells[column] = "\"{cells[column]}"
+    }
+    :broken | :broken_and_long | :broken_and_short => {
+      if kind == :broken_and_long { cells.push("extra") }
+      if kind == :broken_and_short { cells.truncate(4) }
+      for _ in 0..=rng.below(2) {
+        column = rng.below(cells.size)
+        cells[column] = broken_cell(separator, edit rng)
+      }
+    }
+  }
+
+  cells.join(separator)
+}
+
+test "no line of a broken row is read, and every good row around it is" (kinds: Kinds, seed: u32) {
+  var rng = random.new(seed)
+  separator = each(",", ", ", ";", "|", "\t")
+  var list = "Person_Grant_Month_%_Note".replace("_", separator), expected: List<Text> = ["heading"]
+  for kind in kinds {
+    row = drawn_row(kind, separator, edit rng)
+    list += "\n{row}"
+    expected += row.lines().map(line => match kind {
+      :plain | :quoted | :inches => "Bo on Kelp"
+      :stray => "unreadable"
+      else => if line == "" { "blank" } else { "broken" }
+    })
+  }
+
+  found = read_list(:promised, list).map(line => match line.reading {
+    :blank => "blank"
+    :heading => "heading"
+    :entry(entry) => "{entry.person} on {entry.grant}"
+    :unreadable(fault) => if fault.why.ends_with("on one line.") { "broken" } else { "unreadable" }
+  })
+
+  expect found == expected
+}
