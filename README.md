@@ -35,6 +35,8 @@ It opens on a made-up quarter. For your own, choose **Paste your own**.
 
 - Tabs, commas, semicolons or bars **separate cells**, but never inside quotes. A row is split as its heading is, if that gives it the heading's number of cells. Otherwise, or with no heading, it's split at its tabs, or else at its likeliest separator, so there a cell that holds one should be quoted. It's also split that way if that gives the right number too, and the heading's way would leave a tab, semicolon or bar in its month.
 - As in CSV, a quote counts only at the start of a cell. One in the middle, as in `12" pipe`, is ordinary text.
+- Every line of a row that's **broken inside quotes** is unreadable, with a reason that says to put it on one line. A blank line in it is still blank. No line of it is taken for a heading, unless the whole is a heading with just the same columns.
+- A **stray quote** spoils only its own line. The limit is that a later quote at the end of a cell, such as an inch mark, may close it. The lines from one to the other then count as a broken row if together they have the expected number of cells, or if the first doesn't look like a row by itself. The reason gives those lines. And a broken cell whose closing quote has text after it isn't valid CSV, so it's taken for a stray.
 - In payroll's list, a **range** that names its first day has to start on a 1st, and one that names its last day has to end on a month's last. Otherwise the row is unreadable, since shares are for whole months. A promise's range counts in full in each month that it touches.
 - A single date stands for its month, so two half months that each have only a date, or a Month column, are still added up. A date with slashes has its month first.
 - Rows for the same person, grant and month are added up. Shares are rounded to two decimals, however many follow the point. A decimal comma takes at most two.
@@ -69,7 +71,7 @@ Its difference is the sum of the differences above it, rounding included, and is
 
 - For an **unreadable row**, the memo gives the list, the line and the reason, and only the person, grant, month and percent cells. Start and end columns are both the month's. Lists and Every row show the whole line.
 - It quotes no cell if the row doesn't split into the expected columns, or its heading was refused. Where any column is ignored, even an extra empty cell counts as the wrong number, since a stray comma may have moved the cells along.
-- A reason may name a column's title. But if the title's line isn't a whole heading and has a digit, it may really be a row, so the memo says only that the heading was refused.
+- A reason may name a column's title. But if the title's line isn't a whole heading and has a digit, it may really be a row, so the memo names no title. Nor does it quote anything below a broken row that has a heading among its lines, until the next heading.
 - The limit is that **the page knows a cell only by its place.** If a private cell lands in a column that's read, and the row can still be read or has just the expected number of cells, it can reach the memo. That can happen under a heading that the page doesn't know, or when a row is out of step with its heading. A row with no digit at all can also be taken for a heading, and one of its cells for a title.
 
 ### Department funds

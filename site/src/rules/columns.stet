@@ -2,7 +2,7 @@
 import csv
 import unicode
 import ./pasted { Side }
-import ./quotes { outside_quotes }
+import ./quotes { closing_line, open_quote, outside_quotes }
 import ./read_period { read_period }
 import ./share { read_share }
 
@@ -34,9 +34,9 @@ pub fn Refusal.why(self) -> Text {
 
 pub type ShareColumn = at(Int) | refused(Refusal)
 
-// Where each part of a row is. `last_month` is for a list that has start and end columns.
-// `separator` is the heading's.
-// `has_doubtful_title` says that a refusal's title comes from a line that may really be a row.
+// Where each part of a row is. `last_month` is for a list that has start and end columns, and
+// `separator` is the heading's. They're `in_doubt` if a row may have been taken for a heading, or a
+// heading for part of a row, and then the memo quotes no title or cell.
 pub data Columns {
   person: Int = 0,
   grant: Int = 1,
@@ -45,7 +45,7 @@ pub data Columns {
   share: ShareColumn = :at(3),
   count: Int = 4,
   separator: csv.Separator? = none,
-  has_doubtful_title: Bool = false,
+  in_doubt: Bool = false,
 }
 
 // Empty cells after the last column don't count.
@@ -120,20 +120,37 @@ pub fn Columns.split_as_heading(self, line: Str, own: csv.Separator) -> List<Tex
   if is_chance { none } else { cells }
 }
 
-// A spreadsheet quotes a title that has a line break. So if the first line leaves a quote open, its
-// cells run on to the line that closes it. If a row comes first, the open cell ends in "…" instead.
-pub fn split_broken(lines: [Str]) -> List<Text>? {
-  first = try lines.first()
-  if not has_lone_quote(first) { return none }
-  for end in 1..lines.size {
-    if split_cells(lines[end]) is some(cells) and has_month_or_figure(cells) { break }
-    if has_lone_quote(lines[end]) {
-      if split_cells(lines[..=end].join("\n")) is some(cells) { return cells }
-      break
-    }
-  }
+fn Columns.split(self, text: Str) -> List<Text>? {
+  own = separator_of(text)
+  @split_as_heading(text, own) else try split_at(text, own)
+}
 
-  split_cells("{first}\n…\"")
+// A row or a heading that takes several lines, since a cell has a line break. It has no `cells` if
+// something else is wrong with its quotes. Lines are counted from 0.
+pub data BrokenRow { first: Int, last: Int, cells: List<Text> }
+
+// Returns none unless a broken row begins at the `first` line.
+pub fn Columns.broken_row(self, lines: [Str], first: Int) -> BrokenRow? {
+  last = first + (try closing_line(lines[first..]))
+  cells = @split(lines[first..=last].join("\n")) else []
+  if not @fit(cells) and @are_strays(lines[first..=last], cells.size) { return none }
+  BrokenRow { first, last, cells }
+}
+
+// Two stray quotes may pair up, with no other between them. Then the first has swallowed a row's
+// separators, or else each is in a row that's whole by itself.
+fn Columns.are_strays(self, lines: [Str], joined_count: Int) -> Bool {
+  (opening, between, closing) = (lines[0], lines[1..lines.size - 1], lines[lines.size - 1])
+  if between.any(line => line.has('"')) { return false }
+  quote = open_quote(opening) else panic("it leaves a quote open")
+  cells = @split(opening[..quote] + opening[quote + 1..]) else return false
+  if cells.size > joined_count { return @fit(cells) or @has_month(cells) }
+  @fit(cells) and @split(closing) is some(others) and @fit(others) and @has_month(others)
+}
+
+// Splits a line whose quote is never closed. The open cell ends in "…".
+pub fn split_unclosed(line: Str) -> List<Text>? {
+  if open_quote(line) is none { none } else { split_cells("{line}\n…\"") }
 }
 
 // Splits the last line, together with those above it if it closes their quote.
@@ -213,7 +230,7 @@ pub fn Columns.heed_line_above(edit self, above: [Str], heading: [Text], side: S
 // A line that isn't a whole heading, and has a digit, may be a row whose cells are out of place.
 fn Columns.refuse(edit self, refusal: Refusal, line: [Text]) {
   @share = :refused(refusal)
-  @has_doubtful_title = line.any(cell => cell.bytes.any(byte => byte.is_digit()))
+  @in_doubt = line.any(cell => cell.bytes.any(byte => byte.is_digit()))
 }
 
 // A line that has a month is a row, whatever is in its other columns.

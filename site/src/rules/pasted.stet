@@ -1,6 +1,7 @@
 // Reads a pasted list, without losing any of its lines.
 import ./columns {
-  Columns, Refusal, is_for_other_list, separator_of, split_at, split_broken, split_cells,
+  BrokenRow, Columns, Refusal, is_for_other_list, separator_of, split_at, split_cells,
+  split_unclosed,
 }
 import ./period { Period }
 import ./read_period { WrittenPeriod, read_period }
@@ -8,6 +9,9 @@ import ./share { Share, read_share }
 
 // A longer range is taken for a slip in its year.
 const max_years = 10
+
+const heading_in_doubt =
+  "It can’t be read, and isn’t quoted here, since it’s not clear which line is its heading."
 
 pub table Side | label: Str {
   promised     | "Promised"
@@ -53,11 +57,12 @@ pub fn read_list(side: Side, text: Str) -> List<PastedLine> {
   }
 
   texts = text.lines()
-  var lines = List<PastedLine>(), columns = Columns {}
+  var lines = List<PastedLine>(), columns = Columns {}, broken: BrokenRow? = none
   for i, line in texts {
     invariant if last_heading(lines) is some(heading) { reads_own_column(columns, side, heading) }
 
-    reading = read_line(side, texts, lines, edit columns)
+    if not (broken is some(row) and i <= row.last) { broken = columns.broken_row(texts, i) }
+    reading = read_line(side, texts, lines, broken, edit columns)
     lines.push(PastedLine { side, number: i + 1, text: line, reading })
   }
 
@@ -99,8 +104,15 @@ spec fn reads_own_column(columns: Columns, side: Side, heading: Str) -> Bool {
   }
 }
 
-// Reads the line after the `earlier` ones. A heading sets the columns for the lines below it.
-fn read_line(side: Side, texts: [Str], earlier: [PastedLine], edit columns: Columns) -> Reading {
+// Reads the line after the `earlier` ones, which may be part of a `broken` row. A heading sets the
+// columns for the lines below it.
+fn read_line(
+  side: Side,
+  texts: [Str],
+  earlier: [PastedLine],
+  broken: BrokenRow?,
+  edit columns: Columns,
+) -> Reading {
   proved require earlier.size < texts.size
   spec line = texts[earlier.size]
   claim (result is :blank) == has_only_empty_cells(line)
@@ -120,7 +132,6 @@ fn read_line(side: Side, texts: [Str], earlier: [PastedLine], edit columns: Colu
 
   at = earlier.size
   if texts[at].is_blank() { return :blank }
-  if split_broken(texts[at..]) is some(cells) { columns.heed_partial_heading(cells, side) }
 
   own = separator_of(texts[at])
   as_heading = columns.split_as_heading(texts[at], own)
@@ -131,15 +142,27 @@ fn read_line(side: Side, texts: [Str], earlier: [PastedLine], edit columns: Colu
     // A new heading may have a new separator, but a row's note isn't a heading.
     is_row = as_heading is some(row) and columns.has_month(row)
     if not is_row and Columns.from_heading(cells, side) is some(named) {
-      columns = Columns { ..named, separator: own }
-      if earlier.last() is some(above) and above.reading is :unreadable(_) {
-        columns.heed_line_above(texts[..at], cells, side)
-      }
+      if broken is some(row) and Columns.from_heading(row.cells, side) != named {
+        // It's part of a cell, unless two stray quotes have swallowed a real heading.
+        columns.in_doubt = true
+      } else {
+        columns = Columns { ..named, separator: own }
+        if earlier.last() is some(above) and above.reading is :unreadable(_) {
+          columns.heed_line_above(texts[..at], cells, side)
+        }
 
-      return :heading
+        return :heading
+      }
     }
   }
 
+  if broken is some(row) {
+    if at == row.first { columns.heed_partial_heading(row.cells, side) }
+    span = "over lines {row.first + 1} to {row.last + 1}"
+    return unquoted("Its row is broken inside quotation marks, {span}. Put it on one line.")
+  }
+
+  if split_unclosed(texts[at]) is some(cells) { columns.heed_partial_heading(cells, side) }
   if as_heading is not none { split = as_heading }
   if split is some(cells) { columns.heed_partial_heading(cells, side) }
 
@@ -156,11 +179,8 @@ fn read_line(side: Side, texts: [Str], earlier: [PastedLine], edit columns: Colu
 fn unquoted(why: Str) -> Reading { :unreadable(Fault { why, for_memo: why }) }
 
 fn under_refused_heading(refusal: Refusal, columns: Columns) -> Reading {
-  if not columns.has_doubtful_title { return unquoted(refusal.why()) }
-  :unreadable(Fault {
-    why: refusal.why(),
-    for_memo: "Its heading was refused, and isn’t quoted here, since it may be a row.",
-  })
+  why = refusal.why()
+  :unreadable(Fault { why, for_memo: if columns.in_doubt { heading_in_doubt } else { why } })
 }
 
 fn read_row(side: Side, cells: [Text], columns: Columns, share_column: Int) -> Reading {
@@ -169,6 +189,8 @@ fn read_row(side: Side, cells: [Text], columns: Columns, share_column: Int) -> R
     // A stray separator may have made the extra cell, and moved a private one into a read column.
     for_memo = if cells.size > columns.count and columns.ignores_any() {
       miscount(cells, columns)
+    } else if columns.in_doubt {
+      heading_in_doubt
     } else {
       "{failure.why} {quote_read_cells(cells, columns, share_column)}"
     }

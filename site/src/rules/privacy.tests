@@ -97,6 +97,9 @@ test "an extra empty cell stops the quoting only where a column is ignored" {
   expect said_of_last("Bo Wu, Kelp, Q4, 30,").ends_with("month “Q4” and percent “30”.")
 }
 
+const in_doubt =
+  "It can’t be read, and isn’t quoted here, since it’s not clear which line is its heading."
+
 test "a row's cell isn't quoted as a title" {
   heading = "Person,SSN,Grant,Month,Percent"
   list = each(
@@ -104,6 +107,16 @@ test "a row's cell isn't quoted as a title" {
     "{heading},Note\nBo Wu,,Kelp,TBD,30,committed 81234\nPerson,Grant,Month,A,B,%\nCy Fox",
     "Person,Grant,Month,\"Percent,SSN\nBo Wu,Kelp,TBD,TBD,000-12-3456\"\nCy Fox",
   )
-  expect said_of_last(list)
-    == "Its heading was refused, and isn’t quoted here, since it may be a row."
+  expect said_of_last(list) == in_doubt
+}
+
+test "no cell is quoted once two stray quotes have swallowed a heading" {
+  list = """
+    Person,Grant,Month,Percent,Note
+    Bo Wu,Kelp,Oct 2026,30,"see below
+    Person,SSN,Grant,Month,Percent
+    Cy Fox,000-65-4321,Kelp,Oct 2026,30"
+    Bo Wu,000-12-3456,Kelp,Oct 2026,30
+    """
+  expect said_of_last(list) == in_doubt
 }

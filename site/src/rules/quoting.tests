@@ -113,8 +113,11 @@ fn drawn_row(kind: Kind, separator: Str, edit rng: Rng) -> Text {
     :broken | :broken_and_long | :broken_and_short => {
       if kind == :broken_and_long { cells.push("extra") }
       if kind == :broken_and_short { cells.truncate(4) }
+
+      // With neither a month nor a figure, it could be a heading, which may stop the rows below.
+      spared = 2 + rng.below(2)
       for _ in 0..=rng.below(2) {
-        column = rng.below(cells.size)
+        column = (spared + 1 + rng.below(cells.size - 1)) % cells.size
         cells[column] = broken_cell(separator, edit rng)
       }
     }
@@ -145,4 +148,28 @@ test "no line of a broken row is read, and every good row around it is" (kinds: 
   })
 
   expect found == expected
+}
+
+fn grants(list: Str) -> List<Text?> { entries(list).map(it => it?.1) }
+
+test "two stray quotes that pair up into no row don't cost the good rows between them" {
+  (opening, closing) = each(
+    ("\"Cy,Reef,Oct 2026,10,x", "Total 12\""),
+    ("\"Cy,Reef,Oct 2026,10", "Bo,Tide,Q4,5,pipe 12\""),
+    ("Cy,Reef,Oct 2026,10,\"x", "Bo,Tide 12\",Oct 2026,n/a,x"),
+  )
+  expect grants("Person,Grant,Month,%,Note\n{opening}\nBo,Kelp,Oct 2026,5,\n{closing}")
+    == [none, none, "Kelp", none]
+}
+
+test "quotes that pair up into a whole row are one cell, however much it looks like rows" {
+  list = "Bo,Kelp,Oct 2026,5,\"was\nBo,Reef,Oct 2026,5,\nBo,Tide,Oct 2026,5,pipe 12\""
+  heading = each("Person,Grant,Month,%,Note", "Payroll export")
+  expect grants("{heading}\n{list}") == [none, none, none, none]
+}
+
+test "a heading's last line sets the columns only if its whole titles give the same" {
+  row = "Person,Grant,Month,Effort\n5,Bo,Kelp,Oct 2026,20"
+  expect grants("\"Employee\nID\",{row}") == [none, none, "Kelp"]
+  expect grants("\"Charged less\npromised %\",{row}") == [none, none, none]
 }
