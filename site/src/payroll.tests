@@ -1,6 +1,6 @@
 // Lists as payroll really exports them, from the paste to the memo.
 import test_tabs { BrowserTab, css, open_tab }
-import ./helpers { offers, open_with, open_with_dates, tally }
+import ./helpers { offers, open_case, open_with, open_with_dates, tally }
 
 with test_tabs
 
@@ -132,6 +132,39 @@ test "a posting date beside Start and End doesn't put October's pay in November"
   tab.click("Lists")
   tab.type("What payroll charged", charged.replace("Date", "Posted"))
   expect tally(tab) == "3 rows, 2 matched, 0 corrected, 1 open, 0 unreadable"
+}
+
+test "a posting date doesn't move correct pay, whatever the period's columns are called" {
+  (start, end) = each(
+    ("Period Start", "Period End"),
+    ("Begin Date", "End Date"),
+    ("From Date", "To Date"),
+    ("Start Month", "End Month"),
+  )
+  charged = """
+    Person, Grant, Date, {start}, {end}, Percent
+    Bo Wu, Kelp, 11/5/2026, 10/1/2026, 10/31/2026, 30
+    """
+  tab = open_case("Bo Wu, Kelp, Oct 2026, 30\nBo Wu, Reef, Nov 2026, 30", charged)
+  expect offers(tab).is_empty()
+  expect tally(tab) == "3 rows, 0 matched, 0 corrected, 2 open, 1 unreadable"
+  expect remarks(tab)[2]
+    == "Its heading has “{start}” as well as Date, so rename what shouldn’t be read."
+}
+
+test "a promise isn't read under Date and End Date" {
+  promised = "Person, Grant, Date, End Date, Percent\nBo Wu, Kelp, 10/1/2026, 12/31/2026, 30"
+  tab = open_case(promised, "Bo Wu, Kelp, Oct 2026, 30")
+  expect tally(tab) == "2 rows, 0 matched, 0 corrected, 1 open, 1 unreadable"
+}
+
+test "Date is read beside Vendor and Year To Date, and Month beside any dates" {
+  charged = each(
+    "Person, Grant, Date, Vendor, Year To Date, Percent\nBo Wu, Kelp, 10/31/2026, none, 9000, 30",
+    "Person, Grant, Month, Date, Period Start, Period End, Percent\nBo Wu, Kelp, Oct 2026, 11/5/2026, 10/1/2026, 10/31/2026, 30",
+  )
+  tab = open_case("Bo Wu, Kelp, Oct 2026, 30", charged)
+  expect tally(tab) == "2 rows, 2 matched, 0 corrected, 0 open, 0 unreadable"
 }
 
 test "hours aren't read as percents" {
