@@ -279,6 +279,31 @@ test "of any set of month columns, a list never guesses between Date and a range
   }
 }
 
+test "Date is never the month beside a title for either end of a period, however it's worded" {
+  side = each(Side.promised, Side.charged)
+  word = each("Start", "BEGIN", "end", "From", "TO", "Vendor", "Total", "Restart", "Ends")
+  (wording, is_first) = each(
+    ("@", true),
+    ("@ date", true),
+    ("(@)", true),
+    ("@_DT", true),
+    ("Pay period @", false),
+    ("Year-@-date", false),
+    ("2026 @ date", false),
+  )
+  (title, month) = (wording.replace("@", word), each("Date", "Month"))
+
+  // The second heading has a word that isn't known, so it leaves the columns where they were.
+  heading = each(
+    "{title}, Person, Grant, {month}, %",
+    "Ref, Person, Grant, Date, %\n{title}, Staff, Grant, {month}, %",
+  )
+  is_an_end = word is "Start" | "BEGIN" | "end" or (is_first and word is "From" | "TO")
+  found = read_list(side, "{heading}\n10/1/2026, Ann, Reef, 11/5/2026, 20").last()
+  expect found?.entry()?.period.label()
+    == if is_an_end and month == "Date" { none } else { some("November 2026") }
+}
+
 test "a heading with a word that isn't known still keeps out the other list's figures" {
   expect readings("Staff, Grant, Month, Promised\nAnn, Reef, Oct 2026, 20")[1]
     == misplaced("Promised")
