@@ -24,11 +24,12 @@ It opens on a made-up quarter. For your own, choose **Paste your own**.
 - A **longer title** that has Charged, Promised or Committed together with %, percent, share or effort counts as that word alone, in every rule here. So `Salary Charged %` beats `Effort %`. `Amount Charged` doesn't count, nor does a title with both lists' words.
 - If a heading's only percent columns belong to the other list, each row under it is unreadable, until the next heading. The reason names the column, and says that the rows may belong in the other list.
 - If a column that a list would read has the same heading as another, as with `%, %` or `Charged, Percent charged`, the rows under it are unreadable until one is renamed.
-- If a heading has Date as well as start and end columns, and no other month column, its rows are unreadable until she renames what shouldn't be read. Beside Month or Period, those columns are all ignored.
+- **Date** is the month only if there's no other month column. Its rows are then unreadable if another title has the word Start, Begin or End, or begins with the word From or To, or if there are both First month and Last month. The reason names that title, and says to rename what shouldn't be read. Only those whole words count, so Vendor and Year To Date don't, but nor do Ending, Thru or PeriodEnd, and beside those a posting date is still read as the month. Beside Month or Period, all such columns are ignored.
 - A heading row has to name the person, grant, month and percent in words that the page knows. One that doesn't, such as `Staff, Grant, Month, Charged`, is an unreadable row, and the columns stay where they were. But the rows under it are unreadable too, until the next whole heading, in each of these cases:
   - Its title over the percent column has the other list's word, as `Committed time` does in payroll's. That also goes for such a title on the line above a heading such as `%`.
   - It has a known title and no month or figure, and its title over the percent column isn't one that this list reads, such as Hours or FTE. The reason names that title. A title that's broken over lines is never read, whatever its words.
   - It names the person, the grant or the percent in another column.
+  - It has Date over the month column, beside a start or an end, as above.
 - Otherwise the rows are read, as they are under a line with no known title at all, or with nothing over the percent column.
 
 ### Rows

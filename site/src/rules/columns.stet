@@ -13,7 +13,7 @@ pub type Refusal =
   | moved(title: Text)
   | unread(title: Text)
   | broken(title: Text)
-  | date_and_range
+  | beside_date(title: Text)
 
 pub fn Refusal.why(self) -> Text {
   why: Text = match self {
@@ -24,8 +24,8 @@ pub fn Refusal.why(self) -> Text {
     :unread(title) => "Its percent would come from a column headed “{title}”, which this list doesn’t read. A heading needs Person, Grant, Month and Percent."
     :broken(title) =>
       "The title over its percent column, “{title}”, is broken over lines. Put it on one."
-    :date_and_range =>
-      "Its heading has Date as well as start and end columns, so rename what shouldn’t be read."
+    :beside_date(title) =>
+      "Its heading has “{title}” as well as Date, so rename what shouldn’t be read."
   }
 
   // A title may have a line break, and a reason is one line of the memo.
@@ -190,13 +190,29 @@ pub fn Columns.from_heading(cells: [Text], side: Side) -> Columns? {
 
   if columns.first_repeated(keys) is some(column) {
     columns.share = :refused(:repeated(cells[column]))
-  } else if columns.share is :at(_)
-      and keys[columns.month] == "date"
-      and (start, end) is (some(_), some(_)) {
-    columns.share = :refused(:date_and_range)
+  } else if columns.refusal_for_date(cells) is some(refusal) {
+    columns.share = :refused(refusal)
   }
 
   columns
+}
+
+// Beside a period's start or end, Date may be just the day that a row was posted.
+fn Columns.refusal_for_date(self, cells: [Text]) -> Refusal? {
+  if @share is :refused(_) or heading_key(try cells.get(@month)) != "date" { return none }
+  if cells.first_where(title => names_an_end(title)) is some(title) { return :beside_date(title) }
+
+  // First month and Last month have none of those words.
+  keys = cells.map(cell => heading_key(cell))
+  _ = try find_column(keys, end_headings)
+  :beside_date(cells[try find_column(keys, start_headings)])
+}
+
+// From and To count only as the first word, since "Year To Date" isn't a period's end.
+fn names_an_end(title: Str) -> Bool {
+  bare = unicode.trim_where(title, c => not (unicode.is_letter(c) or c.is_digit() or c == '%'))
+  words = words_of(bare)
+  words.any(word => word is "start" | "begin" | "end") or words.first() is some("from" | "to")
 }
 
 // Finds a column that would be read, and has the same heading as another.
@@ -216,6 +232,8 @@ pub fn Columns.heed_partial_heading(edit self, cells: [Text], side: Side) {
       @refuse(refusal, cells)
     } else if @are_filled_by(cells) and @first_moved(cells, side) is some(column) {
       @refuse(:moved(cells[column]), cells)
+    } else if @refusal_for_date(cells) is some(refusal) {
+      @refuse(refusal, cells)
     }
   }
 }

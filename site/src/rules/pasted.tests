@@ -273,7 +273,7 @@ test "of any set of month columns, a list never guesses between Date and a range
   found = read_list(side, list)[1].entry()?.period.label() else "unreadable"
   expect found == match (has_month, has_date, has_start and has_end) {
     (true, _, _) => "September 2026"
-    (false, true, false) => "December 2026"
+    (false, true, false) if start == "First month" or not (has_start or has_end) => "December 2026"
     (false, false, true) => "October to November 2026"
     else => "unreadable"
   }
