@@ -1,6 +1,11 @@
 // Warnings beside the offers that rest on a doubtful promise.
+import json
+import random
 import test_tabs { BrowserTab, css }
-import ./helpers { accepted, change_dates, move, offers, open_case, rows }
+import ./helpers { accepted, change_dates, move, offers, open_case, open_saved, rows }
+import ./rules/drawn_lists { one_of }
+import ./rules/helpers as rule_helpers { term }
+import ./rules/work { Work }
 
 with test_tabs
 
@@ -61,4 +66,78 @@ test "a move off a grant that has ended isn't warned of" {
   tab = open_case(rows("Kelp 30, Reef #REF!"), rows("Kelp 30, Reef 20, Dept 50"))
   change_dates(tab, "Reef", end: "2026-09-30")
   expect offers(tab) == [move(20, "Reef", "Dept")] and warnings(tab).is_empty()
+}
+
+// Months count from October 2026. A promise's line is its place in the list.
+data Drawn { person: Text, grant: Text, first: Int, last: Int, share: Int }
+
+const months: List<Text> = ["October", "November", "December"]
+const names: List<Text> = ["Kelp", "Reef", "Tide", "Dept"]
+
+fn pasted(drawn: [Drawn]) -> Text {
+  lines = drawn.map(it => {
+    "{it.person}, {it.grant}, {months[it.first]}-{months[it.last]} 2026, {it.share}\n"
+  })
+
+  lines.join("")
+}
+
+// A plain model, from the ticket's words. Tide ends in mid-November, and Dept is a fund.
+fn due_warnings(offer: Str, promises: [Drawn], has_unreadable: Bool) -> List<Text> {
+  [_, _, _, owner, _, _, from, _, to, ..] = offer.words().list() else panic("that's an offer")
+  first = months.find_where(it => offer.contains(it)) else panic("it has a month")
+  last = months.find_last_where(it => offer.contains(it)) else first
+  var added = Set<Int>(), lacks_promise = false
+  for month in first..=last {
+    own = List
+      .filled_by(promises.size, i => (i + 1, promises[i]))
+      .filter(((_, it)) => owner == "{it.person}’s" and it.first <= month <= it.last)
+    onto = own.filter(it => it.1.grant == to)
+    if onto.size > 1 and to != "Dept" {
+      for (line, _) in onto { _ = added.add(line) }
+    }
+
+    has_ended = from == "Tide" and month == 2
+    if from != "Dept" and not has_ended and own.all(it => it.1.grant != from) {
+      lacks_promise = true
+    }
+  }
+
+  var due = List<Text>(), lines = added.keys().sorted().map(line => "{line}")
+  if lines.pop() is some(line) { due.push(added_up(to, "{lines.join(", ")} and {line}")) }
+  if lacks_promise and has_unreadable { due.push(unread(from)) }
+  due
+}
+
+test "every kind of offer has just the warnings that a plain model gives it" {
+  set_time_limit(2m)
+  var rng = random.new(each(1, 2, 3)), promises = List<Drawn>(), charges = List<Drawn>()
+  for number in 0..20 {
+    person = "P{number}"
+    for _ in 0..5 {
+      (a, b, grant) = (rng.below(3), rng.below(3), one_of(names, edit rng))
+      share = 10 * rng.below(3)
+      promises.push(Drawn { person, grant, first: min(a, b), last: max(a, b), share })
+    }
+
+    var left = 100
+    for grant in names {
+      share = if grant == "Dept" { left } else { [0, 0, 10, 11, 20, 30][rng.below(6)] }
+      charges.push(Drawn { person, grant, first: 0, last: 2, share })
+      left -= share
+    }
+  }
+
+  rng.shuffle(edit promises)
+  var work = Work { promised: pasted(promises), charged: pasted(charges) }
+  has_unreadable = each(true, false)
+  if has_unreadable { work.promised += "Total" } else { work.charged += "Total" }
+  for grant in ["Kelp", "Reef"] { work.dates.set(grant, term("2026-01-01", "2026-12-31")) }
+  work.dates.set("Tide", term("2026-01-01", "2026-11-15"))
+  work.dates.set_fund("Dept", true)
+
+  tab = open_saved(json.encode(work))
+  expect Set.of(tab.texts(css(".notes li:has([aria-label^='Accept']) h3"))).size == 5
+  expect tab.texts(css(".notes li:has([aria-label^='Accept']) p, .warning"))
+    == offers(tab).flat_map(offer => [offer] + due_warnings(offer, promises, has_unreadable))
 }
