@@ -68,6 +68,15 @@ Its difference is the sum of the differences above it, rounding included, and is
 - If a change to the lists, the dates, the fund marks or these rules alters an accepted correction, it leaves the memo, and the page says so.
 - The memo has today's date, even if it's left open overnight.
 
+### Warnings
+
+An offer of any kind has a warning beside it in the ledger, accepted or not, if in any of its months:
+
+- It moves salary onto a grant whose promise for that person **adds up several rows.** The warning names the lines that overlap in those months.
+- It takes salary off a grant with **no readable promise** for that person, while the promised list has any unreadable row, whoever's it is. A month wholly outside that grant's dates doesn't count, and a promise of 0 is a promise.
+
+A warning changes no offer, isn't in the memo, and never makes an acceptance lapse. A fund isn't a grant, so its side of a move gets none, and nor does a correction that dates stop. There's also none if only one of a grant's several promises for a month is unreadable, or if a doubled promise hides an overcharge.
+
 ### Private columns
 
 - For an **unreadable row**, the memo gives the list, the line and the reason, and only the person, grant, month and percent cells. Start and end columns are both the month's. Lists and Every row show the whole line.
@@ -117,6 +126,7 @@ In the table, a grant "differs" if it's off by more than rounding. A grant that'
 | Consecutive months with the same mistake are one sentence. | Two proposals for one person's same mistake always have a month between them. Folding invents no month, and loses no exact mirror (correction.stet, statement.stet). | That it loses no split or near match. |
 | Every pasted row is matched, corrected, open or unreadable. | Each line that isn't blank or a heading gets one status, and the four counts add up. A readable row is open if none of its months was compared, if its grant still differs in one, or if it's a fund's and one isn't whole. Otherwise it's corrected if an accepted correction touches it, and matched if none does. A grant's row is matched only if the lists agree to within half a point (pasted.stet, accounting.stet, review.stet). | |
 | A list never takes a figure from a column that's headed for the other list. | Under a heading row that the page has recognized, each figure is in a cell that isn't headed Charged, in the promised list, or Promised or Committed, in payroll's. That goes for longer titles too (pasted.stet). | Splitting a line into cells, and a title into words. The rows under a heading that takes two lines, or has a word that the page doesn't know. |
+| An offer on a doubtful promise has a warning. | For each offer, the lines that are found are just those that add up with another in one of its months. Its promise is called possibly unreadable just when the rule above says so (doubts.stet). | That the ledger shows each warning beside its own offer, and that the memo doesn't. |
 | Undoing one correction leaves the others standing. | Undo removes just that acceptance. What's proposed doesn't depend on what's accepted, and what a correction moves doesn't depend on the others. An acceptance stands just while its correction is proposed, and otherwise counts as lapsed (decisions.stet, statement.stet, correction.stet, review.stet). | |
 | The memo has the accepted corrections, with the unexplained differences beneath. | It has an item for each correction that stands, each difference that remains, each month's total that leaves a fund's rows open, and each row that was unreadable or wholly outside the compared months. It has no other items (memo.stet, differences.stet). | Their order, that no difference is there twice, and the memo's date. |
 | The memo has nothing from a column that the page ignores, apart from its title. | | **All of it.** Damaged exports that differ only in their ignored columns have to give the same memo (rules/privacy.tests). |

@@ -1,6 +1,7 @@
 // The sentences that the ledger and the memo share.
 import ./correction { Correction }
 import ./differences { Clue, Difference, Total }
+import ./doubts { Doubts }
 import ./grant_dates { GrantDates }
 import ./mirrors { Mirror }
 import ./period { Period, day_label }
@@ -27,6 +28,25 @@ pub fn evidence(correction: Correction, dates: GrantDates) -> Text {
   }
 
   "{both_sides(mirror)}.{source_date_reason(correction, dates)}{fit}{tie_flag(mirror.has_rival)}"
+}
+
+// These are for the ledger alone.
+pub fn warnings(correction: Correction, doubts: Doubts) -> List<Text> {
+  var sentences = List<Text>()
+  if not doubts.added_lines.is_empty() {
+    lines = listed(doubts.added_lines.map(line => "{line}"))
+    sentences.push(
+      "Check the promise to {correction.mirror.to}. It adds up lines {lines} of the promised list, and one may repeat or renew another."
+    )
+  }
+
+  if doubts.may_be_unreadable {
+    sentences.push(
+      "The promise to {correction.mirror.from} may be unreadable. None was read for some or all of this time, and the promised list has an unreadable row."
+    )
+  }
+
+  sentences
 }
 
 pub fn forbidden_mirror(correction: Correction, dates: GrantDates) -> Text {

@@ -7,5 +7,6 @@ li > :is(p, small) { grid-column: 1 / -1; line-height: 1.35; }
 
 h3 { display: flex; align-items: center; gap: 0.35rem; min-height: 1.75rem; }
 .dates { text-decoration: underline; text-underline-offset: 0.2em; }
+.warning { display: flex; gap: 0.4rem; color: var(--foreground); font-style: italic; }
 .accepted h3 { font-weight: 400; }
 .in-order { min-height: 1.75rem; color: var(--muted-foreground); font-style: italic; }

@@ -3,6 +3,7 @@ import icons { Icon }
 import ../desk
 import ../rules/correction { Correction }
 import ../rules/differences { open_differences, open_totals }
+import ../rules/doubts { Doubts, doubts_about }
 import ../rules/mirrors { Fit }
 import ../rules/statement { Statement }
 import ../rules/wording
@@ -23,10 +24,13 @@ pub view Notes(statement: Statement, on.point: Correction?) {
     run => run.what.clue is not :not_accepted | :forbidden(_, _) | :fund_move_forbidden(_, _)
   )
 
+  live doubts = doubts_about(statement.person, statement.proposed, desk.review.rows, desk.dates)
+
   <ul class="notes">
     for i, correction in statement.proposed key i {
       <Proposal
         correction={correction}
+        doubts={@doubts[i]}
         is_accepted={statement.accepted.has(correction)}
         on.pointerenter={on.point(correction)}
         on.pointerleave={on.point(none)}
@@ -49,7 +53,7 @@ view Unexplained(sentence: Str, clue: Str) {
   <li><h3>"Unexplained"</h3><p>{sentence}</p><small>{clue}</small></li>
 }
 
-view Proposal(correction: Correction, is_accepted: Bool, ...li) {
+view Proposal(correction: Correction, doubts: Doubts, is_accepted: Bool, ...li) {
   live verb = if is_accepted { "Undo" } else { "Accept" }
   live instruction = wording.instruction(correction)
 
@@ -60,6 +64,9 @@ view Proposal(correction: Correction, is_accepted: Bool, ...li) {
     </h3>
     <p>{@instruction}</p>
     <small>{wording.evidence(correction, desk.dates)}</small>
+    for warning in wording.warnings(correction, doubts) {
+      <small class="warning"><Icon name={icons.triangle_alert}/> {warning}</small>
+    }
     // One button does both jobs, so that it keeps the focus. A double click counts only once.
     <button
       class={if is_accepted { "small ghost" } else { "small outlined" }}
