@@ -139,13 +139,22 @@ test "a charge outside its grant's dates isn't rounding, however small" {
   expect unexplained(tab)[0].starts_with("Bo Wu: Kelp is 0.3 points over in October 2026")
 }
 
-test "what a near match leaves on an ended grant is rounding, and its rows aren't called matched" {
+test "what a near match leaves on an ended grant is open and in the memo, with no further offer" {
   set_time_limit(2m)
-  tab = open_case(promises, rows("Kelp 20.3, Dept 79.7"))
+  (tab, offer) =
+    (open_case(rows("Reef 20"), rows("Kelp 20.5, Dept 79.5")), move(20, "Kelp", "Reef"))
   change_dates(tab, "Kelp", end: "2026-09-30")
-  tab.click("Accept: {move(20, "Kelp", "Reef")}")
-  expect tally(tab) == "4 rows, 1 matched, 3 corrected, 0 open, 0 unreadable"
-  expect unexplained(tab).is_empty()
+  expect offers(tab) == [offer] and notes(tab, "Bo Wu")[0] == "Near match"
+  tab.click("Accept: {offer}")
+  expect tally(tab) == "3 rows, 1 matched, 1 corrected, 1 open, 0 unreadable"
+  expect unexplained(tab) == [
+    "Bo Wu: Kelp is 0.5 points over in October 2026: 0% promised, 0.5% charged once corrected.",
+    "This is what remains after a near match. Kelp, whose last day is September 30, 2026, counts as promised nothing in later months.",
+  ]
+  expect offers(tab).is_empty() and said_of_rounding(tab).is_empty()
+
+  change_dates(tab, "Kelp")
+  expect tally(tab) == "3 rows, 1 matched, 2 corrected, 0 open, 0 unreadable"
 }
 
 test "a charge that's below zero by only rounding still stops its month's corrections" {
