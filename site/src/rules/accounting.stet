@@ -1,6 +1,6 @@
 // Says what became of each pasted row.
 import ./pasted { Entry, PastedLine }
-import ./sheet { Line, is_far_off, is_settled }
+import ./sheet { Line, must_be_reported, is_settled }
 import ./statement { Statement }
 
 pub type Status = matched | corrected | open | unreadable
@@ -24,12 +24,13 @@ pub fn account_for(lines: [PastedLine], statements: Map<Text, Statement>) -> Lis
     if row.line.reading is :entry(entry) { is_status_of(entry, row.status, statements) }
   }
 
-  // Rounding never hides a grant that's more than half a point from its promise.
+  // Rounding never hides a grant that's more than half a point from its promise, nor any salary
+  // that's left on one outside its dates.
   claim every row in result {
     every line: Line {
       if row.line.reading is :entry(entry)
           and is_line_of(entry, line, statements)
-          and is_far_off(line) {
+          and must_be_reported(line) {
         row.status == :open
       }
     }

@@ -9,7 +9,7 @@ import ./period { day_label }
 import ./register { is_left_out, why_left_out }
 import ./review { Review, stands }
 import ./runs { Run }
-import ./sheet { exact_excess_in, has_rounding, is_far_off }
+import ./sheet { exact_excess_in, has_rounding, must_be_reported }
 import ./statement { Statement }
 import ./wording
 
@@ -39,9 +39,10 @@ pub fn write_memo(review: Review, dates: GrantDates, address: Address, today: Da
   claim result.sections[1].items.is_empty()
     == every _, statement in review.statements { are_settled(statement.sheets) }
 
-  // Rounding never hides a grant that's more than half a point from its promise.
+  // Rounding never hides a grant that's more than half a point from its promise, nor any salary
+  // that's left on one outside its dates.
   claim every _, statement in review.statements {
-    reports_the_far_off(result.sections[1].items, statement, dates)
+    hides_nothing(result.sections[1].items, statement, dates)
   }
 
   // It says how rounding is treated just when there's some.
@@ -97,9 +98,7 @@ fn unexplained(review: Review, dates: GrantDates) -> Section {
   claim reports_just_what_differs(result, review, dates)
   claim result.items.is_empty()
     == every _, statement in review.statements { are_settled(statement.sheets) }
-  claim every _, statement in review.statements {
-    reports_the_far_off(result.items, statement, dates)
-  }
+  claim every _, statement in review.statements { hides_nothing(result.items, statement, dates) }
 
   items = review.statements.values().flat_map(statement => difference_items(statement, dates))
   Section { title: "Unexplained differences", items }
@@ -108,7 +107,7 @@ fn unexplained(review: Review, dates: GrantDates) -> Section {
 fn difference_items(statement: Statement, dates: GrantDates) -> List<Item> {
   claim every item: Item { result.has(item) == reports_on(statement, item, dates) }
   claim result.is_empty() == are_settled(statement.sheets)
-  claim reports_the_far_off(result, statement, dates)
+  claim hides_nothing(result, statement, dates)
 
   open_totals(statement).map(run => total_item(statement.person, run))
     + open_differences(statement).map(run => difference_item(statement.person, run, dates))
@@ -176,10 +175,10 @@ spec fn reports_just_what_differs(section: Section, review: Review, dates: Grant
   }
 }
 
-spec fn reports_the_far_off(items: [Item], statement: Statement, dates: GrantDates) -> Bool {
+spec fn hides_nothing(items: [Item], statement: Statement, dates: GrantDates) -> Bool {
   every sheet in statement.sheets {
     every grant, line in sheet.lines {
-      not is_far_off(line) or any run in open_differences(statement) {
+      not must_be_reported(line) or any run in open_differences(statement) {
         run.what.grant == grant
           and run.what.excess == exact_excess_in(line)
           and run.period.has(sheet.month)

@@ -8,7 +8,9 @@ import ./pasted { Entry, PastedLine }
 import ./period { Period }
 import ./roles { has_right_roles, has_same_months, is_prepared, with_roles }
 import ./row_sums { adds_up_to_a_whole, has_a_promise, pasted_sum, payroll_total }
-import ./sheet { Sheet, are_in_order, has_its_fund, is_settled, keeps_figures, line_of, total_of }
+import ./sheet {
+  Sheet, are_in_order, has_its_fund, is_settled, keeps_figures, line_of, must_be_reported, total_of,
+}
 import ./statement { Statement, never_overdraws, reconcile, rises_only_within, spares_the_rest }
 
 part proofs/review
@@ -43,6 +45,12 @@ pub fn Review.new(aligned: Aligned, dates: GrantDates, decisions: Decisions) -> 
 
   claim every person, statement in result.statements {
     every sheet in statement.sheets { has_right_roles(aligned.lines, dates, person, sheet) }
+  }
+
+  // Whatever is accepted, salary that's left on a grant outside its dates is among what the rows'
+  // statuses and the memo have to report.
+  claim every _, statement in result.statements {
+    every sheet in statement.sheets { marks_what_is_left(dates, sheet) }
   }
 
   // No correction touches a person's month in which a grant's rows add up to less than zero.
@@ -154,6 +162,17 @@ spec fn is_fair_to_funds(
       line.charged + line.moved >= 0
         and adds_up_to_a_whole(lines, person, sheet.month)
         and has_a_promise(lines, person)
+    }
+  }
+}
+
+spec fn marks_what_is_left(dates: GrantDates, sheet: Sheet) -> Bool {
+  opaque
+  every name, line in sheet.lines {
+    if not dates.is_fund(name)
+        and is_outside(dates, name, sheet.month)
+        and line.charged + line.moved > 0 {
+      must_be_reported(line)
     }
   }
 }

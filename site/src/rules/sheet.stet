@@ -151,9 +151,14 @@ pub spec fn exact_excess_of(sheet: Sheet, grant: Text) -> Share {
 }
 
 // Whether it's a grant that's more than half a point from its promise, after any corrections.
-pub spec fn is_far_off(line: Line) -> Bool {
+spec fn is_far_off(line: Line) -> Bool {
   due = if line.role == :outside_dates { 0 } else { line.promised }
   line.role is :grant | :outside_dates and not (due - 0.5 <= line.charged + line.moved <= due + 0.5)
+}
+
+// Whether it's far off, or still has any salary at all in a month that's outside its dates.
+pub spec fn must_be_reported(line: Line) -> Bool {
+  is_far_off(line) or (line.role == :outside_dates and line.charged + line.moved > 0)
 }
 
 pub spec fn is_settled(line: Line) -> Bool { excess_in(line) == 0 and line.role != :open_fund }

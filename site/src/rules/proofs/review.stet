@@ -31,6 +31,7 @@ spec fn is_sound_sheet(lines: [PastedLine], dates: GrantDates, person: Text, she
   is_true_to(lines, dates, person, sheet)
     and has_right_roles(lines, dates, person, sheet)
     and is_fair_to_funds(lines, dates, person, sheet)
+    and marks_what_is_left(dates, sheet)
     and every _, line in sheet.lines { line.is_touched or line.moved == 0 }
 }
 
