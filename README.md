@@ -2,10 +2,6 @@
 
 A page that compares the time people promised to research grants with what payroll charged, and finds salary that landed on the wrong grant. It has no server, and what you paste stays in your browser. It's written in Stet, whose pages are experimental, and has been tried only in Chromium.
 
-## Open question for the owner
-
-**Should a charge of half a point or less to a grant outside its dates be rounding?** It isn't, since its row would then be matched, and such a charge must never be. It stays open, and is paired or moved like a larger one. What an accepted near match leaves on such a grant is rounding, since its rows are then corrected.
-
 ## Using it
 
 It opens on a made-up quarter. For your own, choose **Paste your own**.
@@ -48,7 +44,7 @@ It opens on a made-up quarter. For your own, choose **Paste your own**.
 
 - A grant's difference of **half a point or less** in a month, over or under, is rounding. The limit is fixed, and applies once the rows are added up. The same goes for what remains after an accepted correction, such as a near match.
 - Rounding is in no mirror, split, near match or move, and a fund needn't cover it. It leaves no row open, and isn't listed as unexplained. A person with nothing else is charged as promised.
-- A charge in a month wholly outside its grant's dates isn't rounding, however small, until an accepted correction has moved part of it.
+- A charge in a month wholly outside its grant's dates is never rounding, however small, and nor is what a near match leaves of it. That remainder is open and in the memo, with no further offer. This needs the grant's dates to have been entered, and doesn't go for a part month, a fund, or rows that add up to less than zero, which leave no salary on the grant.
 - Larger differences are paired, moved and folded by their exact figures. Rounding doesn't widen what counts as a whole month, or as a charge below zero.
 - The ledger shows the pasted figures, with a rounding difference in light type. If there's any rounding, the memo's opening says how it's treated.
 
@@ -113,8 +109,9 @@ In the table, a grant "differs" if it's off by more than rounding. A grant that'
 | The ledger's figures are the pasted ones. | Each is the sum of its list's rows for that person, grant and month. No month of a payroll row is left out, nor any compared month of a promise (align.stet, review.stet). | That no month before or after payroll's is compared. |
 | A correction never changes a person's total for the month. | Whichever corrections are accepted, each month's total is the sum of that person's payroll rows (review.stet). | |
 | The Total row's difference is shown only where it's charged less promised. | It's given just when the differences above it, rounding included, add up to that figure (sheet.stet). | |
-| Half a point or less is rounding. | A difference is rounding just when it's that small, apart from a charge outside its grant's dates that no accepted correction has touched. A grant that's pasted with only rounding is in no correction, and a fund needn't cover it. Rounding leaves no row open and isn't listed as unexplained. The memo's opening has its sentence on rounding just when there's some (sheet.stet, correction.stet, fund_moves.stet, accounting.stet, memo.stet). | |
+| Half a point or less is rounding. | A difference is rounding just when it's that small, apart from a charge outside its grant's dates, or what's left of one. A grant that's pasted with only rounding is in no correction, and a fund needn't cover it. Rounding leaves no row open and isn't listed as unexplained. The memo's opening has its sentence on rounding just when there's some (sheet.stet, correction.stet, fund_moves.stet, accounting.stet, memo.stet). | |
 | Rounding hides nothing larger. | If a grant is more than half a point from its promise after the accepted corrections, its rows for that month are open, and the memo has an item for its exact difference (accounting.stet, memo.stet). | |
+| Salary that's left on a grant in a month wholly outside its dates is open and in the memo. | Whichever corrections are accepted, if any amount above zero is left there, that person's rows for the grant and month are open, and the memo has an item for the exact amount. This needs the grant's dates to have been entered (review.stet, accounting.stet, memo.stet). | |
 | A correction never moves a charge onto a grant outside its dates. | Salary moves onto a grant only if it has dates, and the whole month is within them. The same goes for a fund that has dates. Dates never stop a correction in a month that they allow, and the months that a grant is listed as able to take are right. Setting one name's dates or mark changes no other's (statement.stet, review.stet, grant_dates.stet, grants.stet). | |
 | No correction touches a month with a charge below zero. | In each month of a correction, that person's payroll rows add up to zero or more for every grant and fund (statement.stet, review.stet). | That the other months keep their splits, near matches and ties. |
 | No correction takes a fund below zero. | Whichever corrections are accepted, a fund that they touch is left with zero or more. It's touched only in a whole month, and only for a person whom a readable promise names (review.stet). | |

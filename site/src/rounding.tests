@@ -9,7 +9,7 @@ with test_tabs
 
 const twelfths = rows("Kelp 8.33, Reef 16.67")
 
-const on_rounding = "A grant’s difference of half a point or less in a month is treated as rounding and left as it is, unless it’s the whole of a charge outside the grant’s dates."
+const on_rounding = "A grant’s difference of half a point or less in a month is treated as rounding and left as it is, unless it’s all or part of a charge outside the grant’s dates."
 
 // The memo's sentences that mention rounding, which are the same as it's shown and as it's copied.
 fn said_of_rounding(tab: BrowserTab) -> List<Text> {

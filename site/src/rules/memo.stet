@@ -27,7 +27,7 @@ pub data Address { to: Text = "", from: Text = "" }
 
 const opening = "Payroll’s charges were compared with the effort promised to each grant."
 const assurance = "No correction changes a person’s total for a month, or moves a charge onto a grant outside its dates."
-const on_rounding = "A grant’s difference of half a point or less in a month is treated as rounding and left as it is, unless it’s the whole of a charge outside the grant’s dates."
+const on_rounding = "A grant’s difference of half a point or less in a month is treated as rounding and left as it is, unless it’s all or part of a charge outside the grant’s dates."
 
 pub fn write_memo(review: Review, dates: GrantDates, address: Address, today: Date?) -> Memo {
   claim result.sections.size >= 2

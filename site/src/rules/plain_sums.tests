@@ -23,7 +23,7 @@ pub fn Cell.excess(self, moved: Share = 0) -> Share {
 }
 
 pub fn Cell.is_rounding(self, moved: Share) -> Bool {
-  if @is_fund or (@is_stray() and moved == 0) { return false }
+  if @is_fund or @is_stray() { return false }
   (@gap() + moved).abs().units is 1..=50
 }
 

@@ -34,12 +34,11 @@ pub fn Line.exact_difference(self) -> Share {
   }
 }
 
-// A charge outside its grant's dates must never be called matched, so however small it is, it isn't
-// rounding until a correction has touched it.
+// A charge outside its grant's dates is never rounding, and nor is what a correction leaves of it.
 pub fn Line.is_rounding(self) -> Bool {
   claim result == has_rounding(self)
 
-  0 < @exact_difference().abs() <= rounding_points and (@role != :outside_dates or @is_touched)
+  0 < @exact_difference().abs() <= rounding_points and @role != :outside_dates
 }
 
 // The difference that has to be corrected or explained, which rounding doesn't.
@@ -138,7 +137,7 @@ pub spec fn excess_in(line: Line) -> Share {
 pub spec fn has_rounding(line: Line) -> Bool {
   -0.5 <= exact_excess_in(line) <= 0.5
     and exact_excess_in(line) != 0
-    and not (line.role == :outside_dates and not line.is_touched)
+    and line.role != :outside_dates
 }
 
 pub spec fn exact_excess_in(line: Line) -> Share {
