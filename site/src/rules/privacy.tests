@@ -18,8 +18,10 @@ type Damage =
 type Damages = List<Damage> where it.size <= 2
 type Rows = List<Damages> where it.size <= 5
 
-// A note may have words that a title would.
-const notes: List<Text> = ["", "paid #", "committed #", "# charged at 5%", "Employee"]
+// A note may have words that a title would, or as many parts as the heading has.
+const notes: List<Text> = [
+  "", "paid #", "committed #", "# charged at 5%", "Employee", "#;#;#;#;#;#;#",
+]
 
 // The seed settles everything but the secret, which takes the place of each #.
 fn export(rows: Rows, seed: u32, secret: Str) -> Text {
@@ -95,6 +97,11 @@ test "an extra empty cell stops the quoting only where a column is ignored" {
   heading = "Person, Salary, Grant, Month, Percent, Note"
   expect said_of_last("{heading}\nWu, Bo, 81234, Kelp, Oct 2026, 30,") == "It has 7 columns, not 6."
   expect said_of_last("Bo Wu, Kelp, Q4, 30,").ends_with("month “Q4” and percent “30”.")
+}
+
+test "no cell is quoted from a row that has its heading's number only by another separator" {
+  expect said_of_last("Person,SSN,Grant,Month,Percent,Note\nBo Wu,000-12-3456,Kelp,a;b;c;d;e;f")
+    == "It doesn’t have its heading’s columns when it’s split as that heading is."
 }
 
 const in_doubt =
