@@ -76,7 +76,7 @@ A warning changes no offer, isn't in the memo, and never makes an acceptance lap
 ### Private columns
 
 - For an **unreadable row**, the memo gives the list, the line and the reason, and only the person, grant, month and percent cells. Start and end columns are both the month's. Lists and Every row show the whole line.
-- It quotes no cell if the row doesn't split into the expected columns, or its heading was refused. Where any column is ignored, even an extra empty cell counts as the wrong number, since a stray comma may have moved the cells along.
+- It quotes no cell if the row doesn't split into the expected columns, or its heading was refused. Where any column is ignored, even an extra empty cell counts as the wrong number, since a stray comma may have moved the cells along. So does a row that splits rightly only at a separator other than its heading's.
 - A reason may name a column's title. But if the title's line isn't a whole heading and has a digit, it may really be a row, so the memo names no title. Nor does it quote anything below a broken row that has a heading among its lines, until the next heading.
 - The limit is that **the page knows a cell only by its place.** If a private cell lands in a column that's read, and the row can still be read or has just the expected number of cells, it can reach the memo. That can happen under a heading that the page doesn't know, or when a row is out of step with its heading. A row with no digit at all can also be taken for a heading, and one of its cells for a title.
 

@@ -170,7 +170,8 @@ fn read_line(
     :refused(refusal) => under_refused_heading(refusal, columns)
     :at(column) => {
       cells = split else return unquoted("Its quotation marks don’t pair up.")
-      read_row(side, cells, columns, column)
+      is_split_otherwise = as_heading is none and columns.separator is some(it) and it != own
+      read_row(side, cells, columns, column, is_split_otherwise)
     }
   }
 }
@@ -183,12 +184,21 @@ fn under_refused_heading(refusal: Refusal, columns: Columns) -> Reading {
   :unreadable(Fault { why, for_memo: if columns.in_doubt { heading_in_doubt } else { why } })
 }
 
-fn read_row(side: Side, cells: [Text], columns: Columns, share_column: Int) -> Reading {
+// A row `is_split_otherwise` if it wasn't split at its heading's separator.
+fn read_row(
+  side: Side,
+  cells: [Text],
+  columns: Columns,
+  share_column: Int,
+  is_split_otherwise: Bool,
+) -> Reading {
   if not columns.fit(cells) { return unquoted(miscount(cells, columns)) }
   :entry(read_entry(side, cells, columns, share_column) catch failure {
-    // A stray separator may have made the extra cell, and moved a private one into a read column.
+    // A stray separator may have put a private cell in a column that's read.
     for_memo = if cells.size > columns.count and columns.ignores_any() {
       miscount(cells, columns)
+    } else if is_split_otherwise and columns.ignores_any() {
+      "It doesn’t have its heading’s columns when it’s split as that heading is."
     } else if columns.in_doubt {
       heading_in_doubt
     } else {

@@ -34,7 +34,8 @@ fn export(rows: Rows, seed: u32, secret: Str) -> Text {
 
   var lines: List<Text> = [heading]
   for damages in rows {
-    note = one_of(notes, edit rng)
+    // Parts that come to the heading's number at the heading's separator would be a row's columns.
+    note = one_of(notes, edit rng).replace(";", if separator == ";" { "|" } else { ";" })
     var cells: List<Text> = ["Bo Wu", "Kelp", "Oct 2026", "30", "000-12-#", "$#", note]
     var between = separator
     for damage in damages {
