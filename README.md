@@ -32,8 +32,8 @@ It opens on a made-up quarter. For your own, choose **Paste your own**.
 
 - Tabs, commas, semicolons or bars **separate cells**, but never inside quotes. A row is split as its heading is, if that gives it the heading's number of cells. Otherwise, or with no heading, it's split at its tabs, or else at its likeliest separator, so there a cell that holds one should be quoted. It's also split that way if that gives the right number too, and the heading's way would leave a tab, semicolon or bar in its month.
 - As in CSV, a quote counts only at the start of a cell. One in the middle, as in `12" pipe`, is ordinary text.
-- Every line of a row that's **broken inside quotes** is unreadable, with a reason that says to put it on one line. A blank line in it is still blank. No line of it is taken for a heading, unless the whole is a heading with just the same columns.
-- A **stray quote** spoils only its own line. The limit is that a later quote at the end of a cell, such as an inch mark, may close it. The lines from one to the other then count as a broken row if together they have the expected number of cells, or if the first doesn't look like a row by itself. The reason gives those lines. And a broken cell whose closing quote has text after it isn't valid CSV, so it's taken for a stray.
+- Every line of a row that's **broken inside quotes** is unreadable, with a reason that says to put it on one line. A blank line in it is still blank. No line of it is taken for a heading, unless the whole is a heading with just the same columns. Taken whole, it can stop the rows below as a partly known heading does.
+- A **stray quote** spoils only its own line. The limit is that a later quote at the end of a cell, such as an inch mark, may close it. The lines from one to the other then count as a broken row if together they have the expected number of cells. With the wrong number they still do, unless the quotes are plainly in separate rows, as when the first has swallowed its own row's separators. The reason gives those lines. And a broken cell whose closing quote has text after it isn't valid CSV, so it's taken for a stray.
 - In payroll's list, a **range** that names its first day has to start on a 1st, and one that names its last day has to end on a month's last. Otherwise the row is unreadable, since shares are for whole months. A promise's range counts in full in each month that it touches.
 - A single date stands for its month, so two half months that each have only a date, or a Month column, are still added up. A date with slashes has its month first.
 - Rows for the same person, grant and month are added up. Shares are rounded to two decimals, however many follow the point. A decimal comma takes at most two.
@@ -98,7 +98,7 @@ Work that was saved before there were funds opens with nothing marked. Work is k
 
 The proofs begin with the rows once they've been read, and end with the memo's items before they're put into words. So for every rule below, these are **only tested**:
 
-- **Reading the lists.** That covers which lines are headings or unreadable, which columns hold the person, the grant, the month and the percent, what each cell says, and which spellings are one name. A misread row can give a wrong correction that keeps every proved rule.
+- **Reading the lists.** That covers how a line is split, which lines are broken rows, headings or unreadable, which columns hold the person, the grant, the month and the percent, what each cell says, and which spellings are one name. A misread row can give a wrong correction that keeps every proved rule.
 - **Every sentence,** in the ledger and the memo, including the names, figures and months in it, and the clues.
 - **The page.** That covers all that it draws, its buttons and forms, saving, several tabs at once, and copying, downloading and printing the memo.
 
