@@ -1,7 +1,7 @@
 import test_tabs { css, open_tab }
 import ./helpers {
   accepted, amara, chen, dalia, elias_reefs, elias_soil, figures, hana, ivan_reefs, ivan_soil,
-  notes, open_with,
+  memo_sentences, notes, open_with,
 }
 
 with test_tabs
@@ -175,7 +175,7 @@ test "five hundred people's rows are all accounted for" {
     List.filled_by(4500, i => "Person {i / 9}, Grant {i % 3}, 2026-1{i / 3 % 3}, {1 + i % 3}0")
   tab = open_with(promised.join("\n"), charged.join("\n"))
   tab.click("Memo")
-  expect tab.count(css("article li")) == 1000
+  expect memo_sentences(tab).size == 1000
   expect tab.texts(css(".closing"))
     == ["6,000 rows in all: 2,000 matched, 0 corrected, 4,000 open, 0 unreadable."]
 }

@@ -2,8 +2,8 @@
 import json
 import test_tabs { BrowserTab, css }
 import ./helpers {
-  accepted, change_dates, enter_dates, expect_all_matched, figures, lapsed, move, notes, offers,
-  open_case, open_saved, promises, quarter, rows, tally, unexplained,
+  accepted, change_dates, enter_dates, expect_all_matched, figures, lapsed, memo_items, move, notes,
+  offers, open_case, open_saved, paste, promises, quarter, rows, tally,
 }
 
 with test_tabs
@@ -11,13 +11,6 @@ with test_tabs
 fn toggle_mark(tab: BrowserTab, name: Str) {
   tab.click("Grant dates")
   tab.click("{name} is a department fund")
-  tab.click("Ledger")
-}
-
-fn paste(tab: BrowserTab, promised: Str, charged: Str) {
-  tab.click("Lists")
-  tab.type("What was promised", promised)
-  tab.type("What payroll charged", charged)
   tab.click("Ledger")
 }
 
@@ -41,7 +34,7 @@ test "a charge to an ended grant is open though it was promised, and its part mo
   over = "Kelp is 30 points over in December 2026: 30% promised but not counted, 30% charged."
   clue = "The charge is outside the grant’s dates. {kelp_ended("November 15")}"
   expect notes(tab, "Bo Wu") == ["Unexplained", over, clue]
-  expect unexplained(tab) == ["Bo Wu: {over}", clue]
+  expect memo_items(tab, :unexplained) == ["Bo Wu: {over}", clue]
 }
 
 test "an ended grant's whole charge can go to another grant" {
@@ -50,13 +43,12 @@ test "an ended grant's whole charge can go to another grant" {
   charged = "Person, Grant, Month, Effort %, {title}\nBo Wu, Kelp, Oct 2026, 5, 20"
   tab = open_case(rows("Kelp 20, Reef 20"), charged, funds: "")
   change_dates(tab, "Kelp", end: "2026-09-30")
-  offer = "Move 20% of Bo Wu’s salary from Kelp to Reef in October 2026."
+  offer = move(20, "Kelp", "Reef")
   why = "Kelp was 20 points over and Reef was 20 points under. {kelp_ended("September 30")}"
   expect notes(tab, "Bo Wu") == ["Exact mirror", offer, why]
   tab.click("Accept: {offer}")
   expect tally(tab) == "3 rows, 0 matched, 3 corrected, 0 open, 0 unreadable"
-  tab.click("Memo")
-  expect tab.texts(css("article li :is(p, small)")) == [offer, why]
+  expect memo_items(tab) == [offer, why]
 }
 
 test "a fund is never over or under, whatever was promised to it" {
@@ -79,7 +71,7 @@ test "a fund is never over or under, whatever was promised to it" {
   paste(tab, promises, charged)
   toggle_mark(tab, "Dept")
   expect tally(tab) == "5 rows, 4 matched, 0 corrected, 1 open, 0 unreadable"
-  expect unexplained(tab)[0]
+  expect memo_items(tab, :unexplained)[0]
     == "Bo Wu: Dept is 50 points over in October 2026: 0% promised, 50% charged."
 }
 
@@ -98,7 +90,7 @@ test "a fund's rows stay open in a month that isn't whole, and its total is unex
   clue = "That isn’t a whole month’s 100%, {stays_open}"
   expect notes(tab, "Bo Wu")[..3] == ["Unexplained", sentence, clue]
   expect not tab.is_visible("Charged as promised.")
-  expect unexplained(tab)[..2] == ["Bo Wu: {sentence}", clue]
+  expect memo_items(tab, :unexplained)[..2] == ["Bo Wu: {sentence}", clue]
 }
 
 test "a month with a grant or a fund below zero isn't whole, though it adds up to 100" {
@@ -108,7 +100,7 @@ test "a month with a grant or a fund below zero isn't whole, though it adds up t
   )
   expect offers(tab).is_empty()
   expect tally(tab) == "5 rows, 0 matched, 0 corrected, 5 open, 0 unreadable"
-  expect unexplained(tab)[..2] == [
+  expect memo_items(tab, :unexplained)[..2] == [
     "Bo Wu: Payroll’s total is 100% in October 2026.",
     "A grant or fund is charged less than zero, {stays_open}",
   ]
@@ -136,7 +128,7 @@ test "moves to and from a fund fold, are undone one at a time, and lapse with it
   for it in [first, second] { tab.click("Accept: {it}") }
   expect figures(tab, "Bo Wu")[2] == "Dept fund – 70 50 · – 70 50 · – 60 50 ·"
   expect tally(tab) == "8 rows, 2 matched, 6 corrected, 0 open, 0 unreadable"
-  expect unexplained(tab).is_empty()
+  expect memo_items(tab, :unexplained).is_empty()
 
   tab.click("Undo: {first}")
   expect accepted(tab) == [second]
@@ -153,7 +145,7 @@ test "grants are paired first, and what a near match leaves stays open" {
   expect offers(tab) == [move(20, "Kelp", "Reef")] and notes(tab, "Bo Wu")[0] == "Near match"
   tab.click("Accept: {move(20, "Kelp", "Reef")}")
   expect offers(tab).is_empty()
-    and unexplained(tab) == [
+    and memo_items(tab, :unexplained) == [
       "Bo Wu: Kelp is 1 point over in October 2026: 30% promised, 31% charged once corrected.",
       "This is what remains after a near match.",
     ]
@@ -176,7 +168,7 @@ test "dates stop a move from a fund, and a mirror that they stop keeps its grant
     "Reef was 20 points under in October 2026. The other side is Dept, a department fund.",
     obstacle,
   ]
-  expect unexplained(tab)[1] == "A move from Dept to Reef would settle it. {obstacle}"
+  expect memo_items(tab, :unexplained)[1] == "A move from Dept to Reef would settle it. {obstacle}"
 }
 
 test "a fund gives all that it was charged, if that covers every shortfall" {
@@ -192,10 +184,10 @@ test "a fund that can't cover the shortfalls that dates allow gives nothing" {
   tab = open_case(promises + rows("Tide 50"), rows("Tide 60, Dept 40"))
   onto = move(10, "Tide", "Dept")
   why = "Dept can’t cover Kelp and Reef from what payroll charged to it, so nothing is proposed from that fund."
-  expect offers(tab) == [onto] and unexplained(tab).count(it => it == why) == 2
+  expect offers(tab) == [onto] and memo_items(tab, :unexplained).count(it => it == why) == 2
   tab.click("Accept: {onto}")
   expect offers(tab).is_empty() and notes(tab, "Bo Wu").count(it => it == why) == 2
-  expect unexplained(tab).count(it => it == why) == 2
+  expect memo_items(tab, :unexplained).count(it => it == why) == 2
 
   change_dates(tab, "Reef", start: "2026-10-02")
   expect offers(tab) == [move(30, "Dept", "Kelp")] and accepted(tab) == [onto]
@@ -258,8 +250,7 @@ test "an ended grant's charge goes to the fund, with its last day as the reason"
   expect tally(tab) == "5 rows, 3 matched, 0 corrected, 2 open, 0 unreadable"
   tab.click("Accept: {december}")
   expect tally(tab) == "5 rows, 2 matched, 3 corrected, 0 open, 0 unreadable"
-  tab.click("Memo")
-  expect tab.texts(css("article li :is(p, small)")) == [december, why]
+  expect memo_items(tab) == [december, why]
 
   // The same move for another reason doesn't fold with it.
   paste(tab, rows("Reef 20", months: quarter), list + rows("Dept 50", months: quarter))

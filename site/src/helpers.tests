@@ -27,26 +27,13 @@ pub const ivan_reefs =
 pub const ivan_soil =
   "Move 15% of Ivan Petrov’s salary from DOE Solar Films to USDA Soil Carbon in October 2026."
 
-// Opens the ledger for these lists.
+// Pastes these lists in place of the samples, and opens the ledger. No name has dates or a mark.
 pub fn open_with(promised: Str, charged: Str) -> BrowserTab {
   tab = open_tab("/")
   tab.click("Paste your own")
   tab.paste("What was promised", promised)
   tab.paste("What payroll charged", charged)
   tab.click("Read the ledger")
-  tab
-}
-
-// Opens the ledger, with Reef and Kelp running for all of 2026.
-pub fn open_with_dates(promised: Str, charged: Str) -> BrowserTab {
-  tab = open_with(promised, charged)
-  tab.click("Grant dates")
-  for grant in ["Reef", "Kelp"] {
-    tab.click("Enter dates of {grant}")
-    enter_dates(tab, "2026-01-01", "2026-12-31")
-  }
-
-  tab.click("Ledger")
   tab
 }
 
@@ -95,6 +82,14 @@ pub fn open_saved(work: Str) -> BrowserTab {
   tab
 }
 
+// Puts these in place of both lists, and goes back to the ledger.
+pub fn paste(tab: BrowserTab, promised: Str, charged: Str) {
+  tab.click("Lists")
+  tab.type("What was promised", promised)
+  tab.type("What payroll charged", charged)
+  tab.click("Ledger")
+}
+
 pub fn change_dates(
   tab: BrowserTab,
   grant: Str,
@@ -107,11 +102,32 @@ pub fn change_dates(
   tab.click("Ledger")
 }
 
-// Each of the memo's unexplained items, and then its clue.
-pub fn unexplained(tab: BrowserTab) -> List<Text> {
-  tab.click("Memo")
-  texts = tab.texts(css("article section:nth-of-type(2) li :is(p, small)"))
-  tab.click("Ledger")
+pub table MemoPart | selector: Str {
+  whole            | "article"
+  corrections      | "article ol"
+  unexplained      | "article section:nth-of-type(2) ul"
+  not_compared     | "article section:nth-of-type(3) ul"
+}
+
+// Each item's sentence, and then the detail beneath it.
+pub fn memo_items(tab: BrowserTab, part: MemoPart = :whole) -> List<Text> {
+  read_memo(tab, "{part.selector} li > *")
+}
+
+pub fn memo_sentences(tab: BrowserTab, part: MemoPart = :whole) -> List<Text> {
+  read_memo(tab, "{part.selector} li > p")
+}
+
+pub fn memo_details(tab: BrowserTab, part: MemoPart = :whole) -> List<Text> {
+  read_memo(tab, "{part.selector} li > small")
+}
+
+// A memo that's open stays open. Otherwise this opens it, and then goes to the ledger.
+fn read_memo(tab: BrowserTab, selector: Str) -> List<Text> {
+  was_open = tab.count(css("article")) > 0
+  if not was_open { tab.click("Memo") }
+  texts = tab.texts(css(selector))
+  if not was_open { tab.click("Ledger") }
   texts
 }
 
@@ -126,7 +142,8 @@ pub fn lapsed(tab: BrowserTab) -> List<Text> {
 
 pub fn expect_all_matched(tab: BrowserTab, count: Int) {
   expect tally(tab) == "{count} rows, {count} matched, 0 corrected, 0 open, 0 unreadable"
-  expect notes(tab, "Bo Wu") == ["Charged as promised."] and unexplained(tab).is_empty()
+  expect notes(tab, "Bo Wu") == ["Charged as promised."]
+    and memo_items(tab, :unexplained).is_empty()
 }
 
 pub fn move(share: Share, from: Str, to: Str, when: Str = "in October 2026") -> Text {

@@ -1,71 +1,62 @@
 // Lists as payroll really exports them, from the paste to the memo.
-import test_tabs { BrowserTab, css, open_tab }
-import ./helpers { offers, open_case, open_with, open_with_dates, tally }
+import test_tabs { css }
+import ./helpers {
+  lapsed, memo_details, memo_sentences, move, offers, open_case, open_saved, open_with, paste,
+  promises, quarter, rows, tally,
+}
 
 with test_tabs
 
-const promises = "Bo Wu, Kelp, Oct 2026, 30\nBo Wu, Reef, Oct 2026, 20"
-const kelp_to_reef = "Move 20% of Bo Wu’s salary from Kelp to Reef in October 2026."
-
-// The memo's clues, and then its reasons for the rows that weren't compared.
-fn remarks(tab: BrowserTab) -> List<Text> {
-  tab.click("Memo")
-  tab.texts(css("article ul small"))
-}
+const kelp_to_reef = move(20, "Kelp", "Reef")
 
 fn with_two_figures(titles: Str) -> Text {
   "Person, Grant, Month, {titles}\nBo Wu, Kelp, Oct 2026, 30, 50\nBo Wu, Reef, Oct 2026, 20, 0"
 }
 
 test "a longer title for the charge is read before Effort" {
-  tab = open_with_dates(promises, with_two_figures("Effort %, Salary Charged %"))
+  tab = open_case(promises, with_two_figures("Effort %, Salary Charged %"))
   expect offers(tab) == [kelp_to_reef]
   tab.click("Accept: {kelp_to_reef}")
   expect tally(tab) == "4 rows, 0 matched, 4 corrected, 0 open, 0 unreadable"
 }
 
 test "Amount Charged isn't a percent column" {
-  tab = open_with_dates(promises, with_two_figures("Effort %, Amount Charged"))
+  tab = open_case(promises, with_two_figures("Effort %, Amount Charged"))
   expect tally(tab) == "4 rows, 4 matched, 0 corrected, 0 open, 0 unreadable"
 }
 
 test "a longer title repeats its short one" {
-  tab = open_with_dates(promises, with_two_figures("Charged, Percent charged"))
+  tab = open_case(promises, with_two_figures("Charged, Percent charged"))
   expect tally(tab) == "4 rows, 0 matched, 0 corrected, 2 open, 2 unreadable"
-  expect remarks(tab).count(it => it.starts_with("More than one column is headed")) == 2
+  expect memo_details(tab).count(it => it.starts_with("More than one column is headed")) == 2
 }
 
 test "longer titles make whole headings, each for its own list" {
   promised = "Person, Grant, Month, Committed effort\n{promises}"
   charged = "Person, Grant, Month, Percent charged\n{promises}"
-  tab = open_with_dates(promised, charged)
+  tab = open_case(promised, charged)
   expect tally(tab) == "4 rows, 4 matched, 0 corrected, 0 open, 0 unreadable"
-  tab.click("Lists")
-  tab.type("What was promised", charged)
-  tab.type("What payroll charged", promised)
+  paste(tab, charged, promised)
   expect tally(tab) == "4 rows, 0 matched, 0 corrected, 0 open, 4 unreadable"
-  expect remarks(tab).count(it => it.contains("may belong in the other list")) == 4
+  expect memo_details(tab).count(it => it.contains("may belong in the other list")) == 4
 }
 
 const adjustment = "This person’s charges to a grant add up to less than zero in that time, so payroll’s list may hold only an adjustment. No correction is proposed."
 
 test "last quarter's transfer stays open, and stops nobody else's correction" {
-  quarter = promises.replace("Oct", "Oct-Dec")
-  charged = "{quarter}\nBo Wu, Kelp, Sep 2026, -20\nBo Wu, Reef, Sep 2026, 20"
-  tab = open_with_dates(quarter, charged)
+  promised = rows("Kelp 30, Reef 20", months: quarter)
+  charged = promised + rows("Kelp -20, Reef 20", months: "Sep 2026")
+  tab = open_case(promised, charged)
   expect offers(tab).is_empty()
   expect tally(tab) == "6 rows, 4 matched, 0 corrected, 2 open, 0 unreadable"
   expect tab.texts(css(".notes small")) == [adjustment, adjustment]
-  expect remarks(tab) == [adjustment, adjustment]
-  expect tab.texts(css("article ul p")) == [
+  expect memo_details(tab) == [adjustment, adjustment]
+  expect memo_sentences(tab, :unexplained) == [
     "Bo Wu: Kelp is 20 points under in September 2026: 0% promised, −20% charged.",
     "Bo Wu: Reef is 20 points over in September 2026: 0% promised, 20% charged.",
   ]
 
-  tab.click("Lists")
-  tab.type("What was promised", "{quarter}\nAnn Lee, Reef, Sep 2026, 10")
-  tab.type("What payroll charged", "{charged}\nAnn Lee, Kelp, Sep 2026, 10")
-  tab.click("Ledger")
+  paste(tab, "{promised}Ann Lee, Reef, Sep 2026, 10", "{charged}Ann Lee, Kelp, Sep 2026, 10")
   expect offers(tab) == ["Move 10% of Ann Lee’s salary from Kelp to Reef in September 2026."]
 }
 
@@ -83,14 +74,10 @@ const older_work: List<Text> = [
 ]
 
 test "a saved acceptance that moved a transfer back lapses, and the next month's stands" {
-  tab = open_tab("/")
-  tab.store(:local, "work", older_work.join(""))
-  tab.reload()
+  tab = open_saved(older_work.join(""))
   tab.click("Memo")
-  expect tab.texts(css("article ol p")) == [kelp_to_reef]
-  tab.click(css("summary"))
-  expect tab.texts(css(".lapsed s"))
-    == ["Move 20% of Bo Wu’s salary from Reef to Kelp in September 2026."]
+  expect memo_sentences(tab, :corrections) == [kelp_to_reef]
+  expect lapsed(tab) == [move(20, "Reef", "Kelp", when: "in September 2026")]
 }
 
 test "reversals that leave zero or more don't stop a correction" {
@@ -100,7 +87,7 @@ test "reversals that leave zero or more don't stop a correction" {
     Bo Wu, Reef, Oct 2026, 20
     Bo Wu, Reef, Oct 2026, -20
     """
-  expect offers(open_with_dates(promises, charged)) == [kelp_to_reef]
+  expect offers(open_case(promises, charged)) == [kelp_to_reef]
 }
 
 test "a pay period that isn't whole months is unreadable, though a promise's may be" {
@@ -111,10 +98,10 @@ test "a pay period that isn't whole months is unreadable, though a promise's may
     Bo Wu, Reef, 10/1/2026 - 10/15/2026, 20
     """
   months = each("Oct 2026", "9/15/2026 - 9/14/2027")
-  tab = open_with_dates("Bo Wu, Kelp, {months}, 30\nBo Wu, Reef, Oct 2026, 20", charged)
+  tab = open_case("Bo Wu, Kelp, {months}, 30\nBo Wu, Reef, Oct 2026, 20", charged)
   expect tally(tab) == "6 rows, 4 matched, 0 corrected, 0 open, 2 unreadable"
   expect tab.texts(css(".source")) == ["October 2026"]
-  expect remarks(tab).map(it => Text(it.cut_text(" The row has").0)) == [
+  expect memo_details(tab).map(it => Text(it.cut_text(" The row has").0)) == [
     "“10/16/2026 - 11/15/2026” starts or ends partway through a month, and shares are for whole months.",
     "“10/1/2026 - 10/15/2026” starts or ends partway through a month, and shares are for whole months.",
   ]
@@ -127,10 +114,9 @@ test "a posting date beside Start and End doesn't put October's pay in November"
     """
   tab = open_with(promises, charged)
   expect tally(tab) == "3 rows, 0 matched, 0 corrected, 2 open, 1 unreadable"
-  expect remarks(tab)[0].contains("Payroll’s list doesn’t reach October 2026.")
-  expect remarks(tab)[2].contains("rename what shouldn’t be read")
-  tab.click("Lists")
-  tab.type("What payroll charged", charged.replace("Date", "Posted"))
+  expect memo_details(tab)[0].contains("Payroll’s list doesn’t reach October 2026.")
+  expect memo_details(tab)[2].contains("rename what shouldn’t be read")
+  paste(tab, promises, charged.replace("Date", "Posted"))
   expect tally(tab) == "3 rows, 2 matched, 0 corrected, 1 open, 0 unreadable"
 }
 
@@ -148,7 +134,7 @@ test "a posting date doesn't move correct pay, whatever the period's columns are
   tab = open_case("Bo Wu, Kelp, Oct 2026, 30\nBo Wu, Reef, Nov 2026, 30", charged)
   expect offers(tab).is_empty()
   expect tally(tab) == "3 rows, 0 matched, 0 corrected, 2 open, 1 unreadable"
-  expect remarks(tab)[2]
+  expect memo_details(tab)[2]
     == "Its heading has “{start}” as well as Date, so rename what shouldn’t be read."
 }
 
@@ -171,13 +157,13 @@ test "hours aren't read as percents" {
   tab = open_with(promises, "Person, Grant, Month, Hours\n{promises}")
   expect tally(tab) == "5 rows, 0 matched, 0 corrected, 2 open, 3 unreadable"
   why = "Its percent would come from a column headed “Hours”, which this list doesn’t read. A heading needs Person, Grant, Month and Percent."
-  expect remarks(tab)[3..] == [why, why]
+  expect memo_details(tab)[3..] == [why, why]
 }
 
 test "a title that's broken over two lines stops its rows" {
   tab = open_with(promises, "Person,Grant,Month,\"Effort\nPromised\"\n{promises}")
   expect tally(tab) == "6 rows, 0 matched, 0 corrected, 2 open, 4 unreadable"
-  expect remarks(tab)[4..].count(it => it.contains("“Effort Promised”")) == 2
+  expect memo_details(tab)[4..].count(it => it.contains("“Effort Promised”")) == 2
 }
 
 test "a harmless word in a heading, or a row that's yet to be filled in, spoils only its line" {
@@ -195,7 +181,7 @@ test "a spreadsheet's oddities are read, and an undercharge isn't called a repea
     """
   tab = open_with(promises, charged)
   expect tally(tab) == "5 rows, 2 matched, 0 corrected, 3 open, 0 unreadable"
-  expect remarks(tab) == ["No other difference is left that mirrors it."]
-  expect tab.texts(css("article ul p"))
+  expect memo_details(tab) == ["No other difference is left that mirrors it."]
+  expect memo_sentences(tab, :unexplained)
     == ["Bo Wu: Reef is 5 points under in October 2026: 20% promised, 15% charged."]
 }

@@ -1,6 +1,6 @@
 // What the memo says of rows that can't be read, when payroll's export has private columns.
 import test_tabs { BrowserTab, css }
-import ./helpers { open_case, promises, tally }
+import ./helpers { memo_items, open_case, promises, tally }
 
 with test_tabs
 
@@ -33,7 +33,7 @@ test "the memo has an unreadable row's own four cells, or none if it has the wro
     }
   }
 
-  expect tab.texts(css("article li > *"))[4..] == [
+  expect memo_items(tab, :not_compared)[4..] == [
     "Charged list, line 2.",
     "“10/31/26” isn’t a month, such as Oct 2026, or a range of them. The row has person “Bo Wu”, grant “Kelp”, month “10/31/26” and percent “30”.",
     "Charged list, line 3.",

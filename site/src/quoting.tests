@@ -1,6 +1,8 @@
 // CSV rows whose cells hold separators or line breaks, from the paste to the ledger.
-import test_tabs { css }
-import ./helpers { expect_all_matched, figures, offers, open_case, promises, rows, tally }
+import test_tabs
+import ./helpers {
+  expect_all_matched, figures, memo_details, offers, open_case, promises, rows, tally,
+}
 
 with test_tabs
 
@@ -42,8 +44,7 @@ test "two names that are broken over lines don't become one person" {
   tab = open_case(postdocs(30, 40), postdocs(50, 20))
   expect tally(tab) == "8 rows, 0 matched, 0 corrected, 0 open, 8 unreadable"
   expect offers(tab).is_empty()
-  tab.click("Memo")
-  expect tab.texts(css("article ul small")) == [2, 2, 4, 4, 2, 2, 4, 4].map(first => {
+  expect memo_details(tab) == [2, 2, 4, 4, 2, 2, 4, 4].map(first => {
     "Its row is broken inside quotation marks, over lines {first} to {first + 1}. Put it on one line."
   })
 }

@@ -1,8 +1,8 @@
 // Differences of half a point or less, from the paste to the memo.
 import test_tabs { BrowserTab, css }
 import ./helpers {
-  accepted, change_dates, expect_all_matched, figures, lapsed, move, notes, offers, open_case,
-  open_saved, promises, quarter, rows, tally, unexplained,
+  accepted, change_dates, expect_all_matched, figures, lapsed, memo_items, move, notes, offers,
+  open_case, open_saved, promises, quarter, rows, tally,
 }
 
 with test_tabs
@@ -58,7 +58,7 @@ test "what an accepted near match leaves is rounding, until it's undone" {
   tab.click("Accept: {offer}")
   expect tally(tab) == "4 rows, 1 matched, 3 corrected, 0 open, 0 unreadable"
   expect figures(tab, "Bo Wu")[0] == "Kelp 30 50.3 30.3 +0.3"
-  expect not notes(tab, "Bo Wu").has("Unexplained") and unexplained(tab).is_empty()
+  expect not notes(tab, "Bo Wu").has("Unexplained") and memo_items(tab, :unexplained).is_empty()
   expect said_of_rounding(tab) == [on_rounding]
   tab.click("Undo: {offer}")
   expect said_of_rounding(tab).is_empty()
@@ -69,7 +69,7 @@ test "a near match that leaves more than half a point leaves it open" {
   tab = open_case(promises, rows("Kelp 50.6, Dept 49.4"))
   tab.click("Accept: {move(20, "Kelp", "Reef")}")
   expect tally(tab) == "4 rows, 1 matched, 1 corrected, 2 open, 0 unreadable"
-  expect unexplained(tab) == [
+  expect memo_items(tab, :unexplained) == [
     "Bo Wu: Kelp is 0.6 points over in October 2026: 30% promised, 30.6% charged once corrected.",
     "This is what remains after a near match.",
   ]
@@ -93,7 +93,7 @@ test "the limit applies once the rows are added up" {
 test "a month that's short of 100 by less than half a point still isn't whole" {
   tab = open_case(promises, rows("Kelp 30, Reef 20, Dept 49.6"))
   expect tally(tab) == "5 rows, 4 matched, 0 corrected, 1 open, 0 unreadable"
-  expect unexplained(tab)[0] == "Bo Wu: Payroll’s total is 99.6% in October 2026."
+  expect memo_items(tab, :unexplained)[0] == "Bo Wu: Payroll’s total is 99.6% in October 2026."
 }
 
 test "rounding doesn't add up over the months, and a month of it cuts a run" {
@@ -123,7 +123,7 @@ test "a fund needn't cover rounding" {
 
 test "rounding isn't named among the shortfalls that a fund can't cover" {
   tab = open_case(promises + rows("Tide 60.4"), rows("Kelp 29.6, Tide 60.4, Dept 10"))
-  expect unexplained(tab) == [
+  expect memo_items(tab, :unexplained) == [
     "Bo Wu: Reef is 20 points under in October 2026: 20% promised, 0% charged.",
     "Dept can’t cover Reef from what payroll charged to it, so nothing is proposed from that fund.",
   ]
@@ -136,7 +136,8 @@ test "a charge outside its grant's dates isn't rounding, however small" {
   change_dates(tab, "Kelp", end: "2026-09-30")
   expect offers(tab) == [move(0.3, "Kelp", "Dept")]
   expect tally(tab).contains(" 3 matched, 0 corrected, ")
-  expect unexplained(tab)[0].starts_with("Bo Wu: Kelp is 0.3 points over in October 2026")
+  expect memo_items(tab, :unexplained)[0]
+    .starts_with("Bo Wu: Kelp is 0.3 points over in October 2026")
 }
 
 test "what a near match leaves on an ended grant is open and in the memo, with no further offer" {
@@ -147,7 +148,7 @@ test "what a near match leaves on an ended grant is open and in the memo, with n
   expect offers(tab) == [offer] and notes(tab, "Bo Wu")[0] == "Near match"
   tab.click("Accept: {offer}")
   expect tally(tab) == "3 rows, 1 matched, 1 corrected, 1 open, 0 unreadable"
-  expect unexplained(tab) == [
+  expect memo_items(tab, :unexplained) == [
     "Bo Wu: Kelp is 0.5 points over in October 2026: 0% promised, 0.5% charged once corrected.",
     "This is what remains after a near match. Kelp, whose last day is September 30, 2026, counts as promised nothing in later months.",
   ]

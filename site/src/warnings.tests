@@ -2,7 +2,9 @@
 import json
 import random
 import test_tabs { BrowserTab, css }
-import ./helpers { accepted, change_dates, move, offers, open_case, open_saved, rows }
+import ./helpers {
+  accepted, change_dates, memo_items, move, offers, open_case, open_saved, paste, rows,
+}
 import ./rules/drawn_lists { one_of }
 import ./rules/helpers as rule_helpers { term }
 import ./rules/work { Work }
@@ -29,8 +31,7 @@ test "a promise that's renewed in mid-month is warned of in the ledger, and not 
   expect offers(tab) == [offer] and warnings(tab) == [added_up("Kelp", "2 and 3")]
   tab.click("Accept: {offer}")
   expect warnings(tab) == [added_up("Kelp", "2 and 3")]
-  tab.click("Memo")
-  expect tab.texts(css("article li > *"))
+  expect memo_items(tab)
     == [offer, "Kelp was 30 points under. The other side is Dept, a department fund."]
 }
 
@@ -48,14 +49,13 @@ test "a promise with one row for each month isn't warned of" {
 
 test "a move off a grant whose promise may be unreadable is warned of, and outlasts its warning" {
   set_time_limit(2m)
-  tab = open_case(rows("Kelp 30, Reef #REF!"), rows("Kelp 30, Reef 20, Dept 50"))
+  charged = rows("Kelp 30, Reef 20, Dept 50")
+  tab = open_case(rows("Kelp 30, Reef #REF!"), charged)
   offer = move(20, "Reef", "Dept")
   expect offers(tab) == [offer] and warnings(tab) == [unread("Reef")]
   tab.click("Accept: {offer}")
   for (promised, expected) in [("Kelp 30", 0), ("Kelp 30, Reef #REF!", 1)] {
-    tab.click("Lists")
-    tab.type("What was promised", rows(promised))
-    tab.click("Ledger")
+    paste(tab, rows(promised), charged)
     expect warnings(tab).size == expected
     expect accepted(tab) == [offer] and tab.count(css(".lapsed")) == 0
   }

@@ -1,5 +1,5 @@
 import test_tabs { css, open_tab, role }
-import ../helpers { accepted, amara, chen, enter_dates, figures, notes, open_with }
+import ../helpers { accepted, amara, chen, enter_dates, figures, memo_details, notes, open_with }
 
 with test_tabs
 
@@ -59,8 +59,7 @@ test "a tie is flagged even if dates stop it" {
     "Stopped by dates",
     "Tide was 10 points over and Kelp was 10 points under in October 2026. {flag}",
   ]
-  tab.click("Memo")
-  expect tab.texts(css("article small")).count(clue => clue.ends_with(flag)) == 2
+  expect memo_details(tab).count(clue => clue.ends_with(flag)) == 2
 }
 
 test "an extension lets the stopped month fold into the correction" {

@@ -1,5 +1,5 @@
 import test_tabs { css, open_tab }
-import ../helpers { accepted, amara, chen, enter_dates, open_with }
+import ../helpers { accepted, amara, chen, enter_dates, memo_sentences, open_with }
 
 with test_tabs
 
@@ -46,7 +46,7 @@ test "a correction that lapses is reported, and stands again unless it's forgott
   tab.click("Change dates of Quill Fellowship")
   enter_dates(tab, "2024-12-01", "2026-10-31")
   tab.click("Read the memo")
-  expect tab.texts(css("article ol p")) == [amara]
+  expect memo_sentences(tab, :corrections) == [amara]
   tab.click(css("summary"))
   expect tab.texts(css(".lapsed s")) == [chen]
 

@@ -1,5 +1,7 @@
 import test_tabs { BrowserTab, css, open_tab }
-import ../helpers { accepted, amara, figures, notes, open_with, open_with_dates, tally }
+import ../helpers {
+  accepted, amara, figures, memo_items, memo_sentences, notes, open_case, open_with, paste, tally,
+}
 
 with test_tabs
 
@@ -154,14 +156,14 @@ test "each list takes its own column from a worksheet that has both" {
       worksheet.replace("Promised, Charged", "Effort %, Charged %"),
     ),
   )
-  tab = open_with_dates(promised, charged)
+  tab = open_case(promised, charged)
   expect figures(tab, "Ann") == ["Reef 20 40 +20", "Kelp 20 – −20", "Total 40 40 ·"]
   expect notes(tab, "Ann")[..2] == ["Exact mirror", reef_to_kelp]
   expect tally(tab) == "4 rows, 0 matched, 0 corrected, 4 open, 0 unreadable"
   tab.click("Accept: {reef_to_kelp}")
   expect tally(tab) == "4 rows, 0 matched, 4 corrected, 0 open, 0 unreadable"
   tab.click("Memo")
-  expect tab.texts(css("article ol p")) == [reef_to_kelp]
+  expect memo_sentences(tab, :corrections) == [reef_to_kelp]
   expect tab.texts(css("article section"))[1..] == ["Unexplained differences None."]
 }
 
@@ -176,7 +178,7 @@ test "Percent gives way to a list's own heading, and not to the other list's" {
 
 test "an empty cell spoils its row only in the list that reads that column" {
   gapped = worksheet.replace("20, 0", "20,")
-  tab = open_with_dates(gapped, gapped)
+  tab = open_case(gapped, gapped)
   expect tally(tab) == "4 rows, 0 matched, 0 corrected, 3 open, 1 unreadable"
   expect tab.is_visible("Accept: {reef_to_kelp}")
   tab.click("Lists")
@@ -185,16 +187,17 @@ test "an empty cell spoils its row only in the list that reads that column" {
 }
 
 test "lists in each other's boxes aren't compared, and the memo says why" {
-  tab = open_with_dates(worksheet, worksheet)
-  tab.click("Lists")
-  tab.type("What was promised", "Person, Grant, Month, Charged\n{ann}")
-  tab.type("What payroll charged", "Person, Grant, Month, Promised\nAnn, Kelp, Oct 2026, 20")
-  tab.click("Ledger")
+  tab = open_case(worksheet, worksheet)
+  paste(
+    tab,
+    "Person, Grant, Month, Charged\n{ann}",
+    "Person, Grant, Month, Promised\nAnn, Kelp, Oct 2026, 20",
+  )
   expect tally(tab) == "2 rows, 0 matched, 0 corrected, 0 open, 2 unreadable"
   expect tab.count(css("button", text: "Accept")) == 0
   tab.click("Memo")
   expect tab.texts(css("article h3")).last() == "Rows not compared"
-  expect tab.texts(css("article li > *")) == [
+  expect memo_items(tab) == [
     "Promised list, line 2.",
     "Its percent column is headed “Charged”, so the rows under that heading may belong in the other list.",
     "Charged list, line 2.",

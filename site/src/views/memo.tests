@@ -1,5 +1,7 @@
 import test_tabs { css, open_blank_tab, open_tab, role, wait }
-import ../helpers { amara, chen, dalia, elias_reefs, elias_soil, hana, ivan_reefs, open_with }
+import ../helpers {
+  amara, chen, dalia, elias_reefs, elias_soil, hana, ivan_reefs, memo_sentences, open_with,
+}
 
 with test_tabs
 
@@ -79,8 +81,10 @@ test "the copied memo has the accepted corrections, with all that's unexplained 
     50 rows in all: 22 matched, 15 corrected, 12 open, 1 unreadable.
 
     """
-  expect tab.texts(css("article ol p")) == [amara, chen, dalia, elias_reefs, hana, ivan_reefs]
-  expect tab.count(css("article ul li")) == 9 and tab.is_visible("2 corrections")
+  expect memo_sentences(tab, :corrections) == [amara, chen, dalia, elias_reefs, hana, ivan_reefs]
+  expect memo_sentences(tab, :unexplained).size == 8
+    and memo_sentences(tab, :not_compared).size == 1
+  expect tab.is_visible("2 corrections")
 }
 
 test "as two tabs go through every choice of corrections, a third shows and copies what stands" {
@@ -100,11 +104,10 @@ test "as two tabs go through every choice of corrections, a third shows and copi
       standing.push(i)
     }
 
-    expect reader.texts(css("article ol p")) == standing.sorted().map(it => corrections[it])
+    expect memo_sentences(reader, :corrections) == standing.sorted().map(it => corrections[it])
 
     reader.click("Copy the memo")
-    expect reader.copied()?.lines().filter_map(line => item_in(line))
-      == reader.texts(css("article li p"))
+    expect reader.copied()?.lines().filter_map(line => item_in(line)) == memo_sentences(reader)
   }
 }
 
