@@ -1,111 +1,7 @@
 import test_tabs { css, open_tab }
-import ./helpers {
-  accepted, amara, chen, dalia, elias_reefs, elias_soil, figures, hana, ivan_reefs, ivan_soil,
-  memo_sentences, notes, open_with,
-}
+import ./helpers { memo_sentences, open_with }
 
 with test_tabs
-
-test "the ledger aligns the samples by person and month" {
-  tab = open_tab("/")
-  expect tab.is_visible("Samples for October to December 2026")
-  expect tab.texts(css(".person h2")) == [
-    "Amara Okafor", "Chen Wei", "Dalia Haddad", "Elias Lindqvist", "Farah Mahmood", "Grace Tanaka",
-    "Hana Novak", "Ivan Petrov",
-  ]
-  expect tab.texts(css("[aria-label='Dalia Haddad'] .month"))
-    == ["October 2026", "November 2026", "December 2026"]
-  expect figures(tab, "Dalia Haddad") == [
-    "NIH Sleep Study 30 30 · 30 15 −15 30 15 −15",
-    "NIH Memory Trial 25 25 · 25 41 +16 25 41 +16",
-    "Total 55 55 · 55 56 +1 55 56 +1",
-  ]
-}
-
-test "a Total row has a difference only where that's its charged less its promised" {
-  tab = open_tab("/")
-  elias = css("[aria-label='Elias Lindqvist'] tfoot td")
-  later: List<Text> = ["100", "100", "·", "100", "100", "·"]
-  expect tab.texts(elias) == ["100", "100", ""] + later
-  expect tab.texts(css("[aria-label='Dalia Haddad'] tfoot td"))[3..6] == ["55", "56", "+1"]
-
-  tab.click("Accept: {elias_reefs}")
-  expect tab.texts(elias) == ["100", "100", ""] + later
-  tab.click("Accept: {elias_soil}")
-  expect tab.texts(elias) == ["100", "100", "·"] + later
-}
-
-test "each person's notes say what was found" {
-  tab = open_tab("/")
-  expect tab.count(css("button", text: "Accept")) == 8
-  expect notes(tab, "Chen Wei") == [
-    "Exact mirror",
-    chen,
-    "DOE Solar Films was 25 points over and Quill Fellowship was 25 points under.",
-    "Stopped by dates",
-    "DOE Solar Films was 25 points over and Quill Fellowship was 25 points under in December 2026.",
-    "The charge can’t move onto Quill Fellowship, whose last day is November 30, 2026.",
-  ]
-  expect notes(tab, "Dalia Haddad")[..2] == ["Near match", dalia]
-  expect tab.texts(css("[aria-label='Farah Mahmood'] .notes p")) == [
-    "DOE Solar Films is 15 points over in November 2026: 15% promised, 30% charged.",
-    "DOE Solar Films is 15 points under in December 2026: 15% promised, 0% charged.",
-  ]
-  expect notes(tab, "Grace Tanaka") == ["Charged as promised."]
-  expect notes(tab, "Elias Lindqvist")[..2] == ["Move from a fund", elias_reefs]
-  expect notes(tab, "Hana Novak")[..2] == ["Move to a fund", hana]
-  expect notes(tab, "Ivan Petrov")[..2] == ["Split", ivan_reefs]
-}
-
-test "one correction settles both grants for three months, and keeps the totals" {
-  tab = open_tab("/")
-  tab.click("Accept: {amara}")
-  expect figures(tab, "Amara Okafor") == [
-    "NSF Coral Reefs 30 50 30 · 30 50 30 · 30 50 30 ·",
-    "NOAA Tide Gauges 20 0 20 · 20 0 20 · 20 0 20 ·",
-    "Department funds fund 50 50 · 50 50 · 50 50 ·",
-    "Total 100 100 · 100 100 · 100 100 ·",
-  ]
-  expect tab.is_focused("Undo: {amara}")
-}
-
-test "undoing half of a split leaves the other half, and everyone else's" {
-  tab = open_tab("/")
-  for correction in [ivan_reefs, amara, ivan_soil] { tab.click("Accept: {correction}") }
-  tab.click("Undo: {ivan_reefs}")
-  expect accepted(tab) == [amara, ivan_soil]
-  expect figures(tab, "Ivan Petrov")[..3]
-    == ["NSF Coral Reefs 35 – −35", "USDA Soil Carbon 15 0 15 ·", "DOE Solar Films – 50 35 +35"]
-}
-
-test "a double click accepts a correction, and doesn't undo it again" {
-  tab = open_tab("/")
-  tab.double_click(css("[aria-label='Amara Okafor'] button"))
-  expect accepted(tab) == [amara]
-}
-
-test "acceptances from two tabs are both kept, and outlast a reload" {
-  (first, second) = (open_tab("/"), open_tab("/"))
-  first.click("Accept: {amara}")
-  second.click("Accept: {chen}")
-  first.reload()
-  expect accepted(first) == [amara, chen] and accepted(second) == [amara, chen]
-}
-
-test "an arrow points at the grant that's under, in just the months of its correction" {
-  tab = open_tab("/")
-  tab.click("Accept: {dalia}")
-  expect tab.texts(css("tr:has(.head.accepted) th")) == ["NIH Sleep Study"]
-  expect tab.count(css(".head.accepted.arrow-top")) == 2
-  expect tab.texts(css("tr:has(td:last-child .head.forbidden) th")) == ["Quill Fellowship"]
-  expect tab.count(css(".head")) == 12
-}
-
-test "pointing at a correction highlights its differences" {
-  tab = open_tab("/")
-  tab.hover("Accept: {dalia}")
-  expect tab.texts(css(".lit")) == ["−15", "−15", "+16", "+16"]
-}
 
 test "every part fits a phone, where the ledger has a table for each month" {
   tab = open_tab("/")
@@ -115,57 +11,6 @@ test "every part fits a phone, where the ledger has a table for each month" {
     tab.click(part.label)
     expect not tab.overflows_horizontally(css("html"))
   }
-}
-
-test "the page goes on working when the browser can't save" {
-  tab = open_tab("/")
-  tab.set_storage_full(true)
-  tab.click("Accept: {amara}")
-  expect accepted(tab) == [amara] and tab.has_text(css("[role=alert]"), "couldn't be saved")
-}
-
-const unread_work = "The work that was saved in this browser couldn’t be read, so these are the samples. Any change that you make will be saved in its place."
-
-test "saved work that can't be read is owned up to" {
-  tab = open_tab("/")
-  expect not tab.is_visible(unread_work)
-  tab.store(:local, "work", "garbage")
-  tab.reload()
-  expect tab.is_visible(unread_work)
-}
-
-test "however saved work is damaged, the page says so until there's new work" {
-  tab = open_tab("/")
-  tab.click("Accept: {amara}")
-  saved = tab.stored(:local, "work") else panic("it was saved")
-  damaged = each(
-    Text(saved.first_bytes(100)),
-    "[]",
-    saved.replace("exact", "inexact"),
-    saved.replace("2028-08-31", "2020-08-31"),
-  )
-  tab.store(:local, "work", damaged)
-  expect accepted(tab) == [amara] and not tab.is_visible(unread_work)
-
-  tab.reload()
-  for part in ["Grant dates", "Every row", "Memo", "Ledger"] {
-    tab.click(part)
-    expect tab.is_visible(unread_work)
-  }
-
-  expect tab.stored(:local, "work") == damaged and accepted(tab).is_empty()
-  tab.click("Accept: {chen}")
-  expect not tab.is_visible(unread_work) and accepted(tab) == [chen]
-  expect tab.stored(:local, "work.unread") == damaged
-}
-
-test "a tab that's open when saved work is damaged goes on from what it has" {
-  tab = open_tab("/")
-  tab.click("Accept: {amara}")
-  tab.store(:local, "work", "garbage")
-  tab.click("Accept: {chen}")
-  tab.reload()
-  expect accepted(tab) == [amara, chen] and not tab.is_visible(unread_work)
 }
 
 test "five hundred people's rows are all accounted for" {

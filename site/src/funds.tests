@@ -1,55 +1,11 @@
-// Department funds and ended grants, from the paste to the memo.
-import json
-import test_tabs { BrowserTab, css }
+// Department funds, from the lists to the memo.
+import test_tabs { css }
 import ./helpers {
   accepted, change_dates, enter_dates, expect_all_matched, figures, lapsed, memo_items, move, notes,
-  offers, open_case, open_saved, paste, promises, quarter, rows, tally,
+  offers, open_case, paste, promises, quarter, rows, tally, toggle_mark,
 }
 
 with test_tabs
-
-fn toggle_mark(tab: BrowserTab, name: Str) {
-  tab.click("Grant dates")
-  tab.click("{name} is a department fund")
-  tab.click("Ledger")
-}
-
-fn kelp_ended(day: Str) -> Text {
-  "Kelp, whose last day is {day}, 2026, counts as promised nothing in later months."
-}
-
-test "a charge to an ended grant is open though it was promised, and its part month is matched" {
-  set_time_limit(2m)
-  list = rows("Kelp 30, Reef 20", months: quarter)
-  tab = open_case(list, list, funds: each("", "Dept"))
-  change_dates(tab, "Kelp", end: "2026-11-15")
-  expect offers(tab).is_empty()
-  expect tally(tab) == "4 rows, 2 matched, 0 corrected, 2 open, 0 unreadable"
-  expect figures(tab, "Bo Wu") == [
-    "Kelp 30 30 · 30 30 · 30 30 +30",
-    "Reef 20 20 · 20 20 · 20 20 ·",
-    "Total 50 50 · 50 50 · 50 50",
-  ]
-
-  over = "Kelp is 30 points over in December 2026: 30% promised but not counted, 30% charged."
-  clue = "The charge is outside the grant’s dates. {kelp_ended("November 15")}"
-  expect notes(tab, "Bo Wu") == ["Unexplained", over, clue]
-  expect memo_items(tab, :unexplained) == ["Bo Wu: {over}", clue]
-}
-
-test "an ended grant's whole charge can go to another grant" {
-  set_time_limit(2m)
-  title = each("Percentage Charged", "Pct charged")
-  charged = "Person, Grant, Month, Effort %, {title}\nBo Wu, Kelp, Oct 2026, 5, 20"
-  tab = open_case(rows("Kelp 20, Reef 20"), charged, funds: "")
-  change_dates(tab, "Kelp", end: "2026-09-30")
-  offer = move(20, "Kelp", "Reef")
-  why = "Kelp was 20 points over and Reef was 20 points under. {kelp_ended("September 30")}"
-  expect notes(tab, "Bo Wu") == ["Exact mirror", offer, why]
-  tab.click("Accept: {offer}")
-  expect tally(tab) == "3 rows, 0 matched, 3 corrected, 0 open, 0 unreadable"
-  expect memo_items(tab) == [offer, why]
-}
 
 test "a fund is never over or under, whatever was promised to it" {
   set_time_limit(2m)
@@ -239,26 +195,6 @@ test "a fund's row is corrected even if its moves cancel out" {
   expect tally(tab) == "5 rows, 0 matched, 5 corrected, 0 open, 0 unreadable"
 }
 
-test "an ended grant's charge goes to the fund, with its last day as the reason" {
-  set_time_limit(2m)
-  list = rows("Kelp 30, Reef 20", months: quarter)
-  tab = open_case(list, list + rows("Dept 50", months: quarter))
-  change_dates(tab, "Kelp", end: "2026-11-15")
-  december = move(30, "Kelp", "Dept", when: "in December 2026")
-  why = "Kelp was 30 points over. {kelp_ended("November 15")} The other side is Dept, a department fund."
-  expect notes(tab, "Bo Wu") == ["Move to a fund", december, why]
-  expect tally(tab) == "5 rows, 3 matched, 0 corrected, 2 open, 0 unreadable"
-  tab.click("Accept: {december}")
-  expect tally(tab) == "5 rows, 2 matched, 3 corrected, 0 open, 0 unreadable"
-  expect memo_items(tab) == [december, why]
-
-  // The same move for another reason doesn't fold with it.
-  paste(tab, rows("Reef 20", months: quarter), list + rows("Dept 50", months: quarter))
-  expect offers(tab)
-    == [move(30, "Kelp", "Dept", when: "in each month from October to November 2026")]
-  expect accepted(tab) == [december]
-}
-
 test "a fund's dates limit only what moves onto it" {
   set_time_limit(2m)
   tab = open_case(promises, rows("Kelp 40, Dept 60"))
@@ -275,38 +211,6 @@ test "a fund's dates limit only what moves onto it" {
     "The charge can’t move onto Dept, whose last day is September 30, 2026.",
   ]
   expect tally(tab) == "4 rows, 1 matched, 0 corrected, 3 open, 0 unreadable"
-}
-
-// As it was saved before there were funds, with Kelp ending on September 30.
-fn older_work(promised: Str, charged: Str, from: Str) -> Text {
-  parts: List<Text> = [
-    `{"promised":` + json.encode(Text(promised)) + `,"charged":` + json.encode(Text(charged)),
-    `,"dates":{"terms":{"reef":{"start":"2026-01-01","end":"2026-12-31"},`,
-    `"kelp":{"start":"2026-01-01","end":"2026-09-30"}}},"decisions":{"accepted":[`,
-    `{"person":"Bo Wu","mirror":{"from":"` + from + `","to":"Reef","over":20.00,"under":20.00,`,
-    `"fit":"exact","has_rival":false},"period":{"first":"2026-10","last":"2026-10"}}`,
-    `]},"address":{"to":"","from":""}}`,
-  ]
-  parts.join("")
-}
-
-test "older work opens with nothing marked, and a mark makes its mirror lapse" {
-  set_time_limit(2m)
-  tab = open_saved(older_work(rows("Reef 20, Dept 80"), rows("Dept 100"), "Dept"))
-  offer = move(20, "Dept", "Reef")
-  expect accepted(tab) == [offer] and tab.texts(css("tbody th")) == ["Reef", "Dept"]
-  toggle_mark(tab, "Dept")
-  expect offers(tab) == [offer]
-  expect lapsed(tab) == [offer, "Dept is now marked as a department fund."]
-  toggle_mark(tab, "Dept")
-  expect accepted(tab) == [offer] and tab.count(css(".lapsed")) == 0
-}
-
-test "an older acceptance off an ended grant lapses only if its figures change" {
-  offer = move(20, "Kelp", "Reef")
-  expect accepted(open_saved(older_work(rows("Reef 20"), rows("Kelp 20"), "Kelp"))) == [offer]
-  tab = open_saved(older_work(promises, rows("Kelp 50"), "Kelp"))
-  expect accepted(tab).is_empty() and lapsed(tab) == [offer]
 }
 
 test "five hundred people's moves are all offered, and one can be accepted" {

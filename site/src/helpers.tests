@@ -102,6 +102,12 @@ pub fn change_dates(
   tab.click("Ledger")
 }
 
+pub fn toggle_mark(tab: BrowserTab, name: Str) {
+  tab.click("Grant dates")
+  tab.click("{name} is a department fund")
+  tab.click("Ledger")
+}
+
 pub table MemoPart | selector: Str {
   whole            | "article"
   corrections      | "article ol"

@@ -1,4 +1,4 @@
-// CSV rows whose cells hold separators or line breaks, from the paste to the ledger.
+// CSV rows whose cells hold separators or line breaks, from the lists to the ledger.
 import test_tabs
 import ./helpers {
   expect_all_matched, figures, memo_details, offers, open_case, promises, rows, tally,

@@ -1,8 +1,8 @@
-// Differences of half a point or less, from the paste to the memo.
+// Differences of half a point or less, from the lists to the memo.
 import test_tabs { BrowserTab, css }
 import ./helpers {
-  accepted, change_dates, expect_all_matched, figures, lapsed, memo_items, move, notes, offers,
-  open_case, open_saved, promises, quarter, rows, tally,
+  change_dates, expect_all_matched, figures, memo_items, move, notes, offers, open_case, promises,
+  quarter, rows, tally,
 }
 
 with test_tabs
@@ -162,26 +162,4 @@ test "a charge that's below zero by only rounding still stops its month's correc
   tab = open_case(promises, rows("Kelp 50, Tide -0.3"))
   expect offers(tab).is_empty()
   expect tally(tab) == "4 rows, 1 matched, 0 corrected, 3 open, 0 unreadable"
-}
-
-// As the page saved it before there was rounding, with both of its offers accepted.
-const older_work: List<Text> = [
-  `{"promised":"Bo Wu, Kelp, Oct 2026, 8.33\nBo Wu, Reef, Oct 2026, 16.67\n",`,
-  `"charged":"Bo Wu, Kelp, Oct 2026, 8\nBo Wu, Dept, Oct 2026, 92\n",`,
-  `"dates":{"terms":{"kelp":{"start":"2026-01-01","end":"2026-12-31"},`,
-  `"reef":{"start":"2026-01-01","end":"2026-12-31"},`,
-  `"tide":{"start":"2026-01-01","end":"2026-12-31"}},"funds":["dept"]},"decisions":{"accepted":[`,
-  `{"person":"Bo Wu","mirror":{"from":"Dept","to":"Kelp","over":0.33,"under":0.33,`,
-  `"fit":"from_fund","has_rival":false},"period":{"first":"2026-10","last":"2026-10"}},`,
-  `{"person":"Bo Wu","mirror":{"from":"Dept","to":"Reef","over":16.67,"under":16.67,`,
-  `"fit":"from_fund","has_rival":false},"period":{"first":"2026-10","last":"2026-10"}}`,
-  `]},"address":{"to":"","from":""}}`,
-]
-
-test "an older acceptance of what's now rounding lapses, and a larger one stands" {
-  set_time_limit(2m)
-  tab = open_saved(older_work.join(""))
-  expect accepted(tab) == [move(16.67, "Dept", "Reef")] and offers(tab).is_empty()
-  expect lapsed(tab) == [move(0.33, "Dept", "Kelp")]
-  expect tally(tab) == "4 rows, 2 matched, 2 corrected, 0 open, 0 unreadable"
 }

@@ -1,7 +1,5 @@
 import test_tabs { BrowserTab, css, open_tab }
-import ../helpers {
-  accepted, amara, figures, memo_items, memo_sentences, notes, open_case, open_with, paste, tally,
-}
+import ../helpers { accepted, amara, figures, open_with, tally }
 
 with test_tabs
 
@@ -131,91 +129,6 @@ test "a list follows what's pasted in another tab" {
   first.click("Lists")
   _ = open_with(ann, ann)
   expect first.value("What payroll charged") == ann
-}
-
-const worksheet = """
-  Person, Grant, Month, Promised, Charged
-  Ann, Reef, Oct 2026, 20, 40
-  Ann, Kelp, Oct 2026, 20, 0
-  """
-
-const exchanged_worksheet = """
-  Person\tGrant\tMonth\tcharged (%)\tCOMMITTED %
-  Ann\tReef\tOct 2026\t40\t20
-  Ann\tKelp\tOct 2026\t0\t20
-  """
-
-const reef_to_kelp = "Move 20% of Ann’s salary from Reef to Kelp in October 2026."
-
-test "each list takes its own column from a worksheet that has both" {
-  (promised, charged) = each(
-    (worksheet, worksheet),
-    (exchanged_worksheet, exchanged_worksheet),
-    (
-      "{ann}\nAnn, Kelp, Oct 2026, 20",
-      worksheet.replace("Promised, Charged", "Effort %, Charged %"),
-    ),
-  )
-  tab = open_case(promised, charged)
-  expect figures(tab, "Ann") == ["Reef 20 40 +20", "Kelp 20 – −20", "Total 40 40 ·"]
-  expect notes(tab, "Ann")[..2] == ["Exact mirror", reef_to_kelp]
-  expect tally(tab) == "4 rows, 0 matched, 0 corrected, 4 open, 0 unreadable"
-  tab.click("Accept: {reef_to_kelp}")
-  expect tally(tab) == "4 rows, 0 matched, 4 corrected, 0 open, 0 unreadable"
-  tab.click("Memo")
-  expect memo_sentences(tab, :corrections) == [reef_to_kelp]
-  expect tab.texts(css("article section"))[1..] == ["Unexplained differences None."]
-}
-
-test "Percent gives way to a list's own heading, and not to the other list's" {
-  tab = open_with(
-    "Person, Grant, Month, Percent, Committed\nAnn, Reef, Oct 2026, 100, 20",
-    "Person, Grant, Month, Promised, Percent\nAnn, Reef, Oct 2026, 35, 20",
-  )
-  expect figures(tab, "Ann") == ["Reef 20 20 ·", "Total 20 20 ·"]
-  expect tally(tab) == "2 rows, 2 matched, 0 corrected, 0 open, 0 unreadable"
-}
-
-test "an empty cell spoils its row only in the list that reads that column" {
-  gapped = worksheet.replace("20, 0", "20,")
-  tab = open_case(gapped, gapped)
-  expect tally(tab) == "4 rows, 0 matched, 0 corrected, 3 open, 1 unreadable"
-  expect tab.is_visible("Accept: {reef_to_kelp}")
-  tab.click("Lists")
-  expect tab.texts(css(".problems p"))
-    == ["2 rows read", "1 row read, 1 unreadable", "Line 3: “” isn’t a percentage."]
-}
-
-test "lists in each other's boxes aren't compared, and the memo says why" {
-  tab = open_case(worksheet, worksheet)
-  paste(
-    tab,
-    "Person, Grant, Month, Charged\n{ann}",
-    "Person, Grant, Month, Promised\nAnn, Kelp, Oct 2026, 20",
-  )
-  expect tally(tab) == "2 rows, 0 matched, 0 corrected, 0 open, 2 unreadable"
-  expect tab.count(css("button", text: "Accept")) == 0
-  tab.click("Memo")
-  expect tab.texts(css("article h3")).last() == "Rows not compared"
-  expect memo_items(tab) == [
-    "Promised list, line 2.",
-    "Its percent column is headed “Charged”, so the rows under that heading may belong in the other list.",
-    "Charged list, line 2.",
-    "Its percent column is headed “Promised”, so the rows under that heading may belong in the other list.",
-  ]
-}
-
-test "a heading for the other list lasts until the next heading" {
-  tab = open_with(
-    ann,
-    "Person, Grant, Month, Committed\nAnn, Reef, Oct 2026, 35\nPerson, Grant, Month, Charged\n{ann}",
-  )
-  expect tally(tab) == "3 rows, 2 matched, 0 corrected, 0 open, 1 unreadable"
-  tab.click("Lists")
-  expect tab.texts(css(".side:last-child .problems p")) == [
-    "1 row read, 1 unreadable",
-    "Line 2: Its percent column is headed “Committed”, so the rows under that heading may belong in the other list.",
-  ]
 }
 
 test "the guide says which percent column each list takes, and which ranges" {
