@@ -95,6 +95,18 @@ test "moves to and from a fund fold, are undone one at a time, and lapse with it
   expect lapsed(tab) == [second, "Dept is no longer marked as a department fund."]
 }
 
+test "unmarking a fund takes each of its moves out of the memo, and says why" {
+  set_time_limit(2m)
+  tab = open_case(promises, rows("Dept 100"))
+  (kelp, reef) = (move(30, "Dept", "Kelp"), move(20, "Dept", "Reef"))
+  for it in [kelp, reef] { tab.click("Accept: {it}") }
+  toggle_mark(tab, "Dept")
+  why = "Dept is no longer marked as a department fund."
+  expect lapsed(tab, counted: "2 accepted corrections") == [kelp, why, reef, why]
+  expect offers(tab).is_empty() and memo_items(tab, :corrections).is_empty()
+  expect tally(tab) == "3 rows, 0 matched, 0 corrected, 3 open, 0 unreadable"
+}
+
 test "grants are paired first, and what a near match leaves stays open" {
   expect offers(open_case(promises, rows("Kelp 50, Dept 50"))) == [move(20, "Kelp", "Reef")]
   tab = open_case(promises, rows("Kelp 51, Dept 49"))

@@ -2,7 +2,7 @@
 import test_tabs { css }
 import ./helpers {
   figures, memo_details, memo_items, memo_sentences, move, notes, offers, open_case, open_with,
-  paste, promises, tally,
+  paste, problems, promises, tally,
 }
 
 with test_tabs
@@ -58,7 +58,7 @@ test "an empty cell spoils its row only in the list that reads that column" {
   expect tally(tab) == "4 rows, 0 matched, 0 corrected, 3 open, 1 unreadable"
   expect tab.is_visible("Accept: {reef_to_kelp}")
   tab.click("Lists")
-  expect tab.texts(css(".problems p"))
+  expect problems(tab)
     == ["2 rows read", "1 row read, 1 unreadable", "Line 3: “” isn’t a percentage."]
 }
 

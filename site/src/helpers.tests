@@ -57,6 +57,9 @@ pub fn offers(tab: BrowserTab) -> List<Text> {
 
 pub fn accepted(tab: BrowserTab) -> List<Text> { tab.texts(css("li.accepted p")) }
 
+// What Lists says under the promised list, and then under payroll's.
+pub fn problems(tab: BrowserTab) -> List<Text> { tab.texts(css(".problems p")) }
+
 pub fn tally(tab: BrowserTab) -> Text { tab.texts(css(".tally button")).join(", ") }
 
 // Writes "Kelp 30, Reef 20" as a list.
@@ -137,11 +140,11 @@ fn read_memo(tab: BrowserTab, selector: Str) -> List<Text> {
   texts
 }
 
-// The one correction that has lapsed, and any reason that's given.
-pub fn lapsed(tab: BrowserTab) -> List<Text> {
+// Each correction that has lapsed, and any reason that's given.
+pub fn lapsed(tab: BrowserTab, counted: Str = "1 accepted correction") -> List<Text> {
   tab.click(css("summary"))
   expect tab.texts(css("summary")) == [
-    "A change to the lists, the dates, the fund marks or this page’s rules has taken 1 accepted correction out of the memo.",
+    "A change to the lists, the dates, the fund marks or this page’s rules has taken {counted} out of the memo.",
   ]
   tab.texts(css(".lapsed :is(s, small)"))
 }

@@ -63,3 +63,18 @@ test "an ended grant's charge goes to the fund, with its last day as the reason"
     == [move(30, "Kelp", "Dept", when: "in each month from October to November 2026")]
   expect accepted(tab) == [december]
 }
+
+test "a charge before a grant starts goes to the fund, with its first day as the reason" {
+  set_time_limit(2m)
+  promised = rows("Kelp 30", months: "Oct 2026 through Nov 2026")
+  tab = open_case(promised, rows("Kelp 30, Dept 70", months: "Oct-Nov 2026"))
+  change_dates(tab, "Kelp", start: "2026-11-01", end: "2027-10-31")
+  offer = move(30, "Kelp", "Dept")
+  expect notes(tab, "Bo Wu") == [
+    "Move to a fund",
+    offer,
+    "Kelp was 30 points over. Kelp, whose first day is November 1, 2026, counts as promised nothing in earlier months. The other side is Dept, a department fund.",
+  ]
+  tab.click("Accept: {offer}")
+  expect tally(tab) == "3 rows, 0 matched, 3 corrected, 0 open, 0 unreadable"
+}

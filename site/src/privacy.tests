@@ -1,6 +1,6 @@
 // What the memo says of rows that can't be read, when payroll's export has private columns.
 import test_tabs { BrowserTab, css }
-import ./helpers { memo_items, open_case, promises, tally }
+import ./helpers { memo_items, open_case, problems, promises, rows, tally }
 
 with test_tabs
 
@@ -49,6 +49,36 @@ test "the memo has no cell from under a heading that was refused" {
   for memo in memos(tab) {
     expect memo.count("from a column headed “Grant”") == 3
     expect cells.filter(cell => memo.contains(cell)).is_empty()
+  }
+}
+
+test "a title with a digit is named only in Lists, and the next heading ends the doubt" {
+  set_time_limit(2m)
+  charged = """
+    Person,Grant,Month,FY27 Hours
+    Bo Wu,Kelp,Oct 2026,30
+    Person,SSN,Grant,Month,Percent
+    Bo Wu,000-12-3456,Kelp,Q4,30
+    Bo Wu,000-12-3456,Kelp,Oct 2026,30
+    """
+  tab = open_case(rows("Kelp 30"), charged)
+  expect tally(tab) == "5 rows, 2 matched, 0 corrected, 0 open, 3 unreadable"
+  tab.click("Lists")
+  expect problems(tab).filter(it => it.contains("“FY27 Hours”")).map(it => Text(it.cut(':').0))
+    == ["Line 1", "Line 2"]
+
+  in_doubt =
+    "It can’t be read, and isn’t quoted here, since it’s not clear which line is its heading."
+  expect memo_items(tab) == [
+    "Charged list, line 1.",
+    in_doubt,
+    "Charged list, line 2.",
+    in_doubt,
+    "Charged list, line 4.",
+    "“Q4” isn’t a month, such as Oct 2026, or a range of them. The row has person “Bo Wu”, grant “Kelp”, month “Q4” and percent “30”.",
+  ]
+  for memo in memos(tab) {
+    expect not memo.contains("000-12-3456") and not memo.contains("FY27")
   }
 }
 

@@ -1,7 +1,7 @@
 // CSV rows whose cells hold separators or line breaks, from the lists to the ledger.
 import test_tabs
 import ./helpers {
-  expect_all_matched, figures, memo_details, offers, open_case, promises, rows, tally,
+  expect_all_matched, figures, memo_details, memo_items, offers, open_case, promises, rows, tally,
 }
 
 with test_tabs
@@ -47,6 +47,21 @@ test "two names that are broken over lines don't become one person" {
   expect memo_details(tab) == [2, 2, 4, 4, 2, 2, 4, 4].map(first => {
     "Its row is broken inside quotation marks, over lines {first} to {first + 1}. Put it on one line."
   })
+}
+
+test "a blank line inside a broken cell isn't a row" {
+  charged = """
+    Person,Grant,Month,Percent,Note
+    Bo Wu,Kelp,Oct 2026,30,"renewed
+
+    in June"
+    Bo Wu,Reef,Oct 2026,20,
+    """
+  tab = open_case(promises, charged)
+  expect tally(tab) == "5 rows, 2 matched, 0 corrected, 1 open, 2 unreadable"
+  why = "Its row is broken inside quotation marks, over lines 2 to 4. Put it on one line."
+  expect memo_items(tab, :not_compared)
+    == ["Charged list, line 2.", why, "Charged list, line 4.", why]
 }
 
 test "a stray quote doesn't cost the good rows beneath it" {

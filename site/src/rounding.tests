@@ -163,3 +163,11 @@ test "a charge that's below zero by only rounding still stops its month's correc
   expect offers(tab).is_empty()
   expect tally(tab) == "4 rows, 1 matched, 0 corrected, 3 open, 0 unreadable"
 }
+
+test "a little below zero on an ended grant leaves no salary there, so it's rounding" {
+  set_time_limit(2m)
+  tab = open_case(rows("Reef 20"), rows("Kelp -0.3, Reef 20"))
+  change_dates(tab, "Kelp", end: "2026-09-30")
+  expect_all_matched(tab, 3)
+  expect said_of_rounding(tab) == [on_rounding]
+}

@@ -3,7 +3,8 @@ import json
 import random
 import test_tabs { BrowserTab, css }
 import ./helpers {
-  accepted, change_dates, memo_items, move, offers, open_case, open_saved, paste, rows,
+  accepted, change_dates, memo_details, memo_items, move, notes, offers, open_case, open_saved,
+  paste, rows, tally,
 }
 import ./rules/drawn_lists { one_of }
 import ./rules/helpers as rule_helpers { term }
@@ -66,6 +67,28 @@ test "a move off a grant that has ended isn't warned of" {
   tab = open_case(rows("Kelp 30, Reef #REF!"), rows("Kelp 30, Reef 20, Dept 50"))
   change_dates(tab, "Reef", end: "2026-09-30")
   expect offers(tab) == [move(20, "Reef", "Dept")] and warnings(tab).is_empty()
+}
+
+test "an offer can have both warnings, and the memo has neither" {
+  tab = open_case(rows("Reef 10, Kelp #REF!, Reef 5, Reef 5"), rows("Kelp 20, Dept 80"))
+  offer = move(20, "Kelp", "Reef")
+  expect offers(tab) == [offer] and notes(tab, "Bo Wu")[0] == "Exact mirror"
+  expect warnings(tab) == [added_up("Reef", "1, 3 and 4"), unread("Kelp")]
+  expect tally(tab) == "6 rows, 1 matched, 0 corrected, 4 open, 1 unreadable"
+  expect memo_details(tab, :unexplained)
+    == List.filled(2, Text("A correction was proposed, and has not been accepted."))
+
+  tab.click("Accept: {offer}")
+  expect memo_items(tab, :corrections)
+    == [offer, "Kelp was 20 points over and Reef was 20 points under."]
+}
+
+test "a promise of 0 is a readable promise" {
+  charged = rows("Kelp 10, Reef 20, Dept 70")
+  tab = open_case(rows("Kelp 0, Reef 20") + "Total", charged)
+  expect offers(tab) == [move(10, "Kelp", "Dept")] and warnings(tab).is_empty()
+  paste(tab, rows("Reef 20") + "Total", charged)
+  expect offers(tab) == [move(10, "Kelp", "Dept")] and warnings(tab) == [unread("Kelp")]
 }
 
 // Months count from October 2026. A promise's line is its place in the list.

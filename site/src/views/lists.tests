@@ -1,5 +1,7 @@
 import test_tabs { BrowserTab, css, open_tab }
-import ../helpers { accepted, amara, figures, open_with, tally }
+import ../helpers {
+  accepted, amara, figures, memo_sentences, open_case, open_with, problems, rows, tally,
+}
 
 with test_tabs
 
@@ -18,10 +20,19 @@ test "pasted lists take the place of the samples, and outlast a reload" {
 test "an unreadable line is named, and its link goes to the list" {
   tab = open_tab("/")
   tab.click("Lists")
-  expect tab.texts(css(".problems p"))
+  expect problems(tab)
     == ["14 rows read", "35 rows read, 1 unreadable", "Line 26: “#REF!” isn’t a percentage."]
   tab.click("Line 26")
   expect tab.is_focused("What payroll charged")
+}
+
+test "only a list's first five unreadable lines are named under it, but the memo has them all" {
+  tab = open_case(rows("Kelp 30"), rows("Kelp 30", months: "Q4").repeat(7) + rows("Kelp 30"))
+  tab.click("Lists")
+  why = "“Q4” isn’t a month, such as Oct 2026, or a range of them."
+  expect problems(tab)[..2] == ["1 row read", "1 row read, 7 unreadable"]
+  expect problems(tab)[2..] == List.filled_by(5, i => "Line {i + 1}: {why}") + ["And 2 more."]
+  expect memo_sentences(tab) == List.filled_by(7, i => "Charged list, line {i + 1}.")
 }
 
 test "a link to a line of a long list shows that line, with the caret at its end" {
