@@ -1,7 +1,9 @@
 // Reads a pasted list, without losing any of its lines.
-import ./columns {
-  BrokenRow, Columns, Refusal, is_for_other_list, separator_of, split_at, split_cells,
-  split_unclosed,
+import ./broken_rows { BrokenRow, broken_row, split_unclosed }
+import ./cells { separator_of, split_at, split_cells }
+import ./columns { Columns }
+import ./headings {
+  Refusal, columns_named_by, heed_line_above, heed_partial_heading, is_for_other_list,
 }
 import ./period { Period }
 import ./read_period { WrittenPeriod, read_period }
@@ -61,7 +63,7 @@ pub fn read_list(side: Side, text: Str) -> List<PastedLine> {
   for i, line in texts {
     invariant if last_heading(lines) is some(heading) { reads_own_column(columns, side, heading) }
 
-    if not (broken is some(row) and i <= row.last) { broken = columns.broken_row(texts, i) }
+    if not (broken is some(row) and i <= row.last) { broken = broken_row(texts, i, columns) }
     reading = read_line(side, texts, lines, broken, edit columns)
     lines.push(PastedLine { side, number: i + 1, text: line, reading })
   }
@@ -141,14 +143,14 @@ fn read_line(
 
     // A new heading may have a new separator, but a row's note isn't a heading.
     is_row = as_heading is some(row) and columns.has_month(row)
-    if not is_row and Columns.from_heading(cells, side) is some(named) {
-      if broken is some(row) and Columns.from_heading(row.cells, side) != named {
+    if not is_row and columns_named_by(cells, side) is some(named) {
+      if broken is some(row) and columns_named_by(row.cells, side) != named {
         // It's part of a cell, unless two stray quotes have swallowed a real heading.
         columns.in_doubt = true
       } else {
         columns = Columns { ..named, separator: own }
         if earlier.last() is some(above) and above.reading is :unreadable(_) {
-          columns.heed_line_above(texts[..at], cells, side)
+          heed_line_above(edit columns, texts[..at], cells, side)
         }
 
         return :heading
@@ -157,14 +159,14 @@ fn read_line(
   }
 
   if broken is some(row) {
-    if at == row.first { columns.heed_partial_heading(row.cells, side) }
+    if at == row.first { heed_partial_heading(edit columns, row.cells, side) }
     span = "over lines {row.first + 1} to {row.last + 1}"
     return unquoted("Its row is broken inside quotation marks, {span}. Put it on one line.")
   }
 
-  if split_unclosed(texts[at]) is some(cells) { columns.heed_partial_heading(cells, side) }
+  if split_unclosed(texts[at]) is some(cells) { heed_partial_heading(edit columns, cells, side) }
   if as_heading is not none { split = as_heading }
-  if split is some(cells) { columns.heed_partial_heading(cells, side) }
+  if split is some(cells) { heed_partial_heading(edit columns, cells, side) }
 
   match columns.share {
     :refused(refusal) => under_refused_heading(refusal, columns)
