@@ -211,3 +211,12 @@ fn Draft.percent(self, edit rng: Rng) -> Text {
 }
 
 pub fn one_of(choices: [Text], edit rng: Rng) -> Text { choices[rng.below(choices.size)] }
+
+// A cell has to be quoted if it has a quote or one of the `special` characters.
+pub fn written_cell(cell: Str, special: [Text], edit rng: Rng) -> Text {
+  if cell.has('"') or special.any(it => cell.contains(it)) or rng.chance(0.2) {
+    "\"{cell.replace("\"", "\"\"")}\""
+  } else {
+    cell
+  }
+}

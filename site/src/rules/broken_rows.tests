@@ -1,86 +1,11 @@
-// Writes drawn cells as a spreadsheet would, and expects to read back just those cells.
 import random { Rng }
-import ./drawn_lists { one_of }
+import ./drawn_lists { one_of, written_cell }
+import ./helpers { misplaced, readings, unread }
 import ./pasted { read_list }
 
-const separators: List<Text> = [",", ";", "|", "\t"]
-
-// Some of these would be a whole row or a heading, if they were split by themselves.
-fn drawn_cell(edit rng: Rng) -> Text {
-  pieces: List<Text> = ["a", "7", "\"", "_Cy_Reef_2026-11_5_", "_Person_Grant_Month_%_", "_", "_ "]
-  var cell = "x"
-  for _ in 0..rng.below(4) {
-    cell += one_of(pieces, edit rng).replace("_", one_of(separators, edit rng))
-  }
-
-  cell + one_of(["x", "1", "\""], edit rng)
-}
-
-// A cell has to be quoted if it has a quote or one of the `special` characters.
-fn written(cell: Str, special: [Text], edit rng: Rng) -> Text {
-  if cell.has('"') or special.any(it => cell.contains(it)) or rng.chance(0.2) {
-    "\"{cell.replace("\"", "\"\"")}\""
-  } else {
-    cell
-  }
-}
-
-fn entries(list: Str) -> List<(Text, Text, Text)?> {
-  read_list(:promised, list).map(line => {
-    line.entry().map(it => (it.person, it.grant, "{it.period.label()}, {it.share}"))
-  })
-}
-
-test "a row is read as it was written, whatever its cells hold" (seed: u32) {
-  var rng = random.new(seed)
-  (separator, has_heading) = (separators[each(0..4)], each(true, false))
-  for _ in 0..20 {
-    (person, grant) = (drawn_cell(edit rng), drawn_cell(edit rng))
-    month = one_of(["Oct 2026", "2026-10", "Q4"], edit rng)
-    var columns: List<(Text, Text)> = [
-      ("Person", person),
-      ("Grant", grant),
-      ("Month", month),
-      ("%", "20"),
-    ]
-    if has_heading {
-      for _ in 0..rng.below(3) { columns.push(("Note", drawn_cell(edit rng))) }
-      rng.shuffle(edit columns)
-    }
-
-    // With no heading to go by, any separator in a cell has to be quoted.
-    special: List<Text> = if has_heading { [separator] } else { separators }
-    between = separator + one_of(["", " "], edit rng)
-    row = columns.map(it => written(it.1, special, edit rng)).join(between)
-    list = if has_heading { "{columns.map(it => it.0).join(between)}\n{row}" } else { row }
-
-    expected: (Text, Text, Text)? = if month == "Q4" {
-      none
-    } else {
-      (person, grant, "October 2026, 20.00")
-    }
-
-    expect (list, entries(list).last()) == (list, some(expected))
-  }
-}
-
-test "a quoted cell is never split, even where that would give a row its heading's cells" {
-  (of_heading, of_row, inside) = (each(0..4), each(0..4), each(0..4))
-  heading = "Note_Person_Grant_Month_%_Ref".replace("_", separators[of_heading])
-  cell = "\"x_Cy_Reef_2026-11_5_x\"".replace("_", separators[inside])
-  row = each("@", "a_@", "@_a", "a_@_b").replace("_", separators[of_row]).replace("@", cell)
-  expect entries("{heading}\n{row}") == [none, none]
-}
-
-test "a row with another separator is still read, even if its commas come to its heading's" {
-  row = "Wu, Bo_Tide, Phase 2_2026-10_12,5".replace("_", each("\t", ";", "|"))
-  expect entries("Person,Grant,Month,%\n{row}")[1]
-    == ("Wu, Bo", "Tide, Phase 2", "October 2026, 12.50")
-}
-
-test "tabs after a row of commas aren't its cells, even under a heading of tabs" {
-  expect entries("Person\tGrant\tMonth\t%\nBo, Kelp, Oct 2026, 5\t\t\t")[1]
-    == ("Bo", "Kelp", "October 2026, 5.00")
+test "a stray quote spoils only its own row" {
+  expect readings("\"Ann, Reef, Oct 2026, 10\nBo, Reef, Oct 2026, 5")
+    == ["Its quotation marks don’t pair up.", "Bo|Reef|October 2026|5.00"]
 }
 
 // A `stray` row opens a quote that it doesn't close, and an `inches` one ends its note with one.
@@ -95,7 +20,7 @@ fn broken_cell(separator: Str, edit rng: Rng) -> Text {
   ]
 
   later = List.filled_by(1 + rng.below(3), _ => one_of(looks, edit rng).replace("_", separator))
-  written("x\n{later.join("\n")}", ["\n"], edit rng)
+  written_cell("x\n{later.join("\n")}", ["\n"], edit rng)
 }
 
 fn drawn_row(kind: Kind, separator: Str, edit rng: Rng) -> Text {
@@ -150,7 +75,7 @@ test "no line of a broken row is read, and every good row around it is" (kinds: 
   expect found == expected
 }
 
-fn grants(list: Str) -> List<Text?> { entries(list).map(it => it?.1) }
+fn grants(list: Str) -> List<Text?> { read_list(:promised, list).map(line => line.entry()?.grant) }
 
 test "two stray quotes that pair up into no row don't cost the good rows between them" {
   (opening, closing) = each(
@@ -172,4 +97,47 @@ test "a heading's last line sets the columns only if its whole titles give the s
   row = "Person,Grant,Month,Effort\n5,Bo,Kelp,Oct 2026,20"
   expect grants("\"Employee\nID\",{row}") == [none, none, "Kelp"]
   expect grants("\"Charged less\npromised %\",{row}") == [none, none, none]
+}
+
+fn broken_title(title: Str) -> Text {
+  "The title over its percent column, “{title}”, is broken over lines. Put it on one."
+}
+
+test "wherever a heading's titles are broken, the one over the percent column is heeded" {
+  (separator, title) = (each(",", ", ", ";", "\t"), each("Hours of work", "Share as promised"))
+  is_broken = [each(false, true), each(false, true), each(false, true), each(false, true)]
+  titles: List<Text> = ["Staff member", "Award number", "Pay period", title]
+  cells = List.filled_by(4, i => {
+    if is_broken[i] { "\"{titles[i].replace(" ", "\n")}\"" } else { titles[i] }
+  })
+
+  row = "Ann/Reef/Oct 2026/20".replace("/", separator)
+  expect readings("{cells.join(separator)}\n{row}").last() == match (title, is_broken[3]) {
+    ("Share as promised", _) => misplaced(title)
+    (_, true) => broken_title(title)
+    (_, false) => unread(title)
+  }
+}
+
+test "a broken title isn't read even if its words are known, or its quote never closes" {
+  row = "\"Lee, Ann\",Reef,Oct 2026,20"
+  expect readings("Person,Grant,Month,\"Effort\nCharged\"\n{row}")[2]
+    == broken_title("Effort Charged")
+  expect readings("Person,Grant,Month,\"Effort\n{row}\n{row}\"")[1] == broken_title("Effort …")
+}
+
+test "a broken title counts on the line above a heading" {
+  title = each("Promised\ntime", "Time\npromised")
+  expect readings(",,,\"{title}\"\nPerson,Grant,Month,%\nAnn,Reef,Oct 2026,20").last()
+    == misplaced(title.replace("\n", " "))
+}
+
+test "a list's own title, broken in another column, stops the rows with a one-line reason" {
+  list = "Person,Grant,Month,Effort,\"Salary\nCharged %\"\nAnn,Reef,Oct 2026,20,"
+  expect readings(list)[2].starts_with("Its heading puts “Salary Charged %” in another column")
+}
+
+test "a break in another column's title needn't stop the rows" {
+  heading = each("\"Staff\nname\",Grant,Month,Charged", "Person,Grant,\"Pay\nperiod\",Charged")
+  expect readings("{heading}\nAnn,Reef,Oct 2026,20").last() == "Ann|Reef|October 2026|20.00"
 }
