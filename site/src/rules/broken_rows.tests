@@ -132,6 +132,17 @@ test "a broken title counts on the line above a heading" {
     == misplaced(title.replace("\n", " "))
 }
 
+test "a broken title counts above a heading even if the old columns make strays of its quotes" {
+  above = "Person,Grant,Month,%,Note\n,,,\"Promised, in\nall\""
+  found = readings("{above}\nPerson,Grant,Month,%\nAnn,Reef,Oct 2026,20")
+  expect not found.any(it => it.contains("broken inside"))
+  expect found.last() == misplaced("Promised, in all")
+}
+
+test "a line that opens a quote after another separator is also heeded as it splits by itself" {
+  expect readings("Person,Grant;\"x,Month,Hours\nAnn,Reef,Oct 2026,20")[1] == unread("Hours")
+}
+
 test "a list's own title, broken in another column, stops the rows with a one-line reason" {
   list = "Person,Grant,Month,Effort,\"Salary\nCharged %\"\nAnn,Reef,Oct 2026,20,"
   expect readings(list)[2].starts_with("Its heading puts “Salary Charged %” in another column")

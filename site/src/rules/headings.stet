@@ -1,5 +1,6 @@
 // Judges headings. A whole one sets the columns, and one that's only partly known can refuse them.
-import ./broken_rows { split_last }
+import csv
+import ./broken_rows { BrokenRow, split_upward }
 import ./columns { Columns, ShareColumn }
 import ./pasted { Side }
 import ./read_period { read_period }
@@ -36,10 +37,12 @@ pub fn Refusal.why(self) -> Text {
 }
 
 // Returns none unless the cells name every column that's needed.
-pub fn columns_named_by(cells: [Text], side: Side) -> Columns? {
+pub fn columns_named_by(cells: [Text], separator: csv.Separator?, side: Side) -> Columns? {
   claim if result?.share is some(:at(column)) {
     cells.get(column) is some(title) and not is_for_other_list(title, side)
   }
+
+  claim if result is some(columns) { columns.separator == separator }
 
   // Most lines are rows, and this spares them the search for longer titles.
   if not cells.any(cell => person_titles.has(plain_key(cell))) { return none }
@@ -54,6 +57,7 @@ pub fn columns_named_by(cells: [Text], side: Side) -> Columns? {
     last_month: if month is none { try end } else { none },
     share: try find_share_column(cells, side),
     count: cells.size,
+    separator,
   }
 
   if first_repeated(columns, keys) is some(column) {
@@ -98,6 +102,13 @@ fn refusal_for_date(columns: Columns, cells: [Text]) -> Refusal? {
   :beside_date(cells[try find_column(keys, start_titles)])
 }
 
+// Whether a line that would be a whole heading is inside a broken row. It's then part of a cell, or
+// else two stray quotes have swallowed a real heading. It still counts if the whole of that row is
+// a heading with the same columns.
+pub fn is_swallowed(named: Columns, broken: BrokenRow?, side: Side) -> Bool {
+  broken is some(row) and columns_named_by(row.cells, named.separator, side) != named
+}
+
 // A heading with a word that isn't known can't set the columns, but can show that they're wrong.
 pub fn heed_partial_heading(edit columns: Columns, cells: [Text], side: Side) {
   if columns.has_month(cells) { return }
@@ -116,7 +127,7 @@ pub fn heed_partial_heading(edit columns: Columns, cells: [Text], side: Side) {
 
 // A heading may take two lines, with Promised or Charged above a title that suits either list.
 pub fn heed_line_above(edit columns: Columns, above: [Str], heading: [Text], side: Side) {
-  (:at(column), some(cells)) = (columns.share, split_last(above)) else return
+  (:at(column), some(cells)) = (columns.share, split_upward(above)) else return
   if columns.has_month(cells) or mentions(heading[column], side) { return }
   if refusal_for_other_list(columns, cells, side) is some(refusal) {
     refuse(edit columns, refusal, cells)

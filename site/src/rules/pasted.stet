@@ -1,9 +1,9 @@
 // Reads a pasted list, without losing any of its lines.
 import ./broken_rows { BrokenRow, broken_row, split_unclosed }
 import ./cells { separator_of, split_at, split_cells }
-import ./columns { Columns }
+import ./columns { Columns, Split, Splits }
 import ./headings {
-  Refusal, columns_named_by, heed_line_above, heed_partial_heading, is_for_other_list,
+  Refusal, columns_named_by, heed_line_above, heed_partial_heading, is_for_other_list, is_swallowed,
 }
 import ./period { Period }
 import ./read_period { WrittenPeriod, read_period }
@@ -106,8 +106,8 @@ spec fn reads_own_column(columns: Columns, side: Side, heading: Str) -> Bool {
   }
 }
 
-// Reads the line after the `earlier` ones, which may be part of a `broken` row. A heading sets the
-// columns for the lines below it.
+// Judges the line after the `earlier` ones, which may be part of a `broken` row. A heading changes
+// the columns for the lines below it.
 fn read_line(
   side: Side,
   texts: [Str],
@@ -132,50 +132,48 @@ fn read_line(
           and has_share_at(split_at(line, separator), column, entry.share)))
   }
 
+  // 1. A line with only empty cells is blank, even inside a broken row.
   at = earlier.size
   if texts[at].is_blank() { return :blank }
+  splits = columns.splits_of(texts[at])
+  if splits.by_itself is some(it) and it.cells.all(cell => cell == "") { return :blank }
 
-  own = separator_of(texts[at])
-  as_heading = columns.split_as_heading(texts[at], own)
-  var split = split_at(texts[at], own)
-  if split is some(cells) {
-    if cells.all(cell => cell == "") { return :blank }
-
-    // A new heading may have a new separator, but a row's note isn't a heading.
-    is_row = as_heading is some(row) and columns.has_month(row)
-    if not is_row and columns_named_by(cells, side) is some(named) {
-      if broken is some(row) and columns_named_by(row.cells, side) != named {
-        // It's part of a cell, unless two stray quotes have swallowed a real heading.
-        columns.in_doubt = true
-      } else {
-        columns = Columns { ..named, separator: own }
-        if earlier.last() is some(above) and above.reading is :unreadable(_) {
-          heed_line_above(edit columns, texts[..at], cells, side)
-        }
-
-        return :heading
+  // 2. A whole heading sets the columns.
+  if splits.as_heading(columns) is some(heading)
+      and columns_named_by(heading.cells, heading.separator, side) is some(named) {
+    if not is_swallowed(named, broken, side) {
+      columns = named
+      if earlier.last() is some(above) and above.reading is :unreadable(_) {
+        heed_line_above(edit columns, texts[..at], heading.cells, side)
       }
+
+      return :heading
     }
+
+    columns.in_doubt = true
   }
 
+  // 3. Any other line is a row. If it looks like part of a heading, it may also refuse the columns.
+  for titles in possible_titles(texts, at, splits, broken) {
+    heed_partial_heading(edit columns, titles, side)
+  }
+
+  // 4. The row is read, unless there's a reason not to.
+  read_row(side, splits.as_row(), broken, columns)
+}
+
+// The ways to take a line for a heading that's only partly known, in the order that they're tried.
+// A broken row is taken whole, at its first line.
+fn possible_titles(texts: [Str], at: Int, splits: Splits, broken: BrokenRow?) -> List<List<Text>> {
   if broken is some(row) {
-    if at == row.first { heed_partial_heading(edit columns, row.cells, side) }
-    span = "over lines {row.first + 1} to {row.last + 1}"
-    return unquoted("Its row is broken inside quotation marks, {span}. Put it on one line.")
+    return if at == row.first { [row.cells] } else { [] }
   }
 
-  if split_unclosed(texts[at]) is some(cells) { heed_partial_heading(edit columns, cells, side) }
-  if as_heading is not none { split = as_heading }
-  if split is some(cells) { heed_partial_heading(edit columns, cells, side) }
-
-  match columns.share {
-    :refused(refusal) => under_refused_heading(refusal, columns)
-    :at(column) => {
-      cells = split else return unquoted("Its quotation marks don’t pair up.")
-      is_split_otherwise = as_heading is none and columns.separator is some(it) and it != own
-      read_row(side, cells, columns, column, is_split_otherwise)
-    }
-  }
+  // A line may split in both ways, if its quote opens after a separator other than its own.
+  var ways = List<List<Text>>()
+  if split_unclosed(texts[at]) is some(cells) { ways.push(cells) }
+  if splits.as_row() is some(split) { ways.push(split.cells) }
+  ways
 }
 
 // For a reason that quotes no cell.
@@ -186,20 +184,25 @@ fn under_refused_heading(refusal: Refusal, columns: Columns) -> Reading {
   :unreadable(Fault { why, for_memo: if columns.in_doubt { heading_in_doubt } else { why } })
 }
 
-// A row `is_split_otherwise` if it wasn't split at its heading's separator.
-fn read_row(
-  side: Side,
-  cells: [Text],
-  columns: Columns,
-  share_column: Int,
-  is_split_otherwise: Bool,
-) -> Reading {
+// Gives the first reason that applies, or else what the row says.
+fn read_row(side: Side, row: Split?, broken: BrokenRow?, columns: Columns) -> Reading {
+  if broken is some(it) {
+    span = "over lines {it.first + 1} to {it.last + 1}"
+    return unquoted("Its row is broken inside quotation marks, {span}. Put it on one line.")
+  }
+
+  share_column = match columns.share {
+    :refused(refusal) => return under_refused_heading(refusal, columns)
+    :at(column) => column
+  }
+
+  Split { cells, separator } = row else return unquoted("Its quotation marks don’t pair up.")
   if not columns.fit(cells) { return unquoted(miscount(cells, columns)) }
   :entry(read_entry(side, cells, columns, share_column) catch failure {
     // A stray separator may have put a private cell in a column that's read.
     for_memo = if cells.size > columns.count and columns.ignores_any() {
       miscount(cells, columns)
-    } else if is_split_otherwise and columns.ignores_any() {
+    } else if columns.separator is some(it) and it != separator and columns.ignores_any() {
       "It doesn’t have its heading’s columns when it’s split as that heading is."
     } else if columns.in_doubt {
       heading_in_doubt
