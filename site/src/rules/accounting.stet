@@ -1,6 +1,7 @@
 // Says what became of each pasted row.
-import ./pasted { Entry, PastedLine }
-import ./sheet { Line, must_be_reported, is_settled }
+import ./entries { Entry }
+import ./pasted { PastedLine }
+import ./sheet { Line, is_settled, must_be_reported }
 import ./statement { Statement }
 
 pub type Status = matched | corrected | open | unreadable

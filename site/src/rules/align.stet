@@ -1,7 +1,8 @@
 // Lines up the two lists by person, month and grant.
 import time { YearMonth }
+import ./entries { Entry }
 import ./names { grant_key, person_key }
-import ./pasted { Entry, PastedLine, Side, read_list }
+import ./pasted { PastedLine, Side, read_list }
 import ./period { Period }
 import ./row_sums { has_a_row, is_sum_of }
 import ./sheet { Line, Sheet, are_in_order, line_of, total_of }

@@ -1,14 +1,14 @@
 // Where each part of a row is, and how a line is split to fit that.
 import csv
 import ./cells { separator_of, split_at, split_cells }
-import ./headings { Refusal }
+import ./privacy { Trust }
 import ./read_period { read_period }
+import ./reasons { Refusal }
 
 pub type ShareColumn = at(Int) | refused(Refusal)
 
 // Where each part of a row is. `last_month` is for a list that has start and end columns, and
-// `separator` is the heading's. They're `in_doubt` if a row may have been taken for a heading, or a
-// heading for part of a row, and then the memo quotes no title or cell.
+// `separator` is the heading's. Only privacy.stet can look into `trust`.
 pub data Columns {
   person: Int = 0,
   grant: Int = 1,
@@ -17,7 +17,7 @@ pub data Columns {
   share: ShareColumn = :at(3),
   count: Int = 4,
   separator: csv.Separator? = none,
-  in_doubt: Bool = false,
+  trust: Trust = Trust(),
 }
 
 // Empty cells after the last column don't count.
@@ -32,6 +32,19 @@ pub fn Columns.has_month(self, cells: [Text]) -> Bool {
 
 pub fn Columns.ignores_any(self) -> Bool {
   @count > if @last_month is none { 4 } else { 5 }
+}
+
+// All that's read of a row. With start and end columns, `months` has both.
+pub data ReadCells { person: Str, grant: Str, months: Text, share: Str }
+
+pub fn Columns.read_cells(self, cells: [Text], share_column: Int) -> ReadCells {
+  ending = if @last_month is some(column) { " to {cells[column]}" } else { "" }
+  ReadCells {
+    person: cells[@person],
+    grant: cells[@grant],
+    months: "{cells[@month]}{ending}",
+    share: cells[share_column],
+  }
 }
 
 pub data Split { cells: List<Text>, separator: csv.Separator }

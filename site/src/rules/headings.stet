@@ -3,37 +3,13 @@ import csv
 import ./broken_rows { BrokenRow, split_upward }
 import ./columns { Columns, ShareColumn }
 import ./pasted { Side }
+import ./privacy { Trust }
 import ./read_period { read_period }
+import ./reasons { Refusal }
 import ./share { read_share }
 import ./titles {
   end_titles, find_column, grant_titles, known_titles, mentions, month_titles, names_an_end,
   person_titles, plain_key, share_titles, start_titles, title_key, words_of,
-}
-
-// Why no figure can be read under a heading.
-pub type Refusal =
-  | for_other_list(title: Text)
-  | repeated(title: Text)
-  | moved(title: Text)
-  | unread(title: Text)
-  | broken(title: Text)
-  | beside_date(title: Text)
-
-pub fn Refusal.why(self) -> Text {
-  why: Text = match self {
-    :for_other_list(title) => "Its percent column is headed “{title}”, so the rows under that heading may belong in the other list."
-    :repeated(title) =>
-      "More than one column is headed “{title}”, so rename those that shouldn’t be read."
-    :moved(title) => "Its heading puts “{title}” in another column, but has a word that isn’t known. Use Person, Grant, Month and Percent."
-    :unread(title) => "Its percent would come from a column headed “{title}”, which this list doesn’t read. A heading needs Person, Grant, Month and Percent."
-    :broken(title) =>
-      "The title over its percent column, “{title}”, is broken over lines. Put it on one."
-    :beside_date(title) =>
-      "Its heading has “{title}” as well as Date, so rename what shouldn’t be read."
-  }
-
-  // A title may have a line break, and a reason is one line of the memo.
-  why.replace("\n", " ")
 }
 
 // Returns none unless the cells name every column that's needed.
@@ -109,6 +85,11 @@ pub fn is_swallowed(named: Columns, broken: BrokenRow?, side: Side) -> Bool {
   broken is some(row) and columns_named_by(row.cells, named.separator, side) != named
 }
 
+// It leaves the columns where they were, but they can no longer be relied on.
+pub fn heed_swallowed_heading(edit columns: Columns) {
+  columns.trust = Trust.under_swallowed_heading()
+}
+
 // A heading with a word that isn't known can't set the columns, but can show that they're wrong.
 pub fn heed_partial_heading(edit columns: Columns, cells: [Text], side: Side) {
   if columns.has_month(cells) { return }
@@ -134,10 +115,9 @@ pub fn heed_line_above(edit columns: Columns, above: [Str], heading: [Text], sid
   }
 }
 
-// A line that isn't a whole heading, and has a digit, may be a row whose cells are out of place.
 fn refuse(edit columns: Columns, refusal: Refusal, line: [Text]) {
   columns.share = :refused(refusal)
-  columns.in_doubt = line.any(cell => cell.bytes.any(byte => byte.is_digit()))
+  columns.trust = Trust.under_partial_heading(line)
 }
 
 fn refusal_for_other_list(columns: Columns, cells: [Text], side: Side) -> Refusal? {

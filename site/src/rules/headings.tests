@@ -1,6 +1,7 @@
 import random
+import ./entries { Entry }
 import ./helpers { misplaced, readings, unread }
-import ./pasted { Entry, read_list }
+import ./pasted { read_list }
 
 test "a heading sets the order of the columns below it, and extra ones are passed over" {
   text = """

@@ -2,18 +2,13 @@
 import ./broken_rows { BrokenRow, broken_row, split_unclosed }
 import ./cells { separator_of, split_at, split_cells }
 import ./columns { Columns, Split, Splits }
+import ./entries { Entry, read_entry }
 import ./headings {
-  Refusal, columns_named_by, heed_line_above, heed_partial_heading, is_for_other_list, is_swallowed,
+  columns_named_by, heed_line_above, heed_partial_heading, heed_swallowed_heading,
+  is_for_other_list, is_swallowed,
 }
-import ./period { Period }
-import ./read_period { WrittenPeriod, read_period }
+import ./privacy { Fault }
 import ./share { Share, read_share }
-
-// A longer range is taken for a slip in its year.
-const max_years = 10
-
-const heading_in_doubt =
-  "It can’t be read, and isn’t quoted here, since it’s not clear which line is its heading."
 
 pub table Side | label: Str {
   promised     | "Promised"
@@ -24,12 +19,6 @@ pub fn Side.other(self) -> Side {
   if self == :promised { :charged } else { :promised }
 }
 
-// What a row says. The share is for each month of the period.
-pub data Entry { person: Text, grant: Text, period: Period, share: Share }
-
-// `why` is for her own eyes. The memo is sent out, so `for_memo` has no cell of an ignored column.
-pub data Fault { why: Text, for_memo: Text }
-
 pub type Reading = blank | heading | entry(Entry) | unreadable(Fault)
 
 // Lines are numbered from 1.
@@ -38,8 +27,6 @@ pub data PastedLine { side: Side, number: Int, text: Text, reading: Reading }
 pub fn PastedLine.entry(self) -> Entry? {
   if @reading is :entry(entry) { entry } else { none }
 }
-
-type Unreadable { why: Text }
 
 pub fn read_list(side: Side, text: Str) -> List<PastedLine> {
   // Every line comes back as it was pasted, and is blank just when its cells are all empty.
@@ -150,7 +137,7 @@ fn read_line(
       return :heading
     }
 
-    columns.in_doubt = true
+    heed_swallowed_heading(edit columns)
   }
 
   // 3. Any other line is a row. If it looks like part of a heading, it may also refuse the columns.
@@ -176,97 +163,26 @@ fn possible_titles(texts: [Str], at: Int, splits: Splits, broken: BrokenRow?) ->
   ways
 }
 
-// For a reason that quotes no cell.
-fn unquoted(why: Str) -> Reading { :unreadable(Fault { why, for_memo: why }) }
-
-fn under_refused_heading(refusal: Refusal, columns: Columns) -> Reading {
-  why = refusal.why()
-  :unreadable(Fault { why, for_memo: if columns.in_doubt { heading_in_doubt } else { why } })
-}
-
 // Gives the first reason that applies, or else what the row says.
-fn read_row(side: Side, row: Split?, broken: BrokenRow?, columns: Columns) -> Reading {
+fn read_row(side: Side, split: Split?, broken: BrokenRow?, columns: Columns) -> Reading {
   if broken is some(it) {
-    span = "over lines {it.first + 1} to {it.last + 1}"
-    return unquoted("Its row is broken inside quotation marks, {span}. Put it on one line.")
+    return :unreadable(Fault.of_shape(:broken(it.first + 1, it.last + 1)))
   }
 
   share_column = match columns.share {
-    :refused(refusal) => return under_refused_heading(refusal, columns)
+    :refused(refusal) => return :unreadable(Fault.of_heading(refusal, columns.trust))
     :at(column) => column
   }
 
-  Split { cells, separator } = row else return unquoted("Its quotation marks don’t pair up.")
-  if not columns.fit(cells) { return unquoted(miscount(cells, columns)) }
-  :entry(read_entry(side, cells, columns, share_column) catch failure {
-    // A stray separator may have put a private cell in a column that's read.
-    for_memo = if cells.size > columns.count and columns.ignores_any() {
-      miscount(cells, columns)
-    } else if columns.separator is some(it) and it != separator and columns.ignores_any() {
-      "It doesn’t have its heading’s columns when it’s split as that heading is."
-    } else if columns.in_doubt {
-      heading_in_doubt
-    } else {
-      "{failure.why} {quote_read_cells(cells, columns, share_column)}"
-    }
+  row = split else return :unreadable(Fault.of_shape(:unpaired_quotes))
+  if not columns.fit(row.cells) {
+    return :unreadable(Fault.of_shape(:miscount(row.cells.size, columns.count)))
+  }
 
-    return :unreadable(Fault { why: failure.why, for_memo })
+  cells = columns.read_cells(row.cells, share_column)
+  :entry(read_entry(side, cells) catch bad {
+    return :unreadable(Fault.of_cell(bad, cells, row, columns))
   })
-}
-
-fn miscount(cells: [Text], columns: Columns) -> Text {
-  "It has {cells.size.with_noun("column", "columns")}, not {columns.count}."
-}
-
-fn quote_read_cells(cells: [Text], columns: Columns, share_column: Int) -> Text {
-  names = "person “{cells[columns.person]}”, grant “{cells[columns.grant]}”"
-  "The row has {names}, month “{months_in(cells, columns)}” and percent “{cells[share_column]}”."
-}
-
-fn read_entry(side: Side, cells: [Text], columns: Columns, share_column: Int) -> Entry {
-  claim if succeeds {
-    cells.get(share_column) is some(cell) and read_share(cell) == result.share
-  }
-
-  (person, grant) = (cells[columns.person], cells[columns.grant])
-  if person == "" { fail Unreadable { why: "It names no person." } }
-  if grant == "" { fail Unreadable { why: "It names no grant." } }
-  Entry {
-    person,
-    grant,
-    period: period_in(cells, columns, side),
-    share: share_in(cells[share_column], side),
-  }
-}
-
-fn months_in(cells: [Text], columns: Columns) -> Text {
-  ending = if columns.last_month is some(column) { " to {cells[column]}" } else { "" }
-  "{cells[columns.month]}{ending}"
-}
-
-fn period_in(cells: [Text], columns: Columns, side: Side) -> Period {
-  written = months_in(cells, columns)
-  WrittenPeriod { period, has_part_month } = read_period(written)
-    else fail Unreadable { why: "“{written}” isn’t a month, such as Oct 2026, or a range of them." }
-  if period.month_count() > max_years * 12 {
-    fail Unreadable { why: "“{written}” is longer than {max_years} years." }
-  }
-
-  if has_part_month and side == :charged {
-    fail Unreadable {
-      why: "“{written}” starts or ends partway through a month, and shares are for whole months.",
-    }
-  }
-
-  period
-}
-
-// Payroll may reverse an earlier charge, so only there can a share be negative.
-fn share_in(cell: Str, side: Side) -> Share {
-  share = read_share(cell) else fail Unreadable { why: "“{cell}” isn’t a percentage." }
-  if share > 100 or share < -100 { fail Unreadable { why: "“{cell}” is more than 100%." } }
-  if share < 0 and side == :promised { fail Unreadable { why: "A promise can’t be negative." } }
-  share
 }
 
 // Whether a list seems to give 25% as 0.25.

@@ -3,8 +3,9 @@ import ./accounting { Row, account_for, is_line_of, is_status_of }
 import ./align { Account, Aligned, is_compared }
 import ./correction { Correction, is_true_throughout }
 import ./decisions { Decisions }
+import ./entries { Entry }
 import ./grant_dates { GrantDates, is_outside }
-import ./pasted { Entry, PastedLine }
+import ./pasted { PastedLine }
 import ./period { Period }
 import ./roles { has_right_roles, has_same_months, is_prepared, with_roles }
 import ./row_sums { adds_up_to_a_whole, has_a_promise, pasted_sum, payroll_total }
