@@ -9,8 +9,8 @@ part proofs/differences
 
 pub type Clue =
   | not_accepted
-  | forbidden(onto: Text, has_rival: Bool)
-  | fund_move_forbidden(from: Text, onto: Text)
+  | stopped_mirror(onto: Text, has_rival: Bool)
+  | stopped_move(from: Text, onto: Text)
   | uncovered(fund: Text, grants: List<Text>)
   | adjustment
   | remainder
@@ -119,9 +119,9 @@ fn clue_from_mirrors(statement: Statement, sheet: Sheet, grant: Str) -> Clue? {
     return :not_accepted
   }
 
-  if statement.forbidden.first_where(it => it.touches(grant, sheet.month))?.mirror is some(mirror) {
-    if mirror.fit.has_fund() { return :fund_move_forbidden(mirror.from, mirror.to) }
-    return :forbidden(mirror.to, mirror.has_rival)
+  if statement.stopped.first_where(it => it.touches(grant, sheet.month))?.mirror is some(mirror) {
+    if mirror.fit.has_fund() { return :stopped_move(mirror.from, mirror.to) }
+    return :stopped_mirror(mirror.to, mirror.has_rival)
   }
 
   // In a month that has a fund, a shortfall goes without a correction only if that can't cover it.

@@ -6,7 +6,7 @@ import ./period { Period }
 import ./share { Share }
 import ./sheet { Line, Sheet, distance_of, excess_of, has_its_fund, line_of, reserve_of }
 
-// `paired` has the month's mirrors, even those that dates forbid. A move that they forbid is found
+// `paired` has the month's mirrors, even those that dates stop. A move that they stop is found
 // too, since it explains its difference.
 pub fn find_fund_moves(sheet: Sheet, paired: [Mirror], dates: GrantDates) -> List<Mirror> {
   proved require has_its_fund(sheet)

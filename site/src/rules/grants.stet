@@ -6,7 +6,7 @@ import ./grant_dates { GrantDates, Term }
 import ./period { Period }
 import ./review { Review }
 
-// `stopped` counts the corrections that the grant's dates, or the lack of them, forbid.
+// `stopped` counts the corrections that the grant's dates, or the lack of them, stop.
 pub data Grant {
   name: Text,
   is_fund: Bool,
@@ -19,7 +19,7 @@ pub data Grant {
 pub Grant is Fields
 
 pub fn grants_in(review: Review, dates: GrantDates) -> List<Grant> {
-  forbidden = review.statements.values().flat_map(statement => statement.forbidden)
+  stopped = review.statements.values().flat_map(statement => statement.stopped)
   names = Set.of(review.rows.filter_map(row => row.line.entry()?.grant))
   names.keys().map(name => Grant {
     name,
@@ -27,7 +27,7 @@ pub fn grants_in(review: Review, dates: GrantDates) -> List<Grant> {
     start: dates.term(name)?.start,
     end: dates.term(name)?.end,
     open_months: open_months(name, review.period, dates)?.label() else "None",
-    stopped: forbidden.count(correction => correction.mirror.to == name),
+    stopped: stopped.count(correction => correction.mirror.to == name),
   })
 }
 

@@ -33,7 +33,7 @@ pub fn Mirror.share(self) -> Share { min(@over, @under) }
 pub fn Mirror.gap(self) -> Share { (@over - @under).abs() }
 
 // No two of the results move the same charge, so each can be accepted without the others. A mirror
-// that the dates forbid is still found, since it explains its differences. The month before and the
+// that the dates stop is still found, since it explains its differences. The month before and the
 // person's later sheets only settle ties.
 pub fn find_mirrors(
   sheet: Sheet,
@@ -66,10 +66,10 @@ pub fn find_mirrors(
 
   var unpaired = pairings(sheet)
   unpaired.sort_by(pair => {
-    is_forbidden = not dates.allows(pair.to, Period.only(sheet.month))
+    is_stopped = not dates.allows(pair.to, Period.only(sheet.month))
     is_new = not month_before.any(earlier => earlier.from == pair.from and earlier.to == pair.to)
     repeats = pair.repeats_after(sheet.month, later)
-    (pair.gap(), is_forbidden, is_new, -repeats, pair.from[..], pair.to[..])
+    (pair.gap(), is_stopped, is_new, -repeats, pair.from[..], pair.to[..])
   })
 
   prove every from: Text {

@@ -41,7 +41,7 @@ test "differences aren't near if they're over two points apart, or one is twice 
   expect found([2, -1]).is_empty()
 }
 
-test "an exact mirror comes before a near one, even if its dates forbid it" {
+test "an exact mirror comes before a near one, even if its dates stop it" {
   expect found([20, -19, -20], dated: each("B", "B C")) == ["A→C 20 exact"]
 }
 

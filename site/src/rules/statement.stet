@@ -20,13 +20,13 @@ import ./sheet {
 part proofs/statement
 
 // `sheets` are as they stand after the `accepted` corrections, which are some of those `proposed`.
-// The `forbidden` ones would be proposed too, but for a grant's dates.
+// The `stopped` ones would be proposed too, but for a grant's dates.
 pub data Statement {
   key person: Text,
   sheets: List<Sheet>,
   proposed: List<Correction>,
   accepted: List<Correction>,
-  forbidden: List<Correction>,
+  stopped: List<Correction>,
 }
 
 pub fn Statement.is_as_promised(self) -> Bool {
@@ -37,9 +37,9 @@ pub fn Statement.has_rounding(self) -> Bool {
   @sheets.any(sheet => sheet.lines.any((_, line) => line.is_rounding()))
 }
 
-// Whether a correction has this grant in this month, even one that dates forbid.
+// Whether a correction has this grant in this month, even one that dates stop.
 pub fn Statement.has_correction_for(self, grant: Str, month: YearMonth) -> Bool {
-  @proposed.any(it => it.touches(grant, month)) or @forbidden.any(it => it.touches(grant, month))
+  @proposed.any(it => it.touches(grant, month)) or @stopped.any(it => it.touches(grant, month))
 }
 
 // A month's fund has a line even if no row names it, which is shown only if a correction does.
@@ -72,14 +72,14 @@ pub fn reconcile(account: Account, dates: GrantDates, decisions: Decisions) -> S
   claim every i, sheet in result.sheets { rises_only_within(dates, account.sheets[i], sheet) }
 
   // Nothing is said to be stopped by dates unless it's a real mirror, and they do stop it.
-  claim every correction in result.forbidden {
+  claim every correction in result.stopped {
     is_true_throughout(correction, account) and every month: YearMonth {
       if correction.period.has(month) { not dates.allows(correction.mirror.to, Period.only(month)) }
     }
   }
 
   // A month with a charge below zero has no correction, not even one that's stopped by dates.
-  claim every correction in result.proposed + result.forbidden {
+  claim every correction in result.proposed + result.stopped {
     every sheet in account.sheets {
       if has_charge_below_zero(sheet) { not correction.period.has(sheet.month) }
     }
@@ -112,7 +112,7 @@ pub fn reconcile(account: Account, dates: GrantDates, decisions: Decisions) -> S
 
   found = find_corrections(account, dates)
   proposed = found.filter(correction => correction.is_allowed(dates))
-  forbidden = found.filter(correction => not correction.is_allowed(dates))
+  stopped = found.filter(correction => not correction.is_allowed(dates))
   accepted = proposed.filter(correction => decisions.accepted.has(correction))
   sheets = account.sheets.map(sheet => corrected(sheet, accepted))
 
@@ -159,7 +159,7 @@ pub fn reconcile(account: Account, dates: GrantDates, decisions: Decisions) -> S
     the_fund_covers_them(accepted, dates, account.sheets[i], sheet)
   }
 
-  Statement { person: account.person, sheets, proposed, accepted, forbidden }
+  Statement { person: account.person, sheets, proposed, accepted, stopped }
 }
 
 pub spec fn rises_only_within(dates: GrantDates, before: Sheet, after: Sheet) -> Bool {
@@ -172,7 +172,7 @@ pub spec fn rises_only_within(dates: GrantDates, before: Sheet, after: Sheet) ->
 // An exact mirror is proposed if it's within the dates and no third grant differs by as much.
 // Otherwise it, or a flagged rival, is either proposed or reported as stopped by dates.
 spec fn offers_every_exact_mirror(statement: Statement, sheet: Sheet, dates: GrantDates) -> Bool {
-  has_every_exact_mirror(statement.proposed + statement.forbidden, sheet)
+  has_every_exact_mirror(statement.proposed + statement.stopped, sheet)
     and proposes_the_untied(statement.proposed, sheet, dates)
 }
 

@@ -31,7 +31,7 @@ fn some_dates() -> GrantDates {
   dates
 }
 
-// This accepts forbidden corrections too, which have to have no effect.
+// This accepts stopped corrections too, which have to have no effect.
 fn reconciled(account: Account, choices: [Bool]) -> Statement {
   var decisions = Decisions()
   for i, correction in find_corrections(account, some_dates()) {

@@ -49,7 +49,7 @@ pub fn warnings(correction: Correction, doubts: Doubts) -> List<Text> {
   sentences
 }
 
-pub fn forbidden_mirror(correction: Correction, dates: GrantDates) -> Text {
+pub fn stopped_correction(correction: Correction, dates: GrantDates) -> Text {
   mirror = correction.mirror
   reason = source_date_reason(correction, dates)
   "{both_sides(mirror)} {during(correction.period)}.{reason}{fund_note(mirror)}{tie_flag(mirror.has_rival)}"
@@ -96,9 +96,9 @@ pub fn clue(run: Run<Difference>, dates: GrantDates) -> Text {
 fn clue_alone(run: Run<Difference>, dates: GrantDates) -> Text {
   match run.what.clue {
     :not_accepted => "A correction was proposed, and has not been accepted."
-    :forbidden(grant, has_rival) =>
+    :stopped_mirror(grant, has_rival) =>
       "It mirrors another difference. {obstacle(grant, run.period, dates)}{tie_flag(has_rival)}"
-    :fund_move_forbidden(from, onto) =>
+    :stopped_move(from, onto) =>
       "A move from {from} to {onto} would settle it. {obstacle(onto, run.period, dates)}"
     :uncovered(fund, grants) => "{fund} can’t cover {listed(grants)} from what payroll charged to it, so nothing is proposed from that fund."
     :adjustment => "This person’s charges to a grant add up to less than zero in that time, so payroll’s list may hold only an adjustment. No correction is proposed."

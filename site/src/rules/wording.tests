@@ -44,8 +44,8 @@ test "whatever describes a mirror flags it just when it's tied" (
     expect evidence(it, dates).contains(flag) == it.mirror.has_rival
   }
 
-  for it in statement.forbidden {
-    expect forbidden_mirror(it, dates).contains(flag) == it.mirror.has_rival
+  for it in statement.stopped {
+    expect stopped_correction(it, dates).contains(flag) == it.mirror.has_rival
     for run in open_differences(statement).filter(run => run.what.grant == it.mirror.to) {
       expect clue(run, dates).contains(flag) == it.mirror.has_rival
     }
@@ -127,7 +127,7 @@ test "whatever else is said of a charge outside its grant's dates, the date is g
   kelp = open_differences(statement).filter(run => run.what.grant == "Kelp")
   said = kelp.map(run => clue(run, dates))
     + statement.proposed.map(it => evidence(it, dates))
-    + statement.forbidden.map(it => forbidden_mirror(it, dates))
+    + statement.stopped.map(it => stopped_correction(it, dates))
   expect not said.is_empty() and said.all(it => it.contains(ended))
 }
 

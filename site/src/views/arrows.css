@@ -13,11 +13,11 @@
 
 .head::before { position: absolute; top: var(--tip); translate: 0 -50%; }
 
-.head:not(.forbidden)::before {
+.head:not(.stopped)::before {
   content: "";
   left: -1px;
   border-block: 3.5px solid transparent;
   border-right: 7px solid;
 }
 
-.head.forbidden::before { content: "×"; left: -2px; font-weight: 700; line-height: 1; }
+.head.stopped::before { content: "×"; left: -2px; font-weight: 700; line-height: 1; }

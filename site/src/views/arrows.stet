@@ -10,7 +10,7 @@ const lanes = 3
 type Piece = top | middle | bottom
 
 pub view Arrows(statement: Statement, month: YearMonth, grants: [Text], row: Int) {
-  live corrections = (statement.proposed + statement.forbidden).filter(it => it.period.has(month))
+  live corrections = (statement.proposed + statement.stopped).filter(it => it.period.has(month))
 
   for lane, correction in @corrections key lane {
     piece = piece_at(row, correction.mirror, grants) else continue
@@ -18,7 +18,7 @@ pub view Arrows(statement: Statement, month: YearMonth, grants: [Text], row: Int
       class="arrow arrow-{piece.name}"
       class.head={grants.get(row) == correction.mirror.to}
       class.accepted={statement.accepted.has(correction)}
-      class.forbidden={statement.forbidden.has(correction)}
+      class.stopped={statement.stopped.has(correction)}
       style.width="{12 + 5 * min(lane, lanes - 1)}px"
       aria-hidden="true"
     ></span>

@@ -8,6 +8,6 @@ test "an arrow points at the grant that's under, in just the months of its corre
   tab.click("Accept: {dalia}")
   expect tab.texts(css("tr:has(.head.accepted) th")) == ["NIH Sleep Study"]
   expect tab.count(css(".head.accepted.arrow-top")) == 2
-  expect tab.texts(css("tr:has(td:last-child .head.forbidden) th")) == ["Quill Fellowship"]
+  expect tab.texts(css("tr:has(td:last-child .head.stopped) th")) == ["Quill Fellowship"]
   expect tab.count(css(".head")) == 12
 }

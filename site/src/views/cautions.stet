@@ -14,7 +14,7 @@ pub view UnreadWorkCaution() {
 }
 
 pub view StoppedCaution() {
-  live count = desk.review.statements.values().sum(statement => statement.forbidden.size)
+  live count = desk.review.statements.values().sum(statement => statement.stopped.size)
 
   if @count > 0 {
     " "

@@ -20,9 +20,8 @@ table fit_label(fit: Fit) -> Str {
 // `on.point` gets the correction that the pointer or the focus is on.
 pub view Notes(statement: Statement, on.point: Correction?) {
   // A mirrored difference is described by its correction's note.
-  live unmirrored = open_differences(statement).filter(
-    run => run.what.clue is not :not_accepted | :forbidden(_, _) | :fund_move_forbidden(_, _)
-  )
+  live unmirrored = open_differences(statement)
+    .filter(run => run.what.clue is not :not_accepted | :stopped_mirror(_, _) | :stopped_move(_, _))
 
   live doubts = doubts_about(statement.person, statement.proposed, desk.review.rows, desk.dates)
 
@@ -38,7 +37,7 @@ pub view Notes(statement: Statement, on.point: Correction?) {
         on.focusout={on.point(none)}
       />
     }
-    for i, correction in statement.forbidden key i { <Forbidden correction={correction}/> }
+    for i, correction in statement.stopped key i { <Stopped correction={correction}/> }
     for i, run in open_totals(statement) key i {
       <Unexplained sentence={wording.total(run)} clue={wording.why_not_whole(run.what)}/>
     }
@@ -81,14 +80,14 @@ view Proposal(correction: Correction, doubts: Doubts, is_accepted: Bool, ...li) 
   </li>
 }
 
-view Forbidden(correction: Correction) {
+view Stopped(correction: Correction) {
   live needs_dates = desk.dates.term(correction.mirror.to) is none
 
   <li>
     <h3>
       if @needs_dates { "Needs dates" } else { "Stopped by dates" }
     </h3>
-    <p>{wording.forbidden_mirror(correction, desk.dates)}</p>
+    <p>{wording.stopped_correction(correction, desk.dates)}</p>
     <small>{wording.obstacle(correction.mirror.to, correction.period, desk.dates)}</small>
     <DatesButton class="dates" grant={correction.mirror.to}/>
   </li>
