@@ -1,11 +1,9 @@
+import json { Json }
 import time { YearMonth }
 import ./align { Account }
 import ./fund_moves { draw_of, drawn_by, find_fund_moves, grant_in, is_in, is_move_in }
 import ./grant_dates { GrantDates, a_period_is_allowed_if_its_months_are }
-import ./mirrors {
-  Mirror, are_distinct, find_mirrors, is_alike, is_true_of, mirror_exactly, moved_by, part_for,
-  stands_for,
-}
+import ./mirrors { find_mirrors, is_true_of, mirror_exactly, stands_for }
 import ./period { Period, are_apart }
 import ./runs { Run, add_month, are_whole, covers, ends_before }
 import ./share { Share }
@@ -13,16 +11,20 @@ import ./sheet {
   Sheet, charge_of, distance_of, excess_of, has_charge_below_zero, has_its_fund, keeps_figures,
   line_of, reserve_of, total_of,
 }
+import ./shift { Shift, are_distinct, is_alike, moved_by, part_for }
 
 part proofs/correction
 
-// Moves the mirror's share of a person's salary in each month of the period.
-pub data Correction { person: Text, mirror: Mirror, period: Period }
+// Moves the shift's share of a person's salary in each month of the period.
+pub data Correction { person: Text, shift: Shift, period: Period }
 
-pub fn Correction.is_allowed(self, dates: GrantDates) -> Bool { dates.allows(@mirror.to, @period) }
+// Work was first saved when every shift was a mirror, so it keeps that name.
+pub Correction is Json { shift as "mirror" }
+
+pub fn Correction.is_allowed(self, dates: GrantDates) -> Bool { dates.allows(@shift.to, @period) }
 
 pub fn Correction.touches(self, grant: Str, month: YearMonth) -> Bool {
-  @period.has(month) and (grant == @mirror.from or grant == @mirror.to)
+  @period.has(month) and (grant == @shift.from or grant == @shift.to)
 }
 
 // Finds a person's mirrored differences and moves with a fund, and folds the months in which one
@@ -43,42 +45,38 @@ pub fn find_corrections(account: Account, dates: GrantDates) -> List<Correction>
   claim every sheet in account.sheets {
     every grant: Text {
       line_of(sheet, grant).role == :fund
-        or result.sum(it => part_in(it.period, it.mirror, grant, sheet.month))
+        or result.sum(it => part_in(it.period, it.shift, grant, sheet.month))
           <= distance_of(sheet, grant)
     }
   }
 
   // Nor do those that the dates allow take more from a fund than payroll charged to it.
   claim every sheet in account.sheets {
-    result.sum(it => draw_in(it.period, it.mirror, it.is_allowed(dates), sheet.month))
+    result.sum(it => draw_in(it.period, it.shift, it.is_allowed(dates), sheet.month))
       <= reserve_of(sheet)
   }
 
-  (runs, ties) = fold_mirrors(account, dates)
+  (runs, ties) = fold_shifts(account, dates)
   corrections = runs.map(run => {
     (mistake, _) = run.what
     has_rival = ties.any(((tied, month)) => tied == mistake and run.period.has(month))
-    Correction {
-      person: account.person,
-      mirror: Mirror { ..mistake, has_rival },
-      period: run.period,
-    }
+    Correction { person: account.person, shift: Shift { ..mistake, has_rival }, period: run.period }
   })
 
   prove every i, it in corrections { it.is_allowed(dates) == runs[i].what.1 } by {
-    a_period_is_allowed_if_its_months_are(dates, it.mirror.to, it.period)
+    a_period_is_allowed_if_its_months_are(dates, it.shift.to, it.period)
   }
 
   corrections
 }
 
 // Each run has a mistake, and whether the dates allow it to be corrected.
-type Runs = List<Run<(Mirror, Bool)>>
+type Runs = List<Run<(Shift, Bool)>>
 
 // The months in which a mistake had a rival.
-type Ties = List<(Mirror, YearMonth)>
+type Ties = List<(Shift, YearMonth)>
 
-fn fold_mirrors(account: Account, dates: GrantDates) -> (Runs, Ties) {
+fn fold_shifts(account: Account, dates: GrantDates) -> (Runs, Ties) {
   proved require every sheet in account.sheets { has_its_fund(sheet) }
   claim are_whole(result.0) and are_founded(result.0, account.sheets, dates)
   claim every sheet in account.sheets {
@@ -86,7 +84,7 @@ fn fold_mirrors(account: Account, dates: GrantDates) -> (Runs, Ties) {
       and stay_within(result.0, sheet)
   }
 
-  var runs = Runs(), ties = Ties(), mirrors = List<Mirror>()
+  var runs = Runs(), ties = Ties(), mirrors = List<Shift>()
   for at, sheet in account.sheets {
     // The runs so far are true of the months so far, and take no more than those allow.
     invariant are_founded(runs, account.sheets[..at], dates)
@@ -100,7 +98,7 @@ fn fold_mirrors(account: Account, dates: GrantDates) -> (Runs, Ties) {
 
     // Such a month's mirrors still settle the next one's ties, so that no other month is affected.
     if sheet.may_be_adjustment() { continue }
-    add_mirrors(edit runs, edit ties, with_fund_moves(mirrors, sheet, dates), sheet.month, dates)
+    add_shifts(edit runs, edit ties, with_fund_moves(mirrors, sheet, dates), sheet.month, dates)
     prove is_folded(sheet, runs, ties)
     prove stay_within(runs, sheet)
   }
@@ -108,12 +106,12 @@ fn fold_mirrors(account: Account, dates: GrantDates) -> (Runs, Ties) {
   (runs, ties)
 }
 
-fn with_fund_moves(mirrors: [Mirror], sheet: Sheet, dates: GrantDates) -> List<Mirror> {
+fn with_fund_moves(mirrors: [Shift], sheet: Sheet, dates: GrantDates) -> List<Shift> {
   proved require has_its_fund(sheet) and are_distinct(mirrors)
   proved require every mirror in mirrors { is_true_of(mirror, sheet) }
   proved require every grant: Text { moved_by(mirrors, grant) <= distance_of(sheet, grant) }
   claim are_distinct(result) and every mirror in mirrors { result.has(mirror) }
-  claim every mirror in result { is_real(mirror, sheet) }
+  claim every shift in result { is_real(shift, sheet) }
   claim every grant: Text {
     line_of(sheet, grant).role == :fund or moved_by(result, grant) <= distance_of(sheet, grant)
   }
@@ -123,41 +121,41 @@ fn with_fund_moves(mirrors: [Mirror], sheet: Sheet, dates: GrantDates) -> List<M
   mirrors + find_fund_moves(sheet, mirrors, dates)
 }
 
-fn add_mirrors(
+fn add_shifts(
   edit runs: Runs,
   edit ties: Ties,
-  mirrors: [Mirror],
+  shifts: [Shift],
   month: YearMonth,
   dates: GrantDates,
 ) {
-  proved require are_distinct(mirrors) and are_whole(runs)
+  proved require are_distinct(shifts) and are_whole(runs)
   proved require every run in runs { run.period.last < month }
   claim are_whole(runs) and every run in runs { run.period.last <= month }
-  claim gains(old runs, runs, mirrors, month, dates)
+  claim gains(old runs, runs, shifts, month, dates)
   claim every tie in old ties { ties.has(tie) }
-  claim every mirror in mirrors { is_recorded(mirror, month, runs, ties) }
-  claim moves_more(old runs, runs, mirrors, month)
-  claim draws_more(old runs, runs, drawn_by(mirrors, month, dates), month)
+  claim every shift in shifts { is_recorded(shift, month, runs, ties) }
+  claim moves_more(old runs, runs, shifts, month)
+  claim draws_more(old runs, runs, drawn_by(shifts, month, dates), month)
 
-  for at, mirror in mirrors {
+  for at, shift in shifts {
     invariant are_whole(runs) and every run in runs { run.period.last <= month }
-    invariant gains(old runs, runs, mirrors[..at], month, dates)
+    invariant gains(old runs, runs, shifts[..at], month, dates)
     invariant every tie in old ties { ties.has(tie) }
-    invariant every done in mirrors[..at] { is_recorded(done, month, runs, ties) }
-    invariant moves_more(old runs, runs, mirrors[..at], month)
-    invariant draws_more(old runs, runs, drawn_by(mirrors[..at], month, dates), month)
+    invariant every done in shifts[..at] { is_recorded(done, month, runs, ties) }
+    invariant moves_more(old runs, runs, shifts[..at], month)
+    invariant draws_more(old runs, runs, drawn_by(shifts[..at], month, dates), month)
 
-    mistake = unflagged(mirror)
-    what = (mistake, dates.allows(mirror.to, Period.only(month)))
+    mistake = unflagged(shift)
+    what = (mistake, dates.allows(shift.to, Period.only(month)))
     prove not covers(runs, what, month)
     prove ends_before(runs, what, month)
     add_mistake(edit runs, what, month)
-    if mirror.has_rival { ties.push((mistake, month)) }
+    if shift.has_rival { ties.push((mistake, month)) }
   }
 }
 
-// This is add_month, with claims that only make sense for mirrors.
-fn add_mistake(edit runs: Runs, what: (Mirror, Bool), month: YearMonth) {
+// This is add_month, with claims that only make sense for shifts.
+fn add_mistake(edit runs: Runs, what: (Shift, Bool), month: YearMonth) {
   claim every grant: Text {
     every other: YearMonth {
       moved_in(runs, grant, other)
@@ -172,7 +170,7 @@ fn add_mistake(edit runs: Runs, what: (Mirror, Bool), month: YearMonth) {
 }
 
 // It's the same mistake whether or not it has a rival this month.
-fn unflagged(mirror: Mirror) -> Mirror { Mirror { ..mirror, has_rival: false } }
+fn unflagged(shift: Shift) -> Shift { Shift { ..shift, has_rival: false } }
 
 // Returns a person's sheet as it is after these corrections of theirs.
 pub fn corrected(sheet: Sheet, corrections: [Correction]) -> Sheet {
@@ -190,17 +188,17 @@ pub fn corrected(sheet: Sheet, corrections: [Correction]) -> Sheet {
 
   var after = sheet
   for correction in corrections {
-    mirror = correction.mirror
-    if correction.period.has(sheet.month) { after.move(mirror.share(), mirror.from, mirror.to) }
+    shift = correction.shift
+    if correction.period.has(sheet.month) { after.move(shift.share(), shift.from, shift.to) }
   }
 
   after
 }
 
 pub spec fn effect(correction: Correction, grant: Text, month: YearMonth) -> Share {
-  mirror = correction.mirror
-  share = if correction.period.has(month) { min(mirror.over, mirror.under) } else { 0 }
-  (if grant == mirror.to { share } else { 0 }) - (if grant == mirror.from { share } else { 0 })
+  shift = correction.shift
+  share = if correction.period.has(month) { min(shift.over, shift.under) } else { 0 }
+  (if grant == shift.to { share } else { 0 }) - (if grant == shift.from { share } else { 0 })
 }
 
 pub spec fn touches_just(corrections: [Correction], before: Sheet, after: Sheet) -> Bool {
@@ -212,15 +210,15 @@ pub spec fn touches_just(corrections: [Correction], before: Sheet, after: Sheet)
 }
 
 // Whether it's a mirror of two of the sheet's grants, or a move between one and its fund.
-pub spec fn is_real(mirror: Mirror, sheet: Sheet) -> Bool {
-  is_true_of(mirror, sheet) or is_move_in(sheet, mirror)
+pub spec fn is_real(shift: Shift, sheet: Sheet) -> Bool {
+  is_true_of(shift, sheet) or is_move_in(sheet, shift)
 }
 
 // A grant's charge goes up only if a correction moves salary onto it in that month.
 spec fn rises_only_by(corrections: [Correction], before: Sheet, after: Sheet) -> Bool {
   every grant: Text {
     charge_of(after, grant) <= charge_of(before, grant)
-      or any it in corrections { it.mirror.to == grant and it.period.has(before.month) }
+      or any it in corrections { it.shift.to == grant and it.period.has(before.month) }
   }
 }
 
@@ -230,7 +228,7 @@ pub spec fn is_true_throughout(correction: Correction, account: Account) -> Bool
     if correction.period.has(month) {
       any sheet in account.sheets {
         sheet.month == month
-          and is_real(correction.mirror, sheet)
+          and is_real(correction.shift, sheet)
           and not has_charge_below_zero(sheet)
       }
     }
@@ -242,7 +240,7 @@ pub spec fn has_every_exact_mirror(corrections: [Correction], sheet: Sheet) -> B
     every to: Text {
       if mirror_exactly(sheet, from, to) {
         any it in corrections {
-          it.period.has(sheet.month) and stands_for(it.mirror, from, to)
+          it.period.has(sheet.month) and stands_for(it.shift, from, to)
         }
       }
     }
@@ -253,7 +251,7 @@ pub spec fn has_every_exact_mirror(corrections: [Correction], sheet: Sheet) -> B
 pub spec fn is_on_one_side_of(dates: GrantDates, correction: Correction) -> Bool {
   every month: YearMonth {
     if correction.period.has(month) {
-      dates.allows(correction.mirror.to, Period.only(month)) == correction.is_allowed(dates)
+      dates.allows(correction.shift.to, Period.only(month)) == correction.is_allowed(dates)
     }
   }
 }
@@ -262,23 +260,23 @@ pub spec fn is_on_one_side_of(dates: GrantDates, correction: Correction) -> Bool
 pub spec fn are_cut_only_by(dates: GrantDates, corrections: [Correction]) -> Bool {
   every i, a in corrections {
     every j, b in corrections {
-      if i != j and is_alike(a.mirror, b.mirror) and a.is_allowed(dates) == b.is_allowed(dates) {
+      if i != j and is_alike(a.shift, b.shift) and a.is_allowed(dates) == b.is_allowed(dates) {
         are_apart(a.period, b.period)
       }
     }
   }
 }
 
-pub spec fn part_in(period: Period, mirror: Mirror, grant: Text, month: YearMonth) -> Share {
-  if period.has(month) { part_for(mirror, grant) } else { 0 }
+pub spec fn part_in(period: Period, shift: Shift, grant: Text, month: YearMonth) -> Share {
+  if period.has(month) { part_for(shift, grant) } else { 0 }
 }
 
-pub spec fn draw_in(period: Period, mirror: Mirror, is_allowed: Bool, month: YearMonth) -> Share {
-  if period.has(month) { draw_of(mirror, is_allowed) } else { 0 }
+pub spec fn draw_in(period: Period, shift: Shift, is_allowed: Bool, month: YearMonth) -> Share {
+  if period.has(month) { draw_of(shift, is_allowed) } else { 0 }
 }
 
 pub spec fn are_true_of(corrections: [Correction], sheet: Sheet) -> Bool {
   every it in corrections {
-    if it.period.has(sheet.month) { is_real(it.mirror, sheet) }
+    if it.period.has(sheet.month) { is_real(it.shift, sheet) }
   }
 }

@@ -12,7 +12,7 @@ fn account(charged: Str, promised: Str = "Ann, B, Oct–Dec 2026, 20") -> Accoun
 
 fn found(charged: Str, dates: GrantDates) -> List<Text> {
   find_corrections(account(charged), dates).map(it => {
-    "{it.mirror.from}→{it.mirror.to} {figure(it.mirror.share())} {it.period.label()}"
+    "{it.shift.from}→{it.shift.to} {figure(it.shift.share())} {it.period.label()}"
   })
 }
 
@@ -37,7 +37,7 @@ test "a run is cut where the grant's dates end" {
 test "a tie in one month flags the run without cutting it" {
   tied = account("Ann, C, Oct–Dec 2026, 20\nAnn, A, Nov 2026, 20")
   [correction] = find_corrections(tied, running("B")) else panic("there's one correction")
-  expect correction.mirror.from == "C" and correction.mirror.has_rival
+  expect correction.shift.from == "C" and correction.shift.has_rival
   expect correction.period.month_count() == 3
 }
 
@@ -46,7 +46,7 @@ test "a tie in a run's first month doesn't cut it" {
     "Ann, A, Oct–Dec 2026, 20",
     promised: "Ann, C, Oct–Dec 2026, 20\nAnn, B, Oct 2026, 20",
   )
-  expect find_corrections(ann, running("B C")).map(it => "{it.mirror.to} {it.period.label()}")
+  expect find_corrections(ann, running("B C")).map(it => "{it.shift.to} {it.period.label()}")
     == ["C October to December 2026"]
 }
 
@@ -55,7 +55,7 @@ test "a mistake from before a month with no rows doesn't settle a tie" {
     "Ann, A, Oct 2026, 20\nAnn, A, Dec 2026, 20",
     promised: "Ann, C, Oct 2026, 20\nAnn, B, Dec 2026, 20\nAnn, C, Dec 2026, 20",
   )
-  expect find_corrections(ann, running("B C")).map(it => it.mirror.to) == ["C", "B"]
+  expect find_corrections(ann, running("B C")).map(it => it.shift.to) == ["C", "B"]
 }
 
 test "a correction moves its share in its own months only" {
@@ -100,7 +100,7 @@ test "ties are settled from month to month as a plain model settles them" (
   cells = cells_with(months).filter(cell => cell.month != gap)
   var open = OpenMonths()
   for cell in cells { open.get_or_insert(cell.grant, []).push(cell.month) }
-  expect corrections_for(cells).map(it => (wording.instruction(it), it.mirror.has_rival)).sorted()
+  expect corrections_for(cells).map(it => (wording.instruction(it), it.shift.has_rival)).sorted()
     == fixes_for(cells, open).map(fix => (fix.sentence(), fix.is_tied)).sorted()
 }
 
@@ -115,7 +115,7 @@ test "a mistake that's made every month is one correction, if one month has it a
 
   grants = (Text("ABCD"[from..from + 1]), Text("ABCD"[to..to + 1]))
   expect corrections_for(cells_with(months))
-    .any(it => (it.mirror.from, it.mirror.to) == grants and it.period.month_count() == 4)
+    .any(it => (it.shift.from, it.shift.to) == grants and it.period.month_count() == 4)
 }
 
 test "a charge below zero takes away its own month's corrections, and changes no other's" (
@@ -131,8 +131,6 @@ test "a charge below zero takes away its own month's corrections, and changes no
 
 fn by_month(corrections: [Correction]) -> List<(Int, Text, Text)> {
   corrections
-    .flat_map(
-      it => it.period.months().map(month => (Int(month.month), it.mirror.from, it.mirror.to))
-    )
+    .flat_map(it => it.period.months().map(month => (Int(month.month), it.shift.from, it.shift.to)))
     .sorted()
 }

@@ -73,7 +73,7 @@ fn add_differences(edit runs: List<Run<Difference>>, statement: Statement, sheet
     }
 
     if line.difference() == 0 { continue }
-    clue = clue_from_mirrors(statement, sheet, grant) else clue_from_rows(sheet, line)
+    clue = clue_from_corrections(statement, sheet, grant) else clue_from_rows(sheet, line)
     difference = Difference {
       grant,
       promised: line.promised,
@@ -112,16 +112,16 @@ pub fn open_totals(statement: Statement) -> List<Run<Total>> {
   runs
 }
 
-fn clue_from_mirrors(statement: Statement, sheet: Sheet, grant: Str) -> Clue? {
+fn clue_from_corrections(statement: Statement, sheet: Sheet, grant: Str) -> Clue? {
   if statement.proposed.any(
     it => it.touches(grant, sheet.month) and not statement.accepted.has(it)
   ) {
     return :not_accepted
   }
 
-  if statement.stopped.first_where(it => it.touches(grant, sheet.month))?.mirror is some(mirror) {
-    if mirror.fit.has_fund() { return :stopped_move(mirror.from, mirror.to) }
-    return :stopped_mirror(mirror.to, mirror.has_rival)
+  if statement.stopped.first_where(it => it.touches(grant, sheet.month))?.shift is some(shift) {
+    if shift.fit.has_fund() { return :stopped_move(shift.from, shift.to) }
+    return :stopped_mirror(shift.to, shift.has_rival)
   }
 
   // In a month that has a fund, a shortfall goes without a correction only if that can't cover it.

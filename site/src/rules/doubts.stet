@@ -46,8 +46,8 @@ fn added_lines(person: Text, offer: Correction, rows: [Row], dates: GrantDates) 
     result.has(number) == is_added_up(number, person, offer, rows, dates)
   }
 
-  if dates.is_fund(offer.mirror.to) { return [] }
-  lines = offer.period.months().flat_map(month => several(rows, person, offer.mirror.to, month))
+  if dates.is_fund(offer.shift.to) { return [] }
+  lines = offer.period.months().flat_map(month => several(rows, person, offer.shift.to, month))
   prove every number in lines { is_added_up(number, person, offer, rows, dates) }
   Set.of(lines).keys().sorted()
 }
@@ -65,7 +65,7 @@ fn several(rows: [Row], person: Text, grant: Text, month: YearMonth) -> List<Int
 fn has_unpromised_month(person: Text, offer: Correction, rows: [Row], dates: GrantDates) -> Bool {
   claim result == lacks_promise(person, offer, rows, dates)
 
-  grant = offer.mirror.from
+  grant = offer.shift.from
   if dates.is_fund(grant) { return false }
   term = dates.term(grant)
   offer.period.months().any(month => {
@@ -96,8 +96,8 @@ spec fn is_added_up(
   rows: [Row],
   dates: GrantDates,
 ) -> Bool {
-  not dates.is_fund(offer.mirror.to) and any month: YearMonth {
-    offer.period.has(month) and is_one_of_several(number, rows, person, offer.mirror.to, month)
+  not dates.is_fund(offer.shift.to) and any month: YearMonth {
+    offer.period.has(month) and is_one_of_several(number, rows, person, offer.shift.to, month)
   }
 }
 
@@ -118,7 +118,7 @@ spec fn is_one_of_several(
 
 // Whether the grant that loses has no promise in one of the offer's months that it runs in.
 spec fn lacks_promise(person: Text, offer: Correction, rows: [Row], dates: GrantDates) -> Bool {
-  grant = offer.mirror.from
+  grant = offer.shift.from
   not dates.is_fund(grant) and any month: YearMonth {
     offer.period.has(month)
       and not is_outside(dates, grant, month)

@@ -1,14 +1,14 @@
 // Settles with a department fund the differences that no other grant mirrors.
 import time { YearMonth }
 import ./grant_dates { GrantDates }
-import ./mirrors { Mirror, are_distinct, moved_by }
 import ./period { Period }
 import ./share { Share }
 import ./sheet { Line, Sheet, distance_of, excess_of, has_its_fund, line_of, reserve_of }
+import ./shift { Shift, are_distinct, moved_by }
 
 // `paired` has the month's mirrors, even those that dates stop. A move that they stop is found
 // too, since it explains its difference.
-pub fn find_fund_moves(sheet: Sheet, paired: [Mirror], dates: GrantDates) -> List<Mirror> {
+pub fn find_fund_moves(sheet: Sheet, paired: [Shift], dates: GrantDates) -> List<Shift> {
   proved require has_its_fund(sheet)
   claim every move in result {
     is_move_in(sheet, move) and not is_in(paired, grant_in(move))
@@ -33,7 +33,7 @@ pub fn find_fund_moves(sheet: Sheet, paired: [Mirror], dates: GrantDates) -> Lis
   }
 
   fund = sheet.fund else return []
-  var moves = List<Mirror>()
+  var moves = List<Shift>()
   for grant, line in sheet.lines {
     invariant every move in moves { not _rest.has(grant_in(move)) }
     invariant drawn_by(moves, sheet.month, dates)
@@ -63,13 +63,13 @@ pub fn find_fund_moves(sheet: Sheet, paired: [Mirror], dates: GrantDates) -> Lis
   }
 }
 
-fn move_for(grant: Str, line: Line, fund: Str) -> Mirror {
+fn move_for(grant: Str, line: Line, fund: Str) -> Shift {
   share = line.difference().abs()
   if line.difference() < 0 {
-    return Mirror { from: fund, to: grant, over: share, under: share, fit: :from_fund }
+    return Shift { from: fund, to: grant, over: share, under: share, fit: :from_fund }
   }
 
-  Mirror {
+  Shift {
     from: grant,
     to: fund,
     over: share,
@@ -78,17 +78,17 @@ fn move_for(grant: Str, line: Line, fund: Str) -> Mirror {
   }
 }
 
-fn draws_on_fund(move: Mirror, month: YearMonth, dates: GrantDates) -> Bool {
+fn draws_on_fund(move: Shift, month: YearMonth, dates: GrantDates) -> Bool {
   move.fit == :from_fund and dates.allows(move.to, Period.only(month))
 }
 
 // The side of a move that isn't the fund.
-pub spec fn grant_in(move: Mirror) -> Text {
+pub spec fn grant_in(move: Shift) -> Text {
   if move.fit == :from_fund { move.to } else { move.from }
 }
 
 // Whether it moves just its grant's difference, to or from the month's fund, for the right reason.
-pub spec fn is_move_in(sheet: Sheet, move: Mirror) -> Bool {
+pub spec fn is_move_in(sheet: Sheet, move: Shift) -> Bool {
   fund = sheet.fund else return false
   line_of(sheet, fund).role == :fund and move.over == move.under and match move.fit {
     :from_fund => move.from == fund and excess_of(sheet, move.to) == -move.under
@@ -99,21 +99,21 @@ pub spec fn is_move_in(sheet: Sheet, move: Mirror) -> Bool {
   }
 }
 
-pub spec fn is_in(mirrors: [Mirror], grant: Text) -> Bool {
+pub spec fn is_in(mirrors: [Shift], grant: Text) -> Bool {
   any it in mirrors { it.from == grant or it.to == grant }
 }
 
 // The grant's shortfall, if it's in no mirror and the dates allow a move onto it.
-spec fn need_of(grant: Text, sheet: Sheet, paired: [Mirror], dates: GrantDates) -> Share {
+spec fn need_of(grant: Text, sheet: Sheet, paired: [Shift], dates: GrantDates) -> Share {
   if excess_of(sheet, grant) >= 0 or is_in(paired, grant) { return 0 }
   if dates.allows(grant, Period.only(sheet.month)) { -excess_of(sheet, grant) } else { 0 }
 }
 
 // How much it takes from a fund, if the dates allow it.
-pub spec fn draw_of(mirror: Mirror, is_allowed: Bool) -> Share {
-  if is_allowed and mirror.fit == :from_fund { min(mirror.over, mirror.under) } else { 0 }
+pub spec fn draw_of(shift: Shift, is_allowed: Bool) -> Share {
+  if is_allowed and shift.fit == :from_fund { min(shift.over, shift.under) } else { 0 }
 }
 
-pub spec fn drawn_by(mirrors: [Mirror], month: YearMonth, dates: GrantDates) -> Share {
-  mirrors.sum(it => draw_of(it, dates.allows(it.to, Period.only(month))))
+pub spec fn drawn_by(shifts: [Shift], month: YearMonth, dates: GrantDates) -> Share {
+  shifts.sum(it => draw_of(it, dates.allows(it.to, Period.only(month))))
 }

@@ -27,7 +27,7 @@ pub fn grants_in(review: Review, dates: GrantDates) -> List<Grant> {
     start: dates.term(name)?.start,
     end: dates.term(name)?.end,
     open_months: open_months(name, review.period, dates)?.label() else "None",
-    stopped: stopped.count(correction => correction.mirror.to == name),
+    stopped: stopped.count(correction => correction.shift.to == name),
   })
 }
 

@@ -4,33 +4,12 @@ import ./grant_dates { GrantDates }
 import ./period { Period }
 import ./share { Share }
 import ./sheet { Sheet, distance_of, excess_of }
+import ./shift { Shift, are_distinct, is_alike, moved_by }
 
 part proofs/mirrors
 
 // How far apart two differences can be, in points, and still be offered as a near match.
 pub const near_points: Share = 2
-
-// In a split, one difference equals several on the other side together. The last three settle one
-// grant with a fund, since it's over, is outside its dates or is under.
-pub type Fit = exact | split | near | to_fund | outside_to_fund | from_fund
-
-pub fn Fit.has_fund(self) -> Bool { self is :to_fund | :outside_to_fund | :from_fund }
-
-// `from` is over and `to` is under. A fund is neither, so with one, both figures are the share that
-// moves. `has_rival` says that another pairing fits just as well.
-pub data Mirror {
-  from: Text,
-  to: Text,
-  over: Share,
-  under: Share,
-  fit: Fit,
-  has_rival: Bool = false,
-} where over > 0 and under > 0
-
-// Only the smaller difference is moved, so that neither grant is pushed past its promise.
-pub fn Mirror.share(self) -> Share { min(@over, @under) }
-
-pub fn Mirror.gap(self) -> Share { (@over - @under).abs() }
 
 // No two of the results move the same charge, so each can be accepted without the others. A mirror
 // that the dates stop is still found, since it explains its differences. The month before and the
@@ -38,9 +17,9 @@ pub fn Mirror.gap(self) -> Share { (@over - @under).abs() }
 pub fn find_mirrors(
   sheet: Sheet,
   dates: GrantDates,
-  month_before: [Mirror],
+  month_before: [Shift],
   later: [Sheet],
-) -> List<Mirror> {
+) -> List<Shift> {
   claim every mirror in result { is_true_of(mirror, sheet) }
 
   // Every exact mirror is found, unless it loses a tie to another.
@@ -68,7 +47,7 @@ pub fn find_mirrors(
   unpaired.sort_by(pair => {
     is_stopped = not dates.allows(pair.to, Period.only(sheet.month))
     is_new = not month_before.any(earlier => earlier.from == pair.from and earlier.to == pair.to)
-    repeats = pair.repeats_after(sheet.month, later)
+    repeats = repeats_after(pair, sheet.month, later)
     (pair.gap(), is_stopped, is_new, -repeats, pair.from[..], pair.to[..])
   })
 
@@ -93,7 +72,7 @@ pub fn find_mirrors(
   }
 
   if splits.first() is some(parts) {
-    split = parts.map(pair => Mirror { ..pair, fit: :split, has_rival: splits.size > 1 })
+    split = parts.map(pair => Shift { ..pair, fit: :split, has_rival: splits.size > 1 })
     prove adds_up(split)
     prove (exact + split).filter(mirror => mirror.fit == :split) == split
     prove are_distinct(split)
@@ -117,11 +96,11 @@ pub fn find_mirrors(
 }
 
 // For how many more months in a row its two grants have the same differences.
-fn Mirror.repeats_after(self, month: YearMonth, later: [Sheet]) -> Size {
+fn repeats_after(pair: Shift, month: YearMonth, later: [Sheet]) -> Size {
   for i, sheet in later {
     is_same = month.months_until(sheet.month) == i + 1
-      and sheet.lines.get(@from)?.difference() == some(@over)
-      and sheet.lines.get(@to)?.difference() == some(-@under)
+      and sheet.lines.get(pair.from)?.difference() == some(pair.over)
+      and sheet.lines.get(pair.to)?.difference() == some(-pair.under)
     if not is_same { return i }
   }
 
@@ -129,14 +108,14 @@ fn Mirror.repeats_after(self, month: YearMonth, later: [Sheet]) -> Size {
 }
 
 // Pairs every grant that's over with every grant that's under.
-fn pairings(sheet: Sheet) -> List<Mirror> {
+fn pairings(sheet: Sheet) -> List<Shift> {
   claim every pair in result { is_true_of(pair, sheet) and pair.fit != :split }
   claim are_distinct(result)
   claim every from, _ in sheet.lines {
     every to, _ in sheet.lines { is_paired_if_opposed(result, sheet, from, to) }
   }
 
-  var pairs = List<Mirror>()
+  var pairs = List<Shift>()
   for from, source in sheet.lines {
     invariant are_distinct(pairs)
     invariant every pair in pairs { not _rest.has(pair.from) }
@@ -158,13 +137,7 @@ fn pairings(sheet: Sheet) -> List<Mirror> {
 
       (over, under) = (source.difference(), -target.difference())
       if over > 0 and under > 0 {
-        pairs.push(Mirror {
-          from,
-          to,
-          over,
-          under,
-          fit: if over == under { :exact } else { :near },
-        })
+        pairs.push(Shift { from, to, over, under, fit: if over == under { :exact } else { :near } })
       }
     }
   }
@@ -173,7 +146,7 @@ fn pairings(sheet: Sheet) -> List<Mirror> {
 }
 
 // Takes the first pair that fits, drops the others that use either of its grants, and repeats.
-fn pick(edit unpaired: List<Mirror>, fits: fn(Mirror) -> Bool) -> List<Mirror> {
+fn pick(edit unpaired: List<Shift>, fits: fn(Shift) -> Bool) -> List<Shift> {
   claim every pair in unpaired {
     (old unpaired).has(pair) and not fits(pair) and is_apart(pair, result)
   }
@@ -192,7 +165,7 @@ fn pick(edit unpaired: List<Mirror>, fits: fn(Mirror) -> Bool) -> List<Mirror> {
 
   // A rival counts even once it's dropped, since settling one tie can force the next pair.
   fitting = unpaired.filter(fits)
-  var picked = List<Mirror>()
+  var picked = List<Shift>()
   loop {
     invariant every pair in unpaired { (old unpaired).has(pair) and is_apart(pair, picked) }
     invariant if are_distinct(old unpaired) { are_distinct(unpaired) }
@@ -202,16 +175,16 @@ fn pick(edit unpaired: List<Mirror>, fits: fn(Mirror) -> Bool) -> List<Mirror> {
 
     best = copy unpaired.first_where(fits) else return picked
     has_rival =
-      fitting.any(pair => pair != best and pair.shares_a_grant(best) and pair.gap() == best.gap())
-    unpaired.retain(pair => not pair.shares_a_grant(best))
-    picked.push(Mirror { ..best, has_rival })
+      fitting.any(pair => pair != best and share_a_grant(pair, best) and pair.gap() == best.gap())
+    unpaired.retain(pair => not share_a_grant(pair, best))
+    picked.push(Shift { ..best, has_rival })
   }
 }
 
-fn Mirror.shares_a_grant(self, other: Mirror) -> Bool { @from == other.from or @to == other.to }
+fn share_a_grant(a: Shift, b: Shift) -> Bool { a.from == b.from or a.to == b.to }
 
 // Each split has all of one grant's pairs. They come in the order of their first pairs.
-fn splits_in(unpaired: [Mirror]) -> List<List<Mirror>> {
+fn splits_in(unpaired: [Shift]) -> List<List<Shift>> {
   claim every parts in result {
     adds_up(parts) and every pair in parts { unpaired.has(pair) }
   }
@@ -224,13 +197,13 @@ fn splits_in(unpaired: [Mirror]) -> List<List<Mirror>> {
   grants.map(grant => pairs_of(grant, unpaired)).filter(parts => is_split(parts))
 }
 
-fn pairs_of(grant: Str, pairs: [Mirror]) -> List<Mirror> {
+fn pairs_of(grant: Str, pairs: [Shift]) -> List<Shift> {
   claim if are_distinct(pairs) { are_distinct(result) }
 
   pairs.filter(pair => pair.from == grant or pair.to == grant)
 }
 
-fn is_split(pairs: [Mirror]) -> Bool {
+fn is_split(pairs: [Shift]) -> Bool {
   claim if result { adds_up(pairs) }
 
   first = pairs.first() else return false
@@ -241,8 +214,9 @@ fn is_split(pairs: [Mirror]) -> Bool {
   pairs.all(pair => pair.to == first.to) and pairs.sum(pair => pair.over) == first.under
 }
 
-// Whether the mirror has the sheet's own differences, and is called exact just when they're equal.
-pub spec fn is_true_of(mirror: Mirror, sheet: Sheet) -> Bool {
+// Whether it's a mirror of the sheet's own differences, and is called exact just when they're
+// equal.
+pub spec fn is_true_of(mirror: Shift, sheet: Sheet) -> Bool {
   excess_of(sheet, mirror.from) == mirror.over
     and excess_of(sheet, mirror.to) == -mirror.under
     and not mirror.fit.has_fund()
@@ -258,39 +232,18 @@ spec fn are_near(a: Share, b: Share) -> Bool {
 }
 
 // Whether they all share one grant, whose difference is the sum of the others'.
-spec fn adds_up(parts: [Mirror]) -> Bool {
+spec fn adds_up(parts: [Shift]) -> Bool {
   first = parts.first() else return false
   (parts.sum(it => it.under) == first.over and every it in parts { it.from == first.from })
     or (parts.sum(it => it.over) == first.under and every it in parts { it.to == first.to })
 }
 
 // Whether this is the exact mirror of these grants, or a flagged rival that has one of them.
-pub spec fn stands_for(mirror: Mirror, from: Text, to: Text) -> Bool {
+pub spec fn stands_for(mirror: Shift, from: Text, to: Text) -> Bool {
   mirror.fit == :exact
     and if mirror.has_rival {
       mirror.from == from or mirror.to == to
     } else {
       mirror.from == from and mirror.to == to
     }
-}
-
-// Whether they're the same mistake, flagged or not.
-pub spec fn is_alike(a: Mirror, b: Mirror) -> Bool {
-  a.from == b.from and a.to == b.to and a.over == b.over and a.under == b.under and a.fit == b.fit
-}
-
-// Whether no two of them are between the same grants.
-pub spec fn are_distinct(mirrors: [Mirror]) -> Bool {
-  every i, a in mirrors {
-    every j, b in mirrors { i >= j or a.from != b.from or a.to != b.to }
-  }
-}
-
-// How much the mirror moves off the grant or onto it.
-pub spec fn part_for(mirror: Mirror, grant: Text) -> Share {
-  if mirror.from == grant or mirror.to == grant { min(mirror.over, mirror.under) } else { 0 }
-}
-
-pub spec fn moved_by(mirrors: [Mirror], grant: Text) -> Share {
-  mirrors.sum(mirror => part_for(mirror, grant))
 }

@@ -16,7 +16,7 @@ fn sheet_with(differences: [Share]) -> Sheet {
 fn found(
   differences: [Share],
   dated: Str = "A B C D E F",
-  month_before: [Mirror] = [],
+  month_before: [Shift] = [],
 ) -> List<Text> {
   find_mirrors(sheet_with(differences), running(dated), month_before, []).map(mirror => {
     doubt = if mirror.has_rival { "?" } else { "" }
@@ -89,7 +89,7 @@ test "a tie between splits is flagged, and goes to a grant that can take the cha
 
 // Pairs two months running, so that the first can settle the second's ties.
 fn expect_as_modeled(first: [Share], second: [Share], dated: Str) {
-  var mirrors = List<Mirror>(), pairs = List<Pair>()
+  var mirrors = List<Shift>(), pairs = List<Pair>()
   for sheet in [sheet_with(first), sheet_with(second)] {
     mirrors = find_mirrors(sheet, running(dated), mirrors, [])
     standings = sheet.lines.map((grant, line) => Standing {

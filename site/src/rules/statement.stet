@@ -9,13 +9,14 @@ import ./correction {
 }
 import ./decisions { Decisions }
 import ./grant_dates { GrantDates }
-import ./mirrors { is_alike, mirror_exactly, stands_for }
+import ./mirrors { mirror_exactly, stands_for }
 import ./period { Period, are_apart }
 import ./share { Share }
 import ./sheet {
   Sheet, are_in_order, charge_of, distance_of, exact_excess_of, excess_of, has_charge_below_zero,
   has_its_fund, keeps_figures, line_of, reserve_of, total_of,
 }
+import ./shift { is_alike }
 
 part proofs/statement
 
@@ -65,16 +66,14 @@ pub fn reconcile(account: Account, dates: GrantDates, decisions: Decisions) -> S
   }
 
   // None is proposed onto a grant outside its dates, and no grant's charge ever goes up there.
-  claim every correction in result.proposed {
-    dates.allows(correction.mirror.to, correction.period)
-  }
+  claim every correction in result.proposed { dates.allows(correction.shift.to, correction.period) }
 
   claim every i, sheet in result.sheets { rises_only_within(dates, account.sheets[i], sheet) }
 
-  // Nothing is said to be stopped by dates unless it's a real mirror, and they do stop it.
+  // Nothing is said to be stopped by dates unless its differences are real, and they do stop it.
   claim every correction in result.stopped {
     is_true_throughout(correction, account) and every month: YearMonth {
-      if correction.period.has(month) { not dates.allows(correction.mirror.to, Period.only(month)) }
+      if correction.period.has(month) { not dates.allows(correction.shift.to, Period.only(month)) }
     }
   }
 
@@ -119,7 +118,7 @@ pub fn reconcile(account: Account, dates: GrantDates, decisions: Decisions) -> S
   // A grant gains only by a correction, whose dates allow each of its months.
   prove every i, sheet in sheets { rises_only_within(dates, account.sheets[i], sheet) } by {
     prove every it in accepted {
-      if it.period.has(sheet.month) { dates.allows(it.mirror.to, Period.only(sheet.month)) }
+      if it.period.has(sheet.month) { dates.allows(it.shift.to, Period.only(sheet.month)) }
     }
   }
 
@@ -183,7 +182,7 @@ spec fn proposes_the_untied(proposed: [Correction], sheet: Sheet, dates: GrantDa
           and is_untied(sheet, from, to)
           and dates.allows(to, Period.only(sheet.month)) {
         any it in proposed {
-          it.period.has(sheet.month) and it.mirror.from == from and it.mirror.to == to
+          it.period.has(sheet.month) and it.shift.from == from and it.shift.to == to
         }
       }
     }
@@ -200,7 +199,7 @@ spec fn is_untied(sheet: Sheet, from: Text, to: Text) -> Bool {
 spec fn are_folded(corrections: [Correction]) -> Bool {
   every a in corrections {
     every b in corrections {
-      a == b or not is_alike(a.mirror, b.mirror) or are_apart(a.period, b.period)
+      a == b or not is_alike(a.shift, b.shift) or are_apart(a.period, b.period)
     }
   }
 }
@@ -230,8 +229,8 @@ pub spec fn never_overdraws(before: Sheet, after: Sheet) -> Bool {
 // Whether each exact mirror, and each move with a fund, has left neither side over or under.
 spec fn is_settled_by(accepted: [Correction], sheet: Sheet) -> Bool {
   every it in accepted {
-    if (it.mirror.fit == :exact or it.mirror.fit.has_fund()) and it.period.has(sheet.month) {
-      exact_excess_of(sheet, it.mirror.from) == 0 and exact_excess_of(sheet, it.mirror.to) == 0
+    if (it.shift.fit == :exact or it.shift.fit.has_fund()) and it.period.has(sheet.month) {
+      exact_excess_of(sheet, it.shift.from) == 0 and exact_excess_of(sheet, it.shift.to) == 0
     }
   }
 }

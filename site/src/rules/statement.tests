@@ -58,13 +58,13 @@ test "no choice of corrections pushes a grant past its promise or outside its da
 test "an exact correction settles both of its grants by itself" (cells: [(Amount, Amount); 12]) {
   account = account_with(cells)
   for correction in reconcile(account, some_dates(), Decisions()).proposed {
-    if correction.mirror.fit != :exact { continue }
+    if correction.shift.fit != :exact { continue }
     var decisions = Decisions()
     decisions.accept(correction)
     for sheet in reconcile(account, some_dates(), decisions).sheets {
       if not correction.period.has(sheet.month) { continue }
-      expect sheet.lines.get(correction.mirror.from)?.exact_difference() == some(0)
-      expect sheet.lines.get(correction.mirror.to)?.exact_difference() == some(0)
+      expect sheet.lines.get(correction.shift.from)?.exact_difference() == some(0)
+      expect sheet.lines.get(correction.shift.to)?.exact_difference() == some(0)
     }
   }
 }

@@ -3,31 +3,31 @@ import ./correction { Correction }
 import ./differences { Clue, Difference, Total }
 import ./doubts { Doubts }
 import ./grant_dates { GrantDates }
-import ./mirrors { Mirror }
 import ./period { Period, day_label }
 import ./runs { Run }
 import ./share { Share, percent, points }
+import ./shift { Shift }
 
 pub fn instruction(correction: Correction) -> Text {
-  mirror = correction.mirror
-  salary = "{percent(mirror.share())} of {correction.person}’s salary"
-  "Move {salary} from {mirror.from} to {mirror.to} {during(correction.period)}."
+  shift = correction.shift
+  salary = "{percent(shift.share())} of {correction.person}’s salary"
+  "Move {salary} from {shift.from} to {shift.to} {during(correction.period)}."
 }
 
 // Why a correction is proposed, and any reason to doubt it.
 pub fn evidence(correction: Correction, dates: GrantDates) -> Text {
-  mirror = correction.mirror
-  fit = match mirror.fit {
+  shift = correction.shift
+  fit = match shift.fit {
     :exact => ""
-    :to_fund | :outside_to_fund | :from_fund => fund_note(mirror)
+    :to_fund | :outside_to_fund | :from_fund => fund_note(shift)
     :split => " It’s one part of a split that adds up exactly."
     :near => {
-      larger = if mirror.over > mirror.under { mirror.from } else { mirror.to }
-      " This leaves {larger} {over_or_under(mirror.over - mirror.under)}."
+      larger = if shift.over > shift.under { shift.from } else { shift.to }
+      " This leaves {larger} {over_or_under(shift.over - shift.under)}."
     }
   }
 
-  "{both_sides(mirror)}.{source_date_reason(correction, dates)}{fit}{tie_flag(mirror.has_rival)}"
+  "{both_sides(shift)}.{source_date_reason(correction, dates)}{fit}{tie_flag(shift.has_rival)}"
 }
 
 // These are for the ledger alone.
@@ -36,13 +36,13 @@ pub fn warnings(correction: Correction, doubts: Doubts) -> List<Text> {
   if not doubts.added_lines.is_empty() {
     lines = listed(doubts.added_lines.map(line => "{line}"))
     sentences.push(
-      "Check the promise to {correction.mirror.to}. It adds up lines {lines} of the promised list, and one may repeat or renew another."
+      "Check the promise to {correction.shift.to}. It adds up lines {lines} of the promised list, and one may repeat or renew another."
     )
   }
 
   if doubts.may_be_unreadable {
     sentences.push(
-      "The promise to {correction.mirror.from} may be unreadable. None was read for some or all of this time, and the promised list has an unreadable row."
+      "The promise to {correction.shift.from} may be unreadable. None was read for some or all of this time, and the promised list has an unreadable row."
     )
   }
 
@@ -50,15 +50,15 @@ pub fn warnings(correction: Correction, doubts: Doubts) -> List<Text> {
 }
 
 pub fn stopped_correction(correction: Correction, dates: GrantDates) -> Text {
-  mirror = correction.mirror
+  shift = correction.shift
   reason = source_date_reason(correction, dates)
-  "{both_sides(mirror)} {during(correction.period)}.{reason}{fund_note(mirror)}{tie_flag(mirror.has_rival)}"
+  "{both_sides(shift)} {during(correction.period)}.{reason}{fund_note(shift)}{tie_flag(shift.has_rival)}"
 }
 
 // For a correction that has lapsed, says if one of its names has been marked or unmarked since.
-pub fn changed_mark(mirror: Mirror, dates: GrantDates) -> Text? {
-  was_onto_fund = mirror.fit is :to_fund | :outside_to_fund
-  for (name, was_fund) in [(mirror.from, mirror.fit == :from_fund), (mirror.to, was_onto_fund)] {
+pub fn changed_mark(shift: Shift, dates: GrantDates) -> Text? {
+  was_onto_fund = shift.fit is :to_fund | :outside_to_fund
+  for (name, was_fund) in [(shift.from, shift.fit == :from_fund), (shift.to, was_onto_fund)] {
     if dates.is_fund(name) != was_fund {
       return "{name} is {if was_fund { "no longer" } else { "now" }} marked as a department fund."
     }
@@ -128,8 +128,8 @@ pub fn why_not_whole(month: Total) -> Text {
 
 // A fund's dates don't limit what moves off it.
 fn source_date_reason(correction: Correction, dates: GrantDates) -> Text {
-  if correction.mirror.fit == :from_fund { return "" }
-  date_reason(correction.mirror.from, correction.period, dates)
+  if correction.shift.fit == :from_fund { return "" }
+  date_reason(correction.shift.from, correction.period, dates)
 }
 
 // For a grant that's charged throughout the period, gives any date that sets its promise aside.
@@ -152,21 +152,21 @@ fn tie_flag(has_rival: Bool) -> Text {
 }
 
 // A fund is never over or under, so only its grant's side is given.
-fn both_sides(mirror: Mirror) -> Text {
-  over = "{mirror.from} was {points(mirror.over)} over"
-  under = "{mirror.to} was {points(mirror.under)} under"
-  match mirror.fit {
+fn both_sides(shift: Shift) -> Text {
+  over = "{shift.from} was {points(shift.over)} over"
+  under = "{shift.to} was {points(shift.under)} under"
+  match shift.fit {
     :exact | :split | :near => "{over} and {under}"
     :to_fund | :outside_to_fund => over
     :from_fund => under
   }
 }
 
-fn fund_note(mirror: Mirror) -> Text {
-  match mirror.fit {
+fn fund_note(shift: Shift) -> Text {
+  match shift.fit {
     :exact | :split | :near => ""
-    :to_fund | :outside_to_fund => " The other side is {mirror.to}, a department fund."
-    :from_fund => " The other side is {mirror.from}, a department fund."
+    :to_fund | :outside_to_fund => " The other side is {shift.to}, a department fund."
+    :from_fund => " The other side is {shift.from}, a department fund."
   }
 }
 

@@ -41,13 +41,13 @@ test "whatever describes a mirror flags it just when it's tied" (
 
   flag = "Another pair"
   for it in statement.proposed {
-    expect evidence(it, dates).contains(flag) == it.mirror.has_rival
+    expect evidence(it, dates).contains(flag) == it.shift.has_rival
   }
 
   for it in statement.stopped {
-    expect stopped_correction(it, dates).contains(flag) == it.mirror.has_rival
-    for run in open_differences(statement).filter(run => run.what.grant == it.mirror.to) {
-      expect clue(run, dates).contains(flag) == it.mirror.has_rival
+    expect stopped_correction(it, dates).contains(flag) == it.shift.has_rival
+    for run in open_differences(statement).filter(run => run.what.grant == it.shift.to) {
+      expect clue(run, dates).contains(flag) == it.shift.has_rival
     }
   }
 }

@@ -48,7 +48,7 @@ pub view LapsedCaution() {
       for i, correction in @lapsed key i {
         <p>
           <s>{wording.instruction(correction)}</s>
-          if wording.changed_mark(correction.mirror, desk.dates) is some(why) {
+          if wording.changed_mark(correction.shift, desk.dates) is some(why) {
             " " <small>{why}</small>
           }
         </p>

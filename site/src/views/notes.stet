@@ -4,7 +4,7 @@ import ../desk
 import ../rules/correction { Correction }
 import ../rules/differences { open_differences, open_totals }
 import ../rules/doubts { Doubts, doubts_about }
-import ../rules/mirrors { Fit }
+import ../rules/shift { Fit }
 import ../rules/statement { Statement }
 import ../rules/wording
 import ./dates_dialog { DatesButton }
@@ -59,7 +59,7 @@ view Proposal(correction: Correction, doubts: Doubts, is_accepted: Bool, ...li) 
   <li class.accepted={is_accepted} ...>
     <h3>
       if is_accepted { <Icon name={icons.check}/> "Accepted · " }
-      {fit_label(correction.mirror.fit)}
+      {fit_label(correction.shift.fit)}
     </h3>
     <p>{@instruction}</p>
     <small>{wording.evidence(correction, desk.dates)}</small>
@@ -81,14 +81,14 @@ view Proposal(correction: Correction, doubts: Doubts, is_accepted: Bool, ...li) 
 }
 
 view Stopped(correction: Correction) {
-  live needs_dates = desk.dates.term(correction.mirror.to) is none
+  live needs_dates = desk.dates.term(correction.shift.to) is none
 
   <li>
     <h3>
       if @needs_dates { "Needs dates" } else { "Stopped by dates" }
     </h3>
     <p>{wording.stopped_correction(correction, desk.dates)}</p>
-    <small>{wording.obstacle(correction.mirror.to, correction.period, desk.dates)}</small>
-    <DatesButton class="dates" grant={correction.mirror.to}/>
+    <small>{wording.obstacle(correction.shift.to, correction.period, desk.dates)}</small>
+    <DatesButton class="dates" grant={correction.shift.to}/>
   </li>
 }

@@ -2,7 +2,7 @@ part of correction
 
 // Whether each run's mistake, and what it says of the dates, is true in each of its months.
 spec fn are_founded(runs: Runs, sheets: [Sheet], dates: GrantDates) -> Bool {
-  every what: (Mirror, Bool) {
+  every what: (Shift, Bool) {
     every month: YearMonth {
       if covers(runs, what, month) {
         not what.0.has_rival
@@ -19,36 +19,35 @@ spec fn is_folded(sheet: Sheet, runs: Runs, ties: Ties) -> Bool {
   every from: Text {
     every to: Text {
       if mirror_exactly(sheet, from, to) {
-        any mirror: Mirror {
-          stands_for(mirror, from, to) and is_recorded(mirror, sheet.month, runs, ties)
+        any shift: Shift {
+          stands_for(shift, from, to) and is_recorded(shift, sheet.month, runs, ties)
         }
       }
     }
   }
 }
 
-spec fn is_recorded(mirror: Mirror, month: YearMonth, runs: Runs, ties: Ties) -> Bool {
-  (covers(runs, (unflagged(mirror), true), month)
-      or covers(runs, (unflagged(mirror), false), month))
-    and (not mirror.has_rival or ties.has((unflagged(mirror), month)))
+spec fn is_recorded(shift: Shift, month: YearMonth, runs: Runs, ties: Ties) -> Bool {
+  (covers(runs, (unflagged(shift), true), month) or covers(runs, (unflagged(shift), false), month))
+    and (not shift.has_rival or ties.has((unflagged(shift), month)))
 }
 
-// Whether the runs have gained these mirrors in this month, and are otherwise as they were.
+// Whether the runs have gained these shifts in this month, and are otherwise as they were.
 spec fn gains(
   before: Runs,
   after: Runs,
-  mirrors: [Mirror],
+  shifts: [Shift],
   month: YearMonth,
   dates: GrantDates,
 ) -> Bool {
-  every what: (Mirror, Bool) {
+  every what: (Shift, Bool) {
     every other: YearMonth {
       if covers(before, what, other) {
         covers(after, what, other)
       } else if covers(after, what, other) {
         other == month
           and what.1 == dates.allows(what.0.to, Period.only(month))
-          and any mirror in mirrors { what.0 == unflagged(mirror) }
+          and any shift in shifts { what.0 == unflagged(shift) }
       } else {
         true
       }
@@ -60,12 +59,12 @@ spec fn moved_in(runs: Runs, grant: Text, month: YearMonth) -> Share {
   runs.sum(run => part_in(run.period, run.what.0, grant, month))
 }
 
-spec fn moves_more(before: Runs, after: Runs, mirrors: [Mirror], month: YearMonth) -> Bool {
+spec fn moves_more(before: Runs, after: Runs, shifts: [Shift], month: YearMonth) -> Bool {
   every grant: Text {
     every other: YearMonth {
       moved_in(after, grant, other)
         == moved_in(before, grant, other)
-          + (if other == month { moved_by(mirrors, grant) } else { 0 })
+          + (if other == month { moved_by(shifts, grant) } else { 0 })
     }
   }
 }

@@ -1,11 +1,11 @@
 part of statement
 
 spec fn moved(corrections: [Correction], grant: Text, month: YearMonth) -> Share {
-  corrections.sum(it => part_in(it.period, it.mirror, grant, month))
+  corrections.sum(it => part_in(it.period, it.shift, grant, month))
 }
 
 spec fn drawn(corrections: [Correction], dates: GrantDates, month: YearMonth) -> Share {
-  corrections.sum(it => draw_in(it.period, it.mirror, it.is_allowed(dates), month))
+  corrections.sum(it => draw_in(it.period, it.shift, it.is_allowed(dates), month))
 }
 
 proof fn the_fund_covers_them(
@@ -65,7 +65,7 @@ proof fn each_moves_toward_the_promise(accepted: [Correction], before: Sheet, af
             })
         and moved(accepted, grant, before.month) >= 0
         and every it in accepted {
-          part_in(it.period, it.mirror, grant, before.month) <= moved(accepted, grant, before.month)
+          part_in(it.period, it.shift, grant, before.month) <= moved(accepted, grant, before.month)
         })
   }
 }
@@ -90,8 +90,8 @@ proof fn an_untied_mirror_is_proposed(
         if mirror_exactly(sheet, from, to)
             and is_untied(sheet, from, to)
             and it.period.has(sheet.month)
-            and stands_for(it.mirror, from, to) {
-          it.mirror.from == from and it.mirror.to == to
+            and stands_for(it.shift, from, to) {
+          it.shift.from == from and it.shift.to == to
         }
       }
     }
