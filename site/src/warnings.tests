@@ -105,7 +105,7 @@ fn pasted(drawn: [Drawn]) -> Text {
   lines.join("")
 }
 
-// A plain model, from the ticket's words. Tide ends in mid-November, and Dept is a fund.
+// A plain model, from README.md's rules on warnings. Tide ends in mid-November, and Dept is a fund.
 fn due_warnings(offer: Str, promises: [Drawn], has_unreadable: Bool) -> List<Text> {
   [_, _, _, owner, _, _, from, _, to, ..] = offer.words().list() else panic("that's an offer")
   first = months.find_where(it => offer.contains(it)) else panic("it has a month")

@@ -96,10 +96,9 @@ pub spec fn is_line_of(entry: Entry, line: Line, statements: Map<Text, Statement
 
 pub spec fn is_status_of(entry: Entry, status: Status, statements: Map<Text, Statement>) -> Bool {
   is_compared = any line: Line { is_line_of(entry, line, statements) }
-  differed = any line: Line { is_line_of(entry, line, statements) and line.is_touched }
-
+  is_touched = any line: Line { is_line_of(entry, line, statements) and line.is_touched }
   differs = any line: Line { is_line_of(entry, line, statements) and not is_settled(line) }
 
   status
-    == if differs or not is_compared { :open } else if differed { :corrected } else { :matched }
+    == if differs or not is_compared { :open } else if is_touched { :corrected } else { :matched }
 }

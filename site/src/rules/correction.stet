@@ -1,7 +1,7 @@
 import json { Json }
 import time { YearMonth }
 import ./align { Account }
-import ./fund_moves { draw_of, drawn_by, find_fund_moves, grant_in, is_in, is_move_in }
+import ./fund_moves { draw_of, drawn_by, find_fund_moves, is_move_in }
 import ./grant_dates { GrantDates, a_period_is_allowed_if_its_months_are }
 import ./mirrors { find_mirrors, is_true_of, mirror_exactly, stands_for }
 import ./period { Period, are_apart }
@@ -58,20 +58,22 @@ pub fn find_corrections(account: Account, dates: GrantDates) -> List<Correction>
 
   (runs, ties) = fold_shifts(account, dates)
   corrections = runs.map(run => {
-    (mistake, _) = run.what
+    mistake = run.what.mistake
     has_rival = ties.any(((tied, month)) => tied == mistake and run.period.has(month))
     Correction { person: account.person, shift: Shift { ..mistake, has_rival }, period: run.period }
   })
 
-  prove every i, it in corrections { it.is_allowed(dates) == runs[i].what.1 } by {
+  prove every i, it in corrections { it.is_allowed(dates) == runs[i].what.is_allowed } by {
     a_period_is_allowed_if_its_months_are(dates, it.shift.to, it.period)
   }
 
   corrections
 }
 
-// Each run has a mistake, and whether the dates allow it to be corrected.
-type Runs = List<Run<(Shift, Bool)>>
+// What's the same in each month of a run: a mistake, and whether the dates allow it to be
+// corrected.
+data Finding { mistake: Shift, is_allowed: Bool }
+type Runs = List<Run<Finding>>
 
 // The months in which a mistake had a rival.
 type Ties = List<(Shift, YearMonth)>
@@ -146,7 +148,7 @@ fn add_shifts(
     invariant draws_more(old runs, runs, drawn_by(shifts[..at], month, dates), month)
 
     mistake = unflagged(shift)
-    what = (mistake, dates.allows(shift.to, Period.only(month)))
+    what = Finding { mistake, is_allowed: dates.allows(shift.to, Period.only(month)) }
     prove not covers(runs, what, month)
     prove ends_before(runs, what, month)
     add_mistake(edit runs, what, month)
@@ -155,16 +157,16 @@ fn add_shifts(
 }
 
 // This is add_month, with claims that only make sense for shifts.
-fn add_mistake(edit runs: Runs, what: (Shift, Bool), month: YearMonth) {
+fn add_mistake(edit runs: Runs, what: Finding, month: YearMonth) {
   claim every grant: Text {
     every other: YearMonth {
       moved_in(runs, grant, other)
         == moved_in(old runs, grant, other)
-          + (if other == month { part_for(what.0, grant) } else { 0 })
+          + (if other == month { part_for(what.mistake, grant) } else { 0 })
     }
   }
 
-  claim draws_more(old runs, runs, draw_of(what.0, what.1), month)
+  claim draws_more(old runs, runs, draw_of(what.mistake, what.is_allowed), month)
 
   add_month(edit runs, what, month)
 }

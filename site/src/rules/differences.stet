@@ -154,7 +154,7 @@ spec fn lists_just_what_differs(runs: [Run<Difference>], sheets: [Sheet]) -> Boo
     and every it: Difference {
       every month: YearMonth {
         if covers(runs, it, month) {
-          any sheet in sheets { sheet.month == month and is_in(sheet, it) }
+          any sheet in sheets { sheet.month == month and has_difference(sheet, it) }
         }
       }
     }
@@ -171,7 +171,7 @@ spec fn is_listed_if_it_differs(
   }
 }
 
-spec fn is_in(sheet: Sheet, difference: Difference) -> Bool {
+spec fn has_difference(sheet: Sheet, difference: Difference) -> Bool {
   difference.excess != 0
     and sheet.lines.get(difference.grant) is some(line)
     and has_figures_of(line, difference)

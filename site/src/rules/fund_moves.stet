@@ -11,7 +11,7 @@ import ./shift { Shift, are_distinct, moved_by }
 pub fn find_fund_moves(sheet: Sheet, paired: [Shift], dates: GrantDates) -> List<Shift> {
   proved require has_its_fund(sheet)
   claim every move in result {
-    is_move_in(sheet, move) and not is_in(paired, grant_in(move))
+    is_move_in(sheet, move) and not is_mirrored(paired, grant_in(move))
   }
 
   claim every i, a in result {
@@ -26,7 +26,7 @@ pub fn find_fund_moves(sheet: Sheet, paired: [Shift], dates: GrantDates) -> List
   spec needed = sheet.lines.keys().sum(grant => need_of(grant, sheet, paired, dates))
   spec is_covered = sheet.fund is some(name) and needed <= line_of(sheet, name).charged
   claim every grant: Text {
-    if sheet.fund is not none and excess_of(sheet, grant) != 0 and not is_in(paired, grant) {
+    if sheet.fund is not none and excess_of(sheet, grant) != 0 and not is_mirrored(paired, grant) {
       (any move in result { grant_in(move) == grant })
         == (is_covered or need_of(grant, sheet, paired, dates) == 0)
     }
@@ -42,7 +42,7 @@ pub fn find_fund_moves(sheet: Sheet, paired: [Shift], dates: GrantDates) -> List
     invariant every done: Text {
       _rest.has(done)
         or excess_of(sheet, done) == 0
-        or is_in(paired, done)
+        or is_mirrored(paired, done)
         or any move in moves { grant_in(move) == done }
     }
 
@@ -99,13 +99,13 @@ pub spec fn is_move_in(sheet: Sheet, move: Shift) -> Bool {
   }
 }
 
-pub spec fn is_in(mirrors: [Shift], grant: Text) -> Bool {
+pub spec fn is_mirrored(mirrors: [Shift], grant: Text) -> Bool {
   any it in mirrors { it.from == grant or it.to == grant }
 }
 
 // The grant's shortfall, if it's in no mirror and the dates allow a move onto it.
 spec fn need_of(grant: Text, sheet: Sheet, paired: [Shift], dates: GrantDates) -> Share {
-  if excess_of(sheet, grant) >= 0 or is_in(paired, grant) { return 0 }
+  if excess_of(sheet, grant) >= 0 or is_mirrored(paired, grant) { return 0 }
   if dates.allows(grant, Period.only(sheet.month)) { -excess_of(sheet, grant) } else { 0 }
 }
 

@@ -19,8 +19,8 @@ table fit_label(fit: Fit) -> Str {
 
 // `on.point` gets the correction that the pointer or the focus is on.
 pub view Notes(statement: Statement, on.point: Correction?) {
-  // A mirrored difference is described by its correction's note.
-  live unmirrored = open_differences(statement)
+  // A difference that has a correction, offered or stopped, is described by that one's note.
+  live without_correction = open_differences(statement)
     .filter(run => run.what.clue is not :not_accepted | :stopped_mirror(_, _) | :stopped_move(_, _))
 
   live doubts = doubts_about(statement.person, statement.proposed, desk.review.rows, desk.dates)
@@ -41,7 +41,7 @@ pub view Notes(statement: Statement, on.point: Correction?) {
     for i, run in open_totals(statement) key i {
       <Unexplained sentence={wording.total(run)} clue={wording.why_not_whole(run.what)}/>
     }
-    for i, run in @unmirrored key i {
+    for i, run in @without_correction key i {
       <Unexplained sentence={wording.difference(run)} clue={wording.clue(run, desk.dates)}/>
     }
     if statement.is_as_promised() { <li class="in-order">"Charged as promised."</li> }

@@ -2,13 +2,15 @@ part of correction
 
 // Whether each run's mistake, and what it says of the dates, is true in each of its months.
 spec fn are_founded(runs: Runs, sheets: [Sheet], dates: GrantDates) -> Bool {
-  every what: (Shift, Bool) {
+  every what: Finding {
     every month: YearMonth {
       if covers(runs, what, month) {
-        not what.0.has_rival
-          and what.1 == dates.allows(what.0.to, Period.only(month))
+        not what.mistake.has_rival
+          and what.is_allowed == dates.allows(what.mistake.to, Period.only(month))
           and any sheet in sheets {
-            sheet.month == month and is_real(what.0, sheet) and not has_charge_below_zero(sheet)
+            sheet.month == month
+              and is_real(what.mistake, sheet)
+              and not has_charge_below_zero(sheet)
           }
       }
     }
@@ -28,8 +30,10 @@ spec fn is_folded(sheet: Sheet, runs: Runs, ties: Ties) -> Bool {
 }
 
 spec fn is_recorded(shift: Shift, month: YearMonth, runs: Runs, ties: Ties) -> Bool {
-  (covers(runs, (unflagged(shift), true), month) or covers(runs, (unflagged(shift), false), month))
-    and (not shift.has_rival or ties.has((unflagged(shift), month)))
+  mistake = unflagged(shift)
+  (covers(runs, Finding { mistake, is_allowed: true }, month)
+      or covers(runs, Finding { mistake, is_allowed: false }, month))
+    and (not shift.has_rival or ties.has((mistake, month)))
 }
 
 // Whether the runs have gained these shifts in this month, and are otherwise as they were.
@@ -40,14 +44,14 @@ spec fn gains(
   month: YearMonth,
   dates: GrantDates,
 ) -> Bool {
-  every what: (Shift, Bool) {
+  every what: Finding {
     every other: YearMonth {
       if covers(before, what, other) {
         covers(after, what, other)
       } else if covers(after, what, other) {
         other == month
-          and what.1 == dates.allows(what.0.to, Period.only(month))
-          and any shift in shifts { what.0 == unflagged(shift) }
+          and what.is_allowed == dates.allows(what.mistake.to, Period.only(month))
+          and any shift in shifts { what.mistake == unflagged(shift) }
       } else {
         true
       }
@@ -56,7 +60,7 @@ spec fn gains(
 }
 
 spec fn moved_in(runs: Runs, grant: Text, month: YearMonth) -> Share {
-  runs.sum(run => part_in(run.period, run.what.0, grant, month))
+  runs.sum(run => part_in(run.period, run.what.mistake, grant, month))
 }
 
 spec fn moves_more(before: Runs, after: Runs, shifts: [Shift], month: YearMonth) -> Bool {
@@ -70,7 +74,7 @@ spec fn moves_more(before: Runs, after: Runs, shifts: [Shift], month: YearMonth)
 }
 
 spec fn drawn_in(runs: Runs, month: YearMonth) -> Share {
-  runs.sum(run => draw_in(run.period, run.what.0, run.what.1, month))
+  runs.sum(run => draw_in(run.period, run.what.mistake, run.what.is_allowed, month))
 }
 
 spec fn draws_more(before: Runs, after: Runs, share: Share, month: YearMonth) -> Bool {

@@ -4,7 +4,7 @@ spec fn gains_only_from(sheet: Sheet, before: [Run<Difference>], after: [Run<Dif
   every it: Difference {
     every month: YearMonth {
       covers(after, it, month) == covers(before, it, month)
-        or (covers(after, it, month) and month == sheet.month and is_in(sheet, it))
+        or (covers(after, it, month) and month == sheet.month and has_difference(sheet, it))
     }
   }
 }
