@@ -15,12 +15,7 @@ pub fn account_for(lines: [PastedLine], statements: Map<Text, Statement>) -> Lis
     (row.status == :unreadable) == (row.line.reading is :unreadable(_))
   }
 
-  claim every row in result {
-    if row.line.reading is :entry(entry) {
-      row.status == status_of(ledger_lines(entry, statements))
-    }
-  }
-
+  // A readable row has the status that its lines in the ledger give it.
   claim every row in result {
     if row.line.reading is :entry(entry) { is_status_of(entry, row.status, statements) }
   }
@@ -39,20 +34,18 @@ pub fn account_for(lines: [PastedLine], statements: Map<Text, Statement>) -> Lis
 
   var rows = List<Row>()
   for line in lines {
+    invariant every row in rows {
+      if row.line.reading is :entry(entry) { is_status_of(entry, row.status, statements) }
+    }
+
     match line.reading {
       :blank | :heading => {}
       :unreadable(_) => rows.push(Row { line, status: :unreadable })
-      :entry(entry) => rows.push(Row { line, status: entry_status(entry, statements) })
+      :entry(entry) => rows.push(Row { line, status: status_of(ledger_lines(entry, statements)) })
     }
   }
 
   rows
-}
-
-fn entry_status(entry: Entry, statements: Map<Text, Statement>) -> Status {
-  claim is_status_of(entry, result, statements)
-
-  status_of(ledger_lines(entry, statements))
 }
 
 // The lines of the ledger that a row was added to, one for each month that was compared.

@@ -108,6 +108,8 @@ pub fn heed_partial_heading(edit columns: Columns, cells: [Text], side: Side) {
 
 // A heading may take two lines, with Promised or Charged above a title that suits either list.
 pub fn heed_line_above(edit columns: Columns, above: [Str], heading: [Text], side: Side) {
+  claim only_refuses(old columns, columns)
+
   (:at(column), some(cells)) = (columns.share, split_upward(above)) else return
   if columns.has_month(cells) or mentions(heading[column], side) { return }
   if refusal_for_other_list(columns, cells, side) is some(refusal) {
@@ -170,6 +172,12 @@ fn first_moved(columns: Columns, cells: [Text], side: Side) -> Int? {
   }
 
   none
+}
+
+// Whether the same separator and percent column are read as before, or else no column at all.
+pub spec fn only_refuses(before: Columns, after: Columns) -> Bool {
+  after.separator == before.separator
+    and (after.share == before.share or after.share is :refused(_))
 }
 
 // For claims. It's kept apart from the lists in titles.stet, so that a slip in those can't change

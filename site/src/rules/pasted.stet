@@ -5,7 +5,7 @@ import ./columns { Columns, Split, Splits }
 import ./entries { Entry, read_entry }
 import ./headings {
   columns_named_by, heed_line_above, heed_partial_heading, heed_swallowed_heading,
-  is_for_other_list, is_swallowed,
+  is_for_other_list, is_swallowed, only_refuses,
 }
 import ./privacy { Fault }
 import ./share { Share, read_share }
@@ -52,6 +52,10 @@ pub fn read_list(side: Side, text: Str) -> List<PastedLine> {
 
     if not (broken is some(row) and i <= row.last) { broken = broken_row(texts, i, columns) }
     reading = read_line(side, texts, lines, broken, edit columns)
+    prove if reading is :entry(entry) and last_heading(lines) is some(heading) {
+      is_own_figure(entry.share, side, line, heading)
+    }
+
     lines.push(PastedLine { side, number: i + 1, text: line, reading })
   }
 
@@ -108,8 +112,7 @@ fn read_line(
   claim if result is :heading {
     reads_own_column(columns, side, line)
   } else {
-    columns.separator == old columns.separator
-      and (columns.share == old columns.share or columns.share is :refused(_))
+    only_refuses(old columns, columns)
   }
 
   claim if result is :entry(entry) {

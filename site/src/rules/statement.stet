@@ -59,55 +59,65 @@ pub fn Statement.mentions(self, words: Str) -> Bool {
 pub fn reconcile(account: Account, dates: GrantDates, decisions: Decisions) -> Statement {
   proved require every sheet in account.sheets { has_its_fund(sheet) }
 
-  // A correction never changes a person's total for the month.
+  // Figures: the sheets are the person's own, in order and as pasted, with the accepted
+  // corrections.
+  claim result.person == account.person and are_in_order(result.sheets)
   claim result.sheets.size == account.sheets.size
+  claim result.sheets == account.sheets.map(sheet => corrected(sheet, result.accepted))
+  claim every i, sheet in result.sheets { keeps_figures(account.sheets[i], sheet) }
+
+  // Totals: a correction never changes a person's total for the month.
   claim every i, sheet in result.sheets {
     sheet.month == account.sheets[i].month and total_of(sheet) == total_of(account.sheets[i])
   }
 
-  // None is proposed onto a grant outside its dates, and no grant's charge ever goes up there.
+  // Dates: nothing is proposed onto a grant outside them, and its charge never goes up there.
   claim every correction in result.proposed { dates.allows(correction.shift.to, correction.period) }
 
   claim every i, sheet in result.sheets { rises_only_within(dates, account.sheets[i], sheet) }
 
-  // Nothing is said to be stopped by dates unless its differences are real, and they do stop it.
+  // Nor is anything said to be stopped by dates unless its differences are real, and they do stop
+  // it.
   claim every correction in result.stopped {
     is_true_throughout(correction, account) and every month: YearMonth {
       if correction.period.has(month) { not dates.allows(correction.shift.to, Period.only(month)) }
     }
   }
 
-  // A month with a charge below zero has no correction, not even one that's stopped by dates.
-  claim every correction in result.proposed + result.stopped {
-    every sheet in account.sheets {
-      if has_charge_below_zero(sheet) { not correction.period.has(sheet.month) }
-    }
-  }
+  // Funds: no more is taken from the month's fund than payroll charged to it. No other fund is
+  // touched, nor is any grant that didn't differ.
+  claim every i, sheet in result.sheets { never_overdraws(account.sheets[i], sheet) }
+  claim every i, sheet in result.sheets { spares_the_rest(account.sheets[i], sheet) }
 
-  // What's proposed doesn't depend on any decision, and a proposal stands just when it has been
-  // accepted. So undoing one can't disturb another.
-  claim result.proposed
-    == find_corrections(account, dates).filter(correction => correction.is_allowed(dates))
-  claim every correction: Correction {
-    result.accepted.has(correction)
-      == (result.proposed.has(correction) and decisions.accepted.has(correction))
-  }
-
-  claim result.sheets == account.sheets.map(sheet => corrected(sheet, result.accepted))
-
-  claim result.person == account.person and are_in_order(result.sheets)
+  // Offers: each is true of all its months, no exact mirror is missed, and the months are folded.
   claim every correction in result.proposed { is_true_throughout(correction, account) }
   claim every sheet in account.sheets {
     has_charge_below_zero(sheet) or offers_every_exact_mirror(result, sheet, dates)
   }
 
   claim are_folded(result.proposed)
-  claim every i, sheet in result.sheets { keeps_figures(account.sheets[i], sheet) }
+
+  // But a month with a charge below zero has no correction, not even one that's stopped by dates.
+  claim every correction in result.proposed + result.stopped {
+    every sheet in account.sheets {
+      if has_charge_below_zero(sheet) { not correction.period.has(sheet.month) }
+    }
+  }
+
+  // Accepting: it touches just the names in a correction, and takes no grant away from its promise
+  // or past it. An exact mirror, or a move with a fund, leaves neither side over or under.
+  claim every i, sheet in result.sheets { touches_just(result.accepted, account.sheets[i], sheet) }
   claim every i, sheet in result.sheets { moves_toward_promises(account.sheets[i], sheet) }
   claim every sheet in result.sheets { is_settled_by(result.accepted, sheet) }
-  claim every i, sheet in result.sheets { touches_just(result.accepted, account.sheets[i], sheet) }
-  claim every i, sheet in result.sheets { spares_the_rest(account.sheets[i], sheet) }
-  claim every i, sheet in result.sheets { never_overdraws(account.sheets[i], sheet) }
+
+  // Undoing: what's proposed doesn't depend on any decision, and a proposal stands just when it has
+  // been accepted. So undoing one can't disturb another.
+  claim result.proposed
+    == find_corrections(account, dates).filter(correction => correction.is_allowed(dates))
+  claim every correction: Correction {
+    result.accepted.has(correction)
+      == (result.proposed.has(correction) and decisions.accepted.has(correction))
+  }
 
   found = find_corrections(account, dates)
   proposed = found.filter(correction => correction.is_allowed(dates))

@@ -8,6 +8,14 @@ spec fn drawn(corrections: [Correction], dates: GrantDates, month: YearMonth) ->
   corrections.sum(it => draw_in(it.period, it.shift, it.is_allowed(dates), month))
 }
 
+// Whether each charge has changed by just what these corrections do to it.
+spec fn has_effects_of(accepted: [Correction], before: Sheet, after: Sheet) -> Bool {
+  every grant: Text {
+    charge_of(after, grant)
+      == charge_of(before, grant) + accepted.sum(it => effect(it, grant, before.month))
+  }
+}
+
 proof fn the_fund_covers_them(
   accepted: [Correction],
   dates: GrantDates,
@@ -17,22 +25,14 @@ proof fn the_fund_covers_them(
   require has_its_fund(before) and are_true_of(accepted, before)
   require every it in accepted { it.is_allowed(dates) }
   require drawn(accepted, dates, before.month) <= reserve_of(before)
-  require every grant: Text {
-    charge_of(after, grant)
-      == charge_of(before, grant) + accepted.sum(it => effect(it, grant, before.month))
-  }
-
+  require has_effects_of(accepted, before, after)
   claim never_overdraws(before, after)
 }
 
 proof fn they_spare_the_rest(accepted: [Correction], before: Sheet, after: Sheet) {
   require are_true_of(accepted, before) and keeps_figures(before, after)
   require touches_just(accepted, before, after)
-  require every grant: Text {
-    charge_of(after, grant)
-      == charge_of(before, grant) + accepted.sum(it => effect(it, grant, before.month))
-  }
-
+  require has_effects_of(accepted, before, after)
   claim spares_the_rest(before, after)
 }
 
@@ -45,11 +45,7 @@ proof fn each_moves_toward_the_promise(accepted: [Correction], before: Sheet, af
       or moved(accepted, grant, before.month) <= distance_of(before, grant)
   }
 
-  require every grant: Text {
-    charge_of(after, grant)
-      == charge_of(before, grant) + accepted.sum(it => effect(it, grant, before.month))
-  }
-
+  require has_effects_of(accepted, before, after)
   claim moves_toward_promises(before, after)
   claim is_settled_by(accepted, after)
 
