@@ -49,6 +49,11 @@ pub fn read_list(side: Side, text: Str) -> List<PastedLine> {
   var lines = List<PastedLine>(), columns = Columns {}, broken: BrokenRow? = none
   for i, line in texts {
     invariant if last_heading(lines) is some(heading) { reads_own_column(columns, side, heading) }
+    invariant every at, done in lines {
+      if done.reading is :entry(entry) and last_heading(lines[..at]) is some(heading) {
+        is_own_figure(entry.share, side, done.text, heading)
+      }
+    }
 
     if not (broken is some(row) and i <= row.last) { broken = broken_row(texts, i, columns) }
     reading = read_line(side, texts, lines, broken, edit columns)
@@ -72,6 +77,7 @@ spec fn last_heading(lines: [PastedLine]) -> Text? {
 
 // Whether the row has this share in a column that isn't headed for the other list.
 spec fn is_own_figure(share: Share, side: Side, row: Str, heading: Str) -> Bool {
+  opaque
   is_own_cell(share, side, split_cells(row), heading)
     or is_own_cell(share, side, split_at(row, separator_of(heading)), heading)
 }
